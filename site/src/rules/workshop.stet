@@ -1,5 +1,6 @@
 // All the charge and all the powder in the world. Other modules can only move them through these
 // methods, so the rules here hold whatever the physics, the printmaker or the player does.
+import ./paper { Impression, Slip, Stamp }
 import ./plate { Cell }
 import ./powder { Ink, Speck, Tally, charge_of, count_of }
 
@@ -7,28 +8,60 @@ import ./powder { Ink, Speck, Tally, charge_of, count_of }
 pub const full_charge = 24
 pub type PlateCharge = Int where 0 <= it <= full_charge
 
-// `puffed` counts what has left the jars. `earth` is the charge that's left in the ground,
-// from which the pens and the powder take theirs.
+// The most that the roller can lay on the back of the paper, over one cell.
+pub type PaperCharge = Int where 0 <= it <= 99
+
+// Powder on paper is `loose` until it's fixed to the `sheet`, and finished sheets go to the
+// `album`. `puffed` counts what has left the jars. `earth` is the charge that's left in the ground,
+// from which the pens, the roller and the powder take theirs.
 pub type Workshop {
   pub readonly plate_charges: List<PlateCharge>,
   pub readonly on_plate: List<Speck> = [],
   pub readonly in_air: List<Speck> = [],
+  pub readonly paper_charges: List<PaperCharge>,
+  pub readonly loose: List<Speck> = [],
+  pub readonly sheet: List<Impression> = [],
+  pub readonly album: Tally = Tally(),
   pub readonly tray: Tally = Tally(),
   pub readonly puffed: Tally = Tally(),
   pub readonly earth: Int = 0,
-} where plate_charges.size == plate.cell_count
+} where plate_charges.size == plate.cell_count and paper_charges.size == plate.cell_count
   // Every speck that has left a jar is in exactly one place, and has kept its color.
   claim every ink: Ink {
-    @puffed.count(ink) == count_of(@on_plate, ink) + count_of(@in_air, ink) + @tray.count(ink)
+    @puffed.count(ink)
+      == count_of(@on_plate, ink) + count_of(@in_air, ink) + @count_on_paper(ink) + @tray.count(ink)
   }
   // Charge is only ever moved, so it always adds up to nothing.
-  claim @plate_charges.sum() + charge_of(@on_plate) + charge_of(@in_air) + @tray.charge + @earth
-    == 0
-  // Nothing else takes from the jars or the earth, or can hide a loss there.
+  claim @charge_on_plate() + charge_of(@in_air) + @charge_on_paper() + @tray.charge + @earth == 0
+  // Only these take from the jars or the earth, so nothing else can hide a loss there.
   claim every method except [puff] { @puffed == old @puffed }
-  claim every method except [puff, set_plate_charge] { @earth == old @earth }
+  claim every method except [puff, set_plate_charge, set_paper_charge] { @earth == old @earth }
+  // Powder reaches the paper only by `transfer`.
+  claim every method except [transfer] {
+    every ink: Ink { @count_on_paper(ink) == (old self).count_on_paper(ink) }
+  }
+  // Fixed powder never moves again, until it leaves with its whole sheet.
+  claim every method except [finish_sheet] { (old @sheet).is_prefix_of(@sheet) }
 
-pub fn Workshop.new() -> Workshop { Workshop { plate_charges: List.filled(plate.cell_count, 0) } }
+spec fn Workshop.count_on_paper(self, ink: Ink) -> Int {
+  count_of(@loose, ink) + @sheet.sum(pressed => count_of(pressed.specks, ink)) + @album.count(ink)
+}
+
+spec fn Workshop.charge_on_plate(self) -> Int { @plate_charges.sum() + charge_of(@on_plate) }
+
+spec fn Workshop.charge_on_paper(self) -> Int {
+  @paper_charges.sum()
+    + charge_of(@loose)
+    + @sheet.sum(pressed => charge_of(pressed.specks))
+    + @album.charge
+}
+
+pub fn Workshop.new() -> Workshop {
+  Workshop {
+    plate_charges: List.filled(plate.cell_count, 0),
+    paper_charges: List.filled(plate.cell_count, 0),
+  }
+}
 
 // A corona raises a cell's charge from the earth, and light lets it run back.
 pub fn Workshop.set_plate_charge(edit self, cell: Cell, charge: PlateCharge) {
@@ -75,4 +108,92 @@ pub fn Workshop.dislodge(edit self, index: Size) {
   claim @in_air == old @in_air + [old @on_plate[index]]
 
   @in_air.push(@on_plate.swap_remove(index))
+}
+
+// The roller charges the back of the paper, and peeling the paper off earths it again.
+pub fn Workshop.set_paper_charge(edit self, cell: Cell, charge: PaperCharge) {
+  claim @paper_charges[cell] == charge
+  claim @earth == old @earth + old @paper_charges[cell] - charge
+
+  @earth += @paper_charges[cell] - charge
+  @paper_charges[cell] = charge
+}
+
+// The charge on each side draws a speck in proportion to its own, and it also clings to the plate.
+spec fn pull_beats_hold(
+  speck: Speck,
+  paper_charges: [PaperCharge],
+  plate_charges: [PlateCharge],
+) -> Bool {
+  cell = speck.cell() else return false
+  pull = speck.charge * paper_charges[cell]
+  hold = speck.charge * plate_charges[cell] + speck.grip
+  pull > hold
+}
+
+// Moves to the paper just those specks for which its pull beats the plate's hold.
+pub fn Workshop.transfer(edit self) {
+  claim @loose
+    == old @loose
+      + (old @on_plate).filter(speck => pull_beats_hold(speck, @paper_charges, @plate_charges))
+  claim @on_plate
+    == (old @on_plate).filter(speck => not pull_beats_hold(speck, @paper_charges, @plate_charges))
+  claim identical(self, Workshop { ..old self, loose: @loose, on_plate: @on_plate })
+
+  // Paper that isn't charged more than the plate never takes any powder off it.
+  claim if every cell: Cell { @paper_charges[cell] <= @plate_charges[cell] } {
+    @loose == old @loose
+  }
+
+  var jumped = List<Speck>(), held = List<Speck>()
+  for done, speck in @on_plate {
+    invariant jumped
+      == @on_plate[..done].filter(one => pull_beats_hold(one, @paper_charges, @plate_charges))
+    invariant held
+      == @on_plate[..done].filter(one => not pull_beats_hold(one, @paper_charges, @plate_charges))
+    invariant every ink: Ink {
+      count_of(jumped, ink) + count_of(held, ink) == count_of(@on_plate[..done], ink)
+    }
+
+    invariant charge_of(jumped) + charge_of(held) == charge_of(@on_plate[..done])
+
+    if speck.cell() is some(cell)
+        and speck.charge * (Int(@paper_charges[cell]) - @plate_charges[cell]) > speck.grip {
+      jumped.push(speck)
+    } else {
+      held.push(speck)
+    }
+  }
+
+  @loose.append(jumped)
+  @on_plate = held
+}
+
+// Heat fixes the loose powder where it lies.
+pub fn Workshop.fix(edit self, stamp: Stamp, slip: Slip) {
+  claim @sheet == old @sheet + [Impression { stamp, slip, specks: old @loose }]
+  claim @loose.is_empty()
+
+  @sheet.push(Impression { stamp, slip, specks: replace(edit @loose, []) })
+}
+
+// Hands over the sheet just as it is, and starts a blank one.
+pub fn Workshop.finish_sheet(edit self) -> List<Impression> {
+  claim result == old @sheet and @sheet.is_empty()
+
+  var album = @album
+  for done, impression in @sheet {
+    invariant every ink: Ink {
+      album.count(ink)
+        == @album.count(ink) + @sheet[..done].sum(pressed => count_of(pressed.specks, ink))
+    }
+
+    invariant album.charge
+      == @album.charge + @sheet[..done].sum(pressed => charge_of(pressed.specks))
+
+    album.add_all(impression.specks)
+  }
+
+  @album = album
+  replace(edit @sheet, [])
 }
