@@ -1,0 +1,70 @@
+import shading { Vec2, vec2 }
+import test_tabs { BrowserTab, TestColor, css, open_blank_tab, open_tab, wait }
+import ./scene/layout { Layout }
+
+with test_tabs
+
+// The software GPU is slow, so these tabs only draw when a test looks.
+fn open_studio() -> BrowserTab {
+  tab = open_blank_tab()
+  tab.add_gpu()
+  tab.resize(1100, 640)
+  tab.visit("/")
+  tab.set_gpu_drawing(false)
+  wait(50ms)
+  tab
+}
+
+fn redraw(tab: BrowserTab) {
+  tab.set_gpu_drawing(true)
+  wait(35ms)
+  tab.set_gpu_drawing(false)
+}
+
+// The pixel of the canvas that shows a place on the desk.
+fn pixel_of(tab: BrowserTab, at: Vec2) -> (F64, F64) {
+  box = tab.bounding_box(css("canvas"))
+  layout = Layout.new(vec2(F32(box.width), F32(box.height)))
+  pixel = (at - layout.camera.top_left) / layout.pixel
+  (F64(pixel.x), F64(pixel.y))
+}
+
+fn color_at(tab: BrowserTab, at: Vec2) -> TestColor {
+  (x, y) = pixel_of(tab, at)
+  tab.color_at(css("canvas"), x, y)
+}
+
+fn point_at(tab: BrowserTab, at: Vec2) {
+  (x, y) = pixel_of(tab, at)
+  tab.point_at(css("canvas"), x, y)
+}
+
+fn drag(tab: BrowserTab, from: Vec2, to: Vec2) {
+  point_at(tab, from)
+  tab.pointer_down()
+  point_at(tab, to)
+  tab.pointer_up()
+}
+
+fn glows(color: TestColor) -> Bool { color.b > 130 and color.b > color.r + 50 }
+
+fn is_bare_plate(color: TestColor) -> Bool { max(color.r, max(color.g, color.b)) < 80 }
+
+test "the charge pen leaves a glowing line, and the light pen cuts it" {
+  set_time_limit(2m)
+  tab = open_studio()
+  drag(tab, vec2(20, 50), vec2(120, 50))
+  redraw(tab)
+  expect glows(color_at(tab, vec2(70, 50))) and is_bare_plate(color_at(tab, vec2(70, 150)))
+
+  tab.click("Light pen")
+  drag(tab, vec2(70, 20), vec2(70, 90))
+  redraw(tab)
+  expect is_bare_plate(color_at(tab, vec2(70, 50))) and glows(color_at(tab, vec2(40, 50)))
+}
+
+test "a browser with no GPU is told so" {
+  tab = open_tab("/")
+  wait(50ms)
+  expect tab.is_visible("This page needs WebGPU.")
+}

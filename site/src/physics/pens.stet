@@ -1,0 +1,41 @@
+// The two pens. One sprays charge on the plate, and the other shines a light that lets it drain.
+import shading { Vec2, mix, saturate }
+import ../rules/plate
+import ../rules/workshop { PlateCharge, Workshop, full_charge }
+
+pub type Pen = charge | light
+
+// Where a pen is, in cells from the plate's top left corner, and how wide a mark it makes there.
+pub data Nib { at: Vec2, radius: F32 }
+
+pub fn Nib.mix(self, other: Nib, share: F32) -> Nib {
+  Nib { at: @at.mix(other.at, share), radius: mix(@radius, other.radius, share) }
+}
+
+// Draws a straight line with round ends. Going over a mark again leaves it as it was.
+pub fn draw_line(edit workshop: Workshop, pen: Pen, from: Nib, to: Nib) {
+  reach = max(from.radius, to.radius) + 1
+  (low, high) = (from.at.min(to.at) - reach, from.at.max(to.at) + reach)
+  for row in low.y.to_int_clamped(0, plate.rows)..high.y.to_int_clamped(0, plate.rows) {
+    for column in low.x.to_int_clamped(0, plate.columns)..high.x.to_int_clamped(0, plate.columns) {
+      center = Vec2 { x: F32(column) + 0.5, y: F32(row) + 0.5 }
+      touch(edit workshop, pen, row * plate.columns + column, coverage(center, from, to))
+    }
+  }
+}
+
+// How much of the cell around `center` the line covers, from 0 to 1.
+fn coverage(center: Vec2, from: Nib, to: Nib) -> F32 {
+  span = to.at - from.at
+  nearest = from.mix(to, saturate((center - from.at).dot(span) / max(span.length_squared(), 1e-6)))
+  saturate(nearest.radius + 0.5 - (center - nearest.at).length())
+}
+
+fn touch(edit workshop: Workshop, pen: Pen, cell: plate.Cell, covered: F32) {
+  amount: PlateCharge = (covered * full_charge).round().to_int_clamped(0, full_charge)
+  before = workshop.plate_charges[cell]
+  workshop.set_plate_charge(cell, match pen {
+    :charge => max(before, amount)
+    :light => min(before, full_charge - amount)
+  })
+}
