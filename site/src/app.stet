@@ -1,6 +1,8 @@
 // The page: the desk, and the controls around it.
 import browser
 import icons { Icon }
+import ./rules/powder { Ink }
+import ./scene/inks
 import ./session
 import ./studio { Settings, Tool }
 
@@ -9,8 +11,11 @@ view Page() {
     <header><h1>"Stamps from Static"</h1></header>
     <Desk/>
     <footer>
-      <ToolButton tool={:charge_pen}><Icon name={icons.zap}/>"Charge pen"</ToolButton>
-      <ToolButton tool={:light_pen}><Icon name={icons.flashlight}/>"Light pen"</ToolButton>
+      <ToolButton tool={:pen(:charge)}><Icon name={icons.zap}/>"Charge pen"</ToolButton>
+      <ToolButton tool={:pen(:light)}><Icon name={icons.flashlight}/>"Light pen"</ToolButton>
+      for ink in Ink.all {
+        <ToolButton tool={:puffer(ink)}>{inks.name(ink)}</ToolButton>
+      }
     </footer>
   </main>
 }

@@ -11,13 +11,14 @@ fn open_studio() -> BrowserTab {
   tab.resize(1100, 640)
   tab.visit("/")
   tab.set_gpu_drawing(false)
-  wait(50ms)
+  tab.set_frame_rate(15)
+  wait(200ms)
   tab
 }
 
 fn redraw(tab: BrowserTab) {
   tab.set_gpu_drawing(true)
-  wait(35ms)
+  wait(70ms)
   tab.set_gpu_drawing(false)
 }
 
@@ -61,6 +62,26 @@ test "the charge pen leaves a glowing line, and the light pen cuts it" {
   drag(tab, vec2(70, 20), vec2(70, 90))
   redraw(tab)
   expect is_bare_plate(color_at(tab, vec2(70, 50))) and glows(color_at(tab, vec2(40, 50)))
+}
+
+fn is_pink(color: TestColor) -> Bool { color.r > color.g + 50 and color.r > color.b + 10 }
+
+test "powder hangs in the air at the puffer, and then settles on the charge or in the tray" {
+  set_time_limit(2m)
+  tab = open_studio()
+  drag(tab, vec2(50, 100), vec2(110, 100))
+  tab.click("Pink")
+  point_at(tab, vec2(80, 60))
+  tab.pointer_down()
+  wait(3s)
+  redraw(tab)
+  expect is_pink(color_at(tab, vec2(80, 62)))
+
+  tab.pointer_up()
+  wait(4s)
+  redraw(tab)
+  expect is_pink(color_at(tab, vec2(80, 234))) and not is_pink(color_at(tab, vec2(80, 220)))
+  expect is_pink(color_at(tab, vec2(80, 98))) and is_bare_plate(color_at(tab, vec2(80, 62)))
 }
 
 test "a browser with no GPU is told so" {

@@ -4,9 +4,10 @@ import browser
 import gpu
 import graphics
 import shading { Vec2, vec2 }
+import ./physics/air { step_seconds }
 import ./scene/layout { Layout }
 import ./scene/scene { Scene }
-import ./studio { Settings, Studio, step_seconds }
+import ./studio { Settings, Studio }
 
 // Something that the player has done since the last frame.
 type Input = point(at: Vec2, is_down: Bool)
@@ -42,7 +43,7 @@ task find_gpu {
 task play {
   run while @screen is some(canvas)
 
-  var studio = Studio(), scene: Scene? = none
+  var studio = Studio(u32(Random.below(1_000_000))), scene: Scene? = none
   var last_frame = await Window.next_frame(), unspent = step_seconds / 4.0
   loop {
     now = await Window.next_frame()

@@ -20,8 +20,8 @@ pub const most_in_air = 20_000
 const mobility = 26.0
 
 // A speck can't land on less attraction than this, except by the odd accident that makes fog.
-const least_attraction = 1.2
-const landing_rate = 0.035
+const least_attraction = 0.5
+const landing_rate = 0.002
 const fog_rate = 0.00016
 
 pub type Air { pub readonly field: Field, wind: Wind, dice: Dice, steps: Size = 0 }
@@ -77,11 +77,15 @@ pub fn Air.step(edit self, edit workshop: Workshop, electrode: F64, is_covered: 
 // Even fog stays out of the places that repel, which leaves a clean halo around each mark.
 fn landing_chance(attraction: F64) -> F64 {
   if attraction < -0.25 { return 0.0 }
-  fog_rate + max(attraction - least_attraction, 0.0) * landing_rate
+  fog_rate + max(attraction - least_attraction, 0.0).powi(2) * landing_rate
 }
 
 fn Air.next_place(edit self, speck: Speck, below: Cell?) -> (plate.X, plate.Y) {
-  node = wind.node_of(speck)
+  // Reading the wind from a random spot nearby hides its grid.
+  node = wind.node_at(
+    within_walls(F64(speck.x) + @dice.spread(wind.ticks_per_node)),
+    within_floor(F64(speck.y) + @dice.spread(wind.ticks_per_node)),
+  )
   var rightward = @wind.rightward[node] + @dice.spread(30.0) + toward_middle(speck)
   var downward = @wind.downward[node] + @dice.spread(30.0) + falling_speed(speck)
   if below is some(cell) {

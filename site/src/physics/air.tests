@@ -26,7 +26,7 @@ fn landed_within(workshop: Workshop, reach: Int) -> Int {
 
 test "specks go to the edges first, and leave the center hollow" {
   var workshop = charged_square(), air = Air(1)
-  dust(edit workshop, edit air, 30)
+  dust(edit workshop, edit air, 50)
   (inner, whole) = (landed_within(workshop, 20), landed_within(workshop, 30))
   expect whole > 1000 and inner < whole / 50
   expect workshop.on_plate.size - whole < whole / 20

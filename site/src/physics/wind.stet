@@ -10,7 +10,7 @@ const columns = (plate.columns + 2 * margin) / cells_per_node
 const rows = (plate.rows + 2 * margin) / cells_per_node
 
 // How fast specks leave a crowd, for each unit of slope in its charge.
-const repulsion = 1.1
+const repulsion = 1.8
 const fastest = 110.0
 
 // Air flows along the contours of `stream`, so it swirls but never piles up. `wake` is the part of
@@ -33,10 +33,10 @@ pub fn Wind.new() -> Wind {
   }
 }
 
-pub fn node_of(speck: Speck) -> Size {
-  ticks_per_node = cells_per_node * ticks_per_cell
-  column = (speck.x - plate.first_tick) / ticks_per_node
-  (speck.y - plate.first_tick) / ticks_per_node * columns + column
+pub const ticks_per_node = cells_per_node * ticks_per_cell
+
+pub fn node_at(x: plate.X, y: plate.Y) -> Size {
+  (y - plate.first_tick) / ticks_per_node * columns + (x - plate.first_tick) / ticks_per_node
 }
 
 fn place_of(node: Size) -> (F64, F64) {
@@ -57,7 +57,11 @@ pub fn Wind.stir(edit self, at: Vec2, moved: Vec2) {
 
 pub fn Wind.update(edit self, in_air: [Speck], time: F64) {
   @crowd.values.fill(0.0)
-  for speck in in_air { @crowd.values[node_of(speck)] += F64(speck.charge) }
+  for speck in in_air {
+    @crowd.values[node_at(speck.x, speck.y)] += F64(speck.charge)
+  }
+
+  @crowd.blur(1)
   @crowd.blur(1)
 
   for node in 0..columns * rows {

@@ -1,6 +1,8 @@
 // The plate in its brass frame, and the glow that shows its charge.
 import graphics { RenderPass, Texture }
-import shading { Rgb, Rgba, Vec2, abs, noise, rgb, sin, smoothstep, srgb, vec2 }
+import shading {
+  Rgb, Rgba, Vec2, abs, cos, noise, rgb, saturate, sin, smoothstep, sqrt, srgb, vec2,
+}
 import ./layout { Rect, plate_rect, plate_size }
 import ./paint { inside, over, paint, shadow }
 
@@ -8,11 +10,11 @@ const selenium = srgb(0x17141f)
 const brass = srgb(0xb08d4a)
 const frame_width: F32 = 7
 
-// `charges` has each cell's charge, as a share of the most that it can hold.
-pub fn draw(edit pass: RenderPass, charges: Texture, time: F32, pixel: F32) {
+// `field` has each cell's net charge, its surroundings and its lure, as shares of a full charge.
+pub fn draw(edit pass: RenderPass, field: Texture, time: F32, pixel: F32) {
   frame = plate_rect.grown(frame_width)
   paint(edit pass, frame.grown(14), at => {
-    face = surface(at) + glow(charges.sample(at / plate_size), at, time)
+    face = surface(at) + glow(field.sample(at / plate_size), at, time)
     framed = frame_color(at, pixel).mix(face, inside(plate_rect.distance(at), pixel))
     over(framed.opaque() * inside(frame.distance(at, corner: 4), pixel), shadow(frame, at, 6))
   })
@@ -26,9 +28,17 @@ fn surface(at: Vec2) -> Rgb {
   selenium * ((0.85 + streak * 1.1 + polish * 0.3) * (0.3 + under_frame * 0.7))
 }
 
-fn glow(charge: Rgba, at: Vec2, time: F32) -> Rgb {
-  crackle = noise(at * 0.9 + vec2(sin(time * 0.7), time % 100) * 3)
-  rgb(0.05, 0.12, 0.5) * (charge.r * (0.8 + crackle * 0.4))
+// Charge that powder hasn't yet canceled glows blue, and is brightest where its field reaches the
+// air. Around it, contours of the field creep slowly inward.
+fn glow(field: Rgba, at: Vec2, time: F32) -> Rgb {
+  (net, surroundings, lure) = (saturate(field.r), saturate(field.g), saturate(field.b))
+  drift = vec2(sin(time * 0.31), cos(time * 0.23)) * 40
+  crackle = smoothstep(0.12, 0, abs(noise(at * 0.22 + drift) - noise(at * 0.17 - drift * 0.7)))
+  fringe = saturate(net - surroundings) * net
+  contours = smoothstep(0.75, 1, sin(sqrt(surroundings) * 34 - time * 2.5))
+    * smoothstep(0.002, 0.04, surroundings) * smoothstep(0.25, 0.1, surroundings) * (1 - net)
+  rgb(0.035, 0.05, 0.33) * (net * (0.9 + crackle * 0.35) + surroundings * 0.12 + contours * 0.12)
+    + rgb(0.1, 0.36, 0.8) * (fringe * (0.8 + crackle * 0.6) + lure * net * 0.2)
 }
 
 fn frame_color(at: Vec2, pixel: F32) -> Rgb {

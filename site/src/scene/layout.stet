@@ -6,6 +6,9 @@ pub data Rect { center: Vec2, size: Vec2 }
 
 pub const plate_size = vec2(plate.columns, plate.rows)
 pub const plate_rect = Rect { center: plate_size / 2, size: plate_size }
+pub const tray_rect = Rect { center: vec2(plate_size.x / 2, 225), size: vec2(174, 26) }
+
+pub fn Rect.bottom(self) -> F32 { @center.y + @size.y / 2 }
 
 pub fn Rect.top_left(self) -> Vec2 { @center - @size / 2 }
 
@@ -24,7 +27,7 @@ pub data Layout { camera: Camera2d, pixel: F32 }
 
 // Fits the desk to a canvas of this many pixels.
 pub fn Layout.new(canvas: Vec2) -> Layout {
-  shown = plate_rect.grown(20)
+  shown = Rect { center: vec2(80, 115), size: vec2(200, 264) }
   pixel = max(shown.size.x / max(canvas.x, 1), shown.size.y / max(canvas.y, 1))
   size = canvas * pixel
   Layout { camera: Camera2d { top_left: shown.center - size / 2, size }, pixel }

@@ -3,28 +3,47 @@ import browser
 import gpu
 import graphics { Frame, Sampler, Texture }
 import shading { black, rgba, vec2 }
+import ../physics/field { Field }
+import ../physics/raster { Raster }
 import ../rules/plate
 import ../rules/workshop { full_charge }
 import ../studio { Studio }
 import ./desk
 import ./easel
 import ./layout { Layout }
+import ./specks
+import ./tray { Heap }
 
-pub type Scene { charges: Texture }
+pub type Scene { field: Texture, heap: Heap = Heap() }
 
 pub fn Scene.new() -> Scene {
-  Scene { charges: graphics.create_writable_texture(plate.columns, plate.rows) }
+  Scene { field: graphics.create_writable_texture(plate.columns, plate.rows) }
 }
 
 pub fn Scene.draw(edit self, canvas: HTMLCanvasElement, studio: Studio) {
-  charges = gpu.Buffer.of(studio.workshop.plate_charges.map(charge => F32(charge) / full_charge))
-  @charges.fill((column, row) => rgba(charges.items()[row * plate.columns + column], 0, 0, 0))
+  @copy_field(studio.air.field)
+  @heap.follow(studio.workshop.tray)
 
   frame = Frame.new(canvas)
   layout = Layout.new(vec2(F32(frame.width), F32(frame.height)))
   frame.render_to_screen(black, (edit pass) => {
     pass.camera = layout.camera
     pass.fill(pixel => desk.color_at(pixel.position_2d(), pixel.uv, layout))
-    easel.draw(edit pass, @charges, F32(studio.time), layout.pixel)
+    easel.draw(edit pass, @field, F32(studio.time), layout.pixel)
+    @heap.draw(edit pass, studio.workshop.tray, layout.pixel)
+    specks.draw_landed(edit pass, studio.workshop.on_plate)
+    specks.draw_airborne(edit pass, studio.workshop.in_air)
   })
+}
+
+fn Scene.copy_field(edit self, field: Field) {
+  (net, surroundings, lure) = (shares(field.net), shares(field.surroundings), shares(field.lure))
+  @field.fill((column, row) => {
+    cell = row * plate.columns + column
+    rgba(net.items()[cell], surroundings.items()[cell], lure.items()[cell], 0)
+  })
+}
+
+fn shares(raster: Raster) -> gpu.Buffer<F32> {
+  gpu.Buffer.of(raster.values.map(charge => F32(charge / full_charge)))
 }
