@@ -14,8 +14,13 @@ view Page() {
       <ToolButton tool={:pen(:charge)}><Icon name={icons.zap}/>"Charge pen"</ToolButton>
       <ToolButton tool={:pen(:light)}><Icon name={icons.flashlight}/>"Light pen"</ToolButton>
       for ink in Ink.all {
-        <ToolButton tool={:puffer(ink)}>{inks.name(ink)}</ToolButton>
+        <button on.click={session.choose(Settings { ..session.settings, tool: :puffer, ink })}>
+          {inks.name(ink)}
+        </button>
       }
+      <button on.click={session.order([:charge_plate])}>"Charge all"</button>
+      <button on.click={session.order([:dust(3)])}>"Dust all"</button>
+      <button on.click={session.order([:wipe])}>"Wipe"</button>
     </footer>
   </main>
 }

@@ -84,6 +84,20 @@ test "powder hangs in the air at the puffer, and then settles on the charge or i
   expect is_pink(color_at(tab, vec2(80, 98))) and is_bare_plate(color_at(tab, vec2(80, 62)))
 }
 
+test "the corona wire leaves charge behind it, and the wiper takes it off" {
+  set_time_limit(2m)
+  tab = open_studio()
+  tab.click("Charge all")
+  wait(500ms)
+  redraw(tab)
+  expect glows(color_at(tab, vec2(80, 30))) and is_bare_plate(color_at(tab, vec2(80, 180)))
+
+  tab.click("Wipe")
+  wait(1200ms)
+  redraw(tab)
+  expect not glows(color_at(tab, vec2(80, 30))) and glows(color_at(tab, vec2(80, 180)))
+}
+
 test "a browser with no GPU is told so" {
   tab = open_tab("/")
   wait(50ms)

@@ -4,13 +4,14 @@ import browser
 import gpu
 import graphics
 import shading { Vec2, vec2 }
+import ./jobs { Job }
 import ./physics/air { step_seconds }
 import ./scene/layout { Layout }
 import ./scene/scene { Scene }
 import ./studio { Settings, Studio }
 
 // Something that the player has done since the last frame.
-type Input = point(at: Vec2, is_down: Bool)
+type Input = point(at: Vec2, is_down: Bool) | order(List<Job>)
 
 var inputs: List<Input> = []
 var screen: HTMLCanvasElement? = none
@@ -20,6 +21,8 @@ pub var has_gpu: Bool? = none
 pub fn show_on(canvas: HTMLCanvasElement) { @screen = canvas }
 
 pub fn choose(chosen: Settings) { @settings = chosen }
+
+pub fn order(jobs: List<Job>) { @inputs.push(:order(jobs)) }
 
 pub fn point(event: PointerEvent, is_down: Bool) {
   size = vec2(F32(max(event.width, 1.0)), F32(max(event.height, 1.0)))
@@ -73,5 +76,6 @@ task play {
 fn pass_on(edit studio: Studio, input: Input) {
   match input {
     :point(at, is_down) => studio.point(at, is_down)
+    :order(jobs) => studio.order(jobs)
   }
 }

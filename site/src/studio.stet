@@ -1,45 +1,106 @@
-// The studio: the workshop, and the tools that are used on it.
+// The studio: the workshop, the tools that are used on it, and the jobs that are waiting.
 import shading { Vec2 }
+import ./jobs { Job }
 import ./physics/air { Air, step_seconds }
+import ./physics/dice { Dice }
 import ./physics/pens { Nib, Pen }
+import ./physics/sweeps
+import ./rules/plate
 import ./rules/powder { Ink }
 import ./rules/workshop { Workshop }
 
-pub type Tool = pen(Pen) | puffer(Ink)
+pub type Tool = pen(Pen) | puffer
 
-// What the player has chosen. `pen_radius` is in cells, and `electrode` runs from 0.0 to 1.0.
-pub data Settings { tool: Tool = :pen(:charge), pen_radius: F32 = 4, electrode: F64 = 0.3 }
+// `pen_radius` is in cells, and `electrode` runs from 0.0 to 1.0.
+pub data Settings {
+  tool: Tool = :pen(:charge),
+  pen_radius: F64 = 4.0,
+  ink: Ink = :pink,
+  electrode: F64 = 0.3,
+}
 
-// Whoever is holding a tool. Its nib is in cells from the plate's top left corner.
+// A tool in someone's hand. Its nib is in cells from the plate's top left corner.
 pub data Hand { tool: Tool, nib: Nib, is_down: Bool }
 
 const puff_radius = 9.0
-const specks_per_puff = 130
+const specks_per_puff = 150
 
+// A job dusts with a wider and harder puff than the player's.
+const waft_radius = 24.0
+const specks_per_waft = 260
+
+// The first of `jobs` is under way, and has had `steps_done` steps. `job_hand` is the tool that
+// it's using, if it has one.
 pub type Studio {
   pub readonly workshop: Workshop,
   pub readonly air: Air,
-  pub readonly hand: Hand? = none,
+  pub readonly player_hand: Hand? = none,
+  pub readonly job_hand: Hand? = none,
+  pub readonly jobs: List<Job> = [],
   pub readonly time: F64 = 0.0,
   pub settings: Settings = Settings {},
+  steps_done: Int = 0,
+  dice: Dice,
 }
 
-pub fn Studio.new(seed: u32) -> Studio { Studio { workshop: Workshop(), air: Air(seed) } }
+pub fn Studio.new(seed: u32) -> Studio {
+  Studio { workshop: Workshop(), air: Air(seed), dice: Dice(seed +% 1) }
+}
 
 // Moves the player's hand, which stirs the air, and draws a line if it's pressing a pen.
 pub fn Studio.point(edit self, at: Vec2, is_down: Bool) {
-  nib = Nib { at, radius: @settings.pen_radius }
-  from = if @hand is some(hand) and hand.is_down { hand.nib } else { nib }
-  if @hand is some(hand) { @air.stir(at, at - hand.nib.at) }
-  @hand = Hand { tool: @settings.tool, nib, is_down }
+  nib = Nib { at, radius: F32(@settings.pen_radius) }
+  from = if @player_hand is some(hand) and hand.is_down { hand.nib } else { nib }
+  if @player_hand is some(hand) { @air.stir(at, at - hand.nib.at) }
+  @player_hand = Hand { tool: @settings.tool, nib, is_down }
   if is_down and @settings.tool is :pen(pen) { pens.draw_line(edit @workshop, pen, from, nib) }
+}
+
+pub fn Studio.order(edit self, more: [Job]) { @jobs.extend(more) }
+
+// How far the job that's under way has got, from 0 to 1.
+pub fn Studio.progress(self) -> F32 {
+  job = @jobs.first() else return 0
+  min(F32(@steps_done) * F32(step_seconds) / job.seconds(), 1)
 }
 
 pub fn Studio.step(edit self) {
   @time += step_seconds
-  if @hand is some(Hand { tool: :puffer(ink), nib, is_down: true }) {
-    @air.puff(edit @workshop, ink, nib.at, puff_radius, specks_per_puff)
+  if @player_hand is some(Hand { tool: :puffer, nib, is_down: true }) {
+    @air.puff(edit @workshop, @settings.ink, nib.at, puff_radius, specks_per_puff)
   }
 
-  @air.step(edit @workshop, @settings.electrode)
+  @advance_job()
+  @air.step(edit @workshop, @settings.electrode, is_covered: @jobs.first() is some(:wipe))
+}
+
+fn Studio.advance_job(edit self) {
+  job = @jobs.first() else return
+  from = @progress()
+  @steps_done += 1
+  to = @progress()
+  match job {
+    :charge_plate =>
+      sweeps.charge_rows(edit @workshop, part_of(plate.rows, from), part_of(plate.rows, to))
+    :dust(_) => @waft(from, to)
+    :wipe => {
+      (top, bottom) = (part_of(sweeps.wiper_rows, from), part_of(sweeps.wiper_rows, to))
+      sweeps.wipe_rows(edit @workshop, edit @dice, top, bottom)
+    }
+  }
+
+  if to == 1 {
+    _ = @jobs.remove(0)
+    (@steps_done, @job_hand) = (0, none)
+  }
+}
+
+fn part_of(rows: Int, progress: F32) -> Int { (progress * F32(rows)).to_int_clamped(0, rows) }
+
+fn Studio.waft(edit self, from: F32, to: F32) {
+  (at, is_down) = (jobs.puffer_place(to), to < 1 - jobs.settling_share)
+  @job_hand = Hand { tool: :puffer, nib: Nib { at, radius: 0 }, is_down }
+  if not is_down { return }
+  @air.stir(at, (at - jobs.puffer_place(from)) * 0.2)
+  @air.puff(edit @workshop, @settings.ink, at, waft_radius, specks_per_waft)
 }

@@ -1,7 +1,7 @@
 // What the scene's shaders share.
 import gpu
 import graphics { RenderPass }
-import shading { Rgba, Vec2, saturate, smoothstep, vec2 }
+import shading { Rgb, Rgba, Vec2, saturate, smoothstep, vec2 }
 import ./layout { Rect }
 
 // Colors one rectangle. `color` is given each pixel's place on the desk, and returns a color that's
@@ -17,6 +17,9 @@ pub inline fn paint(edit pass: RenderPass, area: Rect, color: pure fn(Vec2) -> R
 
 // How much of a pixel a shape covers, given the distance to its edge.
 pub fn inside(distance: F32, pixel: F32) -> F32 { saturate(0.5 - distance / pixel) }
+
+// Light is added to what's below, and covers none of it.
+pub fn light(color: Rgb) -> Rgba { color.with_alpha(0) }
 
 pub fn over(top: Rgba, below: Rgba) -> Rgba { top + below * (1 - top.a) }
 

@@ -1,13 +1,14 @@
 // Draws the studio. A Scene has only pictures, so a new one can take over if the GPU is lost.
 import browser
 import gpu
-import graphics { Frame, Sampler, Texture }
+import graphics { Frame, RenderPass, Texture }
 import shading { black, rgba, vec2 }
 import ../physics/field { Field }
 import ../physics/raster { Raster }
 import ../rules/plate
 import ../rules/workshop { full_charge }
 import ../studio { Studio }
+import ./bars
 import ./desk
 import ./easel
 import ./layout { Layout }
@@ -33,7 +34,18 @@ pub fn Scene.draw(edit self, canvas: HTMLCanvasElement, studio: Studio) {
     @heap.draw(edit pass, studio.workshop.tray, layout.pixel)
     specks.draw_landed(edit pass, studio.workshop.on_plate)
     specks.draw_airborne(edit pass, studio.workshop.in_air)
+    draw_job(edit pass, studio, layout)
   })
+}
+
+fn draw_job(edit pass: RenderPass, studio: Studio, layout: Layout) {
+  job = studio.jobs.first() else return
+  match job {
+    :charge_plate =>
+      bars.draw_corona_wire(edit pass, studio.progress(), F32(studio.time), layout.pixel)
+    :wipe => bars.draw_wiper(edit pass, studio.progress(), layout.pixel)
+    :dust(_) => {}
+  }
 }
 
 fn Scene.copy_field(edit self, field: Field) {

@@ -1,0 +1,47 @@
+// The two bars that sweep down the whole plate: a corona wire that charges it, and a wiper with a
+// lamp that cleans it. Each call takes its bar from one row down to another.
+import shading { noise, vec2 }
+import ../rules/plate { ticks_per_cell }
+import ../rules/workshop { Workshop, full_charge }
+import ./dice { Dice }
+
+// The wiper goes on past the plate, to push its powder over the edge.
+pub const wiper_rows = plate.rows + 12
+
+// The lamp leaves one part in this many of the charge trapped in the plate, as a ghost.
+const trapped_part = 6
+
+// Specks that grip harder than this may slip under the wiper.
+const wiper_strength = 90
+
+// The wire is a little dirty, which leaves weaker streaks down the plate.
+pub fn charge_rows(edit workshop: Workshop, from: Int, to: Int) {
+  for column in 0..plate.columns {
+    dirt = noise(vec2(F32(column) * 0.45, 7)).powi(4) * 6
+    level = (full_charge - dirt).round().to_int_clamped(0, full_charge)
+    for row in from..to {
+      cell = row * plate.columns + column
+      workshop.set_plate_charge(cell, max(workshop.plate_charges[cell], level))
+    }
+  }
+}
+
+pub fn wipe_rows(edit workshop: Workshop, edit dice: Dice, from: Int, to: Int) {
+  for cell in min(from, plate.rows) * plate.columns..min(to, plate.rows) * plate.columns {
+    workshop.set_plate_charge(cell, workshop.plate_charges[cell] / trapped_part)
+  }
+
+  for index in reverse 0..workshop.on_plate.size {
+    speck = workshop.on_plate[index]
+    if not (from * ticks_per_cell <= speck.y < to * ticks_per_cell) { continue }
+    if speck.grip <= wiper_strength or dice.chance(0.5) { workshop.dislodge(index) }
+  }
+
+  // The blade pushes the loose powder ahead of it.
+  for index in 0..workshop.in_air.size {
+    speck = workshop.in_air[index]
+    if speck.y < to * ticks_per_cell {
+      workshop.drift(index, speck.x, to * ticks_per_cell + dice.between(0, 4 * ticks_per_cell))
+    }
+  }
+}

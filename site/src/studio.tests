@@ -1,0 +1,55 @@
+import shading { vec2 }
+
+pub fn finish_jobs(edit studio: Studio) {
+  while not studio.jobs.is_empty() { studio.step() }
+}
+
+fn draw_bar(edit studio: Studio, y: F32) {
+  studio.point(vec2(20, y), true)
+  studio.point(vec2(140, y), true)
+  studio.point(vec2(140, y), false)
+}
+
+fn charge_at(studio: Studio, column: Int, row: Int) -> Int {
+  studio.workshop.plate_charges[row * plate.columns + column]
+}
+
+test "the corona wire charges every cell" {
+  var studio = Studio(1)
+  studio.order([:charge_plate])
+  finish_jobs(edit studio)
+  expect studio.workshop.plate_charges.all(charge => charge >= 18)
+}
+
+test "lifting the pen doesn't join one line to the next" {
+  var studio = Studio(1)
+  draw_bar(edit studio, 20)
+  draw_bar(edit studio, 180)
+  expect charge_at(studio, 80, 180) == 24 and charge_at(studio, 80, 100) == 0
+}
+
+test "dusting reaches the top and the bottom of the plate" {
+  var studio = Studio(1)
+  draw_bar(edit studio, 15)
+  draw_bar(edit studio, 185)
+  studio.order([:dust(3)])
+  finish_jobs(edit studio)
+  expect studio.workshop.on_plate.count(speck => speck.y < 20 * 256) > 1500
+  expect studio.workshop.on_plate.count(speck => speck.y > 180 * 256) > 1500
+}
+
+test "a wipe leaves only a ghost of the charge and the powder, and a second leaves no charge" {
+  var studio = Studio(1)
+  draw_bar(edit studio, 100)
+  studio.order([:dust(3)])
+  finish_jobs(edit studio)
+  dusted = studio.workshop.on_plate.size
+
+  studio.order([:wipe])
+  finish_jobs(edit studio)
+  expect charge_at(studio, 80, 100) == 4 and 0 < studio.workshop.on_plate.size < dusted / 10
+
+  studio.order([:wipe])
+  finish_jobs(edit studio)
+  expect studio.workshop.plate_charges.all(charge => charge == 0)
+}
