@@ -1,21 +1,37 @@
 // The jobs that take a while, and run by themselves once they're asked for.
-import shading { Vec2, sin, vec2 }
+import shading { Vec2, saturate, sin, smoothstep, vec2 }
 
-pub type Job = charge_plate | dust(seconds: F32) | wipe
+pub type Job = charge_plate | dust(seconds: F32) | press | wipe
 
 pub fn Job.seconds(self) -> F32 {
   match self {
     :charge_plate => 1.1
     :dust(seconds) => seconds
+    :press => 2.5
     :wipe => 1.3
   }
 }
 
-// A job ends with this share of its time spent waiting for the cloud to settle.
+// Dusting ends with this share of its time spent waiting for the cloud to settle.
 pub const settling_share: F32 = 0.3
 
 // The puffer zigzags up the plate from the bottom, so its cloud falls over what it has done.
 pub fn puffer_place(progress: F32) -> Vec2 {
   along = min(progress / (1 - settling_share), 1)
   vec2(80 + sin(along * 25) * 66, 178 - along * 186)
+}
+
+// A pressing lays the stamp on the plate, rolls it, fixes it in a flash of heat, and puts it back.
+// These say where each of those has got to, from 0 to 1, at some point in the whole job.
+
+pub fn stamp_lift(progress: F32) -> F32 {
+  smoothstep(0, 0.2, progress) * smoothstep(1, 0.82, progress)
+}
+
+pub fn roller_travel(progress: F32) -> F32 { saturate((progress - 0.2) / 0.36) }
+
+pub const fixed_at: F32 = 0.62
+
+pub fn heat(progress: F32) -> F32 {
+  smoothstep(fixed_at - 0.06, fixed_at, progress) * smoothstep(fixed_at + 0.14, fixed_at, progress)
 }

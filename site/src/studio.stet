@@ -4,19 +4,24 @@ import ./jobs { Job }
 import ./physics/air { Air, step_seconds }
 import ./physics/dice { Dice }
 import ./physics/pens { Nib, Pen }
+import ./physics/press { Pressing }
 import ./physics/sweeps
+import ./rules/paper { Stamp }
 import ./rules/plate
 import ./rules/powder { Ink }
 import ./rules/workshop { Workshop }
 
 pub type Tool = pen(Pen) | puffer
 
-// `pen_radius` is in cells, and `electrode` runs from 0.0 to 1.0.
+// `pen_radius` is in cells, and the dials `electrode` and `pull` run from 0.0 to 1.0. `stamp` is
+// the one that will be pressed.
 pub data Settings {
   tool: Tool = :pen(:charge),
   pen_radius: F64 = 4.0,
   ink: Ink = :pink,
   electrode: F64 = 0.3,
+  pull: F64 = 0.55,
+  stamp: Stamp = 0,
 }
 
 // A tool in someone's hand. Its nib is in cells from the plate's top left corner.
@@ -37,6 +42,7 @@ pub type Studio {
   pub readonly player_hand: Hand? = none,
   pub readonly job_hand: Hand? = none,
   pub readonly jobs: List<Job> = [],
+  pub readonly pressing: Pressing? = none,
   pub readonly time: F64 = 0.0,
   pub settings: Settings = Settings {},
   steps_done: Int = 0,
@@ -53,7 +59,9 @@ pub fn Studio.point(edit self, at: Vec2, is_down: Bool) {
   from = if @player_hand is some(hand) and hand.is_down { hand.nib } else { nib }
   if @player_hand is some(hand) { @air.stir(at, at - hand.nib.at) }
   @player_hand = Hand { tool: @settings.tool, nib, is_down }
-  if is_down and @settings.tool is :pen(pen) { pens.draw_line(edit @workshop, pen, from, nib) }
+  if is_down and @pressing is none and @settings.tool is :pen(pen) {
+    pens.draw_line(edit @workshop, pen, from, nib)
+  }
 }
 
 pub fn Studio.order(edit self, more: [Job]) { @jobs.extend(more) }
@@ -71,7 +79,8 @@ pub fn Studio.step(edit self) {
   }
 
   @advance_job()
-  @air.step(edit @workshop, @settings.electrode, is_covered: @jobs.first() is some(:wipe))
+  is_covered = @jobs.first() is some(:press | :wipe)
+  @air.step(edit @workshop, @settings.electrode, is_covered: is_covered)
 }
 
 fn Studio.advance_job(edit self) {
@@ -83,6 +92,7 @@ fn Studio.advance_job(edit self) {
     :charge_plate =>
       sweeps.charge_rows(edit @workshop, part_of(plate.rows, from), part_of(plate.rows, to))
     :dust(_) => @waft(from, to)
+    :press => @press(from, to)
     :wipe => {
       (top, bottom) = (part_of(sweeps.wiper_rows, from), part_of(sweeps.wiper_rows, to))
       sweeps.wipe_rows(edit @workshop, edit @dice, top, bottom)
@@ -91,7 +101,7 @@ fn Studio.advance_job(edit self) {
 
   if to == 1 {
     _ = @jobs.remove(0)
-    (@steps_done, @job_hand) = (0, none)
+    (@steps_done, @job_hand, @pressing) = (0, none, none)
   }
 }
 
@@ -103,4 +113,15 @@ fn Studio.waft(edit self, from: F32, to: F32) {
   if not is_down { return }
   @air.stir(at, (at - jobs.puffer_place(from)) * 0.2)
   @air.puff(edit @workshop, @settings.ink, at, waft_radius, specks_per_waft)
+}
+
+fn Studio.press(edit self, from: F32, to: F32) {
+  if from == 0 {
+    @pressing = Pressing(@workshop, @settings.stamp, @settings.pull, edit @dice)
+  }
+
+  pressing = @pressing else panic("a pressing lasts as long as its job")
+  top = part_of(plate.rows, jobs.roller_travel(from))
+  pressing.roll(edit @workshop, top, part_of(plate.rows, jobs.roller_travel(to)))
+  if from < jobs.fixed_at <= to { pressing.finish(edit @workshop) }
 }

@@ -53,3 +53,21 @@ test "a wipe leaves only a ghost of the charge and the powder, and a second leav
   finish_jobs(edit studio)
   expect studio.workshop.plate_charges.all(charge => charge == 0)
 }
+
+test "a pressing prints on the stamp that was chosen when it began, and keeps pens off the plate" {
+  var studio = Studio(1)
+  draw_bar(edit studio, 100)
+  studio.settings.stamp = 4
+  studio.order([:dust(3)])
+  finish_jobs(edit studio)
+  dusted = studio.workshop.on_plate.size
+
+  studio.order([:press])
+  studio.step()
+  studio.settings.stamp = 1
+  draw_bar(edit studio, 30)
+  finish_jobs(edit studio)
+  expect studio.workshop.sheet.map(pressed => Int(pressed.stamp)) == [4]
+  expect dusted * 8 / 10 < studio.workshop.sheet[0].specks.size < dusted
+  expect studio.workshop.loose.is_empty() and charge_at(studio, 80, 30) == 0
+}

@@ -8,9 +8,8 @@ pub const stamp_count = stamps_across * stamps_down
 // Stamps are numbered row by row, from the top left.
 pub type Stamp = Int where 0 <= it < stamp_count
 
-// The paper never lies quite true in the press. `right` and `down` are in ticks, and `turn` is in
-// thousandths of a radian.
-pub data Slip { right: Int = 0, down: Int = 0, turn: Int = 0 }
+// The paper never lies quite true in the press. This is how far out it was, in ticks.
+pub data Slip { right: Int = 0, down: Int = 0 }
 
 // What one pressing left on one stamp. Each speck keeps the place that it had on the plate.
 pub data Impression { stamp: Stamp, slip: Slip, specks: List<Speck> }
