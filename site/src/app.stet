@@ -20,6 +20,7 @@ view Page() {
       }
       <button on.click={session.order([:charge_plate])}>"Charge all"</button>
       <button on.click={session.order([:dust(3)])}>"Dust all"</button>
+      <button on.click={session.order([:press])}>"Press"</button>
       <button on.click={session.order([:wipe])}>"Wipe"</button>
     </footer>
   </main>
@@ -33,12 +34,21 @@ view Desk() {
     session.point(event, is_pressed)
   }
 
+  fn begin(event: PointerEvent) {
+    if event.button != 0 { return }
+    if session.stamp_under(event) is some(stamp) {
+      session.choose(Settings { ..session.settings, stamp })
+    } else {
+      follow(event, true)
+    }
+  }
+
   <div class="desk">
     <canvas
       role="img"
-      aria-label="A printmaker's desk, with a plate to draw on in electric charge."
+      aria-label="A printmaker's desk, with a plate to draw on in electric charge, and a sheet of six stamps."
       on.mount={session.show_on(element)}
-      on.pointerdown={follow(event, event.button == 0)}
+      on.pointerdown={begin(event)}
       on.pointermove={follow(event, @is_down)}
       on.pointerup={follow(event, false)}
       on.pointercancel={follow(event, false)}

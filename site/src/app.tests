@@ -16,10 +16,16 @@ fn open_studio() -> BrowserTab {
   tab
 }
 
-fn redraw(tab: BrowserTab) {
+fn redraw(tab: BrowserTab, duration: Duration = 70ms) {
   tab.set_gpu_drawing(true)
-  wait(70ms)
+  wait(duration)
   tab.set_gpu_drawing(false)
+}
+
+// The page looks for a new GPU after two seconds, and then draws every print again.
+fn restart_gpu(tab: BrowserTab) {
+  tab.lose_gpu(missing_for: 1s)
+  redraw(tab, duration: 2150ms)
 }
 
 // The pixel of the canvas that shows a place on the desk.
@@ -96,6 +102,50 @@ test "the corona wire leaves charge behind it, and the wiper takes it off" {
   wait(1200ms)
   redraw(tab)
   expect not glows(color_at(tab, vec2(80, 30))) and glows(color_at(tab, vec2(80, 180)))
+}
+
+// The place on the desk for a cell of a stamp. This is worked out by hand, for the wide layout.
+fn on_stamp(across: F32, down: F32, cell: Vec2) -> Vec2 {
+  vec2(210 + across * 88, 11 + down * 108) + cell / 2
+}
+
+fn is_paper(color: TestColor) -> Bool { color.r > 225 and color.g > 215 and color.b > 195 }
+
+// Leaves pink powder on a bar of charge across the top left of the plate.
+fn dust_a_bar(tab: BrowserTab) {
+  tab.click("Charge pen")
+  drag(tab, vec2(30, 50), vec2(60, 50))
+  tab.click("Pink")
+  point_at(tab, vec2(45, 40))
+  tab.pointer_down()
+  wait(1s)
+  tab.pointer_up()
+}
+
+test "the chosen stamp is lifted onto the plate, rolled, and put back with its print" {
+  set_time_limit(2m)
+  tab = open_studio()
+  dust_a_bar(tab)
+  drag(tab, on_stamp(2, 1, vec2(80, 100)), on_stamp(2, 1, vec2(80, 100)))
+  tab.click("Press")
+  wait(1s)
+  redraw(tab)
+  expect is_pink(color_at(tab, vec2(45, 50))) and is_paper(color_at(tab, vec2(80, 185)))
+  expect not is_paper(color_at(tab, on_stamp(2, 1, vec2(80, 100))))
+
+  // A print is only drawn once, as it's fixed, so the tab has to be drawing then.
+  wait(350ms)
+  redraw(tab, duration: 300ms)
+  wait(850ms)
+  redraw(tab)
+  expect is_pink(color_at(tab, on_stamp(2, 1, vec2(45, 50))))
+  expect is_paper(color_at(tab, on_stamp(2, 1, vec2(115, 50))))
+  expect is_paper(color_at(tab, on_stamp(0, 0, vec2(45, 50))))
+  expect is_bare_plate(color_at(tab, vec2(80, 185)))
+
+  // The print is still there when the GPU has been lost and found again.
+  restart_gpu(tab)
+  expect is_pink(color_at(tab, on_stamp(2, 1, vec2(45, 50))))
 }
 
 test "a browser with no GPU is told so" {

@@ -6,6 +6,7 @@ import graphics
 import shading { Vec2, vec2 }
 import ./jobs { Job }
 import ./physics/air { step_seconds }
+import ./rules/paper { Stamp }
 import ./scene/layout { Layout }
 import ./scene/scene { Scene }
 import ./studio { Settings, Studio }
@@ -24,9 +25,16 @@ pub fn choose(chosen: Settings) { @settings = chosen }
 
 pub fn order(jobs: List<Job>) { @inputs.push(:order(jobs)) }
 
-pub fn point(event: PointerEvent, is_down: Bool) {
-  size = vec2(F32(max(event.width, 1.0)), F32(max(event.height, 1.0)))
-  @inputs.push(:point(Layout.new(size).on_desk(vec2(F32(event.x), F32(event.y)) / size), is_down))
+pub fn point(event: PointerEvent, is_down: Bool) { @inputs.push(:point(place_of(event), is_down)) }
+
+pub fn stamp_under(event: PointerEvent) -> Stamp? { layout_of(event).stamp_at(place_of(event)) }
+
+fn layout_of(event: PointerEvent) -> Layout {
+  Layout.new(vec2(F32(event.width), F32(event.height)))
+}
+
+fn place_of(event: PointerEvent) -> Vec2 {
+  layout_of(event).on_desk(vec2(F32(event.x), F32(event.y)))
 }
 
 // A browser may take its GPU away, as after a long sleep, and then have none for a while.

@@ -1,4 +1,4 @@
-// The bars that sweep down the plate.
+// The bars that sweep down the plate: the corona wire, the wiper and the roller.
 import graphics { RenderPass }
 import shading { Rgb, Rgba, Vec2, abs, exp, noise, rgb, sin, smoothstep, srgb, vec2 }
 import ../physics/sweeps { wiper_rows }
@@ -6,6 +6,7 @@ import ./layout { Rect, plate_size }
 import ./paint { inside, light, over, paint, shadow }
 
 const steel = srgb(0xa9b0b8)
+const rubber = srgb(0xa8362a)
 
 fn bar(y: F32, thickness: F32) -> Rect {
   Rect { center: vec2(plate_size.x / 2, y), size: vec2(plate_size.x + 20, thickness) }
@@ -38,5 +39,15 @@ pub fn draw_wiper(edit pass: RenderPass, progress: F32, pixel: F32) {
     distance = max(blade.distance(at), 0)
     lamp = rgb(1, 0.9, 0.6) * (exp(-distance / 7) * smoothstep(30, 10, distance) * 0.4)
     over(rod(blade, steel, at, pixel), light(lamp * smoothstep(-3, 3, at.y - blade.center.y)))
+  })
+}
+
+// The roller fades in at the top of the plate, and out at the bottom.
+pub fn draw_roller(edit pass: RenderPass, travel: F32, pixel: F32) {
+  roller = bar(travel * plate_size.y, 17)
+  opacity = smoothstep(0, 0.04, travel) * smoothstep(1, 0.96, travel)
+  paint(edit pass, roller.grown(8), at => {
+    is_axle = abs(at.x - roller.center.x) > plate_size.x / 2 + 4
+    rod(roller, if is_axle { steel } else { rubber }, at, pixel) * opacity
   })
 }

@@ -1,5 +1,6 @@
 // Where things are on the desk. Its units are the plate's cells, from the plate's top left corner.
 import shading { Camera2d, Quad, Vec2, vec2 }
+import ../rules/paper { Stamp, stamp_count, stamps_across, stamps_down }
 import ../rules/plate
 
 pub data Rect { center: Vec2, size: Vec2 }
@@ -7,6 +8,19 @@ pub data Rect { center: Vec2, size: Vec2 }
 pub const plate_size = vec2(plate.columns, plate.rows)
 pub const plate_rect = Rect { center: plate_size / 2, size: plate_size }
 pub const tray_rect = Rect { center: vec2(plate_size.x / 2, 225), size: vec2(174, 26) }
+
+// A stamp is the size of the plate with a border, and a sheet has a selvage around its stamps. On
+// the desk, the sheet is drawn at half that size.
+pub const stamp_border = 8
+pub const selvage: F32 = 28
+pub const stamp_size = plate_size + stamp_border * 2
+pub const sheet_size = stamp_size * vec2(stamps_across, stamps_down) + selvage * 2
+
+pub fn Rect.nowhere() -> Rect { Rect { center: vec2(-9999, -9999), size: Vec2.zero() } }
+
+pub fn Rect.mix(self, other: Rect, share: F32) -> Rect {
+  Rect { center: @center.mix(other.center, share), size: @size.mix(other.size, share) }
+}
 
 pub fn Rect.bottom(self) -> F32 { @center.y + @size.y / 2 }
 
@@ -22,16 +36,48 @@ pub fn Rect.distance(self, to: Vec2, corner: F32 = 0) -> F32 {
   beyond.max(Vec2.zero()).length() + min(max(beyond.x, beyond.y), 0) - corner
 }
 
-// `pixel` is the size of one of the canvas's pixels.
-pub data Layout { camera: Camera2d, pixel: F32 }
-
-// Fits the desk to a canvas of this many pixels.
-pub fn Layout.new(canvas: Vec2) -> Layout {
-  shown = Rect { center: vec2(80, 115), size: vec2(200, 264) }
-  pixel = max(shown.size.x / max(canvas.x, 1), shown.size.y / max(canvas.y, 1))
-  size = canvas * pixel
-  Layout { camera: Camera2d { top_left: shown.center - size / 2, size }, pixel }
+// Where a stamp is, on a sheet that's at `sheet`.
+pub fn stamp_in(sheet: Rect, stamp: Stamp) -> Rect {
+  scale = sheet.size.x / sheet_size.x
+  slot = vec2(F32(stamp % stamps_across), F32(stamp / stamps_across))
+  Rect {
+    center: sheet.top_left() + ((slot + 0.5) * stamp_size + selvage) * scale,
+    size: stamp_size * scale,
+  }
 }
 
-// `uv` runs from (0, 0) to (1, 1) across the canvas.
-pub fn Layout.on_desk(self, uv: Vec2) -> Vec2 { @camera.top_left + uv * @camera.size }
+// `pixel` is the size of one of the canvas's pixels.
+pub data Layout { camera: Camera2d, pixel: F32, sheet: Rect }
+
+// Fits the desk to a canvas of this many pixels. The sheet goes beside the plate or below it,
+// whichever lets them be larger.
+pub fn Layout.new(canvas: Vec2) -> Layout {
+  beside = fit(canvas, shown: Rect { center: vec2(238, 115), size: vec2(526, 266) }, sheet: Rect {
+    center: vec2(338, 115),
+    size: sheet_size / 2,
+  })
+
+  below = fit(canvas, shown: Rect { center: vec2(80, 228), size: vec2(256, 488) }, sheet: Rect {
+    center: vec2(80, 356),
+    size: sheet_size * 0.42,
+  })
+
+  if beside.pixel <= below.pixel { beside } else { below }
+}
+
+fn fit(canvas: Vec2, shown: Rect, sheet: Rect) -> Layout {
+  pixel = max(shown.size.x / max(canvas.x, 1), shown.size.y / max(canvas.y, 1))
+  size = canvas * pixel
+  Layout { camera: Camera2d { top_left: shown.center - size / 2, size }, pixel, sheet }
+}
+
+pub fn Layout.stamp_at(self, at: Vec2) -> Stamp? {
+  for stamp in 0..stamp_count {
+    if stamp_in(@sheet, stamp).distance(at) <= 0 { return stamp }
+  }
+
+  none
+}
+
+// The place that one of the canvas's pixels shows.
+pub fn Layout.on_desk(self, pixel: Vec2) -> Vec2 { @camera.top_left + pixel * @pixel }

@@ -2,8 +2,10 @@
 import browser
 import gpu
 import graphics { Frame, RenderPass, Texture }
-import shading { black, rgba, vec2 }
+import shading { black, rgb, rgba, smoothstep, vec2 }
+import ../jobs
 import ../physics/field { Field }
+import ../physics/press { Pressing }
 import ../physics/raster { Raster }
 import ../rules/plate
 import ../rules/workshop { full_charge }
@@ -11,30 +13,37 @@ import ../studio { Studio }
 import ./bars
 import ./desk
 import ./easel
-import ./layout { Layout }
+import ./layout { Layout, Rect, plate_rect, stamp_in, stamp_size }
+import ./paint { light, paint }
+import ./prints { Prints, slip_in_cells }
+import ./sheet
 import ./specks
 import ./tray { Heap }
 
-pub type Scene { field: Texture, heap: Heap = Heap() }
+pub type Scene { field: Texture, prints: Prints, heap: Heap = Heap() }
 
 pub fn Scene.new() -> Scene {
-  Scene { field: graphics.create_writable_texture(plate.columns, plate.rows) }
+  Scene { field: graphics.create_writable_texture(plate.columns, plate.rows), prints: Prints() }
 }
 
 pub fn Scene.draw(edit self, canvas: HTMLCanvasElement, studio: Studio) {
   @copy_field(studio.air.field)
   @heap.follow(studio.workshop.tray)
+  @prints.follow(studio.workshop.sheet)
 
   frame = Frame.new(canvas)
   layout = Layout.new(vec2(F32(frame.width), F32(frame.height)))
   frame.render_to_screen(black, (edit pass) => {
     pass.camera = layout.camera
     pass.fill(pixel => desk.color_at(pixel.position_2d(), pixel.uv, layout))
+    sheet.draw(edit pass, @prints, layout.sheet, studio.pressing?.stamp, layout.pixel)
+    sheet.draw_marker(edit pass, stamp_in(layout.sheet, studio.settings.stamp), layout.pixel)
     easel.draw(edit pass, @field, F32(studio.time), layout.pixel)
     @heap.draw(edit pass, studio.workshop.tray, layout.pixel)
     specks.draw_landed(edit pass, studio.workshop.on_plate)
     specks.draw_airborne(edit pass, studio.workshop.in_air)
     draw_job(edit pass, studio, layout)
+    if studio.pressing is some(pressing) { @draw_pressing(edit pass, studio, pressing, layout) }
   })
 }
 
@@ -46,6 +55,28 @@ fn draw_job(edit pass: RenderPass, studio: Studio, layout: Layout) {
     :wipe => bars.draw_wiper(edit pass, studio.progress(), layout.pixel)
     :dust(_) | :press => {}
   }
+}
+
+fn Scene.draw_pressing(
+  self,
+  edit pass: RenderPass,
+  studio: Studio,
+  pressing: Pressing,
+  layout: Layout,
+) {
+  progress = studio.progress()
+  in_press = Rect { center: plate_rect.center - slip_in_cells(pressing.slip), size: stamp_size }
+  place = stamp_in(layout.sheet, pressing.stamp).mix(in_press, jobs.stamp_lift(progress))
+  sheet.draw_lifted(edit pass, @prints, pressing.stamp, place, layout.pixel)
+  specks.draw_landed(edit pass, studio.workshop.loose)
+  bars.draw_roller(edit pass, jobs.roller_travel(progress), layout.pixel)
+
+  flash = rgb(1, 0.42, 0.1) * (jobs.heat(progress) * 0.5)
+  paint(
+    edit pass,
+    place.grown(40),
+    at => light(flash * smoothstep(40, -30, place.distance(at, corner: 30)).powi(2)),
+  )
 }
 
 fn Scene.copy_field(edit self, field: Field) {
