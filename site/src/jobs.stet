@@ -1,11 +1,13 @@
 // The jobs that take a while, and run by themselves once they're asked for.
 import shading { Vec2, saturate, sin, smoothstep, vec2 }
+import ./art/sketch { Mark }
 
-pub type Job = charge_plate | dust(seconds: F32) | press | wipe
+pub type Job = charge_plate | draw(List<Mark>) | dust(seconds: F32) | press | wipe
 
 pub fn Job.seconds(self) -> F32 {
   match self {
     :charge_plate => 1.1
+    :draw(marks) => (F32(marks.size) / 120).clamp(0.4, 5)
     :dust(seconds) => seconds
     :press => 2.5
     :wipe => 1.3

@@ -1,5 +1,6 @@
 // The studio: the workshop, the tools that are used on it, and the jobs that are waiting.
 import shading { Vec2 }
+import ./art/sketch { Mark }
 import ./jobs { Job }
 import ./physics/air { Air, step_seconds }
 import ./physics/dice { Dice }
@@ -91,6 +92,7 @@ fn Studio.advance_job(edit self) {
   match job {
     :charge_plate =>
       sweeps.charge_rows(edit @workshop, part_of(plate.rows, from), part_of(plate.rows, to))
+    :draw(marks) => @draw(marks[part_of(marks.size, from)..part_of(marks.size, to)])
     :dust(_) => @waft(from, to)
     :press => @press(from, to)
     :wipe => {
@@ -105,7 +107,14 @@ fn Studio.advance_job(edit self) {
   }
 }
 
-fn part_of(rows: Int, progress: F32) -> Int { (progress * F32(rows)).to_int_clamped(0, rows) }
+fn part_of(whole: Int, progress: F32) -> Int { (progress * F32(whole)).to_int_clamped(0, whole) }
+
+fn Studio.draw(edit self, marks: [Mark]) {
+  for mark in marks {
+    pens.draw_line(edit @workshop, mark.pen, mark.from, mark.to)
+    @job_hand = Hand { tool: :pen(mark.pen), nib: mark.to, is_down: true }
+  }
+}
 
 fn Studio.waft(edit self, from: F32, to: F32) {
   (at, is_down) = (jobs.puffer_place(to), to < 1 - jobs.settling_share)

@@ -1,4 +1,5 @@
 import shading { vec2 }
+import ./art/sketch { Sketch }
 
 pub fn finish_jobs(edit studio: Studio) {
   while not studio.jobs.is_empty() { studio.step() }
@@ -70,4 +71,16 @@ test "a pressing prints on the stamp that was chosen when it began, and keeps pe
   expect studio.workshop.sheet.map(pressed => Int(pressed.stamp)) == [4]
   expect dusted * 8 / 10 < studio.workshop.sheet[0].specks.size < dusted
   expect studio.workshop.loose.is_empty() and charge_at(studio, 80, 30) == 0
+}
+
+test "a sketch is drawn a little at a time, with the pen at its tip" {
+  var studio = Studio(1), sketch = Sketch()
+  sketch.line(2, [(10, 50), (150, 50)])
+  studio.order([:draw(sketch.marks)])
+  for _ in 0..12 { studio.step() }
+  expect charge_at(studio, 60, 50) == 24 and charge_at(studio, 100, 50) == 0
+  expect studio.job_hand is some(hand) and 60 < hand.nib.at.x < 100
+
+  finish_jobs(edit studio)
+  expect charge_at(studio, 149, 50) == 24 and studio.job_hand is none
 }

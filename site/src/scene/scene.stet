@@ -53,7 +53,7 @@ fn draw_job(edit pass: RenderPass, studio: Studio, layout: Layout) {
     :charge_plate =>
       bars.draw_corona_wire(edit pass, studio.progress(), F32(studio.time), layout.pixel)
     :wipe => bars.draw_wiper(edit pass, studio.progress(), layout.pixel)
-    :dust(_) | :press => {}
+    else => {}
   }
 }
 
