@@ -1,27 +1,40 @@
 // The page: the desk, and the controls around it.
 import browser
 import icons { Icon }
+import ./jobs { Setup }
 import ./rules/powder { Ink }
 import ./scene/inks
 import ./session
-import ./studio { Settings, Tool }
+import ./studio { Tool }
+
+var tool: Tool = :pen(:charge)
+
+fn choose_ink(ink: Ink) {
+  @tool = :puffer
+  session.send(:set_up(Setup { ..session.setup, ink }))
+}
 
 view Page() {
   <main class="dark">
-    <header><h1>"Stamps from Static"</h1></header>
+    <header>
+      <h1>"Stamps from Static"</h1>
+      if session.is_working {
+        <button on.click={session.send(:stop)}>"Stop"</button>
+      } else {
+        <button on.click={session.send(:let_her_work)}>"Let her print"</button>
+      }
+    </header>
     <Desk/>
     <footer>
-      <ToolButton tool={:pen(:charge)}><Icon name={icons.zap}/>"Charge pen"</ToolButton>
-      <ToolButton tool={:pen(:light)}><Icon name={icons.flashlight}/>"Light pen"</ToolButton>
+      <ToolButton choice={:pen(:charge)}><Icon name={icons.zap}/>"Charge pen"</ToolButton>
+      <ToolButton choice={:pen(:light)}><Icon name={icons.flashlight}/>"Light pen"</ToolButton>
       for ink in Ink.all {
-        <button on.click={session.choose(Settings { ..session.settings, tool: :puffer, ink })}>
-          {inks.name(ink)}
-        </button>
+        <button on.click={choose_ink(ink)}>{inks.name(ink)}</button>
       }
-      <button on.click={session.order([:charge_plate])}>"Charge all"</button>
-      <button on.click={session.order([:dust(3)])}>"Dust all"</button>
-      <button on.click={session.order([:press])}>"Press"</button>
-      <button on.click={session.order([:wipe])}>"Wipe"</button>
+      <button on.click={session.send(:order([:charge_plate]))}>"Charge all"</button>
+      <button on.click={session.send(:order([:dust(3)]))}>"Dust all"</button>
+      <button on.click={session.send(:order([:press]))}>"Press"</button>
+      <button on.click={session.send(:order([:wipe]))}>"Wipe"</button>
     </footer>
   </main>
 }
@@ -31,13 +44,13 @@ view Desk() {
 
   fn follow(event: PointerEvent, is_pressed: Bool) {
     @is_down = is_pressed
-    session.point(event, is_pressed)
+    session.point(event, @tool, 4.0, is_pressed)
   }
 
   fn begin(event: PointerEvent) {
     if event.button != 0 { return }
     if session.stamp_under(event) is some(stamp) {
-      session.choose(Settings { ..session.settings, stamp })
+      session.send(:set_up(Setup { ..session.setup, stamp }))
     } else {
       follow(event, true)
     }
@@ -57,11 +70,6 @@ view Desk() {
   </div>
 }
 
-view ToolButton(tool: Tool, children: view()) {
-  <button
-    aria-pressed={session.settings.tool == tool}
-    on.click={session.choose(Settings { ..session.settings, tool })}
-  >
-    children()
-  </button>
+view ToolButton(choice: Tool, children: view()) {
+  <button aria-pressed={@tool == choice} on.click={@tool = choice}>children()</button>
 }

@@ -5,14 +5,13 @@ import ./scene/layout { Layout }
 with test_tabs
 
 // The software GPU is slow, so these tabs only draw when a test looks.
-fn open_studio() -> BrowserTab {
+fn open_studio(address: Str = "/?blank") -> BrowserTab {
   tab = open_blank_tab()
   tab.add_gpu()
   tab.resize(1100, 640)
-  tab.visit("/")
-  tab.set_gpu_drawing(false)
+  tab.visit(address)
   tab.set_frame_rate(15)
-  wait(200ms)
+  redraw(tab, duration: 150ms)
   tab
 }
 

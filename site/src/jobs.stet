@@ -1,11 +1,17 @@
 // The jobs that take a while, and run by themselves once they're asked for.
 import shading { Vec2, saturate, sin, smoothstep, vec2 }
 import ./art/sketch { Mark }
+import ./rules/paper { Stamp }
+import ./rules/powder { Ink }
 
-pub type Job = charge_plate | draw(List<Mark>) | dust(seconds: F32) | press | wipe
+// How the next print will be made. The dials `electrode` and `pull` run from 0.0 to 1.0.
+pub data Setup { ink: Ink = :pink, electrode: F64 = 0.3, pull: F64 = 0.55, stamp: Stamp = 0 }
+
+pub type Job = set_up(Setup) | charge_plate | draw(List<Mark>) | dust(seconds: F32) | press | wipe
 
 pub fn Job.seconds(self) -> F32 {
   match self {
+    :set_up(_) => 0.05
     :charge_plate => 1.1
     :draw(marks) => (F32(marks.size) / 120).clamp(0.4, 5)
     :dust(seconds) => seconds

@@ -1,31 +1,40 @@
-// Runs the studio while the page is open: it passes on what the player does, steps the studio 60
+// Runs the world while the page is open: it passes on what the player does, steps the world 60
 // times a second, and draws it on each frame.
 import browser
 import gpu
 import graphics
 import shading { Vec2, vec2 }
-import ./jobs { Job }
+import ./jobs { Setup }
 import ./physics/air { step_seconds }
+import ./physics/pens { Nib }
 import ./rules/paper { Stamp }
 import ./scene/layout { Layout }
 import ./scene/scene { Scene }
-import ./studio { Settings, Studio }
+import ./studio { Hand, Tool }
+import ./world { Input, World }
 
-// Something that the player has done since the last frame.
-type Input = point(at: Vec2, is_down: Bool) | order(List<Job>)
-
-var inputs: List<Input> = []
 var screen: HTMLCanvasElement? = none
-pub var settings = Settings {}
 pub var has_gpu: Bool? = none
+
+// What the player has done since the last frame.
+var inputs: List<Input> = []
+
+// These follow the world.
+pub var setup = Setup {}
+pub var is_working = false
 
 pub fn show_on(canvas: HTMLCanvasElement) { @screen = canvas }
 
-pub fn choose(chosen: Settings) { @settings = chosen }
+pub fn send(input: Input) {
+  @inputs.push(input)
 
-pub fn order(jobs: List<Job>) { @inputs.push(:order(jobs)) }
+  // A second change may come before the next frame, and has to build on this one.
+  if input is :set_up(chosen) { @setup = chosen }
+}
 
-pub fn point(event: PointerEvent, is_down: Bool) { @inputs.push(:point(place_of(event), is_down)) }
+pub fn point(event: PointerEvent, tool: Tool, radius: F64, is_down: Bool) {
+  send(:point(Hand { tool, nib: Nib { at: place_of(event), radius: F32(radius) }, is_down }))
+}
 
 pub fn stamp_under(event: PointerEvent) -> Stamp? { layout_of(event).stamp_at(place_of(event)) }
 
@@ -50,11 +59,11 @@ task find_gpu {
   }
 }
 
-// The studio outlasts the GPU, and stands still while there's none.
+// The world outlasts the GPU, and stands still while there's none.
 task play {
   run while @screen is some(canvas)
 
-  var studio = Studio(u32(Random.below(1_000_000))), scene: Scene? = none
+  var world = open_world(), scene: Scene? = none
   var last_frame = await Window.next_frame(), unspent = step_seconds / 4.0
   loop {
     now = await Window.next_frame()
@@ -68,22 +77,21 @@ task play {
       continue
     }
 
-    studio.settings = @settings
-    for input in fresh_inputs { pass_on(edit studio, input) }
+    for input in fresh_inputs { world.accept(input) }
     while unspent >= step_seconds {
-      studio.step()
+      world.step()
       unspent -= step_seconds
     }
 
+    @setup = world.studio.setup
+    @is_working = world.is_hers or not world.studio.jobs.is_empty()
     graphics.resize_to_display(canvas)
     if scene is none { scene = Scene() }
-    if edit scene is some(shown) { shown.draw(canvas, studio) }
+    if edit scene is some(shown) { shown.draw(canvas, world.studio) }
   }
 }
 
-fn pass_on(edit studio: Studio, input: Input) {
-  match input {
-    :point(at, is_down) => studio.point(at, is_down)
-    :order(jobs) => studio.order(jobs)
-  }
+fn open_world() -> World {
+  seed = u32(Random.below(1_000_000))
+  if Window.address().ends_with("?blank") { World(seed) } else { World.under_way(seed) }
 }

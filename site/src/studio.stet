@@ -1,29 +1,15 @@
 // The studio: the workshop, the tools that are used on it, and the jobs that are waiting.
-import shading { Vec2 }
 import ./art/sketch { Mark }
-import ./jobs { Job }
+import ./jobs { Job, Setup }
 import ./physics/air { Air, step_seconds }
 import ./physics/dice { Dice }
 import ./physics/pens { Nib, Pen }
 import ./physics/press { Pressing }
 import ./physics/sweeps
-import ./rules/paper { Stamp }
 import ./rules/plate
-import ./rules/powder { Ink }
 import ./rules/workshop { Workshop }
 
 pub type Tool = pen(Pen) | puffer
-
-// `pen_radius` is in cells, and the dials `electrode` and `pull` run from 0.0 to 1.0. `stamp` is
-// the one that will be pressed.
-pub data Settings {
-  tool: Tool = :pen(:charge),
-  pen_radius: F64 = 4.0,
-  ink: Ink = :pink,
-  electrode: F64 = 0.3,
-  pull: F64 = 0.55,
-  stamp: Stamp = 0,
-}
 
 // A tool in someone's hand. Its nib is in cells from the plate's top left corner.
 pub data Hand { tool: Tool, nib: Nib, is_down: Bool }
@@ -45,7 +31,7 @@ pub type Studio {
   pub readonly jobs: List<Job> = [],
   pub readonly pressing: Pressing? = none,
   pub readonly time: F64 = 0.0,
-  pub settings: Settings = Settings {},
+  pub setup: Setup = Setup {},
   steps_done: Int = 0,
   dice: Dice,
 }
@@ -55,17 +41,31 @@ pub fn Studio.new(seed: u32) -> Studio {
 }
 
 // Moves the player's hand, which stirs the air, and draws a line if it's pressing a pen.
-pub fn Studio.point(edit self, at: Vec2, is_down: Bool) {
-  nib = Nib { at, radius: F32(@settings.pen_radius) }
-  from = if @player_hand is some(hand) and hand.is_down { hand.nib } else { nib }
-  if @player_hand is some(hand) { @air.stir(at, at - hand.nib.at) }
-  @player_hand = Hand { tool: @settings.tool, nib, is_down }
-  if is_down and @pressing is none and @settings.tool is :pen(pen) {
-    pens.draw_line(edit @workshop, pen, from, nib)
+pub fn Studio.point(edit self, hand: Hand) {
+  before = @player_hand else hand
+  @player_hand = hand
+  @air.stir(hand.nib.at, hand.nib.at - before.nib.at)
+  if hand.is_down and @pressing is none and hand.tool is :pen(pen) {
+    pens.draw_line(
+      edit @workshop,
+      pen,
+      if before.is_down { before.nib } else { hand.nib },
+      hand.nib,
+    )
   }
 }
 
 pub fn Studio.order(edit self, more: [Job]) { @jobs.extend(more) }
+
+// Drops every job, except that a stamp which is in the press has to come out again.
+pub fn Studio.stop(edit self) {
+  if @pressing is none {
+    @jobs.clear()
+    @clear_up()
+  } else {
+    @jobs.truncate(1)
+  }
+}
 
 // How far the job that's under way has got, from 0 to 1.
 pub fn Studio.progress(self) -> F32 {
@@ -76,20 +76,46 @@ pub fn Studio.progress(self) -> F32 {
 pub fn Studio.step(edit self) {
   @time += step_seconds
   if @player_hand is some(Hand { tool: :puffer, nib, is_down: true }) {
-    @air.puff(edit @workshop, @settings.ink, nib.at, puff_radius, specks_per_puff)
+    @air.puff(edit @workshop, @setup.ink, nib.at, puff_radius, specks_per_puff)
   }
 
   @advance_job()
   is_covered = @jobs.first() is some(:press | :wipe)
-  @air.step(edit @workshop, @settings.electrode, is_covered: is_covered)
+  @air.step(edit @workshop, @setup.electrode, is_covered: is_covered)
 }
 
 fn Studio.advance_job(edit self) {
   job = @jobs.first() else return
   from = @progress()
   @steps_done += 1
-  to = @progress()
+  @work_on(job, from, @progress())
+  if @progress() == 1 { @end_job() }
+}
+
+// Does the next job in an instant, so that the world can open on work that's already been done.
+pub fn Studio.skip_job(edit self) {
+  job = @jobs.first() else return
+  if job is :dust(_) {
+    @air.settle(edit @workshop, @setup.ink, @setup.electrode)
+  } else {
+    @work_on(job, @progress(), 1)
+  }
+
+  for index in reverse 0..@workshop.in_air.size { @workshop.drop_in_tray(index) }
+  @end_job()
+}
+
+fn Studio.end_job(edit self) {
+  _ = @jobs.remove(0)
+  @clear_up()
+}
+
+fn Studio.clear_up(edit self) { (@steps_done, @job_hand, @pressing) = (0, none, none) }
+
+// Takes a job from one stage of its progress to another.
+fn Studio.work_on(edit self, job: Job, from: F32, to: F32) {
   match job {
+    :set_up(setup) => @setup = setup
     :charge_plate =>
       sweeps.charge_rows(edit @workshop, part_of(plate.rows, from), part_of(plate.rows, to))
     :draw(marks) => @draw(marks[part_of(marks.size, from)..part_of(marks.size, to)])
@@ -99,11 +125,6 @@ fn Studio.advance_job(edit self) {
       (top, bottom) = (part_of(sweeps.wiper_rows, from), part_of(sweeps.wiper_rows, to))
       sweeps.wipe_rows(edit @workshop, edit @dice, top, bottom)
     }
-  }
-
-  if to == 1 {
-    _ = @jobs.remove(0)
-    (@steps_done, @job_hand, @pressing) = (0, none, none)
   }
 }
 
@@ -121,12 +142,12 @@ fn Studio.waft(edit self, from: F32, to: F32) {
   @job_hand = Hand { tool: :puffer, nib: Nib { at, radius: 0 }, is_down }
   if not is_down { return }
   @air.stir(at, (at - jobs.puffer_place(from)) * 0.2)
-  @air.puff(edit @workshop, @settings.ink, at, waft_radius, specks_per_waft)
+  @air.puff(edit @workshop, @setup.ink, at, waft_radius, specks_per_waft)
 }
 
 fn Studio.press(edit self, from: F32, to: F32) {
   if from == 0 {
-    @pressing = Pressing(@workshop, @settings.stamp, @settings.pull, edit @dice)
+    @pressing = Pressing(@workshop, @setup.stamp, @setup.pull, edit @dice)
   }
 
   pressing = @pressing else panic("a pressing lasts as long as its job")

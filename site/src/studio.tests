@@ -6,9 +6,10 @@ pub fn finish_jobs(edit studio: Studio) {
 }
 
 fn draw_bar(edit studio: Studio, y: F32) {
-  studio.point(vec2(20, y), true)
-  studio.point(vec2(140, y), true)
-  studio.point(vec2(140, y), false)
+  for step in [(20, true), (140, true), (140, false)] {
+    nib = Nib { at: vec2(F32(step.0), y), radius: 4 }
+    studio.point(Hand { tool: :pen(:charge), nib, is_down: step.1 })
+  }
 }
 
 fn charge_at(studio: Studio, column: Int, row: Int) -> Int {
@@ -58,14 +59,14 @@ test "a wipe leaves only a ghost of the charge and the powder, and a second leav
 test "a pressing prints on the stamp that was chosen when it began, and keeps pens off the plate" {
   var studio = Studio(1)
   draw_bar(edit studio, 100)
-  studio.settings.stamp = 4
+  studio.setup.stamp = 4
   studio.order([:dust(3)])
   finish_jobs(edit studio)
   dusted = studio.workshop.on_plate.size
 
   studio.order([:press])
   studio.step()
-  studio.settings.stamp = 1
+  studio.setup.stamp = 1
   draw_bar(edit studio, 30)
   finish_jobs(edit studio)
   expect studio.workshop.sheet.map(pressed => Int(pressed.stamp)) == [4]

@@ -2,6 +2,7 @@
 // Places are in cells. A shape is a stroke whose width changes, as with a brush.
 import math { tau }
 import shading { Vec2, direction, sin, vec2 }
+import ../physics/dice { Dice }
 import ../physics/pens { Nib, Pen }
 import ../rules/plate
 
@@ -10,7 +11,8 @@ const longest_mark: F32 = 5
 
 pub data Mark { pen: Pen, from: Nib, to: Nib }
 
-pub type Sketch { pub readonly marks: List<Mark> = [], pen: Pen = :charge }
+// The first `mirrored` marks already have their reflections.
+pub type Sketch { pub readonly marks: List<Mark> = [], pen: Pen = :charge, mirrored: Size = 0 }
 
 pub fn Sketch.new() -> Sketch { Sketch {} }
 
@@ -88,9 +90,19 @@ pub fn Sketch.box(edit self, left: F32, top: F32, right: F32, bottom: F32, radiu
   @line(radius, [(left, top), (right, top), (right, bottom), (left, bottom), (left, top)])
 }
 
-// Draws everything so far again, on the other half of the plate.
+// Dots all over the plate, from the top down, of which most are small.
+pub fn Sketch.scatter(edit self, edit dice: Dice, count: Int, largest: F32) {
+  for k in 0..count {
+    at = vec2(F32(dice.fraction()) * plate.columns, F32(k) / F32(count) * plate.rows)
+    @disc(at, 1 + F32(dice.fraction()).powi(3) * (largest - 1))
+  }
+}
+
+// Draws everything since the last call again, on the other half of the plate.
 pub fn Sketch.mirror(edit self) {
-  @marks.append(@marks.map(mark => Mark { ..mark, from: flipped(mark.from), to: flipped(mark.to) }))
+  half = @marks[@mirrored..]
+  @marks.append(half.map(mark => Mark { ..mark, from: flipped(mark.from), to: flipped(mark.to) }))
+  @mirrored = @marks.size
 }
 
 fn flipped(nib: Nib) -> Nib { Nib { ..nib, at: vec2(plate.columns - nib.at.x, nib.at.y) } }

@@ -24,6 +24,10 @@ const least_attraction = 0.5
 const landing_rate = 0.002
 const fog_rate = 0.00016
 
+// In a dusting, specks pass over each cell about a hundred times.
+const settling_rounds = 6
+const tries_per_round = 16.0
+
 pub type Air { pub readonly field: Field, wind: Wind, dice: Dice, steps: Size = 0 }
 
 pub fn Air.new(seed: u32) -> Air { Air { field: Field(), wind: Wind(), dice: Dice(seed) } }
@@ -34,13 +38,32 @@ pub fn Air.stir(edit self, at: Vec2, moved: Vec2) { @wind.stir(at, moved) }
 pub fn Air.puff(edit self, edit workshop: Workshop, ink: Ink, at: Vec2, radius: F64, count: Int) {
   for _ in 0..min(count, most_in_air - workshop.in_air.size) {
     (angle, distance) = (@dice.fraction() * 6.283, @dice.fraction().sqrt() * radius)
-    workshop.puff(Speck {
-      ink,
-      charge: @dice.between(4, 9),
-      grip: random_grip(edit @dice),
-      x: within_walls((F64(at.x) + angle.cos() * distance) * ticks_per_cell),
-      y: within_floor((F64(at.y) + angle.sin() * distance) * ticks_per_cell),
-    })
+    (x, y) = (F64(at.x) + angle.cos() * distance, F64(at.y) + angle.sin() * distance)
+    workshop.puff(new_speck(edit @dice, ink, x, y))
+  }
+}
+
+// Dusts the whole plate much as a cloud would, but without the time that it takes to fly there.
+pub fn Air.settle(edit self, edit workshop: Workshop, ink: Ink, electrode: F64) {
+  for _ in 0..settling_rounds {
+    @field.update(workshop, electrode)
+    for cell, attraction in @field.attraction.values {
+      if not @dice.chance(min(landing_chance(attraction) * tries_per_round, 0.8)) { continue }
+      x = F64(cell % plate.columns) + @dice.fraction() * 0.99
+      y = F64(cell / plate.columns) + @dice.fraction() * 0.99
+      workshop.puff(new_speck(edit @dice, ink, x, y))
+      workshop.land(workshop.in_air.size - 1)
+    }
+  }
+}
+
+fn new_speck(edit dice: Dice, ink: Ink, x: F64, y: F64) -> Speck {
+  Speck {
+    ink,
+    charge: dice.between(4, 9),
+    grip: random_grip(edit dice),
+    x: within_walls(x * ticks_per_cell),
+    y: within_floor(y * ticks_per_cell),
   }
 }
 

@@ -28,8 +28,12 @@ pub fn draw_line(edit workshop: Workshop, pen: Pen, from: Nib, to: Nib) {
 fn coverage(center: Vec2, from: Nib, to: Nib) -> F32 {
   span = to.at - from.at
   nearest = from.mix(to, saturate((center - from.at).dot(span) / max(span.length_squared(), 1e-6)))
-  saturate(nearest.radius + 0.5 - (center - nearest.at).length())
+
+  // A line that widens quickly reaches furthest from its end.
+  saturate(max(nearest.depth_at(center), to.depth_at(center)) + 0.5)
 }
+
+fn Nib.depth_at(self, at: Vec2) -> F32 { @radius - (at - @at).length() }
 
 fn touch(edit workshop: Workshop, pen: Pen, cell: plate.Cell, covered: F32) {
   amount: PlateCharge = (covered * full_charge).round().to_int_clamped(0, full_charge)

@@ -20,3 +20,9 @@ test "a line that runs off one side of the plate doesn't come back on the other"
   draw_line(edit workshop, :charge, nib(150, 50, 4), nib(900, 50, 4))
   expect charge_at(workshop, 159, 50) == full_charge and charge_at(workshop, 0, 51) == 0
 }
+
+test "a pen that widens without moving makes a disc of its final size" {
+  var workshop = Workshop()
+  draw_line(edit workshop, :charge, nib(50, 50, 0), nib(50, 50, 5))
+  expect charge_at(workshop, 53, 50) == full_charge and charge_at(workshop, 56, 50) == 0
+}

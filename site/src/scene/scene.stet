@@ -37,7 +37,7 @@ pub fn Scene.draw(edit self, canvas: HTMLCanvasElement, studio: Studio) {
     pass.camera = layout.camera
     pass.fill(pixel => desk.color_at(pixel.position_2d(), pixel.uv, layout))
     sheet.draw(edit pass, @prints, layout.sheet, studio.pressing?.stamp, layout.pixel)
-    sheet.draw_marker(edit pass, stamp_in(layout.sheet, studio.settings.stamp), layout.pixel)
+    sheet.draw_marker(edit pass, stamp_in(layout.sheet, studio.setup.stamp), layout.pixel)
     easel.draw(edit pass, @field, F32(studio.time), layout.pixel)
     @heap.draw(edit pass, studio.workshop.tray, layout.pixel)
     specks.draw_landed(edit pass, studio.workshop.on_plate)

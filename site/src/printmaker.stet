@@ -1,0 +1,70 @@
+// The printmaker. She prints one design on each row of the sheet, a layer at a time, with the same
+// jobs that the player can ask for.
+import ./art/creatures
+import ./art/design { Design, Layer }
+import ./jobs { Job, Setup }
+import ./physics/dice { Dice }
+import ./rules/paper { Impression, stamps_across, stamps_down }
+
+pub type Subject = moth | cat | carp
+
+const values: [Str; _] = ["1", "2", "3", "5", "8"]
+
+// She goes through all her subjects before she repeats one.
+pub type Printmaker { dice: Dice, unused: List<Subject> = [] }
+
+pub fn Printmaker.new(seed: u32) -> Printmaker { Printmaker { dice: Dice(seed) } }
+
+// The jobs that fill the first blank row. She never prints over a stamp that isn't blank.
+pub fn Printmaker.plan(edit self, sheet: [Impression]) -> List<Job> {
+  row = blank_row(sheet) else return []
+  var jobs = List<Job>()
+  for index, layer in @next_design().layers() {
+    jobs.push(:wipe)
+    if layer.is_flooded { jobs.push(:charge_plate) }
+    jobs.push(:draw(layer.sketch.marks))
+    jobs.append(@print_row(layer, row, has_values: index == 0))
+  }
+
+  jobs
+}
+
+fn blank_row(sheet: [Impression]) -> Int? {
+  for row in 0..stamps_down {
+    if sheet.all(impression => impression.stamp / stamps_across != row) { return row }
+  }
+
+  none
+}
+
+fn Printmaker.next_design(edit self) -> Design {
+  if @unused.is_empty() { @unused = Subject.all.list() }
+  match @unused.remove(@dice.between(0, @unused.size - 1)) {
+    :moth => creatures.moth(edit @dice)
+    :cat => creatures.cat(edit @dice)
+    :carp => creatures.carp(edit @dice)
+  }
+}
+
+// She nudges the dials for each stamp, to see what they do.
+fn Printmaker.print_row(edit self, layer: Layer, row: Int, has_values: Bool = false) -> List<Job> {
+  var jobs = List<Job>()
+  first_value = @dice.between(0, values.size - stamps_across)
+  for column, ink in layer.inks {
+    if has_values {
+      jobs.push(:draw(design.value(values[first_value + column]).marks))
+    }
+
+    electrode = (layer.electrode + @dice.spread(0.25)).clamp(0.0, 1.0)
+    jobs.push(:set_up(Setup {
+      ink,
+      electrode,
+      pull: 0.58 + @dice.spread(0.2),
+      stamp: row * stamps_across + column,
+    }))
+
+    jobs.extend([:dust(3.4), :press])
+  }
+
+  jobs
+}

@@ -1,0 +1,52 @@
+// The whole world: the studio, and the printmaker who works in it until the player takes over.
+import ./jobs { Job, Setup }
+import ./printmaker { Printmaker }
+import ./studio { Hand, Studio }
+
+// Something that the player does.
+pub type Input = point(Hand) | set_up(Setup) | order(List<Job>) | stop | let_her_work
+
+pub type World {
+  pub readonly studio: Studio,
+  pub readonly is_hers: Bool = false,
+  printmaker: Printmaker,
+}
+
+// A clean plate and a blank sheet.
+pub fn World.new(seed: u32) -> World {
+  World { studio: Studio(seed), printmaker: Printmaker(seed +% 2) }
+}
+
+// She has already printed one row, and has just drawn the design for the next.
+pub fn World.under_way(seed: u32) -> World {
+  var world = World(seed)
+  world.is_hers = true
+  world.plan()
+  while not world.studio.jobs.is_empty() { world.studio.skip_job() }
+  world.plan()
+  while world.studio.jobs.first() is not some(:dust(_)) { world.studio.skip_job() }
+  world
+}
+
+pub fn World.accept(edit self, input: Input) {
+  // She steps aside for anything but a hand that's just passing.
+  if @is_hers and input is not :point(Hand { is_down: false, .. }) {
+    @is_hers = false
+    @studio.stop()
+  }
+
+  match input {
+    :point(hand) => @studio.point(hand)
+    :set_up(setup) => @studio.setup = setup
+    :order(jobs) => @studio.order(jobs)
+    :stop => @studio.stop()
+    :let_her_work => @is_hers = true
+  }
+}
+
+pub fn World.step(edit self) {
+  if @is_hers and @studio.jobs.is_empty() { @plan() }
+  @studio.step()
+}
+
+fn World.plan(edit self) { @studio.order(@printmaker.plan(@studio.workshop.sheet)) }
