@@ -3,6 +3,7 @@ import ./art/sketch { Mark }
 import ./jobs { Job, Setup }
 import ./physics/air { Air, step_seconds }
 import ./physics/dice { Dice }
+import ./physics/heap { Heap }
 import ./physics/pens { Nib, Pen }
 import ./physics/press { Pressing }
 import ./physics/sweeps
@@ -26,6 +27,7 @@ const specks_per_waft = 260
 pub type Studio {
   pub readonly workshop: Workshop,
   pub readonly air: Air,
+  pub readonly heap: Heap = Heap(),
   pub readonly player_hand: Hand? = none,
   pub readonly job_hand: Hand? = none,
   pub readonly jobs: List<Job> = [],
@@ -82,6 +84,7 @@ pub fn Studio.step(edit self) {
   @advance_job()
   is_covered = @jobs.first() is some(:press | :wipe)
   @air.step(edit @workshop, @setup.electrode, is_covered: is_covered)
+  @heap.follow(@workshop.tray)
 }
 
 fn Studio.advance_job(edit self) {
@@ -102,6 +105,7 @@ pub fn Studio.skip_job(edit self) {
   }
 
   for index in reverse 0..@workshop.in_air.size { @workshop.drop_in_tray(index) }
+  @heap.follow(@workshop.tray)
   @end_job()
 }
 

@@ -18,9 +18,9 @@ import ./paint { light, paint }
 import ./prints { Prints, slip_in_cells }
 import ./sheet
 import ./specks
-import ./tray { Heap }
+import ./tray
 
-pub type Scene { field: Texture, prints: Prints, heap: Heap = Heap() }
+pub type Scene { field: Texture, prints: Prints }
 
 pub fn Scene.new() -> Scene {
   Scene { field: graphics.create_writable_texture(plate.columns, plate.rows), prints: Prints() }
@@ -28,7 +28,6 @@ pub fn Scene.new() -> Scene {
 
 pub fn Scene.draw(edit self, canvas: HTMLCanvasElement, studio: Studio) {
   @copy_field(studio.air.field)
-  @heap.follow(studio.workshop.tray)
   @prints.follow(studio.workshop.sheet)
 
   frame = Frame.new(canvas)
@@ -39,7 +38,7 @@ pub fn Scene.draw(edit self, canvas: HTMLCanvasElement, studio: Studio) {
     sheet.draw(edit pass, @prints, layout.sheet, studio.pressing?.stamp, layout.pixel)
     sheet.draw_marker(edit pass, stamp_in(layout.sheet, studio.setup.stamp), layout.pixel)
     easel.draw(edit pass, @field, F32(studio.time), layout.pixel)
-    @heap.draw(edit pass, studio.workshop.tray, layout.pixel)
+    tray.draw(edit pass, studio.heap, studio.workshop.tray, layout.pixel)
     specks.draw_landed(edit pass, studio.workshop.on_plate)
     specks.draw_airborne(edit pass, studio.workshop.in_air)
     draw_job(edit pass, studio, layout)

@@ -3,44 +3,26 @@
 import gpu
 import graphics { RenderPass }
 import shading { Rgb, Vec2, abs, exp, floor, noise, random, sin, smoothstep, srgb, vec2 }
-import ../rules/powder { Ink, Tally }
+import ../physics/heap { Heap, layer_count, specks_per_layer }
+import ../rules/powder { Tally }
 import ./inks
 import ./layout { tray_rect }
 import ./paint { inside, over, paint, shadow }
 
-const specks_per_layer = 2500
-const layer_count = 48
 const tin = srgb(0x8d9499)
 const empty_tray = srgb(0x14171a)
 
-// `layers` has the main ink of each layer, from the top down, and `buried` counts what's in them.
-pub type Heap { layers: [u32; layer_count] = [0; layer_count], buried: Tally = Tally() }
-
-pub fn Heap.new() -> Heap { Heap {} }
-
-// The top layer takes the color of whatever has fallen most since it was begun.
-pub fn Heap.follow(edit self, tray: Tally) {
-  fallen = tray.total() - @buried.total()
-  if fallen == 0 { return }
-  commonest = Ink.all.max_by(ink => tray.count(ink) - @buried.count(ink)) else return
-  @layers[0] = u32(Int(commonest))
-  for _ in 0..min(fallen / specks_per_layer, layer_count) {
-    for k in reverse 1..layer_count { @layers[k] = @layers[k - 1] }
-    @buried = tray
-  }
-}
-
-pub fn Heap.draw(self, edit pass: RenderPass, tray: Tally, pixel: F32) {
+pub fn draw(edit pass: RenderPass, heap: Heap, tray: Tally, pixel: F32) {
   total = F32(tray.total())
   fullness = 1 - exp(-total / 45_000)
   depth_in_layers = min(total / specks_per_layer, layer_count)
-  layers = gpu.Buffer.of(@layers)
+  layers = gpu.Buffer.of(heap.layers.map(ink => inks.dry[Int(ink)]))
   paint(edit pass, tray_rect.grown(12), at => {
     above_floor = tray_rect.bottom() - 2 - at.y
     height = heap_height(at.x) * fullness
     depth = (1 - above_floor / max(height, 0.01)) * depth_in_layers + (grain(at) - 0.5) * 1.8
     layer = layers.items()[min(depth, depth_in_layers).to_int_clamped(0, layer_count - 1)]
-    powder = inks.dry[min(layer, 5)] * (0.42 + grain(at + 99) * 0.3)
+    powder = layer * (0.42 + grain(at + 99) * 0.3)
     contents = empty_tray.mix(powder, inside(above_floor - height + grain(at) * 0.6 + 0.2, pixel))
     box = behind_glass(contents, at, pixel).opaque()
     over(box * inside(tray_rect.distance(at, corner: 3), pixel), shadow(tray_rect, at, 5))

@@ -10,5 +10,5 @@ test "newer powder lies on top of older" {
   heap.follow(tray)
   drop(edit tray, :green, 10)
   heap.follow(tray)
-  expect Int(heap.layers[0]) == Int(Ink.green) and Int(heap.layers[1]) == Int(Ink.blue)
+  expect heap.layers[0] == :green and heap.layers[1] == :blue
 }
