@@ -2,11 +2,13 @@
 // jobs that the player can ask for.
 import ./art/creatures
 import ./art/design { Design, Layer }
+import ./art/growths
+import ./art/places
 import ./jobs { Job, Setup }
 import ./physics/dice { Dice }
 import ./rules/paper { Impression, stamps_across, stamps_down }
 
-pub type Subject = moth | cat | carp
+pub type Subject = moth | cat | carp | lighthouse | saturn | peaks | sunflower | spark
 
 const values: [Str; _] = ["1", "2", "3", "5", "8"]
 
@@ -43,6 +45,11 @@ fn Printmaker.next_design(edit self) -> Design {
     :moth => creatures.moth(edit @dice)
     :cat => creatures.cat(edit @dice)
     :carp => creatures.carp(edit @dice)
+    :lighthouse => places.lighthouse(edit @dice)
+    :saturn => places.saturn(edit @dice)
+    :peaks => places.peaks(edit @dice)
+    :sunflower => growths.sunflower(edit @dice)
+    :spark => growths.spark(edit @dice)
   }
 }
 

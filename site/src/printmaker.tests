@@ -1,4 +1,5 @@
 import ./rules/paper { Slip }
+import ./studio { Studio }
 
 fn stamps_planned(used: [paper.Stamp]) -> List<Int> {
   var printmaker = Printmaker(1)
@@ -17,4 +18,20 @@ test "she goes through every subject before she repeats one" {
   var printmaker = Printmaker(1), words = Set<Text>()
   for _ in Subject.all { _ = words.add(printmaker.next_design().word) }
   expect words.size == Subject.all.size
+}
+
+test "every design leaves the stamp's margin clear, and its colors keep off the word" {
+  var printmaker = Printmaker(u32(each(1, 2)))
+  for _ in Subject.all {
+    for index, layer in printmaker.next_design().layers() {
+      var studio = Studio(1)
+      if layer.is_flooded { studio.order([:charge_plate]) }
+      studio.order([:draw(layer.sketch.marks)])
+      while not studio.jobs.is_empty() { studio.skip_job() }
+      charges = studio.workshop.plate_charges
+      expect charges.count(charge => charge > 15) > 1000
+      expect charges[..5 * 160].all(charge => charge == 0)
+      expect charges[170 * 160..].any(charge => charge > 0) == (index == 0)
+    }
+  }
 }
