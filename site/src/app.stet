@@ -1,6 +1,7 @@
 // The page: the desk, and the controls around it.
 import browser
 import icons { Icon }
+import ./album { Album }
 import ./jobs { Setup }
 import ./rules/powder { Ink }
 import ./scene/inks
@@ -35,7 +36,10 @@ view Page() {
       <button on.click={session.send(:order([:dust(3)]))}>"Dust all"</button>
       <button on.click={session.send(:order([:press]))}>"Press"</button>
       <button on.click={session.send(:order([:wipe]))}>"Wipe"</button>
+      <button on.click={session.send(:order([:new_sheet]))}>"New sheet"</button>
+      <button on.click={album.open()}>"Album"</button>
     </footer>
+    <Album/>
   </main>
 }
 

@@ -1,5 +1,5 @@
 import shading { Vec2, vec2 }
-import test_tabs { BrowserTab, TestColor, css, open_blank_tab, open_tab, wait }
+import test_tabs { BrowserTab, TestColor, becomes_true, css, open_blank_tab, open_tab, wait }
 import ./scene/layout { Layout }
 
 with test_tabs
@@ -145,6 +145,28 @@ test "the chosen stamp is lifted onto the plate, rolled, and put back with its p
   // The print is still there when the GPU has been lost and found again.
   restart_gpu(tab)
   expect is_pink(color_at(tab, on_stamp(2, 1, vec2(45, 50))))
+}
+
+test "a new sheet is blank, and the old one can be saved from the album" {
+  set_time_limit(3m)
+  tab = open_studio(address: "/")
+  tab.click("New sheet")
+  wait(900ms)
+  redraw(tab, duration: 200ms)
+  expect is_paper(color_at(tab, on_stamp(0, 0, vec2(8, 80))))
+
+  tab.click("Album")
+  redraw(tab)
+  expect becomes_true(5s, () => tab.is_visible("Sheet 2, on the desk"))
+  tab.click("Save")
+  tab.click("Older")
+  expect tab.is_visible("Sheet 1") and tab.is_disabled("Older")
+  tab.click("Save")
+
+  // A picture of printed stamps doesn't compress as well as one of blank paper.
+  [blank, printed] = tab.downloads() else panic("two sheets were saved")
+  expect printed.name == "stamps-1.png" and printed.body[1..].starts_with("PNG")
+  expect printed.body.size > blank.body.size * 3 / 2
 }
 
 test "a browser with no GPU is told so" {

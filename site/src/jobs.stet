@@ -7,7 +7,15 @@ import ./rules/powder { Ink }
 // How the next print will be made. The dials `electrode` and `pull` run from 0.0 to 1.0.
 pub data Setup { ink: Ink = :pink, electrode: F64 = 0.3, pull: F64 = 0.55, stamp: Stamp = 0 }
 
-pub type Job = set_up(Setup) | charge_plate | draw(List<Mark>) | dust(seconds: F32) | press | wipe
+pub type Job =
+  | set_up(Setup)
+  | charge_plate
+  | draw(List<Mark>)
+  | dust(seconds: F32)
+  | press
+  | wipe
+  | admire
+  | new_sheet
 
 pub fn Job.seconds(self) -> F32 {
   match self {
@@ -17,6 +25,8 @@ pub fn Job.seconds(self) -> F32 {
     :dust(seconds) => seconds
     :press => 2.5
     :wipe => 1.3
+    :admire => 6
+    :new_sheet => 1
   }
 }
 

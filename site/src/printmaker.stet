@@ -17,9 +17,10 @@ pub type Printmaker { dice: Dice, unused: List<Subject> = [] }
 
 pub fn Printmaker.new(seed: u32) -> Printmaker { Printmaker { dice: Dice(seed) } }
 
-// The jobs that fill the first blank row. She never prints over a stamp that isn't blank.
+// The jobs that fill the first blank row. She never prints over a stamp that isn't blank, and
+// takes a new sheet instead.
 pub fn Printmaker.plan(edit self, sheet: [Impression]) -> List<Job> {
-  row = blank_row(sheet) else return []
+  row = blank_row(sheet) else return [:admire, :new_sheet]
   var jobs = List<Job>()
   for index, layer in @next_design().layers() {
     jobs.push(:wipe)

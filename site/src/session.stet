@@ -4,6 +4,7 @@ import browser
 import gpu
 import graphics
 import shading { Vec2, vec2 }
+import ./album
 import ./jobs { Setup }
 import ./physics/air { step_seconds }
 import ./physics/pens { Nib }
@@ -83,12 +84,19 @@ task play {
       unspent -= step_seconds
     }
 
-    @setup = world.studio.setup
-    @is_working = world.is_hers or not world.studio.jobs.is_empty()
+    report(edit world)
     graphics.resize_to_display(canvas)
     if scene is none { scene = Scene() }
     if edit scene is some(shown) { shown.draw(canvas, world.studio) }
   }
+}
+
+// Tells the rest of the page how the world stands.
+fn report(edit world: World) {
+  @setup = world.studio.setup
+  @is_working = world.is_hers or not world.studio.jobs.is_empty()
+  for sheet in world.collect_sheets() { album.add(sheet, true) }
+  if album.wants_desk_sheet { album.add(world.studio.workshop.sheet, false) }
 }
 
 fn open_world() -> World {

@@ -7,6 +7,7 @@ import ./physics/heap { Heap }
 import ./physics/pens { Nib, Pen }
 import ./physics/press { Pressing }
 import ./physics/sweeps
+import ./rules/paper { Impression }
 import ./rules/plate
 import ./rules/workshop { Workshop }
 
@@ -34,6 +35,7 @@ pub type Studio {
   pub readonly pressing: Pressing? = none,
   pub readonly time: F64 = 0.0,
   pub setup: Setup = Setup {},
+  finished_sheets: List<List<Impression>> = [],
   steps_done: Int = 0,
   dice: Dice,
 }
@@ -125,6 +127,8 @@ fn Studio.work_on(edit self, job: Job, from: F32, to: F32) {
     :draw(marks) => @draw(marks[part_of(marks.size, from)..part_of(marks.size, to)])
     :dust(_) => @waft(from, to)
     :press => @press(from, to)
+    :admire => {}
+    :new_sheet => if to == 1 { @change_sheet() }
     :wipe => {
       (top, bottom) = (part_of(sweeps.wiper_rows, from), part_of(sweeps.wiper_rows, to))
       sweeps.wipe_rows(edit @workshop, edit @dice, top, bottom)
@@ -158,4 +162,14 @@ fn Studio.press(edit self, from: F32, to: F32) {
   top = part_of(plate.rows, jobs.roller_travel(from))
   pressing.roll(edit @workshop, top, part_of(plate.rows, jobs.roller_travel(to)))
   if from < jobs.fixed_at <= to { pressing.finish(edit @workshop) }
+}
+
+fn Studio.change_sheet(edit self) {
+  @setup.stamp = 0
+  if not @workshop.sheet.is_empty() { @finished_sheets.push(@workshop.finish_sheet()) }
+}
+
+// Hands over the sheets that have been finished since the last call.
+pub fn Studio.collect_sheets(edit self) -> List<List<Impression>> {
+  replace(edit @finished_sheets, [])
 }

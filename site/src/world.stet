@@ -1,6 +1,7 @@
 // The whole world: the studio, and the printmaker who works in it until the player takes over.
 import ./jobs { Job, Setup }
 import ./printmaker { Printmaker }
+import ./rules/paper { Impression }
 import ./studio { Hand, Studio }
 
 // Something that the player does.
@@ -48,5 +49,7 @@ pub fn World.step(edit self) {
   if @is_hers and @studio.jobs.is_empty() { @plan() }
   @studio.step()
 }
+
+pub fn World.collect_sheets(edit self) -> List<List<Impression>> { @studio.collect_sheets() }
 
 fn World.plan(edit self) { @studio.order(@printmaker.plan(@studio.workshop.sheet)) }

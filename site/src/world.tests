@@ -35,3 +35,12 @@ test "a pressing that's interrupted is still finished" {
   expect stamps_printed(world).last() == 3 and world.studio.workshop.loose.is_empty()
   expect world.studio.jobs.is_empty() and world.studio.workshop.paper_charges.sum() == 0
 }
+
+test "when no row is blank, she hands over the sheet just as it was and starts another" {
+  var world = World.under_way(1)
+  while not world.studio.jobs.is_empty() { world.studio.skip_job() }
+  full = copy world.studio.workshop.sheet
+  for _ in 0..8 * 60 { world.step() }
+  expect world.collect_sheets() == [full] and world.collect_sheets().is_empty()
+  expect world.studio.workshop.sheet.is_empty() and world.is_hers
+}

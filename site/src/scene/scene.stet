@@ -35,15 +35,33 @@ pub fn Scene.draw(edit self, canvas: HTMLCanvasElement, studio: Studio) {
   frame.render_to_screen(black, (edit pass) => {
     pass.camera = layout.camera
     pass.fill(pixel => desk.color_at(pixel.position_2d(), pixel.uv, layout))
-    sheet.draw(edit pass, @prints, layout.sheet, studio.pressing?.stamp, layout.pixel)
-    sheet.draw_marker(edit pass, stamp_in(layout.sheet, studio.setup.stamp), layout.pixel)
     easel.draw(edit pass, @field, F32(studio.time), layout.pixel)
     tray.draw(edit pass, studio.heap, studio.workshop.tray, layout.pixel)
     specks.draw_landed(edit pass, studio.workshop.on_plate)
     specks.draw_airborne(edit pass, studio.workshop.in_air)
+    @draw_sheet(edit pass, studio, layout)
     draw_job(edit pass, studio, layout)
     if studio.pressing is some(pressing) { @draw_pressing(edit pass, studio, pressing, layout) }
   })
+}
+
+fn Scene.draw_sheet(self, edit pass: RenderPass, studio: Studio, layout: Layout) {
+  if studio.jobs.first() is some(:new_sheet) {
+    // The finished sheet slides off to the right, and uncovers a blank one.
+    past_edge = layout.camera.top_left.x + layout.camera.size.x - layout.sheet.top_left().x + 10
+    slide = vec2(past_edge * studio.progress().powi(3), 0)
+    sheet.draw_blank(edit pass, layout.sheet, layout.pixel)
+    sheet.draw(
+      edit pass,
+      @prints,
+      Rect { ..layout.sheet, center: layout.sheet.center + slide },
+      none,
+      layout.pixel,
+    )
+  } else {
+    sheet.draw(edit pass, @prints, layout.sheet, studio.pressing?.stamp, layout.pixel)
+    sheet.draw_marker(edit pass, stamp_in(layout.sheet, studio.setup.stamp), layout.pixel)
+  }
 }
 
 fn draw_job(edit pass: RenderPass, studio: Studio, layout: Layout) {

@@ -16,19 +16,25 @@ const hole_radius: F32 = 2.1
 
 // `lifted` leaves a gap in the sheet.
 pub fn draw(edit pass: RenderPass, prints: Prints, place: Rect, lifted: Stamp?, pixel: F32) {
-  scale = place.size.x / sheet_size.x
   gap = if lifted is some(stamp) { layout.stamp_in(place, stamp) } else { Rect.nowhere() }
-  inks_used = prints.inks_used
+  draw_paper(edit pass, place, gap, prints.inks_used, pixel)
+  for stamp in 0..stamp_count {
+    if lifted != stamp { prints.draw(edit pass, stamp, layout.stamp_in(place, stamp)) }
+  }
+}
+
+pub fn draw_blank(edit pass: RenderPass, place: Rect, pixel: F32) {
+  draw_paper(edit pass, place, Rect.nowhere(), 0, pixel)
+}
+
+fn draw_paper(edit pass: RenderPass, place: Rect, gap: Rect, inks_used: u32, pixel: F32) {
+  scale = place.size.x / sheet_size.x
   paint(edit pass, place.grown(10), at => {
     local = (at - place.top_left()) / scale - selvage
     solid = inside(-distance_to_hole(local) * scale, pixel) * inside(-gap.distance(at), pixel)
     color = fibers(local) * selvage_marks(local, inks_used, pixel / scale)
     over(color.opaque() * (inside(place.distance(at), pixel) * solid), shadow(place, at, 2.5))
   })
-
-  for stamp in 0..stamp_count {
-    if lifted != stamp { prints.draw(edit pass, stamp, layout.stamp_in(place, stamp)) }
-  }
 }
 
 pub fn draw_lifted(edit pass: RenderPass, prints: Prints, stamp: Stamp, place: Rect, pixel: F32) {

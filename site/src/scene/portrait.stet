@@ -1,0 +1,40 @@
+// A large picture of one sheet by itself.
+import browser
+import graphics { Sampler, Texture }
+import shading { Camera2d, Vec2, srgb }
+import ../rules/paper { Impression }
+import ./layout { Rect, sheet_size }
+import ./prints { Prints }
+import ./sheet
+
+const backing = srgb(0x163835)
+const pixels_per_cell: F32 = 3
+
+pub fn of(impressions: [Impression]) -> Texture {
+  place = Rect { center: Vec2.zero(), size: sheet_size }
+  shown = place.grown(10)
+  var prints = Prints()
+  prints.follow(impressions)
+  graphics.create_texture_by_drawing(
+    (shown.size.x * pixels_per_cell).to_int_clamped(1, 8192),
+    (shown.size.y * pixels_per_cell).to_int_clamped(1, 8192),
+    backing.opaque(),
+    (edit pass) => {
+      pass.camera = Camera2d { top_left: shown.top_left(), size: shown.size }
+      sheet.draw(edit pass, prints, place, none, 1 / pixels_per_cell)
+    },
+    format: :rgba8,
+    sampler: Sampler { mipmaps: false },
+  )
+}
+
+// A plain canvas does the encoding.
+pub fn to_png(picture: Texture) -> Blob? {
+  pixels = Uint8ClampedArray(Uint32Array(await picture.read()).buffer)
+  canvas = document.create_element("canvas")
+  canvas.width = picture.width
+  canvas.height = picture.height
+  pen = try canvas.get_context("2d")
+  pen.put_image_data(ImageData(pixels, picture.width, sh: picture.height), 0, 0)
+  await canvas.blob("image/png")
+}
