@@ -44,20 +44,28 @@ view Page() {
 }
 
 view Desk() {
-  var is_down = false
+  // The pointer that's pressing. Any other finger is ignored until this one lifts.
+  var pressing: Int? = none
 
-  fn follow(event: PointerEvent, is_pressed: Bool) {
-    @is_down = is_pressed
-    session.point(event, @tool, 4.0, is_pressed)
+  fn follow(event: PointerEvent) {
+    if @pressing is none or @pressing == event.id {
+      session.point(event, @tool, 4.0, @pressing is not none)
+    }
   }
 
-  fn begin(event: PointerEvent) {
-    if event.button != 0 { return }
+  fn press(event: PointerEvent) {
+    if event.button != 0 or @pressing is not none { return }
     if session.stamp_under(event) is some(stamp) {
       session.send(:set_up(Setup { ..session.setup, stamp }))
     } else {
-      follow(event, true)
+      @pressing = event.id
+      follow(event)
     }
+  }
+
+  fn lift(event: PointerEvent) {
+    if @pressing == event.id { @pressing = none }
+    follow(event)
   }
 
   <div class="desk">
@@ -65,10 +73,11 @@ view Desk() {
       role="img"
       aria-label="A printmaker's desk, with a plate to draw on in electric charge, and a sheet of six stamps."
       on.mount={session.show_on(element)}
-      on.pointerdown={begin(event)}
-      on.pointermove={follow(event, @is_down)}
-      on.pointerup={follow(event, false)}
-      on.pointercancel={follow(event, false)}
+      on.pointerdown={press(event)}
+      on.pointermove={follow(event)}
+      on.pointerup={lift(event)}
+      on.pointercancel={lift(event)}
+      on.pointerleave={if @pressing is none { session.send(:withdraw) }}
     ></canvas>
     if session.has_gpu == false { <p role="alert">"This page needs WebGPU."</p> }
   </div>

@@ -50,7 +50,10 @@ fn drag(tab: BrowserTab, from: Vec2, to: Vec2) {
   tab.pointer_down()
   point_at(tab, to)
   tab.pointer_up()
+  put_tool_away(tab)
 }
+
+fn put_tool_away(tab: BrowserTab) { tab.hover(css("h1")) }
 
 fn glows(color: TestColor) -> Bool { color.b > 130 and color.b > color.r + 50 }
 
@@ -80,13 +83,14 @@ test "powder hangs in the air at the puffer, and then settles on the charge or i
   tab.pointer_down()
   wait(3s)
   redraw(tab)
-  expect is_pink(color_at(tab, vec2(80, 62)))
+  expect is_pink(color_at(tab, vec2(77, 63)))
 
   tab.pointer_up()
+  put_tool_away(tab)
   wait(4s)
   redraw(tab)
   expect is_pink(color_at(tab, vec2(80, 234))) and not is_pink(color_at(tab, vec2(80, 220)))
-  expect is_pink(color_at(tab, vec2(80, 98))) and is_bare_plate(color_at(tab, vec2(80, 62)))
+  expect is_pink(color_at(tab, vec2(80, 98))) and is_bare_plate(color_at(tab, vec2(77, 63)))
 }
 
 test "the corona wire leaves charge behind it, and the wiper takes it off" {
@@ -140,7 +144,7 @@ test "the chosen stamp is lifted onto the plate, rolled, and put back with its p
   expect is_pink(color_at(tab, on_stamp(2, 1, vec2(45, 50))))
   expect is_paper(color_at(tab, on_stamp(2, 1, vec2(115, 50))))
   expect is_paper(color_at(tab, on_stamp(0, 0, vec2(45, 50))))
-  expect is_bare_plate(color_at(tab, vec2(80, 185)))
+  expect is_bare_plate(color_at(tab, vec2(140, 20)))
 
   // The print is still there when the GPU has been lost and found again.
   restart_gpu(tab)
@@ -167,6 +171,20 @@ test "a new sheet is blank, and the old one can be saved from the album" {
   [blank, printed] = tab.downloads() else panic("two sheets were saved")
   expect printed.name == "stamps-1.png" and printed.body[1..].starts_with("PNG")
   expect printed.body.size > blank.body.size * 3 / 2
+}
+
+test "the tool is drawn at the pointer, and goes when the pointer leaves the desk" {
+  set_time_limit(2m)
+  tab = open_studio()
+  tab.click("Pink")
+  point_at(tab, vec2(60, 120))
+  redraw(tab)
+  bulb = vec2(81, 95)
+  expect is_pink(color_at(tab, bulb))
+
+  put_tool_away(tab)
+  redraw(tab)
+  expect is_bare_plate(color_at(tab, bulb))
 }
 
 test "a browser with no GPU is told so" {

@@ -59,6 +59,8 @@ pub fn Studio.point(edit self, hand: Hand) {
   }
 }
 
+pub fn Studio.withdraw_hand(edit self) { @player_hand = none }
+
 pub fn Studio.order(edit self, more: [Job]) { @jobs.extend(more) }
 
 // Drops every job, except that a stamp which is in the press has to come out again.

@@ -5,7 +5,7 @@ import ./rules/paper { Impression }
 import ./studio { Hand, Studio }
 
 // Something that the player does.
-pub type Input = point(Hand) | set_up(Setup) | order(List<Job>) | stop | let_her_work
+pub type Input = point(Hand) | withdraw | set_up(Setup) | order(List<Job>) | stop | let_her_work
 
 pub type World {
   pub readonly studio: Studio,
@@ -31,13 +31,14 @@ pub fn World.under_way(seed: u32) -> World {
 
 pub fn World.accept(edit self, input: Input) {
   // She steps aside for anything but a hand that's just passing.
-  if @is_hers and input is not :point(Hand { is_down: false, .. }) {
+  if @is_hers and input is not :point(Hand { is_down: false, .. }) | :withdraw {
     @is_hers = false
     @studio.stop()
   }
 
   match input {
     :point(hand) => @studio.point(hand)
+    :withdraw => @studio.withdraw_hand()
     :set_up(setup) => @studio.setup = setup
     :order(jobs) => @studio.order(jobs)
     :stop => @studio.stop()

@@ -18,6 +18,7 @@ import ./paint { light, paint }
 import ./prints { Prints, slip_in_cells }
 import ./sheet
 import ./specks
+import ./tools
 import ./tray
 
 pub type Scene { field: Texture, prints: Prints }
@@ -42,6 +43,11 @@ pub fn Scene.draw(edit self, canvas: HTMLCanvasElement, studio: Studio) {
     @draw_sheet(edit pass, studio, layout)
     draw_job(edit pass, studio, layout)
     if studio.pressing is some(pressing) { @draw_pressing(edit pass, studio, pressing, layout) }
+    for hand in [studio.job_hand, studio.player_hand] {
+      if hand is some(held) {
+        tools.draw(edit pass, held, studio.setup.ink, F32(studio.time), layout.pixel)
+      }
+    }
   })
 }
 
