@@ -3,6 +3,7 @@ import browser
 import icons { Icon }
 import ./album { Album }
 import ./jobs { Setup }
+import ./ledger { Ledger }
 import ./rules/powder { Ink }
 import ./scene/inks
 import ./session
@@ -19,6 +20,7 @@ view Page() {
   <main class="dark">
     <header>
       <h1>"Stamps from Static"</h1>
+      if session.figures is some(accounts) { <Ledger accounts={accounts}/> }
       if session.is_working {
         <button on.click={session.send(:stop)}>"Stop"</button>
       } else {

@@ -187,6 +187,24 @@ test "the tool is drawn at the pointer, and goes when the pointer leaves the des
   expect is_bare_plate(color_at(tab, bulb))
 }
 
+// The numbers in one row of the ledger: plate, air, paper, tray and source.
+fn figures(tab: BrowserTab, row: Str) -> List<Int> {
+  tab.texts(css(".ledger .{row}")).map(text => {
+    text.cut(' ').0.replace(",", "").replace("−", "-").to_int() else panic("{text} has no number")
+  })
+}
+
+test "the ledger's specks add up to what has left the jars, and its charges cancel" {
+  set_time_limit(3m)
+  tab = open_studio(address: "/")
+  wait(1s)
+  specks = figures(tab, "specks")
+  expect specks.size == 5 and specks.all(count => count > 0) and specks[..4].sum() == specks[4]
+  expect specks[2] > specks[0] + specks[1] + specks[3]
+  charges = figures(tab, "charge")
+  expect charges.sum() == 0 and charges[0] > 0 and charges[1] < 0
+}
+
 test "a browser with no GPU is told so" {
   tab = open_tab("/")
   wait(50ms)

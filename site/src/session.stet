@@ -8,6 +8,7 @@ import ./album
 import ./jobs { Setup }
 import ./physics/air { step_seconds }
 import ./physics/pens { Nib }
+import ./rules/accounts { Accounts }
 import ./rules/paper { Stamp }
 import ./scene/layout { Layout }
 import ./scene/scene { Scene }
@@ -23,6 +24,11 @@ var inputs: List<Input> = []
 // These follow the world.
 pub var setup = Setup {}
 pub var is_working = false
+pub var figures: Accounts? = none
+
+// Counting takes a few milliseconds, and figures that changed faster couldn't be read.
+const seconds_between_counts = 0.25
+var counted_at = -1.0
 
 pub fn show_on(canvas: HTMLCanvasElement) { @screen = canvas }
 
@@ -95,6 +101,10 @@ task play {
 fn report(edit world: World) {
   @setup = world.studio.setup
   @is_working = world.is_hers or not world.studio.jobs.is_empty()
+  if world.studio.time >= @counted_at + seconds_between_counts {
+    (@figures, @counted_at) = (accounts.of(world.studio.workshop), world.studio.time)
+  }
+
   for sheet in world.collect_sheets() { album.add(sheet, true) }
   if album.wants_desk_sheet { album.add(world.studio.workshop.sheet, false) }
 }

@@ -1,5 +1,5 @@
 // A sheet of stamps, and the powder that has been fixed to it.
-import ./powder { Speck }
+import ./powder { Ink, Speck, Tally, charge_of, count_of }
 
 pub const stamps_across = 3
 pub const stamps_down = 2
@@ -13,3 +13,21 @@ pub data Slip { right: Int = 0, down: Int = 0 }
 
 // What one pressing left on one stamp. Each speck keeps the place that it had on the plate.
 pub data Impression { stamp: Stamp, slip: Slip, specks: List<Speck> }
+
+pub spec fn count_on(sheet: [Impression], ink: Ink) -> Int {
+  sheet.sum(impression => count_of(impression.specks, ink))
+}
+
+pub spec fn charge_on(sheet: [Impression]) -> Int {
+  sheet.sum(impression => charge_of(impression.specks))
+}
+
+pub fn add_sheet(edit tally: Tally, sheet: [Impression]) {
+  claim every ink: Ink {
+    tally.count(ink) == old tally.count(ink) + count_on(sheet, ink)
+  }
+
+  claim tally.charge == old tally.charge + charge_on(sheet)
+
+  for impression in sheet { tally.add_all(impression.specks) }
+}

@@ -44,16 +44,13 @@ pub type Workshop {
   claim every method except [finish_sheet] { (old @sheet).is_prefix_of(@sheet) }
 
 spec fn Workshop.count_on_paper(self, ink: Ink) -> Int {
-  count_of(@loose, ink) + @sheet.sum(pressed => count_of(pressed.specks, ink)) + @album.count(ink)
+  count_of(@loose, ink) + paper.count_on(@sheet, ink) + @album.count(ink)
 }
 
 spec fn Workshop.charge_on_plate(self) -> Int { @plate_charges.sum() + charge_of(@on_plate) }
 
 spec fn Workshop.charge_on_paper(self) -> Int {
-  @paper_charges.sum()
-    + charge_of(@loose)
-    + @sheet.sum(pressed => charge_of(pressed.specks))
-    + @album.charge
+  @paper_charges.sum() + charge_of(@loose) + paper.charge_on(@sheet) + @album.charge
 }
 
 pub fn Workshop.new() -> Workshop {
@@ -181,19 +178,6 @@ pub fn Workshop.fix(edit self, stamp: Stamp, slip: Slip) {
 pub fn Workshop.finish_sheet(edit self) -> List<Impression> {
   claim result == old @sheet and @sheet.is_empty()
 
-  var album = @album
-  for done, impression in @sheet {
-    invariant every ink: Ink {
-      album.count(ink)
-        == @album.count(ink) + @sheet[..done].sum(pressed => count_of(pressed.specks, ink))
-    }
-
-    invariant album.charge
-      == @album.charge + @sheet[..done].sum(pressed => charge_of(pressed.specks))
-
-    album.add_all(impression.specks)
-  }
-
-  @album = album
+  paper.add_sheet(edit @album, @sheet)
   replace(edit @sheet, [])
 }
