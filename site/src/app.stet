@@ -1,48 +1,50 @@
 // The page: the desk, and the controls around it.
 import browser
 import icons { Icon }
+import widgets/shortcuts
+import widgets/tooltips
 import ./album { Album }
-import ./jobs { Setup }
+import ./controls { Button, Toolbar }
 import ./ledger { Ledger }
-import ./rules/powder { Ink }
-import ./scene/inks
 import ./session
-import ./studio { Tool }
-
-var tool: Tool = :pen(:charge)
-
-fn choose_ink(ink: Ink) {
-  @tool = :puffer
-  session.send(:set_up(Setup { ..session.setup, ink }))
-}
 
 view Page() {
-  <main class="dark">
-    <header>
+  var keys = shortcuts.Listener()
+
+  <main
+    class="dark"
+    on.keydown={
+      if @keys.press(event, controls.all_shortcuts) is some(command) { controls.run(command) }
+    }
+  >
+    <header class="masthead">
       <h1>"Stamps from Static"</h1>
       if session.figures is some(accounts) { <Ledger accounts={accounts}/> }
-      if session.is_working {
-        <button on.click={session.send(:stop)}>"Stop"</button>
-      } else {
-        <button on.click={session.send(:let_her_work)}>"Let her print"</button>
-      }
+      <nav>
+        <Button command={:album}><Icon name={icons.book_image}/></Button>
+        <WhoseTurn/>
+      </nav>
     </header>
     <Desk/>
-    <footer>
-      <ToolButton choice={:pen(:charge)}><Icon name={icons.zap}/>"Charge pen"</ToolButton>
-      <ToolButton choice={:pen(:light)}><Icon name={icons.flashlight}/>"Light pen"</ToolButton>
-      for ink in Ink.all {
-        <button on.click={choose_ink(ink)}>{inks.name(ink)}</button>
-      }
-      <button on.click={session.send(:order([:charge_plate]))}>"Charge all"</button>
-      <button on.click={session.send(:order([:dust(3)]))}>"Dust all"</button>
-      <button on.click={session.send(:order([:press]))}>"Press"</button>
-      <button on.click={session.send(:order([:wipe]))}>"Wipe"</button>
-      <button on.click={session.send(:order([:new_sheet]))}>"New sheet"</button>
-      <button on.click={album.open()}>"Album"</button>
-    </footer>
+    <Toolbar/>
     <Album/>
+    <tooltips.Tooltips/>
   </main>
+}
+
+// This is one button whatever it says, so that it keeps the focus.
+view WhoseTurn() {
+  <button
+    class="turn"
+    on.click={session.send(if session.turn == :idle { :let_her_work } else { :stop })}
+  >
+    <Icon name={if session.turn == :idle { icons.play } else { icons.hand }}/>
+    match session.turn {
+      :hers => "Take over"
+      :busy => "Stop"
+      :idle => "Let her print"
+    }
+  </button>
 }
 
 view Desk() {
@@ -51,14 +53,14 @@ view Desk() {
 
   fn follow(event: PointerEvent) {
     if @pressing is none or @pressing == event.id {
-      session.point(event, @tool, 4.0, @pressing is not none)
+      session.point(event, controls.tool, controls.pen_radius, @pressing is not none)
     }
   }
 
   fn press(event: PointerEvent) {
     if event.button != 0 or @pressing is not none { return }
     if session.stamp_under(event) is some(stamp) {
-      session.send(:set_up(Setup { ..session.setup, stamp }))
+      controls.choose_stamp(stamp)
     } else {
       @pressing = event.id
       follow(event)
@@ -83,8 +85,4 @@ view Desk() {
     ></canvas>
     if session.has_gpu == false { <p role="alert">"This page needs WebGPU."</p> }
   </div>
-}
-
-view ToolButton(choice: Tool, children: view()) {
-  <button aria-pressed={@tool == choice} on.click={@tool = choice}>children()</button>
 }

@@ -205,6 +205,28 @@ test "the ledger's specks add up to what has left the jars, and its charges canc
   expect charges.sum() == 0 and charges[0] > 0 and charges[1] < 0
 }
 
+test "picking up a tool takes over from her, and she can be asked back" {
+  set_time_limit(3m)
+  tab = open_studio(address: "/")
+  expect tab.is_visible("Take over")
+  tab.press("l")
+  wait(100ms)
+  expect tab.attribute("Light pen", "aria-pressed") == "true"
+
+  tab.click("Let her print")
+  wait(100ms)
+  expect tab.is_visible("Take over")
+}
+
+test "the pen's dial sets the width of its mark" {
+  set_time_limit(2m)
+  tab = open_studio()
+  tab.type("Pen size", "1")
+  drag(tab, vec2(80, 100), vec2(80, 100))
+  redraw(tab)
+  expect glows(color_at(tab, vec2(97, 100))) and is_bare_plate(color_at(tab, vec2(112, 100)))
+}
+
 test "a browser with no GPU is told so" {
   tab = open_tab("/")
   wait(50ms)

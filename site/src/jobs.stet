@@ -1,7 +1,7 @@
 // The jobs that take a while, and run by themselves once they're asked for.
 import shading { Vec2, saturate, sin, smoothstep, vec2 }
 import ./art/sketch { Mark }
-import ./rules/paper { Stamp }
+import ./rules/paper { Stamp, stamp_count }
 import ./rules/powder { Ink }
 
 // How the next print will be made. The dials `electrode` and `pull` run from 0.0 to 1.0.
@@ -9,9 +9,10 @@ pub data Setup { ink: Ink = :pink, electrode: F64 = 0.3, pull: F64 = 0.55, stamp
 
 pub type Job =
   | set_up(Setup)
+  | move_to(Stamp)
   | charge_plate
   | draw(List<Mark>)
-  | dust(seconds: F32)
+  | dust
   | press
   | wipe
   | admire
@@ -19,15 +20,22 @@ pub type Job =
 
 pub fn Job.seconds(self) -> F32 {
   match self {
-    :set_up(_) => 0.05
+    :set_up(_) | :move_to(_) => 0.05
     :charge_plate => 1.1
     :draw(marks) => (F32(marks.size) / 120).clamp(0.4, 5)
-    :dust(seconds) => seconds
+    :dust => 3.6
     :press => 2.5
     :wipe => 1.3
     :admire => 6
     :new_sheet => 1
   }
+}
+
+// Dusts and presses each stamp of the sheet in turn.
+pub fn run_off() -> List<Job> {
+  var jobs = List<Job>()
+  for stamp in 0..stamp_count { jobs.extend([:move_to(stamp), :dust, :press]) }
+  jobs
 }
 
 // Dusting ends with this share of its time spent waiting for the cloud to settle.

@@ -71,7 +71,7 @@ fn Printmaker.print_row(edit self, layer: Layer, row: Int, has_values: Bool = fa
       stamp: row * stamps_across + column,
     }))
 
-    jobs.extend([:dust(3.4), :press])
+    jobs.extend([:dust, :press])
   }
 
   jobs

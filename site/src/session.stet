@@ -13,7 +13,7 @@ import ./rules/paper { Stamp }
 import ./scene/layout { Layout }
 import ./scene/scene { Scene }
 import ./studio { Hand, Tool }
-import ./world { Input, World }
+import ./world { Input, Turn, World }
 
 var screen: HTMLCanvasElement? = none
 pub var has_gpu: Bool? = none
@@ -23,7 +23,7 @@ var inputs: List<Input> = []
 
 // These follow the world.
 pub var setup = Setup {}
-pub var is_working = false
+pub var turn = Turn.hers
 pub var figures: Accounts? = none
 
 // Counting takes a few milliseconds, and figures that changed faster couldn't be read.
@@ -100,7 +100,7 @@ task play {
 // Tells the rest of the page how the world stands.
 fn report(edit world: World) {
   @setup = world.studio.setup
-  @is_working = world.is_hers or not world.studio.jobs.is_empty()
+  @turn = world.turn()
   if world.studio.time >= @counted_at + seconds_between_counts {
     (@figures, @counted_at) = (accounts.of(world.studio.workshop), world.studio.time)
   }

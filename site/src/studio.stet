@@ -102,7 +102,7 @@ fn Studio.advance_job(edit self) {
 // Does the next job in an instant, so that the world can open on work that's already been done.
 pub fn Studio.skip_job(edit self) {
   job = @jobs.first() else return
-  if job is :dust(_) {
+  if job is :dust {
     @air.settle(edit @workshop, @setup.ink, @setup.electrode)
   } else {
     @work_on(job, @progress(), 1)
@@ -124,10 +124,11 @@ fn Studio.clear_up(edit self) { (@steps_done, @job_hand, @pressing) = (0, none, 
 fn Studio.work_on(edit self, job: Job, from: F32, to: F32) {
   match job {
     :set_up(setup) => @setup = setup
+    :move_to(stamp) => @setup.stamp = stamp
     :charge_plate =>
       sweeps.charge_rows(edit @workshop, part_of(plate.rows, from), part_of(plate.rows, to))
     :draw(marks) => @draw(marks[part_of(marks.size, from)..part_of(marks.size, to)])
-    :dust(_) => @waft(from, to)
+    :dust => @waft(from, to)
     :press => @press(from, to)
     :admire => {}
     :new_sheet => if to == 1 { @change_sheet() }

@@ -34,7 +34,7 @@ test "dusting reaches the top and the bottom of the plate" {
   var studio = Studio(1)
   draw_bar(edit studio, 15)
   draw_bar(edit studio, 185)
-  studio.order([:dust(3)])
+  studio.order([:dust])
   finish_jobs(edit studio)
   expect studio.workshop.on_plate.count(speck => speck.y < 20 * 256) > 1500
   expect studio.workshop.on_plate.count(speck => speck.y > 180 * 256) > 1500
@@ -43,7 +43,7 @@ test "dusting reaches the top and the bottom of the plate" {
 test "a wipe leaves only a ghost of the charge and the powder, and a second leaves no charge" {
   var studio = Studio(1)
   draw_bar(edit studio, 100)
-  studio.order([:dust(3)])
+  studio.order([:dust])
   finish_jobs(edit studio)
   dusted = studio.workshop.on_plate.size
 
@@ -60,7 +60,7 @@ test "a pressing prints on the stamp that was chosen when it began, and keeps pe
   var studio = Studio(1)
   draw_bar(edit studio, 100)
   studio.setup.stamp = 4
-  studio.order([:dust(3)])
+  studio.order([:dust])
   finish_jobs(edit studio)
   dusted = studio.workshop.on_plate.size
 
@@ -84,4 +84,14 @@ test "a sketch is drawn a little at a time, with the pen at its tip" {
 
   finish_jobs(edit studio)
   expect charge_at(studio, 149, 50) == 24 and studio.job_hand is none
+}
+
+test "running off a sheet prints every stamp, and the last is fainter than the first" {
+  var studio = Studio(1)
+  draw_bar(edit studio, 100)
+  studio.order(jobs.run_off())
+  while not studio.jobs.is_empty() { studio.skip_job() }
+  sheet = studio.workshop.sheet
+  expect sheet.map(pressed => Int(pressed.stamp)) == [0, 1, 2, 3, 4, 5]
+  expect 500 < sheet[5].specks.size < sheet[0].specks.size * 8 / 10
 }

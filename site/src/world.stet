@@ -5,7 +5,17 @@ import ./rules/paper { Impression }
 import ./studio { Hand, Studio }
 
 // Something that the player does.
-pub type Input = point(Hand) | withdraw | set_up(Setup) | order(List<Job>) | stop | let_her_work
+pub type Input =
+  | point(Hand)
+  | withdraw
+  | set_up(Setup)
+  | order(List<Job>)
+  | take_over
+  | stop
+  | let_her_work
+
+// Either she's at work, or the player's jobs are running, or nothing is.
+pub type Turn = hers | busy | idle
 
 pub type World {
   pub readonly studio: Studio,
@@ -25,7 +35,7 @@ pub fn World.under_way(seed: u32) -> World {
   world.plan()
   while not world.studio.jobs.is_empty() { world.studio.skip_job() }
   world.plan()
-  while world.studio.jobs.first() is not some(:dust(_)) { world.studio.skip_job() }
+  while world.studio.jobs.first() is not some(:dust) { world.studio.skip_job() }
   world
 }
 
@@ -41,9 +51,14 @@ pub fn World.accept(edit self, input: Input) {
     :withdraw => @studio.withdraw_hand()
     :set_up(setup) => @studio.setup = setup
     :order(jobs) => @studio.order(jobs)
+    :take_over => {}
     :stop => @studio.stop()
     :let_her_work => @is_hers = true
   }
+}
+
+pub fn World.turn(self) -> Turn {
+  if @is_hers { :hers } else if @studio.jobs.is_empty() { :idle } else { :busy }
 }
 
 pub fn World.step(edit self) {
