@@ -4,37 +4,45 @@
 
 html, body { height: 100%; margin: 0; }
 
-main {
-  display: grid;
-  grid-template: auto minmax(16rem, 1fr) auto / minmax(0, 1fr);
-  height: 100%;
-}
+main { display: flex; flex-direction: column; min-height: 100%; }
 
-h1 { margin: 0; font: italic 600 1.55rem/1.1 "Iowan Old Style", Palatino, Georgia, serif; letter-spacing: 0; }
+.ink-yellow { --ink: #ffd521; }
+.ink-orange { --ink: #ff6f2e; }
+.ink-pink { --ink: #ff58a0; }
+.ink-green { --ink: #1cc4a0; }
+.ink-blue { --ink: #4a97ee; }
+.ink-soot { --ink: #5d5870; }
 
-.masthead {
-  display: flex;
-  flex-wrap: wrap;
-  align-items: center;
-  justify-content: space-between;
-  gap: 0.5rem 1.25rem;
-  margin: 0;
-  padding: 0.55rem 1.25rem;
-}
+/* The top bar */
+
+.masthead { display: flex; align-items: center; gap: 1.25rem; margin: 0; padding: 0.55rem 1.25rem; }
+.masthead hgroup { flex: 1; min-width: 0; margin: 0; }
+.masthead h1 { margin: 0; font: italic 600 1.5rem/1.2 "Iowan Old Style", Palatino, Georgia, serif; letter-spacing: 0; }
+.masthead hgroup p { margin: 0; font-size: 0.85rem; line-height: 1.25; min-height: 1lh; }
 .masthead nav { display: flex; gap: 0.4rem; }
 .turn { min-width: 8.2rem; }
 
-.toolbar { display: flex; justify-content: safe center; gap: 1rem; margin: 0; padding: 0.6rem 1.25rem; overflow-x: auto; }
-.toolbar section {
-  display: grid;
-  grid-template: "title dial" 1.5rem "buttons buttons" auto / auto 1fr;
-  align-items: center;
-  gap: 0.25rem 0.75rem;
-  flex: none;
-}
-.toolbar section + section { padding-left: 1rem; border-left: 1px solid var(--border); }
+.ledger { display: flex; gap: 0.8rem; margin: 0; font-size: 0.75rem; line-height: 1.4; white-space: nowrap; }
+.ledger > div { min-width: 6.6rem; }
+.ledger dt { display: flex; align-items: center; gap: 0.5rem; color: var(--primary-text); font-size: inherit; }
+.ledger dd { margin: 0; font-variant-numeric: tabular-nums; }
+.ledger small { color: var(--muted-foreground); font-size: inherit; }
+.ledger .source { padding-left: 0.8rem; border-left: 1px solid var(--border); }
+.mixture { display: flex; flex: 1; height: 4px; border-radius: 2px; overflow: hidden; background: var(--muted); }
+.mixture span { background: var(--ink); }
+
+/* The desk */
+
+.desk { position: relative; flex: 1; min-height: 18rem; }
+.desk canvas { position: absolute; inset: 0; width: 100%; height: 100%; touch-action: none; cursor: crosshair; }
+.desk p { position: absolute; inset: 40% 0 auto; text-align: center; }
+
+/* The toolbar */
+
+.toolbar { display: flex; flex-wrap: wrap; justify-content: center; gap: 0.5rem 2rem; margin: 0; padding: 0.6rem 1rem; }
+.toolbar section { display: grid; grid-template: 1.5rem auto / auto 1fr; align-items: center; gap: 0.25rem 0.75rem; }
 .toolbar h2 { margin: 0; font-size: 0.8rem; color: var(--primary-text); }
-.toolbar .buttons { grid-area: buttons; display: flex; align-items: center; gap: 0.35rem; }
+.toolbar .buttons { grid-column: 1 / -1; display: flex; align-items: center; gap: 0.35rem; }
 .toolbar button[aria-pressed="true"]:not(.jar) { color: var(--background); background: var(--foreground); }
 
 .dial { display: flex; align-items: center; justify-content: end; gap: 0.35rem; font-size: 0.75rem; }
@@ -45,26 +53,11 @@ button.jar { width: 1.6rem; height: 1.6rem; min-height: 0; padding: 0; border-ra
 button.jar[aria-pressed="true"] { box-shadow: 0 0 0 2px var(--background), 0 0 0 4px var(--foreground); }
 button.jar:has(+ :not(.jar)) { margin-right: 0.3rem; }
 
-.ink-yellow { --ink: #ffd521; }
-.ink-orange { --ink: #ff6f2e; }
-.ink-pink { --ink: #ff58a0; }
-.ink-green { --ink: #1cc4a0; }
-.ink-blue { --ink: #4a97ee; }
-.ink-soot { --ink: #5d5870; }
+/* Dialogs */
 
-.ledger { display: flex; gap: 0.9rem; margin: 0; font-size: 0.8rem; line-height: 1.35; white-space: nowrap; }
-.ledger > div { width: 7.2rem; }
-.ledger dt { display: flex; align-items: center; gap: 0.5rem; color: var(--primary-text); font-size: inherit; }
-.ledger dd { margin: 0; font-variant-numeric: tabular-nums; }
-.ledger .source { width: 9.4rem; padding-left: 0.9rem; border-left: 1px solid var(--border); }
-.ledger small { color: var(--muted-foreground); }
-.mixture { display: flex; flex: 1; height: 4px; border-radius: 2px; overflow: hidden; background: var(--muted); }
-.mixture span { background: var(--ink); }
-
-.desk { position: relative; }
-.desk canvas { position: absolute; inset: 0; width: 100%; height: 100%; touch-action: none; }
-.desk p { position: absolute; inset: 40% 0 auto; text-align: center; }
-
+dialog h2, dialog header { margin: 0; }
+dialog.help { width: min(52rem, 96vw); max-width: none; --column-width: 12rem; }
+dialog.help li { margin-top: 0.4rem; }
 dialog.album[open] {
   display: grid;
   grid-template: auto minmax(0, 1fr) / minmax(0, 1fr);
@@ -74,4 +67,33 @@ dialog.album[open] {
   height: min(56rem, 94dvh);
   max-height: none;
 }
-.album h2, .album header { margin: 0; }
+
+/* In a smaller window, the ledger goes below the toolbar. The caption keeps its height whatever it
+   says, so that the desk doesn't jump. */
+
+@media (width < 87rem) {
+  .masthead hgroup p { min-height: 2lh; }
+}
+
+@media (width < 76rem) {
+  main { display: grid; grid-template: auto 1fr auto auto / minmax(0, 1fr) auto; }
+  .masthead { display: contents; }
+  .masthead hgroup { padding: 0.5rem 0 0.4rem 1rem; }
+  .masthead nav { align-self: center; padding: 0 1rem; }
+  .desk, .toolbar, .ledger { grid-column: 1 / -1; }
+  .toolbar { column-gap: 1rem; }
+  .toolbar svg { display: none; }
+  button { padding-inline: 0.55rem; }
+  .ledger { order: 1; flex-wrap: wrap; justify-content: center; padding: 0.4rem 1rem 0.6rem; }
+}
+
+@media (width < 40rem) {
+  .masthead hgroup { display: contents; }
+  .masthead h1 { align-self: center; padding: 0.5rem 0 0.3rem 0.75rem; font-size: 1.1rem; }
+  .masthead hgroup p { grid-area: 2 / 1 / 3 / -1; padding: 0.2rem 0.75rem; box-sizing: content-box; }
+  .masthead nav { padding: 0.3rem 0.5rem 0; }
+  main { grid-template-rows: auto auto 70dvh auto auto; }
+  .turn { min-width: 0; }
+  .turn svg { display: none; }
+  .toolbar { justify-content: start; gap: 0.4rem 1rem; padding-inline: 0.6rem; }
+}

@@ -5,6 +5,7 @@ import widgets/shortcuts
 import widgets/tooltips
 import ./album { Album }
 import ./controls { Button, Toolbar }
+import ./help { Help }
 import ./ledger { Ledger }
 import ./session
 
@@ -18,11 +19,12 @@ view Page() {
     }
   >
     <header class="masthead">
-      <h1>"Stamps from Static"</h1>
+      <hgroup><h1>"Stamps from Static"</h1><p>{session.caption}</p></hgroup>
       if session.figures is some(accounts) { <Ledger accounts={accounts}/> }
       <nav>
         <Button command={:album}><Icon name={icons.book_image}/></Button>
         <WhoseTurn/>
+        <Help/>
       </nav>
     </header>
     <Desk/>

@@ -208,9 +208,10 @@ test "the ledger's specks add up to what has left the jars, and its charges canc
 test "picking up a tool takes over from her, and she can be asked back" {
   set_time_limit(3m)
   tab = open_studio(address: "/")
-  expect tab.is_visible("Take over")
+  expect tab.is_visible("Take over") and tab.has_text(css("hgroup"), "rush to the edges")
   tab.press("l")
-  wait(100ms)
+  wait(300ms)
+  expect tab.is_visible("Pick a color and dust the plate, or wipe it to draw afresh.")
   expect tab.attribute("Light pen", "aria-pressed") == "true"
 
   tab.click("Let her print")
@@ -225,6 +226,27 @@ test "the pen's dial sets the width of its mark" {
   drag(tab, vec2(80, 100), vec2(80, 100))
   redraw(tab)
   expect glows(color_at(tab, vec2(97, 100))) and is_bare_plate(color_at(tab, vec2(112, 100)))
+}
+
+test "the guide explains the flaws, and lists the keys" {
+  tab = open_tab("/")
+  tab.click("How it works")
+  expect tab.has_text(css("dialog"), "Hollow centers")
+    and tab.has_text(css("dialog"), "Run off six")
+  tab.click("Close")
+  expect tab.count(css("dialog")) == 0
+}
+
+test "on a phone, the sheet is below the plate, a tap marks a stamp, and nothing is cut off" {
+  set_time_limit(2m)
+  tab = open_studio()
+  tab.resize(390, 800)
+  wait(100ms)
+  drag(tab, vec2(80, 360), vec2(80, 360))
+  redraw(tab)
+  expect is_paper(color_at(tab, vec2(80, 360))) and is_bare_plate(color_at(tab, vec2(80, 100)))
+  expect color_at(tab, vec2(50.7, 333)).b < 120 and color_at(tab, vec2(50.7, 333)).r > 150
+  expect not tab.overflows_horizontally(css("html"))
 }
 
 test "a browser with no GPU is told so" {

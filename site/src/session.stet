@@ -5,6 +5,7 @@ import gpu
 import graphics
 import shading { Vec2, vec2 }
 import ./album
+import ./captions
 import ./jobs { Setup }
 import ./physics/air { step_seconds }
 import ./physics/pens { Nib }
@@ -24,6 +25,7 @@ var inputs: List<Input> = []
 // These follow the world.
 pub var setup = Setup {}
 pub var turn = Turn.hers
+pub var caption = ""
 pub var figures: Accounts? = none
 
 // Counting takes a few milliseconds, and figures that changed faster couldn't be read.
@@ -103,6 +105,7 @@ fn report(edit world: World) {
   @turn = world.turn()
   if world.studio.time >= @counted_at + seconds_between_counts {
     (@figures, @counted_at) = (accounts.of(world.studio.workshop), world.studio.time)
+    if @turn != :hers or not world.studio.jobs.is_empty() { @caption = captions.of(world.studio) }
   }
 
   for sheet in world.collect_sheets() { album.add(sheet, true) }

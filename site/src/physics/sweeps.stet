@@ -8,8 +8,9 @@ import ./dice { Dice }
 // The wiper goes on past the plate, to push its powder over the edge.
 pub const wiper_rows = plate.rows + 12
 
-// The lamp leaves one part in this many of the charge trapped in the plate, as a ghost.
-const trapped_part = 6
+// The lamp leaves this much of a strong charge trapped in the plate, as a ghost. It clears a weak
+// one.
+pub const trapped_charge = 4
 
 // Specks that grip harder than this may slip under the wiper.
 const wiper_strength = 90
@@ -28,7 +29,8 @@ pub fn charge_rows(edit workshop: Workshop, from: Int, to: Int) {
 
 pub fn wipe_rows(edit workshop: Workshop, edit dice: Dice, from: Int, to: Int) {
   for cell in min(from, plate.rows) * plate.columns..min(to, plate.rows) * plate.columns {
-    workshop.set_plate_charge(cell, workshop.plate_charges[cell] / trapped_part)
+    is_strong = workshop.plate_charges[cell] > 2 * trapped_charge
+    workshop.set_plate_charge(cell, if is_strong { trapped_charge } else { 0 })
   }
 
   for index in reverse 0..workshop.on_plate.size {

@@ -57,9 +57,9 @@ pub fn Layout.new(canvas: Vec2) -> Layout {
     size: sheet_size / 2,
   })
 
-  below = fit(canvas, shown: Rect { center: vec2(80, 228), size: vec2(256, 488) }, sheet: Rect {
-    center: vec2(80, 356),
-    size: sheet_size * 0.42,
+  below = fit(canvas, shown: Rect { center: vec2(80, 198), size: vec2(204, 426) }, sheet: Rect {
+    center: vec2(80, 325),
+    size: sheet_size / 3,
   })
 
   if beside.pixel <= below.pixel { beside } else { below }

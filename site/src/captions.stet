@@ -1,0 +1,30 @@
+// The line under the title. It explains the job that's under way, or else suggests the next step.
+import ./physics/sweeps
+import ./rules/workshop { Workshop }
+import ./studio { Studio }
+
+pub fn of(studio: Studio) -> Text {
+  job = studio.jobs.first() else return suggestion(studio.workshop)
+  match job {
+    :charge_plate => "A corona wire sprays the whole plate with positive charge."
+    :draw(_) => "One pen lays charge down, and the other's light drains it away."
+    :set_up(_) | :move_to(_) | :dust =>
+      "Specks rush to the edges first, and cancel the charge that drew them."
+    :press => "A speck jumps only if the paper's pull beats the plate's hold."
+    :wipe => "A wipe never gets it all, and what's left prints as a ghost."
+    :admire | :new_sheet => "This sheet goes in the album."
+  }
+}
+
+fn suggestion(workshop: Workshop) -> Text {
+  // A ghost is too faint to count.
+  charge =
+    workshop.plate_charges.sum(level => if level > sweeps.trapped_charge { Int(level) } else { 0 })
+  canceled = workshop.on_plate.sum(speck => Int(speck.charge))
+  if charge == 0 { return "Your turn. Draw on the plate with the charge pen." }
+  if canceled * 3 < charge {
+    return "Pick a color and dust the plate, or wipe it to draw afresh."
+  }
+
+  "Press it onto the marked stamp. Click another to move the mark."
+}
