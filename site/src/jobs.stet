@@ -1,5 +1,6 @@
 // The jobs that take a while, and run by themselves once they're asked for.
-import shading { Vec2, saturate, sin, smoothstep, vec2 }
+import math { tau }
+import shading { Vec2, cos, saturate, smoothstep, vec2 }
 import ./art/sketch { Mark }
 import ./rules/paper { Stamp, stamp_count }
 import ./rules/powder { Ink }
@@ -39,12 +40,12 @@ pub fn run_off() -> List<Job> {
 }
 
 // Dusting ends with this share of its time spent waiting for the cloud to settle.
-pub const settling_share: F32 = 0.3
+pub const settling_share: F32 = 0.25
 
 // The puffer zigzags up the plate from the bottom, so its cloud falls over what it has done.
 pub fn puffer_place(progress: F32) -> Vec2 {
   along = min(progress / (1 - settling_share), 1)
-  vec2(80 + sin(along * 25) * 66, 178 - along * 186)
+  vec2(80 + cos(along * tau * 3) * 64, 186 - along * 204)
 }
 
 // A pressing lays the stamp on the plate, rolls it, fixes it in a flash of heat, and puts it back.

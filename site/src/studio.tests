@@ -1,5 +1,6 @@
 import shading { vec2 }
 import ./art/sketch { Sketch }
+import ./rules/powder { Speck }
 
 pub fn finish_jobs(edit studio: Studio) {
   while not studio.jobs.is_empty() { studio.step() }
@@ -94,4 +95,26 @@ test "running off a sheet prints every stamp, and the last is fainter than the f
   sheet = studio.workshop.sheet
   expect sheet.map(pressed => Int(pressed.stamp)) == [0, 1, 2, 3, 4, 5]
   expect 500 < sheet[5].specks.size < sheet[0].specks.size * 8 / 10
+}
+
+// Specks within a square of 20 cells, from this corner.
+fn specks_near(specks: [Speck], column: Int, row: Int) -> Int {
+  specks.count(speck => 0 <= speck.x / 256 - column < 20 and 0 <= speck.y / 256 - row < 20)
+}
+
+test "a dusting doesn't starve any corner of a fully charged plate" {
+  var studio = Studio(1)
+  studio.order([:charge_plate, :dust])
+  finish_jobs(edit studio)
+  expect specks_near(studio.workshop.on_plate, each(0, 140), each(0, 180)) > 150
+}
+
+test "a wiped mark prints as a ghost in the next color" {
+  var studio = Studio(1)
+  draw_bar(edit studio, 110)
+  studio.order([:wipe, :dust, :press])
+  finish_jobs(edit studio)
+  printed = studio.workshop.sheet[0].specks
+  (ghost, fog) = (specks_near(printed, 70, 100), specks_near(printed, 70, 50))
+  expect fog * 3 < ghost < 150
 }

@@ -25,8 +25,8 @@ const landing_rate = 0.002
 const fog_rate = 0.00016
 
 // In a dusting, specks pass over each cell about a hundred times.
-const settling_rounds = 6
-const tries_per_round = 16.0
+const settling_rounds = 5
+const tries_per_round = 14.0
 
 pub type Air { pub readonly field: Field, wind: Wind, dice: Dice, steps: Size = 0 }
 

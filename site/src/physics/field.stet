@@ -37,7 +37,7 @@ pub fn Field.update(edit self, workshop: Workshop, electrode: F64) {
   @surroundings.blur(3)
   @surroundings.blur(4)
 
-  screening = 1.0 - 0.8 * electrode
+  screening = 1.0 - 0.8 * electrode.pow(1.4)
   for cell in 0..plate.cell_count {
     felt = @net.values[cell] * own_share + @attraction.values[cell] * (1.0 - own_share)
     @attraction.values[cell] = felt - screening * max(@surroundings.values[cell], 0.0)

@@ -36,7 +36,7 @@ pub fn wipe_rows(edit workshop: Workshop, edit dice: Dice, from: Int, to: Int) {
   for index in reverse 0..workshop.on_plate.size {
     speck = workshop.on_plate[index]
     if not (from * ticks_per_cell <= speck.y < to * ticks_per_cell) { continue }
-    if speck.grip <= wiper_strength or dice.chance(0.75) { workshop.dislodge(index) }
+    if speck.grip <= wiper_strength or dice.chance(0.85) { workshop.dislodge(index) }
   }
 
   // The blade pushes the loose powder ahead of it.

@@ -10,7 +10,7 @@ const columns = (plate.columns + 2 * margin) / cells_per_node
 const rows = (plate.rows + 2 * margin) / cells_per_node
 
 // How fast specks leave a crowd, for each unit of slope in its charge.
-const repulsion = 1.8
+const repulsion = 1.3
 const fastest = 110.0
 
 // Air flows along the contours of `stream`, so it swirls but never piles up. `wake` is the part of
