@@ -16,6 +16,12 @@ pub type Tool = pen(Pen) | puffer
 // A tool in someone's hand. Its nib is in cells from the plate's top left corner.
 pub data Hand { tool: Tool, nib: Nib, is_down: Bool }
 
+// A tool can only be used in the booth around the plate.
+pub fn Hand.is_in_booth(self) -> Bool {
+  at = @nib.at + plate.margin
+  0 <= at.x < plate.columns + 2 * plate.margin and 0 <= at.y < plate.rows + 2 * plate.margin
+}
+
 const puff_radius = 9.0
 const specks_per_puff = 150
 
@@ -50,12 +56,8 @@ pub fn Studio.point(edit self, hand: Hand) {
   @player_hand = hand
   @air.stir(hand.nib.at, hand.nib.at - before.nib.at)
   if hand.is_down and @pressing is none and hand.tool is :pen(pen) {
-    pens.draw_line(
-      edit @workshop,
-      pen,
-      if before.is_down { before.nib } else { hand.nib },
-      hand.nib,
-    )
+    from = if before.is_down { before.nib } else { hand.nib }
+    pens.draw_line(edit @workshop, pen, from, hand.nib)
   }
 }
 
@@ -81,8 +83,8 @@ pub fn Studio.progress(self) -> F32 {
 
 pub fn Studio.step(edit self) {
   @time += step_seconds
-  if @player_hand is some(Hand { tool: :puffer, nib, is_down: true }) {
-    @air.puff(edit @workshop, @setup.ink, nib.at, puff_radius, specks_per_puff)
+  if @player_hand is some(hand) and hand.tool == :puffer and hand.is_down and hand.is_in_booth() {
+    @air.puff(edit @workshop, @setup.ink, hand.nib.at, puff_radius, specks_per_puff)
   }
 
   @advance_job()

@@ -118,3 +118,20 @@ test "a wiped mark prints as a ghost in the next color" {
   (ghost, fog) = (specks_near(printed, 70, 100), specks_near(printed, 70, 50))
   expect fog * 3 < ghost < 150
 }
+
+test "the puffer does nothing away from the plate" {
+  var studio = Studio(1)
+  x: F32 = each(80, 400)
+  studio.point(Hand { tool: :puffer, nib: Nib { at: vec2(x, 50), radius: 4 }, is_down: true })
+  studio.step()
+  expect studio.workshop.puffed.total() == (if x == 80 { specks_per_puff } else { 0 })
+}
+
+test "powder that's puffed behind the wiper isn't dragged along by it" {
+  var studio = Studio(1)
+  studio.order([:wipe])
+  for _ in 0..60 { studio.step() }
+  studio.point(Hand { tool: :puffer, nib: Nib { at: vec2(80, 20), radius: 4 }, is_down: true })
+  studio.step()
+  expect specks_near(studio.workshop.in_air, 70, 10) > specks_per_puff * 9 / 10
+}

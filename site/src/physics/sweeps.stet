@@ -42,7 +42,7 @@ pub fn wipe_rows(edit workshop: Workshop, edit dice: Dice, from: Int, to: Int) {
   // The blade pushes the loose powder ahead of it.
   for index in 0..workshop.in_air.size {
     speck = workshop.in_air[index]
-    if speck.y < to * ticks_per_cell {
+    if (from - 6) * ticks_per_cell <= speck.y < to * ticks_per_cell {
       workshop.drift(index, speck.x, to * ticks_per_cell + dice.between(0, 4 * ticks_per_cell))
     }
   }

@@ -5,6 +5,7 @@ import graphics { RenderPass, Sampler, Texture }
 import shading { Camera2d, Quad, Vec2, vec2, white }
 import ../rules/paper { Impression, Slip, Stamp, stamp_count }
 import ../rules/plate
+import ../rules/powder { Ink, Tally }
 import ./inks
 import ./layout { Rect, plate_rect, stamp_border, stamp_size }
 import ./specks { roundness, unpack }
@@ -26,8 +27,7 @@ pub fn Prints.follow(edit self, sheet: [Impression]) {
   // Only a new sheet can have fewer impressions than before.
   if sheet.size < @drawn { self = Prints() }
   for impression in sheet[@drawn..] {
-    speck = impression.specks.last() else continue
-    @inks_used = @inks_used | (u32(1) << Int(speck.ink))
+    @inks_used = @inks_used | inks_in(impression)
 
     // Each film is a filter over those before it, so pink over yellow makes red.
     film = melt(impression)
@@ -37,6 +37,17 @@ pub fn Prints.follow(edit self, sheet: [Impression]) {
   }
 
   @drawn = sheet.size
+}
+
+// A few stray specks from an earlier color don't count.
+fn inks_in(impression: Impression) -> u32 {
+  var tally = Tally(), bits: u32 = 0
+  tally.add_all(impression.specks)
+  for ink in Ink.all {
+    if tally.count(ink) * 5 > tally.total() { bits = bits | (u32(1) << Int(ink)) }
+  }
+
+  bits
 }
 
 pub fn slip_in_cells(slip: Slip) -> Vec2 {

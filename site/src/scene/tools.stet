@@ -5,7 +5,7 @@ import ../physics/pens { Nib, Pen }
 import ../rules/powder { Ink }
 import ../studio { Hand }
 import ./inks
-import ./layout { Rect, plate_rect }
+import ./layout { Rect }
 import ./paint { inside, light, over, paint }
 
 const brass = srgb(0xd8b060)
@@ -17,7 +17,7 @@ const barrel = srgb(0xe8e2d4)
 const unlean = direction(0.9)
 
 pub fn draw(edit pass: RenderPass, hand: Hand, ink: Ink, time: F32, pixel: F32) {
-  if plate_rect.distance(hand.nib.at) > 22 { return }
+  if not hand.is_in_booth() { return }
   match hand.tool {
     :pen(pen) => draw_pen(edit pass, pen, hand, time, pixel)
     :puffer => draw_puffer(edit pass, inks.dry[Int(ink)], hand, time, pixel)
