@@ -1,5 +1,9 @@
 import shading { vec2 }
 import ./physics/pens { Nib }
+import ./rules/accounts
+import ./rules/paper { Stamp }
+import ./rules/powder { Ink }
+import ./studio { Tool }
 
 fn hand(is_down: Bool) -> Input {
   :point(Hand { tool: :pen(:charge), nib: Nib { at: vec2(80, 80), radius: 3 }, is_down })
@@ -43,4 +47,58 @@ test "when no row is blank, she hands over the sheet just as it was and starts a
   for _ in 0..8 * 60 { world.step() }
   expect world.collect_sheets() == [full] and world.collect_sheets().is_empty()
   expect world.studio.workshop.sheet.is_empty() and world.is_hers
+}
+
+// Something that a player might do, anywhere on the desk and at any moment.
+type Move =
+  | drag(tool: Tool, x: u8, y: u8, size: u8)
+  | let_go
+  | turn_dials(ink: Ink, electrode: u8, pull: u8, stamp: Stamp)
+  | charge
+  | dust
+  | press
+  | wipe
+  | new_sheet
+  | stop
+  | let_her_work
+
+fn input_for(move: Move) -> Input {
+  match move {
+    :drag(tool, x, y, size) => {
+      nib = Nib { at: vec2(F32(x), F32(y)) - 40, radius: 1 + F32(size) / 255 * 19 }
+      :point(Hand { tool, nib, is_down: true })
+    }
+    :let_go => :withdraw
+    :turn_dials(ink, electrode, pull, stamp) =>
+      :set_up(Setup { ink, electrode: F64(electrode) / 255.0, pull: F64(pull) / 255.0, stamp })
+    :charge => :order([:charge_plate])
+    :dust => :order([:dust])
+    :press => :order([:press])
+    :wipe => :order([:wipe])
+    :new_sheet => :order([:new_sheet])
+    :stop => :stop
+    :let_her_work => :let_her_work
+  }
+}
+
+type Pause = Int where 0 <= it <= 60
+
+test "however the player interrupts, the books balance and no powder is left unfixed" (
+  moves: [(Move, Pause); 6],
+) {
+  set_time_limit(3m)
+  var world = World(1)
+  for turn in moves {
+    world.accept(input_for(turn.0))
+    for _ in 0..turn.1 { world.step() }
+  }
+
+  world.accept(:stop)
+  while world.turn() != :idle { world.step() }
+  expect world.studio.workshop.loose.is_empty() and world.studio.workshop.paper_charges.sum() == 0
+
+  counted = accounts.of(world.studio.workshop)
+  places = [counted.plate, counted.air, counted.paper, counted.tray]
+  expect places.sum(place => place.powder.total()) == counted.puffed.total()
+  expect places.sum(place => place.charge) == -counted.earth
 }

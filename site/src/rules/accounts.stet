@@ -1,6 +1,6 @@
 // The figures that the page shows. They're counted afresh from the specks and the cells.
 import ./paper
-import ./powder { Ink, Tally }
+import ./powder { Ink, Tally, charge_of, count_of }
 import ./workshop { Workshop }
 
 // `charge` includes that of the powder.
@@ -16,6 +16,17 @@ pub data Accounts {
 }
 
 pub fn of(workshop: Workshop) -> Accounts {
+  claim every ink: Ink {
+    result.plate.powder.count(ink) == count_of(workshop.on_plate, ink)
+      and result.air.powder.count(ink) == count_of(workshop.in_air, ink)
+  }
+
+  claim result.plate.charge == workshop.plate_charges.sum() + charge_of(workshop.on_plate)
+  claim result.air.charge == charge_of(workshop.in_air)
+  claim result.tray == Holding { powder: workshop.tray, charge: workshop.tray.charge }
+  claim result.puffed == workshop.puffed and result.earth == workshop.earth
+
+  // The figures balance, so those for the paper are right too.
   claim every ink: Ink {
     result.puffed.count(ink)
       == result.plate.powder.count(ink)

@@ -24,7 +24,17 @@ pub fn Tally.new() -> Tally { Tally {} }
 
 pub fn Tally.count(self, ink: Ink) -> Size { @counts[Int(ink)] }
 
-pub fn Tally.total(self) -> Int { @counts.sum() }
+pub fn Tally.total(self) -> Int {
+  claim result
+    == @count(:yellow)
+      + @count(:orange)
+      + @count(:pink)
+      + @count(:green)
+      + @count(:blue)
+      + @count(:soot)
+
+  @counts.sum()
+}
 
 pub fn Tally.add(edit self, speck: Speck) {
   claim every ink: Ink {

@@ -40,6 +40,8 @@ pub type Workshop {
   claim every method except [transfer] {
     every ink: Ink { @count_on_paper(ink) == (old self).count_on_paper(ink) }
   }
+  claim every method except [transfer, fix] { @loose == old @loose }
+  claim every method except [fix, finish_sheet] { @sheet == old @sheet }
   // Fixed powder never moves again, until it leaves with its whole sheet.
   claim every method except [finish_sheet] { (old @sheet).is_prefix_of(@sheet) }
 
