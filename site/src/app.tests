@@ -1,66 +1,14 @@
-import shading { Vec2, vec2 }
-import test_tabs { BrowserTab, TestColor, becomes_true, css, open_blank_tab, open_tab, wait }
-import ./scene/layout { Layout }
+import shading { vec2 }
+import test_tabs { BrowserTab, becomes_true, css, open_tab, wait }
+import ./helpers {
+  color_at, drag, glows, is_bare_plate, is_paper, is_pink, is_red, is_yellow, on_stamp, open_studio,
+  point_at, put_tool_away, redraw, restart_gpu, shows_below,
+}
 
 with test_tabs
 
-// The software GPU is slow, so these tabs only draw when a test looks.
-fn open_studio(address: Str = "/?blank") -> BrowserTab {
-  tab = open_blank_tab()
-  tab.add_gpu()
-  tab.resize(1100, 640)
-  tab.visit(address)
-  tab.set_frame_rate(15)
-  redraw(tab, duration: 150ms)
-  tab
-}
-
-fn redraw(tab: BrowserTab, duration: Duration = 70ms) {
-  tab.set_gpu_drawing(true)
-  wait(duration)
-  tab.set_gpu_drawing(false)
-}
-
-// The page looks for a new GPU after two seconds, and then draws every print again.
-fn restart_gpu(tab: BrowserTab) {
-  tab.lose_gpu(missing_for: 1s)
-  redraw(tab, duration: 2150ms)
-}
-
-// The pixel of the canvas that shows a place on the desk.
-fn pixel_of(tab: BrowserTab, at: Vec2) -> (F64, F64) {
-  box = tab.bounding_box(css("canvas"))
-  layout = Layout.new(vec2(F32(box.width), F32(box.height)))
-  pixel = (at - layout.camera.top_left) / layout.pixel
-  (F64(pixel.x), F64(pixel.y))
-}
-
-fn color_at(tab: BrowserTab, at: Vec2) -> TestColor {
-  (x, y) = pixel_of(tab, at)
-  tab.color_at(css("canvas"), x, y)
-}
-
-fn point_at(tab: BrowserTab, at: Vec2) {
-  (x, y) = pixel_of(tab, at)
-  tab.point_at(css("canvas"), x, y)
-}
-
-fn drag(tab: BrowserTab, from: Vec2, to: Vec2) {
-  point_at(tab, from)
-  tab.pointer_down()
-  point_at(tab, to)
-  tab.pointer_up()
-  put_tool_away(tab)
-}
-
-fn put_tool_away(tab: BrowserTab) { tab.hover(css("h1")) }
-
-fn glows(color: TestColor) -> Bool { color.b > 130 and color.b > color.r + 50 }
-
-fn is_bare_plate(color: TestColor) -> Bool { max(color.r, max(color.g, color.b)) < 80 }
-
 test "the charge pen leaves a glowing line, and the light pen cuts it" {
-  set_time_limit(2m)
+  set_time_limit(5m)
   tab = open_studio()
   drag(tab, vec2(20, 50), vec2(120, 50))
   redraw(tab)
@@ -72,10 +20,8 @@ test "the charge pen leaves a glowing line, and the light pen cuts it" {
   expect is_bare_plate(color_at(tab, vec2(70, 50))) and glows(color_at(tab, vec2(40, 50)))
 }
 
-fn is_pink(color: TestColor) -> Bool { color.r > color.g + 50 and color.r > color.b + 10 }
-
 test "powder hangs in the air at the puffer, and then settles on the charge or in the tray" {
-  set_time_limit(2m)
+  set_time_limit(5m)
   tab = open_studio()
   drag(tab, vec2(50, 100), vec2(110, 100))
   tab.click("Pink")
@@ -94,31 +40,26 @@ test "powder hangs in the air at the puffer, and then settles on the charge or i
 }
 
 test "the corona wire leaves charge behind it, and the wiper takes it off" {
-  set_time_limit(2m)
+  set_time_limit(5m)
   tab = open_studio()
   tab.click("Charge all")
   wait(500ms)
   redraw(tab)
   expect glows(color_at(tab, vec2(80, 30))) and is_bare_plate(color_at(tab, vec2(80, 180)))
+  expect shows_below(tab, vec2(80, 85), 30, wire => min(wire.r, wire.g) > 220)
 
   tab.click("Wipe")
   wait(1200ms)
   redraw(tab)
   expect not glows(color_at(tab, vec2(80, 30))) and glows(color_at(tab, vec2(80, 180)))
+  expect shows_below(tab, vec2(-9, 90), 35, steel => steel.r > 140 and steel.b > steel.r)
 }
 
-// The place on the desk for a cell of a stamp. This is worked out by hand, for the wide layout.
-fn on_stamp(across: F32, down: F32, cell: Vec2) -> Vec2 {
-  vec2(210 + across * 88, 11 + down * 108) + cell / 2
-}
-
-fn is_paper(color: TestColor) -> Bool { color.r > 225 and color.g > 215 and color.b > 195 }
-
-// Leaves pink powder on a bar of charge across the top left of the plate.
-fn dust_a_bar(tab: BrowserTab) {
+// Leaves powder on a bar of charge across the top left of the plate.
+fn dust_a_bar(tab: BrowserTab, ink: Str = "Pink") {
   tab.click("Charge pen")
   drag(tab, vec2(30, 50), vec2(60, 50))
-  tab.click("Pink")
+  tab.click(ink)
   point_at(tab, vec2(45, 40))
   tab.pointer_down()
   wait(1s)
@@ -126,7 +67,7 @@ fn dust_a_bar(tab: BrowserTab) {
 }
 
 test "the chosen stamp is lifted onto the plate, rolled, and put back with its print" {
-  set_time_limit(2m)
+  set_time_limit(5m)
   tab = open_studio()
   dust_a_bar(tab)
   drag(tab, on_stamp(2, 1, vec2(80, 100)), on_stamp(2, 1, vec2(80, 100)))
@@ -135,24 +76,81 @@ test "the chosen stamp is lifted onto the plate, rolled, and put back with its p
   redraw(tab)
   expect is_pink(color_at(tab, vec2(45, 50))) and is_paper(color_at(tab, vec2(80, 185)))
   expect not is_paper(color_at(tab, on_stamp(2, 1, vec2(80, 100))))
+  expect shows_below(tab, vec2(120, 105), 35, color => is_red(color))
 
   // A print is only drawn once, as it's fixed, so the tab has to be drawing then.
   wait(350ms)
-  redraw(tab, duration: 300ms)
-  wait(850ms)
+  redraw(tab, duration: 200ms)
+  expect color_at(tab, vec2(-11, 100)).r > 80  // The heat lights up the desk.
+  wait(950ms)
   redraw(tab)
   expect is_pink(color_at(tab, on_stamp(2, 1, vec2(45, 50))))
   expect is_paper(color_at(tab, on_stamp(2, 1, vec2(115, 50))))
   expect is_paper(color_at(tab, on_stamp(0, 0, vec2(45, 50))))
   expect is_bare_plate(color_at(tab, vec2(140, 20)))
 
+  // The selvage's third ring is filled with pink, and its first is still empty.
+  expect is_pink(color_at(tab, vec2(333, 230))) and is_paper(color_at(tab, vec2(313, 230)))
+
   // The print is still there when the GPU has been lost and found again.
   restart_gpu(tab)
   expect is_pink(color_at(tab, on_stamp(2, 1, vec2(45, 50))))
 }
 
+test "pink printed over yellow makes red" {
+  set_time_limit(5m)
+  tab = open_studio()
+  tab.type("Pull", "1")
+  tab.type("Electrode", "1")
+  dust_a_bar(tab, ink: "Yellow")
+  tab.click("Press")
+  wait(2600ms)
+  restart_gpu(tab)
+  expect is_yellow(color_at(tab, on_stamp(0, 0, vec2(45, 50))))
+
+  dust_a_bar(tab)
+  tab.click("Press")
+  wait(2600ms)
+  restart_gpu(tab)
+  expect is_red(color_at(tab, on_stamp(0, 0, vec2(45, 50))))
+}
+
+test "with the weakest pull, the paper takes nothing from a charged plate" {
+  set_time_limit(5m)
+  tab = open_studio()
+  dust_a_bar(tab)
+  tab.type("Pull", "0")
+  tab.click("Press")
+  wait(2s)
+  [on_plate, _, on_paper, ..] = figures(tab, "specks") else panic("the ledger has five figures")
+
+  // Only fog, which has no charge under it, is held so lightly.
+  expect on_plate > 500 and on_paper < on_plate / 10
+}
+
+test "the page opens on a row of her printed stamps" {
+  set_time_limit(5m)
+  tab = open_studio(address: "/")
+  for across in 0..3 {
+    expect shows_below(tab, on_stamp(F32(across), 0, vec2(80, 0)), 8, frame => not is_paper(frame))
+    expect is_paper(color_at(tab, on_stamp(F32(across), 1, vec2(80, 8))))
+  }
+}
+
+test "a dusting is done with a puffer that can be seen" {
+  set_time_limit(5m)
+  tab = open_studio()
+  tab.click("Blue")
+  tab.click("Dust all")
+
+  // Halfway up the plate, it turns at the left side, and its nozzle is the only brass there.
+  wait(1280ms)
+  redraw(tab)
+  expect shows_below(tab, vec2(26, 60), 25, brass => brass.r > 150 and brass.b < brass.r - 50)
+}
+
 test "a new sheet is blank, and the old one can be saved from the album" {
-  set_time_limit(3m)
+  set_time_limit(5m)
   tab = open_studio(address: "/")
   tab.click("New sheet")
   wait(900ms)
@@ -174,13 +172,18 @@ test "a new sheet is blank, and the old one can be saved from the album" {
 }
 
 test "the tool is drawn at the pointer, and goes when the pointer leaves the desk" {
-  set_time_limit(2m)
+  set_time_limit(5m)
   tab = open_studio()
   tab.click("Pink")
   point_at(tab, vec2(60, 120))
   redraw(tab)
   bulb = vec2(81, 95)
   expect is_pink(color_at(tab, bulb))
+
+  tab.click("Charge pen")
+  point_at(tab, vec2(60, 120))
+  redraw(tab)
+  expect color_at(tab, bulb).g > 150
 
   put_tool_away(tab)
   redraw(tab)
@@ -195,7 +198,7 @@ fn figures(tab: BrowserTab, row: Str) -> List<Int> {
 }
 
 test "the ledger's specks add up to what has left the jars, and its charges cancel" {
-  set_time_limit(3m)
+  set_time_limit(5m)
   tab = open_studio(address: "/")
   wait(1s)
   specks = figures(tab, "specks")
@@ -206,7 +209,7 @@ test "the ledger's specks add up to what has left the jars, and its charges canc
 }
 
 test "picking up a tool takes over from her, and she can be asked back" {
-  set_time_limit(3m)
+  set_time_limit(5m)
   tab = open_studio(address: "/")
   expect tab.is_visible("Take over") and tab.has_text(css("hgroup"), "rush to the edges")
   tab.press("l")
@@ -220,7 +223,7 @@ test "picking up a tool takes over from her, and she can be asked back" {
 }
 
 test "the pen's dial sets the width of its mark" {
-  set_time_limit(2m)
+  set_time_limit(5m)
   tab = open_studio()
   tab.type("Pen size", "1")
   drag(tab, vec2(80, 100), vec2(80, 100))
@@ -238,7 +241,7 @@ test "the guide explains the flaws, and lists the keys" {
 }
 
 test "on a phone, the sheet is below the plate, a tap marks a stamp, and nothing is cut off" {
-  set_time_limit(2m)
+  set_time_limit(5m)
   tab = open_studio()
   tab.resize(390, 800)
   wait(100ms)

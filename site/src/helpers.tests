@@ -1,0 +1,81 @@
+// What the page's tests use to open the desk, work on it and look at it.
+import shading { Vec2, vec2 }
+import test_tabs { BrowserTab, TestColor, css, open_blank_tab, wait }
+import ./scene/layout { Layout }
+
+// The software GPU is slow, so these tabs only draw when a test looks.
+pub fn open_studio(address: Str = "/?blank") -> BrowserTab {
+  tab = open_blank_tab()
+  tab.add_gpu()
+  tab.resize(1100, 640)
+  tab.visit(address)
+  tab.set_frame_rate(15)
+  redraw(tab, duration: 150ms)
+  tab
+}
+
+pub fn redraw(tab: BrowserTab, duration: Duration = 70ms) {
+  tab.set_gpu_drawing(true)
+  wait(duration)
+  tab.set_gpu_drawing(false)
+}
+
+// The page looks for a new GPU after two seconds, and then draws every print again.
+pub fn restart_gpu(tab: BrowserTab) {
+  tab.lose_gpu(missing_for: 1s)
+  redraw(tab, duration: 2150ms)
+}
+
+// The pixel of the canvas that shows a place on the desk.
+fn pixel_of(tab: BrowserTab, at: Vec2) -> (F64, F64) {
+  box = tab.bounding_box(css("canvas"))
+  layout = Layout.new(vec2(F32(box.width), F32(box.height)))
+  pixel = (at - layout.camera.top_left) / layout.pixel
+  (F64(pixel.x), F64(pixel.y))
+}
+
+pub fn color_at(tab: BrowserTab, at: Vec2) -> TestColor {
+  (x, y) = pixel_of(tab, at)
+  tab.color_at(css("canvas"), x, y)
+}
+
+pub fn point_at(tab: BrowserTab, at: Vec2) {
+  (x, y) = pixel_of(tab, at)
+  tab.point_at(css("canvas"), x, y)
+}
+
+pub fn drag(tab: BrowserTab, from: Vec2, to: Vec2) {
+  point_at(tab, from)
+  tab.pointer_down()
+  point_at(tab, to)
+  tab.pointer_up()
+  put_tool_away(tab)
+}
+
+pub fn put_tool_away(tab: BrowserTab) { tab.hover(css("h1")) }
+
+pub fn glows(color: TestColor) -> Bool { color.b > 130 and color.b > color.r + 50 }
+
+pub fn is_bare_plate(color: TestColor) -> Bool { max(color.r, max(color.g, color.b)) < 80 }
+
+pub fn is_pink(color: TestColor) -> Bool { color.r > color.g + 50 and color.r > color.b + 10 }
+
+// The place on the desk for a cell of a stamp. This is worked out by hand, for the wide layout.
+pub fn on_stamp(across: F32, down: F32, cell: Vec2) -> Vec2 {
+  vec2(210 + across * 88, 11 + down * 108) + cell / 2
+}
+
+pub fn is_paper(color: TestColor) -> Bool { color.r > 225 and color.g > 215 and color.b > 195 }
+
+pub fn is_yellow(color: TestColor) -> Bool { color.r > 200 and color.g > 170 and color.b < 110 }
+
+pub fn is_red(color: TestColor) -> Bool { color.r > 130 and color.g < 110 and color.b < 70 }
+
+// Whether any pixel on the way down from `top` passes the test.
+pub fn shows_below(tab: BrowserTab, top: Vec2, cells: Int, passes: fn(TestColor) -> Bool) -> Bool {
+  for k in 0..cells * 2 {
+    if passes(color_at(tab, top + vec2(0, F32(k) / 2))) { return true }
+  }
+
+  false
+}
