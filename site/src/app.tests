@@ -128,6 +128,26 @@ test "with the weakest pull, the paper takes nothing from a charged plate" {
   expect on_plate > 500 and on_paper < on_plate / 10
 }
 
+// How many specks land in the middle of a fully charged plate, from a short puff.
+fn landed_with_electrode(level: Str) -> Int {
+  tab = open_studio()
+  tab.click("Charge all")
+  wait(1200ms)
+  tab.type("Electrode", level)
+  tab.click("Puffer")
+  point_at(tab, vec2(80, 80))
+  tab.pointer_down()
+  wait(600ms)
+  landed = figures(tab, "specks")[0]
+  tab.close()
+  landed
+}
+
+test "the electrode's dial fills in the middle of a solid" {
+  set_time_limit(5m)
+  expect landed_with_electrode("1") > landed_with_electrode("0") * 5 + 500
+}
+
 test "the page opens on a row of her printed stamps" {
   set_time_limit(5m)
   tab = open_studio(address: "/")
