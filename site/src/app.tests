@@ -1,4 +1,4 @@
-import shading { vec2 }
+import shading { Vec2, vec2 }
 import test_tabs { BrowserTab, becomes_true, css, open_tab, wait }
 import ./helpers {
   color_at, drag, glows, is_bare_plate, is_paper, is_pink, is_red, is_yellow, on_stamp, open_studio,
@@ -113,6 +113,45 @@ test "pink printed over yellow makes red" {
   wait(2600ms)
   restart_gpu(tab)
   expect is_red(color_at(tab, on_stamp(0, 0, vec2(45, 50))))
+}
+
+// Dusts the plate and presses it, and draws as the print is fixed.
+fn print_in(tab: BrowserTab, ink: Str) {
+  tab.click(ink)
+  tab.click("Dust all")
+  tab.click("Press")
+  wait(5000ms)
+  redraw(tab, duration: 300ms)
+  wait(1s)
+}
+
+// Whether the first stamp is nearly bare for eight pixels along one of three parallel lines. It
+// takes three, since the paper may have slipped.
+fn has_bare_strip(tab: BrowserTab, start: Vec2, along: Vec2) -> Bool {
+  [-1, 0, 1].any(slip => {
+    from = start + along.normalize_or_zero().perpendicular() * F32(slip)
+    colors = List.filled_by(8, k => color_at(tab, on_stamp(0, 0, from + along * F32(k))))
+    colors.all(color => color.g > 185)
+  })
+}
+
+test "pink that's flooded over a soot bar leaves a pale rim on each side of it" {
+  set_time_limit(5m)
+  tab = open_studio()
+  tab.type("Pen size", "0.5")
+  drag(tab, vec2(30, 100), vec2(130, 100))
+  print_in(tab, "Soot")
+  for button in ["Wipe", "Wipe", "Charge all"] { tab.click(button) }
+  wait(3800ms)
+  tab.type("Electrode", "0.7")
+  print_in(tab, "Pink")
+  redraw(tab)
+  expect has_bare_strip(tab, vec2(38, 87), vec2(12, 0))
+  expect has_bare_strip(tab, vec2(38, 113), vec2(12, 0))
+  expect has_bare_strip(tab, vec2(17, 96.5), vec2(0, 1))
+  expect has_bare_strip(tab, vec2(143, 96.5), vec2(0, 1))
+  expect not has_bare_strip(tab, vec2(38, 79), vec2(12, 0))
+  expect color_at(tab, on_stamp(0, 0, vec2(80, 93))).r < 100
 }
 
 test "with the weakest pull, the paper takes nothing from a charged plate" {

@@ -1,0 +1,94 @@
+// What an earlier mark does to a later color. Places are on the paper, since that's what is seen.
+import shading { Vec2, saturate, vec2 }
+import ./jobs { Job, Setup }
+import ./physics/pens { Nib }
+import ./art/sketch { Mark }
+import ./rules/paper { Stamp }
+import ./studio { Studio }
+
+fn line(from: Vec2, to: Vec2, radius: F32) -> Mark {
+  Mark { pen: :charge, from: Nib { at: from, radius }, to: Nib { at: to, radius } }
+}
+
+fn run(edit studio: Studio, jobs: [Job]) {
+  studio.order(jobs)
+  while not studio.jobs.is_empty() { studio.step() }
+}
+
+// Prints the marks in soot on the first stamp, and then has pink all over the plate.
+fn ready_to_flood(marks: List<Mark>) -> Studio {
+  var studio = Studio(1)
+  run(edit studio, [:set_up(Setup { ink: :soot }), :draw(marks), :dust, :press, :wipe, :wipe])
+  run(edit studio, [:charge_plate, :set_up(Setup { ink: :pink, electrode: 0.7 }), :dust])
+  studio
+}
+
+// Where the specks of a pressing would lie, in cells, if the first print hadn't slipped.
+fn pressed(take studio: Studio, jobs: [Job]) -> List<Vec2> {
+  origin = studio.workshop.sheet[0].slip
+  studio.order(jobs)
+  while not studio.jobs.is_empty() { studio.skip_job() }
+  print = studio.workshop.sheet.last() else panic("the jobs end with a pressing")
+  (right, down) = (print.slip.right - origin.right, print.slip.down - origin.down)
+  print.specks.map(speck => vec2(F32(speck.x + right), F32(speck.y + down)) / 256)
+}
+
+// One and the same pressing, on the sheet as it is and on a blank one.
+data Comparison { over: List<Vec2>, blank: List<Vec2> }
+
+fn compare(studio: Studio, setup: Setup) -> Comparison {
+  Comparison {
+    over: pressed(studio, [:set_up(setup), :press]),
+    blank: pressed(studio, [:new_sheet, :set_up(setup), :press]),
+  }
+}
+
+// The specks that print in some part of the stamp, as a share of those that a blank one takes.
+fn Comparison.share(self, is_within: fn(Vec2) -> Bool) -> F64 {
+  expect @blank.any(is_within)
+  F64(@over.count(is_within)) / F64(@blank.count(is_within))
+}
+
+// From the nearest place on a line's spine.
+fn offset_from(mark: Mark, at: Vec2) -> Vec2 {
+  span = mark.to.at - mark.from.at
+  along = saturate((at - mark.from.at).dot(span) / max(span.length_squared(), 1e-6))
+  at - mark.from.at - span * along
+}
+
+fn cells_outside(mark: Mark, at: Vec2) -> F32 { offset_from(mark, at).length() - mark.to.radius }
+
+// This is as wide as the pen is with its dial in the middle.
+const bar = line(vec2(20, 100), vec2(140, 100), 10.5)
+
+test "a flood stops short of a bar on both its long sides, and is whole from eight cells out" {
+  set_time_limit(3m)
+  flood = compare(ready_to_flood([bar]), Setup {})
+  expect flood.share(at => 20 < at.x < 140 and 87 <= at.y < 89) <= 1.0 / 3.0
+  expect flood.share(at => 20 < at.x < 140 and 111 <= at.y < 113) <= 1.0 / 3.0
+  expect flood.share(at => 7 <= cells_outside(bar, at) < 20) >= 0.9
+}
+
+test "a stronger pull narrows the halo, and a weaker one widens it" {
+  set_time_limit(3m)
+  studio = ready_to_flood([bar])
+  shares = [0.35, 0.55, 1.0].map(pull => {
+    compare(studio, Setup { pull }).share(at => 0 <= cells_outside(bar, at) < 6)
+  })
+
+  expect shares[0] < shares[1] < shares[2] < 1.0
+}
+
+test "a bar leaves no halo on another stamp" {
+  set_time_limit(3m)
+  flood = compare(ready_to_flood([bar]), Setup { stamp: 1 })
+  expect flood.over == flood.blank and flood.over.size > 20_000
+}
+
+test "fog doesn't punch holes in a later color" {
+  set_time_limit(3m)
+  studio = ready_to_flood([])
+  expect studio.workshop.sheet[0].specks.size > 100
+  flood = compare(studio, Setup {})
+  expect flood.share(_ => true) >= 0.99
+}
