@@ -92,3 +92,52 @@ test "fog doesn't punch holes in a later color" {
   flood = compare(studio, Setup {})
   expect flood.share(_ => true) >= 0.99
 }
+
+// A straight line or a dot, from the width that the pen starts at to its broadest.
+type Coordinate = Int where 30 <= it <= 130
+type Radius = Int where 4 <= it <= 20
+type Percent = Int where 0 <= it <= 100
+data Shape { from: (Coordinate, Coordinate), to: (Coordinate, Coordinate), radius: Radius }
+
+const sides = [vec2(1, 0), vec2(0, 1), vec2(-1, 0), vec2(0, -1)]
+
+// The seed decides how the paper slips. Powder is settled and not flown, to save time.
+test "any mark has a halo all round it, and a later color prints on it and beyond it" (
+  shape: Shape,
+  electrode: Percent,
+  stamp: Stamp,
+  seed: u32,
+) {
+  set_time_limit(3m)
+  (from, to) = (shape.from, shape.to)
+  mark = line(vec2(F32(from.0), F32(from.1)), vec2(F32(to.0), F32(to.1)), F32(shape.radius))
+  var studio = Studio(seed)
+  studio.setup = Setup { ink: :soot, electrode: F64(electrode) / 100.0, stamp }
+  studio.order([:draw([mark]), :dust, :press, :wipe, :wipe])
+  studio.order([:charge_plate, :set_up(Setup { ink: :pink, electrode: 0.7 }), :dust])
+  while not studio.jobs.is_empty() { studio.skip_job() }
+
+  flood = compare(studio, Setup { stamp })
+
+  // With the electrode any lower than where it starts, a wide mark is only a thin outline.
+  is_solid = electrode >= 30
+  for side in sides {
+    rim = flood.share(
+      at => 0 <= cells_outside(mark, at) < 2 and offset_from(mark, at).dot(side) > 0
+    )
+    expect rim <= if is_solid { 1.0 / 3.0 } else { 0.9 }
+  }
+
+  expect flood.share(at => 7 <= cells_outside(mark, at) < 10) >= 0.9
+  expect flood.share(at => 10 <= cells_outside(mark, at)) >= 0.99
+  if is_solid {
+    expect flood.share(at => cells_outside(mark, at) < -2) >= 0.6
+  }
+
+  // From a weak pull to a strong one, more and more of the rim prints.
+  [weak, usual, strong] = [0.35, 0.55, 1.0].map(pull => {
+    compare(studio, Setup { pull, stamp }).share(at => 0 <= cells_outside(mark, at) < 6)
+  }) else panic("there are three pulls")
+
+  expect weak < usual < strong
+}
