@@ -31,7 +31,8 @@ pub view Help() {
             </li>
             <li>
               <strong>"Halos. "</strong>
-              "Earlier colors hold the paper off the plate, so a later one stops short of them."
+              "Earlier colors hold the paper off the plate, so a later one stops short of them. "
+              "A strong pull closes the gap."
             </li>
             <li>
               <strong>"Mottling. "</strong>

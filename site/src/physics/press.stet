@@ -5,7 +5,7 @@ import ../rules/paper { Slip, Stamp }
 import ../rules/plate { Cell }
 import ../rules/workshop { PaperCharge, Workshop }
 import ./dice { Dice }
-import ./raster { Raster }
+import ./relief
 
 // The roller's charge at the two ends of its dial. The plate's own is at most 24.
 const weakest_roller = 24.0
@@ -22,14 +22,15 @@ pub type Pressing { pub readonly stamp: Stamp, pub readonly slip: Slip, doses: L
 // `pull` is the roller's dial, from 0.0 to 1.0.
 pub fn Pressing.new(workshop: Workshop, stamp: Stamp, pull: F64, edit dice: Dice) -> Pressing {
   strength = weakest_roller + (strongest_roller - weakest_roller) * pull
-  gaps = air_gaps(workshop, stamp)
   roller_turn = dice.fraction() * 6.283
+  slip = Slip { right: slide(edit dice), down: slide(edit dice) }
+  gaps = relief.gaps(workshop.sheet, stamp, slip)
   doses = List.filled_by(plate.cell_count, cell => {
     contact = paper_contact(cell, stamp, roller_turn) / (1.0 + gaps[cell])
     PaperCharge((strength * contact).to_int_clamped(0, 99))
   })
 
-  Pressing { stamp, slip: Slip { right: slide(edit dice), down: slide(edit dice) }, doses }
+  Pressing { stamp, slip, doses }
 }
 
 fn slide(edit dice: Dice) -> Int { dice.spread(most_slip).to_int_clamped(-999, 999) }
@@ -39,26 +40,6 @@ fn paper_contact(cell: Cell, stamp: Stamp, roller_turn: F64) -> F64 {
   at = vec2(F32(cell % plate.columns), F32(cell / plate.columns + stamp * plate.rows))
   fibers = F64(noise(at * vec2(0.22, 0.45)))
   0.86 + fibers * 0.2 + (F64(at.y) * 0.11 + roller_turn).sin() * 0.04
-}
-
-// Earlier colors hold the paper off the plate as a pole holds up a tent. The gap is widest just
-// beside them, so a later color leaves a white halo there. Thick powder also insulates, so a stamp
-// can only take so much.
-fn air_gaps(workshop: Workshop, stamp: Stamp) -> List<F64> {
-  var thickness = Raster(plate.columns, plate.rows)
-  for impression in workshop.sheet {
-    if impression.stamp != stamp { continue }
-    for speck in impression.specks {
-      if speck.cell() is some(cell) { thickness.values[cell] += 1.0 }
-    }
-  }
-
-  thickness.blur(1)
-  var tent = copy thickness
-  tent.blur(2)
-  List.filled_by(plate.cell_count, cell => {
-    max(tent.values[cell] - thickness.values[cell], 0.0) * 0.5 + thickness.values[cell] * 0.025
-  })
 }
 
 // Rolls from one row down to another.

@@ -1,4 +1,4 @@
-// A rectangle of numbers, row by row, that can be blurred.
+// A rectangle of numbers, row by row, that can be blurred or draped.
 
 pub type Raster {
   pub readonly columns: Size,
@@ -30,6 +30,23 @@ fn blur_and_turn(from: List<F64>, edit to: List<F64>, length: Size, lines: Size,
       to[k * lines + line] = sum * share
       if k >= radius { sum -= from[start + k - radius] }
     }
+  }
+}
+
+// Hangs a tent from each value: all around it, the others are raised to its height less their
+// distance from it. Distances are measured in straight and diagonal steps.
+pub fn Raster.drape(edit self) {
+  // Each pass carries the heights down and to the right, and then turns the raster around.
+  for _ in 0..2 {
+    for index in 0..@values.size {
+      for step in [(-1, 0, 1.0), (-1, -1, 1.4), (0, -1, 1.0), (1, -1, 1.4)] {
+        (column, row) = (index % @columns + step.0, index / @columns + step.1)
+        if not (0 <= column < @columns and row >= 0) { continue }
+        @values[index] = max(@values[index], @values[row * @columns + column] - step.2)
+      }
+    }
+
+    @values.reverse()
   }
 }
 
