@@ -67,7 +67,7 @@ fn Printmaker.print_row(edit self, layer: Layer, row: Int, has_values: Bool = fa
     jobs.push(:set_up(Setup {
       ink,
       electrode,
-      pull: 0.58 + @dice.spread(0.2),
+      pull: min(layer.pull + @dice.spread(0.2), 1.0),
       stamp: row * stamps_across + column,
     }))
 

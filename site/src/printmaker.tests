@@ -35,3 +35,17 @@ test "every design leaves the stamp's margin clear, and its colors keep off the 
     }
   }
 }
+
+test "halos don't swallow her colors: each pressing takes most of its powder" {
+  set_time_limit(3m)
+  var printmaker = Printmaker(u32(each(1, 2)))
+  for _ in Subject.all {
+    var studio = Studio(1)
+    studio.order(printmaker.plan([]))
+    while not studio.jobs.is_empty() {
+      (is_pressing, dusted) = (studio.jobs.first() is some(:press), studio.workshop.on_plate.size)
+      studio.skip_job()
+      if is_pressing { expect studio.workshop.on_plate.size < dusted / 2 }
+    }
+  }
+}

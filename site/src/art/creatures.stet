@@ -2,7 +2,7 @@
 import math { tau }
 import shading { Vec2, direction, vec2 }
 import ../physics/dice { Dice }
-import ./design { Design, Layer }
+import ./design { Design, Layer, firm_pull }
 import ./sketch { Sketch }
 
 pub fn moth(edit dice: Dice) -> Design {
@@ -21,7 +21,7 @@ pub fn moth(edit dice: Dice) -> Design {
     word: "MOTH",
     key: Layer { sketch: moth_lines(), inks: [:soot, :soot, :blue], electrode: 0.5 },
     colors: [
-      Layer { sketch: wings, inks: [:yellow, :pink, :orange], electrode: 0.45 },
+      Layer { sketch: wings, inks: [:yellow, :pink, :orange], electrode: 0.45, pull: firm_pull },
       Layer { sketch: night, inks: [:blue, :green, :soot], electrode: 0.45, is_flooded: true },
     ],
   }
@@ -90,8 +90,8 @@ pub fn cat(edit dice: Dice) -> Design {
     word: "STATIC",
     key: Layer { sketch: cat_lines(edit dice), inks: [:soot, :blue, :soot], electrode: 0.5 },
     colors: [
-      Layer { sketch: glow, inks: [:yellow, :orange, :yellow], electrode: 0.6 },
-      Layer { sketch: rings, inks: [:pink, :yellow, :green], electrode: 0.1 },
+      Layer { sketch: glow, inks: [:yellow, :orange, :yellow], electrode: 0.6, pull: firm_pull },
+      Layer { sketch: rings, inks: [:pink, :yellow, :green], electrode: 0.1, pull: firm_pull },
     ],
   }
 }
@@ -151,7 +151,7 @@ pub fn carp(edit dice: Dice) -> Design {
     word: "CARP",
     key: Layer { sketch: carp_lines(), inks: [:soot, :blue, :soot], electrode: 0.5 },
     colors: [
-      Layer { sketch: patches, inks: [:orange, :pink, :yellow], electrode: 0.7 },
+      Layer { sketch: patches, inks: [:orange, :pink, :yellow], electrode: 0.7, pull: firm_pull },
       Layer { sketch: water, inks: [:blue, :green, :blue], electrode: 0.3, is_flooded: true },
     ],
   }

@@ -7,14 +7,18 @@ import ../rules/powder { Ink }
 import ./lettering
 import ./sketch { Sketch }
 
-// A layer has an ink for each stamp in the row, and a setting for the electrode. One that
-// `is_flooded` is drawn on a plate that has first been charged all over.
+// A layer has an ink for each stamp in the row, and settings for the electrode and the pull. One
+// that `is_flooded` is drawn on a plate that has first been charged all over.
 pub data Layer {
   sketch: Sketch,
   inks: [Ink; stamps_across],
   electrode: F64,
+  pull: F64 = 0.58,
   is_flooded: Bool = false,
 }
+
+// A color that has to fit in among earlier marks needs this pull, or their halos would swallow it.
+pub const firm_pull = 1.0
 
 // The `key` layer has the dark lines, and is printed first.
 pub data Design { word: Text, key: Layer, colors: List<Layer> }

@@ -3,7 +3,7 @@ import math { tau }
 import shading { Vec2, direction, sqrt, vec2 }
 import ../physics/dice { Dice }
 import ../physics/pens { Nib }
-import ./design { Design, Layer }
+import ./design { Design, Layer, firm_pull }
 import ./sketch { Sketch }
 
 const flower = vec2(80, 68)
@@ -28,8 +28,14 @@ pub fn sunflower(edit dice: Dice) -> Design {
       electrode: 0.5,
     },
     colors: [
-      Layer { sketch: petals, inks: [:yellow, :pink, :yellow], electrode: 0.5 },
-      Layer { sketch: garden, inks: [:blue, :green, :pink], electrode: 0.15, is_flooded: true },
+      Layer { sketch: petals, inks: [:yellow, :pink, :yellow], electrode: 0.5, pull: firm_pull },
+      Layer {
+        sketch: garden,
+        inks: [:blue, :green, :pink],
+        electrode: 0.15,
+        pull: firm_pull,
+        is_flooded: true,
+      },
     ],
   }
 }
@@ -83,7 +89,7 @@ pub fn spark(edit dice: Dice) -> Design {
     word: "SPARK",
     key: Layer { sketch: figure, inks: [:soot, :blue, :soot], electrode: 0.5 },
     colors: [
-      Layer { sketch: flash, inks: [:yellow, :yellow, :pink], electrode: 0.6 },
+      Layer { sketch: flash, inks: [:yellow, :yellow, :pink], electrode: 0.6, pull: firm_pull },
       Layer { sketch: rim, inks: [:pink, :orange, :blue], electrode: 0.35, is_flooded: true },
     ],
   }

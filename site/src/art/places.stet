@@ -3,7 +3,7 @@ import math { tau }
 import shading { Vec2, cos, direction, sin, vec2 }
 import ../physics/dice { Dice }
 import ../physics/pens { Nib }
-import ./design { Design, Layer }
+import ./design { Design, Layer, firm_pull }
 import ./sketch { Sketch }
 
 const lantern = vec2(62, 47)
@@ -30,8 +30,14 @@ pub fn lighthouse(edit dice: Dice) -> Design {
       electrode: 0.4,
     },
     colors: [
-      Layer { sketch: beams, inks: [:yellow, :yellow, :orange], electrode: 0.5 },
-      Layer { sketch: sky, inks: [:pink, :blue, :pink], electrode: 0.2, is_flooded: true },
+      Layer { sketch: beams, inks: [:yellow, :yellow, :orange], electrode: 0.5, pull: firm_pull },
+      Layer {
+        sketch: sky,
+        inks: [:pink, :blue, :pink],
+        electrode: 0.2,
+        pull: firm_pull,
+        is_flooded: true,
+      },
     ],
   }
 }
@@ -100,8 +106,8 @@ pub fn saturn(edit dice: Dice) -> Design {
     word: "ORBIT",
     key: Layer { sketch: space, inks: [:soot, :blue, :soot], electrode: 0.5, is_flooded: true },
     colors: [
-      Layer { sketch: glow, inks: [:yellow, :pink, :green], electrode: 0.2 },
-      Layer { sketch: bands, inks: [:orange, :yellow, :blue], electrode: 0.5 },
+      Layer { sketch: glow, inks: [:yellow, :pink, :green], electrode: 0.2, pull: firm_pull },
+      Layer { sketch: bands, inks: [:orange, :yellow, :blue], electrode: 0.5, pull: firm_pull },
     ],
   }
 }
@@ -136,8 +142,8 @@ pub fn peaks(edit dice: Dice) -> Design {
     word: "PEAKS",
     key: Layer { sketch: forest, inks: [:soot, :green, :soot], electrode: 0.5 },
     colors: [
-      Layer { sketch: slopes, inks: [:blue, :blue, :green], electrode: 0.1 },
-      Layer { sketch: dawn, inks: [:pink, :orange, :yellow], electrode: 0.3 },
+      Layer { sketch: slopes, inks: [:blue, :blue, :green], electrode: 0.1, pull: firm_pull },
+      Layer { sketch: dawn, inks: [:pink, :orange, :yellow], electrode: 0.3, pull: firm_pull },
     ],
   }
 }
