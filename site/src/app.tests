@@ -281,6 +281,22 @@ test "picking up a tool takes over from her, and she can be asked back" {
   expect tab.is_visible("Take over")
 }
 
+test "the hint follows a newcomer through Charge all, Dust all and Press" {
+  set_time_limit(5m)
+  tab = open_studio()
+  tab.click("Charge all")
+  wait(1500ms)
+  expect tab.has_text(css("hgroup"), "Pick a color")
+
+  tab.click("Dust all")
+  wait(4s)
+  expect tab.is_visible("Press it onto the marked stamp. Click another to move the mark.")
+
+  tab.click("Press")
+  wait(3s)
+  expect tab.has_text(css("hgroup"), "Pick a color")
+}
+
 test "the pen's dial sets the width of its mark" {
   set_time_limit(5m)
   tab = open_studio()
