@@ -27,6 +27,7 @@ These are **only tested**:
 
 - The physics: that specks find edges first, repel each other and cancel the charge that drew them, how much charge the roller lays on the paper, and the halos, fading and ghosts that follow.
 - That a pressing which has begun always ends with its powder fixed, that she keeps to blank rows, and that each of her pressings takes most of its powder.
+- Which hint is given.
 - All that's shown. Page tests read the ledger and the captions, and look in the picture for the charge, the powder in each place, the tools, the prints and a halo. Of an album picture, they only check that it's a PNG with more in it than a blank sheet's.
 
 The tests draw on Chromium's software GPU, and it hasn't been tried on a real one.
@@ -35,6 +36,9 @@ The tests draw on Chromium's software GPU, and it hasn't been tried on a real on
 A solid mark holds the paper off the plate, so the roller's pull is weak beside it, and a later color stays on the plate there. With Pull where it starts, the two cells around the mark get at most a third of the specks that a blank stamp would, and from eight cells out nothing is lost. A weaker pull widens the rim, and the strongest all but closes it. The rim follows the mark on the paper, however that has slipped, and begins on the mark's outermost cell. Further in, a later color prints on top and mixes. Fog leaves no halo, and a line less than about four cells wide, or the outline of a hollow mark, leaves a faint one or none.
 
 She pulls hard on a color that has to fit in among earlier marks, and keeps her usual pull, and so its halo, for the backgrounds of the moth, the carp and the spark.
+
+### The hint
+When nothing is running, the line under the title suggests the next step. With no charge on the plate, or only a ghost, it says to draw. It says to press after Dust all, or once the puffer has landed 3,000 specks, until a tenth of the powder has come off or a tenth more charge has gone on. It also says to press whenever powder cancels a third of the charge. Otherwise it says to dust.
 
 ## Liberties
 The field is a few blurs of the plate's net charge, and specks repel by their density on a coarse grid, not pair by pair. The paper's gap is a tent of fixed slope over each solid mark, whatever its thickness. A print isn't mirrored, as a real one would be. The jars never run out, and the tray's heap shows only the latest powder. The row of stamps that's there when the page opens keeps the same rules, but its powder was settled by the field without being flown.
@@ -47,7 +51,7 @@ It's all in site/src.
 | rules/ | The workshop and its claims |
 | physics/ | The pens, the field, the wind, powder in flight, the wiper, the press and the relief of earlier prints |
 | art/ | Her designs, as pen strokes |
-| studio, jobs, printmaker, world | The tools, the jobs that use them, and whose turn it is |
+| studio, jobs, dusting, printmaker, world | The tools, the jobs that use them, whether the plate is dusted, and whose turn it is |
 | scene/ | The shaders. There are no images, and each speck is drawn as a dot of its own |
 | app, session, controls, ledger, captions, album, help | The page |
 

@@ -1,10 +1,9 @@
 // The line under the title. It explains the job that's under way, or else suggests the next step.
-import ./physics/sweeps
-import ./rules/workshop { Workshop }
+import ./dusting
 import ./studio { Studio }
 
 pub fn of(studio: Studio) -> Text {
-  job = studio.jobs.first() else return suggestion(studio.workshop)
+  job = studio.jobs.first() else return suggestion(studio)
   match job {
     :charge_plate => "A corona wire sprays the whole plate with positive charge."
     :draw(_) => "One pen lays charge down, and the other's light drains it away."
@@ -16,13 +15,11 @@ pub fn of(studio: Studio) -> Text {
   }
 }
 
-fn suggestion(workshop: Workshop) -> Text {
-  // A ghost is too faint to count.
-  charge =
-    workshop.plate_charges.sum(level => if level > sweeps.trapped_charge { Int(level) } else { 0 })
-  canceled = workshop.on_plate.sum(speck => Int(speck.charge))
+fn suggestion(studio: Studio) -> Text {
+  charge = dusting.drawn_charge(studio.workshop)
+  canceled = studio.workshop.on_plate.sum(speck => Int(speck.charge))
   if charge == 0 { return "Your turn. Draw on the plate with the charge pen." }
-  if canceled * 3 < charge {
+  if canceled * 3 < charge and not studio.dusting.covers(charge) {
     return "Pick a color and dust the plate, or wipe it to draw afresh."
   }
 

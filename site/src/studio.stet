@@ -1,5 +1,6 @@
 // The studio: the workshop, the tools that are used on it, and the jobs that are waiting.
 import ./art/sketch { Mark }
+import ./dusting { Dusting }
 import ./jobs { Job, Setup }
 import ./physics/air { Air, step_seconds }
 import ./physics/dice { Dice }
@@ -35,6 +36,7 @@ pub type Studio {
   pub readonly workshop: Workshop,
   pub readonly air: Air,
   pub readonly heap: Heap = Heap(),
+  pub readonly dusting: Dusting = Dusting(),
   pub readonly player_hand: Hand? = none,
   pub readonly job_hand: Hand? = none,
   pub readonly jobs: List<Job> = [],
@@ -91,6 +93,7 @@ pub fn Studio.step(edit self) {
   is_covered = @jobs.first() is some(:press | :wipe)
   @air.step(edit @workshop, @setup.electrode, is_covered: is_covered)
   @heap.follow(@workshop.tray)
+  @dusting.follow(@workshop)
 }
 
 fn Studio.advance_job(edit self) {
@@ -112,11 +115,12 @@ pub fn Studio.skip_job(edit self) {
 
   for index in reverse 0..@workshop.in_air.size { @workshop.drop_in_tray(index) }
   @heap.follow(@workshop.tray)
+  @dusting.follow(@workshop)
   @end_job()
 }
 
 fn Studio.end_job(edit self) {
-  _ = @jobs.remove(0)
+  if @jobs.remove(0) is :dust { @dusting = Dusting.of(@workshop) }
   @clear_up()
 }
 
