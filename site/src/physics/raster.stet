@@ -36,13 +36,20 @@ fn blur_and_turn(from: List<F64>, edit to: List<F64>, length: Size, lines: Size,
 // Hangs a tent from each value: all around it, the others are raised to its height less their
 // distance from it. Distances are measured in straight and diagonal steps.
 pub fn Raster.drape(edit self) {
+  diagonal = 1.4
+
   // Each pass carries the heights down and to the right, and then turns the raster around.
   for _ in 0..2 {
-    for index in 0..@values.size {
-      for step in [(-1, 0, 1.0), (-1, -1, 1.4), (0, -1, 1.0), (1, -1, 1.4)] {
-        (column, row) = (index % @columns + step.0, index / @columns + step.1)
-        if not (0 <= column < @columns and row >= 0) { continue }
-        @values[index] = max(@values[index], @values[row * @columns + column] - step.2)
+    for row in 0..@rows {
+      for column in 0..@columns {
+        index = row * @columns + column
+        above = index - @columns
+        var height = @values[index]
+        if column > 0 { height = max(height, @values[index - 1] - 1.0) }
+        if row > 0 { height = max(height, @values[above] - 1.0) }
+        if row > 0 and column > 0 { height = max(height, @values[above - 1] - diagonal) }
+        if row > 0 and column < @columns - 1 { height = max(height, @values[above + 1] - diagonal) }
+        @values[index] = height
       }
     }
 
