@@ -32,12 +32,12 @@ These are **only tested**:
 
 The tests draw on Chromium's software GPU, and it hasn't been tried on a real one.
 
-### Halos
-A solid mark holds the paper off the plate, so the roller's pull is weak beside it, and a later color stays on the plate there. With Pull where it starts, the two cells around the mark get at most a third of the specks that a blank stamp would, and from eight cells out nothing is lost. A weaker pull widens the rim, and the strongest all but closes it. The rim follows the mark on the paper, however that has slipped, and begins on the mark's outermost cell. Further in, a later color prints on top and mixes. Fog leaves no halo, and a line less than about four cells wide, or the outline of a hollow mark, leaves a faint one or none.
+## Halos
+A solid mark holds the paper off the plate, so the roller's pull is weak beside it, and a later color stays on the plate there. With Pull where it starts, the two cells around the mark get at most a third of the specks that a blank stamp would, and from eight cells out it prints as on a blank one. A weaker pull widens the rim, and the strongest all but closes it. The rim follows the mark on the paper, however that has slipped, and begins on the mark's outermost cell. Further in, a later color prints on top and mixes. Fog leaves no halo, and a line less than about four cells wide, or the outline of a hollow mark, leaves a faint one or none.
 
 She pulls hard on a color that has to fit in among earlier marks, and keeps her usual pull, and so its halo, for the backgrounds of the moth, the carp and the spark.
 
-### The hint
+## The hint
 When nothing is running, the line under the title suggests the next step. With no charge on the plate, or only a ghost, it says to draw. It says to press after Dust all, or once the puffer has landed 3,000 specks, until a tenth of the powder has come off or a tenth more charge has gone on. It also says to press whenever powder cancels a third of the charge. Otherwise it says to dust.
 
 ## Liberties
