@@ -1,5 +1,5 @@
-// Whether the plate has been dusted. Its powder alone can't say, since a hollow dusting leaves about
-// as many specks as a pressing leaves behind of a solid one.
+// Whether the plate has been dusted. Its powder alone can't say, since a hollow dusting leaves
+// about as many specks as a pressing leaves behind of a solid one.
 import ./physics/sweeps
 import ./rules/workshop { Workshop }
 
