@@ -11,7 +11,18 @@ pub type Grip = Int where 1 <= it <= 255
 
 pub data Speck { ink: Ink, charge: SpeckCharge, grip: Grip, x: plate.X, y: plate.Y }
 
-pub fn Speck.cell(self) -> plate.Cell? { plate.cell_at(@x, @y) }
+// The rule of transfer and its claim both call this, so it needs a claim of its own.
+pub fn Speck.cell(self) -> plate.Cell? {
+  spec column = @x.floor_div(plate.ticks_per_cell)
+  spec row = @y.floor_div(plate.ticks_per_cell)
+  claim if 0 <= column < plate.columns and 0 <= row < plate.rows {
+    result is some(cell) and cell == row * plate.columns + column
+  } else {
+    result is none
+  }
+
+  plate.cell_at(@x, @y)
+}
 
 pub spec fn count_of(specks: [Speck], ink: Ink) -> Int { specks.count(speck => speck.ink == ink) }
 

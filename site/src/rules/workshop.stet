@@ -44,6 +44,13 @@ pub type Workshop {
   claim every method except [fix, finish_sheet] { @sheet == old @sheet }
   // Fixed powder never moves again, until it leaves with its whole sheet.
   claim every method except [finish_sheet] { (old @sheet).is_prefix_of(@sheet) }
+  claim every method except [finish_sheet] { @album == old @album }
+  // The pull and the hold are changed only on purpose.
+  claim every method except [set_plate_charge] { @plate_charges == old @plate_charges }
+  claim every method except [set_paper_charge] { @paper_charges == old @paper_charges }
+  claim every method except [land, dislodge, transfer] { @on_plate == old @on_plate }
+  claim every method except [drop_in_tray] { @tray == old @tray }
+  claim every method except [puff, drift, land, drop_in_tray, dislodge] { @in_air == old @in_air }
 
 spec fn Workshop.count_on_paper(self, ink: Ink) -> Int {
   count_of(@loose, ink) + paper.count_on(@sheet, ink) + @album.count(ink)
@@ -56,6 +63,15 @@ spec fn Workshop.charge_on_paper(self) -> Int {
 }
 
 pub fn Workshop.new() -> Workshop {
+  claim every cell: Cell {
+    result.plate_charges[cell] == 0 and result.paper_charges[cell] == 0
+  }
+
+  claim result.on_plate.is_empty() and result.in_air.is_empty()
+  claim result.loose.is_empty() and result.sheet.is_empty()
+  claim every ink: Ink { result.puffed.count(ink) == 0 }
+  claim result.earth == 0 and result.tray.charge == 0 and result.album.charge == 0
+
   Workshop {
     plate_charges: List.filled(plate.cell_count, 0),
     paper_charges: List.filled(plate.cell_count, 0),
@@ -65,6 +81,10 @@ pub fn Workshop.new() -> Workshop {
 // A corona raises a cell's charge from the earth, and light lets it run back.
 pub fn Workshop.set_plate_charge(edit self, cell: Cell, charge: PlateCharge) {
   claim @plate_charges[cell] == charge
+  claim every other: Cell {
+    other == cell or @plate_charges[other] == old @plate_charges[other]
+  }
+
   claim @earth == old @earth + old @plate_charges[cell] - charge
 
   @earth += @plate_charges[cell] - charge
@@ -82,21 +102,34 @@ pub fn Workshop.puff(edit self, speck: Speck) {
 
 pub fn Workshop.drift(edit self, index: Size, x: plate.X, y: plate.Y) {
   require index < @in_air.size
+  claim @in_air.size == old @in_air.size
+  claim every at, speck in old @in_air {
+    @in_air[at] == if at == index { Speck { ..speck, x, y } } else { speck }
+  }
 
   @in_air[index].x = x
   @in_air[index].y = y
+}
+
+// One speck has gone, and the last has taken its place. The others are just as they were.
+spec fn lacks_only(after: [Speck], before: [Speck], index: Size) -> Bool {
+  after.size == before.size - 1 and every at, speck in after {
+    speck == before[if at == index { after.size } else { at }]
+  }
 }
 
 // This and the next two fill the gap with the last speck, so call them from the end of the list.
 pub fn Workshop.land(edit self, index: Size) {
   require index < @in_air.size
   claim @on_plate == old @on_plate + [old @in_air[index]]
+  claim lacks_only(@in_air, old @in_air, index)
 
   @on_plate.push(@in_air.swap_remove(index))
 }
 
 pub fn Workshop.drop_in_tray(edit self, index: Size) {
   require index < @in_air.size
+  claim lacks_only(@in_air, old @in_air, index)
 
   @tray.add(@in_air.swap_remove(index))
 }
@@ -105,6 +138,7 @@ pub fn Workshop.drop_in_tray(edit self, index: Size) {
 pub fn Workshop.dislodge(edit self, index: Size) {
   require index < @on_plate.size
   claim @in_air == old @in_air + [old @on_plate[index]]
+  claim lacks_only(@on_plate, old @on_plate, index)
 
   @in_air.push(@on_plate.swap_remove(index))
 }
@@ -112,6 +146,10 @@ pub fn Workshop.dislodge(edit self, index: Size) {
 // The roller charges the back of the paper, and peeling the paper off earths it again.
 pub fn Workshop.set_paper_charge(edit self, cell: Cell, charge: PaperCharge) {
   claim @paper_charges[cell] == charge
+  claim every other: Cell {
+    other == cell or @paper_charges[other] == old @paper_charges[other]
+  }
+
   claim @earth == old @earth + old @paper_charges[cell] - charge
 
   @earth += @paper_charges[cell] - charge
