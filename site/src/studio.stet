@@ -42,10 +42,22 @@ pub type Studio {
   pub readonly jobs: List<Job> = [],
   pub readonly pressing: Pressing? = none,
   pub readonly time: F64 = 0.0,
+  pub readonly finished_sheets: List<List<Impression>> = [],
   pub setup: Setup = Setup {},
-  finished_sheets: List<List<Impression>> = [],
   steps_done: Int = 0,
   dice: Dice,
+}
+  claim every method { @workshop.follows(old @workshop) }
+
+// All the powder that was fixed is just where it was: on the desk's sheet, which may have more on
+// it now, or on the sheet that has just been finished.
+pub spec fn Studio.keeps_prints_of(self, before: Studio) -> Bool {
+  if @finished_sheets == before.finished_sheets {
+    before.workshop.sheet.is_prefix_of(@workshop.sheet) and @workshop.album == before.workshop.album
+  } else {
+    @finished_sheets == before.finished_sheets + [before.workshop.sheet]
+      and @workshop.sheet.is_empty()
+  }
 }
 
 pub fn Studio.new(seed: u32) -> Studio {
@@ -84,6 +96,8 @@ pub fn Studio.progress(self) -> F32 {
 }
 
 pub fn Studio.step(edit self) {
+  claim @keeps_prints_of(old self)
+
   @time += step_seconds
   if @player_hand is some(hand) and hand.tool == :puffer and hand.is_down and hand.is_in_booth() {
     @air.puff(edit @workshop, @setup.ink, hand.nib.at, puff_radius, specks_per_puff)
@@ -106,6 +120,8 @@ fn Studio.advance_job(edit self) {
 
 // Does the next job in an instant, so that the world can open on work that's already been done.
 pub fn Studio.skip_job(edit self) {
+  claim @keeps_prints_of(old self)
+
   job = @jobs.first() else return
   if job is :dust {
     @air.settle(edit @workshop, @setup.ink, @setup.electrode)
@@ -128,6 +144,8 @@ fn Studio.clear_up(edit self) { (@steps_done, @job_hand, @pressing) = (0, none, 
 
 // Takes a job from one stage of its progress to another.
 fn Studio.work_on(edit self, job: Job, from: F32, to: F32) {
+  claim @keeps_prints_of(old self)
+
   match job {
     :set_up(setup) => @setup = setup
     :move_to(stamp) => @setup.stamp = stamp
@@ -180,5 +198,8 @@ fn Studio.change_sheet(edit self) {
 
 // Hands over the sheets that have been finished since the last call.
 pub fn Studio.collect_sheets(edit self) -> List<List<Impression>> {
+  claim result == old @finished_sheets
+  claim identical(self, Studio { ..old self, finished_sheets: [] })
+
   replace(edit @finished_sheets, [])
 }

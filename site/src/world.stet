@@ -22,6 +22,10 @@ pub type World {
   pub readonly is_hers: Bool = false,
   printmaker: Printmaker,
 }
+  // Whatever the page calls, the counts are carried on, and fixed powder stays where it is until
+  // its sheet is handed over.
+  claim every method { @studio.workshop.follows(old @studio.workshop) }
+  claim every method except [collect_sheets] { @studio.keeps_prints_of(old @studio) }
 
 // A clean plate and a blank sheet.
 pub fn World.new(seed: u32) -> World {
@@ -66,6 +70,11 @@ pub fn World.step(edit self) {
   @studio.step()
 }
 
-pub fn World.collect_sheets(edit self) -> List<List<Impression>> { @studio.collect_sheets() }
+pub fn World.collect_sheets(edit self) -> List<List<Impression>> {
+  claim result == old @studio.finished_sheets and @studio.finished_sheets.is_empty()
+  claim identical(@studio.workshop, old @studio.workshop)
+
+  @studio.collect_sheets()
+}
 
 fn World.plan(edit self) { @studio.order(@printmaker.plan(@studio.workshop.sheet)) }

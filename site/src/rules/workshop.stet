@@ -1,5 +1,6 @@
 // All the charge and all the powder in the world. Other modules can only move them through these
-// methods, so the rules here hold whatever the physics, the printmaker or the player does.
+// methods. They could still swap one whole workshop for another, so the studio and the world claim
+// that theirs `follows` from the one before.
 import ./paper { Impression, Slip, Stamp }
 import ./plate { Cell }
 import ./powder { Ink, Speck, Tally, charge_of, count_of }
@@ -33,6 +34,8 @@ pub type Workshop {
   }
   // Charge is only ever moved, so it always adds up to nothing.
   claim @charge_on_plate() + charge_of(@in_air) + @charge_on_paper() + @tray.charge + @earth == 0
+  // The earth has given up just what's on the cells, and what has left the jars.
+  claim -@earth == @plate_charges.sum() + @paper_charges.sum() + @puffed.charge
   // Only these take from the jars or the earth, so nothing else can hide a loss there.
   claim every method except [puff] { @puffed == old @puffed }
   claim every method except [puff, set_plate_charge, set_paper_charge] { @earth == old @earth }
@@ -45,6 +48,7 @@ pub type Workshop {
   // Fixed powder never moves again, until it leaves with its whole sheet.
   claim every method except [finish_sheet] { (old @sheet).is_prefix_of(@sheet) }
   claim every method except [finish_sheet] { @album == old @album }
+  claim every method { @follows(old self) }
   // The pull and the hold are changed only on purpose.
   claim every method except [set_plate_charge] { @plate_charges == old @plate_charges }
   claim every method except [set_paper_charge] { @paper_charges == old @paper_charges }
@@ -60,6 +64,16 @@ spec fn Workshop.charge_on_plate(self) -> Int { @plate_charges.sum() + charge_of
 
 spec fn Workshop.charge_on_paper(self) -> Int {
   @paper_charges.sum() + charge_of(@loose) + paper.charge_on(@sheet) + @album.charge
+}
+
+// No count is ever forgotten: powder doesn't go back to a jar, or leave the tray or the paper. As
+// the books balance, a speck can then only leave the plate or the air for another place.
+pub spec fn Workshop.follows(self, before: Workshop) -> Bool {
+  every ink: Ink {
+    @puffed.count(ink) >= before.puffed.count(ink)
+      and @tray.count(ink) >= before.tray.count(ink)
+      and @count_on_paper(ink) >= before.count_on_paper(ink)
+  }
 }
 
 pub fn Workshop.new() -> Workshop {
