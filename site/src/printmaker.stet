@@ -20,9 +20,13 @@ pub fn Printmaker.new(seed: u32) -> Printmaker { Printmaker { dice: Dice(seed) }
 // The jobs that fill the first blank row. She never prints over a stamp that isn't blank, and
 // takes a new sheet instead.
 pub fn Printmaker.plan(edit self, sheet: [Impression]) -> List<Job> {
+  claim result.first() is some(:wipe | :admire)
+
   row = blank_row(sheet) else return [:admire, :new_sheet]
   var jobs = List<Job>()
   for index, layer in @next_design().layers() {
+    invariant if index == 0 { jobs.is_empty() } else { jobs.first() is some(:wipe) }
+
     jobs.push(:wipe)
     if layer.is_flooded { jobs.push(:charge_plate) }
     jobs.push(:draw(layer.sketch.marks))

@@ -60,6 +60,19 @@ pub spec fn Studio.keeps_prints_of(self, before: Studio) -> Bool {
   }
 }
 
+// All that one step of a job may have done to the workshop, apart from moving the powder that's in
+// the air. With no job, it's as if she were admiring the sheet.
+pub spec fn Studio.did_no_more_than(self, job: Job, before: Studio) -> Bool {
+  (now, was) = (@workshop, before.workshop)
+  is_puffing = before.player_hand is some(Hand { tool: :puffer, is_down: true, .. })
+  (job is :dust or is_puffing or now.puffed == was.puffed)
+    and (job is :charge_plate | :draw(_) | :press | :wipe or now.plate_charges == was.plate_charges)
+    and (job is :press | :wipe or was.on_plate.is_prefix_of(now.on_plate))
+    and (job is :press or (now.paper_charges == was.paper_charges and now.loose == was.loose))
+    and (job is :press | :new_sheet or now.sheet == was.sheet)
+    and (job is :new_sheet or @finished_sheets == before.finished_sheets)
+}
+
 pub fn Studio.new(seed: u32) -> Studio {
   Studio { workshop: Workshop(), air: Air(seed), dice: Dice(seed +% 1) }
 }
@@ -97,6 +110,7 @@ pub fn Studio.progress(self) -> F32 {
 
 pub fn Studio.step(edit self) {
   claim @keeps_prints_of(old self)
+  claim @did_no_more_than(old @jobs.first() else :admire, old self)
 
   @time += step_seconds
   if @player_hand is some(hand) and hand.tool == :puffer and hand.is_down and hand.is_in_booth() {

@@ -44,6 +44,19 @@ pub fn World.under_way(seed: u32) -> World {
 }
 
 pub fn World.accept(edit self, input: Input) {
+  // A pen that's down changes the plate's charge, and nothing else touches the workshop.
+  claim @studio.workshop.differs_only_in_plate_charge(old @studio.workshop)
+  claim input is :point(Hand { tool: :pen(_), is_down: true, .. })
+    or identical(@studio.workshop, old @studio.workshop)
+
+  // Once the player has touched anything, the desk is theirs until they ask her back.
+  claim @is_hers == match input {
+    :let_her_work => true
+    :point(hand) => old @is_hers and not hand.is_down
+    :withdraw => old @is_hers
+    else => false
+  }
+
   // She steps aside for anything but a hand that's just passing.
   if @is_hers and input is not :point(Hand { is_down: false, .. }) | :withdraw {
     @is_hers = false
@@ -66,6 +79,12 @@ pub fn World.turn(self) -> Turn {
 }
 
 pub fn World.step(edit self) {
+  claim @is_hers == old @is_hers
+
+  // If she has run out of jobs, the most that her next one can be is a wipe.
+  spec job = old @studio.jobs.first() else (if old @is_hers { Job.wipe } else { Job.admire })
+  claim @studio.did_no_more_than(job, old @studio)
+
   if @is_hers and @studio.jobs.is_empty() { @plan() }
   @studio.step()
 }

@@ -29,6 +29,8 @@ const window_margin: F32 = 8
 
 // The layers as they're printed: cut to the window, and with the frame and the word on the first.
 pub fn Design.layers(self) -> List<Layer> {
+  claim result.size == 1 + @colors.size
+
   var layers = [@key] + @colors
   for edit layer in layers {
     if layer.is_flooded or layer.sketch.marks.any(mark => spills(mark.to)) {

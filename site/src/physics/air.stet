@@ -36,6 +36,8 @@ pub fn Air.stir(edit self, at: Vec2, moved: Vec2) { @wind.stir(at, moved) }
 
 // Blows a round cloud of new specks out of the puffer.
 pub fn Air.puff(edit self, edit workshop: Workshop, ink: Ink, at: Vec2, radius: F64, count: Int) {
+  claim workshop.follows(old workshop)
+
   for _ in 0..min(count, most_in_air - workshop.in_air.size) {
     (angle, distance) = (@dice.fraction() * 6.283, @dice.fraction().sqrt() * radius)
     (x, y) = (F64(at.x) + angle.cos() * distance, F64(at.y) + angle.sin() * distance)
@@ -78,6 +80,9 @@ fn within_floor(y: F64) -> plate.Y { y.round().to_int_clamped(plate.first_tick, 
 
 // While `is_covered`, there's paper over the plate, and powder just falls past it.
 pub fn Air.step(edit self, edit workshop: Workshop, electrode: F64, is_covered: Bool = false) {
+  claim workshop.follows(old workshop)
+  claim if is_covered { workshop.on_plate == old workshop.on_plate }
+
   if @steps % steps_per_update == 0 { @field.update(workshop, electrode) }
   if @steps % steps_per_update == 1 { @wind.update(workshop.in_air, F64(@steps) * step_seconds) }
   @steps += 1

@@ -76,6 +76,17 @@ pub spec fn Workshop.follows(self, before: Workshop) -> Bool {
   }
 }
 
+pub spec fn Workshop.differs_only_in_plate_charge(self, before: Workshop) -> Bool {
+  @on_plate == before.on_plate
+    and @in_air == before.in_air
+    and @tray == before.tray
+    and @paper_charges == before.paper_charges
+    and @loose == before.loose
+    and @sheet == before.sheet
+    and @album == before.album
+    and @puffed == before.puffed
+}
+
 pub fn Workshop.new() -> Workshop {
   claim every cell: Cell {
     result.plate_charges[cell] == 0 and result.paper_charges[cell] == 0
