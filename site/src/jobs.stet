@@ -20,6 +20,8 @@ pub type Job =
   | new_sheet
 
 pub fn Job.seconds(self) -> F32 {
+  claim 0.05 <= result <= 6
+
   match self {
     :set_up(_) | :move_to(_) => 0.05
     :charge_plate => 1.1
@@ -55,7 +57,12 @@ pub fn stamp_lift(progress: F32) -> F32 {
   smoothstep(0, 0.2, progress) * smoothstep(1, 0.82, progress)
 }
 
-pub fn roller_travel(progress: F32) -> F32 { saturate((progress - 0.2) / 0.36) }
+pub fn roller_travel(progress: F32) -> F32 {
+  // The roller has finished before the heat comes.
+  claim if fixed_at <= progress <= 1 { result == 1 }
+
+  saturate((progress - 0.2) / 0.36)
+}
 
 pub const fixed_at: F32 = 0.62
 

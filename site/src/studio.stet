@@ -44,10 +44,16 @@ pub type Studio {
   pub readonly time: F64 = 0.0,
   pub readonly finished_sheets: List<List<Impression>> = [],
   pub setup: Setup = Setup {},
-  steps_done: Int = 0,
+  steps_done: Size = 0,
   dice: Dice,
 }
   claim every method { @workshop.follows(old @workshop) }
+
+// The paper only has loose powder or charge during a pressing, and until the heat has fixed it.
+pub spec fn Studio.is_press_in_order(self) -> Bool {
+  if @pressing is none { return @workshop.is_paper_at_rest() }
+  @jobs.first() is some(:press) and (@progress() < jobs.fixed_at or @workshop.is_paper_at_rest())
+}
 
 // All the powder that was fixed is just where it was: on the desk's sheet, which may have more on
 // it now, or on the sheet that has just been finished.
@@ -104,11 +110,14 @@ pub fn Studio.stop(edit self) {
 
 // How far the job that's under way has got, from 0 to 1.
 pub fn Studio.progress(self) -> F32 {
+  claim 0 <= result <= 1
+
   job = @jobs.first() else return 0
   min(F32(@steps_done) * F32(step_seconds) / job.seconds(), 1)
 }
 
 pub fn Studio.step(edit self) {
+  claim if (old self).is_press_in_order() { @is_press_in_order() }
   claim @keeps_prints_of(old self)
   claim @did_no_more_than(old @jobs.first() else :admire, old self)
 
@@ -125,6 +134,8 @@ pub fn Studio.step(edit self) {
 }
 
 fn Studio.advance_job(edit self) {
+  claim if (old self).is_press_in_order() { @is_press_in_order() }
+
   job = @jobs.first() else return
   from = @progress()
   @steps_done += 1
@@ -134,6 +145,7 @@ fn Studio.advance_job(edit self) {
 
 // Does the next job in an instant, so that the world can open on work that's already been done.
 pub fn Studio.skip_job(edit self) {
+  claim if (old self).is_press_in_order() { @is_press_in_order() }
   claim @keeps_prints_of(old self)
 
   job = @jobs.first() else return
@@ -195,6 +207,12 @@ fn Studio.waft(edit self, from: F32, to: F32) {
 }
 
 fn Studio.press(edit self, from: F32, to: F32) {
+  claim if 0 <= from <= 1
+      and jobs.fixed_at <= to <= 1
+      and (from < jobs.fixed_at or (old @workshop).is_paper_at_rest()) {
+    @workshop.is_paper_at_rest()
+  }
+
   if from == 0 {
     @pressing = Pressing(@workshop, @setup.stamp, @setup.pull, edit @dice)
   }

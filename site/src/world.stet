@@ -22,6 +22,11 @@ pub type World {
   pub readonly is_hers: Bool = false,
   printmaker: Printmaker,
 }
+  claim @studio.is_press_in_order()
+  // However a pressing is interrupted, its powder is fixed before the stamp leaves the press.
+  claim if @studio.pressing is none or @studio.jobs.is_empty() {
+    @studio.workshop.is_paper_at_rest()
+  }
   // Whatever the page calls, the counts are carried on, and fixed powder stays where it is until
   // its sheet is handed over.
   claim every method { @studio.workshop.follows(old @studio.workshop) }

@@ -1,7 +1,7 @@
 // The press. Whether a speck transfers is the workshop's rule, and all that the press decides is
 // how much charge its roller lays on each part of the paper. The flaws in a print come from that.
 import shading { noise, vec2 }
-import ../rules/paper { Slip, Stamp }
+import ../rules/paper { Impression, Slip, Stamp }
 import ../rules/plate { Cell }
 import ../rules/workshop { PaperCharge, Workshop }
 import ./dice { Dice }
@@ -55,6 +55,10 @@ pub fn Pressing.roll(self, edit workshop: Workshop, from: Int, to: Int) {
 // Earths the paper and fixes its powder. The plate keeps most of its charge, so it can be dusted
 // again for a fainter copy.
 pub fn Pressing.finish(self, edit workshop: Workshop) {
+  claim workshop.is_paper_at_rest()
+  claim workshop.sheet
+    == old workshop.sheet + [Impression { stamp: @stamp, slip: @slip, specks: old workshop.loose }]
+
   for cell in 0..plate.cell_count {
     charge = workshop.plate_charges[cell]
     workshop.set_paper_charge(cell, 0)

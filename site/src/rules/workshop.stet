@@ -87,6 +87,11 @@ pub spec fn Workshop.differs_only_in_plate_charge(self, before: Workshop) -> Boo
     and @puffed == before.puffed
 }
 
+// No powder is waiting to be fixed, and the paper has no charge that could take any more.
+pub spec fn Workshop.is_paper_at_rest(self) -> Bool {
+  @loose.is_empty() and every cell: Cell { @paper_charges[cell] == 0 }
+}
+
 pub fn Workshop.new() -> Workshop {
   claim every cell: Cell {
     result.plate_charges[cell] == 0 and result.paper_charges[cell] == 0
