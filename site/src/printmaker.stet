@@ -21,6 +21,8 @@ pub fn Printmaker.new(seed: u32) -> Printmaker { Printmaker { dice: Dice(seed) }
 // takes a new sheet instead.
 pub fn Printmaker.plan(edit self, sheet: [Impression]) -> List<Job> {
   claim result.first() is some(:wipe | :admire)
+  claim presses_only_blank_rows(result, sheet)
+  claim result.has(:new_sheet) == every row in 0..stamps_down { not is_blank(sheet, row) }
 
   row = blank_row(sheet) else return [:admire, :new_sheet]
   var jobs = List<Job>()
@@ -34,6 +36,24 @@ pub fn Printmaker.plan(edit self, sheet: [Impression]) -> List<Job> {
   }
 
   jobs
+}
+
+spec fn is_blank(sheet: [Impression], row: Int) -> Bool {
+  every impression in sheet {
+    not (row * stamps_across <= impression.stamp < (row + 1) * stamps_across)
+  }
+}
+
+// Each pressing has its stamp chosen just before its dusting, and that stamp's whole row is blank.
+spec fn presses_only_blank_rows(jobs: [Job], sheet: [Impression]) -> Bool {
+  every at, job in jobs {
+    if job is :press {
+      at >= 2
+        and jobs[at - 1] is :dust
+        and jobs[at - 2] is :set_up(setup)
+        and is_blank(sheet, setup.stamp / stamps_across)
+    }
+  }
 }
 
 fn blank_row(sheet: [Impression]) -> Int? {

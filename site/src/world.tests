@@ -49,6 +49,19 @@ test "when no row is blank, she hands over the sheet just as it was and starts a
   expect world.studio.workshop.sheet.is_empty() and world.is_hers
 }
 
+test "she keeps off the row of a stamp that the player is still pressing when she's asked back" {
+  set_time_limit(3m)
+  var world = World(1)
+  stamp: Stamp = each(1, 5)
+  world.accept(:order([:move_to(stamp), :press]))
+  for _ in 0..each(0, 60) { world.step() }
+  world.accept(:let_her_work)
+  while world.studio.jobs.first() is not some(:wipe) { world.step() }
+  while not world.studio.jobs.is_empty() { world.studio.skip_job() }
+  row: List<Int> = if stamp == 1 { [3, 4, 5] } else { [0, 1, 2] }
+  expect stamps_printed(world) == [Int(stamp)] + row + row + row
+}
+
 // Something that a player might do, anywhere on the desk and at any moment.
 type Move =
   | drag(tool: Tool, x: u8, y: u8, size: u8)
