@@ -7,7 +7,16 @@ import ./album { Album }
 import ./controls { Button, Toolbar }
 import ./help { Help }
 import ./ledger { Ledger }
+import ./rules/workshop { Workshop }
 import ./session
+import ./world { World }
+
+// The page has one workshop for as long as it's open, so nothing can start the counts afresh.
+claim never uses Workshop.new except [session.open_world]
+claim never uses session.open_world except [session.play]
+
+// Sheets are collected in one place, which gives them all to the album.
+claim never uses World.collect_sheets except [session.report]
 
 view Page() {
   var keys = shortcuts.Listener()

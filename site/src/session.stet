@@ -72,6 +72,8 @@ task find_gpu {
 task play {
   run while @screen is some(canvas)
 
+  claim open_world.calls.size <= 1
+
   var world = open_world(), scene: Scene? = none
   var last_frame = await Window.next_frame(), unspent = step_seconds / 4.0
   loop {
@@ -101,6 +103,11 @@ task play {
 
 // Tells the rest of the page how the world stands.
 fn report(edit world: World) {
+  // Each sheet that the world hands over goes to the album, just as it is.
+  claim after World.collect_sheets(_) returned sheets {
+    every sheet in sheets { album.add(sheet, true) called }
+  }
+
   @setup = world.studio.setup
   @turn = world.turn()
   if world.studio.time >= @counted_at + seconds_between_counts {
