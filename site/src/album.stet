@@ -6,21 +6,16 @@ import extra/zoomable { Zoomable }
 import widgets/dialog
 import ./rules/paper { Impression }
 import ./scene/portrait
+import ./shelf { Picture, Shelf }
 
-// The printmaker never tires, so the oldest pictures have to go.
-const most_sheets = 24
-
-data Picture { number: Int, is_finished: Bool, file: File }
-
-// These run from the newest sheet to the oldest.
-var pictures: List<Picture> = []
+var kept = Shelf<File>()
+live pictures = @kept.pictures
 var finished_count = 0
 var is_open = false
 pub var wants_desk_sheet = false
 
 pub fn open() { (@is_open, @wants_desk_sheet) = (true, true) }
 
-// A picture replaces any earlier one of the same sheet.
 pub fn add(sheet: [Impression], is_finished: Bool) {
   keep(portrait.of(sheet), @finished_count + 1, is_finished)
   if is_finished { @finished_count += 1 } else { @wants_desk_sheet = false }
@@ -31,9 +26,7 @@ action keep(texture: Texture, number: Int, is_finished: Bool) {
 
   blob = await portrait.to_png(texture) else return
   file = File([blob], "stamps-{number}.png", type: "image/png")
-  @pictures.retain(picture => picture.number != number)
-  @pictures.insert(0, Picture { number, is_finished, file })
-  @pictures.truncate(most_sheets)
+  @kept.add(Picture { number, is_finished, file })
 }
 
 pub view Album() {
