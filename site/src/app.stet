@@ -8,8 +8,10 @@ import ./controls { Button, Toolbar }
 import ./help { Help }
 import ./ledger { Ledger }
 import ./rules/workshop { Workshop }
-import ./session
+import ./session { RandomSeeds, Seeds }
 import ./world { World }
+
+with Seeds = RandomSeeds {}
 
 // The page has one workshop for as long as it's open, so nothing can start the counts afresh.
 claim never uses Workshop.new except [session.open_world]

@@ -2,6 +2,14 @@
 import shading { Vec2, vec2 }
 import test_tabs { BrowserTab, TestColor, css, open_blank_tab, wait }
 import ./scene/layout { Layout }
+import ./session { Seeds }
+
+// With this, a page has the same world as a test gets from the same seed.
+pub data FixedSeed { seed: u32 }
+
+pub FixedSeed is Seeds {
+  fn next(self) -> u32 { @seed }
+}
 
 // The software GPU is slow, so these tabs only draw when a test looks.
 pub fn open_studio(address: Str = "/?blank") -> BrowserTab {

@@ -119,7 +119,18 @@ fn report(edit world: World) {
   if album.wants_desk_sheet { album.add(world.studio.workshop.sheet, false) }
 }
 
+// A test chooses the seed, so that it can work out just what the page should show.
+pub port Seeds {
+  next() -> u32
+}
+
+pub data RandomSeeds {}
+
+pub RandomSeeds is Seeds {
+  fn next(self) -> u32 { u32(Random.below(1_000_000)) }
+}
+
 fn open_world() -> World {
-  seed = u32(Random.below(1_000_000))
+  seed = Seeds.next()
   if Window.address().ends_with("?blank") { World(seed) } else { World.under_way(seed) }
 }

@@ -1,0 +1,65 @@
+import test_tabs { BrowserTab, css, wait }
+import ./helpers { FixedSeed, open_studio }
+import ./session { Seeds }
+import ./world { World }
+
+with test_tabs, Seeds = FixedSeed { seed: 7 }
+
+fn rows(tab: BrowserTab) -> List<Text> { tab.texts(css(".ledger > div")) }
+
+test "an empty desk has nothing in any place" {
+  set_time_limit(5m)
+  expect rows(open_studio()) == [
+    "Plate 0 specks 0 charge",
+    "Air 0 specks 0 charge",
+    "Paper 0 specks 0 charge",
+    "Tray 0 specks 0 charge",
+    "Source 0 from jars 0 in earth",
+  ]
+}
+
+// The signs are those of a dusting, in which the plate still has more charge than its powder.
+fn rows_for(counted: Accounts) -> List<Text> {
+  [
+    row_for("Plate", counted.plate, "+"),
+    row_for("Air", counted.air, "−"),
+    row_for("Paper", counted.paper, "−"),
+    row_for("Tray", counted.tray, "−"),
+    "Source {counted.puffed.total().with_commas()} from jars +{counted.earth.with_commas()} in earth",
+  ]
+}
+
+fn row_for(name: Str, holding: Holding, sign: Str) -> Text {
+  (specks, charge) = (holding.powder.total(), holding.charge.abs())
+  "{name} {specks.with_commas()} specks {sign}{charge.with_commas()} charge"
+}
+
+// How wide each ink's part of a row's strip is, in specks.
+fn strip(tab: BrowserTab, row: Int) -> List<Text> {
+  Ink.all.map(ink => {
+    tab.attribute(css(".ledger > div:nth-child({row + 1}) .ink-{ink.name}"), "style") else ""
+  })
+}
+
+test "each place has its own figures and its own strip of inks, at most a third of a second old" {
+  set_time_limit(5m)
+  tab = open_studio(address: "/")
+  wait(850ms)
+  shown = rows(tab)
+
+  // The same world is run here, to the step at which the page last counted.
+  var world = World.under_way(7)
+  while world.studio.time < 1.0 and rows_for(accounts.of(world.studio.workshop)) != shown {
+    world.step()
+  }
+
+  counted = accounts.of(world.studio.workshop)
+  expect shown == rows_for(counted) and world.studio.time > 2.0 / 3.0
+
+  // No two places have the same figures, so one couldn't stand in for another.
+  places = [counted.plate, counted.air, counted.paper, counted.tray]
+  expect Set.of(places.map(place => place.powder.total())).size == 4
+  for row, place in places {
+    expect strip(tab, row) == Ink.all.map(ink => "flex-grow: {place.powder.count(ink)};")
+  }
+}
