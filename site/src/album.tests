@@ -1,10 +1,82 @@
-import test_tabs { BrowserTab, becomes_true, css, wait }
-import ./helpers { open_studio }
+import shading { vec2 }
+import test_tabs { BrowserTab, TestColor, becomes_true, css, wait }
+import ./helpers { FixedSeed, color_at, is_paper, on_stamp, open_studio, redraw }
+import ./inking { Inking, looks_like, spots_of }
+import ./png { Pixels }
+import ./rules/paper { Impression }
+import ./session { Seeds }
+import ./world { World }
 
-with test_tabs
+with test_tabs, Seeds = FixedSeed { seed: 7 }
+
+// The page draws a picture once, as the album opens, so the tab has to be drawing then.
+fn open_album(tab: BrowserTab) {
+  tab.set_gpu_drawing(true)
+  tab.click("Album")
+  redraw(tab)
+}
+
+fn save(tab: BrowserTab, name: Str) -> Pixels {
+  tab.click("Save")
+  file = tab.downloads().last() else panic("nothing was saved")
+  expect file.name == name
+  png.decode(file.body)
+}
+
+// The color at a place on a stamp, in ticks. This is worked out by hand: there are three pixels to
+// a cell, and the first stamp's cells start 46 in, past the backing, the selvage and its border.
+fn color_on(picture: Pixels, stamp: Int, x: Int, y: Int) -> TestColor {
+  (left, top) = (46 + stamp % 3 * 176, 46 + stamp / 3 * 216)
+  picture.at((left * 256 + x) * 3 / 256, (top * 256 + y) * 3 / 256)
+}
 
 fn shows(tab: BrowserTab, title: Str) -> Bool {
   becomes_true(5s, () => tab.texts(css("dialog h2")) == [title])
+}
+
+// The picture has every speck of the sheet, in its place and its color, and is paper elsewhere.
+fn expect_picture_of(sheet: [Impression], picture: Pixels) {
+  expect (picture.width, picture.height) == (1812, 1524)
+  inked = Inking(sheet)
+  for impression in sheet {
+    for spot in spots_of(impression) {
+      color = color_on(picture, spot.stamp, spot.x, spot.y)
+      expect min(color.r, min(color.g, color.b)) < 170
+    }
+
+    pure = inked.pure_spots(impression)
+    expect pure.size > 20
+    for spot in pure {
+      expect looks_like(color_on(picture, spot.stamp, spot.x, spot.y), spot.ink)
+    }
+  }
+
+  for stamp in 0..6 {
+    for y in 128..200 * 256 by 256 {
+      for x in 128..160 * 256 by 256 {
+        if inked.around(stamp, x, y) == :bare { expect is_paper(color_on(picture, stamp, x, y)) }
+      }
+    }
+  }
+}
+
+test "a new sheet is blank, and the old one is saved from the album with every speck in place" {
+  set_time_limit(5m)
+  tab = open_studio(address: "/")
+  tab.click("New sheet")
+  wait(900ms)
+  redraw(tab, duration: 200ms)
+  expect is_paper(color_at(tab, on_stamp(0, 0, vec2(8, 80))))
+
+  open_album(tab)
+  expect shows(tab, "Sheet 2, on the desk")
+  expect_picture_of([], save(tab, "stamps-2.png"))
+
+  tab.click("Older")
+  expect shows(tab, "Sheet 1") and tab.is_disabled("Older")
+  printed = World.under_way(7).studio.workshop.sheet
+  expect printed.size == 9
+  expect_picture_of(printed, save(tab, "stamps-1.png"))
 }
 
 test "the album has the latest 24 sheets in order, counting the one on the desk" {

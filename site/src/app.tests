@@ -1,5 +1,5 @@
 import shading { Vec2, vec2 }
-import test_tabs { BrowserTab, becomes_true, css, open_tab, wait }
+import test_tabs { BrowserTab, css, open_tab, wait }
 import ./helpers {
   color_at, drag, glows, is_bare_plate, is_paper, is_pink, is_red, is_yellow, on_stamp, open_studio,
   point_at, put_tool_away, redraw, restart_gpu, shows_below,
@@ -206,28 +206,6 @@ test "a dusting is done with a puffer that can be seen" {
   wait(1280ms)
   redraw(tab)
   expect shows_below(tab, vec2(26, 60), 25, brass => brass.r > 150 and brass.b < brass.r - 50)
-}
-
-test "a new sheet is blank, and the old one can be saved from the album" {
-  set_time_limit(5m)
-  tab = open_studio(address: "/")
-  tab.click("New sheet")
-  wait(900ms)
-  redraw(tab, duration: 200ms)
-  expect is_paper(color_at(tab, on_stamp(0, 0, vec2(8, 80))))
-
-  tab.click("Album")
-  redraw(tab)
-  expect becomes_true(5s, () => tab.is_visible("Sheet 2, on the desk"))
-  tab.click("Save")
-  tab.click("Older")
-  expect tab.is_visible("Sheet 1") and tab.is_disabled("Older")
-  tab.click("Save")
-
-  // A picture of printed stamps doesn't compress as well as one of blank paper.
-  [blank, printed] = tab.downloads() else panic("two sheets were saved")
-  expect printed.name == "stamps-1.png" and printed.body[1..].starts_with("PNG")
-  expect printed.body.size > blank.body.size * 3 / 2
 }
 
 test "the tool is drawn at the pointer, and goes when the pointer leaves the desk" {
