@@ -17,6 +17,8 @@ pub var wants_desk_sheet = false
 pub fn open() { (@is_open, @wants_desk_sheet) = (true, true) }
 
 pub fn add(sheet: [Impression], is_finished: Bool) {
+  claim portrait.of(sheet) called
+
   keep(portrait.of(sheet), @finished_count + 1, is_finished)
   if is_finished { @finished_count += 1 } else { @wants_desk_sheet = false }
 }

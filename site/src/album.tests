@@ -1,6 +1,6 @@
 import shading { vec2 }
 import test_tabs { BrowserTab, TestColor, becomes_true, css, wait }
-import ./helpers { FixedSeed, color_at, is_paper, on_stamp, open_studio, redraw }
+import ./helpers { FixedSeed, color_at, drag, is_paper, is_pink, on_stamp, open_studio, redraw }
 import ./inking { Inking, looks_like, spots_of }
 import ./png { Pixels }
 import ./rules/paper { Impression }
@@ -77,6 +77,42 @@ test "a new sheet is blank, and the old one is saved from the album with every s
   printed = World.under_way(7).studio.workshop.sheet
   expect printed.size == 9
   expect_picture_of(printed, save(tab, "stamps-1.png"))
+}
+
+// Which stamps have a pink bar across their top left.
+fn barred_stamps(picture: Pixels) -> List<Int> {
+  List
+    .filled_by(6, stamp => stamp)
+    .filter(stamp => is_pink(color_on(picture, stamp, 45 * 256, 50 * 256)))
+}
+
+test "the desk's sheet is pictured afresh each time, and once more when it's finished" {
+  set_time_limit(5m)
+  tab = open_studio()
+  open_album(tab)
+  expect shows(tab, "Sheet 1, on the desk")
+  expect barred_stamps(save(tab, "stamps-1.png")).is_empty()
+  tab.click("Close")
+
+  // A sheet with nothing on it isn't finished.
+  tab.click("New sheet")
+  wait(1100ms)
+  drag(tab, vec2(30, 50), vec2(60, 50))
+  for key in ["s", "s", "s", "s", "s", "d", "p"] { tab.press(key) }
+  wait(6500ms)
+  open_album(tab)
+  wait(1s)
+  expect shows(tab, "Sheet 1, on the desk") and tab.is_disabled("Older")
+  expect barred_stamps(save(tab, "stamps-1.png")) == [5]
+  tab.click("Close")
+
+  // This sheet is finished while the album is open.
+  tab.click("New sheet")
+  tab.click("Album")
+  wait(900ms)
+  redraw(tab, duration: 200ms)
+  expect shows(tab, "Sheet 1") and tab.is_disabled("Older") and tab.is_disabled("Newer")
+  expect barred_stamps(save(tab, "stamps-1.png")) == [5]
 }
 
 test "the album has the latest 24 sheets in order, counting the one on the desk" {

@@ -39,7 +39,8 @@ pub fn Inking.new(sheet: [Impression]) -> Inking {
 // What's on a cell, if the eight around it have the same.
 pub fn Inking.around(self, stamp: Int, x: Int, y: Int) -> Cover {
   index = index_of(stamp, x, y)
-  is_even = [-177, -176, -175, -1, 1, 175, 176, 177].all(step => @cells[index + step] == @cells[index])
+  is_even =
+    [-177, -176, -175, -1, 1, 175, 176, 177].all(step => @cells[index + step] == @cells[index])
   if is_even { @cells[index] } else { :mixed }
 }
 

@@ -11,6 +11,8 @@ const backing = srgb(0x163835)
 const pixels_per_cell: F32 = 3
 
 pub fn of(impressions: [Impression]) -> Texture {
+  claim every impression in impressions { prints.melt(impression) called }
+
   place = Rect { center: Vec2.zero(), size: sheet_size }
   shown = place.grown(10)
   var prints = Prints()

@@ -24,6 +24,11 @@ pub fn Prints.new() -> Prints {
 }
 
 pub fn Prints.follow(edit self, sheet: [Impression]) {
+  // However many impressions there are, each new one is drawn, and none is drawn twice.
+  spec first = if sheet.size < old @drawn { 0 } else { old @drawn }
+  claim every at in first..sheet.size { melt(sheet[at]) called }
+  claim melt.calls.size == sheet.size - first and @drawn == sheet.size
+
   // Only a new sheet can have fewer impressions than before.
   if sheet.size < @drawn { self = Prints() }
   for impression in sheet[@drawn..] {

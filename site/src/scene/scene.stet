@@ -28,6 +28,8 @@ pub fn Scene.new() -> Scene {
 }
 
 pub fn Scene.draw(edit self, canvas: HTMLCanvasElement, studio: Studio) {
+  claim Prints.follow(sheet: studio.workshop.sheet) called
+
   @copy_field(studio.air.field)
   @prints.follow(studio.workshop.sheet)
 
