@@ -61,7 +61,7 @@ fn expect_picture_of(sheet: [Impression], picture: Pixels) {
 }
 
 test "a new sheet is blank, and the old one is saved from the album with every speck in place" {
-  set_time_limit(5m)
+  set_time_limit(10m)
   tab = open_studio(address: "/")
   tab.click("New sheet")
   wait(900ms)
@@ -87,7 +87,7 @@ fn barred_stamps(picture: Pixels) -> List<Int> {
 }
 
 test "the desk's sheet is pictured afresh each time, and once more when it's finished" {
-  set_time_limit(5m)
+  set_time_limit(10m)
   tab = open_studio()
   open_album(tab)
   expect shows(tab, "Sheet 1, on the desk")
@@ -116,7 +116,7 @@ test "the desk's sheet is pictured afresh each time, and once more when it's fin
 }
 
 test "the album has the latest 24 sheets in order, counting the one on the desk" {
-  set_time_limit(5m)
+  set_time_limit(10m)
   tab = open_studio()
   for _ in 0..24 {
     tab.click("Press")

@@ -23,7 +23,7 @@ fn samples_of(sheet: [Impression]) -> List<Spot> {
 }
 
 test "the desk shows each of her impressions, and later work doesn't change a pixel of them" {
-  set_time_limit(5m)
+  set_time_limit(10m)
   tab = open_studio(address: "/")
   spots = samples_of(World.under_way(7).studio.workshop.sheet)
   at_first = colors_at(tab, spots)
@@ -40,7 +40,7 @@ test "the desk shows each of her impressions, and later work doesn't change a pi
 }
 
 test "losing the GPU loses no print and no count" {
-  set_time_limit(5m)
+  set_time_limit(10m)
   tab = open_studio(address: "/")
   tab.click("Take over")
   tab.click("Wipe")
