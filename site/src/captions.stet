@@ -1,9 +1,10 @@
 // The line under the title. It explains the job that's under way, or else suggests the next step.
-import ./dusting
+import ./dusting { Dusting }
+import ./rules/workshop { Workshop }
 import ./studio { Studio }
 
 pub fn of(studio: Studio) -> Text {
-  job = studio.jobs.first() else return suggestion(studio)
+  job = studio.jobs.first() else return suggestion(studio.workshop, studio.dusting)
   match job {
     :charge_plate => "A corona wire sprays the whole plate with positive charge."
     :draw(_) => "One pen lays charge down, and the other's light drains it away."
@@ -15,11 +16,11 @@ pub fn of(studio: Studio) -> Text {
   }
 }
 
-fn suggestion(studio: Studio) -> Text {
-  charge = dusting.drawn_charge(studio.workshop)
-  canceled = studio.workshop.on_plate.sum(speck => Int(speck.charge))
+fn suggestion(workshop: Workshop, last_dusting: Dusting) -> Text {
+  charge = dusting.drawn_charge(workshop)
+  canceled = workshop.on_plate.sum(speck => Int(speck.charge))
   if charge == 0 { return "Your turn. Draw on the plate with the charge pen." }
-  if canceled * 3 < charge and not studio.dusting.covers(charge) {
+  if canceled * 3 < charge and not last_dusting.covers(charge) {
     return "Pick a color and dust the plate, or wipe it to draw afresh."
   }
 

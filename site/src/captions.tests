@@ -2,6 +2,7 @@ import shading { vec2 }
 import ./art/sketch { Sketch }
 import ./jobs { Job }
 import ./physics/pens { Nib, Pen }
+import ./rules/powder { Speck }
 import ./studio { Hand }
 
 fn after(edit studio: Studio, job: Job) -> Text {
@@ -125,4 +126,60 @@ test "a pressing that's too weak to take the powder leaves the plate ready to pr
   for step in [Step.charge_all, :dust(30)] { _ = take_step(edit studio, step) }
   expect take_step(edit studio, :press(0)).starts_with("Press it")
   expect take_step(edit studio, :press(55)).starts_with("Pick a color")
+}
+
+// The rest try each of README.md's thresholds from both sides.
+
+fn charged(cells: Int, level: workshop.PlateCharge = 20) -> Workshop {
+  var made = Workshop()
+  for cell in 0..cells { made.set_plate_charge(cell, level) }
+  made
+}
+
+fn land_specks(edit dusted: Workshop, count: Int) {
+  for _ in 0..count {
+    dusted.puff(Speck { ink: :pink, charge: 5, grip: 1, x: 0, y: 0 })
+    dusted.land(dusted.in_air.size - 1)
+  }
+}
+
+// The hint's first word, once the dusting has caught up with the workshop.
+fn hint(now: Workshop, edit dusted: Dusting) -> Text {
+  dusted.follow(now)
+  suggestion(now, dusted).cut(' ').0
+}
+
+test "a ghost's charge isn't worth dusting, and any more is" {
+  var dusted = Dusting()
+  expect hint(charged(9000, level: 4), edit dusted) == "Your"
+  expect hint(charged(1, level: 5), edit dusted) == "Pick"
+}
+
+test "it says to press once powder cancels a third of the charge, or 3,000 specks have landed" {
+  (cells, enough) = each((300, 400), (9000, 3000))
+  var now = charged(cells), dusted = Dusting()
+  land_specks(edit now, enough - 1)
+  expect hint(now, edit dusted) == "Pick"
+  land_specks(edit now, 1)
+  expect hint(now, edit dusted) == "Press"
+}
+
+test "a dusting lasts until a tenth of its powder has come off" {
+  var now = charged(9000)
+  land_specks(edit now, 1000)
+  var dusted = Dusting.of(now)
+  for _ in 0..99 { now.dislodge(0) }
+  expect hint(now, edit dusted) == "Press"
+  now.dislodge(0)
+  expect hint(now, edit dusted) == "Pick"
+}
+
+test "a dusting lasts until more than a tenth more charge has gone on" {
+  var now = charged(9000)
+  land_specks(edit now, 1000)
+  var dusted = Dusting.of(now)
+  for cell in 9000..9900 { now.set_plate_charge(cell, 20) }
+  expect hint(now, edit dusted) == "Press"
+  now.set_plate_charge(0, 21)
+  expect hint(now, edit dusted) == "Pick"
 }
