@@ -33,7 +33,7 @@ These are **only tested**:
 The tests draw on Chromium's software GPU, and it hasn't been tried on a real one.
 
 ## Halos
-A solid mark holds the paper off the plate, so the roller's pull is weak beside it, and a later color stays on the plate there. With Pull where it starts, the two cells around the mark get at most a third of the specks that a blank stamp would, and from eight cells out it prints as on a blank one. A weaker pull widens the rim, and the strongest all but closes it. The rim follows the mark on the paper, however that has slipped, and begins on the mark's outermost cell. Further in, a later color prints on top and mixes. Fog leaves no halo, and a line less than about four cells wide, or the outline of a hollow mark, leaves a faint one or none.
+A solid mark holds the paper off the plate, so the roller's pull is weak beside it, and a later color stays on the plate there. With Pull where it starts, the two cells around the mark get at most a third of the specks that a blank stamp would, and from eight cells out it prints as on a blank one. A weaker pull widens the rim, and the strongest fills in over two thirds of the six cells around the mark. The rim follows the mark on the paper, however that has slipped, and begins on the mark's outermost cell. Further in, a later color prints on top and mixes. Fog leaves no halo, and nor does the pen's finest line, which is two cells wide. A line of four cells leaves a whole one, and the outline of a hollow mark leaves a faint one or none.
 
 She pulls hard on a color that has to fit in among earlier marks, and keeps her usual pull, and so its halo, for the backgrounds of the moth, the carp and the spark.
 

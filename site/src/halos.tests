@@ -79,6 +79,24 @@ test "a stronger pull narrows the halo, and a weaker one widens it" {
   expect shares[0] < shares[1] < shares[2] < 1.0
 }
 
+test "the strongest pull fills in most of a halo" {
+  set_time_limit(3m)
+  flood = compare(ready_to_flood([bar]), Setup { pull: 1.0 })
+  expect flood.share(at => 0 <= cells_outside(bar, at) < 2) > 1.0 / 3.0
+  expect flood.share(at => 0 <= cells_outside(bar, at) < 6) > 2.0 / 3.0
+}
+
+// The share that prints in the two cells around a line of this width.
+fn rim_of_line(width: F32) -> F64 {
+  mark = line(vec2(20, 100), vec2(140, 100), width / 2)
+  compare(ready_to_flood([mark]), Setup {}).share(at => 0 <= cells_outside(mark, at) < 2)
+}
+
+test "the finest line leaves no halo, and one that's four cells wide leaves a whole one" {
+  set_time_limit(3m)
+  expect rim_of_line(2) >= 0.9 and rim_of_line(4) <= 1.0 / 3.0
+}
+
 test "a bar leaves no halo on another stamp" {
   set_time_limit(3m)
   flood = compare(ready_to_flood([bar]), Setup { stamp: 1 })

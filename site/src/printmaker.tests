@@ -49,3 +49,17 @@ test "halos don't swallow her colors: each pressing takes most of its powder" {
     }
   }
 }
+
+test "her only colors that keep their halos are three backgrounds" {
+  var printmaker = Printmaker(1), haloed = List<Text>()
+  for _ in Subject.all {
+    drawn = printmaker.next_design()
+    for layer in drawn.colors {
+      if layer.pull == 1.0 { continue }
+      expect layer.is_flooded and layer.pull == drawn.key.pull
+      haloed.push(drawn.word)
+    }
+  }
+
+  expect haloed.sorted() == ["CARP", "MOTH", "SPARK"]
+}
