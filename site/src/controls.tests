@@ -1,0 +1,64 @@
+import shading { vec2 }
+import test_tabs { BrowserTab, css, wait }
+import ./helpers { open_studio, point_at }
+
+with test_tabs
+
+fn caption(tab: BrowserTab) -> Text { tab.texts(css("hgroup p"))[0] }
+
+test "each job's key starts it and explains it, and Stop ends it" {
+  set_time_limit(5m)
+  tab = open_studio()
+  for (key, words) in [
+    ("n", "This sheet goes in the album."),
+    ("shift+c", "A corona wire sprays"),
+    ("w", "A wipe never gets it all"),
+    ("d", "Specks rush to the edges first"),
+  ] {
+    tab.press(key)
+    wait(400ms)
+    expect caption(tab).starts_with(words)
+    tab.click("Stop")
+    wait(100ms)
+    expect tab.is_visible("Let her print")
+  }
+
+  // A stamp that's in the press has to come out first.
+  tab.press("p")
+  wait(400ms)
+  tab.click("Stop")
+  wait(1s)
+  expect caption(tab).starts_with("A speck jumps only if")
+  wait(1300ms)
+  expect tab.is_visible("Let her print")
+}
+
+test "Run off six goes on from one stamp to the next" {
+  set_time_limit(5m)
+  tab = open_studio()
+  tab.click("Run off six")
+  wait(5s)
+  expect caption(tab).starts_with("A speck jumps only if")
+  wait(1700ms)
+  expect caption(tab).starts_with("Specks rush to the edges first")
+}
+
+test "each jar fills the puffer with its own ink" {
+  set_time_limit(5m)
+  tab = open_studio()
+  for used, jar in ["Yellow", "Orange", "Pink", "Green", "Blue", "Soot"] {
+    tab.click(jar)
+    point_at(tab, vec2(80, 0))
+    tab.pointer_down()
+    wait(100ms)
+    tab.pointer_up()
+    wait(300ms)
+    expect tab.attribute(jar, "aria-pressed") == "true"
+
+    // The ledger's second strip is the air's, and has the inks in the order of the jars.
+    for index, ink in Ink.all {
+      share = tab.attribute(css(".ledger > div:nth-child(2) .ink-{ink.name}"), "style")
+      expect (share == "flex-grow: 0;") == (index > used)
+    }
+  }
+}
