@@ -104,6 +104,7 @@ task play {
 // Tells the rest of the page how the world stands.
 fn report(edit world: World) {
   // Each sheet that the world hands over goes to the album, just as it is.
+  claim World.collect_sheets called
   claim after World.collect_sheets(_) returned sheets {
     every sheet in sheets { album.add(sheet, true) called }
   }

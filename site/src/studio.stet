@@ -134,6 +134,8 @@ pub fn Studio.step(edit self) {
 }
 
 fn Studio.advance_job(edit self) {
+  claim @keeps_prints_of(old self)
+  claim @did_no_more_than(old @jobs.first() else :admire, old self)
   claim if (old self).is_press_in_order() { @is_press_in_order() }
 
   job = @jobs.first() else return
@@ -171,6 +173,7 @@ fn Studio.clear_up(edit self) { (@steps_done, @job_hand, @pressing) = (0, none, 
 // Takes a job from one stage of its progress to another.
 fn Studio.work_on(edit self, job: Job, from: F32, to: F32) {
   claim @keeps_prints_of(old self)
+  claim @did_no_more_than(job, old self)
 
   match job {
     :set_up(setup) => @setup = setup

@@ -37,6 +37,8 @@ pub fn Air.stir(edit self, at: Vec2, moved: Vec2) { @wind.stir(at, moved) }
 // Blows a round cloud of new specks out of the puffer.
 pub fn Air.puff(edit self, edit workshop: Workshop, ink: Ink, at: Vec2, radius: F64, count: Int) {
   claim workshop.follows(old workshop)
+  claim workshop.differs_only_in_free_powder(old workshop)
+  claim workshop.on_plate == old workshop.on_plate
 
   for _ in 0..min(count, most_in_air - workshop.in_air.size) {
     (angle, distance) = (@dice.fraction() * 6.283, @dice.fraction().sqrt() * radius)
@@ -81,6 +83,9 @@ fn within_floor(y: F64) -> plate.Y { y.round().to_int_clamped(plate.first_tick, 
 // While `is_covered`, there's paper over the plate, and powder just falls past it.
 pub fn Air.step(edit self, edit workshop: Workshop, electrode: F64, is_covered: Bool = false) {
   claim workshop.follows(old workshop)
+  claim workshop.differs_only_in_free_powder(old workshop)
+    and workshop.puffed == old workshop.puffed
+  claim (old workshop.on_plate).is_prefix_of(workshop.on_plate)
   claim if is_covered { workshop.on_plate == old workshop.on_plate }
 
   if @steps % steps_per_update == 0 { @field.update(workshop, electrode) }

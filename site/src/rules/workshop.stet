@@ -87,6 +87,15 @@ pub spec fn Workshop.differs_only_in_plate_charge(self, before: Workshop) -> Boo
     and @puffed == before.puffed
 }
 
+// Free powder is any that isn't on paper.
+pub spec fn Workshop.differs_only_in_free_powder(self, before: Workshop) -> Bool {
+  @plate_charges == before.plate_charges
+    and @paper_charges == before.paper_charges
+    and @loose == before.loose
+    and @sheet == before.sheet
+    and @album == before.album
+}
+
 // No powder is waiting to be fixed, and the paper has no charge that could take any more.
 pub spec fn Workshop.is_paper_at_rest(self) -> Bool {
   @loose.is_empty() and every cell: Cell { @paper_charges[cell] == 0 }
