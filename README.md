@@ -12,23 +12,32 @@ Left alone, she prints sheet after sheet from eight designs. Touch the plate or 
 3. **Print.** Click a stamp and press it, or run off all six as the charge fades. The pull decides how much powder comes across.
 4. **Start again.** Wipe the plate for the next color, or take a new sheet.
 
-The album has pictures of the latest 24 sheets, to zoom in on and save. It lasts until the page is closed or reloaded. Add `?blank` to the address to start with an empty desk.
+The album has pictures of the latest 24 sheets, counting the one on the desk, to zoom in on and save. It lasts until the page is closed or reloaded. Add `?blank` to the address to start with an empty desk.
 
 ## The rules
-All the charge and powder is kept in whole numbers, in one `Workshop` (site/src/rules/workshop.stet). Other modules can't write its fields, so these hold whatever they do. They're **proved**:
+All the charge and powder is kept in whole numbers, in one `Workshop` (site/src/rules/workshop.stet). Other modules can't write its fields, and the page only ever makes one. These are **proved**:
 
 - **Powder is counted exactly.** For each color, the specks on the plate, in the air, on paper and in the tray add up to those that have left its jar. Paper includes the finished sheets.
 - **Charge is counted exactly.** The charge on the plate, in the air, on paper and in the tray adds up to just what has been taken from the earth. The earth's only changes when a speck leaves a jar, or when a cell of the plate or the paper is charged or drained.
 - **A speck transfers only when the paper's pull beats the plate's hold,** and a transfer takes every speck for which it does. The pull is the speck's charge times the paper's at that cell. The hold is its charge times the plate's, plus its own grip. Powder has no other way onto paper, and paper that's nowhere charged more than the plate takes none.
 - **Fixed powder never moves again.** Fixing adds the loose powder to the sheet just as it lies. Nothing changes what's already there, and a finished sheet is handed over as it was.
 - **The figures that are worked out for the ledger** are the true counts for each place, and they balance.
+- **Nothing is forgotten from one call to the next.** Across all that the page calls (`World.accept`, `World.step` and `World.collect_sheets`), no color's count goes down for the jars, the paper or the tray. Fixed powder stays on the desk's sheet or a finished one until that's handed over, and handing over changes nothing in the workshop.
+- **Each move changes only its own part.** Moving a speck keeps its color, charge and grip, and leaves every other speck and every cell alone. So does charging a cell, for all but that cell. An input moves no powder, and only changes charge if it's a pen that's down. In a step, powder only leaves a jar for the puffer or a dusting, and only leaves the plate for a pressing or a wipe. Only a pressing adds to the paper, and the plate's charge only changes for charging, drawing, pressing or wiping.
+- **A stamp never leaves the press with loose powder or charged paper,** however it's interrupted.
+- **Once you touch the plate or a tool, she doesn't take the desk back** until she's asked.
+- **Her plan for a sheet presses only rows that are blank,** and takes a new sheet just when none is.
+- **The album keeps the 24 pictures that were added last,** with one for each sheet. Each finished sheet is passed to it, and each of a sheet's impressions is passed on to be drawn, however many there are.
+
+The proofs stop at the world's edge. They don't say that a step or a job gets anything done, that the page passes on the right input or never puts back an older copy of the world, or what a view or a shader draws. Most are about calls that return. Many indexes and sums in the physics are **checked at run time**, and if one failed, the world would stop.
 
 These are **only tested**:
 
 - The physics: that specks find edges first, repel each other and cancel the charge that drew them, how much charge the roller lays on the paper, and the halos, fading and ghosts that follow.
-- That a pressing which has begun always ends with its powder fixed, that she keeps to blank rows, and that each of her pressings takes most of its powder.
-- Which hint is given.
-- All that's shown. Page tests read the ledger and the captions, and look in the picture for the charge, the powder in each place, the tools, the prints and a halo. Of an album picture, they only check that it's a PNG with more in it than a blank sheet's.
+- That a pressing which has begun does end, and prints on the stamp that was chosen. That she plans from the sheet as it stands and follows her plan, and that each of her pressings takes most of its powder.
+- Which hint is given, on both sides of each threshold below.
+- The controls, and that losing the GPU loses no print and no count.
+- All that's shown. Page tests read the captions, and look in the picture for the charge, the powder in each place, the tools, the prints and a halo. For one seed, they run the same world as the page. They compare each figure and strip in the ledger with it, look on the desk for each of the opening row's impressions, and look in a saved picture for every one of its specks, and for bare paper where there are none. They also leaf through a full album.
 
 The tests draw on Chromium's software GPU, and it hasn't been tried on a real one.
 
@@ -54,5 +63,6 @@ It's all in site/src.
 | studio, jobs, dusting, printmaker, world | The tools, the jobs that use them, whether the plate is dusted, and whose turn it is |
 | scene/ | The shaders. There are no images, and each speck is drawn as a dot of its own |
 | app, session, controls, ledger, captions, album, help | The page |
+| shelf | Which pictures the album keeps |
 
 The page uses Stet's look, icons, dialog, tooltips, shortcuts and extra/zoomable. The ledger isn't an extra/data_table, since it's five live readings in the top bar, with nothing to sort, filter or select.
