@@ -23,7 +23,7 @@ All the charge and powder is kept in whole numbers, in one `Workshop` (site/src/
 - **Fixed powder never moves again.** Fixing adds the loose powder to the sheet just as it lies. Nothing changes what's already there, and a finished sheet is handed over as it was.
 - **The figures that are worked out for the ledger** are the true counts for each place, and they balance.
 - **Nothing is forgotten from one call to the next.** Across all that the page calls (`World.accept`, `World.step` and `World.collect_sheets`), no color's count goes down for the jars, the paper or the tray. Fixed powder stays on the desk's sheet or a finished one until that's handed over, and handing over changes nothing in the workshop.
-- **Each move changes only its own part.** Moving a speck keeps its color, charge and grip, and leaves every other speck and every cell alone. So does charging a cell, for all but that cell. An input moves no powder, and only changes charge if it's a pen that's down. In a step, powder only leaves a jar for the puffer or a dusting, and only leaves the plate for a pressing or a wipe. Only a pressing adds to the paper, and the plate's charge only changes for charging, drawing, pressing or wiping.
+- **Each move changes only its own part.** Moving a speck keeps its color, charge and grip, and leaves every other speck and every cell alone. Charging a cell leaves every speck and every other cell alone. An input moves no powder, and only changes charge if it's a pen that's down. In a step, powder only leaves a jar for the puffer or a dusting, and only leaves the plate for a pressing or a wipe. Only a pressing adds to the paper, and the plate's charge only changes for charging, drawing, pressing or wiping.
 - **A stamp never leaves the press with loose powder or charged paper,** however it's interrupted.
 - **Once you touch the plate or a tool, she doesn't take the desk back** until she's asked.
 - **Her plan for a sheet presses only rows that are blank,** and takes a new sheet just when none is.
