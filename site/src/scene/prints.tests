@@ -55,3 +55,17 @@ test "losing the GPU loses no print and no count" {
   redraw(tab)
   expect colors_at(tab, spots) == colors and tab.texts(css(".ledger > div")) == figures
 }
+
+test "the prints are still on the desk when the GPU was lost and found in a hidden tab" {
+  set_time_limit(10m)
+  tab = open_studio(address: "/")
+  spots = samples_of(World.under_way(7).studio.workshop.sheet)
+  colors = colors_at(tab, spots)
+
+  tab.hide()
+  tab.lose_gpu(missing_for: 1s)
+  wait(5s)
+  tab.show()
+  redraw(tab, duration: 150ms)
+  expect colors_at(tab, spots) == colors
+}
