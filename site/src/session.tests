@@ -1,0 +1,33 @@
+// What becomes of the player's work when the browser takes its GPU away.
+import shading { vec2 }
+import test_tabs { BrowserTab, css, wait }
+import ./helpers { FixedSeed, color_at, drag, glows, open_studio, redraw }
+
+with test_tabs, Seeds = FixedSeed { seed: 7 }
+
+fn puffed(tab: BrowserTab) -> Text { tab.texts(css(".ledger .source .specks"))[0] }
+
+fn set_hidden(tab: BrowserTab, is_hidden: Bool) {
+  if is_hidden { tab.hide() } else { tab.show() }
+}
+
+test "the desk is as it was and goes on working, whichever frames the tab misses" {
+  set_time_limit(10m)
+  tab = open_studio(address: "/")
+  drag(tab, vec2(20, 196), vec2(140, 196))
+  wait(300ms)
+  before = puffed(tab)
+
+  set_hidden(tab, each(false, true))
+  tab.lose_gpu(missing_for: 1s)
+  wait(1s)
+  set_hidden(tab, each(false, true))
+  wait(1100ms)
+  tab.show()
+  redraw(tab, duration: 150ms)
+  expect puffed(tab) == before and glows(color_at(tab, vec2(80, 196)))
+
+  tab.click("Dust all")
+  wait(300ms)
+  expect puffed(tab) != before
+}
