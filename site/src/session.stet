@@ -19,6 +19,9 @@ import ./world { Input, Turn, World }
 var screen: HTMLCanvasElement? = none
 pub var has_gpu: Bool? = none
 
+// A scene's textures belong to one GPU, so it comes and goes with that, and not with a frame.
+var scene: Scene? = none
+
 // What the player has done since the last frame.
 var inputs: List<Input> = []
 
@@ -60,8 +63,9 @@ task find_gpu {
   loop {
     @has_gpu = await gpu.start()
     if @has_gpu == true {
+      @scene = Scene()
       await gpu.lost()
-      @has_gpu = none
+      (@has_gpu, @scene) = (none, none)
     }
 
     await sleep(2s)
@@ -74,7 +78,7 @@ task play {
 
   claim open_world.calls.size <= 1
 
-  var world = open_world(), scene: Scene? = none
+  var world = open_world()
   var last_frame = await Window.next_frame(), unspent = step_seconds / 4.0
   loop {
     now = await Window.next_frame()
@@ -83,10 +87,7 @@ task play {
     unspent = min(unspent + (now - last_frame) / 1000.0, 4.25 * step_seconds)
     last_frame = now
     fresh_inputs = replace(edit @inputs, [])
-    if @has_gpu != true {
-      scene = none
-      continue
-    }
+    if @has_gpu != true { continue }
 
     for input in fresh_inputs { world.accept(input) }
     while unspent >= step_seconds {
@@ -96,8 +97,7 @@ task play {
 
     report(edit world)
     graphics.resize_to_display(canvas)
-    if scene is none { scene = Scene() }
-    if edit scene is some(shown) { shown.draw(canvas, world.studio) }
+    if edit @scene is some(shown) { shown.draw(canvas, world.studio) }
   }
 }
 

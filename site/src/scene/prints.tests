@@ -62,7 +62,9 @@ test "the prints are still on the desk when the GPU was lost and found in a hidd
   spots = samples_of(World.under_way(7).studio.workshop.sheet)
   colors = colors_at(tab, spots)
 
+  // The blank stamps are drawn as the GPU is found, so the tab has to be drawing then.
   tab.hide()
+  tab.set_gpu_drawing(true)
   tab.lose_gpu(missing_for: 1s)
   wait(5s)
   tab.show()
