@@ -1,7 +1,7 @@
 // What becomes of the player's work when the browser takes its GPU away.
 import shading { vec2 }
 import test_tabs { BrowserTab, css, wait }
-import ./helpers { FixedSeed, color_at, drag, glows, open_studio, redraw }
+import ./helpers { FixedSeed, color_at, drag, glows, open_studio, point_at, redraw }
 
 with test_tabs, Seeds = FixedSeed { seed: 7 }
 
@@ -30,4 +30,20 @@ test "the desk is as it was and goes on working, whichever frames the tab misses
   tab.click("Dust all")
   wait(300ms)
   expect puffed(tab) != before
+}
+
+test "a puffer that's let go while there's no GPU stops puffing" {
+  set_time_limit(5m)
+  tab = open_studio()
+  tab.click("Puffer")
+  point_at(tab, vec2(80, 60))
+  tab.pointer_down()
+  wait(300ms)
+  tab.lose_gpu(missing_for: 1s)
+  wait(300ms)
+  tab.pointer_up()
+  wait(2200ms)
+  before = puffed(tab)
+  wait(400ms)
+  expect before != "0 from jars" and puffed(tab) == before
 }
