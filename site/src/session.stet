@@ -86,19 +86,28 @@ task play {
     // Steps are all the same length. A hidden tab gets no frames, so the gap is limited.
     unspent = min(unspent + (now - last_frame) / 1000.0, 4.25 * step_seconds)
     last_frame = now
-    fresh_inputs = replace(edit @inputs, [])
-    if @has_gpu != true { continue }
-
-    for input in fresh_inputs { world.accept(input) }
-    while unspent >= step_seconds {
-      world.step()
-      unspent -= step_seconds
-    }
-
-    report(edit world)
-    graphics.resize_to_display(canvas)
-    if edit @scene is some(shown) { shown.draw(canvas, world.studio) }
+    play_frame(edit world, edit unspent, canvas)
   }
+}
+
+// `unspent` is how many seconds the world is behind.
+fn play_frame(edit world: World, edit unspent: F64, canvas: HTMLCanvasElement) {
+  // All that the player has done since the last frame reaches the world, and nothing else does.
+  claim every input in old @inputs { World.accept(input: input) called }
+  claim World.accept.calls.size == old @inputs.size
+
+  fresh_inputs = replace(edit @inputs, [])
+  if @has_gpu != true { return }
+
+  for input in fresh_inputs { world.accept(input) }
+  while unspent >= step_seconds {
+    world.step()
+    unspent -= step_seconds
+  }
+
+  report(edit world)
+  graphics.resize_to_display(canvas)
+  if edit @scene is some(shown) { shown.draw(canvas, world.studio) }
 }
 
 // Tells the rest of the page how the world stands.
