@@ -72,7 +72,7 @@ task find_gpu {
   }
 }
 
-// The world outlasts the GPU, and stands still while there's none.
+// The world outlasts the GPU. While there's none it takes no steps, but still hears the player.
 task play {
   run while @screen is some(canvas)
 
@@ -96,10 +96,9 @@ fn play_frame(edit world: World, edit unspent: F64, canvas: HTMLCanvasElement) {
   claim every input in old @inputs { World.accept(input: input) called }
   claim World.accept.calls.size == old @inputs.size
 
-  fresh_inputs = replace(edit @inputs, [])
+  for input in replace(edit @inputs, []) { world.accept(input) }
   if @has_gpu != true { return }
 
-  for input in fresh_inputs { world.accept(input) }
   while unspent >= step_seconds {
     world.step()
     unspent -= step_seconds
