@@ -4,6 +4,7 @@ import ./helpers { FixedSeed, color_at, drag, is_paper, is_pink, on_stamp, open_
 import ./inking { Inking, looks_like, spots_of }
 import ./png { Pixels }
 import ./rules/paper { Impression }
+import ./scene/portrait { Readback }
 import ./session { Seeds }
 import ./world { World }
 
@@ -134,4 +135,33 @@ test "the album has the latest 24 sheets in order, counting the one on the desk"
   expect tab.is_disabled("Older")
   tab.click("Newer")
   expect tab.texts(css("dialog h2")) == ["Sheet 3"]
+}
+
+data SlowGpu {}
+
+SlowGpu is Readback {
+  fn lag(self) -> Duration { 1s }
+}
+
+// Frames are slow to draw, so the tab is hidden while the page draws its pictures on the next GPU.
+fn replace_gpu(tab: BrowserTab) {
+  tab.hide()
+  tab.set_gpu_drawing(true)
+  tab.lose_gpu(missing_for: 1s)
+  wait(2100ms)
+  tab.set_gpu_drawing(false)
+  tab.show()
+}
+
+test "a sheet is kept though the GPU is lost as it's read back" with Readback = SlowGpu {} {
+  set_time_limit(10m)
+  tab = open_studio(address: "/")
+  tab.click("New sheet")
+  wait(1500ms)
+  replace_gpu(tab)
+
+  tab.click("Album")
+  expect shows(tab, "Sheet 2, on the desk")
+  tab.click("Older")
+  expect_picture_of(World.under_way(7).studio.workshop.sheet, save(tab, "stamps-1.png"))
 }

@@ -30,8 +30,20 @@ pub fn of(impressions: [Impression]) -> Texture {
   )
 }
 
+// A test's GPU answers at once. With a lag, it can be lost while a picture is being read.
+pub port Readback {
+  lag() -> Duration
+}
+
+pub data NoLag {}
+
+pub NoLag is Readback {
+  fn lag(self) -> Duration { 0s }
+}
+
 // A plain canvas does the encoding.
 pub fn to_png(picture: Texture) -> Blob? {
+  await sleep(Readback.lag())
   pixels = Uint8ClampedArray(Uint32Array(await picture.read()).buffer)
   canvas = document.create_element("canvas")
   canvas.width = picture.width
