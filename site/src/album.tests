@@ -165,3 +165,26 @@ test "a sheet is kept though the GPU is lost as it's read back" with Readback = 
   tab.click("Older")
   expect_picture_of(World.under_way(7).studio.workshop.sheet, save(tab, "stamps-1.png"))
 }
+
+test "every sheet is kept once and in order, whenever the GPU goes" with Readback = SlowGpu {} {
+  set_time_limit(10m)
+  tab = open_studio()
+  for key in ["p", "n", "p", "n"] { tab.press(key) }
+
+  // The first sheet is finished after 3.5 seconds, and the desk's picture may be ahead of it.
+  wait(3200ms)
+  tab.click("Album")
+  tab.click("Close")
+  wait(each(0ms, 700ms, 1500ms, 2500ms))
+  for _ in 0..each(1, 2) { replace_gpu(tab) }
+  expect becomes_true(5s, () => tab.is_visible("Let her print"))
+
+  tab.click("Album")
+  expect shows(tab, "Sheet 3, on the desk")
+  for title in ["Sheet 2", "Sheet 1"] {
+    tab.click("Older")
+    expect shows(tab, title)
+  }
+
+  expect tab.is_disabled("Older")
+}
