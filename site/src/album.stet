@@ -1,12 +1,12 @@
 // The album: pictures of the finished sheets, and of the one on the desk, to look at and to save.
 import browser
-import graphics { Texture }
 import icons { Icon }
 import extra/zoomable { Zoomable }
 import widgets/dialog
 import ./rules/paper { Impression }
 import ./scene/portrait
-import ./shelf { Picture, Shelf }
+import ./session
+import ./shelf { Label, Sheet, Shelf }
 
 var kept = Shelf<File>()
 live pictures = @kept.pictures
@@ -16,19 +16,34 @@ pub var wants_desk_sheet = false
 
 pub fn open() { (@is_open, @wants_desk_sheet) = (true, true) }
 
-pub fn add(sheet: [Impression], is_finished: Bool) {
-  claim portrait.of(sheet) called
+pub fn add(impressions: [Impression], is_finished: Bool) {
+  claim @kept.waiting.last() is some(added) and added.impressions == impressions
 
-  keep(portrait.of(sheet), @finished_count + 1, is_finished)
+  label = Label { number: @finished_count + 1, is_finished }
+  @kept.add_sheet(Sheet { label, impressions })
   if is_finished { @finished_count += 1 } else { @wants_desk_sheet = false }
 }
 
-action keep(texture: Texture, number: Int, is_finished: Bool) {
-  queue if running
+// A read from a GPU that's lost never ends, so this stops then, and starts over on the next one.
+task take_pictures {
+  run while session.has_gpu == true
 
-  blob = await portrait.to_png(texture) else return
-  file = File([blob], "stamps-{number}.png", type: "image/png")
-  @kept.add(Picture { number, is_finished, file })
+  loop {
+    await until not @kept.waiting.is_empty()
+    if await picture_of(@kept.waiting[0]) is some(file) {
+      @kept.add_picture(file)
+    } else {
+      await sleep(2s)
+    }
+  }
+}
+
+// It's none if the browser won't make a PNG just now.
+fn picture_of(sheet: Sheet) -> File? {
+  claim portrait.of(sheet.impressions) called
+
+  blob = try await portrait.to_png(portrait.of(sheet.impressions))
+  File([blob], "stamps-{sheet.label.number}.png", type: "image/png")
 }
 
 pub view Album() {
@@ -42,12 +57,13 @@ pub view Album() {
 view Pages() {
   // This is a sheet's number and not its place in the list, since more may be added meanwhile.
   var chosen: Int? = none
-  live index = @pictures.find_where(picture => picture.number == @chosen) else 0
+  live index = @pictures.find_where(picture => picture.label.number == @chosen) else 0
 
-  fn turn(by: Int) { @chosen = @pictures.get(@index + by)?.number }
+  fn turn(by: Int) { @chosen = @pictures.get(@index + by)?.label.number }
 
   picture = @pictures.get(@index) else return
-  title = "Sheet {picture.number}" + (if picture.is_finished { "" } else { ", on the desk" })
+  title =
+    "Sheet {picture.label.number}" + (if picture.label.is_finished { "" } else { ", on the desk" })
 
   <header class="row">
     <h2>{title}</h2>
