@@ -62,3 +62,23 @@ test "each jar fills the puffer with its own ink" {
     }
   }
 }
+
+// A key that's down for a moment too long repeats.
+fn hold(tab: BrowserTab, key: Str) {
+  tab.key_down(key)
+  for _ in 0..5 {
+    wait(30ms)
+    tab.key_repeat(key)
+  }
+
+  tab.key_up(key)
+}
+
+test "holding P presses the stamp just once" {
+  set_time_limit(5m)
+  tab = open_studio()
+  hold(tab, "p")
+  expect tab.is_visible("Stop")
+  wait(2600ms)
+  expect tab.is_visible("Let her print")
+}
