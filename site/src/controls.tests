@@ -82,3 +82,19 @@ test "holding P presses the stamp just once" {
   wait(2600ms)
   expect tab.is_visible("Let her print")
 }
+
+test "a job whose key is held is done just once, but a held arrow goes on turning a dial" {
+  set_time_limit(5m)
+  tab = open_studio()
+  for (key, time) in [("w", 1300ms), ("d", 3600ms), ("p", 2500ms), ("n", 1s)] {
+    hold(tab, key)
+    expect tab.is_visible("Stop")
+    wait(time)
+    expect tab.is_visible("Let her print")
+  }
+
+  tab.type("Pull", "0.5")
+  tab.focus("Pull")
+  hold(tab, "right")
+  expect tab.value("Pull") == "0.56"
+}
