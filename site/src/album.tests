@@ -116,6 +116,19 @@ test "the desk's sheet is pictured afresh each time, and once more when it's fin
   expect barred_stamps(save(tab, "stamps-1.png")) == [5]
 }
 
+test "each pressing prints on the stamp that was marked when it was asked for" {
+  set_time_limit(10m)
+  tab = open_studio()
+  drag(tab, vec2(30, 50), vec2(60, 50))
+
+  // All this is typed before the new sheet is on the desk.
+  for key in ["s", "s", "s", "n", "s", "d", "p", "s", "d", "p", "s"] { tab.press(key) }
+  wait(13500ms)
+  open_album(tab)
+  expect shows(tab, "Sheet 1, on the desk")
+  expect barred_stamps(save(tab, "stamps-1.png")) == [1, 2]
+}
+
 test "the album has the latest 24 sheets in order, counting the one on the desk" {
   set_time_limit(10m)
   tab = open_studio()

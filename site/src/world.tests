@@ -62,6 +62,15 @@ test "she keeps off the row of a stamp that the player is still pressing when sh
   expect stamps_printed(world) == [Int(stamp)] + row + row + row
 }
 
+test "Run off six prints each stamp once, though another is marked meanwhile" {
+  var world = World(1)
+  world.accept(:order(jobs.run_off()))
+  for _ in 0..30 { world.step() }
+  world.accept(:set_up(Setup { stamp: 4 }))
+  while not world.studio.jobs.is_empty() { world.studio.skip_job() }
+  expect stamps_printed(world) == [0, 1, 2, 3, 4, 5]
+}
+
 // Something that a player might do, anywhere on the desk and at any moment.
 type Move =
   | drag(tool: Tool, x: u8, y: u8, size: u8)
