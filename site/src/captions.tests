@@ -17,7 +17,7 @@ test "the suggestions lead through one print" {
   expect of(studio).starts_with("Your turn")
   expect after(edit studio, :draw(sketch.marks)).starts_with("Pick a color")
   expect after(edit studio, :dust).starts_with("Press it")
-  expect after(edit studio, :press).starts_with("Pick a color")
+  expect after(edit studio, :press(0)).starts_with("Pick a color")
   expect after(edit studio, :wipe).starts_with("Your turn")
 }
 
@@ -34,7 +34,7 @@ test "a plate that's charged all over is to be dusted, then pressed, and then du
   studio.setup.electrode = each(0.0, 0.3, 1.0)
   expect after_watching(edit studio, :charge_plate).starts_with("Pick a color")
   expect after_watching(edit studio, :dust).starts_with("Press it")
-  expect after_watching(edit studio, :press).starts_with("Pick a color")
+  expect after_watching(edit studio, :press(0)).starts_with("Pick a color")
 }
 
 fn puff_for(edit studio: Studio, steps: Int) -> Text {
@@ -80,7 +80,7 @@ fn take_step(edit studio: Studio, step: Step) -> Text {
     }
     :press(pull) => {
       studio.setup.pull = F64(pull) / 100.0
-      :press
+      :press(0)
     }
     :wipe => :wipe
   })

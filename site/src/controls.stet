@@ -39,7 +39,7 @@ pub fn run(command: Command) {
     :charge_all => order([:charge_plate])
     :puffer => pick_up(:puffer)
     :dust_all => order([:dust])
-    :press => order([:press])
+    :press => order([:press(session.setup.stamp)])
     :run_off => order(jobs.run_off())
     :next_stamp => choose_stamp((session.setup.stamp + 1) % stamp_count)
     :wipe => order([:wipe])

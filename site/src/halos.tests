@@ -18,7 +18,7 @@ fn run(edit studio: Studio, jobs: [Job]) {
 // Prints the marks in soot on the first stamp, and then has pink all over the plate.
 fn ready_to_flood(marks: List<Mark>) -> Studio {
   var studio = Studio(1)
-  run(edit studio, [:set_up(Setup { ink: :soot }), :draw(marks), :dust, :press, :wipe, :wipe])
+  run(edit studio, [:set_up(Setup { ink: :soot }), :draw(marks), :dust, :press(0), :wipe, :wipe])
   run(edit studio, [:charge_plate, :set_up(Setup { ink: :pink, electrode: 0.7 }), :dust])
   studio
 }
@@ -38,8 +38,8 @@ data Comparison { over: List<Vec2>, blank: List<Vec2> }
 
 fn compare(studio: Studio, setup: Setup) -> Comparison {
   Comparison {
-    over: pressed(studio, [:set_up(setup), :press]),
-    blank: pressed(studio, [:new_sheet, :set_up(setup), :press]),
+    over: pressed(studio, [:set_up(setup), :press(setup.stamp)]),
+    blank: pressed(studio, [:new_sheet, :set_up(setup), :press(setup.stamp)]),
   }
 }
 
@@ -131,7 +131,7 @@ test "any mark has a halo all round it, and a later color prints on it and beyon
   mark = line(vec2(F32(from.0), F32(from.1)), vec2(F32(to.0), F32(to.1)), F32(shape.radius))
   var studio = Studio(seed)
   studio.setup = Setup { ink: :soot, electrode: F64(electrode) / 100.0, stamp }
-  studio.order([:draw([mark]), :dust, :press, :wipe, :wipe])
+  studio.order([:draw([mark]), :dust, :press(stamp), :wipe, :wipe])
   studio.order([:charge_plate, :set_up(Setup { ink: :pink, electrode: 0.7 }), :dust])
   while not studio.jobs.is_empty() { studio.skip_job() }
 

@@ -14,7 +14,7 @@ pub type Job =
   | charge_plate
   | draw(List<Mark>)
   | dust
-  | press
+  | press(Stamp)
   | wipe
   | admire
   | new_sheet
@@ -27,7 +27,7 @@ pub fn Job.seconds(self) -> F32 {
     :charge_plate => 1.1
     :draw(marks) => (F32(marks.size) / 120).clamp(0.4, 5)
     :dust => 3.6
-    :press => 2.5
+    :press(_) => 2.5
     :wipe => 1.3
     :admire => 6
     :new_sheet => 1
@@ -37,7 +37,7 @@ pub fn Job.seconds(self) -> F32 {
 // Dusts and presses each stamp of the sheet in turn.
 pub fn run_off() -> List<Job> {
   var jobs = List<Job>()
-  for stamp in 0..stamp_count { jobs.extend([:move_to(stamp), :dust, :press]) }
+  for stamp in 0..stamp_count { jobs.extend([:move_to(stamp), :dust, :press(stamp)]) }
   jobs
 }
 

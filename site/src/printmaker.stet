@@ -44,15 +44,9 @@ spec fn is_blank(sheet: [Impression], row: Int) -> Bool {
   }
 }
 
-// Each pressing has its stamp chosen just before its dusting, and that stamp's whole row is blank.
 spec fn presses_only_blank_rows(jobs: [Job], sheet: [Impression]) -> Bool {
-  every at, job in jobs {
-    if job is :press {
-      at >= 2
-        and jobs[at - 1] is :dust
-        and jobs[at - 2] is :set_up(setup)
-        and is_blank(sheet, setup.stamp / stamps_across)
-    }
+  every job in jobs {
+    if job is :press(stamp) { is_blank(sheet, stamp / stamps_across) }
   }
 }
 
@@ -88,14 +82,9 @@ fn Printmaker.print_row(edit self, layer: Layer, row: Int, has_values: Bool = fa
     }
 
     electrode = (layer.electrode + @dice.spread(0.25)).clamp(0.0, 1.0)
-    jobs.push(:set_up(Setup {
-      ink,
-      electrode,
-      pull: min(layer.pull + @dice.spread(0.2), 1.0),
-      stamp: row * stamps_across + column,
-    }))
-
-    jobs.extend([:dust, :press])
+    pull = min(layer.pull + @dice.spread(0.2), 1.0)
+    stamp = row * stamps_across + column
+    jobs.extend([:set_up(Setup { ink, electrode, pull, stamp }), :dust, :press(stamp)])
   }
 
   jobs

@@ -50,9 +50,19 @@ pub type Studio {
   claim every method { @workshop.follows(old @workshop) }
 
 // The paper only has loose powder or charge during a pressing, and until the heat has fixed it.
+// The stamp in the press is the one that its job is for.
 pub spec fn Studio.is_press_in_order(self) -> Bool {
-  if @pressing is none { return @workshop.is_paper_at_rest() }
-  @jobs.first() is some(:press) and (@progress() < jobs.fixed_at or @workshop.is_paper_at_rest())
+  pressing = @pressing else return @workshop.is_paper_at_rest()
+  @jobs.first() is some(:press(stamp))
+    and stamp == pressing.stamp
+    and (@progress() < jobs.fixed_at or @workshop.is_paper_at_rest())
+}
+
+// Any print that's new is on the stamp that the job was for.
+pub spec fn Studio.printed_only_as_asked(self, before: Studio) -> Bool {
+  every at in before.workshop.sheet.size..@workshop.sheet.size {
+    before.jobs.first() is some(:press(stamp)) and @workshop.sheet[at].stamp == stamp
+  }
 }
 
 // All the powder that was fixed is just where it was: on the desk's sheet, which may have more on
@@ -72,10 +82,11 @@ pub spec fn Studio.did_no_more_than(self, job: Job, before: Studio) -> Bool {
   (now, was) = (@workshop, before.workshop)
   is_puffing = before.player_hand is some(Hand { tool: :puffer, is_down: true, .. })
   (job is :dust or is_puffing or now.puffed == was.puffed)
-    and (job is :charge_plate | :draw(_) | :press | :wipe or now.plate_charges == was.plate_charges)
-    and (job is :press | :wipe or was.on_plate.is_prefix_of(now.on_plate))
-    and (job is :press or (now.paper_charges == was.paper_charges and now.loose == was.loose))
-    and (job is :press | :new_sheet or now.sheet == was.sheet)
+    and (job is :charge_plate | :draw(_) | :press(_) | :wipe
+      or now.plate_charges == was.plate_charges)
+    and (job is :press(_) | :wipe or was.on_plate.is_prefix_of(now.on_plate))
+    and (job is :press(_) or (now.paper_charges == was.paper_charges and now.loose == was.loose))
+    and (job is :press(_) | :new_sheet or now.sheet == was.sheet)
     and (job is :new_sheet or @finished_sheets == before.finished_sheets)
 }
 
@@ -117,7 +128,10 @@ pub fn Studio.progress(self) -> F32 {
 }
 
 pub fn Studio.step(edit self) {
-  claim if (old self).is_press_in_order() { @is_press_in_order() }
+  claim if (old self).is_press_in_order() {
+    @is_press_in_order() and @printed_only_as_asked(old self)
+  }
+
   claim @keeps_prints_of(old self)
   claim @did_no_more_than(old @jobs.first() else :admire, old self)
 
@@ -127,7 +141,7 @@ pub fn Studio.step(edit self) {
   }
 
   @advance_job()
-  is_covered = @jobs.first() is some(:press | :wipe)
+  is_covered = @jobs.first() is some(:press(_) | :wipe)
   @air.step(edit @workshop, @setup.electrode, is_covered: is_covered)
   @heap.follow(@workshop.tray)
   @dusting.follow(@workshop)
@@ -136,7 +150,9 @@ pub fn Studio.step(edit self) {
 fn Studio.advance_job(edit self) {
   claim @keeps_prints_of(old self)
   claim @did_no_more_than(old @jobs.first() else :admire, old self)
-  claim if (old self).is_press_in_order() { @is_press_in_order() }
+  claim if (old self).is_press_in_order() {
+    @is_press_in_order() and @printed_only_as_asked(old self)
+  }
 
   job = @jobs.first() else return
   from = @progress()
@@ -182,7 +198,7 @@ fn Studio.work_on(edit self, job: Job, from: F32, to: F32) {
       sweeps.charge_rows(edit @workshop, part_of(plate.rows, from), part_of(plate.rows, to))
     :draw(marks) => @draw(marks[part_of(marks.size, from)..part_of(marks.size, to)])
     :dust => @waft(from, to)
-    :press => @press(from, to)
+    :press(_) => @press(from, to)
     :admire => {}
     :new_sheet => if to == 1 { @change_sheet() }
     :wipe => {

@@ -65,7 +65,7 @@ test "a pressing prints on the stamp that was chosen when it began, and keeps pe
   finish_jobs(edit studio)
   dusted = studio.workshop.on_plate.size
 
-  studio.order([:press])
+  studio.order([:press(4)])
   studio.step()
   studio.setup.stamp = 1
   draw_bar(edit studio, 30)
@@ -112,7 +112,7 @@ test "a dusting doesn't starve any corner of a fully charged plate" {
 test "a wiped mark prints as a ghost in the next color" {
   var studio = Studio(1)
   draw_bar(edit studio, 110)
-  studio.order([:wipe, :dust, :press])
+  studio.order([:wipe, :dust, :press(0)])
   finish_jobs(edit studio)
   printed = studio.workshop.sheet[0].specks
   (ghost, fog) = (specks_near(printed, 70, 100), specks_near(printed, 70, 50))

@@ -31,6 +31,8 @@ pub type World {
   // its sheet is handed over.
   claim every method { @studio.workshop.follows(old @studio.workshop) }
   claim every method except [collect_sheets] { @studio.keeps_prints_of(old @studio) }
+  // No print lands on a stamp that it wasn't asked for, whatever has been marked since.
+  claim every method { @studio.printed_only_as_asked(old @studio) }
 
 // A clean plate and a blank sheet.
 pub fn World.new(seed: u32) -> World {

@@ -53,7 +53,7 @@ test "she keeps off the row of a stamp that the player is still pressing when sh
   set_time_limit(3m)
   var world = World(1)
   stamp: Stamp = each(1, 5)
-  world.accept(:order([:move_to(stamp), :press]))
+  world.accept(:order([:move_to(stamp), :press(stamp)]))
   for _ in 0..each(0, 60) { world.step() }
   world.accept(:let_her_work)
   while world.studio.jobs.first() is not some(:wipe) { world.step() }
@@ -78,7 +78,7 @@ type Move =
   | turn_dials(ink: Ink, electrode: u8, pull: u8, stamp: Stamp)
   | charge
   | dust
-  | press
+  | press(Stamp)
   | wipe
   | new_sheet
   | stop
@@ -95,7 +95,7 @@ fn input_for(move: Move) -> Input {
       :set_up(Setup { ink, electrode: F64(electrode) / 255.0, pull: F64(pull) / 255.0, stamp })
     :charge => :order([:charge_plate])
     :dust => :order([:dust])
-    :press => :order([:press])
+    :press(stamp) => :order([:press(stamp)])
     :wipe => :order([:wipe])
     :new_sheet => :order([:new_sheet])
     :stop => :stop
