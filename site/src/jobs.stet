@@ -5,7 +5,8 @@ import ./art/sketch { Mark }
 import ./rules/paper { Stamp, stamp_count }
 import ./rules/powder { Ink }
 
-// How the next print will be made. The dials `electrode` and `pull` run from 0.0 to 1.0.
+// How the next print will be made. The dials `electrode` and `pull` run from 0.0 to 1.0, and
+// `stamp` is the one that's marked. A pressing that's already been asked for has its own.
 pub data Setup { ink: Ink = :pink, electrode: F64 = 0.3, pull: F64 = 0.55, stamp: Stamp = 0 }
 
 pub type Job =

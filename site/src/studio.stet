@@ -8,7 +8,7 @@ import ./physics/heap { Heap }
 import ./physics/pens { Nib, Pen }
 import ./physics/press { Pressing }
 import ./physics/sweeps
-import ./rules/paper { Impression }
+import ./rules/paper { Impression, Stamp }
 import ./rules/plate
 import ./rules/workshop { Workshop }
 
@@ -198,7 +198,7 @@ fn Studio.work_on(edit self, job: Job, from: F32, to: F32) {
       sweeps.charge_rows(edit @workshop, part_of(plate.rows, from), part_of(plate.rows, to))
     :draw(marks) => @draw(marks[part_of(marks.size, from)..part_of(marks.size, to)])
     :dust => @waft(from, to)
-    :press(_) => @press(from, to)
+    :press(stamp) => @press(stamp, from, to)
     :admire => {}
     :new_sheet => if to == 1 { @change_sheet() }
     :wipe => {
@@ -225,7 +225,7 @@ fn Studio.waft(edit self, from: F32, to: F32) {
   @air.puff(edit @workshop, @setup.ink, at, waft_radius, specks_per_waft)
 }
 
-fn Studio.press(edit self, from: F32, to: F32) {
+fn Studio.press(edit self, stamp: Stamp, from: F32, to: F32) {
   claim if 0 <= from <= 1
       and jobs.fixed_at <= to <= 1
       and (from < jobs.fixed_at or (old @workshop).is_paper_at_rest()) {
@@ -233,7 +233,7 @@ fn Studio.press(edit self, from: F32, to: F32) {
   }
 
   if from == 0 {
-    @pressing = Pressing(@workshop, @setup.stamp, @setup.pull, edit @dice)
+    @pressing = Pressing(@workshop, stamp, @setup.pull, edit @dice)
   }
 
   pressing = @pressing else panic("a pressing lasts as long as its job")
@@ -243,7 +243,6 @@ fn Studio.press(edit self, from: F32, to: F32) {
 }
 
 fn Studio.change_sheet(edit self) {
-  @setup.stamp = 0
   if not @workshop.sheet.is_empty() { @finished_sheets.push(@workshop.finish_sheet()) }
 }
 

@@ -57,7 +57,7 @@ test "a wipe leaves only a ghost of the charge and the powder, and a second leav
   expect studio.workshop.plate_charges.all(charge => charge == 0)
 }
 
-test "a pressing prints on the stamp that was chosen when it began, and keeps pens off the plate" {
+test "a pressing prints on the stamp that it was asked for, and keeps pens off the plate" {
   var studio = Studio(1)
   draw_bar(edit studio, 100)
   studio.setup.stamp = 4

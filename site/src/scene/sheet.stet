@@ -48,7 +48,7 @@ pub fn draw_lifted(edit pass: RenderPass, prints: Prints, stamp: Stamp, place: R
   prints.draw(edit pass, stamp, place)
 }
 
-// Brackets in the corners of the stamp that will be pressed next.
+// Brackets in the corners of the stamp that's marked for pressing.
 pub fn draw_marker(edit pass: RenderPass, place: Rect, pixel: F32) {
   paint(edit pass, place.grown(2), at => {
     from_corner = place.size / 2 - (at - place.center).abs()
