@@ -129,9 +129,11 @@ test "each pressing prints on the stamp that was marked when it was asked for" {
   expect barred_stamps(save(tab, "stamps-1.png")) == [1, 2]
 }
 
-test "the album has the latest 24 sheets in order, counting the one on the desk" {
+test "past 24 sheets, the album lets go of hers and keeps the player's, in order" {
   set_time_limit(10m)
-  tab = open_studio()
+  tab = open_studio(address: "/")
+  tab.click("New sheet")
+  wait(1100ms)
   for _ in 0..24 {
     tab.click("Press")
     tab.click("New sheet")
@@ -139,8 +141,8 @@ test "the album has the latest 24 sheets in order, counting the one on the desk"
   }
 
   tab.click("Album")
-  expect shows(tab, "Sheet 25, on the desk") and tab.is_disabled("Newer")
-  for number in reverse 2..25 {
+  expect shows(tab, "Sheet 26, on the desk") and tab.is_disabled("Newer")
+  for number in reverse 2..26 {
     tab.click("Older")
     expect tab.texts(css("dialog h2")) == ["Sheet {number}"]
   }
