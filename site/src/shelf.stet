@@ -4,8 +4,8 @@ import ./rules/paper { Impression }
 // The printmaker never tires, so the oldest pictures have to go.
 const most_sheets = 24
 
-// `number` counts from 1.
-pub data Label { number: Int, is_finished: Bool }
+// `number` counts from 1. A sheet `is_players` if the player has pressed any of its stamps.
+pub data Label { number: Int, is_finished: Bool, is_players: Bool }
 
 pub data Sheet { label: Label, impressions: List<Impression> }
 
@@ -19,6 +19,14 @@ pub type Shelf<Contents> {
   // A sheet is only let go in exchange for its picture.
   claim every method except [add_picture] { (old @waiting).is_prefix_of(@waiting) }
   claim every method except [add_picture] { identical(@pictures, old @pictures) }
+  // The album never loses a sheet of the player's.
+  claim every method {
+    every picture in old @pictures {
+      if picture.label.is_players {
+        @pictures.any(kept => kept.label.number == picture.label.number)
+      }
+    }
+  }
 
 pub fn Shelf.new() -> Shelf<Contents> { Shelf {} }
 
