@@ -1,7 +1,7 @@
 // Which pictures the album keeps, and which sheets are still waiting for theirs.
 import ./rules/paper { Impression }
 
-// The printmaker never tires, so the oldest pictures have to go.
+// The printmaker never tires, so beyond this many pictures, only the player's are kept.
 const most_sheets = 24
 
 // `number` counts from 1. A sheet `is_players` if the player has pressed any of its stamps.
@@ -12,7 +12,7 @@ pub data Sheet { label: Label, impressions: List<Impression> }
 pub data Picture<Contents> { label: Label, file: Contents }
 
 // `waiting` runs from the oldest, and `pictures` from the newest.
-pub type Shelf<Contents> {
+pub type Shelf<Contents: Copy> {
   pub readonly waiting: List<Sheet> = [],
   pub readonly pictures: List<Picture<Contents>> = [],
 }
@@ -44,12 +44,17 @@ pub fn Shelf.add_picture(edit self, take file: Contents) {
   // The limit is written out again here, so that a slip in the constant breaks the claim.
   spec first = (old @waiting)[0].label
   spec others = old @pictures.filter(other => other.label.number != first.number)
-  claim @pictures.size == min(others.size + 1, 24)
+  spec recent = min(others.size, 24 - 1)
   claim @pictures[0].label == first and identical(@pictures[0].file, old file)
-  claim every at in 1..@pictures.size { identical(@pictures[at], others[at - 1]) }
+  claim identical(
+    @pictures[1..],
+    others[..recent] + others[recent..].filter(other => other.label.is_players),
+  )
 
   label = @waiting.remove(0).label
   @pictures.retain(other => other.label.number != label.number)
+  older = @pictures[min(@pictures.size, most_sheets - 1)..].filter(other => other.label.is_players)
+  @pictures.truncate(most_sheets - 1)
+  @pictures.append(older)
   @pictures.insert(0, Picture { label, file })
-  @pictures.truncate(most_sheets)
 }
