@@ -97,16 +97,16 @@ fn play_frame(edit world: World, edit unspent: F64, canvas: HTMLCanvasElement) {
   claim World.accept.calls.size == old @inputs.size
 
   for input in replace(edit @inputs, []) { world.accept(input) }
-  if @has_gpu != true { return }
-
-  while unspent >= step_seconds {
+  while @has_gpu == true and unspent >= step_seconds {
     world.step()
     unspent -= step_seconds
   }
 
   report(edit world)
-  graphics.resize_to_display(canvas)
-  if edit @scene is some(shown) { shown.draw(canvas, world.studio) }
+  if edit @scene is some(shown) {
+    graphics.resize_to_display(canvas)
+    shown.draw(canvas, world.studio)
+  }
 }
 
 // Tells the rest of the page how the world stands.

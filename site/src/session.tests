@@ -47,3 +47,12 @@ test "a puffer that's let go while there's no GPU stops puffing" {
   wait(400ms)
   expect before != "0 from jars" and puffed(tab) == before
 }
+
+test "the page says whose turn it is while there's no GPU, but the world waits" {
+  set_time_limit(5m)
+  tab = open_studio()
+  tab.lose_gpu(missing_for: 1m)
+  tab.click("Dust all")
+  wait(5s)
+  expect tab.is_visible("Stop") and puffed(tab) == "0 from jars"
+}
