@@ -1,4 +1,4 @@
-// What becomes of the player's work when the browser takes its GPU away.
+// What becomes of the player's work when the browser takes its GPU away, or the page is left.
 import shading { vec2 }
 import test_tabs { BrowserTab, css, wait }
 import ./helpers { FixedSeed, color_at, drag, glows, open_studio, point_at, redraw }
@@ -55,4 +55,17 @@ test "the page says whose turn it is while there's no GPU, but the world waits" 
   tab.click("Dust all")
   wait(5s)
   expect tab.is_visible("Stop") and puffed(tab) == "0 from jars"
+}
+
+fn asks_before_reload(tab: BrowserTab) -> Bool {
+  tab.reload()
+  tab.browser_messages() == ["Leave site?"]
+}
+
+test "the browser asks before a reload throws away a print" {
+  set_time_limit(5m)
+  tab = open_studio()
+  for button in ["Charge all", "Dust all", "Press"] { tab.click(button) }
+  wait(7500ms)
+  expect asks_before_reload(tab)
 }
