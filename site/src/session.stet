@@ -3,6 +3,7 @@
 import browser
 import gpu
 import graphics
+import router
 import shading { Vec2, vec2 }
 import ./album
 import ./captions
@@ -24,6 +25,7 @@ var scene: Scene? = none
 
 // What the player has done since the last frame.
 var inputs: List<Input> = []
+var has_player_worked = false
 
 // These follow the world.
 pub var setup = Setup {}
@@ -39,6 +41,7 @@ pub fn show_on(canvas: HTMLCanvasElement) { @screen = canvas }
 
 pub fn send(input: Input) {
   @inputs.push(input)
+  if input is :point(Hand { is_down: true, .. }) | :order(_) { @has_player_worked = true }
 
   // A second change may come before the next frame, and has to build on this one.
   if input is :set_up(chosen) { @setup = chosen }
@@ -56,6 +59,13 @@ fn layout_of(event: PointerEvent) -> Layout {
 
 fn place_of(event: PointerEvent) -> Vec2 {
   layout_of(event).on_desk(vec2(F32(event.x), F32(event.y)))
+}
+
+// Nothing outlasts the page.
+task guard_work {
+  run while @has_player_worked
+
+  await router.ask_before_leaving("Leave, and lose any sheets that you haven't saved?")
 }
 
 // A browser may take its GPU away, as after a long sleep, and then have none for a while.
