@@ -1,7 +1,7 @@
 // Working at the desk with only a keyboard.
 import shading { vec2 }
 import test_tabs { BrowserTab, css, wait }
-import ./helpers { color_at, glows, is_bare_plate, open_studio, redraw }
+import ./helpers { color_at, drag, glows, is_bare_plate, open_studio, redraw }
 
 with test_tabs
 
@@ -31,4 +31,61 @@ test "a line can be drawn with the arrows and Space" {
   redraw(tab)
   expect glows(color_at(tab, vec2(40, 120)))
   expect is_bare_plate(color_at(tab, vec2(60, 100))) and is_bare_plate(color_at(tab, vec2(80, 140)))
+}
+
+// The plate's charge, and how many specks have left the jars.
+fn work_done(tab: BrowserTab) -> (Text, Text) {
+  wait(300ms)
+  (tab.texts(css(".ledger .charge"))[0], tab.texts(css(".ledger .specks"))[4])
+}
+
+fn ready_with(tool: Str) -> BrowserTab {
+  tab = open_studio()
+  if tool == "Light pen" { tab.click("Charge all") }
+  wait(1200ms)
+  tab.click(tool)
+  tab
+}
+
+test "each pen makes the same mark by the keys as by the mouse, right out to a corner" {
+  set_time_limit(5m)
+  pen = each("Charge pen", "Light pen")
+  by_keys = ready_with(pen)
+  untouched = work_done(by_keys)
+  tab_to(by_keys, css("canvas"))
+  press_times(by_keys, "up", 30)
+  press_times(by_keys, "shift+left", 3)
+  by_keys.key_down("space")
+  press_times(by_keys, "right", 30)
+  by_keys.key_up("space")
+  marked = work_done(by_keys)
+  by_keys.close()
+
+  by_mouse = ready_with(pen)
+  drag(by_mouse, vec2(77, 0), vec2(160, 0))
+  expect marked != untouched and marked == work_done(by_mouse)
+}
+
+test "the puffer puffs while Space is down, and stops when that or the focus goes" {
+  set_time_limit(5m)
+  tab = ready_with("Puffer")
+  tab_to(tab, css("canvas"))
+
+  // The tool isn't on the plate until an arrow has put it there.
+  tab.key_down("space")
+  expect work_done(tab).1 == "0 from jars"
+  tab.key_up("space")
+
+  tab.press("up")
+  tab.key_down("space")
+  expect work_done(tab).1 != "0 from jars"
+  if each(false, true) { tab.press("tab") } else { tab.key_up("space") }
+  expect work_done(tab).1 == work_done(tab).1
+}
+
+test "whatever has a tip for the mouse can take the focus, and so show it" {
+  set_time_limit(5m)
+  tab = open_studio()
+  expect tab.count(css("[data-tip]")) > 10
+  expect tab.count(css(`[data-tip]:not(button, [tabindex="0"])`)) == 0
 }
