@@ -35,6 +35,9 @@ main { display: flex; flex-direction: column; min-height: 100%; }
 
 .desk { position: relative; flex: 1; min-height: 18rem; }
 .desk canvas { position: absolute; inset: 0; width: 100%; height: 100%; touch-action: none; cursor: crosshair; }
+.desk canvas:focus-visible { outline-offset: -2px; }
+.desk small { display: none; position: absolute; left: 0.75rem; bottom: 0.5rem; padding: 0.1rem 0.5rem; border-radius: 4px; background: var(--background); pointer-events: none; }
+.desk canvas:focus-visible + small { display: block; }
 .desk p { position: absolute; inset: 40% 0 auto; text-align: center; }
 
 /* The toolbar */

@@ -1,10 +1,10 @@
 // The page: the desk, and the controls around it.
-import browser
 import icons { Icon }
 import widgets/shortcuts
 import widgets/tooltips
 import ./album { Album }
 import ./controls { Button, Toolbar }
+import ./desk { Desk }
 import ./help { Help }
 import ./ledger { Ledger }
 import ./rules/workshop { Workshop }
@@ -61,44 +61,4 @@ view WhoseTurn() {
       :idle => "Let her print"
     }
   </button>
-}
-
-view Desk() {
-  // The pointer that's pressing. Any other finger is ignored until this one lifts.
-  var pressing: Int? = none
-
-  fn follow(event: PointerEvent) {
-    if @pressing is none or @pressing == event.id {
-      session.point(event, controls.tool, controls.pen_radius, @pressing is not none)
-    }
-  }
-
-  fn press(event: PointerEvent) {
-    if event.button != 0 or @pressing is not none { return }
-    if session.stamp_under(event) is some(stamp) {
-      controls.choose_stamp(stamp)
-    } else {
-      @pressing = event.id
-      follow(event)
-    }
-  }
-
-  fn lift(event: PointerEvent) {
-    if @pressing == event.id { @pressing = none }
-    follow(event)
-  }
-
-  <div class="desk">
-    <canvas
-      role="img"
-      aria-label="A printmaker's desk, with a plate to draw on in electric charge, and a sheet of six stamps."
-      on.mount={session.show_on(element)}
-      on.pointerdown={press(event)}
-      on.pointermove={follow(event)}
-      on.pointerup={lift(event)}
-      on.pointercancel={lift(event)}
-      on.pointerleave={if @pressing is none { session.send(:withdraw) }}
-    ></canvas>
-    if session.has_gpu == false { <p role="alert">"This page needs WebGPU."</p> }
-  </div>
 }

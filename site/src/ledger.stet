@@ -10,6 +10,7 @@ pub view Ledger(accounts: Accounts) {
     <Place name="Tray" holding={accounts.tray}/>
     <div
       class="source"
+      tabindex="0"
       data-tip="The four places add up to the specks that have left the jars, and their charges cancel the earth's."
     >
       <dt>"Source"</dt>

@@ -9,12 +9,11 @@ import ./album
 import ./captions
 import ./jobs { Setup }
 import ./physics/air { step_seconds }
-import ./physics/pens { Nib }
 import ./rules/accounts { Accounts }
 import ./rules/paper { Stamp }
 import ./scene/layout { Layout }
 import ./scene/scene { Scene }
-import ./studio { Hand, Tool }
+import ./studio { Hand }
 import ./world { Input, Turn, World }
 
 var screen: HTMLCanvasElement? = none
@@ -47,17 +46,13 @@ pub fn send(input: Input) {
   if input is :set_up(chosen) { @setup = chosen }
 }
 
-pub fn point(event: PointerEvent, tool: Tool, radius: F64, is_down: Bool) {
-  send(:point(Hand { tool, nib: Nib { at: place_of(event), radius: F32(radius) }, is_down }))
-}
-
 pub fn stamp_under(event: PointerEvent) -> Stamp? { layout_of(event).stamp_at(place_of(event)) }
 
 fn layout_of(event: PointerEvent) -> Layout {
   Layout.new(vec2(F32(event.width), F32(event.height)))
 }
 
-fn place_of(event: PointerEvent) -> Vec2 {
+pub fn place_of(event: PointerEvent) -> Vec2 {
   layout_of(event).on_desk(vec2(F32(event.x), F32(event.y)))
 }
 
