@@ -64,6 +64,18 @@ pub fn World.accept(edit self, input: Input) {
     else => false
   }
 
+  // Taking over drops all that she had planned, as Stop drops any jobs, but for a pressing that has
+  // begun. No other input drops a job, and only an order adds one.
+  spec is_passing = input is :withdraw or (input is :point(hand) and not hand.is_down)
+  spec is_stopped = input is :stop or (old @is_hers and not is_passing)
+  spec under_way = if old @studio.pressing is none { 0 } else { 1 }
+  spec kept = if is_stopped { (old @studio.jobs)[..under_way] } else { old @studio.jobs[..] }
+  claim if input is :order(more) {
+    identical(@studio.jobs, kept + more)
+  } else {
+    identical(@studio.jobs, kept)
+  }
+
   // She steps aside for anything but a hand that's just passing.
   if @is_hers and input is not :point(Hand { is_down: false, .. }) | :withdraw {
     @is_hers = false
