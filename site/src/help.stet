@@ -32,7 +32,7 @@ pub view Help() {
             <li>
               <strong>"Halos. "</strong>
               "Earlier colors hold the paper off the plate, so a later one stops short of them. "
-              "A strong pull closes the gap."
+              "A strong pull narrows the gap."
             </li>
             <li>
               <strong>"Mottling. "</strong>
