@@ -12,7 +12,16 @@ Left alone, she prints sheet after sheet from eight designs. Touch the plate or 
 3. **Print.** Click a stamp and press it, or run off all six as the charge fades. The pull decides how much powder comes across.
 4. **Start again.** Wipe the plate for the next color, or take a new sheet.
 
-The album has pictures of the latest 24 sheets, counting the one on the desk, to zoom in on and save. It lasts until the page is closed or reloaded. Add `?blank` to the address to start with an empty desk.
+Jobs wait their turn, and a key that's held asks for just one. A pressing goes on the stamp that was marked when it was asked for, but a job takes the ink and the dials as they are when it runs. With only a keyboard, Tab to the desk, move the tool with the arrows, and hold Space to use it.
+
+The album has pictures to zoom in on and save: the latest 24 sheets, and every older one that you pressed a stamp of. The 24 include the sheet on the desk, as it was when the album was opened. Nothing outlasts the page, so once you've done any work, the browser asks before it's closed or reloaded. Add `?blank` to the address to start with an empty desk.
+
+## Questions for the owner
+The spec leaves these open.
+
+- **Should the album and the desk outlast the page?** They don't. A crash, or a phone that closes the tab without asking, loses whatever hasn't been saved. The pictures could be kept in the browser's storage.
+- **Should a job that's waiting keep the ink and the dials that it was asked for with?** It doesn't, so the color can be changed partway through Run off six. But choosing the next color too early changes the dusting that's under way.
+- **Should Let her print spare the player's work?** She wipes the plate at once, and prints on any blank row of the player's sheet. She could ask first, or take a new sheet.
 
 ## The rules
 All the charge and powder is kept in whole numbers, in one `Workshop` (site/src/rules/workshop.stet). Other modules can't write its fields, and the page only ever makes one. These are **proved**:
@@ -25,18 +34,22 @@ All the charge and powder is kept in whole numbers, in one `Workshop` (site/src/
 - **Nothing is forgotten from one call to the next.** Across all that the page calls (`World.accept`, `World.step` and `World.collect_sheets`), no color's count goes down for the jars, the paper or the tray. Fixed powder stays on the desk's sheet or a finished one until that's handed over, and handing over changes nothing in the workshop.
 - **Each move changes only its own part.** Moving a speck keeps its color, charge and grip, and leaves every other speck and every cell alone. Charging a cell leaves every speck and every other cell alone. An input moves no powder, and only changes charge if it's a pen that's down. In a step, powder only leaves a jar for the puffer or a dusting, and only leaves the plate for a pressing or a wipe. Only a pressing adds to the paper, and the plate's charge only changes for charging, drawing, pressing or wiping.
 - **A stamp never leaves the press with loose powder or charged paper,** however it's interrupted.
-- **Once you touch the plate or a tool, she doesn't take the desk back** until she's asked.
+- **A print only goes on the stamp that its pressing names,** whatever has been marked since.
+- **Once you touch the plate or a tool, she doesn't take the desk back** until she's asked. That drops all her jobs, apart from a pressing that has begun. No input but that or Stop drops a job.
+- **Each frame gives the world all the inputs that are waiting,** with a GPU or without.
 - **Her plan for a sheet presses only rows that are blank,** and takes a new sheet just when none is.
-- **The album keeps the 24 pictures that were added last,** with one for each sheet. Each finished sheet is passed to it, and each of a sheet's impressions is passed on to be drawn, however many there are.
+- **The album keeps the 24 pictures that were added last, and any older one that's labeled as yours,** with one for each sheet. Each finished sheet is passed to it, and waits there until it's exchanged for a picture. Each of a sheet's impressions is passed on to be drawn, however many there are.
 
-The proofs stop at the world's edge. They don't say that a step or a job gets anything done, that the page passes on the right input or never puts back an older copy of the world, or what a view or a shader draws. Most are about calls that return. Many indexes and sums in the physics are **checked at run time**, and if one failed, the world would stop.
+The proofs stop at the world's edge. They don't say that a step or a job gets anything done, that the page makes the right input or never puts back an older copy of the world, or what a view or a shader draws. Most are about calls that return. Many indexes and sums in the physics are **checked at run time**, and if one failed, the world would stop.
 
 These are **only tested**:
 
 - The physics: that specks find edges first, repel each other and cancel the charge that drew them, how much charge the roller lays on the paper, and the halos, fading and ghosts that follow.
-- That a pressing which has begun does end, and prints on the stamp that was chosen. That she plans from the sheet as it stands and follows her plan, and that each of her pressings takes most of its powder.
+- That a pressing which has begun does end, and that Press names the marked stamp. That she plans from the sheet as it stands and follows her plan, and that each of her pressings takes most of its powder.
 - Which hint is given, on both sides of each threshold below.
-- The controls, and that losing the GPU loses no print and no count.
+- The controls, by mouse and by keyboard, and the question before the page is left.
+- That the right sheets are labeled as yours, and that each gets its own picture.
+- That losing the GPU loses no print, count, input or sheet, even in a hidden tab or while a picture is being read back.
 - All that's shown. Page tests read the captions, and look in the picture for the charge, the powder in each place, the tools, the prints and a halo. For one seed, they run the same world as the page. They compare each figure and strip in the ledger with it, look on the desk for each of the opening row's impressions, and look in a saved picture for every one of its specks, and for bare paper where there are none. They also leaf through a full album.
 
 The tests draw on Chromium's software GPU, and it hasn't been tried on a real one.
@@ -47,7 +60,7 @@ A solid mark holds the paper off the plate, so the roller's pull is weak beside 
 She pulls hard on a color that has to fit in among earlier marks, and keeps her usual pull, and so its halo, for the backgrounds of the moth, the carp and the spark.
 
 ## The hint
-When nothing is running, the line under the title suggests the next step. With no charge on the plate, or only a ghost, it says to draw. It says to press after Dust all, or once the puffer has landed 3,000 specks, until a tenth of the powder has come off or a tenth more charge has gone on. It also says to press whenever powder cancels a third of the charge. Otherwise it says to dust.
+When nothing is running, the line under the title suggests the next step. With no charge on the plate, or only a ghost, it says to draw. It says to press after Dust all, or once the puffer has landed 3,000 specks, until a tenth of the powder has come off or a tenth more charge has gone on. It also says to press whenever the powder has a third as much charge as the plate. Otherwise it says to dust. It goes by totals, so it doesn't notice if a dusted mark is erased and another of the same size is drawn.
 
 ## Liberties
 The field is a few blurs of the plate's net charge, and specks repel by their density on a coarse grid, not pair by pair. The paper's gap is a tent of fixed slope over each solid mark, whatever its thickness. A print isn't mirrored, as a real one would be. The jars never run out, and the tray's heap shows only the latest powder. The row of stamps that's there when the page opens keeps the same rules, but its powder was settled by the field without being flown.
@@ -62,7 +75,7 @@ It's all in site/src.
 | art/ | Her designs, as pen strokes |
 | studio, jobs, dusting, printmaker, world | The tools, the jobs that use them, whether the plate is dusted, and whose turn it is |
 | scene/ | The shaders. There are no images, and each speck is drawn as a dot of its own |
-| app, session, controls, ledger, captions, album, help | The page |
-| shelf | Which pictures the album keeps |
+| app, session, desk, controls, ledger, captions, album, help | The page |
+| shelf | Which pictures the album keeps, and which sheets are waiting for theirs |
 
 The page uses Stet's look, icons, dialog, tooltips, shortcuts and extra/zoomable. The ledger isn't an extra/data_table, since it's five live readings in the top bar, with nothing to sort, filter or select.
