@@ -1,7 +1,8 @@
 // What choosing a jar or turning a dial does to the jobs that have already been asked for.
 import shading { vec2 }
-import ./jobs { Setup }
+import ./jobs { Job, Setup }
 import ./physics/pens { Nib }
+import ./rules/accounts
 import ./rules/powder { Ink }
 import ./studio { Hand }
 import ./world { World }
@@ -97,4 +98,53 @@ test "the puffer in the player's hand pours the chosen jar, while a job pours it
 
   run_for(edit world, 10)
   expect has_left_jar(world, :pink) == 10 * 150 and has_left_jar(world, :green) > green
+}
+
+type Percent = Int where 0 <= it <= 100
+data Choice { ink: Ink, electrode: Percent, pull: Percent }
+
+fn setup_of(choice: Choice) -> Setup {
+  Setup {
+    ink: choice.ink,
+    electrode: F64(choice.electrode) / 100.0,
+    pull: F64(choice.pull) / 100.0,
+  }
+}
+
+table Chore | job: Job {
+  charge    | :charge_plate
+  dust      | :dust
+  press     | :press(0)
+  wipe      | :wipe
+  new_sheet | :new_sheet
+}
+
+// The first dusting leaves powder on the plate and in the air, for any later job to disturb.
+test "whatever is chosen later, each job does just what it would have, and moves no jar or dial" (
+  first: Choice,
+  asked: [(Choice, Chore); 3],
+  later: [Choice; 7],
+) {
+  set_time_limit(5m)
+  var world = World(1)
+  world.accept(:set_up(setup_of(first)))
+  world.accept(:order([:charge_plate, :dust]))
+  for (choice, chore) in asked {
+    world.accept(:set_up(setup_of(choice)))
+    world.accept(:order([chore.job]))
+  }
+
+  var undisturbed = copy world, steps = 0
+  finish(edit undisturbed)
+  while world.turn() == :busy {
+    chosen = setup_of(later[steps % later.size])
+    world.accept(:set_up(chosen))
+    world.step()
+    expect world.studio.setup == chosen
+    steps += 1
+  }
+
+  // The counts come first, since they're easier to read when they differ.
+  expect accounts.of(world.studio.workshop) == accounts.of(undisturbed.studio.workshop)
+  expect world.studio.workshop == undisturbed.studio.workshop
 }
