@@ -12,7 +12,9 @@ Left alone, she prints sheet after sheet from eight designs. Touch the plate or 
 3. **Print.** Click a stamp and press it, or run off all six as the charge fades. The pull decides how much powder comes across.
 4. **Start again.** Wipe the plate for the next color, or take a new sheet.
 
-Jobs wait their turn, and a key that's held asks for just one. A pressing goes on the stamp that was marked when it was asked for, but a job takes the ink and the dials as they are when it runs. With only a keyboard, Tab to the desk, move the tool with the arrows, and hold Space to use it.
+Jobs wait their turn, and a key that's held asks for just one. A job keeps the jar, Electrode and Pull that it was asked for with, so you can choose the next ones while it waits or runs. Run off six keeps them for all six stamps, and a pressing goes on the stamp that was marked when it was asked for. The puffer in your hand always has the jar that's chosen now. The plate has the running job's Electrode, or the dial's when there's no job. Your jobs never move the jars or the dials, but while she works they follow her.
+
+With only a keyboard, Tab to the desk, move the tool with the arrows, and hold Space to use it.
 
 The album has pictures to zoom in on and save: the latest 24 sheets, and every older one that you pressed a stamp of. The 24 include the sheet on the desk, as it was when the album was opened. Nothing outlasts the page, so once you've done any work, the browser asks before it's closed or reloaded. Add `?blank` to the address to start with an empty desk.
 
@@ -20,7 +22,6 @@ The album has pictures to zoom in on and save: the latest 24 sheets, and every o
 The spec leaves these open.
 
 - **Should the album and the desk outlast the page?** They don't. A crash, or a phone that closes the tab without asking, loses whatever hasn't been saved. The pictures could be kept in the browser's storage.
-- **Should a job that's waiting keep the ink and the dials that it was asked for with?** It doesn't, so the color can be changed partway through Run off six. But choosing the next color too early changes the dusting that's under way.
 - **Should Let her print spare the player's work?** She wipes the plate at once, and prints on any blank row of the player's sheet. She could ask first, or take a new sheet.
 
 ## The rules
@@ -35,6 +36,7 @@ All the charge and powder is kept in whole numbers, in one `Workshop` (site/src/
 - **Each move changes only its own part.** Moving a speck keeps its color, charge and grip, and leaves every other speck and every cell alone. Charging a cell leaves every speck and every other cell alone. An input moves no powder, and only changes charge if it's a pen that's down. In a step, powder only leaves a jar for the puffer or a dusting, and only leaves the plate for a pressing or a wipe. Only a pressing adds to the paper, and the plate's charge only changes for charging, drawing, pressing or wiping.
 - **A stamp never leaves the press with loose powder or charged paper,** however it's interrupted.
 - **A print only goes on the stamp that its pressing names,** whatever has been marked since.
+- **A job keeps the jar and the dials that it was asked for with.** No later input or step changes them, and they're what its puffs, the air and its pressing are given. Your own puffer is given the jar that's chosen. While the desk is yours, no step moves a jar or a dial.
 - **Once you touch the plate or a tool, she doesn't take the desk back** until she's asked. That drops all her jobs, apart from a pressing that has begun. No input but that or Stop drops a job.
 - **Each frame gives the world all the inputs that are waiting,** with a GPU or without.
 - **Her plan for a sheet presses only rows that are blank,** and takes a new sheet just when none is.
@@ -45,6 +47,7 @@ The proofs stop at the world's edge. They don't say that a step or a job gets an
 These are **only tested**:
 
 - The physics: that specks find edges first, repel each other and cancel the charge that drew them, how much charge the roller lays on the paper, and the halos, fading and ghosts that follow.
+- That a job's result is the same, speck for speck, whatever is chosen after it's asked for, and that the jars and dials follow her.
 - That a pressing which has begun does end, and that Press names the marked stamp. That she plans from the sheet as it stands and follows her plan, and that each of her pressings takes most of its powder.
 - Which hint is given, on both sides of each threshold below.
 - The controls, by mouse and by keyboard, and the question before the page is left.

@@ -208,6 +208,27 @@ test "a dusting is done with a puffer that can be seen" {
   expect shows_below(tab, vec2(26, 60), 25, brass => brass.r > 150 and brass.b < brass.r - 50)
 }
 
+test "a dusting's puffer keeps its color, while the player's and the toolbar show the next" {
+  set_time_limit(5m)
+  tab = open_studio()
+  tab.type("Electrode", "1")
+  for button in ["Yellow", "Dust all", "Press"] { tab.click(button) }
+  wait(1s)
+  tab.click("Pink")
+  tab.type("Electrode", "0")
+  point_at(tab, vec2(110, 120))
+  wait(280ms)
+  redraw(tab)
+  expect is_pink(color_at(tab, vec2(131, 95)))
+  expect shows_below(tab, vec2(39, 40), 30, bulb => bulb.r > 170 and bulb.g > bulb.b + 70)
+
+  wait(5s)
+  expect tab.is_visible("Let her print")
+  expect tab.attribute("Pink", "aria-pressed") == "true" and tab.value("Electrode") == "0"
+  expect tab.attribute(css(".ledger > div:nth-child(4) .ink-pink"), "style") == "flex-grow: 0;"
+  expect tab.attribute(css(".ledger > div:nth-child(4) .ink-yellow"), "style") != "flex-grow: 0;"
+}
+
 test "the tool is drawn at the pointer, and goes when the pointer leaves the desk" {
   set_time_limit(5m)
   tab = open_studio()

@@ -4,7 +4,7 @@ import ./rules/workshop { Workshop }
 import ./studio { Studio }
 
 pub fn of(studio: Studio) -> Text {
-  job = studio.jobs.first() else return suggestion(studio.workshop, studio.dusting)
+  job = studio.job() else return suggestion(studio.workshop, studio.dusting)
   match job {
     :charge_plate => "A corona wire sprays the whole plate with positive charge."
     :draw(_) => "One pen lays charge down, and the other's light drains it away."

@@ -2,7 +2,7 @@
 import icons { Icon }
 import widgets/shortcuts
 import ./album
-import ./jobs { Job, Setup }
+import ./jobs { Request, Setup }
 import ./rules/paper { stamp_count }
 import ./rules/powder { Ink }
 import ./scene/inks
@@ -56,7 +56,7 @@ fn pick_up(chosen: Tool) {
   session.send(:take_over)
 }
 
-fn order(jobs: List<Job>) { session.send(:order(jobs)) }
+fn order(jobs: Request) { session.send(:order(jobs)) }
 
 fn set_up(setup: Setup) { session.send(:set_up(setup)) }
 

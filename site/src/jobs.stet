@@ -5,8 +5,8 @@ import ./art/sketch { Mark }
 import ./rules/paper { Stamp, stamp_count }
 import ./rules/powder { Ink }
 
-// How the next print will be made. The dials `electrode` and `pull` run from 0.0 to 1.0, and
-// `stamp` is the one that's marked. A pressing that's already been asked for has its own.
+// The jar that's chosen, the dials, and the stamp that's marked. The dials `electrode` and `pull`
+// run from 0.0 to 1.0.
 pub data Setup { ink: Ink = :pink, electrode: F64 = 0.3, pull: F64 = 0.55, stamp: Stamp = 0 }
 
 pub type Job =
@@ -19,6 +19,13 @@ pub type Job =
   | wipe
   | admire
   | new_sheet
+
+// The jobs that the player can ask for. Only the printmaker has one that moves the jars and dials.
+pub type Request = List<Job> where it.all(job => job is not :set_up(_))
+
+// A job, with the setup as it was when the job was asked for. It takes its jar and dials from that,
+// but a pressing names its own stamp.
+pub data Order { job: Job, setup: Setup }
 
 pub fn Job.seconds(self) -> F32 {
   claim 0.05 <= result <= 6
@@ -36,7 +43,7 @@ pub fn Job.seconds(self) -> F32 {
 }
 
 // Dusts and presses each stamp of the sheet in turn.
-pub fn run_off() -> List<Job> {
+pub fn run_off() -> Request {
   var jobs = List<Job>()
   for stamp in 0..stamp_count { jobs.extend([:move_to(stamp), :dust, :press(stamp)]) }
   jobs

@@ -1,7 +1,7 @@
 // The studio: the workshop, the tools that are used on it, and the jobs that are waiting.
 import ./art/sketch { Mark }
 import ./dusting { Dusting }
-import ./jobs { Job, Setup }
+import ./jobs { Job, Order, Setup }
 import ./physics/air { Air, step_seconds }
 import ./physics/dice { Dice }
 import ./physics/heap { Heap }
@@ -10,6 +10,7 @@ import ./physics/press { Pressing }
 import ./physics/sweeps
 import ./rules/paper { Impression, Stamp }
 import ./rules/plate
+import ./rules/powder { Ink }
 import ./rules/workshop { Workshop }
 
 pub type Tool = pen(Pen) | puffer
@@ -31,7 +32,7 @@ const waft_radius = 24.0
 const specks_per_waft = 260
 
 // The first of `jobs` is under way, and has had `steps_done` steps. `job_hand` is the tool that
-// it's using, if it has one.
+// it's using, if it has one. `setup` is what's chosen now, for the puffer and the next order.
 pub type Studio {
   pub readonly workshop: Workshop,
   pub readonly air: Air,
@@ -39,7 +40,7 @@ pub type Studio {
   pub readonly dusting: Dusting = Dusting(),
   pub readonly player_hand: Hand? = none,
   pub readonly job_hand: Hand? = none,
-  pub readonly jobs: List<Job> = [],
+  pub readonly jobs: List<Order> = [],
   pub readonly pressing: Pressing? = none,
   pub readonly time: F64 = 0.0,
   pub readonly finished_sheets: List<List<Impression>> = [],
@@ -53,7 +54,7 @@ pub type Studio {
 // The stamp in the press is the one that its job is for.
 pub spec fn Studio.is_press_in_order(self) -> Bool {
   pressing = @pressing else return @workshop.is_paper_at_rest()
-  @jobs.first() is some(:press(stamp))
+  @job() is some(:press(stamp))
     and stamp == pressing.stamp
     and (@progress() < jobs.fixed_at or @workshop.is_paper_at_rest())
 }
@@ -61,7 +62,7 @@ pub spec fn Studio.is_press_in_order(self) -> Bool {
 // Any print that's new is on the stamp that the job was for.
 pub spec fn Studio.printed_only_as_asked(self, before: Studio) -> Bool {
   every at in before.workshop.sheet.size..@workshop.sheet.size {
-    before.jobs.first() is some(:press(stamp)) and @workshop.sheet[at].stamp == stamp
+    before.job() is some(:press(stamp)) and @workshop.sheet[at].stamp == stamp
   }
 }
 
@@ -107,7 +108,28 @@ pub fn Studio.point(edit self, hand: Hand) {
 
 pub fn Studio.withdraw_hand(edit self) { @player_hand = none }
 
-pub fn Studio.order(edit self, more: [Job]) { @jobs.extend(more) }
+// A job that's listed after a `:set_up` keeps that setup, and any other keeps the one that's
+// chosen.
+pub fn Studio.order(edit self, more: [Job]) {
+  spec waiting = old @jobs.size
+  claim @jobs.size == waiting + more.size and identical(@jobs[..waiting], old @jobs[..])
+  claim every at, job in more { identical(@jobs[waiting + at].job, job) }
+  claim if more.all(job => job is not :set_up(_)) {
+    identical(@jobs, old @jobs + more.map(job => Order { job, setup: @setup }))
+  }
+
+  var setup = @setup
+  for job in more {
+    if job is :set_up(planned) { setup = planned }
+    @jobs.push(Order { job, setup })
+  }
+}
+
+// The job that's under way.
+pub fn Studio.job(self) -> read Job? { @jobs.first()?.job }
+
+// The setup of the job that's under way, or else the one that's chosen.
+pub fn Studio.working_setup(self) -> Setup { @jobs.first()?.setup else @setup }
 
 // Drops every job, except that a stamp which is in the press has to come out again.
 pub fn Studio.stop(edit self) {
@@ -123,7 +145,7 @@ pub fn Studio.stop(edit self) {
 pub fn Studio.progress(self) -> F32 {
   claim 0 <= result <= 1
 
-  job = @jobs.first() else return 0
+  job = @job() else return 0
   min(F32(@steps_done) * F32(step_seconds) / job.seconds(), 1)
 }
 
@@ -133,31 +155,46 @@ pub fn Studio.step(edit self) {
   }
 
   claim @keeps_prints_of(old self)
-  claim @did_no_more_than(old @jobs.first() else :admire, old self)
+  claim @did_no_more_than(old @job() else :admire, old self)
+
+  // A job works with the jar and the dials that it was asked for with, and keeps them to its end.
+  // Only the player's puffer has the jar that's chosen now.
+  spec asked = if old @jobs.is_empty() { old @setup } else { old @jobs[0].setup }
+  claim before Air.step(electrode: level) { identical(level, asked.electrode) }
+  claim before Pressing.new(pull: level) { identical(level, asked.pull) }
+  claim identical(@jobs, old @jobs) or identical(@jobs[..], (old @jobs)[1..])
+  claim before Air.puff(ink: ink, count: count) {
+    ink == if count == specks_per_waft { asked.ink } else { old @setup.ink }
+  }
+
+  claim old @job() is some(:set_up(_))
+    or identical(@setup, Setup { ..old @setup, stamp: @setup.stamp })
 
   @time += step_seconds
   if @player_hand is some(hand) and hand.tool == :puffer and hand.is_down and hand.is_in_booth() {
     @air.puff(edit @workshop, @setup.ink, hand.nib.at, puff_radius, specks_per_puff)
   }
 
+  // This is read first, since the job may end in this step.
+  electrode = @working_setup().electrode
   @advance_job()
-  is_covered = @jobs.first() is some(:press(_) | :wipe)
-  @air.step(edit @workshop, @setup.electrode, is_covered: is_covered)
+  is_covered = @job() is some(:press(_) | :wipe)
+  @air.step(edit @workshop, electrode, is_covered: is_covered)
   @heap.follow(@workshop.tray)
   @dusting.follow(@workshop)
 }
 
 fn Studio.advance_job(edit self) {
   claim @keeps_prints_of(old self)
-  claim @did_no_more_than(old @jobs.first() else :admire, old self)
+  claim @did_no_more_than(old @job() else :admire, old self)
   claim if (old self).is_press_in_order() {
     @is_press_in_order() and @printed_only_as_asked(old self)
   }
 
-  job = @jobs.first() else return
+  order = @jobs.first() else return
   from = @progress()
   @steps_done += 1
-  @work_on(job, from, @progress())
+  @work_on(order, from, @progress())
   if @progress() == 1 { @end_job() }
 }
 
@@ -166,11 +203,11 @@ pub fn Studio.skip_job(edit self) {
   claim if (old self).is_press_in_order() { @is_press_in_order() }
   claim @keeps_prints_of(old self)
 
-  job = @jobs.first() else return
-  if job is :dust {
-    @air.settle(edit @workshop, @setup.ink, @setup.electrode)
+  order = @jobs.first() else return
+  if order.job is :dust {
+    @air.settle(edit @workshop, order.setup.ink, order.setup.electrode)
   } else {
-    @work_on(job, @progress(), 1)
+    @work_on(order, @progress(), 1)
   }
 
   for index in reverse 0..@workshop.in_air.size { @workshop.drop_in_tray(index) }
@@ -180,25 +217,25 @@ pub fn Studio.skip_job(edit self) {
 }
 
 fn Studio.end_job(edit self) {
-  if @jobs.remove(0) is :dust { @dusting = Dusting.of(@workshop) }
+  if @jobs.remove(0).job is :dust { @dusting = Dusting.of(@workshop) }
   @clear_up()
 }
 
 fn Studio.clear_up(edit self) { (@steps_done, @job_hand, @pressing) = (0, none, none) }
 
 // Takes a job from one stage of its progress to another.
-fn Studio.work_on(edit self, job: Job, from: F32, to: F32) {
+fn Studio.work_on(edit self, order: Order, from: F32, to: F32) {
   claim @keeps_prints_of(old self)
-  claim @did_no_more_than(job, old self)
+  claim @did_no_more_than(order.job, old self)
 
-  match job {
+  match order.job {
     :set_up(setup) => @setup = setup
     :move_to(stamp) => @setup.stamp = stamp
     :charge_plate =>
       sweeps.charge_rows(edit @workshop, part_of(plate.rows, from), part_of(plate.rows, to))
     :draw(marks) => @draw(marks[part_of(marks.size, from)..part_of(marks.size, to)])
-    :dust => @waft(from, to)
-    :press(stamp) => @press(stamp, from, to)
+    :dust => @waft(order.setup.ink, from, to)
+    :press(stamp) => @press(stamp, order.setup.pull, from, to)
     :admire => {}
     :new_sheet => if to == 1 { @change_sheet() }
     :wipe => {
@@ -217,24 +254,22 @@ fn Studio.draw(edit self, marks: [Mark]) {
   }
 }
 
-fn Studio.waft(edit self, from: F32, to: F32) {
+fn Studio.waft(edit self, ink: Ink, from: F32, to: F32) {
   (at, is_down) = (jobs.puffer_place(to), to < 1 - jobs.settling_share)
   @job_hand = Hand { tool: :puffer, nib: Nib { at, radius: 0 }, is_down }
   if not is_down { return }
   @air.stir(at, (at - jobs.puffer_place(from)) * 0.2)
-  @air.puff(edit @workshop, @setup.ink, at, waft_radius, specks_per_waft)
+  @air.puff(edit @workshop, ink, at, waft_radius, specks_per_waft)
 }
 
-fn Studio.press(edit self, stamp: Stamp, from: F32, to: F32) {
+fn Studio.press(edit self, stamp: Stamp, pull: F64, from: F32, to: F32) {
   claim if 0 <= from <= 1
       and jobs.fixed_at <= to <= 1
       and (from < jobs.fixed_at or (old @workshop).is_paper_at_rest()) {
     @workshop.is_paper_at_rest()
   }
 
-  if from == 0 {
-    @pressing = Pressing(@workshop, stamp, @setup.pull, edit @dice)
-  }
+  if from == 0 { @pressing = Pressing(@workshop, stamp, pull, edit @dice) }
 
   pressing = @pressing else panic("a pressing lasts as long as its job")
   top = part_of(plate.rows, jobs.roller_travel(from))

@@ -1,5 +1,5 @@
 // The whole world: the studio, and the printmaker who works in it until the player takes over.
-import ./jobs { Job, Setup }
+import ./jobs { Job, Order, Request, Setup }
 import ./printmaker { Printmaker }
 import ./rules/paper { Impression }
 import ./studio { Hand, Studio }
@@ -9,7 +9,7 @@ pub type Input =
   | point(Hand)
   | withdraw
   | set_up(Setup)
-  | order(List<Job>)
+  | order(Request)
   | take_over
   | stop
   | let_her_work
@@ -33,6 +33,8 @@ pub type World {
   claim every method except [collect_sheets] { @studio.keeps_prints_of(old @studio) }
   // No print lands on a stamp that it wasn't asked for, whatever has been marked since.
   claim every method { @studio.printed_only_as_asked(old @studio) }
+  // Only she has jobs that move the jars and dials.
+  claim @is_hers or every order in @studio.jobs { order.job is not :set_up(_) }
 
 // A clean plate and a blank sheet.
 pub fn World.new(seed: u32) -> World {
@@ -46,7 +48,7 @@ pub fn World.under_way(seed: u32) -> World {
   world.plan()
   while not world.studio.jobs.is_empty() { world.studio.skip_job() }
   world.plan()
-  while world.studio.jobs.first() is not some(:dust) { world.studio.skip_job() }
+  while world.studio.job() is not some(:dust) { world.studio.skip_job() }
   world
 }
 
@@ -65,13 +67,14 @@ pub fn World.accept(edit self, input: Input) {
   }
 
   // Taking over drops all that she had planned, as Stop drops any jobs, but for a pressing that has
-  // begun. No other input drops a job, and only an order adds one.
+  // begun. No other input drops a job, and only an order adds one. That keeps the jar and the dials
+  // that are chosen just then, and no later input changes them.
   spec is_passing = input is :withdraw or (input is :point(hand) and not hand.is_down)
   spec is_stopped = input is :stop or (old @is_hers and not is_passing)
   spec under_way = if old @studio.pressing is none { 0 } else { 1 }
   spec kept = if is_stopped { (old @studio.jobs)[..under_way] } else { old @studio.jobs[..] }
   claim if input is :order(more) {
-    identical(@studio.jobs, kept + more)
+    identical(@studio.jobs, kept + more.map(job => Order { job, setup: old @studio.setup }))
   } else {
     identical(@studio.jobs, kept)
   }
@@ -100,8 +103,12 @@ pub fn World.turn(self) -> Turn {
 pub fn World.step(edit self) {
   claim @is_hers == old @is_hers
 
+  // While the desk is the player's, the jars and dials stay where they were put.
+  claim @is_hers
+    or identical(@studio.setup, Setup { ..old @studio.setup, stamp: @studio.setup.stamp })
+
   // If she has run out of jobs, the most that her next one can be is a wipe.
-  spec job = old @studio.jobs.first() else (if old @is_hers { Job.wipe } else { Job.admire })
+  spec job = old @studio.job() else (if old @is_hers { Job.wipe } else { Job.admire })
   claim @studio.did_no_more_than(job, old @studio)
 
   if @is_hers and @studio.jobs.is_empty() { @plan() }
@@ -115,4 +122,8 @@ pub fn World.collect_sheets(edit self) -> List<List<Impression>> {
   @studio.collect_sheets()
 }
 
-fn World.plan(edit self) { @studio.order(@printmaker.plan(@studio.workshop.sheet)) }
+fn World.plan(edit self) {
+  proved require @is_hers
+
+  @studio.order(@printmaker.plan(@studio.workshop.sheet))
+}

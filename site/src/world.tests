@@ -31,6 +31,21 @@ test "a passing hand doesn't stop her, but a touch does" {
   expect not world.is_hers and world.studio.jobs.is_empty()
 }
 
+test "while she works, the jars and dials follow her, and each of her jobs uses them" {
+  set_time_limit(3m)
+  var world = World.under_way(1), setups = List<Setup>()
+  while setups.size < 3 {
+    world.step()
+    if world.studio.job() is some(:dust | :press(_)) {
+      expect world.studio.working_setup() == world.studio.setup
+      if not setups.has(world.studio.setup) { setups.push(world.studio.setup) }
+    }
+  }
+
+  expect setups.map(setup => Int(setup.stamp)) == [3, 4, 5]
+  expect setups[0].electrode != setups[1].electrode or setups[0].pull != setups[1].pull
+}
+
 test "a pressing that's interrupted is still finished" {
   var world = World.under_way(1)
   while world.studio.workshop.loose.is_empty() { world.step() }
@@ -56,7 +71,7 @@ test "she keeps off the row of a stamp that the player is still pressing when sh
   world.accept(:order([:move_to(stamp), :press(stamp)]))
   for _ in 0..each(0, 60) { world.step() }
   world.accept(:let_her_work)
-  while world.studio.jobs.first() is not some(:wipe) { world.step() }
+  while world.studio.job() is not some(:wipe) { world.step() }
   while not world.studio.jobs.is_empty() { world.studio.skip_job() }
   row: List<Int> = if stamp == 1 { [3, 4, 5] } else { [0, 1, 2] }
   expect stamps_printed(world) == [Int(stamp)] + row + row + row

@@ -45,16 +45,19 @@ pub fn Scene.draw(edit self, canvas: HTMLCanvasElement, studio: Studio) {
     @draw_sheet(edit pass, studio, layout)
     draw_job(edit pass, studio, layout)
     if studio.pressing is some(pressing) { @draw_pressing(edit pass, studio, pressing, layout) }
-    for hand in [studio.job_hand, studio.player_hand] {
+    for (hand, setup) in [
+      (studio.job_hand, studio.working_setup()),
+      (studio.player_hand, studio.setup),
+    ] {
       if hand is some(held) {
-        tools.draw(edit pass, held, studio.setup.ink, F32(studio.time), layout.pixel)
+        tools.draw(edit pass, held, setup.ink, F32(studio.time), layout.pixel)
       }
     }
   })
 }
 
 fn Scene.draw_sheet(self, edit pass: RenderPass, studio: Studio, layout: Layout) {
-  if studio.jobs.first() is some(:new_sheet) {
+  if studio.job() is some(:new_sheet) {
     // The finished sheet slides off to the right, and uncovers a blank one.
     past_edge = layout.camera.top_left.x + layout.camera.size.x - layout.sheet.top_left().x + 10
     slide = vec2(past_edge * studio.progress().powi(3), 0)
@@ -73,7 +76,7 @@ fn Scene.draw_sheet(self, edit pass: RenderPass, studio: Studio, layout: Layout)
 }
 
 fn draw_job(edit pass: RenderPass, studio: Studio, layout: Layout) {
-  job = studio.jobs.first() else return
+  job = studio.job() else return
   match job {
     :charge_plate =>
       bars.draw_corona_wire(edit pass, studio.progress(), F32(studio.time), layout.pixel)
