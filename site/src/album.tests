@@ -129,16 +129,20 @@ test "each pressing prints on the stamp that was marked when it was asked for" {
   expect barred_stamps(save(tab, "stamps-1.png")) == [1, 2]
 }
 
+fn finish_sheets(tab: BrowserTab, count: Int) {
+  for _ in 0..count {
+    tab.click("Press")
+    tab.click("New sheet")
+    wait(3600ms)
+  }
+}
+
 test "past 24 sheets, the album lets go of hers and keeps the player's, in order" {
   set_time_limit(10m)
   tab = open_studio(address: "/")
   tab.click("New sheet")
   wait(1100ms)
-  for _ in 0..24 {
-    tab.click("Press")
-    tab.click("New sheet")
-    wait(3600ms)
-  }
+  finish_sheets(tab, 24)
 
   tab.click("Album")
   expect shows(tab, "Sheet 26, on the desk") and tab.is_disabled("Newer")
@@ -150,6 +154,34 @@ test "past 24 sheets, the album lets go of hers and keeps the player's, in order
   expect tab.is_disabled("Older")
   tab.click("Newer")
   expect tab.texts(css("dialog h2")) == ["Sheet 3"]
+}
+
+// Opens the album, which starts at `newest`, and leafs back through it.
+fn oldest_title(tab: BrowserTab, newest: Str) -> Text {
+  tab.click("Album")
+  expect shows(tab, newest)
+  while not tab.is_disabled("Older") { tab.click("Older") }
+  title = tab.texts(css("dialog h2"))[0]
+  tab.click("Close")
+  title
+}
+
+test "a sheet is still hers though the player took over during a pressing, and so it's let go" {
+  set_time_limit(10m)
+  tab = open_studio(address: "/")
+  wait(4500ms)
+  expect tab.has_text(css("hgroup"), "A speck jumps only if")
+  tab.click("Take over")
+  expect becomes_true(3s, () => tab.is_visible("Let her print"))
+
+  // Both rows have prints now, so she admires the sheet and takes another.
+  tab.click("Let her print")
+  wait(7200ms)
+  tab.click("Take over")
+  finish_sheets(tab, 22)
+  expect oldest_title(tab, "Sheet 24, on the desk") == "Sheet 1"
+  finish_sheets(tab, 1)
+  expect oldest_title(tab, "Sheet 25, on the desk") == "Sheet 2"
 }
 
 data SlowGpu {}

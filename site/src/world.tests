@@ -77,6 +77,50 @@ test "she keeps off the row of a stamp that the player is still pressing when sh
   expect stamps_printed(world) == [Int(stamp)] + row + row + row
 }
 
+fn draw_bar(edit world: World) {
+  for x in [40, 120] {
+    nib = Nib { at: vec2(F32(x), 100), radius: 4 }
+    world.accept(:point(Hand { tool: :pen(:charge), nib, is_down: true }))
+  }
+
+  world.accept(:withdraw)
+}
+
+// Asks her back, and waits for her first print, on whichever sheet that is.
+fn let_her_print(edit world: World) {
+  world.accept(:let_her_work)
+  while world.studio.job() is not some(:dust) { world.step() }
+  while world.studio.pressing is none { world.step() }
+  while world.studio.pressing is not none { world.step() }
+}
+
+test "she puts a sheet that the player has pressed in the album, and begins on the next" {
+  set_time_limit(3m)
+  var world = World(1)
+  draw_bar(edit world)
+  world.accept(:order([:dust, :press(0)]))
+  while world.turn() == :busy { world.step() }
+  pressed = copy world.studio.workshop.sheet
+  expect pressed.size == 1 and pressed[0].specks.size > 1000
+
+  let_her_print(edit world)
+  expect stamps_printed(world) == [0]
+  expect world.collect_sheets() == [pressed]
+}
+
+test "if the player has only drawn, she wipes the plate and prints on the same sheet" {
+  set_time_limit(3m)
+  var world = World(1)
+  draw_bar(edit world)
+  world.accept(:let_her_work)
+  world.step()
+  while world.studio.job() is some(:wipe) { world.step() }
+  expect world.studio.workshop.plate_charges.all(charge => charge <= 4)
+
+  while world.studio.workshop.sheet.is_empty() { world.step() }
+  expect stamps_printed(world) == [0] and world.collect_sheets().is_empty()
+}
+
 test "Run off six prints each stamp once, though another is marked meanwhile" {
   var world = World(1)
   world.accept(:order(jobs.run_off()))
