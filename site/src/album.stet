@@ -21,6 +21,8 @@ pub fn note_players_print() { @is_desk_sheet_players = true }
 
 pub fn add(impressions: [Impression], is_finished: Bool) {
   claim @kept.waiting.last() is some(added) and added.impressions == impressions
+  claim @kept.waiting.last() is some(added)
+    and added.label.is_players == paper.is_players(impressions)
 
   label = Label { number: @finished_count + 1, is_finished, is_players: @is_desk_sheet_players }
   @kept.add_sheet(Sheet { label, impressions })

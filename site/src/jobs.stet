@@ -2,7 +2,7 @@
 import math { tau }
 import shading { Vec2, cos, saturate, smoothstep, vec2 }
 import ./art/sketch { Mark }
-import ./rules/paper { Stamp, stamp_count }
+import ./rules/paper { Asker, Stamp, stamp_count }
 import ./rules/powder { Ink }
 
 // The jar that's chosen, the dials, and the stamp that's marked. The dials `electrode` and `pull`
@@ -25,7 +25,7 @@ pub type Request = List<Job> where it.all(job => job is not :set_up(_))
 
 // A job, with the setup as it was when the job was asked for. It takes its jar and dials from that,
 // but a pressing names its own stamp.
-pub data Order { job: Job, setup: Setup }
+pub data Order { job: Job, setup: Setup, asker: Asker }
 
 pub fn Job.seconds(self) -> F32 {
   claim 0.05 <= result <= 6

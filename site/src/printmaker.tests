@@ -3,7 +3,7 @@ import ./studio { Studio }
 
 fn stamps_planned(used: [paper.Stamp]) -> List<Int> {
   var printmaker = Printmaker(1)
-  sheet = used.map(stamp => Impression { stamp, slip: Slip {}, specks: [] })
+  sheet = used.map(stamp => Impression { stamp, slip: Slip {}, specks: [], asker: :printmaker })
   printmaker.plan(sheet)
     .filter_map(job => if job is :set_up(setup) { Int(setup.stamp) } else { none })
 }

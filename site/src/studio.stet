@@ -8,7 +8,7 @@ import ./physics/heap { Heap }
 import ./physics/pens { Nib, Pen }
 import ./physics/press { Pressing }
 import ./physics/sweeps
-import ./rules/paper { Impression, Stamp }
+import ./rules/paper { Asker, Impression, Stamp }
 import ./rules/plate
 import ./rules/powder { Ink }
 import ./rules/workshop { Workshop }
@@ -59,10 +59,12 @@ pub spec fn Studio.is_press_in_order(self) -> Bool {
     and (@progress() < jobs.fixed_at or @workshop.is_paper_at_rest())
 }
 
-// Any print that's new is on the stamp that the job was for.
+// Any print that's new is on the stamp that the job was for, and says who asked for that job.
 pub spec fn Studio.printed_only_as_asked(self, before: Studio) -> Bool {
   every at in before.workshop.sheet.size..@workshop.sheet.size {
-    before.job() is some(:press(stamp)) and @workshop.sheet[at].stamp == stamp
+    before.jobs.first() is some(Order { job: :press(stamp), asker, .. })
+      and @workshop.sheet[at].stamp == stamp
+      and @workshop.sheet[at].asker == asker
   }
 }
 
@@ -110,18 +112,21 @@ pub fn Studio.withdraw_hand(edit self) { @player_hand = none }
 
 // A job that's listed after a `:set_up` keeps that setup, and any other keeps the one that's
 // chosen.
-pub fn Studio.order(edit self, more: [Job]) {
+pub fn Studio.order(edit self, more: [Job], asker: Asker = :player) {
   spec waiting = old @jobs.size
   claim @jobs.size == waiting + more.size and identical(@jobs[..waiting], old @jobs[..])
-  claim every at, job in more { identical(@jobs[waiting + at].job, job) }
+  claim every at, job in more {
+    identical(@jobs[waiting + at].job, job) and @jobs[waiting + at].asker == asker
+  }
+
   claim if more.all(job => job is not :set_up(_)) {
-    identical(@jobs, old @jobs + more.map(job => Order { job, setup: @setup }))
+    identical(@jobs, old @jobs + more.map(job => Order { job, setup: @setup, asker }))
   }
 
   var setup = @setup
   for job in more {
     if job is :set_up(planned) { setup = planned }
-    @jobs.push(Order { job, setup })
+    @jobs.push(Order { job, setup, asker })
   }
 }
 
@@ -235,7 +240,7 @@ fn Studio.work_on(edit self, order: Order, from: F32, to: F32) {
       sweeps.charge_rows(edit @workshop, part_of(plate.rows, from), part_of(plate.rows, to))
     :draw(marks) => @draw(marks[part_of(marks.size, from)..part_of(marks.size, to)])
     :dust => @waft(order.setup.ink, from, to)
-    :press(stamp) => @press(stamp, order.setup.pull, from, to)
+    :press(stamp) => @press(stamp, order.setup.pull, order.asker, from, to)
     :admire => {}
     :new_sheet => if to == 1 { @change_sheet() }
     :wipe => {
@@ -262,7 +267,7 @@ fn Studio.waft(edit self, ink: Ink, from: F32, to: F32) {
   @air.puff(edit @workshop, ink, at, waft_radius, specks_per_waft)
 }
 
-fn Studio.press(edit self, stamp: Stamp, pull: F64, from: F32, to: F32) {
+fn Studio.press(edit self, stamp: Stamp, pull: F64, asker: Asker, from: F32, to: F32) {
   claim if 0 <= from <= 1
       and jobs.fixed_at <= to <= 1
       and (from < jobs.fixed_at or (old @workshop).is_paper_at_rest()) {
@@ -274,7 +279,7 @@ fn Studio.press(edit self, stamp: Stamp, pull: F64, from: F32, to: F32) {
   pressing = @pressing else panic("a pressing lasts as long as its job")
   top = part_of(plate.rows, jobs.roller_travel(from))
   pressing.roll(edit @workshop, top, part_of(plate.rows, jobs.roller_travel(to)))
-  if from < jobs.fixed_at <= to { pressing.finish(edit @workshop) }
+  if from < jobs.fixed_at <= to { pressing.finish(edit @workshop, asker) }
 }
 
 fn Studio.change_sheet(edit self) {

@@ -33,6 +33,13 @@ pub type World {
   claim every method except [collect_sheets] { @studio.keeps_prints_of(old @studio) }
   // No print lands on a stamp that it wasn't asked for, whatever has been marked since.
   claim every method { @studio.printed_only_as_asked(old @studio) }
+  // She never prints on a sheet that has a pressing of the player's.
+  claim every method {
+    every at in old @studio.workshop.sheet.size..@studio.workshop.sheet.size {
+      @studio.workshop.sheet[at].asker == :player
+        or not paper.is_players(old @studio.workshop.sheet)
+    }
+  }
   // Only she has jobs that move the jars and dials.
   claim @is_hers or every order in @studio.jobs { order.job is not :set_up(_) }
 
@@ -74,7 +81,10 @@ pub fn World.accept(edit self, input: Input) {
   spec under_way = if old @studio.pressing is none { 0 } else { 1 }
   spec kept = if is_stopped { (old @studio.jobs)[..under_way] } else { old @studio.jobs[..] }
   claim if input is :order(more) {
-    identical(@studio.jobs, kept + more.map(job => Order { job, setup: old @studio.setup }))
+    identical(
+      @studio.jobs,
+      kept + more.map(job => Order { job, setup: old @studio.setup, asker: :player }),
+    )
   } else {
     identical(@studio.jobs, kept)
   }
@@ -89,7 +99,7 @@ pub fn World.accept(edit self, input: Input) {
     :point(hand) => @studio.point(hand)
     :withdraw => @studio.withdraw_hand()
     :set_up(setup) => @studio.setup = setup
-    :order(jobs) => @studio.order(jobs)
+    :order(jobs) => @studio.order(jobs, asker: :player)
     :take_over => {}
     :stop => @studio.stop()
     :let_her_work => @is_hers = true
@@ -106,6 +116,11 @@ pub fn World.step(edit self) {
   // While the desk is the player's, the jars and dials stay where they were put.
   claim @is_hers
     or identical(@studio.setup, Setup { ..old @studio.setup, stamp: @studio.setup.stamp })
+
+  // All that she plans is marked as hers.
+  claim if old @studio.jobs.is_empty() {
+    every order in @studio.jobs { order.asker == :printmaker }
+  }
 
   // If she has run out of jobs, the most that her next one can be is a wipe.
   spec job = old @studio.job() else (if old @is_hers { Job.wipe } else { Job.admire })
@@ -125,5 +140,5 @@ pub fn World.collect_sheets(edit self) -> List<List<Impression>> {
 fn World.plan(edit self) {
   proved require @is_hers
 
-  @studio.order(@printmaker.plan(@studio.workshop.sheet))
+  @studio.order(@printmaker.plan(@studio.workshop.sheet), asker: :printmaker)
 }

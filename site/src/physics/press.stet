@@ -1,7 +1,7 @@
 // The press. Whether a speck transfers is the workshop's rule, and all that the press decides is
 // how much charge its roller lays on each part of the paper. The flaws in a print come from that.
 import shading { noise, vec2 }
-import ../rules/paper { Impression, Slip, Stamp }
+import ../rules/paper { Asker, Impression, Slip, Stamp }
 import ../rules/plate { Cell }
 import ../rules/workshop { PaperCharge, Workshop }
 import ./dice { Dice }
@@ -54,10 +54,11 @@ pub fn Pressing.roll(self, edit workshop: Workshop, from: Int, to: Int) {
 
 // Earths the paper and fixes its powder. The plate keeps most of its charge, so it can be dusted
 // again for a fainter copy.
-pub fn Pressing.finish(self, edit workshop: Workshop) {
+pub fn Pressing.finish(self, edit workshop: Workshop, asker: Asker) {
   claim workshop.is_paper_at_rest()
   claim workshop.sheet
-    == old workshop.sheet + [Impression { stamp: @stamp, slip: @slip, specks: old workshop.loose }]
+    == old workshop.sheet
+      + [Impression { stamp: @stamp, slip: @slip, specks: old workshop.loose, asker }]
 
   for cell in 0..plate.cell_count {
     charge = workshop.plate_charges[cell]
@@ -65,5 +66,5 @@ pub fn Pressing.finish(self, edit workshop: Workshop) {
     workshop.set_plate_charge(cell, charge - charge.ceil_div(leaked_part))
   }
 
-  workshop.fix(@stamp, @slip)
+  workshop.fix(@stamp, @slip, asker)
 }

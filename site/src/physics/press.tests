@@ -17,7 +17,7 @@ fn press(edit workshop: Workshop, stamp: Stamp, pull: F64) -> List<Speck> {
   var dice = Dice(1)
   pressing = Pressing(workshop, stamp, pull, edit dice)
   pressing.roll(edit workshop, 0, plate.rows)
-  pressing.finish(edit workshop)
+  pressing.finish(edit workshop, :player)
   workshop.sheet[workshop.sheet.size - 1].specks
 }
 

@@ -12,7 +12,7 @@ test "each figure is counted in its own place" {
   workshop.set_plate_charge(4, 24)
   for cell in 0..2 { workshop.set_paper_charge(cell, 30) }
   workshop.transfer()
-  workshop.fix(0, Slip {})
+  workshop.fix(0, Slip {}, :player)
 
   counted = of(workshop)
   places = [counted.plate, counted.air, counted.paper, counted.tray]

@@ -11,8 +11,18 @@ pub type Stamp = Int where 0 <= it < stamp_count
 // The paper never lies quite true in the press. This is how far out it was, in ticks.
 pub data Slip { right: Int = 0, down: Int = 0 }
 
+// Who asked for a job.
+pub type Asker = player | printmaker
+
 // What one pressing left on one stamp. Each speck keeps the place that it had on the plate.
-pub data Impression { stamp: Stamp, slip: Slip, specks: List<Speck> }
+pub data Impression { stamp: Stamp, slip: Slip, specks: List<Speck>, asker: Asker }
+
+// One pressing of the player's makes a sheet theirs, whatever else is on it.
+pub fn is_players(sheet: [Impression]) -> Bool {
+  claim result == any impression in sheet { impression.asker == :player }
+
+  sheet.any(impression => impression.asker == :player)
+}
 
 pub spec fn count_on(sheet: [Impression], ink: Ink) -> Int {
   sheet.sum(impression => count_of(impression.specks, ink))

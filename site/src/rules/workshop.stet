@@ -1,7 +1,7 @@
 // All the charge and all the powder in the world. Other modules can only move them through these
 // methods. They could still swap one whole workshop for another, so the studio and the world claim
 // that theirs `follows` from the one before.
-import ./paper { Impression, Slip, Stamp }
+import ./paper { Asker, Impression, Slip, Stamp }
 import ./plate { Cell }
 import ./powder { Ink, Speck, Tally, charge_of, count_of }
 
@@ -246,11 +246,11 @@ pub fn Workshop.transfer(edit self) {
 }
 
 // Heat fixes the loose powder where it lies.
-pub fn Workshop.fix(edit self, stamp: Stamp, slip: Slip) {
-  claim @sheet == old @sheet + [Impression { stamp, slip, specks: old @loose }]
+pub fn Workshop.fix(edit self, stamp: Stamp, slip: Slip, asker: Asker) {
+  claim @sheet == old @sheet + [Impression { stamp, slip, specks: old @loose, asker }]
   claim @loose.is_empty()
 
-  @sheet.push(Impression { stamp, slip, specks: replace(edit @loose, []) })
+  @sheet.push(Impression { stamp, slip, specks: replace(edit @loose, []), asker })
 }
 
 // Hands over the sheet just as it is, and starts a blank one.

@@ -40,7 +40,7 @@ fn print_one(edit workshop: Workshop, stamp: Stamp, ink: Ink) {
   put_on_plate(edit workshop, speck_at(0, 0, ink: ink))
   workshop.set_paper_charge(0, 99)
   workshop.transfer()
-  workshop.fix(stamp, Slip {})
+  workshop.fix(stamp, Slip {}, :player)
 }
 
 test "a tie between the paper and the plate goes to the plate" {
