@@ -5,7 +5,7 @@ A photocopier, taken apart. A printmaker draws on a plate in electric charge, wa
     stet run     # serves it at http://127.0.0.1:8080, for a browser that has WebGPU
     stet test    # needs Chromium, to look at the page
 
-Left alone, she prints sheet after sheet from eight designs. Touch the plate or a tool, and the desk is yours until you ask her back. She only prints on rows that are blank.
+Left alone, she prints sheet after sheet from eight designs. Touch the plate or a tool, and the desk is yours until you ask her back. She then wipes the plate without asking, and only prints on rows that are blank. A sheet is yours if it has a pressing that you asked for, even on top of one of hers, and she never prints on that: she first puts it in the album and takes a new one. A pressing of hers that ends after you take over doesn't make a sheet yours.
 
 1. **Charge.** Draw with the charge pen, or charge the whole plate and erase with the light pen.
 2. **Dust.** Hold the puffer over the plate, or dust all of it. The electrode decides whether solid shapes fill in.
@@ -16,13 +16,12 @@ Jobs wait their turn, and a key that's held asks for just one. A job keeps the j
 
 With only a keyboard, Tab to the desk, move the tool with the arrows, and hold Space to use it.
 
-The album has pictures to zoom in on and save: the latest 24 sheets, and every older one that you pressed a stamp of. The 24 include the sheet on the desk, as it was when the album was opened. Nothing outlasts the page, so once you've done any work, the browser asks before it's closed or reloaded. Add `?blank` to the address to start with an empty desk.
+The album has pictures to zoom in on and save: the latest 24 sheets, and every older one that's yours. The 24 include the sheet on the desk, as it was when the album was opened. Nothing outlasts the page, so once you've done any work, the browser asks before it's closed or reloaded. Add `?blank` to the address to start with an empty desk.
 
 ## Questions for the owner
 The spec leaves these open.
 
 - **Should the album and the desk outlast the page?** They don't. A crash, or a phone that closes the tab without asking, loses whatever hasn't been saved. The pictures could be kept in the browser's storage.
-- **Should Let her print spare the player's work?** She wipes the plate at once, and prints on any blank row of the player's sheet. She could ask first, or take a new sheet.
 
 ## The rules
 All the charge and powder is kept in whole numbers, in one `Workshop` (site/src/rules/workshop.stet). Other modules can't write its fields, and the page only ever makes one. These are **proved**:
@@ -39,8 +38,9 @@ All the charge and powder is kept in whole numbers, in one `Workshop` (site/src/
 - **A job keeps the jar and the dials that it was asked for with.** No later input or step changes them, and they're what its puffs, the air and its pressing are given. Your own puffer is given the jar that's chosen. While the desk is yours, no step moves a jar or a dial.
 - **Once you touch the plate or a tool, she doesn't take the desk back** until she's asked. That drops all her jobs, apart from a pressing that has begun. No input but that or Stop drops a job.
 - **Each frame gives the world all the inputs that are waiting,** with a GPU or without.
-- **Her plan for a sheet presses only rows that are blank,** and takes a new sheet just when none is.
-- **The album keeps the 24 pictures that were added last, and any older one that's labeled as yours,** with one for each sheet. Each finished sheet is passed to it, and waits there until it's exchanged for a picture. Each of a sheet's impressions is passed on to be drawn, however many there are.
+- **She never prints on a sheet that has a pressing of yours.** Each print is marked with who asked for it, whoever has the desk when it ends.
+- **Her plan for a sheet presses only rows that are blank,** and takes a new sheet just when none is, or the sheet is yours. For a sheet of yours, that's all that it does.
+- **The album keeps the 24 pictures that were added last, and any older one that's labeled as yours,** with one for each sheet. A sheet gets that label just when it has a pressing of yours. Each finished sheet is passed to it, and waits there until it's exchanged for a picture. Each of a sheet's impressions is passed on to be drawn, however many there are.
 
 The proofs stop at the world's edge. They don't say that a step or a job gets anything done, that the page makes the right input or never puts back an older copy of the world, or what a view or a shader draws. Most are about calls that return. Many indexes and sums in the physics are **checked at run time**, and if one failed, the world would stop.
 
@@ -51,7 +51,7 @@ These are **only tested**:
 - That a pressing which has begun does end, and that Press names the marked stamp. That she plans from the sheet as it stands and follows her plan, and that each of her pressings takes most of its powder.
 - Which hint is given, on both sides of each threshold below.
 - The controls, by mouse and by keyboard, and the question before the page is left.
-- That the right sheets are labeled as yours, and that each gets its own picture.
+- That each sheet gets its own picture.
 - That losing the GPU loses no print, count, input or sheet, even in a hidden tab or while a picture is being read back.
 - All that's shown. Page tests read the captions, and look in the picture for the charge, the powder in each place, the tools, the prints and a halo. For one seed, they run the same world as the page. They compare each figure and strip in the ledger with it, look on the desk for each of the opening row's impressions, and look in a saved picture for every one of its specks, and for bare paper where there are none. They also leaf through a full album.
 

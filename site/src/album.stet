@@ -11,27 +11,24 @@ import ./shelf { Label, Sheet, Shelf }
 var kept = Shelf<File>()
 live pictures = @kept.pictures
 var finished_count = 0
-var is_desk_sheet_players = false
 var is_open = false
 pub var wants_desk_sheet = false
 
 pub fn open() { (@is_open, @wants_desk_sheet) = (true, true) }
-
-pub fn note_players_print() { @is_desk_sheet_players = true }
 
 pub fn add(impressions: [Impression], is_finished: Bool) {
   claim @kept.waiting.last() is some(added) and added.impressions == impressions
   claim @kept.waiting.last() is some(added)
     and added.label.is_players == paper.is_players(impressions)
 
-  label = Label { number: @finished_count + 1, is_finished, is_players: @is_desk_sheet_players }
-  @kept.add_sheet(Sheet { label, impressions })
-  if is_finished {
-    @finished_count += 1
-    @is_desk_sheet_players = false
-  } else {
-    @wants_desk_sheet = false
+  label = Label {
+    number: @finished_count + 1,
+    is_finished,
+    is_players: paper.is_players(impressions),
   }
+
+  @kept.add_sheet(Sheet { label, impressions })
+  if is_finished { @finished_count += 1 } else { @wants_desk_sheet = false }
 }
 
 // A read from a GPU that's lost never ends, so this stops then, and starts over on the next one.

@@ -129,6 +129,27 @@ test "each pressing prints on the stamp that was marked when it was asked for" {
   expect barred_stamps(save(tab, "stamps-1.png")) == [1, 2]
 }
 
+test "Let her print puts the player's sheet in the album as it is, and she takes the next" {
+  set_time_limit(10m)
+  tab = open_studio()
+  drag(tab, vec2(30, 50), vec2(60, 50))
+  for button in ["Dust all", "Press"] { tab.click(button) }
+  wait(6200ms)
+  open_album(tab)
+  expect shows(tab, "Sheet 1, on the desk")
+  pressed = save(tab, "stamps-1.png")
+  expect barred_stamps(pressed) == [0]
+  tab.click("Close")
+
+  tab.click("Let her print")
+  wait(900ms)
+  redraw(tab, duration: 200ms)
+  open_album(tab)
+  expect shows(tab, "Sheet 2, on the desk")
+  tab.click("Older")
+  expect shows(tab, "Sheet 1") and save(tab, "stamps-1.png") == pressed
+}
+
 fn finish_sheets(tab: BrowserTab, count: Int) {
   for _ in 0..count {
     tab.click("Press")

@@ -17,13 +17,20 @@ pub type Printmaker { dice: Dice, unused: List<Subject> = [] }
 
 pub fn Printmaker.new(seed: u32) -> Printmaker { Printmaker { dice: Dice(seed) } }
 
-// The jobs that fill the first blank row. She never prints over a stamp that isn't blank, and
-// takes a new sheet instead.
+// The jobs that fill the first blank row. She never prints over a stamp that isn't blank, or
+// anywhere on the player's sheet, and takes a new sheet instead.
 pub fn Printmaker.plan(edit self, sheet: [Impression]) -> List<Job> {
-  claim result.first() is some(:wipe | :admire)
-  claim presses_only_blank_rows(result, sheet)
-  claim result.has(:new_sheet) == every row in 0..stamps_down { not is_blank(sheet, row) }
+  claim if paper.is_players(sheet) {
+    result == [:new_sheet]
+  } else {
+    result.first() is some(:wipe | :admire)
+  }
 
+  claim presses_only_blank_rows(result, sheet)
+  claim result.has(:new_sheet)
+    == (paper.is_players(sheet) or every row in 0..stamps_down { not is_blank(sheet, row) })
+
+  if paper.is_players(sheet) { return [:new_sheet] }
   row = blank_row(sheet) else return [:admire, :new_sheet]
   var jobs = List<Job>()
   for index, layer in @next_design().layers() {

@@ -130,7 +130,6 @@ fn report(edit world: World) {
   }
 
   for sheet in world.collect_sheets() { album.add(sheet, true) }
-  if @turn == :busy and world.studio.pressing is not none { album.note_players_print() }
   if album.wants_desk_sheet { album.add(world.studio.workshop.sheet, false) }
 }
 

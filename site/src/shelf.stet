@@ -4,8 +4,7 @@ import ./rules/paper { Impression }
 // The printmaker never tires, so beyond this many pictures, only the player's are kept.
 const most_sheets = 24
 
-// `number` counts from 1. A sheet `is_players` if the player had the desk during any of its
-// pressings.
+// `number` counts from 1. A sheet `is_players` if the player asked for any of its pressings.
 pub data Label { number: Int, is_finished: Bool, is_players: Bool }
 
 pub data Sheet { label: Label, impressions: List<Impression> }

@@ -68,6 +68,11 @@ pub spec fn Studio.printed_only_as_asked(self, before: Studio) -> Bool {
   }
 }
 
+// The player has asked for none of the jobs, and none of the prints on the sheet.
+pub spec fn Studio.is_all_hers(self) -> Bool {
+  not paper.is_players(@workshop.sheet) and every order in @jobs { order.asker == :printmaker }
+}
+
 // All the powder that was fixed is just where it was: on the desk's sheet, which may have more on
 // it now, or on the sheet that has just been finished.
 pub spec fn Studio.keeps_prints_of(self, before: Studio) -> Bool {
@@ -206,6 +211,7 @@ fn Studio.advance_job(edit self) {
 // Does the next job in an instant, so that the world can open on work that's already been done.
 pub fn Studio.skip_job(edit self) {
   claim if (old self).is_press_in_order() { @is_press_in_order() }
+  claim if (old self).is_all_hers() { @is_all_hers() }
   claim @keeps_prints_of(old self)
 
   order = @jobs.first() else return

@@ -40,6 +40,13 @@ pub type World {
         or not paper.is_players(old @studio.workshop.sheet)
     }
   }
+  // So a pressing of hers only waits while the sheet isn't the player's, and behind none of theirs.
+  claim every at, order in @studio.jobs {
+    if order is Order { job: :press(_), asker: :printmaker, .. } {
+      not paper.is_players(@studio.workshop.sheet)
+        and every earlier in 0..at { @studio.jobs[earlier].asker == :printmaker }
+    }
+  }
   // Only she has jobs that move the jars and dials.
   claim @is_hers or every order in @studio.jobs { order.job is not :set_up(_) }
 
@@ -53,9 +60,19 @@ pub fn World.under_way(seed: u32) -> World {
   var world = World(seed)
   world.is_hers = true
   world.plan()
-  while not world.studio.jobs.is_empty() { world.studio.skip_job() }
+  while not world.studio.jobs.is_empty() {
+    invariant world.studio.is_all_hers()
+
+    world.studio.skip_job()
+  }
+
   world.plan()
-  while world.studio.job() is not some(:dust) { world.studio.skip_job() }
+  while world.studio.job() is not some(:dust) {
+    invariant world.studio.is_all_hers()
+
+    world.studio.skip_job()
+  }
+
   world
 }
 
@@ -122,8 +139,15 @@ pub fn World.step(edit self) {
     every order in @studio.jobs { order.asker == :printmaker }
   }
 
-  // If she has run out of jobs, the most that her next one can be is a wipe.
-  spec job = old @studio.job() else (if old @is_hers { Job.wipe } else { Job.admire })
+  // If she has run out of jobs, the most that her next one can be is a wipe, or a new sheet in
+  // place of the player's.
+  spec her_next = if paper.is_players(old @studio.workshop.sheet) {
+    Job.new_sheet
+  } else {
+    Job.wipe
+  }
+
+  spec job = old @studio.job() else (if old @is_hers { her_next } else { Job.admire })
   claim @studio.did_no_more_than(job, old @studio)
 
   if @is_hers and @studio.jobs.is_empty() { @plan() }
@@ -138,7 +162,7 @@ pub fn World.collect_sheets(edit self) -> List<List<Impression>> {
 }
 
 fn World.plan(edit self) {
-  proved require @is_hers
+  proved require @is_hers and @studio.jobs.is_empty()
 
   @studio.order(@printmaker.plan(@studio.workshop.sheet), asker: :printmaker)
 }

@@ -64,7 +64,7 @@ test "when no row is blank, she hands over the sheet just as it was and starts a
   expect world.studio.workshop.sheet.is_empty() and world.is_hers
 }
 
-test "she keeps off the row of a stamp that the player is still pressing when she's asked back" {
+test "she keeps off the sheet of a stamp that the player is still pressing when she's asked back" {
   set_time_limit(3m)
   var world = World(1)
   stamp: Stamp = each(1, 5)
@@ -73,8 +73,22 @@ test "she keeps off the row of a stamp that the player is still pressing when sh
   world.accept(:let_her_work)
   while world.studio.job() is not some(:wipe) { world.step() }
   while not world.studio.jobs.is_empty() { world.studio.skip_job() }
-  row: List<Int> = if stamp == 1 { [3, 4, 5] } else { [0, 1, 2] }
-  expect stamps_printed(world) == [Int(stamp)] + row + row + row
+  expect stamps_printed(world) == [0, 1, 2, 0, 1, 2, 0, 1, 2]
+  expect world.collect_sheets().map(sheet => sheet.map(pressed => pressed.stamp)) == [[stamp]]
+}
+
+test "a pressing on top of hers makes the sheet the player's, though it still has a blank row" {
+  set_time_limit(3m)
+  var world = World.under_way(1)
+  expect not paper.is_players(world.studio.workshop.sheet)
+  world.accept(:order([:press(1)]))
+  while world.turn() == :busy { world.step() }
+  pressed = copy world.studio.workshop.sheet
+  expect pressed.size == 10 and paper.is_players(pressed)
+
+  let_her_print(edit world)
+  expect stamps_printed(world) == [0] and world.collect_sheets() == [pressed]
+  expect not paper.is_players(world.studio.workshop.sheet)
 }
 
 fn draw_bar(edit world: World) {
