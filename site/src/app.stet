@@ -48,10 +48,14 @@ view Page() {
   </main>
 }
 
+const let_her_print_tip = "She wipes the plate and prints on a blank row. "
+  + "If you've pressed a stamp of this sheet, or no row is blank, she first puts it in the album and takes a new one"
+
 // This is one button whatever it says, so that it keeps the focus.
 view WhoseTurn() {
   <button
     class="turn"
+    data-tip={if session.turn == :idle { let_her_print_tip } else { none }}
     on.click={session.send(if session.turn == :idle { :let_her_work } else { :stop })}
   >
     <Icon name={if session.turn == :idle { icons.play } else { icons.hand }}/>

@@ -280,6 +280,21 @@ test "picking up a tool takes over from her, and she can be asked back" {
   expect tab.is_visible("Take over")
 }
 
+test "Let her print has a tip about the plate and the sheet, which Take over doesn't show" {
+  set_time_limit(5m)
+  tab = open_studio()
+  tab.focus("Album")
+  tab.press("tab")
+  wait(500ms)
+  for words in ["She wipes the plate", "puts it in the album and takes a new one"] {
+    expect tab.has_text(css("[role=tooltip]"), words)
+  }
+
+  tab.press("enter")
+  wait(500ms)
+  expect tab.is_visible("Take over") and tab.texts(css("[role=tooltip]")).is_empty()
+}
+
 test "the hint follows a newcomer through Charge all, Dust all and Press" {
   set_time_limit(5m)
   tab = open_studio()
