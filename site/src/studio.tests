@@ -109,6 +109,28 @@ test "a dusting doesn't starve any corner of a fully charged plate" {
   expect specks_near(studio.workshop.on_plate, each(0, 140), each(0, 180)) > 150
 }
 
+// Charges, dusts and presses the whole plate, and counts the specks that print in each square of 20
+// cells inside a border of 20.
+fn squares_of_solid(edit studio: Studio, electrode: F64) -> List<Int> {
+  studio.order([:charge_plate])
+  studio.setup.electrode = electrode
+  studio.order([:dust, :press(0)])
+  finish_jobs(edit studio)
+  printed = studio.workshop.sheet[0].specks
+  List.filled_by(48, square => specks_near(printed, 20 + square % 6 * 20, 20 + square / 6 * 20))
+}
+
+fn expect_even(squares: [Int]) {
+  sorted = squares.sorted()
+  (thinnest, fullest) = (sorted[0], sorted[sorted.size - 1])
+  expect thinnest * 2 >= fullest and fullest > 400
+}
+
+test "one dusting prints a solid color with no bald patches" {
+  var studio = Studio(1)
+  expect_even(squares_of_solid(edit studio, each(1.0, 0.7)))
+}
+
 test "a wiped mark prints as a ghost in the next color" {
   var studio = Studio(1)
   draw_bar(edit studio, 110)
