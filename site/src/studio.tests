@@ -131,6 +131,22 @@ test "one dusting prints a solid color with no bald patches" {
   expect_even(squares_of_solid(edit studio, each(1.0, 0.7)))
 }
 
+type HighElectrode = Int where 70 <= it <= 100
+
+// The drafts wander, so a dusting depends on when it starts. They're the same for every seed.
+type Delay = Int where 0 <= it <= 600
+
+test "a solid is even with any high Electrode, however the specks and the drafts fall" (
+  seed: u32,
+  electrode: HighElectrode,
+  delay: Delay,
+) {
+  set_time_limit(3m)
+  var studio = Studio(seed)
+  for _ in 0..delay { studio.step() }
+  expect_even(squares_of_solid(edit studio, F64(electrode) / 100.0))
+}
+
 test "a wiped mark prints as a ghost in the next color" {
   var studio = Studio(1)
   draw_bar(edit studio, 110)
