@@ -8,7 +8,7 @@ A photocopier, taken apart. A printmaker draws on a plate in electric charge, wa
 Left alone, she prints sheet after sheet from eight designs. Touch the plate or a tool, and the desk is yours until you ask her back. She then wipes the plate without asking, and only prints on rows that are blank. A sheet is yours if it has a pressing that you asked for, even on top of one of hers, and she never prints on that: she first puts it in the album and takes a new one. A pressing of hers that ends after you take over doesn't make a sheet yours.
 
 1. **Charge.** Draw with the charge pen, or charge the whole plate and erase with the light pen.
-2. **Dust.** Hold the puffer over the plate, or dust all of it. The electrode decides whether solid shapes fill in.
+2. **Dust.** Hold the puffer over the plate, or dust all of it. The electrode decides whether solid shapes fill in. From 0.7 up, Dust all leaves a solid even: inside a border of 20 cells, no square of 20 by 20 prints less than half the specks of the fullest.
 3. **Print.** Click a stamp and press it, or run off all six as the charge fades. The pull decides how much powder comes across.
 4. **Start again.** Wipe the plate for the next color, or take a new sheet.
 
@@ -46,7 +46,7 @@ The proofs stop at the world's edge. They don't say that a step or a job gets an
 
 These are **only tested**:
 
-- The physics: that specks find edges first, repel each other and cancel the charge that drew them, how much charge the roller lays on the paper, and the halos, fading and ghosts that follow.
+- The physics: that specks find edges first, repel each other and cancel the charge that drew them, that a solid is dusted evenly, how much charge the roller lays on the paper, and the halos, fading and ghosts that follow.
 - That a job's result is the same, speck for speck, whatever is chosen after it's asked for, and that the jars and dials follow her.
 - That a pressing which has begun does end, and that Press names the marked stamp. That she plans from the sheet as it stands and follows her plan, and that each of her pressings takes most of its powder.
 - Which hint is given, on both sides of each threshold below.

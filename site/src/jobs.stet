@@ -1,6 +1,5 @@
 // The jobs that take a while, and run by themselves once they're asked for.
-import math { tau }
-import shading { Vec2, cos, saturate, smoothstep, vec2 }
+import shading { Vec2, saturate, smoothstep, vec2 }
 import ./art/sketch { Mark }
 import ./rules/paper { Asker, Stamp, stamp_count }
 import ./rules/powder { Ink }
@@ -52,10 +51,16 @@ pub fn run_off() -> Request {
 // Dusting ends with this share of its time spent waiting for the cloud to settle.
 pub const settling_share: F32 = 0.25
 
-// The puffer zigzags up the plate from the bottom, so its cloud falls over what it has done.
+const zigzags = 5
+
+// The puffer zigzags up the plate from the bottom, so its cloud falls over what it has done. With
+// the electrode close, powder lands just where it's puffed. So the puffer keeps a steady speed from
+// edge to edge, and each stroke's cloud overlaps the last.
 pub fn puffer_place(progress: F32) -> Vec2 {
   along = min(progress / (1 - settling_share), 1)
-  vec2(80 + cos(along * tau * 3) * 64, 186 - along * 204)
+  turn = along * zigzags
+  across = (2 * (turn - turn.floor()) - 1).abs()
+  vec2(across * 160, 196 - along * 214)
 }
 
 // A pressing lays the stamp on the plate, rolls it, fixes it in a flash of heat, and puts it back.

@@ -131,6 +131,12 @@ test "one dusting prints a solid color with no bald patches" {
   expect_even(squares_of_solid(edit studio, each(1.0, 0.7)))
 }
 
+test "with the Electrode far away, a dusting prints a solid's edges and leaves its center hollow" {
+  var studio = Studio(1)
+  expect squares_of_solid(edit studio, 0.0).all(specks => specks < 40)
+  expect studio.workshop.sheet[0].specks.size > 4000
+}
+
 type HighElectrode = Int where 70 <= it <= 100
 
 // The drafts wander, so a dusting depends on when it starts. They're the same for every seed.
