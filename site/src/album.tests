@@ -209,6 +209,7 @@ data SlowGpu {}
 
 SlowGpu is Readback {
   fn lag(self) -> Duration { 1s }
+  fn is_refused(self) -> Bool { false }
 }
 
 // Frames are slow to draw, so the tab is hidden while the page draws its pictures on the next GPU.
@@ -255,4 +256,50 @@ test "every sheet is kept once and in order, whenever the GPU goes" with Readbac
   }
 
   expect tab.is_disabled("Older")
+}
+
+data BusyBrowser { refusals: Int }
+
+BusyBrowser is Readback {
+  fn lag(self) -> Duration { 0s }
+
+  fn is_refused(edit self) -> Bool {
+    @refusals -= 1
+    @refusals >= 0
+  }
+}
+
+// The sheets are finished after 1 and 4.5 seconds, and the browser is asked every 2.
+fn expect_both_sheets_after(refusals: Int) {
+  tab = open_studio(address: "/")
+  for key in ["n", "p", "n"] { tab.press(key) }
+  wait(4700ms)
+  tab.click("Album")
+  wait(100ms)
+  expect tab.is_visible("Let her print") and tab.is_visible("There's no picture yet.")
+
+  // Frames are slow to draw, so the tab is hidden while the page draws its pictures.
+  tab.hide()
+  wait(2s * (refusals - 2))
+  tab.set_gpu_drawing(true)
+  wait(1s)
+  tab.set_gpu_drawing(false)
+  tab.show()
+
+  expect shows(tab, "Sheet 3, on the desk")
+  tab.click("Older")
+  expect shows(tab, "Sheet 2")
+  tab.click("Older")
+  expect shows(tab, "Sheet 1") and tab.is_disabled("Older")
+  expect_picture_of(World.under_way(7).studio.workshop.sheet, save(tab, "stamps-1.png"))
+}
+
+test "both sheets outlast two refusals, in order" with Readback = BusyBrowser { refusals: 2 } {
+  set_time_limit(10m)
+  expect_both_sheets_after(2)
+}
+
+test "the album doesn't give up on a picture" with Readback = BusyBrowser { refusals: 12 } {
+  set_time_limit(10m)
+  expect_both_sheets_after(12)
 }

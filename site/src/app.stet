@@ -8,11 +8,11 @@ import ./desk { Desk }
 import ./help { Help }
 import ./ledger { Ledger }
 import ./rules/workshop { Workshop }
-import ./scene/portrait { NoLag, Readback }
+import ./scene/portrait { NoTrouble, Readback }
 import ./session { RandomSeeds, Seeds }
 import ./world { World }
 
-with Seeds = RandomSeeds {}, Readback = NoLag {}
+with Seeds = RandomSeeds {}, Readback = NoTrouble {}
 
 // The page has one workshop for as long as it's open, so nothing can start the counts afresh.
 claim never uses Workshop.new except [session.open_world]

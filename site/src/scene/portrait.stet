@@ -30,15 +30,18 @@ pub fn of(impressions: [Impression]) -> Texture {
   )
 }
 
-// A test's GPU answers at once. With a lag, it can be lost while a picture is being read.
+// A test's GPU answers at once, and its browser never refuses to make a PNG. With this, the one can
+// be lost while a picture is being read, and the other can refuse.
 pub port Readback {
   lag() -> Duration
+  is_refused() -> Bool
 }
 
-pub data NoLag {}
+pub data NoTrouble {}
 
-pub NoLag is Readback {
+pub NoTrouble is Readback {
   fn lag(self) -> Duration { 0s }
+  fn is_refused(self) -> Bool { false }
 }
 
 // A plain canvas does the encoding.
@@ -50,5 +53,6 @@ pub fn to_png(picture: Texture) -> Blob? {
   canvas.height = picture.height
   pen = try canvas.get_context("2d")
   pen.put_image_data(ImageData(pixels, picture.width, sh: picture.height), 0, 0)
+  if Readback.is_refused() { return none }
   await canvas.blob("image/png")
 }
