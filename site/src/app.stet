@@ -49,7 +49,8 @@ view Page() {
 }
 
 const let_her_print_tip = "She wipes the plate and prints on a blank row. "
-  + "If you've pressed a stamp of this sheet, or no row is blank, she first puts it in the album and takes a new one"
+  + "If you've pressed a stamp of this sheet, or no row is blank, "
+  + "she first puts the sheet in the album and takes a new one"
 
 // This is one button whatever it says, so that it keeps the focus.
 view WhoseTurn() {

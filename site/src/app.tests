@@ -286,7 +286,7 @@ test "Let her print has a tip about the plate and the sheet, which Take over doe
   tab.focus("Album")
   tab.press("tab")
   wait(500ms)
-  for words in ["She wipes the plate", "puts it in the album and takes a new one"] {
+  for words in ["She wipes the plate", "puts the sheet in the album and takes a new one"] {
     expect tab.has_text(css("[role=tooltip]"), words)
   }
 

@@ -167,16 +167,16 @@ pub fn Studio.step(edit self) {
   claim @keeps_prints_of(old self)
   claim @did_no_more_than(old @job() else :admire, old self)
 
-  // A job works with the jar and the dials that it was asked for with, and keeps them to its end.
-  // Only the player's puffer has the jar that's chosen now.
+  // A job works with the jar and the dials that it was asked for with. Only the player's puffer,
+  // which has the smaller puffs, pours from the jar that's chosen now.
   spec asked = if old @jobs.is_empty() { old @setup } else { old @jobs[0].setup }
   claim before Air.step(electrode: level) { identical(level, asked.electrode) }
   claim before Pressing.new(pull: level) { identical(level, asked.pull) }
-  claim identical(@jobs, old @jobs) or identical(@jobs[..], (old @jobs)[1..])
   claim before Air.puff(ink: ink, count: count) {
     ink == if count == specks_per_waft { asked.ink } else { old @setup.ink }
   }
 
+  claim identical(@jobs, old @jobs) or identical(@jobs[..], (old @jobs)[1..])
   claim old @job() is some(:set_up(_))
     or identical(@setup, Setup { ..old @setup, stamp: @setup.stamp })
 

@@ -40,7 +40,7 @@ pub type World {
         or not paper.is_players(old @studio.workshop.sheet)
     }
   }
-  // So a pressing of hers only waits while the sheet isn't the player's, and behind none of theirs.
+  // A pressing of hers only waits while the sheet isn't the player's, and behind no job of theirs.
   claim every at, order in @studio.jobs {
     if order is Order { job: :press(_), asker: :printmaker, .. } {
       not paper.is_players(@studio.workshop.sheet)
@@ -106,6 +106,9 @@ pub fn World.accept(edit self, input: Input) {
     identical(@studio.jobs, kept)
   }
 
+  // Only the player's own choosing moves a jar, a dial or the mark.
+  claim identical(@studio.setup, if input is :set_up(chosen) { chosen } else { old @studio.setup })
+
   // She steps aside for anything but a hand that's just passing.
   if @is_hers and input is not :point(Hand { is_down: false, .. }) | :withdraw {
     @is_hers = false
@@ -134,9 +137,12 @@ pub fn World.step(edit self) {
   claim @is_hers
     or identical(@studio.setup, Setup { ..old @studio.setup, stamp: @studio.setup.stamp })
 
-  // All that she plans is marked as hers.
+  // All that she plans is marked as hers. A job that's been asked for stays as it is until it ends.
   claim if old @studio.jobs.is_empty() {
     every order in @studio.jobs { order.asker == :printmaker }
+  } else {
+    identical(@studio.jobs, old @studio.jobs)
+      or identical(@studio.jobs[..], (old @studio.jobs)[1..])
   }
 
   // If she has run out of jobs, the most that her next one can be is a wipe, or a new sheet in
