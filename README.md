@@ -16,12 +16,13 @@ Jobs wait their turn, and a key that's held asks for just one. A job keeps the j
 
 With only a keyboard, Tab to the desk, move the tool with the arrows, and hold Space to use it.
 
-The album has pictures to zoom in on and save: the latest 24 sheets, and every older one that's yours. The 24 include the sheet on the desk, as it was when the album was opened. Nothing outlasts the page, so once you've done any work, the browser asks before it's closed or reloaded. Add `?blank` to the address to start with an empty desk.
+The album has pictures to zoom in on and save: the latest 24 sheets, and every older one that's yours. Add `?blank` to the address to start with an empty desk.
 
-## Questions for the owner
-The spec leaves these open.
-
-- **Should the album and the desk outlast the page?** They don't. A crash, or a phone that closes the tab without asking, loses whatever hasn't been saved. The pictures could be kept in the browser's storage.
+## Limits
+- Nothing outlasts the page. Once you've done any work, the browser asks before it's closed or reloaded, but a crash loses whatever hasn't been saved.
+- The album's 24 count the sheet on the desk, as it was when the album was opened.
+- The hint goes by totals, so it doesn't notice if a dusted mark is erased and another of the same size is drawn. It may say "Your turn" over a ghost.
+- Thin lines and hollow outlines may leave little or no halo.
 
 ## The rules
 All the charge and powder is kept in whole numbers, in one `Workshop` (site/src/rules/workshop.stet). Other modules can't write its fields, and the page only ever makes one. These are **proved**:
@@ -50,7 +51,7 @@ These are **only tested**:
 - That a job's result is the same, speck for speck, whatever is chosen after it's asked for, and that the jars and dials follow her.
 - That a pressing which has begun does end, and that Press names the marked stamp. That she plans from the sheet as it stands and follows her plan, and that each of her pressings takes most of its powder.
 - Which hint is given, on both sides of each threshold below.
-- The controls, by mouse and by keyboard, and the question before the page is left.
+- The controls, by mouse and by keyboard, the tip on Let her print, and the question before the page is left.
 - That each sheet gets its own picture, and that the album tries again every two seconds if the browser refuses to make one.
 - That losing the GPU loses no print, count, input or sheet, even in a hidden tab or while a picture is being read back.
 - All that's shown. Page tests read the captions, and look in the picture for the charge, the powder in each place, the tools, the prints and a halo. For one seed, they run the same world as the page. They compare each figure and strip in the ledger with it, look on the desk for each of the opening row's impressions, and look in a saved picture for every one of its specks, and for bare paper where there are none. They also leaf through a full album.
@@ -63,7 +64,7 @@ A solid mark holds the paper off the plate, so the roller's pull is weak beside 
 She pulls hard on a color that has to fit in among earlier marks, and keeps her usual pull, and so its halo, for the backgrounds of the moth, the carp and the spark.
 
 ## The hint
-When nothing is running, the line under the title suggests the next step. With no charge on the plate, or only a ghost, it says to draw. It says to press after Dust all, or once the puffer has landed 3,000 specks, until a tenth of the powder has come off or a tenth more charge has gone on. It also says to press whenever the powder has a third as much charge as the plate. Otherwise it says to dust. It goes by totals, so it doesn't notice if a dusted mark is erased and another of the same size is drawn.
+When nothing is running, the line under the title suggests the next step. With no charge on the plate, or only a ghost, it says to draw. It says to press after Dust all, or once the puffer has landed 3,000 specks, until a tenth of the powder has come off or a tenth more charge has gone on. It also says to press whenever the powder has a third as much charge as the plate. Otherwise it says to dust.
 
 ## Liberties
 The field is a few blurs of the plate's net charge, and specks repel by their density on a coarse grid, not pair by pair. The paper's gap is a tent of fixed slope over each solid mark, whatever its thickness. A print isn't mirrored, as a real one would be. The jars never run out, and the tray's heap shows only the latest powder. The row of stamps that's there when the page opens keeps the same rules, but its powder was settled by the field without being flown.
