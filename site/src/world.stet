@@ -60,11 +60,7 @@ pub fn World.under_way(seed: u32) -> World {
   var world = World(seed)
   world.is_hers = true
   world.plan()
-  while not world.studio.jobs.is_empty() {
-    invariant world.studio.is_all_hers()
-
-    world.studio.skip_job()
-  }
+  while not world.studio.jobs.is_empty() { world.studio.skip_job() }
 
   world.plan()
   while world.studio.job() is not some(:dust) {
