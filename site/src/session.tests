@@ -14,7 +14,9 @@ fn set_hidden(tab: BrowserTab, is_hidden: Bool) {
 test "the desk is as it was and goes on working, whichever frames the tab misses" {
   set_time_limit(10m)
   tab = open_studio(address: "/")
-  drag(tab, vec2(20, 196), vec2(140, 196))
+
+  // Her dusting starts at the bottom, so no powder hides a line in the top margin.
+  drag(tab, vec2(20, 3), vec2(140, 3))
   wait(300ms)
   before = puffed(tab)
 
@@ -25,7 +27,7 @@ test "the desk is as it was and goes on working, whichever frames the tab misses
   wait(1100ms)
   tab.show()
   redraw(tab, duration: 150ms)
-  expect puffed(tab) == before and glows(color_at(tab, vec2(80, 196)))
+  expect puffed(tab) == before and glows(color_at(tab, vec2(80, 3)))
 
   tab.click("Dust all")
   wait(300ms)
