@@ -18,6 +18,21 @@ With only a keyboard, Tab to the desk, move the tool with the arrows, and hold S
 
 The album has pictures to zoom in on and save: the latest 24 sheets, and every older one that's yours. Add `?blank` to the address to start with an empty desk.
 
+## Designing a stamp
+**Shapes and letters.** Either pen draws Freehand, a Line, a Box, an Oval or Letters. A box or an oval is outlined at the pen's size, or filled just to where you drag. Dragging shows a preview, and the plate only changes when you let go. Escape cancels it, and so does letting go within a cell of where you began. Whatever is off the plate is cut off.
+
+Letters are as large as will fit in the box that you drag, and in the middle of it. They keep her proportions and her weight, whatever the pen's size. They take up to 16 of A to Z, 0 to 9, space, period and hyphen, and lower case becomes capitals. Anything else is refused with a message, and dragging then draws nothing.
+
+**Your drawing.** A mark is one stroke, shape, lettering, Charge all or laid stencil of yours. A job that's stopped counts as far as it got, and a stroke or a shape that misses the plate isn't a mark. Your drawing is the charge that your marks since the last wipe began would leave on a clean plate, with no fading, no ghosts and nothing of hers. The pens do nothing while a job is changing the plate's charge, and a stroke that's held through such a job, or through Undo, goes on as a new mark.
+
+**Undo,** or Ctrl+Z, takes your latest mark off the plate and out of your drawing, for up to 50 marks. It moves no powder. It can't go back past a pressing or a wipe, and it's off while any job runs or waits.
+
+**The rack.** When a wipe begins, yours or hers, your drawing goes in the rack as a stencil, unless it's empty or just like one that's there. The rack shows your drawing in progress, and then every stencil, newest first. Choosing a picture asks for a job that lays it on the plate, as it was when you asked. That raises each cell to the picture's charge and lowers none, so ghosts stay. Only you can remove a stencil, and you're asked first.
+
+**The guide** shows the marked stamp's prints on the plate, as faint hatching in their colors, where a pressing with no slip would meet them. It never prints. It has a switch, and is hidden while she works.
+
+Choosing a shape, drawing and laying take over from her. Undo, the guide's switch and removing a stencil don't.
+
 ## Limits
 - Nothing outlasts the page. Once you've done any work, the browser asks before it's closed or reloaded, but a crash loses whatever hasn't been saved.
 - The album's 24 count the sheet on the desk, as it was when the album was opened.
