@@ -26,6 +26,8 @@ pub type Request = List<Job> where it.all(job => job is not :set_up(_))
 // but a pressing names its own stamp.
 pub data Order { job: Job, setup: Setup, asker: Asker }
 
+pub fn Job.changes_charge(self) -> Bool { self is :charge_plate | :draw(_) | :press(_) | :wipe }
+
 pub fn Job.seconds(self) -> F32 {
   claim 0.05 <= result <= 6
 

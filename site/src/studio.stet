@@ -1,5 +1,6 @@
 // The studio: the workshop, the tools that are used on it, and the jobs that are waiting.
 import ./art/sketch { Mark }
+import ./drawing { Drawing }
 import ./dusting { Dusting }
 import ./jobs { Job, Order, Setup }
 import ./physics/air { Air, step_seconds }
@@ -11,6 +12,7 @@ import ./physics/sweeps
 import ./rules/paper { Asker, Impression, Stamp }
 import ./rules/plate
 import ./rules/powder { Ink }
+import ./rules/stencil { Stencil }
 import ./rules/workshop { Workshop }
 
 pub type Tool = pen(Pen) | puffer
@@ -36,6 +38,7 @@ const specks_per_waft = 260
 pub type Studio {
   pub readonly workshop: Workshop,
   pub readonly air: Air,
+  pub readonly drawing: Drawing,
   pub readonly heap: Heap = Heap(),
   pub readonly dusting: Dusting = Dusting(),
   pub readonly player_hand: Hand? = none,
@@ -99,7 +102,7 @@ pub spec fn Studio.did_no_more_than(self, job: Job, before: Studio) -> Bool {
 }
 
 pub fn Studio.new(seed: u32) -> Studio {
-  Studio { workshop: Workshop(), air: Air(seed), dice: Dice(seed +% 1) }
+  Studio { workshop: Workshop(), air: Air(seed), drawing: Drawing(), dice: Dice(seed +% 1) }
 }
 
 // Moves the player's hand, which stirs the air, and draws a line if it's pressing a pen.
@@ -107,11 +110,13 @@ pub fn Studio.point(edit self, hand: Hand) {
   before = @player_hand else hand
   @player_hand = hand
   @air.stir(hand.nib.at, hand.nib.at - before.nib.at)
-  if hand.is_down and @pressing is none and hand.tool is :pen(pen) {
+  if hand.is_down and @is_open_to_pens() and hand.tool is :pen(pen) {
     from = if before.is_down { before.nib } else { hand.nib }
-    pens.draw_line(edit @workshop, pen, from, hand.nib)
+    @drawing.mark(edit @workshop, pen, pens.stencil_of([(from, hand.nib)]))
   }
 }
+
+pub fn Studio.is_open_to_pens(self) -> Bool { not (@job()?.changes_charge() else false) }
 
 pub fn Studio.withdraw_hand(edit self) { @player_hand = none }
 
@@ -242,14 +247,14 @@ fn Studio.work_on(edit self, order: Order, from: F32, to: F32) {
   match order.job {
     :set_up(setup) => @setup = setup
     :move_to(stamp) => @setup.stamp = stamp
-    :charge_plate =>
-      sweeps.charge_rows(edit @workshop, part_of(plate.rows, from), part_of(plate.rows, to))
+    :charge_plate => @lay(sweeps.corona(), order.asker, to)
     :draw(marks) => @draw(marks[part_of(marks.size, from)..part_of(marks.size, to)])
     :dust => @waft(order.setup.ink, from, to)
     :press(stamp) => @press(stamp, order.setup.pull, order.asker, from, to)
     :admire => {}
     :new_sheet => if to == 1 { @change_sheet() }
     :wipe => {
+      if from == 0 { @drawing.start_afresh() }
       (top, bottom) = (part_of(sweeps.wiper_rows, from), part_of(sweeps.wiper_rows, to))
       sweeps.wipe_rows(edit @workshop, edit @dice, top, bottom)
     }
@@ -257,6 +262,15 @@ fn Studio.work_on(edit self, order: Order, from: F32, to: F32) {
 }
 
 fn part_of(whole: Int, progress: F32) -> Int { (progress * F32(whole)).to_int_clamped(0, whole) }
+
+// The corona wire sprays charge through a stencil, as far down as it has got.
+fn Studio.lay(edit self, stencil: Stencil, asker: Asker, to: F32) {
+  passed = stencil.top(part_of(plate.rows, to))
+  match asker {
+    :player => @drawing.mark(edit @workshop, :charge, passed)
+    :printmaker => pens.draw_through(edit @workshop, :charge, passed)
+  }
+}
 
 fn Studio.draw(edit self, marks: [Mark]) {
   for mark in marks {

@@ -1,9 +1,19 @@
 // The two pens. One sprays charge on the plate, and the other shines a light that lets it drain.
 import shading { Vec2, mix, saturate }
-import ../rules/plate
+import ../rules/plate { Cell }
+import ../rules/stencil { Charges, Stencil }
 import ../rules/workshop { PlateCharge, Workshop, full_charge }
 
 pub type Pen = charge | light
+
+// A cell's charge after it has had this amount of the pen. Going over a mark again leaves it as it
+// was.
+pub fn Pen.leaves(self, before: PlateCharge, amount: PlateCharge) -> PlateCharge {
+  match self {
+    :charge => max(before, amount)
+    :light => min(before, full_charge - amount)
+  }
+}
 
 // Where a pen is, in cells from the plate's top left corner, and how wide a mark it makes there.
 pub data Nib { at: Vec2, radius: F32 }
@@ -12,14 +22,38 @@ pub fn Nib.mix(self, other: Nib, share: F32) -> Nib {
   Nib { at: @at.mix(other.at, share), radius: mix(@radius, other.radius, share) }
 }
 
-// Draws a straight line with round ends. Going over a mark again leaves it as it was.
+// Draws a straight line with round ends.
 pub fn draw_line(edit workshop: Workshop, pen: Pen, from: Nib, to: Nib) {
+  trace(from, to, (cell, amount) => {
+    workshop.set_plate_charge(cell, pen.leaves(workshop.plate_charges[cell], amount))
+  })
+}
+
+// Gives each cell the amount of the pen that the stencil has there.
+pub fn draw_through(edit workshop: Workshop, pen: Pen, stencil: Stencil) {
+  for cell in 0..plate.cell_count {
+    workshop.set_plate_charge(cell, pen.leaves(workshop.plate_charges[cell], stencil.at(cell)))
+  }
+}
+
+// Drawing through this is just like drawing each of the lines.
+pub fn stencil_of(lines: [(Nib, Nib)]) -> Stencil {
+  var amounts: Charges = List.filled(plate.cell_count, 0)
+  for (from, to) in lines {
+    trace(from, to, (cell, amount) => { amounts[cell] = max(amounts[cell], amount) })
+  }
+
+  Stencil.of(amounts)
+}
+
+// Calls `touch` for each cell of the plate that's near a line, with the amount that it gets.
+fn trace(from: Nib, to: Nib, touch: fn(Cell, PlateCharge)) {
   reach = max(from.radius, to.radius) + 1
   (low, high) = (from.at.min(to.at) - reach, from.at.max(to.at) + reach)
   for row in low.y.to_int_clamped(0, plate.rows)..high.y.to_int_clamped(0, plate.rows) {
     for column in low.x.to_int_clamped(0, plate.columns)..high.x.to_int_clamped(0, plate.columns) {
       center = Vec2 { x: F32(column) + 0.5, y: F32(row) + 0.5 }
-      touch(edit workshop, pen, row * plate.columns + column, coverage(center, from, to))
+      touch(row * plate.columns + column, amount_for(coverage(center, from, to)))
     }
   }
 }
@@ -35,11 +69,7 @@ fn coverage(center: Vec2, from: Nib, to: Nib) -> F32 {
 
 fn Nib.depth_at(self, at: Vec2) -> F32 { @radius - (at - @at).length() }
 
-fn touch(edit workshop: Workshop, pen: Pen, cell: plate.Cell, covered: F32) {
-  amount: PlateCharge = (covered * full_charge).round().to_int_clamped(0, full_charge)
-  before = workshop.plate_charges[cell]
-  workshop.set_plate_charge(cell, match pen {
-    :charge => max(before, amount)
-    :light => min(before, full_charge - amount)
-  })
+// The amount of a pen that a cell gets, when this share of it is covered.
+pub fn amount_for(covered: F32) -> PlateCharge {
+  (covered * full_charge).round().to_int_clamped(0, full_charge)
 }

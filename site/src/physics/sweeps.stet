@@ -1,7 +1,8 @@
 // The two bars that sweep down the whole plate: a corona wire that charges it, and a wiper with a
-// lamp that cleans it. Each call takes its bar from one row down to another.
+// lamp that cleans it.
 import shading { noise, vec2 }
 import ../rules/plate { ticks_per_cell }
+import ../rules/stencil { Stencil }
 import ../rules/workshop { Workshop, full_charge }
 import ./dice { Dice }
 
@@ -16,17 +17,16 @@ pub const trapped_charge = 4
 const wiper_strength = 90
 
 // The wire is a little dirty, which leaves weaker streaks down the plate.
-pub fn charge_rows(edit workshop: Workshop, from: Int, to: Int) {
-  for column in 0..plate.columns {
+pub fn corona() -> Stencil {
+  levels = List.filled_by(plate.columns, column => {
     dirt = noise(vec2(F32(column) * 0.45, 7)).powi(4) * 6
-    level = (full_charge - dirt).round().to_int_clamped(0, full_charge)
-    for row in from..to {
-      cell = row * plate.columns + column
-      workshop.set_plate_charge(cell, max(workshop.plate_charges[cell], level))
-    }
-  }
+    (full_charge - dirt).round().to_int_clamped(0, full_charge)
+  })
+
+  Stencil.of(List.filled_by(plate.cell_count, cell => levels[cell % plate.columns]))
 }
 
+// Takes the wiper from one row down to another.
 pub fn wipe_rows(edit workshop: Workshop, edit dice: Dice, from: Int, to: Int) {
   for cell in min(from, plate.rows) * plate.columns..min(to, plate.rows) * plate.columns {
     is_strong = workshop.plate_charges[cell] > 2 * trapped_charge

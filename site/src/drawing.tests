@@ -1,0 +1,81 @@
+import shading { Vec2, vec2 }
+import ./jobs { Request }
+import ./physics/pens { Nib }
+import ./studio { Hand }
+import ./world { World }
+
+pub fn hold_pen(edit world: World, pen: Pen, at: Vec2, is_down: Bool = true) {
+  world.accept(:point(Hand { tool: :pen(pen), nib: Nib { at, radius: 20 }, is_down }))
+}
+
+// One stroke of the broadest pen.
+pub fn draw_bar(edit world: World, y: F32 = 100, pen: Pen = :charge) {
+  hold_pen(edit world, pen, vec2(40, y))
+  hold_pen(edit world, pen, vec2(120, y))
+  hold_pen(edit world, pen, vec2(120, y), is_down: false)
+}
+
+// What her pen leaves on a clean plate, which owes nothing to the drawing or to a stencil.
+pub fn bar(y: F32 = 100) -> List<Int> {
+  var clean = Workshop()
+  (from, to) = (Nib { at: vec2(40, y), radius: 20 }, Nib { at: vec2(120, y), radius: 20 })
+  pens.draw_line(edit clean, :charge, from, to)
+  clean.plate_charges.map(charge => Int(charge))
+}
+
+pub fn run(edit world: World, jobs: Request) {
+  world.accept(:order(jobs))
+  while world.turn() == :busy { world.step() }
+}
+
+pub fn on_plate(world: World) -> List<Int> {
+  world.studio.workshop.plate_charges.map(charge => Int(charge))
+}
+
+pub fn cells_of(stencil: Stencil) -> List<Int> {
+  List.filled_by(cell_count, cell => Int(stencil.at(cell)))
+}
+
+pub fn drawn(world: World) -> List<Int> { cells_of(world.studio.drawing.picture) }
+
+test "the drawing doesn't fade with the plate, and has no ghost of the last one" {
+  var world = World(1)
+  draw_bar(edit world)
+  expect on_plate(world) == bar() and 106_000 < bar().sum() < 108_000
+
+  run(edit world, [:press(0)])
+  expect drawn(world) == bar() and 97_000 < on_plate(world).sum() < 99_000
+
+  run(edit world, [:wipe])
+  draw_bar(edit world, y: 140)
+  expect drawn(world) == bar(y: 140) and on_plate(world)[100 * 160 + 80] == 4
+}
+
+test "the drawing has nothing of hers, even where the light pen cuts into her work" {
+  var world = World.under_way(1)
+  expect drawn(world).sum() == 0
+  draw_bar(edit world, y: 30, pen: :light)
+  draw_bar(edit world)
+  expect drawn(world) == bar() and on_plate(world).sum() > bar().sum()
+}
+
+test "a Charge all that's stopped counts as far as it got" {
+  var world = World(1)
+  world.accept(:order([:charge_plate]))
+  for _ in 0..33 { world.step() }
+  world.accept(:stop)
+  expect drawn(world) == on_plate(world)
+  expect drawn(world)[..99 * 160].all(charge => charge >= 18)
+  expect drawn(world)[101 * 160..].all(charge => charge == 0)
+}
+
+test "the pens do nothing while a job changes the plate's charge, but work during any other" {
+  var world = World(1)
+  job = each(jobs.Job.charge_plate, :press(0), :wipe, :dust, :new_sheet)
+  world.accept(:order([job]))
+  for _ in 0..each(0, 5) { world.step() }
+  before = (on_plate(world), drawn(world))
+  draw_bar(edit world)
+  after = (on_plate(world), drawn(world))
+  expect after == if job is :dust | :new_sheet { (bar(), bar()) } else { before }
+}
