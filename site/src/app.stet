@@ -27,7 +27,7 @@ view Page() {
   <main
     class="dark"
     on.keydown={
-      // Nothing can be undone, so a key that's held does its work once.
+      // A job can't be undone and there's no redo, so a key that's held does its work once.
       if event.repeat { return }
       if @keys.press(event, controls.all_shortcuts) is some(command) { controls.run(command) }
     }

@@ -16,6 +16,7 @@ pub table Command | label: Str    | keys: shortcuts.Keys | tip: Str {
   charge_pen      | "Charge pen"  | "c"                  | "Draw on the plate with charge"
   light_pen       | "Light pen"   | "l"                  | "Erase charge with light"
   charge_all      | "Charge all"  | "shift+c"            | "Charge the whole plate, to draw on with light"
+  undo            | "Undo"        | "mod+z"              | "Take back your latest mark, if nothing has been pressed or wiped since"
   puffer          | "Puffer"      | "f"                  | "Hold it over the plate to waft powder by hand"
   dust_all        | "Dust all"    | "d"                  | "Waft powder over the whole plate"
   press           | "Press"       | "p"                  | "Print on the marked stamp"
@@ -37,6 +38,7 @@ pub fn run(command: Command) {
     :charge_pen => pick_up(:pen(:charge))
     :light_pen => pick_up(:pen(:light))
     :charge_all => order([:charge_plate])
+    :undo => session.send(:undo)
     :puffer => pick_up(:puffer)
     :dust_all => order([:dust])
     :press => order([:press(session.setup.stamp)])
@@ -87,6 +89,7 @@ pub view Toolbar() {
           <Icon name={icons.flashlight}/>
         </Button>
         <Button command={:charge_all}/>
+        <Button command={:undo} disabled={not session.can_undo}/>
       </div>
     </Stage>
     <Stage title="2 Dust">

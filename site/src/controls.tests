@@ -1,6 +1,6 @@
 import shading { vec2 }
 import test_tabs { BrowserTab, css, wait }
-import ./helpers { open_studio, point_at }
+import ./helpers { drag, open_studio, plate_charge, point_at }
 
 with test_tabs
 
@@ -97,4 +97,26 @@ test "a job whose key is held is done just once, but a held arrow goes on turnin
   tab.focus("Pull")
   hold(tab, "right")
   expect tab.value("Pull") == "0.56"
+}
+
+test "Undo and Ctrl+Z each take back one mark, and are off while a job runs" {
+  set_time_limit(5m)
+  tab = open_studio()
+  expect tab.is_disabled("Undo")
+  drag(tab, vec2(40, 60), vec2(120, 60))
+  one_bar = plate_charge(tab)
+  drag(tab, vec2(40, 140), vec2(120, 140))
+  two_bars = plate_charge(tab)
+
+  tab.click("New sheet")
+  tab.press("ctrl+z")
+  expect plate_charge(tab) == two_bars and tab.is_disabled("Undo")
+  wait(1s)
+  tab.key_down("control")
+  hold(tab, "z")
+  tab.key_up("control")
+  expect plate_charge(tab) == one_bar and one_bar != two_bars
+
+  tab.click("Undo")
+  expect plate_charge(tab) == "0 charge" and tab.is_disabled("Undo")
 }

@@ -1,6 +1,7 @@
 import shading { Vec2, vec2 }
 import ./jobs { Request }
 import ./physics/pens { Nib }
+import ./rules/accounts
 import ./studio { Hand }
 import ./world { World }
 
@@ -78,4 +79,97 @@ test "the pens do nothing while a job changes the plate's charge, but work durin
   draw_bar(edit world)
   after = (on_plate(world), drawn(world))
   expect after == if job is :dust | :new_sheet { (bar(), bar()) } else { before }
+}
+
+fn is_balanced(world: World) -> Bool {
+  counted = accounts.of(world.studio.workshop)
+  places = [counted.plate, counted.air, counted.paper, counted.tray]
+  places.sum(place => place.charge) == -counted.earth
+    and places.sum(place => place.powder.total()) == counted.puffed.total()
+}
+
+test "Undo waits for a dusting, and then takes back a cut and Charge all, but moves no speck" {
+  var world = World(1)
+  run(edit world, [:charge_plate])
+  flooded = on_plate(world)
+  expect Set.of(flooded).size > 2
+  draw_bar(edit world, pen: :light)
+  cut = on_plate(world)
+  world.accept(:order([:dust]))
+  while world.turn() == :busy {
+    expect not world.can_undo()
+    world.accept(:undo)
+    world.step()
+  }
+
+  expect on_plate(world) == cut and cut != flooded
+  dusted = copy world.studio.workshop
+  for charges in [flooded, List.filled(cell_count, 0)] {
+    expect world.can_undo()
+    world.accept(:undo)
+    expect on_plate(world) == charges and drawn(world) == charges and is_balanced(world)
+    expect world.studio.workshop.on_plate == dusted.on_plate
+    expect world.studio.workshop.in_air == dusted.in_air
+  }
+
+  expect not world.can_undo()
+}
+
+test "Undo brings back her drawing from under the player's, and leaves her alone while she works" {
+  var world = World.under_way(1)
+  hers = on_plate(world)
+  world.accept(:undo)
+  expect world.is_hers and not world.studio.jobs.is_empty()
+
+  draw_bar(edit world)
+  world.accept(:undo)
+  expect on_plate(world) == hers and drawn(world).sum() == 0 and not world.can_undo()
+}
+
+test "Undo can't go back past a pressing or a wipe, even one that's stopped" {
+  var world = World(1)
+  draw_bar(edit world)
+  world.accept(:order([each(jobs.Job.press(0), :wipe)]))
+  world.step()
+  world.accept(:stop)
+  while world.turn() == :busy { world.step() }
+  expect not world.can_undo()
+}
+
+test "Undo goes back through fifty marks, one at a time" {
+  var world = World(1), plates = List<List<Int>>()
+  for k in 0..60 {
+    plates.push(on_plate(world))
+    draw_bar(edit world, y: F32(k * 3), pen: if k % 3 == 2 { :light } else { :charge })
+  }
+
+  for k in reverse 10..60 {
+    world.accept(:undo)
+    expect on_plate(world) == plates[k] and drawn(world) == plates[k]
+  }
+}
+
+test "a stroke that misses the plate isn't a mark, but one that only goes over another is" {
+  var world = World(1)
+  for y in [100, 100, 300] { draw_bar(edit world, y: F32(y)) }
+  world.accept(:undo)
+  expect on_plate(world) == bar()
+  world.accept(:undo)
+  expect on_plate(world).sum() == 0 and not world.can_undo()
+}
+
+test "a stroke that's held through a pressing, Charge all or Undo goes on as a new mark" {
+  var world = World(1)
+  hold_pen(edit world, :charge, vec2(40, 100))
+  match each(0..3) {
+    0 => run(edit world, [:press(0)])
+    1 => run(edit world, [:charge_plate])
+    else => world.accept(:undo)
+  }
+
+  before = on_plate(world)
+  hold_pen(edit world, :charge, vec2(120, 100))
+  expect on_plate(world) != before
+  world.accept(:undo)
+  expect on_plate(world) == before
 }

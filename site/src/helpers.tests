@@ -62,6 +62,12 @@ pub fn drag(tab: BrowserTab, from: Vec2, to: Vec2) {
 
 pub fn put_tool_away(tab: BrowserTab) { tab.hover(css("h1")) }
 
+// What the ledger says of the plate's charge, once it has next counted.
+pub fn plate_charge(tab: BrowserTab) -> Text {
+  wait(350ms)
+  tab.texts(css(".ledger .charge"))[0]
+}
+
 pub fn glows(color: TestColor) -> Bool { color.b > 130 and color.b > color.r + 50 }
 
 pub fn is_bare_plate(color: TestColor) -> Bool { max(color.r, max(color.g, color.b)) < 80 }

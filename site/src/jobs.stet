@@ -28,6 +28,8 @@ pub data Order { job: Job, setup: Setup, asker: Asker }
 
 pub fn Job.changes_charge(self) -> Bool { self is :charge_plate | :draw(_) | :press(_) | :wipe }
 
+pub fn Order.is_mark(self) -> Bool { @asker == :player and @job is :charge_plate }
+
 pub fn Job.seconds(self) -> F32 {
   claim 0.05 <= result <= 6
 

@@ -29,6 +29,7 @@ var has_player_worked = false
 // These follow the world.
 pub var setup = Setup {}
 pub var turn = Turn.hers
+pub var can_undo = false
 pub var caption = ""
 pub var figures: Accounts? = none
 
@@ -124,6 +125,7 @@ fn report(edit world: World) {
 
   @setup = world.studio.setup
   @turn = world.turn()
+  @can_undo = world.can_undo()
   if world.studio.time >= @counted_at + seconds_between_counts {
     (@figures, @counted_at) = (accounts.of(world.studio.workshop), world.studio.time)
     if @turn != :hers or not world.studio.jobs.is_empty() { @caption = captions.of(world.studio) }

@@ -34,7 +34,8 @@ const waft_radius = 24.0
 const specks_per_waft = 260
 
 // The first of `jobs` is under way, and has had `steps_done` steps. `job_hand` is the tool that
-// it's using, if it has one. `setup` is what's chosen now, for the puffer and the next order.
+// it's using, if it has one. `setup` is what's chosen now, for the puffer and the next order. While
+// `is_stroking`, the pen adds to the latest mark.
 pub type Studio {
   pub readonly workshop: Workshop,
   pub readonly air: Air,
@@ -48,6 +49,7 @@ pub type Studio {
   pub readonly time: F64 = 0.0,
   pub readonly finished_sheets: List<List<Impression>> = [],
   pub setup: Setup = Setup {},
+  is_stroking: Bool = false,
   steps_done: Size = 0,
   dice: Dice,
 }
@@ -112,13 +114,24 @@ pub fn Studio.point(edit self, hand: Hand) {
   @air.stir(hand.nib.at, hand.nib.at - before.nib.at)
   if hand.is_down and @is_open_to_pens() and hand.tool is :pen(pen) {
     from = if before.is_down { before.nib } else { hand.nib }
-    @drawing.mark(edit @workshop, pen, pens.stencil_of([(from, hand.nib)]))
+    line = pens.stencil_of([(from, hand.nib)])
+    if line.is_blank() { return }
+    if not @is_stroking { @drawing.begin_mark(@workshop) }
+    @drawing.mark(edit @workshop, pen, line)
+    @is_stroking = true
+  } else {
+    @is_stroking = false
   }
 }
 
 pub fn Studio.is_open_to_pens(self) -> Bool { not (@job()?.changes_charge() else false) }
 
-pub fn Studio.withdraw_hand(edit self) { @player_hand = none }
+pub fn Studio.withdraw_hand(edit self) { (@player_hand, @is_stroking) = (none, false) }
+
+pub fn Studio.undo(edit self) {
+  @drawing.undo(edit @workshop)
+  @is_stroking = false
+}
 
 // A job that's listed after a `:set_up` keeps that setup, and any other keeps the one that's
 // chosen.
@@ -243,6 +256,15 @@ fn Studio.clear_up(edit self) { (@steps_done, @job_hand, @pressing) = (0, none, 
 fn Studio.work_on(edit self, order: Order, from: F32, to: F32) {
   claim @keeps_prints_of(old self)
   claim @did_no_more_than(order.job, old self)
+
+  if order.job.changes_charge() {
+    @is_stroking = false
+    if not order.is_mark() {
+      @drawing.forget_marks()
+    } else if from == 0 {
+      @drawing.begin_mark(@workshop)
+    }
+  }
 
   match order.job {
     :set_up(setup) => @setup = setup

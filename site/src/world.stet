@@ -8,6 +8,7 @@ import ./studio { Hand, Studio }
 pub type Input =
   | point(Hand)
   | withdraw
+  | undo
   | set_up(Setup)
   | order(Request)
   | take_over
@@ -73,23 +74,23 @@ pub fn World.under_way(seed: u32) -> World {
 }
 
 pub fn World.accept(edit self, input: Input) {
-  // A pen that's down changes the plate's charge, and nothing else touches the workshop.
+  // A pen that's down and Undo change the plate's charge, and nothing else touches the workshop.
   claim @studio.workshop.differs_only_in_plate_charge(old @studio.workshop)
-  claim input is :point(Hand { tool: :pen(_), is_down: true, .. })
+  claim input is :point(Hand { tool: :pen(_), is_down: true, .. }) | :undo
     or identical(@studio.workshop, old @studio.workshop)
 
   // Once the player has touched anything, the desk is theirs until they ask her back.
   claim @is_hers == match input {
     :let_her_work => true
     :point(hand) => old @is_hers and not hand.is_down
-    :withdraw => old @is_hers
+    :withdraw | :undo => old @is_hers
     else => false
   }
 
   // Taking over drops all that she had planned, as Stop drops any jobs, but for a pressing that has
   // begun. No other input drops a job, and only an order adds one. That keeps the jar and the dials
   // that are chosen just then, and no later input changes them.
-  spec is_passing = input is :withdraw or (input is :point(hand) and not hand.is_down)
+  spec is_passing = input is :withdraw | :undo or (input is :point(hand) and not hand.is_down)
   spec is_stopped = input is :stop or (old @is_hers and not is_passing)
   spec under_way = if old @studio.pressing is none { 0 } else { 1 }
   spec kept = if is_stopped { (old @studio.jobs)[..under_way] } else { old @studio.jobs[..] }
@@ -105,8 +106,8 @@ pub fn World.accept(edit self, input: Input) {
   // Only the player's own choosing moves a jar, a dial or the mark.
   claim identical(@studio.setup, if input is :set_up(chosen) { chosen } else { old @studio.setup })
 
-  // She steps aside for anything but a hand that's just passing.
-  if @is_hers and input is not :point(Hand { is_down: false, .. }) | :withdraw {
+  // She steps aside for anything but a hand that's just passing, or an Undo, which is off.
+  if @is_hers and input is not :point(Hand { is_down: false, .. }) | :withdraw | :undo {
     @is_hers = false
     @studio.stop()
   }
@@ -114,6 +115,7 @@ pub fn World.accept(edit self, input: Input) {
   match input {
     :point(hand) => @studio.point(hand)
     :withdraw => @studio.withdraw_hand()
+    :undo => if @can_undo() { @studio.undo() }
     :set_up(setup) => @studio.setup = setup
     :order(jobs) => @studio.order(jobs, asker: :player)
     :take_over => {}
@@ -125,6 +127,8 @@ pub fn World.accept(edit self, input: Input) {
 pub fn World.turn(self) -> Turn {
   if @is_hers { :hers } else if @studio.jobs.is_empty() { :idle } else { :busy }
 }
+
+pub fn World.can_undo(self) -> Bool { @turn() == :idle and not @studio.drawing.earlier.is_empty() }
 
 pub fn World.step(edit self) {
   claim @is_hers == old @is_hers
