@@ -7,6 +7,7 @@ pub fn of(studio: Studio) -> Text {
   job = studio.job() else return suggestion(studio.workshop, studio.dusting)
   match job {
     :charge_plate => "A corona wire sprays the whole plate with positive charge."
+    :lay(_) => "The wire sprays charge through the stencil, and takes none away."
     :draw(_) => "One pen lays charge down, and the other's light drains it away."
     :set_up(_) | :move_to(_) | :dust =>
       "Specks rush to the edges first, and cancel the charge that drew them."

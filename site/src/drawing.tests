@@ -26,6 +26,10 @@ pub fn bar(y: F32 = 100) -> List<Int> {
 
 pub fn run(edit world: World, jobs: Request) {
   world.accept(:order(jobs))
+  finish(edit world)
+}
+
+pub fn finish(edit world: World) {
   while world.turn() == :busy { world.step() }
 }
 
@@ -113,6 +117,8 @@ test "Undo waits for a dusting, and then takes back a cut and Charge all, but mo
   }
 
   expect not world.can_undo()
+  run(edit world, [:wipe])
+  expect world.studio.rack.slots.is_empty()
 }
 
 test "Undo brings back her drawing from under the player's, and leaves her alone while she works" {
@@ -132,7 +138,7 @@ test "Undo can't go back past a pressing or a wipe, even one that's stopped" {
   world.accept(:order([each(jobs.Job.press(0), :wipe)]))
   world.step()
   world.accept(:stop)
-  while world.turn() == :busy { world.step() }
+  finish(edit world)
   expect not world.can_undo()
 }
 

@@ -3,6 +3,7 @@ import shading { Vec2, saturate, smoothstep, vec2 }
 import ./art/sketch { Mark }
 import ./rules/paper { Asker, Stamp, stamp_count }
 import ./rules/powder { Ink }
+import ./rules/stencil { Stencil }
 
 // The jar that's chosen, the dials, and the stamp that's marked. The dials `electrode` and `pull`
 // run from 0.0 to 1.0.
@@ -12,6 +13,7 @@ pub type Job =
   | set_up(Setup)
   | move_to(Stamp)
   | charge_plate
+  | lay(Stencil)
   | draw(List<Mark>)
   | dust
   | press(Stamp)
@@ -26,16 +28,16 @@ pub type Request = List<Job> where it.all(job => job is not :set_up(_))
 // but a pressing names its own stamp.
 pub data Order { job: Job, setup: Setup, asker: Asker }
 
-pub fn Job.changes_charge(self) -> Bool { self is :charge_plate | :draw(_) | :press(_) | :wipe }
+pub fn Job.changes_charge(self) -> Bool { self is :charge_plate | :lay(_) | :draw(_) | :press(_) | :wipe }
 
-pub fn Order.is_mark(self) -> Bool { @asker == :player and @job is :charge_plate }
+pub fn Order.is_mark(self) -> Bool { @asker == :player and @job is :charge_plate | :lay(_) }
 
 pub fn Job.seconds(self) -> F32 {
   claim 0.05 <= result <= 6
 
   match self {
     :set_up(_) | :move_to(_) => 0.05
-    :charge_plate => 1.1
+    :charge_plate | :lay(_) => 1.1
     :draw(marks) => (F32(marks.size) / 120).clamp(0.4, 5)
     :dust => 3.6
     :press(_) => 2.5

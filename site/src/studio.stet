@@ -9,6 +9,7 @@ import ./physics/heap { Heap }
 import ./physics/pens { Nib, Pen }
 import ./physics/press { Pressing }
 import ./physics/sweeps
+import ./rack { Rack }
 import ./rules/paper { Asker, Impression, Stamp }
 import ./rules/plate
 import ./rules/powder { Ink }
@@ -40,6 +41,7 @@ pub type Studio {
   pub readonly workshop: Workshop,
   pub readonly air: Air,
   pub readonly drawing: Drawing,
+  pub readonly rack: Rack = Rack(),
   pub readonly heap: Heap = Heap(),
   pub readonly dusting: Dusting = Dusting(),
   pub readonly player_hand: Hand? = none,
@@ -95,7 +97,7 @@ pub spec fn Studio.did_no_more_than(self, job: Job, before: Studio) -> Bool {
   (now, was) = (@workshop, before.workshop)
   is_puffing = before.player_hand is some(Hand { tool: :puffer, is_down: true, .. })
   (job is :dust or is_puffing or now.puffed == was.puffed)
-    and (job is :charge_plate | :draw(_) | :press(_) | :wipe
+    and (job is :charge_plate | :lay(_) | :draw(_) | :press(_) | :wipe
       or now.plate_charges == was.plate_charges)
     and (job is :press(_) | :wipe or was.on_plate.is_prefix_of(now.on_plate))
     and (job is :press(_) or (now.paper_charges == was.paper_charges and now.loose == was.loose))
@@ -132,6 +134,8 @@ pub fn Studio.undo(edit self) {
   @drawing.undo(edit @workshop)
   @is_stroking = false
 }
+
+pub fn Studio.remove_stencil(edit self, number: Int) { @rack.remove(number) }
 
 // A job that's listed after a `:set_up` keeps that setup, and any other keeps the one that's
 // chosen.
@@ -270,13 +274,18 @@ fn Studio.work_on(edit self, order: Order, from: F32, to: F32) {
     :set_up(setup) => @setup = setup
     :move_to(stamp) => @setup.stamp = stamp
     :charge_plate => @lay(sweeps.corona(), order.asker, to)
+    :lay(stencil) => @lay(stencil, order.asker, to)
     :draw(marks) => @draw(marks[part_of(marks.size, from)..part_of(marks.size, to)])
     :dust => @waft(order.setup.ink, from, to)
     :press(stamp) => @press(stamp, order.setup.pull, order.asker, from, to)
     :admire => {}
     :new_sheet => if to == 1 { @change_sheet() }
     :wipe => {
-      if from == 0 { @drawing.start_afresh() }
+      if from == 0 {
+        @rack.keep(@drawing.picture)
+        @drawing.start_afresh()
+      }
+
       (top, bottom) = (part_of(sweeps.wiper_rows, from), part_of(sweeps.wiper_rows, to))
       sweeps.wipe_rows(edit @workshop, edit @dice, top, bottom)
     }

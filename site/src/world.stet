@@ -4,16 +4,25 @@ import ./printmaker { Printmaker }
 import ./rules/paper { Impression }
 import ./studio { Hand, Studio }
 
-// Something that the player does.
+// Something that the player does. The page's picture of the drawing may be a frame behind, so
+// `lay_drawing` has the world look for itself.
 pub type Input =
   | point(Hand)
   | withdraw
   | undo
   | set_up(Setup)
   | order(Request)
+  | lay_drawing
+  | remove_stencil(number: Int)
   | take_over
   | stop
   | let_her_work
+
+// She steps aside for anything but a hand that's just passing, a stencil that's removed, or Undo,
+// which is off while she works.
+fn Input.takes_over(self) -> Bool {
+  self is not :point(Hand { is_down: false, .. }) | :withdraw | :undo | :remove_stencil(_)
+}
 
 // Either she's at work, or the player's jobs are running, or nothing is.
 pub type Turn = hers | busy | idle
@@ -83,14 +92,14 @@ pub fn World.accept(edit self, input: Input) {
   claim @is_hers == match input {
     :let_her_work => true
     :point(hand) => old @is_hers and not hand.is_down
-    :withdraw | :undo => old @is_hers
+    :withdraw | :undo | :remove_stencil(_) => old @is_hers
     else => false
   }
 
   // Taking over drops all that she had planned, as Stop drops any jobs, but for a pressing that has
   // begun. No other input drops a job, and only an order adds one. That keeps the jar and the dials
   // that are chosen just then, and no later input changes them.
-  spec is_passing = input is :withdraw | :undo or (input is :point(hand) and not hand.is_down)
+  spec is_passing = input is :withdraw | :undo | :remove_stencil(_) or (input is :point(hand) and not hand.is_down)
   spec is_stopped = input is :stop or (old @is_hers and not is_passing)
   spec under_way = if old @studio.pressing is none { 0 } else { 1 }
   spec kept = if is_stopped { (old @studio.jobs)[..under_way] } else { old @studio.jobs[..] }
@@ -99,6 +108,9 @@ pub fn World.accept(edit self, input: Input) {
       @studio.jobs,
       kept + more.map(job => Order { job, setup: old @studio.setup, asker: :player }),
     )
+  } else if input is :lay_drawing {
+    job = Job.lay(old @studio.drawing.picture)
+    identical(@studio.jobs, kept + [Order { job, setup: old @studio.setup, asker: :player }])
   } else {
     identical(@studio.jobs, kept)
   }
@@ -106,8 +118,7 @@ pub fn World.accept(edit self, input: Input) {
   // Only the player's own choosing moves a jar, a dial or the mark.
   claim identical(@studio.setup, if input is :set_up(chosen) { chosen } else { old @studio.setup })
 
-  // She steps aside for anything but a hand that's just passing, or an Undo, which is off.
-  if @is_hers and input is not :point(Hand { is_down: false, .. }) | :withdraw | :undo {
+  if @is_hers and input.takes_over() {
     @is_hers = false
     @studio.stop()
   }
@@ -118,6 +129,8 @@ pub fn World.accept(edit self, input: Input) {
     :undo => if @can_undo() { @studio.undo() }
     :set_up(setup) => @studio.setup = setup
     :order(jobs) => @studio.order(jobs, asker: :player)
+    :lay_drawing => @studio.order([:lay(@studio.drawing.picture)], asker: :player)
+    :remove_stencil(number) => @studio.remove_stencil(number)
     :take_over => {}
     :stop => @studio.stop()
     :let_her_work => @is_hers = true

@@ -78,7 +78,7 @@ fn Scene.draw_sheet(self, edit pass: RenderPass, studio: Studio, layout: Layout)
 fn draw_job(edit pass: RenderPass, studio: Studio, layout: Layout) {
   job = studio.job() else return
   match job {
-    :charge_plate =>
+    :charge_plate | :lay(_) =>
       bars.draw_corona_wire(edit pass, studio.progress(), F32(studio.time), layout.pixel)
     :wipe => bars.draw_wiper(edit pass, studio.progress(), layout.pixel)
     else => {}
