@@ -1,4 +1,4 @@
-// The printmaker's capitals and figures.
+// The printmaker's capitals and figures, which the player can use too.
 import shading { Vec2, vec2 }
 import ./sketch { Sketch }
 
@@ -17,28 +17,59 @@ table strokes_of(letter: u8) -> Str {
   'G'  => "41301001051636454323"
   'H'  => "0006 4046 0343"
   'I'  => "1030 2026 1636"
+  'J'  => "204045361605"
   'K'  => "0006 4004 2346"
   'L'  => "000646"
   'M'  => "0600244046"
   'N'  => "06004640"
   'O'  => "103041453616050110"
   'P'  => "06003041423303"
+  'Q'  => "103041442616050110 2446"
   'R'  => "06003041423303 2346"
   'S'  => "413010010213334445361605"
   'T'  => "0040 2026"
   'U'  => "000516364540"
   'V'  => "002640"
   'W'  => "0016223640"
+  'X'  => "0046 4006"
   'Y'  => "002340 2326"
+  'Z'  => "00400646"
+  '0'  => "103042443616040210"
   '1'  => "112026 1636"
   '2'  => "01103041420646"
   '3'  => "01103041423323 334445361605"
+  '4'  => "36300444"
   '5'  => "400002324345361605"
+  '6'  => "30100105163645443303"
+  '7'  => "004016"
   '8'  => "13020110304142331304051636454433"
+  '9'  => "16364541301001021343"
+  '.'  => "2626"
+  '-'  => "1333"
+  ' '  => " "
   else => ""
 }
 
 pub fn can_write(text: Str) -> Bool { text.bytes.all(letter => not strokes_of(letter).is_empty()) }
+
+const most_letters = 16
+
+pub type Wording = Text where it.size <= most_letters and can_write(it)
+
+// It's none if what was typed is refused.
+pub fn wording_of(typed: Str) -> Wording? { Wording.of(typed.upper_ascii()) }
+
+// Why it's refused, if it is.
+pub fn refusal_of(typed: Str) -> Text? {
+  for letter in typed.chars {
+    if wording_of("{letter}") is none {
+      return "There's no “{letter}”. Use A to Z, 0 to 9, space, period and hyphen."
+    }
+  }
+
+  if typed.size <= most_letters { return none }
+  "That's {typed.size} characters, and the most is {most_letters}."
+}
 
 pub fn width_of(text: Str, height: F32) -> F32 {
   (F32(text.size - 1) * letter_pitch + letter_width) * height / letter_height
