@@ -1,4 +1,5 @@
 import shading { Vec2, vec2 }
+import ./art/figure { Figure, Form }
 import ./jobs { Request }
 import ./physics/pens { Nib }
 import ./rules/accounts
@@ -14,6 +15,10 @@ pub fn draw_bar(edit world: World, y: F32 = 100, pen: Pen = :charge) {
   hold_pen(edit world, pen, vec2(40, y))
   hold_pen(edit world, pen, vec2(120, y))
   hold_pen(edit world, pen, vec2(120, y), is_down: false)
+}
+
+pub fn drag_out(edit world: World, pen: Pen, form: Form, from: Vec2, to: Vec2, radius: F32 = 20) {
+  world.accept(:draw(Figure { pen, form, from, to, radius }))
 }
 
 // What her pen leaves on a clean plate, which owes nothing to the drawing or to a stencil.
@@ -80,7 +85,12 @@ test "the pens do nothing while a job changes the plate's charge, but work durin
   world.accept(:order([job]))
   for _ in 0..each(0, 5) { world.step() }
   before = (on_plate(world), drawn(world))
-  draw_bar(edit world)
+  if each(false, true) {
+    draw_bar(edit world)
+  } else {
+    drag_out(edit world, :charge, :line, vec2(40, 100), vec2(120, 100))
+  }
+
   after = (on_plate(world), drawn(world))
   expect after == if job is :dust | :new_sheet { (bar(), bar()) } else { before }
 }
@@ -97,7 +107,7 @@ test "Undo waits for a dusting, and then takes back a cut and Charge all, but mo
   run(edit world, [:charge_plate])
   flooded = on_plate(world)
   expect Set.of(flooded).size > 2
-  draw_bar(edit world, pen: :light)
+  drag_out(edit world, :light, :filled_oval, vec2(40, 45), vec2(120, 125))
   cut = on_plate(world)
   world.accept(:order([:dust]))
   while world.turn() == :busy {
@@ -178,4 +188,15 @@ test "a stroke that's held through a pressing, Charge all or Undo goes on as a n
   expect on_plate(world) != before
   world.accept(:undo)
   expect on_plate(world) == before
+}
+
+test "a Line is the bar, cell for cell, and takes over from her" {
+  var world = World(1)
+  world.accept(:let_her_work)
+  drag_out(edit world, :charge, :line, vec2(40, 100), vec2(120, 100))
+  expect on_plate(world) == bar() and drawn(world) == bar() and world.turn() == :idle
+
+  drag_out(edit world, :charge, :filled_box, vec2(-50, 0), vec2(-1, 100))
+  world.accept(:undo)
+  expect on_plate(world).sum() == 0 and world.studio.workshop.earth == 0
 }

@@ -1,4 +1,5 @@
 // The studio: the workshop, the tools that are used on it, and the jobs that are waiting.
+import ./art/figure { Figure }
 import ./art/sketch { Mark }
 import ./drawing { Drawing }
 import ./dusting { Dusting }
@@ -124,6 +125,14 @@ pub fn Studio.point(edit self, hand: Hand) {
   } else {
     @is_stroking = false
   }
+}
+
+pub fn Studio.draw_figure(edit self, figure: Figure) {
+  shape = figure.stencil()
+  if shape.is_blank() or not @is_open_to_pens() { return }
+  @drawing.begin_mark(@workshop)
+  @drawing.mark(edit @workshop, figure.pen, shape)
+  @is_stroking = false
 }
 
 pub fn Studio.is_open_to_pens(self) -> Bool { not (@job()?.changes_charge() else false) }

@@ -1,4 +1,5 @@
 // The whole world: the studio, and the printmaker who works in it until the player takes over.
+import ./art/figure { Figure }
 import ./jobs { Job, Order, Request, Setup }
 import ./printmaker { Printmaker }
 import ./rules/paper { Impression }
@@ -9,6 +10,7 @@ import ./studio { Hand, Studio }
 pub type Input =
   | point(Hand)
   | withdraw
+  | draw(Figure)
   | undo
   | set_up(Setup)
   | order(Request)
@@ -83,9 +85,9 @@ pub fn World.under_way(seed: u32) -> World {
 }
 
 pub fn World.accept(edit self, input: Input) {
-  // A pen that's down and Undo change the plate's charge, and nothing else touches the workshop.
+  // A pen and Undo change the plate's charge, and nothing else touches the workshop.
   claim @studio.workshop.differs_only_in_plate_charge(old @studio.workshop)
-  claim input is :point(Hand { tool: :pen(_), is_down: true, .. }) | :undo
+  claim input is :point(Hand { tool: :pen(_), is_down: true, .. }) | :draw(_) | :undo
     or identical(@studio.workshop, old @studio.workshop)
 
   // Once the player has touched anything, the desk is theirs until they ask her back.
@@ -126,6 +128,7 @@ pub fn World.accept(edit self, input: Input) {
   match input {
     :point(hand) => @studio.point(hand)
     :withdraw => @studio.withdraw_hand()
+    :draw(figure) => @studio.draw_figure(figure)
     :undo => if @can_undo() { @studio.undo() }
     :set_up(setup) => @studio.setup = setup
     :order(jobs) => @studio.order(jobs, asker: :player)
