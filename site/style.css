@@ -33,12 +33,22 @@ main { display: flex; flex-direction: column; min-height: 100%; }
 
 /* The desk */
 
-.desk { position: relative; flex: 1; min-height: 18rem; }
+.bench { flex: 1; display: grid; grid-template: auto minmax(0, 1fr) / 8.5rem minmax(0, 1fr); min-height: 18rem; }
+.desk { position: relative; grid-area: 1 / 2 / 3; }
 .desk canvas { position: absolute; inset: 0; width: 100%; height: 100%; touch-action: none; cursor: crosshair; }
 .desk canvas:focus-visible { outline-offset: -2px; }
 .desk small { display: none; position: absolute; left: 0.75rem; bottom: 0.5rem; padding: 0.1rem 0.5rem; border-radius: 4px; background: var(--background); pointer-events: none; }
 .desk canvas:focus-visible + small { display: block; }
 .desk p { position: absolute; inset: 40% 0 auto; text-align: center; }
+
+/* Beside the desk */
+
+.shapes { display: grid; grid-template-columns: auto auto; gap: 0.25rem; margin: 0; padding: 0.4rem 0.5rem 0; }
+.shapes button { padding-inline: 0; }
+.shapes > :is(input, small) { grid-column: 1 / -1; }
+.shapes > input { min-width: 0; min-height: 1.9rem; padding: 0.1rem 0.4rem; }
+.shapes > small { font-size: 0.75rem; line-height: 1.25; }
+.bench label { display: flex; align-items: center; gap: 0.3rem; margin: 0; font-size: 0.8rem; }
 
 /* The toolbar */
 
@@ -46,7 +56,7 @@ main { display: flex; flex-direction: column; min-height: 100%; }
 .toolbar section { display: grid; grid-template: 1.5rem auto / auto 1fr; align-items: center; gap: 0.25rem 0.75rem; }
 .toolbar h2 { margin: 0; font-size: 0.8rem; color: var(--primary-text); }
 .toolbar .buttons { grid-column: 1 / -1; display: flex; align-items: center; gap: 0.35rem; }
-.toolbar button[aria-pressed="true"]:not(.jar) { color: var(--background); background: var(--foreground); }
+:is(.toolbar, .shapes) button[aria-pressed="true"]:not(.jar) { color: var(--background); background: var(--foreground); }
 
 .dial { display: flex; align-items: center; justify-content: end; gap: 0.35rem; font-size: 0.75rem; }
 .dial small { font-size: inherit; color: var(--muted-foreground); }
@@ -83,7 +93,7 @@ dialog.album[open] {
   .masthead { display: contents; }
   .masthead hgroup { padding: 0.5rem 0 0.4rem 1rem; }
   .masthead nav { align-self: center; padding: 0 1rem; }
-  .desk, .toolbar, .ledger { grid-column: 1 / -1; }
+  .bench, .toolbar, .ledger { grid-column: 1 / -1; }
   .toolbar { column-gap: 1rem; }
   .toolbar svg { display: none; }
   button { padding-inline: 0.55rem; }

@@ -10,6 +10,7 @@ import ./ledger { Ledger }
 import ./rules/workshop { Workshop }
 import ./scene/portrait { NoTrouble, Readback }
 import ./session { RandomSeeds, Seeds }
+import ./shapes { Shapes }
 import ./world { World }
 
 with Seeds = RandomSeeds {}, Readback = NoTrouble {}
@@ -29,6 +30,7 @@ view Page() {
     on.keydown={
       // A job can't be undone and there's no redo, so a key that's held does its work once.
       if event.repeat { return }
+      if event.key == "Escape" { desk.cancel_drag() }
       if @keys.press(event, controls.all_shortcuts) is some(command) { controls.run(command) }
     }
   >
@@ -41,7 +43,7 @@ view Page() {
         <Help/>
       </nav>
     </header>
-    <Desk/>
+    <div class="bench"><Shapes/><Desk/></div>
     <Toolbar/>
     <Album/>
     <tooltips.Tooltips/>

@@ -3,6 +3,7 @@ import icons { Icon }
 import widgets/shortcuts
 import ./album
 import ./jobs { Request, Setup }
+import ./physics/pens { Pen }
 import ./rules/paper { stamp_count }
 import ./rules/powder { Ink }
 import ./scene/inks
@@ -10,6 +11,7 @@ import ./session
 import ./studio { Tool }
 
 pub var tool: Tool = :pen(:charge)
+var last_pen = Pen.charge
 pub var pen_radius = 4.0
 
 pub table Command | label: Str    | keys: shortcuts.Keys | tip: Str {
@@ -55,8 +57,11 @@ pub fn run(command: Command) {
 
 fn pick_up(chosen: Tool) {
   @tool = chosen
+  if chosen is :pen(pen) { @last_pen = pen }
   session.send(:take_over)
 }
+
+pub fn pick_up_pen() { pick_up(:pen(@last_pen)) }
 
 fn order(jobs: Request) { session.send(:order(jobs)) }
 

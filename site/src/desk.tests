@@ -6,7 +6,7 @@ import ./helpers { color_at, drag, glows, is_bare_plate, open_studio, redraw }
 with test_tabs
 
 // Fails if Tab doesn't lead to the target.
-fn tab_to(tab: BrowserTab, target: Str) {
+pub fn tab_to(tab: BrowserTab, target: Str) {
   for _ in 0..40 {
     if tab.is_focused(target) { break }
     tab.press("tab")
@@ -15,7 +15,7 @@ fn tab_to(tab: BrowserTab, target: Str) {
   expect tab.is_focused(target)
 }
 
-fn press_times(tab: BrowserTab, key: Str, times: Int) {
+pub fn press_times(tab: BrowserTab, key: Str, times: Int) {
   for _ in 0..times { tab.press(key) }
 }
 

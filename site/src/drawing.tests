@@ -1,5 +1,6 @@
 import shading { Vec2, vec2 }
 import ./art/figure { Figure, Form }
+import ./art/lettering
 import ./jobs { Request }
 import ./physics/pens { Nib }
 import ./rules/accounts
@@ -199,4 +200,25 @@ test "a Line is the bar, cell for cell, and takes over from her" {
   drag_out(edit world, :charge, :filled_box, vec2(-50, 0), vec2(-1, 100))
   world.accept(:undo)
   expect on_plate(world).sum() == 0 and world.studio.workshop.earth == 0
+}
+
+test "a frame, a disc and letters print as they were drawn" {
+  var world = World(1)
+  words = Form.letters(lettering.wording_of("jazz 4.70") else panic("it's refused"))
+  drag_out(edit world, :charge, :box, vec2(8, 8), vec2(152, 162), radius: 1)
+  drag_out(edit world, :charge, :filled_oval, vec2(40, 45), vec2(120, 125), radius: 1)
+  drag_out(edit world, :charge, words, vec2(10, 170), vec2(150, 192), radius: 1)
+  world.accept(:set_up(jobs.Setup { ink: :soot, electrode: 1.0 }))
+  run(edit world, [:dust, :press(0)])
+
+  inked = Set.of(world.studio.workshop.sheet[0].specks.filter_map(speck => speck.cell()))
+  charges = drawn(world)
+
+  // These are the frame's top, the middle of the disc, and the letters.
+  for (top, bottom, least) in [(0, 12, 280), (75, 95, 1600), (170, 192, 500)] {
+    cells = List.filled_by((bottom - top) * 160, k => top * 160 + k)
+    (marked, bare) = (cells.filter(at => charges[at] == 24), cells.filter(at => charges[at] == 0))
+    expect marked.size > least and marked.count(at => inked.has(at)) > marked.size * 2 / 3
+    expect bare.count(at => inked.has(at)) < bare.size / 8
+  }
 }

@@ -12,9 +12,10 @@ pub FixedSeed is Seeds {
 }
 
 // The software GPU is slow, so these tabs only draw when a test looks.
-pub fn open_studio(address: Str = "/?blank") -> BrowserTab {
+pub fn open_studio(address: Str = "/?blank", has_touch: Bool = false) -> BrowserTab {
   tab = open_blank_tab()
   tab.add_gpu()
+  if has_touch { tab.add_touch_screen() }
   tab.resize(1100, 640)
   tab.visit(address)
   tab.set_frame_rate(15)
@@ -35,7 +36,7 @@ pub fn restart_gpu(tab: BrowserTab) {
 }
 
 // The pixel of the canvas that shows a place on the desk.
-fn pixel_of(tab: BrowserTab, at: Vec2) -> (F64, F64) {
+pub fn pixel_of(tab: BrowserTab, at: Vec2) -> (F64, F64) {
   box = tab.bounding_box(css("canvas"))
   layout = Layout.new(vec2(F32(box.width), F32(box.height)))
   pixel = (at - layout.camera.top_left) / layout.pixel

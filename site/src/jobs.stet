@@ -28,7 +28,9 @@ pub type Request = List<Job> where it.all(job => job is not :set_up(_))
 // but a pressing names its own stamp.
 pub data Order { job: Job, setup: Setup, asker: Asker }
 
-pub fn Job.changes_charge(self) -> Bool { self is :charge_plate | :lay(_) | :draw(_) | :press(_) | :wipe }
+pub fn Job.changes_charge(self) -> Bool {
+  self is :charge_plate | :lay(_) | :draw(_) | :press(_) | :wipe
+}
 
 pub fn Order.is_mark(self) -> Bool { @asker == :player and @job is :charge_plate | :lay(_) }
 

@@ -7,6 +7,7 @@ import router
 import shading { Vec2, vec2 }
 import ./album
 import ./captions
+import ./desk
 import ./jobs { Setup }
 import ./physics/air { step_seconds }
 import ./rules/accounts { Accounts }
@@ -41,7 +42,9 @@ pub fn show_on(canvas: HTMLCanvasElement) { @screen = canvas }
 
 pub fn send(input: Input) {
   @inputs.push(input)
-  if input is :point(Hand { is_down: true, .. }) | :order(_) { @has_player_worked = true }
+  if input is :point(Hand { is_down: true, .. }) | :draw(_) | :order(_) {
+    @has_player_worked = true
+  }
 
   // A second change may come before the next frame, and has to build on this one.
   if input is :set_up(chosen) { @setup = chosen }
@@ -111,7 +114,7 @@ fn play_frame(edit world: World, edit unspent: F64, canvas: HTMLCanvasElement) {
   report(edit world)
   if edit @scene is some(shown) {
     graphics.resize_to_display(canvas)
-    shown.draw(canvas, world.studio)
+    shown.draw(canvas, world.studio, desk.dragged)
   }
 }
 

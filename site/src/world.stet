@@ -101,7 +101,8 @@ pub fn World.accept(edit self, input: Input) {
   // Taking over drops all that she had planned, as Stop drops any jobs, but for a pressing that has
   // begun. No other input drops a job, and only an order adds one. That keeps the jar and the dials
   // that are chosen just then, and no later input changes them.
-  spec is_passing = input is :withdraw | :undo | :remove_stencil(_) or (input is :point(hand) and not hand.is_down)
+  spec is_passing =
+    input is :withdraw | :undo | :remove_stencil(_) or (input is :point(hand) and not hand.is_down)
   spec is_stopped = input is :stop or (old @is_hers and not is_passing)
   spec under_way = if old @studio.pressing is none { 0 } else { 1 }
   spec kept = if is_stopped { (old @studio.jobs)[..under_way] } else { old @studio.jobs[..] }

@@ -33,7 +33,9 @@ pub fn Stencil.top(self, rows: Int) -> Stencil {
     result.at(cell) == if cell < rows * plate.columns { @at(cell) } else { 0 }
   }
 
-  Stencil.of(
-    List.filled_by(cell_count, cell => if cell < rows * plate.columns { @at(cell) } else { 0 })
-  )
+  Stencil.of(List.filled_by(cell_count, cell => if cell < rows * plate.columns {
+    @at(cell)
+  } else {
+    0
+  }))
 }

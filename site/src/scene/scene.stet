@@ -3,6 +3,7 @@ import browser
 import gpu
 import graphics { Frame, RenderPass, Texture }
 import shading { black, rgb, rgba, smoothstep, vec2 }
+import ../art/figure { Figure }
 import ../jobs
 import ../physics/field { Field }
 import ../physics/press { Pressing }
@@ -15,23 +16,29 @@ import ./desk
 import ./easel
 import ./layout { Layout, Rect, plate_rect, stamp_in, stamp_size }
 import ./paint { light, paint }
+import ./preview { Preview }
 import ./prints { Prints, slip_in_cells }
 import ./sheet
 import ./specks
 import ./tools
 import ./tray
 
-pub type Scene { field: Texture, prints: Prints }
+pub type Scene { field: Texture, prints: Prints, preview: Preview }
 
 pub fn Scene.new() -> Scene {
-  Scene { field: graphics.create_writable_texture(plate.columns, plate.rows), prints: Prints() }
+  Scene {
+    field: graphics.create_writable_texture(plate.columns, plate.rows),
+    prints: Prints(),
+    preview: Preview(),
+  }
 }
 
-pub fn Scene.draw(edit self, canvas: HTMLCanvasElement, studio: Studio) {
+pub fn Scene.draw(edit self, canvas: HTMLCanvasElement, studio: Studio, dragged: Figure?) {
   claim Prints.follow(sheet: studio.workshop.sheet) called
 
   @copy_field(studio.air.field)
   @prints.follow(studio.workshop.sheet)
+  @preview.follow(dragged)
 
   frame = Frame.new(canvas)
   layout = Layout.new(vec2(F32(frame.width), F32(frame.height)))
@@ -41,6 +48,7 @@ pub fn Scene.draw(edit self, canvas: HTMLCanvasElement, studio: Studio) {
     easel.draw(edit pass, @field, F32(studio.time), layout.pixel)
     tray.draw(edit pass, studio.heap, studio.workshop.tray, layout.pixel)
     specks.draw_landed(edit pass, studio.workshop.on_plate)
+    if studio.is_open_to_pens() { @preview.draw(edit pass) }
     specks.draw_airborne(edit pass, studio.workshop.in_air)
     @draw_sheet(edit pass, studio, layout)
     draw_job(edit pass, studio, layout)

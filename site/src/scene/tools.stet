@@ -24,9 +24,13 @@ pub fn draw(edit pass: RenderPass, hand: Hand, ink: Ink, time: F32, pixel: F32) 
   }
 }
 
+pub fn color_of(pen: Pen) -> Rgb {
+  if pen == :charge { violet } else { lamplight }
+}
+
 fn draw_pen(edit pass: RenderPass, pen: Pen, hand: Hand, time: F32, pixel: F32) {
   nib = hand.nib
-  color = if pen == :charge { violet } else { lamplight }
+  color = color_of(pen)
   brightness: F32 = if hand.is_down { 1 } else { 0.15 }
   paint(edit pass, Rect { center: nib.at, size: vec2(130, 130) }, at => {
     along = (at - nib.at).rotate(unlean)
