@@ -50,6 +50,18 @@ main { display: flex; flex-direction: column; min-height: 100%; }
 .shapes > small { font-size: 0.75rem; line-height: 1.25; }
 .bench label { display: flex; align-items: center; gap: 0.3rem; margin: 0; font-size: 0.8rem; }
 
+/* The rack scrolls, so that however full it is, the desk keeps its size. */
+.rack { display: grid; grid-template: auto minmax(0, 1fr) / 1fr auto; align-items: center; margin: 0; padding: 0; contain: size; }
+.rack h2 { margin: 0; padding: 0.2rem 0.5rem; font-size: 0.8rem; color: var(--primary-text); }
+.rack ul { grid-column: 1 / -1; align-self: stretch; display: grid; grid-template-columns: 1fr 1fr; align-content: start; gap: 0.3rem; margin: 0; padding: 0.25rem 0.5rem 0.5rem; list-style: none; overflow-y: auto; scrollbar-width: thin; }
+.rack li { display: grid; align-content: start; margin: 0; }
+.rack .lay { display: block; width: 100%; padding: 0; border: 1px solid #b08d4a; border-radius: 3px; background: #17141f; }
+.rack .in-progress .lay { border-style: dashed; }
+.rack .lay svg { display: block; width: 100%; height: auto; fill: #6f9bff; }
+.rack .weak { opacity: 0.45; }
+.rack .remove { width: 100%; height: 1.5rem; min-height: 0; padding: 0; }
+.rack li small { font-size: 0.7rem; line-height: 1.5rem; text-align: center; }
+
 /* The toolbar */
 
 .toolbar { display: flex; flex-wrap: wrap; justify-content: center; gap: 0.5rem 2rem; margin: 0; padding: 0.6rem 1rem; }

@@ -11,6 +11,7 @@ import ./rules/workshop { Workshop }
 import ./scene/portrait { NoTrouble, Readback }
 import ./session { RandomSeeds, Seeds }
 import ./shapes { Shapes }
+import ./stencils { Stencils }
 import ./world { World }
 
 with Seeds = RandomSeeds {}, Readback = NoTrouble {}
@@ -43,7 +44,7 @@ view Page() {
         <Help/>
       </nav>
     </header>
-    <div class="bench"><Shapes/><Desk/></div>
+    <div class="bench"><Shapes/><Desk/><Stencils/></div>
     <Toolbar/>
     <Album/>
     <tooltips.Tooltips/>

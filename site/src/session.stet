@@ -10,8 +10,10 @@ import ./captions
 import ./desk
 import ./jobs { Setup }
 import ./physics/air { step_seconds }
+import ./rack { Slot }
 import ./rules/accounts { Accounts }
 import ./rules/paper { Stamp }
+import ./rules/stencil { Stencil }
 import ./scene/layout { Layout }
 import ./scene/scene { Scene }
 import ./studio { Hand }
@@ -31,6 +33,8 @@ var has_player_worked = false
 pub var setup = Setup {}
 pub var turn = Turn.hers
 pub var can_undo = false
+pub var drawing = Stencil.blank()
+pub var slots: List<Slot> = []
 pub var caption = ""
 pub var figures: Accounts? = none
 
@@ -64,7 +68,7 @@ pub fn place_of(event: PointerEvent) -> Vec2 {
 task guard_work {
   run while @has_player_worked
 
-  await router.ask_before_leaving("Leave, and lose any sheets that you haven't saved?")
+  await router.ask_before_leaving("Leave, and lose your stencils and any sheets that you haven't saved?")
 }
 
 // A browser may take its GPU away, as after a long sleep, and then have none for a while.
@@ -129,6 +133,7 @@ fn report(edit world: World) {
   @setup = world.studio.setup
   @turn = world.turn()
   @can_undo = world.can_undo()
+  (@drawing, @slots) = (world.studio.drawing.picture, world.studio.rack.slots)
   if world.studio.time >= @counted_at + seconds_between_counts {
     (@figures, @counted_at) = (accounts.of(world.studio.workshop), world.studio.time)
     if @turn != :hers or not world.studio.jobs.is_empty() { @caption = captions.of(world.studio) }
