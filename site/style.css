@@ -33,8 +33,8 @@ main { display: flex; flex-direction: column; min-height: 100%; }
 
 /* The desk */
 
-.bench { flex: 1; display: grid; grid-template: auto minmax(0, 1fr) / 8.5rem minmax(0, 1fr); min-height: 18rem; }
-.desk { position: relative; grid-area: 1 / 2 / 3; }
+.bench { flex: 1; display: grid; grid-template: auto auto minmax(0, 1fr) / 8.5rem minmax(0, 1fr); min-height: 18rem; }
+.desk { position: relative; grid-area: 1 / 2 / 4; }
 .desk canvas { position: absolute; inset: 0; width: 100%; height: 100%; touch-action: none; cursor: crosshair; }
 .desk canvas:focus-visible { outline-offset: -2px; }
 .desk small { display: none; position: absolute; left: 0.75rem; bottom: 0.5rem; padding: 0.1rem 0.5rem; border-radius: 4px; background: var(--background); pointer-events: none; }
@@ -43,6 +43,7 @@ main { display: flex; flex-direction: column; min-height: 100%; }
 
 /* Beside the desk */
 
+.guide { justify-content: space-between; padding: 0.3rem 0.5rem 0; }
 .shapes { display: grid; grid-template-columns: auto auto; gap: 0.25rem; margin: 0; padding: 0.4rem 0.5rem 0; }
 .shapes button { padding-inline: 0; }
 .shapes > :is(input, small) { grid-column: 1 / -1; }
@@ -51,9 +52,9 @@ main { display: flex; flex-direction: column; min-height: 100%; }
 .bench label { display: flex; align-items: center; gap: 0.3rem; margin: 0; font-size: 0.8rem; }
 
 /* The rack scrolls, so that however full it is, the desk keeps its size. */
-.rack { display: grid; grid-template: auto minmax(0, 1fr) / 1fr auto; align-items: center; margin: 0; padding: 0; contain: size; }
+.rack { display: grid; grid-template-rows: auto minmax(0, 1fr); margin: 0; padding: 0; contain: size; }
 .rack h2 { margin: 0; padding: 0.2rem 0.5rem; font-size: 0.8rem; color: var(--primary-text); }
-.rack ul { grid-column: 1 / -1; align-self: stretch; display: grid; grid-template-columns: 1fr 1fr; align-content: start; gap: 0.3rem; margin: 0; padding: 0.25rem 0.5rem 0.5rem; list-style: none; overflow-y: auto; scrollbar-width: thin; }
+.rack ul { display: grid; grid-template-columns: 1fr 1fr; align-content: start; gap: 0.3rem; margin: 0; padding: 0.25rem 0.5rem 0.5rem; list-style: none; overflow-y: auto; scrollbar-width: thin; }
 .rack li { display: grid; align-content: start; margin: 0; }
 .rack .lay { display: block; width: 100%; padding: 0; border: 1px solid #b08d4a; border-radius: 3px; background: #17141f; }
 .rack .in-progress .lay { border-style: dashed; }

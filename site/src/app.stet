@@ -3,7 +3,7 @@ import icons { Icon }
 import widgets/shortcuts
 import widgets/tooltips
 import ./album { Album }
-import ./controls { Button, Toolbar }
+import ./controls { Button, GuideSwitch, Toolbar }
 import ./desk { Desk }
 import ./help { Help }
 import ./ledger { Ledger }
@@ -44,7 +44,7 @@ view Page() {
         <Help/>
       </nav>
     </header>
-    <div class="bench"><Shapes/><Desk/><Stencils/></div>
+    <div class="bench"><GuideSwitch/><Shapes/><Desk/><Stencils/></div>
     <Toolbar/>
     <Album/>
     <tooltips.Tooltips/>

@@ -13,6 +13,7 @@ import ./studio { Tool }
 pub var tool: Tool = :pen(:charge)
 var last_pen = Pen.charge
 pub var pen_radius = 4.0
+pub var is_guide_on = true
 
 pub table Command | label: Str    | keys: shortcuts.Keys | tip: Str {
   charge_pen      | "Charge pen"  | "c"                  | "Draw on the plate with charge"
@@ -139,6 +140,12 @@ pub view Toolbar() {
       </div>
     </Stage>
   </footer>
+}
+
+pub view GuideSwitch() {
+  <label class="guide">
+    "Guide"<input type="checkbox" role="switch" checked={edit @is_guide_on}/>
+  </label>
 }
 
 view Stage(title: Str, children: view()) {

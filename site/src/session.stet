@@ -7,6 +7,7 @@ import router
 import shading { Vec2, vec2 }
 import ./album
 import ./captions
+import ./controls
 import ./desk
 import ./jobs { Setup }
 import ./physics/air { step_seconds }
@@ -68,7 +69,9 @@ pub fn place_of(event: PointerEvent) -> Vec2 {
 task guard_work {
   run while @has_player_worked
 
-  await router.ask_before_leaving("Leave, and lose your stencils and any sheets that you haven't saved?")
+  await router.ask_before_leaving(
+    "Leave, and lose your stencils and any sheets that you haven't saved?"
+  )
 }
 
 // A browser may take its GPU away, as after a long sleep, and then have none for a while.
@@ -118,7 +121,7 @@ fn play_frame(edit world: World, edit unspent: F64, canvas: HTMLCanvasElement) {
   report(edit world)
   if edit @scene is some(shown) {
     graphics.resize_to_display(canvas)
-    shown.draw(canvas, world.studio, desk.dragged)
+    shown.draw(canvas, world.studio, desk.dragged, controls.is_guide_on and not world.is_hers)
   }
 }
 

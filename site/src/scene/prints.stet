@@ -85,6 +85,8 @@ fn picture_of(draw: fn(edit RenderPass)) -> Texture {
   )
 }
 
+pub fn Prints.picture(self, stamp: Stamp) -> read Texture { @pictures[stamp] }
+
 // Colors paper that has already been drawn at `place`.
 pub fn Prints.draw(self, edit pass: RenderPass, stamp: Stamp, place: Rect) {
   picture = @pictures[stamp]

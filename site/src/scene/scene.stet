@@ -14,6 +14,7 @@ import ../studio { Studio }
 import ./bars
 import ./desk
 import ./easel
+import ./guide
 import ./layout { Layout, Rect, plate_rect, stamp_in, stamp_size }
 import ./paint { light, paint }
 import ./preview { Preview }
@@ -33,7 +34,13 @@ pub fn Scene.new() -> Scene {
   }
 }
 
-pub fn Scene.draw(edit self, canvas: HTMLCanvasElement, studio: Studio, dragged: Figure?) {
+pub fn Scene.draw(
+  edit self,
+  canvas: HTMLCanvasElement,
+  studio: Studio,
+  dragged: Figure?,
+  shows_guide: Bool,
+) {
   claim Prints.follow(sheet: studio.workshop.sheet) called
 
   @copy_field(studio.air.field)
@@ -46,6 +53,10 @@ pub fn Scene.draw(edit self, canvas: HTMLCanvasElement, studio: Studio, dragged:
     pass.camera = layout.camera
     pass.fill(pixel => desk.color_at(pixel.position_2d(), pixel.uv, layout))
     easel.draw(edit pass, @field, F32(studio.time), layout.pixel)
+    if shows_guide {
+      guide.draw(edit pass, @prints.picture(studio.setup.stamp), layout.pixel)
+    }
+
     tray.draw(edit pass, studio.heap, studio.workshop.tray, layout.pixel)
     specks.draw_landed(edit pass, studio.workshop.on_plate)
     if studio.is_open_to_pens() { @preview.draw(edit pass) }
