@@ -45,7 +45,7 @@ main { display: flex; flex-direction: column; min-height: 100%; }
 
 .guide { justify-content: space-between; padding: 0.3rem 0.5rem 0; }
 .shapes { display: grid; grid-template-columns: auto auto; gap: 0.25rem; margin: 0; padding: 0.4rem 0.5rem 0; }
-.shapes button { padding-inline: 0; }
+.shapes button { padding-inline: 0; font-size: 0.8rem; }
 .shapes > :is(input, small) { grid-column: 1 / -1; }
 .shapes > input { min-width: 0; min-height: 1.9rem; padding: 0.1rem 0.4rem; }
 .shapes > small { font-size: 0.75rem; line-height: 1.25; }
@@ -99,6 +99,7 @@ dialog.album[open] {
 
 @media (width < 87rem) {
   .masthead hgroup p { min-height: 2lh; }
+  .toolbar { column-gap: 1rem; }
 }
 
 @media (width < 76rem) {
@@ -107,19 +108,42 @@ dialog.album[open] {
   .masthead hgroup { padding: 0.5rem 0 0.4rem 1rem; }
   .masthead nav { align-self: center; padding: 0 1rem; }
   .bench, .toolbar, .ledger { grid-column: 1 / -1; }
-  .toolbar { column-gap: 1rem; }
   .toolbar svg { display: none; }
   button { padding-inline: 0.55rem; }
   .ledger { order: 1; flex-wrap: wrap; justify-content: center; padding: 0.4rem 1rem 0.6rem; }
 }
+
+/* On a phone, the desk takes what the toolbar leaves of the window, and the ledger hangs below. */
 
 @media (width < 40rem) {
   .masthead hgroup { display: contents; }
   .masthead h1 { align-self: center; padding: 0.5rem 0 0.3rem 0.75rem; font-size: 1.1rem; }
   .masthead hgroup p { grid-area: 2 / 1 / 3 / -1; padding: 0.2rem 0.75rem; box-sizing: content-box; }
   .masthead nav { padding: 0.3rem 0.5rem 0; }
-  main { grid-template-rows: auto auto 70dvh auto auto; }
+  main { grid-template-rows: auto auto 1fr auto 0; }
+  .ledger { align-self: start; }
   .turn { min-width: 0; }
   .turn svg { display: none; }
-  .toolbar { justify-content: start; gap: 0.4rem 1rem; padding-inline: 0.6rem; }
+  .toolbar { display: grid; grid-template-columns: minmax(0, 1fr) auto; gap: 0.3rem 0.75rem; padding: 0.3rem 0.6rem 0.5rem; }
+  .toolbar section { grid-template-columns: auto minmax(0, 1fr); column-gap: 0.5rem; }
+  .toolbar section:nth-child(-n + 2) { grid-column: 1 / -1; }
+  .dial input { min-width: 2rem; }
+}
+
+/* On a phone that's held sideways, the toolbar goes down the right. */
+
+@media (40rem <= width < 76rem) and (height < 32rem) {
+  main { height: 100%; grid-template: auto minmax(0, 1fr) 0 / minmax(0, 1fr) 14rem; }
+  .masthead hgroup { display: flex; align-items: center; gap: 0.75rem; padding: 0.2rem 0.5rem; }
+  .masthead h1 { font-size: 1.1rem; white-space: nowrap; }
+  .masthead hgroup p { display: flex; align-items: center; }
+  .masthead nav { padding: 0 0.5rem; }
+  .masthead nav > button:not(.icon) svg, .dial small { display: none; }
+  .masthead nav > button, .toolbar button:not(.jar) { min-height: 2rem; padding-block: 0; }
+  .turn { flex: 1; min-width: 0; }
+  .bench { grid-column: 1; min-height: 0; }
+  .toolbar { grid-column: 2; display: grid; justify-content: stretch; align-content: start; gap: 0.1rem; padding: 0 0.5rem 0.25rem; overflow-y: auto; }
+  .toolbar section { row-gap: 0; }
+  .toolbar .buttons { flex-wrap: wrap; row-gap: 0.25rem; }
+  .ledger { align-self: start; }
 }

@@ -1,0 +1,52 @@
+// That there's room on the page for what has to be seen together.
+import shading { Vec2, vec2 }
+import test_tabs { BoundingBox, BrowserTab, css, wait }
+import ./helpers { drag, open_studio, pixel_of }
+
+with test_tabs
+
+fn is_within(inner: BoundingBox, outer: BoundingBox) -> Bool {
+  outer.x <= inner.x
+    and outer.y <= inner.y
+    and inner.x + inner.width <= outer.x + outer.width
+    and inner.y + inner.height <= outer.y + outer.height
+}
+
+fn in_window(tab: BrowserTab, at: Vec2) -> (F64, F64) {
+  (canvas, pixel) = (tab.bounding_box(css("canvas")), pixel_of(tab, at))
+  (canvas.x + pixel.0, canvas.y + pixel.1)
+}
+
+fn plate_box(tab: BrowserTab) -> BoundingBox {
+  (low, high) = (in_window(tab, vec2(0, 0)), in_window(tab, vec2(160, 200)))
+  BoundingBox { x: low.0, y: low.1, width: high.0 - low.0, height: high.1 - low.1 }
+}
+
+// A touch screen has larger buttons.
+test "a phone shows the whole plate, Undo, Dust all, Press and Wipe, however full the rack is" {
+  set_time_limit(10m)
+  tab = open_studio(has_touch: each(false, true))
+  for k in 0..9 {
+    drag(tab, vec2(20, 20), vec2(140, F32(k * 20)))
+    tab.click("Wipe")
+    wait(100ms)
+    tab.click("Stop")
+    wait(100ms)
+  }
+
+  tab.type("Words to letter", "Café")
+  expect tab.count(css(".rack li")) == 10
+  for (width, height) in [(390, 800), (844, 390)] {
+    tab.resize(width, height)
+    window = BoundingBox { x: 0.0, y: 0.0, width: F64(width), height: F64(height) }
+    (plate, toolbar) = (plate_box(tab), tab.bounding_box(css(".toolbar")))
+    expect is_within(plate, window) and is_within(plate, tab.bounding_box(css("canvas")))
+    expect plate.height > 180.0 and not plate.overlaps(toolbar) and is_within(toolbar, window)
+    for button in ["Undo", "Dust all", "Press", "Wipe"] {
+      expect is_within(tab.bounding_box(button), toolbar)
+    }
+
+    expect is_within(tab.bounding_box("Lay stencil 9"), tab.bounding_box(css(".rack")))
+    expect not tab.overflows_horizontally(css("html"))
+  }
+}
