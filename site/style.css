@@ -75,6 +75,9 @@ main { display: flex; flex-direction: column; min-height: 100%; }
 .dial small { font-size: inherit; color: var(--muted-foreground); }
 .dial input { width: 4.5rem; min-height: 0; margin: 0; }
 
+/* A tip with no room below its button goes above the dial that's over that. */
+.floating-panel[data-side="top"] { translate: 0 -1.75rem; }
+
 button.jar { width: 1.6rem; height: 1.6rem; min-height: 0; padding: 0; border-radius: 50%; background: var(--ink); }
 button.jar[aria-pressed="true"] { box-shadow: 0 0 0 2px var(--background), 0 0 0 4px var(--foreground); }
 button.jar:has(+ :not(.jar)) { margin-right: 0.3rem; }
@@ -92,6 +95,16 @@ dialog.album[open] {
   max-width: none;
   height: min(56rem, 94dvh);
   max-height: none;
+}
+
+/* The zoom buttons have a strip of their own, so that they never cover the sheet. */
+.album .zoomable { display: grid; grid-template: minmax(0, 1fr) auto / minmax(0, 1fr); gap: 0.5rem; }
+.album .zoomable-frame { position: relative; }
+.album .zoomable-buttons { position: static; place-self: end; }
+
+@media (orientation: landscape) {
+  .album .zoomable { grid-template: minmax(0, 1fr) / minmax(0, 1fr) auto; }
+  .album .zoomable-buttons { flex-direction: column; }
 }
 
 /* In a smaller window, the ledger goes below the toolbar. The caption keeps its height whatever it

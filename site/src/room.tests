@@ -1,7 +1,7 @@
 // That there's room on the page for what has to be seen together.
 import shading { Vec2, vec2 }
 import test_tabs { BoundingBox, BrowserTab, css, wait }
-import ./helpers { drag, open_studio, pixel_of }
+import ./helpers { drag, open_studio, pixel_of, redraw }
 
 with test_tabs
 
@@ -48,5 +48,40 @@ test "a phone shows the whole plate, Undo, Dust all, Press and Wipe, however ful
 
     expect is_within(tab.bounding_box("Lay stencil 9"), tab.bounding_box(css(".rack")))
     expect not tab.overflows_horizontally(css("html"))
+  }
+}
+
+const window_sizes = [(1440, 800), (1100, 640), (390, 800), (844, 390)]
+
+test "Press's tip covers neither the Pull dial nor Press" {
+  set_time_limit(5m)
+  tab = open_studio(has_touch: each(false, true))
+  for (width, height) in window_sizes {
+    tab.resize(width, height)
+    tab.focus("Pull")
+    tab.press("tab")
+    wait(500ms)
+    expect tab.has_text(css("[role=tooltip]"), "Print on the marked stamp")
+    tip = tab.bounding_box(css(".floating-panel"))
+    expect not tip.overlaps(tab.bounding_box(css("[aria-label='3 Print'] .dial")))
+    expect not tip.overlaps(tab.bounding_box("Press"))
+  }
+}
+
+test "the album's zoom buttons are clear of the frame that the sheet is zoomed in" {
+  set_time_limit(5m)
+  tab = open_studio()
+  tab.set_gpu_drawing(true)
+  tab.click("Album")
+  redraw(tab)
+  for (width, height) in window_sizes {
+    tab.resize(width, height)
+    wait(100ms)
+    (frame, sheet) = (tab.bounding_box(css(".zoomable-frame")), tab.bounding_box(css(".album img")))
+    expect sheet.height > 200.0 and sheet.height <= frame.height and sheet.width <= frame.width
+    for button in ["Zoom in", "Zoom out", "Show all"] {
+      box = tab.bounding_box(button)
+      expect not box.overlaps(frame) and is_within(box, tab.bounding_box(css(".album")))
+    }
   }
 }
