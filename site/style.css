@@ -86,6 +86,7 @@ button.jar:has(+ :not(.jar)) { margin-right: 0.3rem; }
 
 dialog h2, dialog header { margin: 0; }
 dialog.help { width: min(52rem, 96vw); max-width: none; --column-width: 12rem; }
+dialog.help h3 { margin: 1rem 0 0; }
 dialog.help li { margin-top: 0.4rem; }
 dialog.album[open] {
   display: grid;

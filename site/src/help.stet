@@ -46,9 +46,35 @@ pub view Help() {
               "One wipe leaves trapped charge and stubborn specks. Wipe twice for a clean start."
             </li>
           </ul>
+          <Designing/>
         </div>
         <shortcuts.Sheet commands={controls.all_shortcuts}/>
       </div>
     </dialog.Dialog>
   }
+}
+
+view Designing() {
+  <h3>"Design a stamp as she does"</h3>
+  <ul>
+    <li>
+      <strong>"Shapes and letters. "</strong>
+      "Either pen drags out a line, a box, an oval, or the words that you've typed. Nothing changes "
+      "until you let go, and Escape cancels. With the keys, hold Space on the desk and use the arrows."
+    </li>
+    <li>
+      <strong>"Undo. "</strong>
+      "It takes back up to 50 marks, but not past a pressing or a wipe, and not while there's a job."
+    </li>
+    <li>
+      <strong>"The rack. "</strong>
+      "Its first picture is your drawing, with no fading or ghosts, and a wipe keeps that as a "
+      "stencil. Choose any picture to lay it on the plate."
+    </li>
+    <li>
+      <strong>"The guide. "</strong>
+      "Faint hatching shows where the marked stamp's colors lie, so that you can line up the next. "
+      "It never prints."
+    </li>
+  </ul>
 }

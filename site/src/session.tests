@@ -72,12 +72,12 @@ test "the browser asks before a reload throws away a print" {
   expect asks_before_reload(tab)
 }
 
-type Visit = watch | look_around | draw | puff | order_job
+type Visit = watch | look_around | draw | drag_shape | puff | order_job
 
 test "it asks once the player has done any work, even if she has the desk again, and not before" {
   set_time_limit(5m)
   tab = open_studio()
-  visit = each(Visit.watch, :look_around, :draw, :puff, :order_job)
+  visit = each(Visit.watch, :look_around, :draw, :drag_shape, :puff, :order_job)
   match visit {
     :watch => {}
     :look_around => {
@@ -85,6 +85,10 @@ test "it asks once the player has done any work, even if she has the desk again,
       for button in ["Light pen", "Blue", "Album", "Close"] { tab.click(button) }
     }
     :draw => drag(tab, vec2(20, 50), vec2(120, 50))
+    :drag_shape => {
+      tab.click("Box")
+      drag(tab, vec2(20, 50), vec2(120, 90))
+    }
     :puff => {
       tab.click("Puffer")
       drag(tab, vec2(80, 80), vec2(80, 80))
@@ -95,5 +99,5 @@ test "it asks once the player has done any work, even if she has the desk again,
   wait(1200ms)
   tab.click("Let her print")
   wait(200ms)
-  expect asks_before_reload(tab) == (visit is :draw | :puff | :order_job)
+  expect asks_before_reload(tab) == (visit is :draw | :drag_shape | :puff | :order_job)
 }
