@@ -12,7 +12,7 @@ import ./physics/press { Pressing }
 import ./physics/sweeps
 import ./rack { Rack }
 import ./rules/paper { Asker, Impression, Stamp }
-import ./rules/plate
+import ./rules/plate { Cell }
 import ./rules/powder { Ink }
 import ./rules/stencil { Stencil }
 import ./rules/workshop { Workshop }
@@ -57,6 +57,9 @@ pub type Studio {
   dice: Dice,
 }
   claim every method { @workshop.follows(old @workshop) }
+  claim if @is_stroking {
+    @player_hand is some(Hand { is_down: true, .. }) and not @drawing.earlier.is_empty()
+  }
 
 // The paper only has loose powder or charge during a pressing, and until the heat has fixed it.
 // The stamp in the press is the one that its job is for.
@@ -104,6 +107,53 @@ pub spec fn Studio.did_no_more_than(self, job: Job, before: Studio) -> Bool {
     and (job is :press(_) or (now.paper_charges == was.paper_charges and now.loose == was.loose))
     and (job is :press(_) | :new_sheet or now.sheet == was.sheet)
     and (job is :new_sheet or @finished_sheets == before.finished_sheets)
+}
+
+pub spec fn Studio.is_unmarked_since(self, before: Studio) -> Bool {
+  @drawing == before.drawing and @workshop == before.workshop
+}
+
+// What one step of a job has done to the player's drawing, to Undo and to the rack.
+pub spec fn Studio.kept_drawing_for(
+  self,
+  order: Order,
+  is_beginning: Bool,
+  before: Studio,
+) -> Bool {
+  (now, was) = (@drawing, before.drawing)
+  is_mark = order.asker == :player and order.job is :charge_plate | :lay(_)
+  is_racking = is_beginning and order.job is :wipe
+  picture_is_right = if is_racking {
+    now.picture.is_blank()
+  } else {
+    is_mark or now.picture == was.picture
+  }
+
+  rack_is_right = if is_racking {
+    @rack.has_kept(was.picture, before.rack)
+  } else {
+    @rack == before.rack
+  }
+
+  undo_is_right = if is_mark and is_beginning {
+    now.goes_back_to(before.workshop, was)
+  } else if is_mark or order.job is :set_up(_) | :move_to(_) | :dust | :admire | :new_sheet {
+    now.earlier == was.earlier
+  } else {
+    now.earlier.is_empty()
+  }
+
+  picture_is_right and rack_is_right and undo_is_right
+}
+
+// In this many rows from the top, each cell of the plate and of the player's drawing has been
+// raised to the stencil's charge. None has been lowered, and the rest are as they were.
+pub spec fn Studio.has_laid(self, stencil: Stencil, rows: Int, before: Studio) -> Bool {
+  every cell: Cell {
+    charge = if cell < rows * plate.columns { stencil.at(cell) } else { 0 }
+    @workshop.plate_charges[cell] == max(before.workshop.plate_charges[cell], charge)
+      and @drawing.picture.at(cell) == max(before.drawing.picture.at(cell), charge)
+  }
 }
 
 pub fn Studio.new(seed: u32) -> Studio {
@@ -198,6 +248,18 @@ pub fn Studio.step(edit self) {
   claim @keeps_prints_of(old self)
   claim @did_no_more_than(old @job() else :admire, old self)
 
+  claim if (old @jobs).first() is some(order) {
+    @kept_drawing_for(order, old @progress() == 0, old self)
+  } else {
+    @drawing == old @drawing and @rack == old @rack
+  }
+
+  // A stencil is laid from the top, and all of it has been when its job ends.
+  claim if (old @jobs).first() is some(Order { job: :lay(stencil), asker: :player, .. }) {
+    rows = if @jobs.size < old @jobs.size { plate.rows } else { part_of(plate.rows, @progress()) }
+    @has_laid(stencil, rows, old self)
+  }
+
   // A job works with the jar and the dials that it was asked for with. Only the player's puffer,
   // which has the smaller puffs, pours from the jar that's chosen now.
   spec asked = if old @jobs.is_empty() { old @setup } else { old @jobs[0].setup }
@@ -230,6 +292,11 @@ fn Studio.advance_job(edit self) {
   claim @did_no_more_than(old @job() else :admire, old self)
   claim if (old self).is_press_in_order() {
     @is_press_in_order() and @printed_only_as_asked(old self)
+  }
+
+  claim if (old @jobs).first() is some(Order { job: :lay(stencil), asker: :player, .. }) {
+    rows = if @jobs.size < old @jobs.size { plate.rows } else { part_of(plate.rows, @progress()) }
+    @has_laid(stencil, rows, old self)
   }
 
   order = @jobs.first() else return
@@ -269,6 +336,10 @@ fn Studio.clear_up(edit self) { (@steps_done, @job_hand, @pressing) = (0, none, 
 fn Studio.work_on(edit self, order: Order, from: F32, to: F32) {
   claim @keeps_prints_of(old self)
   claim @did_no_more_than(order.job, old self)
+  claim @kept_drawing_for(order, from == 0, old self)
+  claim if order is Order { job: :lay(stencil), asker: :player, .. } {
+    @has_laid(stencil, part_of(plate.rows, to), old self)
+  }
 
   if order.job.changes_charge() {
     @is_stroking = false

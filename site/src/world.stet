@@ -59,6 +59,12 @@ pub type World {
         and every earlier in 0..at { @studio.jobs[earlier].asker == :printmaker }
     }
   }
+  // A stencil only leaves the rack for an input, and none is ever changed.
+  claim every method except [accept] {
+    slots = @studio.rack.slots
+    slots == old @studio.rack.slots
+      or (not slots.is_empty() and slots[1..] == old @studio.rack.slots)
+  }
   // Only she has jobs that move the jars and dials.
   claim @is_hers or every order in @studio.jobs { order.job is not :set_up(_) }
 
@@ -89,6 +95,42 @@ pub fn World.accept(edit self, input: Input) {
   claim @studio.workshop.differs_only_in_plate_charge(old @studio.workshop)
   claim input is :point(Hand { tool: :pen(_), is_down: true, .. }) | :draw(_) | :undo
     or identical(@studio.workshop, old @studio.workshop)
+
+  // Undo is on just when there's no job and a mark to take back. It then puts the plate and the
+  // drawing back as they were before that mark.
+  spec was = old @studio.drawing
+  claim if input is :undo {
+    if not old @is_hers and old @studio.jobs.is_empty() and was.earlier.last() is some(latest) {
+      latest.has_charges_of(@studio.workshop)
+        and @studio.drawing.picture == latest.picture
+        and was.earlier == @studio.drawing.earlier + [latest]
+    } else {
+      identical(self, old self)
+    }
+  }
+
+  // A pen can always be undone: it begins a mark, or else goes on with a stroke. It does neither
+  // while a job is changing the plate's charge.
+  spec is_pen = input is :point(Hand { tool: :pen(_), is_down: true, .. }) | :draw(_)
+  spec is_held = input is :point(_) and old @studio.player_hand is some(Hand { is_down: true, .. })
+  claim input is :undo
+    or @studio.is_unmarked_since(old @studio)
+    or (is_pen and @studio.drawing.goes_back_to(old @studio.workshop, was))
+    or (is_pen
+      and is_held
+      and not was.earlier.is_empty()
+      and @studio.drawing.earlier == was.earlier)
+  claim if @studio.job() is some(:charge_plate | :lay(_) | :draw(_) | :press(_) | :wipe) {
+    @studio.is_unmarked_since(old @studio)
+  }
+
+  // No input changes the rack, but to remove the stencil that it names.
+  claim @studio.rack.slots
+    == if input is :remove_stencil(number) {
+      (old @studio.rack.slots).filter(slot => slot.number != number)
+    } else {
+      old @studio.rack.slots
+    }
 
   // Once the player has touched anything, the desk is theirs until they ask her back.
   claim @is_hers == match input {
@@ -172,6 +214,13 @@ pub fn World.step(edit self) {
 
   spec job = old @studio.job() else (if old @is_hers { her_next } else { Job.admire })
   claim @studio.did_no_more_than(job, old @studio)
+
+  // Nothing of hers gets into the player's drawing, and nor does any fading or ghost.
+  claim old @studio.jobs.first() is some(Order { job: :charge_plate | :lay(_), asker: :player, .. })
+    or @studio.drawing.picture == old @studio.drawing.picture
+    or (job is :wipe
+      and @studio.drawing.picture.is_blank()
+      and @studio.rack.has_kept(old @studio.drawing.picture, old @studio.rack))
 
   if @is_hers and @studio.jobs.is_empty() { @plan() }
   @studio.step()

@@ -9,6 +9,11 @@ pub type Pen = charge | light
 // A cell's charge after it has had this amount of the pen. Going over a mark again leaves it as it
 // was.
 pub fn Pen.leaves(self, before: PlateCharge, amount: PlateCharge) -> PlateCharge {
+  claim match self {
+    :charge => result == if amount > before { amount } else { before }
+    :light => result == if before + amount > 24 { 24 - amount } else { before }
+  }
+
   match self {
     :charge => max(before, amount)
     :light => min(before, full_charge - amount)
@@ -31,6 +36,12 @@ pub fn draw_line(edit workshop: Workshop, pen: Pen, from: Nib, to: Nib) {
 
 // Gives each cell the amount of the pen that the stencil has there.
 pub fn draw_through(edit workshop: Workshop, pen: Pen, stencil: Stencil) {
+  claim every cell: Cell {
+    workshop.plate_charges[cell] == pen.leaves(old workshop.plate_charges[cell], stencil.at(cell))
+  }
+
+  claim workshop.differs_only_in_plate_charge(old workshop)
+
   for cell in 0..plate.cell_count {
     workshop.set_plate_charge(cell, pen.leaves(workshop.plate_charges[cell], stencil.at(cell)))
   }
