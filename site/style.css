@@ -55,12 +55,12 @@ main { display: flex; flex-direction: column; min-height: 100%; }
 .rack { display: grid; grid-template-rows: auto minmax(0, 1fr); margin: 0; padding: 0; contain: size; }
 .rack h2 { margin: 0; padding: 0.2rem 0.5rem; font-size: 0.8rem; color: var(--primary-text); }
 .rack ul { display: grid; grid-template-columns: 1fr 1fr; align-content: start; gap: 0.3rem; margin: 0; padding: 0.25rem 0.5rem 0.5rem; list-style: none; overflow-y: auto; scrollbar-width: thin; }
-.rack li { display: grid; align-content: start; margin: 0; }
-.rack .lay { display: block; width: 100%; padding: 0; border: 1px solid #b08d4a; border-radius: 3px; background: #17141f; }
+.rack li { display: grid; grid-template-columns: 1fr auto; align-content: start; margin: 0; }
+.rack .lay { grid-column: 1 / -1; display: block; width: 100%; padding: 0; border: 1px solid #b08d4a; border-radius: 3px; background: #17141f; }
 .rack .in-progress .lay { border-style: dashed; }
 .rack .lay svg { display: block; width: 100%; height: auto; fill: #6f9bff; }
 .rack .weak { opacity: 0.45; }
-.rack .remove { width: 100%; height: 1.5rem; min-height: 0; padding: 0; }
+.rack .remove { width: 1.9rem; min-width: 0; height: 1.5rem; min-height: 0; padding: 0; }
 .rack li small { font-size: 0.7rem; line-height: 1.5rem; text-align: center; }
 
 /* The toolbar */
@@ -84,7 +84,7 @@ button.jar:has(+ :not(.jar)) { margin-right: 0.3rem; }
 
 /* Dialogs */
 
-dialog h2, dialog header { margin: 0; }
+dialog header, dialog header h2 { margin: 0; }
 dialog.help { width: min(52rem, 96vw); max-width: none; --column-width: 12rem; }
 dialog.help h3 { margin: 1rem 0 0; }
 dialog.help li { margin-top: 0.4rem; }
@@ -152,9 +152,10 @@ dialog.album[open] {
   .masthead h1 { font-size: 1.1rem; white-space: nowrap; }
   .masthead hgroup p { display: flex; align-items: center; }
   .masthead nav { padding: 0 0.5rem; }
+  .masthead nav > button { font-size: 0.875rem; }
   .masthead nav > button:not(.icon) svg, .dial small { display: none; }
   .masthead nav > button, .toolbar button:not(.jar) { min-height: 2rem; padding-block: 0; }
-  .turn { flex: 1; min-width: 0; }
+  .turn { flex: 1; min-width: 0; padding-inline: 0; }
   .bench { grid-column: 1; min-height: 0; }
   .toolbar { grid-column: 2; display: grid; justify-content: stretch; align-content: start; gap: 0.1rem; padding: 0 0.5rem 0.25rem; overflow-y: auto; }
   .toolbar section { row-gap: 0; }

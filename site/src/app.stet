@@ -1,5 +1,6 @@
 // The page: the desk, and the controls around it.
 import icons { Icon }
+import widgets/dialog
 import widgets/shortcuts
 import widgets/tooltips
 import ./album { Album }
@@ -47,6 +48,7 @@ view Page() {
     <div class="bench"><GuideSwitch/><Shapes/><Desk/><Stencils/></div>
     <Toolbar/>
     <Album/>
+    <dialog.ConfirmDialog/>
     <tooltips.Tooltips/>
   </main>
 }

@@ -69,6 +69,10 @@ test "typing sets off no shortcut, and words that are refused say why and draw n
   expect not tab.has_text(css("#refusal"), "é")
   drag(tab, vec2(10, 170), vec2(150, 192))
   expect plate_charge(tab) != "0 charge"
+
+  // The drag has taken the focus from the words, so this doesn't undo the typing.
+  tab.press("ctrl+z")
+  expect plate_charge(tab) == "0 charge" and tab.value("Words to letter") == "Cafe"
 }
 
 test "choosing a shape takes up the last pen, and the light pen cuts one out" {

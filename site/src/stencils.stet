@@ -25,7 +25,6 @@ pub view Stencils() {
       </li>
       for slot in session.slots { <Racked slot={slot}/> }
     </ul>
-    <dialog.ConfirmDialog/>
   </section>
 }
 
@@ -39,6 +38,7 @@ view Racked(slot: Slot) {
     >
       <Thumbnail stencil={slot.stencil}/>
     </button>
+    <small class="muted" aria-hidden="true">{slot.number}</small>
     <button
       class="ghost icon remove"
       aria-label="Remove stencil {slot.number}"
