@@ -15,7 +15,7 @@ import ./rules/paper { Asker, Impression, Stamp }
 import ./rules/plate { Cell }
 import ./rules/powder { Ink }
 import ./rules/stencil { Stencil }
-import ./rules/workshop { Workshop }
+import ./rules/workshop { PlateCharge, Workshop }
 
 pub type Tool = pen(Pen) | puffer
 
@@ -111,6 +111,16 @@ pub spec fn Studio.did_no_more_than(self, job: Job, before: Studio) -> Bool {
 
 pub spec fn Studio.is_unmarked_since(self, before: Studio) -> Bool {
   @drawing == before.drawing and @workshop == before.workshop
+}
+
+// Each cell has had the same amount of the pen on the plate as in the drawing.
+pub spec fn Studio.is_marked_alike(self, pen: Pen, before: Studio) -> Bool {
+  every cell: Cell {
+    any amount: PlateCharge {
+      @workshop.plate_charges[cell] == pen.leaves(before.workshop.plate_charges[cell], amount)
+        and @drawing.picture.at(cell) == pen.leaves(before.drawing.picture.at(cell), amount)
+    }
+  }
 }
 
 // What one step of a job has done to the player's drawing, to Undo and to the rack.
@@ -303,6 +313,7 @@ fn Studio.advance_job(edit self) {
   from = @progress()
   @steps_done += 1
   @work_on(order, from, @progress())
+  prove if @progress() == 1 { part_of(plate.rows, @progress()) == plate.rows }
   if @progress() == 1 { @end_job() }
 }
 

@@ -124,6 +124,10 @@ pub fn World.accept(edit self, input: Input) {
     @studio.is_unmarked_since(old @studio)
   }
 
+  claim if input is :point(Hand { tool: :pen(pen), .. }) | :draw(Figure { pen, .. }) {
+    @studio.is_marked_alike(pen, old @studio)
+  }
+
   // No input changes the rack, but to remove the stencil that it names.
   claim @studio.rack.slots
     == if input is :remove_stencil(number) {
