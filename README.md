@@ -7,14 +7,14 @@ A photocopier, taken apart. A printmaker draws on a plate in electric charge, wa
 
 Left alone, she prints sheet after sheet from eight designs. Touch the plate or a tool, and the desk is yours until you ask her back. She then wipes the plate without asking, and only prints on rows that are blank. A sheet is yours if it has a pressing that you asked for, even on top of one of hers, and she never prints on that: she first puts it in the album and takes a new one. A pressing of hers that ends after you take over doesn't make a sheet yours.
 
-1. **Charge.** Draw with the charge pen, or charge the whole plate and erase with the light pen.
+1. **Charge.** Draw with the charge pen, or charge the whole plate and erase with the light pen. The shapes, the rack and the guide are beside the plate.
 2. **Dust.** Hold the puffer over the plate, or dust all of it. The electrode decides whether solid shapes fill in. From 0.7 up, Dust all leaves a solid even: inside a border of 20 cells, no square of 20 by 20 prints less than half the specks of the fullest.
 3. **Print.** Click a stamp and press it, or run off all six as the charge fades. The pull decides how much powder comes across.
 4. **Start again.** Wipe the plate for the next color, or take a new sheet.
 
 Jobs wait their turn, and a key that's held asks for just one. A job keeps the jar, Electrode and Pull that it was asked for with, so you can choose the next ones while it waits or runs. Run off six keeps them for all six stamps, and a pressing goes on the stamp that was marked when it was asked for. The puffer in your hand always has the jar that's chosen now. The plate has the running job's Electrode, or the dial's when there's no job. Your jobs never move the jars or the dials, but while she works they follow her.
 
-With only a keyboard, Tab to the desk, move the tool with the arrows, and hold Space to use it.
+With only a keyboard, Tab to the desk, move the tool with the arrows, and hold Space to use it. A shape is dragged out for as long as Space is held, and leaving the desk cancels it.
 
 The album has pictures to zoom in on and save: the latest 24 sheets, and every older one that's yours. Add `?blank` to the address to start with an empty desk.
 
@@ -34,9 +34,11 @@ Letters are as large as will fit in the box that you drag, and in the middle of 
 Choosing a shape, drawing and laying take over from her. Undo, the guide's switch and removing a stencil don't.
 
 ## Limits
-- Nothing outlasts the page. Once you've done any work, the browser asks before it's closed or reloaded, but a crash loses whatever hasn't been saved.
+- Nothing outlasts the page, not even the rack. Once you've done any work, the browser asks before it's closed or reloaded, but a crash loses whatever hasn't been saved.
 - The album's 24 count the sheet on the desk, as it was when the album was opened.
 - The hint goes by totals, so it doesn't notice if a dusted mark is erased and another of the same size is drawn. It may say "Your turn" over a ghost.
+- The guide leaves out fog, and a print that's nearly as thin.
+- On a phone, the ledger is below the fold.
 - Thin lines and hollow outlines may leave little or no halo.
 
 ## The rules
@@ -48,7 +50,11 @@ All the charge and powder is kept in whole numbers, in one `Workshop` (site/src/
 - **Fixed powder never moves again.** Fixing adds the loose powder to the sheet just as it lies. Nothing changes what's already there, and a finished sheet is handed over as it was.
 - **The figures that are worked out for the ledger** are the true counts for each place, and they balance.
 - **Nothing is forgotten from one call to the next.** Across all that the page calls (`World.accept`, `World.step` and `World.collect_sheets`), no color's count goes down for the jars, the paper or the tray. Fixed powder stays on the desk's sheet or a finished one until that's handed over, and handing over changes nothing in the workshop.
-- **Each move changes only its own part.** Moving a speck keeps its color, charge and grip, and leaves every other speck and every cell alone. Charging a cell leaves every speck and every other cell alone. An input moves no powder, and only changes charge if it's a pen that's down. In a step, powder only leaves a jar for the puffer or a dusting, and only leaves the plate for a pressing or a wipe. Only a pressing adds to the paper, and the plate's charge only changes for charging, drawing, pressing or wiping.
+- **Each move changes only its own part.** Moving a speck keeps its color, charge and grip, and leaves every other speck and every cell alone. Charging a cell leaves every speck and every other cell alone. An input moves no powder, and only changes charge if it's a pen that's down, a shape that's let go, or Undo. In a step, powder only leaves a jar for the puffer or a dusting, and only leaves the plate for a pressing or a wipe. Only a pressing adds to the paper, and the plate's charge only changes for charging, laying, drawing, pressing or wiping.
+- **Undo gives each cell of the plate and of your drawing just what it had before the latest mark,** and moves no powder. Both are remembered as each shape, Charge all or laid stencil begins, and before a pen first changes anything, along with at least the 49 marks before. Only a pen that's been held down can add to a mark. A pressing, a wipe, or any charging or drawing of hers forgets them all. While there's a job, or the desk is hers, Undo does nothing.
+- **Only your own marks add to your drawing.** A pen's mark gives the plate and the drawing the same amount in each cell. In a step, only your Charge all or your stencil changes the drawing, or a wipe that clears it. No pen leaves a mark while the job that's under way is one that changes the plate's charge.
+- **A stencil never changes, and only leaves the rack when you remove it.** A wipe's first step puts the drawing at the front of the rack, unless it's empty or already there.
+- **Laying a stencil raises each cell to the stencil's charge, and lowers none.** Each step does that down to some row and leaves the rest alone, and the last step does every row. The job keeps the picture that it was asked for with.
 - **A stamp never leaves the press with loose powder or charged paper,** however it's interrupted.
 - **A print only goes on the stamp that its pressing names,** whatever has been marked since.
 - **A job keeps the jar and the dials that it was asked for with.** No later input or step changes them, and they're what its puffs, the air and its pressing are given. Your own puffer is given the jar that's chosen. While the desk is yours, no step moves a jar or a dial.
@@ -63,10 +69,13 @@ The proofs stop at the world's edge. They don't say that a step or a job gets an
 These are **only tested**:
 
 - The physics: that specks find edges first, repel each other and cancel the charge that drew them, that a solid is dusted evenly, how much charge the roller lays on the paper, and the halos, fading and ghosts that follow.
+- Which cells a stroke, a shape or a letter covers, which words are refused, and where one stroke's mark ends and the next begins. That a stencil, from first mark to laying, comes out as a replay of your marks would: a slow model checks the plate, the drawing, Undo and the rack after each of a dozen drawn moves.
+- The preview and what cancels it, the rack's pictures and its question, and where and when the guide shows. The world is never told of the guide, and a test prints the same sheet with it on and off.
+- That the plate, Undo, Dust all, Press and Wipe are in sight together at 390 by 800 and 844 by 390, and that Press's tip and the zoom buttons keep clear.
 - That a job's result is the same, speck for speck, whatever is chosen after it's asked for, and that the jars and dials follow her.
 - That a pressing which has begun does end, and that Press names the marked stamp. That she plans from the sheet as it stands and follows her plan, and that each of her pressings takes most of its powder.
 - Which hint is given, on both sides of each threshold below.
-- The controls, by mouse and by keyboard, the tip on Let her print, and the question before the page is left.
+- The controls, by mouse and by keyboard, shapes by touch too, the tip on Let her print, and the question before the page is left.
 - That each sheet gets its own picture, and that the album tries again every two seconds if the browser refuses to make one.
 - That losing the GPU loses no print, count, input or sheet, even in a hidden tab or while a picture is being read back.
 - All that's shown. Page tests read the captions, and look in the picture for the charge, the powder in each place, the tools, the prints and a halo. For one seed, they run the same world as the page. They compare each figure and strip in the ledger with it, look on the desk for each of the opening row's impressions, and look in a saved picture for every one of its specks, and for bare paper where there are none. They also leaf through a full album.
@@ -89,12 +98,13 @@ It's all in site/src.
 
 | Where | What |
 |-|-|
-| rules/ | The workshop and its claims |
+| rules/ | The workshop and its claims, and stencils |
 | physics/ | The pens, the field, the wind, powder in flight, the wiper, the press and the relief of earlier prints |
-| art/ | Her designs, as pen strokes |
+| art/ | Her designs and her alphabet, as pen strokes, and your shapes |
 | studio, jobs, dusting, printmaker, world | The tools, the jobs that use them, whether the plate is dusted, and whose turn it is |
+| drawing, rack | Your drawing, Undo, and the stencils that are kept |
 | scene/ | The shaders. There are no images, and each speck is drawn as a dot of its own |
-| app, session, desk, controls, ledger, captions, album, help | The page |
+| app, session, desk, controls, shapes, stencils, ledger, captions, album, help | The page |
 | shelf | Which pictures the album keeps, and which sheets are waiting for theirs |
 
-The page uses Stet's look, icons, dialog, tooltips, shortcuts and extra/zoomable. The ledger isn't an extra/data_table, since it's five live readings in the top bar, with nothing to sort, filter or select.
+The page uses Stet's look, icons, dialog, tooltips, shortcuts and extra/zoomable. The ledger isn't an extra/data_table, since it's five live readings in the top bar, with nothing to sort, filter or select. Undo isn't extra/undo, since the claims have to name the earlier versions, which that keeps private, and there's no redo. The rack isn't extra/sortable, since its order is fixed.
