@@ -5,7 +5,7 @@ A photocopier, taken apart. A printmaker draws on a plate in electric charge, wa
     stet run     # serves it at http://127.0.0.1:8080, for a browser that has WebGPU
     stet test    # needs Chromium, to look at the page
 
-Left alone, she prints sheet after sheet from eight designs. Touch the plate or a tool, and the desk is yours until you ask her back. She then wipes the plate without asking, and only prints on rows that are blank. A sheet is yours if it has a pressing that you asked for, even on top of one of hers, and she never prints on that: she first puts it in the album and takes a new one. A pressing of hers that ends after you take over doesn't make a sheet yours.
+Left alone, she prints sheet after sheet from eight designs. Touch the plate or a tool, and the desk is yours until you ask her back. She then wipes the plate without asking, and only prints on rows that are blank. A sheet is yours if it has a pressing that you asked for, even on top of one of hers, and she never prints on that: she first puts it in the album and takes a new one. A pressing of hers that ends after you take over doesn't make a sheet yours, and nor does one that you call off.
 
 1. **Charge.** Draw with the charge pen, or charge the whole plate and erase with the light pen. The shapes, the rack and the guide are beside the plate.
 2. **Dust.** Hold the puffer over the plate, or dust all of it. The electrode decides whether solid shapes fill in. From 0.7 up, Dust all leaves a solid even: inside a border of 20 cells, no square of 20 by 20 prints less than half the specks of the fullest.
@@ -17,6 +17,13 @@ Jobs wait their turn, and a key that's held asks for just one. A job keeps the j
 With only a keyboard, Tab to the desk, move the tool with the arrows, and hold Space to use it. A shape is dragged out for as long as Space is held, and leaving the desk cancels it.
 
 The album has pictures to zoom in on and save: the latest 24 sheets, and every older one that's yours. Add `?blank` to the address to start with an empty desk.
+
+## Stopping
+**Stop** ends the job that's running, and drops those that are waiting. Escape does the same whenever the button says Stop, unless it cancels a shape or closes a dialog. It never takes over from her.
+
+**Stop calls off a pressing of yours.** The roller goes no further, and within half a second the stamp is back in its place, without the new print. The line under the title says so meanwhile. The powder that the pressing had drawn off the plate goes in the tray, and the rest stays where it lies. The plate's charge doesn't fade, so you can dust again and press the right stamp. Undo still can't go back past it. A job that you ask for afterward waits until the stamp is back, and stopping again only drops waiting jobs.
+
+**It's too late once the heat has flashed,** about a second and a half into the pressing's two and a half. The print is fixed then, and fixed powder never moves again. So Stop only drops the waiting jobs, and the stamp comes back as usual, with its print. A pressing of hers always runs to its end, even if you take over and then click Stop.
 
 ## Designing a stamp
 **Shapes and letters.** Either pen draws Freehand, a Line, a Box, an Oval or Letters. A box or an oval is outlined at the pen's size, or filled just to where you drag. Dragging shows a preview, and the plate only changes when you let go. Escape cancels it, and so does letting go within a cell of where you began. Whatever is off the plate is cut off.
