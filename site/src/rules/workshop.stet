@@ -39,11 +39,11 @@ pub type Workshop {
   // Only these take from the jars or the earth, so nothing else can hide a loss there.
   claim every method except [puff] { @puffed == old @puffed }
   claim every method except [puff, set_plate_charge, set_paper_charge] { @earth == old @earth }
-  // Powder reaches the paper only by `transfer`.
-  claim every method except [transfer] {
+  // Powder reaches the paper only by `transfer`, and leaves it only by `shed_loose`.
+  claim every method except [transfer, shed_loose] {
     every ink: Ink { @count_on_paper(ink) == (old self).count_on_paper(ink) }
   }
-  claim every method except [transfer, fix] { @loose == old @loose }
+  claim every method except [transfer, fix, shed_loose] { @loose == old @loose }
   claim every method except [fix, finish_sheet] { @sheet == old @sheet }
   // Fixed powder never moves again, until it leaves with its whole sheet.
   claim every method except [finish_sheet] { (old @sheet).is_prefix_of(@sheet) }
@@ -53,11 +53,13 @@ pub type Workshop {
   claim every method except [set_plate_charge] { @plate_charges == old @plate_charges }
   claim every method except [set_paper_charge] { @paper_charges == old @paper_charges }
   claim every method except [land, dislodge, transfer] { @on_plate == old @on_plate }
-  claim every method except [drop_in_tray] { @tray == old @tray }
+  claim every method except [drop_in_tray, shed_loose] { @tray == old @tray }
   claim every method except [puff, drift, land, drop_in_tray, dislodge] { @in_air == old @in_air }
 
-spec fn Workshop.count_on_paper(self, ink: Ink) -> Int {
-  count_of(@loose, ink) + paper.count_on(@sheet, ink) + @album.count(ink)
+spec fn Workshop.count_on_paper(self, ink: Ink) -> Int { count_of(@loose, ink) + @count_fixed(ink) }
+
+spec fn Workshop.count_fixed(self, ink: Ink) -> Int {
+  paper.count_on(@sheet, ink) + @album.count(ink)
 }
 
 spec fn Workshop.charge_on_plate(self) -> Int { @plate_charges.sum() + charge_of(@on_plate) }
@@ -66,13 +68,16 @@ spec fn Workshop.charge_on_paper(self) -> Int {
   @paper_charges.sum() + charge_of(@loose) + paper.charge_on(@sheet) + @album.charge
 }
 
-// No count is ever forgotten: powder doesn't go back to a jar, or leave the tray or the paper. As
-// the books balance, a speck can then only leave the plate or the air for another place.
+// No count is ever forgotten: powder doesn't go back to a jar, or leave the tray. It only leaves
+// the paper for the tray, and never once it's fixed. As the books balance, a speck can then only
+// leave the plate or the air for another place.
 pub spec fn Workshop.follows(self, before: Workshop) -> Bool {
   every ink: Ink {
     @puffed.count(ink) >= before.puffed.count(ink)
       and @tray.count(ink) >= before.tray.count(ink)
-      and @count_on_paper(ink) >= before.count_on_paper(ink)
+      and @count_fixed(ink) >= before.count_fixed(ink)
+      and @count_on_paper(ink) + @tray.count(ink)
+        >= before.count_on_paper(ink) + before.tray.count(ink)
   }
 }
 
@@ -251,6 +256,16 @@ pub fn Workshop.fix(edit self, stamp: Stamp, slip: Slip, asker: Asker) {
   claim @loose.is_empty()
 
   @sheet.push(Impression { stamp, slip, specks: replace(edit @loose, []), asker })
+}
+
+// Powder that hasn't been fixed falls off the paper, into the tray.
+pub fn Workshop.shed_loose(edit self) {
+  claim @loose.is_empty()
+  claim every ink: Ink {
+    @tray.count(ink) == old @tray.count(ink) + count_of(old @loose, ink)
+  }
+
+  @tray.add_all(replace(edit @loose, []))
 }
 
 // Hands over the sheet just as it is, and starts a blank one.

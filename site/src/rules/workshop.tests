@@ -76,3 +76,16 @@ test "a finished sheet has each impression in order, and is still counted" {
     == [(4, Ink.green), (1, Ink.soot)]
   expect workshop.sheet.is_empty() and workshop.album.total() == 2 and workshop.album.charge == -10
 }
+
+test "loose powder is shed into the tray with its charge, and fixed powder stays" {
+  var workshop = Workshop()
+  print_one(edit workshop, 4, :green)
+  printed = copy workshop.sheet
+  put_on_plate(edit workshop, speck_at(0, 0, ink: :blue))
+  put_on_plate(edit workshop, speck_at(1, 0))
+  workshop.transfer()
+  workshop.shed_loose()
+  expect workshop.tray.count(:blue) == 1 and workshop.tray.total() == 1
+  expect workshop.tray.charge == -5 and workshop.loose.is_empty()
+  expect workshop.sheet == printed and workshop.on_plate == [speck_at(1, 0)]
+}
