@@ -62,7 +62,11 @@ view WhoseTurn() {
   <button
     class="turn"
     data-tip={if session.turn == :idle { let_her_print_tip } else { none }}
-    on.click={session.send(if session.turn == :idle { :let_her_work } else { :stop })}
+    on.click={session.send(match session.turn {
+      :hers => :take_over
+      :busy => :stop
+      :idle => :let_her_work
+    })}
   >
     <Icon name={if session.turn == :idle { icons.play } else { icons.hand }}/>
     match session.turn {

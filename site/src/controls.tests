@@ -23,13 +23,14 @@ test "each job's key starts it and explains it, and Stop ends it" {
     expect tab.is_visible("Let her print")
   }
 
-  // A stamp that's in the press has to come out first.
+  // A stamp that's in the press has to go back first.
   tab.press("p")
   wait(400ms)
-  tab.click("Stop")
-  wait(1s)
   expect caption(tab).starts_with("A speck jumps only if")
-  wait(1300ms)
+  tab.click("Stop")
+  wait(200ms)
+  expect tab.is_visible("Stop")
+  wait(300ms)
   expect tab.is_visible("Let her print")
 }
 

@@ -90,3 +90,7 @@ pub const fixed_at: F32 = 0.62
 pub fn heat(progress: F32) -> F32 {
   smoothstep(fixed_at - 0.06, fixed_at, progress) * smoothstep(fixed_at + 0.14, fixed_at, progress)
 }
+
+// A pressing that's called off stays at the point that it had got to, and its stamp takes this many
+// steps to go back.
+pub const steps_to_go_back = 24

@@ -35,8 +35,12 @@ fn Model.undo(edit self) {
   _ = @marks.pop()
 }
 
-fn Model.press(edit self) {
+fn Model.begin_pressing(edit self) {
   for edit mark in @marks { mark.plate_before = none }
+}
+
+fn Model.press(edit self) {
+  @begin_pressing()
   for edit charge in @plate { charge -= (charge + 11) / 12 }
 }
 
@@ -52,6 +56,9 @@ fn Model.wipe(edit self) {
 // With so few places, marks overlap, and drawings come out alike.
 type Place = Int where 0 <= it <= 2
 
+// The heat comes in a pressing's 93rd step.
+type Delay = Int where 1 <= it <= 92
+
 type Step =
   | stroke(Pen, Place)
   | fill(Pen, Place)
@@ -60,6 +67,7 @@ type Step =
   | lay_drawing
   | undo
   | press
+  | call_off(steps: Delay)
   | wipe
   | remove(Place)
 
@@ -99,6 +107,13 @@ fn take_step(edit world: World, edit model: Model, step: Step, flood: [Int]) {
     :press => {
       run(edit world, [:press(0)])
       model.press()
+    }
+    :call_off(steps) => {
+      world.accept(:order([:press(0)]))
+      for _ in 0..steps { world.step() }
+      world.accept(:stop)
+      finish(edit world)
+      model.begin_pressing()
     }
     :wipe => {
       run(edit world, [:wipe])

@@ -37,7 +37,8 @@ const specks_per_waft = 260
 
 // The first of `jobs` is under way, and has had `steps_done` steps. `job_hand` is the tool that
 // it's using, if it has one. `setup` is what's chosen now, for the puffer and the next order. While
-// `is_stroking`, the pen adds to the latest mark.
+// `is_stroking`, the pen adds to the latest mark. Once a pressing is called off, its steps are
+// counted in `steps_back` instead.
 pub type Studio {
   pub readonly workshop: Workshop,
   pub readonly air: Air,
@@ -54,6 +55,7 @@ pub type Studio {
   pub setup: Setup = Setup {},
   is_stroking: Bool = false,
   steps_done: Size = 0,
+  steps_back: Size? = none,
   dice: Dice,
 }
   claim every method { @workshop.follows(old @workshop) }
@@ -242,6 +244,14 @@ pub fn Studio.stop(edit self) {
   }
 }
 
+// Calls off the player's pressing, unless the heat has fixed its print, which can never be moved.
+pub fn Studio.call_off(edit self) {
+  is_players = @pressing is not none and @jobs.first()?.asker == :player
+  if is_players and @progress() < jobs.fixed_at and not @is_called_off() { @steps_back = 0 }
+}
+
+pub fn Studio.is_called_off(self) -> Bool { @steps_back is not none }
+
 // How far the job that's under way has got, from 0 to 1.
 pub fn Studio.progress(self) -> F32 {
   claim 0 <= result <= 1
@@ -310,6 +320,12 @@ fn Studio.advance_job(edit self) {
   }
 
   order = @jobs.first() else return
+  if @steps_back is some(steps) {
+    press.abandon(edit @workshop)
+    if steps + 1 < jobs.steps_to_go_back { @steps_back = steps + 1 } else { @end_job() }
+    return
+  }
+
   from = @progress()
   @steps_done += 1
   @work_on(order, from, @progress())
@@ -324,7 +340,9 @@ pub fn Studio.skip_job(edit self) {
   claim @keeps_prints_of(old self)
 
   order = @jobs.first() else return
-  if order.job is :dust {
+  if @is_called_off() {
+    press.abandon(edit @workshop)
+  } else if order.job is :dust {
     @air.settle(edit @workshop, order.setup.ink, order.setup.electrode)
   } else {
     @work_on(order, @progress(), 1)
@@ -341,7 +359,9 @@ fn Studio.end_job(edit self) {
   @clear_up()
 }
 
-fn Studio.clear_up(edit self) { (@steps_done, @job_hand, @pressing) = (0, none, none) }
+fn Studio.clear_up(edit self) {
+  (@steps_done, @steps_back, @job_hand, @pressing) = (0, none, none, none)
+}
 
 // Takes a job from one stage of its progress to another.
 fn Studio.work_on(edit self, order: Order, from: F32, to: F32) {

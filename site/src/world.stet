@@ -35,7 +35,8 @@ pub type World {
   printmaker: Printmaker,
 }
   claim @studio.is_press_in_order()
-  // However a pressing is interrupted, its powder is fixed before the stamp leaves the press.
+  // However a pressing is interrupted, its powder is fixed or shed before the stamp leaves the
+  // press.
   claim if @studio.pressing is none or @studio.jobs.is_empty() {
     @studio.workshop.is_paper_at_rest()
   }
@@ -182,7 +183,10 @@ pub fn World.accept(edit self, input: Input) {
     :lay_drawing => @studio.order([:lay(@studio.drawing.picture)], asker: :player)
     :remove_stencil(number) => @studio.remove_stencil(number)
     :take_over => {}
-    :stop => @studio.stop()
+    :stop => {
+      @studio.stop()
+      @studio.call_off()
+    }
     :let_her_work => @is_hers = true
   }
 }

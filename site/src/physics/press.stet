@@ -68,3 +68,9 @@ pub fn Pressing.finish(self, edit workshop: Workshop, asker: Asker) {
 
   workshop.fix(@stamp, @slip, asker)
 }
+
+// Earths the paper with no heat, so its powder falls off. The plate is left as it is.
+pub fn abandon(edit workshop: Workshop) {
+  for cell in 0..plate.cell_count { workshop.set_paper_charge(cell, 0) }
+  workshop.shed_loose()
+}
