@@ -43,6 +43,9 @@ pub var figures: Accounts? = none
 const seconds_between_counts = 0.25
 var counted_at = -1.0
 
+// A stamp goes back too quickly for the caption to wait for the next count.
+var was_called_off = false
+
 pub fn show_on(canvas: HTMLCanvasElement) { @screen = canvas }
 
 pub fn send(input: Input) {
@@ -137,7 +140,9 @@ fn report(edit world: World) {
   @turn = world.turn()
   @can_undo = world.can_undo()
   (@drawing, @slots) = (world.studio.drawing.picture, world.studio.rack.slots)
-  if world.studio.time >= @counted_at + seconds_between_counts {
+  is_news = world.studio.is_called_off() != @was_called_off
+  @was_called_off = world.studio.is_called_off()
+  if is_news or world.studio.time >= @counted_at + seconds_between_counts {
     (@figures, @counted_at) = (accounts.of(world.studio.workshop), world.studio.time)
     if @turn != :hers or not world.studio.jobs.is_empty() { @caption = captions.of(world.studio) }
   }

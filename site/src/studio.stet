@@ -252,6 +252,9 @@ pub fn Studio.call_off(edit self) {
 
 pub fn Studio.is_called_off(self) -> Bool { @steps_back is not none }
 
+// How far back the stamp of a pressing that's called off has got, from 0 to 1.
+pub fn Studio.way_back(self) -> F32 { F32(@steps_back else 0) / jobs.steps_to_go_back }
+
 // How far the job that's under way has got, from 0 to 1.
 pub fn Studio.progress(self) -> F32 {
   claim 0 <= result <= 1

@@ -43,9 +43,9 @@ pub fn draw_wiper(edit pass: RenderPass, progress: F32, pixel: F32) {
 }
 
 // The roller fades in at the top of the plate, and out at the bottom.
-pub fn draw_roller(edit pass: RenderPass, travel: F32, pixel: F32) {
+pub fn draw_roller(edit pass: RenderPass, travel: F32, solidity: F32, pixel: F32) {
   roller = bar(travel * plate_size.y, 17)
-  opacity = smoothstep(0, 0.04, travel) * smoothstep(1, 0.96, travel)
+  opacity = smoothstep(0, 0.04, travel) * smoothstep(1, 0.96, travel) * solidity
   paint(edit pass, roller.grown(8), at => {
     is_axle = abs(at.x - roller.center.x) > plate_size.x / 2 + 4
     rod(roller, if is_axle { steel } else { rubber }, at, pixel) * opacity

@@ -112,13 +112,16 @@ fn Scene.draw_pressing(
   layout: Layout,
 ) {
   progress = studio.progress()
+
+  // If it's called off, the stamp slides back from where it is, and the roller and the heat fade.
+  staying = smoothstep(1, 0, studio.way_back())
   in_press = Rect { center: plate_rect.center - slip_in_cells(pressing.slip), size: stamp_size }
-  place = stamp_in(layout.sheet, pressing.stamp).mix(in_press, jobs.stamp_lift(progress))
+  place = stamp_in(layout.sheet, pressing.stamp).mix(in_press, jobs.stamp_lift(progress) * staying)
   sheet.draw_lifted(edit pass, @prints, pressing.stamp, place, layout.pixel)
   specks.draw_landed(edit pass, studio.workshop.loose)
-  bars.draw_roller(edit pass, jobs.roller_travel(progress), layout.pixel)
+  bars.draw_roller(edit pass, jobs.roller_travel(progress), staying, layout.pixel)
 
-  flash = rgb(1, 0.42, 0.1) * (jobs.heat(progress) * 0.5)
+  flash = rgb(1, 0.42, 0.1) * (jobs.heat(progress) * staying * 0.5)
   paint(
     edit pass,
     place.grown(40),
