@@ -1,4 +1,5 @@
 // The page: the desk, and the controls around it.
+import browser
 import icons { Icon }
 import widgets/dialog
 import widgets/shortcuts
@@ -29,10 +30,10 @@ view Page() {
 
   <main
     class="dark"
+    on.mount={window.on_keydown(key => hear_escape(key), capture: true)}
     on.keydown={
       // A job can't be undone and there's no redo, so a key that's held does its work once.
       if event.repeat { return }
-      if event.key == "Escape" { desk.cancel_drag() }
       if @keys.press(event, controls.all_shortcuts) is some(command) { controls.run(command) }
     }
   >
@@ -51,6 +52,18 @@ view Page() {
     <dialog.ConfirmDialog/>
     <tooltips.Tooltips/>
   </main>
+}
+
+// A tooltip that's showing would keep Escape from the page, so this hears it on its way down. That's
+// before a dialog has closed for it.
+fn hear_escape(key: KeyboardEvent) {
+  if key.key != "Escape" or key.repeat or key.is_composing { return }
+  if not Window.find("dialog[open]", "open").is_empty() { return }
+  if desk.is_dragging {
+    desk.cancel_drag()
+  } else if session.turn == :busy {
+    session.send(:stop)
+  }
 }
 
 const let_her_print_tip = "She wipes the plate and prints on a blank row. "

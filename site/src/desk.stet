@@ -20,8 +20,10 @@ var drag = Drag.idle
 // What would be drawn if the tool were let go now.
 pub live dragged = figure_of(@drag)
 
+pub live is_dragging = @drag is :held(_, _)
+
 pub fn cancel_drag() {
-  if @drag is :held(_, _) { @drag = :canceled }
+  if @is_dragging { @drag = :canceled }
 }
 
 // A hand is never quite still, so less than a cell doesn't count as moving.

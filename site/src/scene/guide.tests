@@ -1,5 +1,8 @@
 import test_tabs { BrowserTab, TestColor, css, wait }
-import ../helpers { FixedSeed, color_at, drag, glows, open_studio, redraw, restart_gpu }
+import ../helpers {
+  FixedSeed, color_at, drag, glows, is_bare_plate, is_paper, on_stamp, open_studio, redraw,
+  restart_gpu,
+}
 import ../session { Seeds }
 
 with test_tabs, Seeds = FixedSeed { seed: 7 }
@@ -59,6 +62,25 @@ test "the guide shows the marked stamp's print where it lies, unless it's off or
   expect not shows_guide(tab)
   tab.click("Take over")
   expect shows_guide(tab)
+}
+
+test "a color that Escape calls off is neither on the stamp nor in the guide" {
+  set_time_limit(10m)
+  tab = print_blue_bar()
+  for button in ["Charge all", "Yellow", "Dust all", "Press"] { tab.click(button) }
+  wait(5650ms)
+  tab.press("escape")
+  wait(100ms)
+  expect tab.has_text(css("hgroup"), "was called off")
+
+  // The plate has to be clean for the guide to be seen.
+  for _ in 0..3 { tab.click("Wipe") }
+  wait(8s)
+  restart_gpu(tab)
+  expect tab.attribute(css(".ledger > div:nth-child(3) .ink-yellow"), "style") == "flex-grow: 0;"
+  expect shows_guide(tab) and shows_guide(tab, at: vec2(78, 83))
+  expect strip_at(tab, vec2(78, 40)).all(is_bare_plate)
+  expect is_paper(color_at(tab, on_stamp(0, 0, vec2(78, 40))))
 }
 
 // The ledger and the album's picture, after a second color has gone on over the bar.
