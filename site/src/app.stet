@@ -54,16 +54,12 @@ view Page() {
   </main>
 }
 
-// A tooltip that's showing would keep Escape from the page, so this hears it on its way down. That's
-// before a dialog has closed for it.
+// A tooltip that's showing would keep Escape from the page, so this hears it on its way down.
+// That's before a dialog has closed for it.
 fn hear_escape(key: KeyboardEvent) {
   if key.key != "Escape" or key.repeat or key.is_composing { return }
   if not Window.find("dialog[open]", "open").is_empty() { return }
-  if desk.is_dragging {
-    desk.cancel_drag()
-  } else if session.turn == :busy {
-    session.send(:stop)
-  }
+  if desk.is_dragging { desk.cancel_drag() } else if session.turn == :busy { session.send(:stop) }
 }
 
 const let_her_print_tip = "She wipes the plate and prints on a blank row. "

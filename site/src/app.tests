@@ -325,7 +325,7 @@ test "the guide explains the flaws, and lists the keys" {
   tab.click("How it works")
   expect tab.has_text(css("dialog"), "Hollow centers")
     and tab.has_text(css("dialog"), "Run off six")
-  for topic in ["Shapes and letters.", "Undo.", "The rack.", "The guide."] {
+  for topic in ["calls off a pressing", "Shapes and letters.", "Undo.", "The rack.", "The guide."] {
     expect tab.has_text(css("dialog"), topic)
   }
 

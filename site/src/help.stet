@@ -46,12 +46,23 @@ pub view Help() {
               "One wipe leaves trapped charge and stubborn specks. Wipe twice for a clean start."
             </li>
           </ul>
+          <Stopping/>
           <Designing/>
         </div>
         <shortcuts.Sheet commands={controls.all_shortcuts}/>
       </div>
     </dialog.Dialog>
   }
+}
+
+view Stopping() {
+  <h3>"The wrong stamp?"</h3>
+  <p>
+    "Stop, or Escape, calls off a pressing of yours, and drops any other jobs. The stamp goes back "
+    "as it was, and the powder that it had taken goes in the tray. The plate keeps its charge, so "
+    "dust it again and press the right one. Once the heat has flashed, the print is fixed, and "
+    "it's too late. A pressing of hers always runs to its end."
+  </p>
 }
 
 view Designing() {
