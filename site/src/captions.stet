@@ -11,7 +11,8 @@ pub fn of(studio: Studio) -> Text {
     :draw(_) => "One pen lays charge down, and the other's light drains it away."
     :set_up(_) | :move_to(_) | :dust =>
       "Specks rush to the edges first, and cancel the charge that drew them."
-    :press(_) if studio.is_called_off() => "The pressing was called off, and the stamp goes back as it was."
+    :press(_) if studio.is_called_off() =>
+      "The pressing was called off, and the stamp goes back as it was."
     :press(_) => "A speck jumps only if the paper's pull beats the plate's hold."
     :wipe => "A wipe never gets it all, and what's left prints as a ghost."
     :admire | :new_sheet => "This sheet goes in the album."

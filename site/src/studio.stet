@@ -62,6 +62,45 @@ pub type Studio {
   claim if @is_stroking {
     @player_hand is some(Hand { is_down: true, .. }) and not @drawing.earlier.is_empty()
   }
+  // Only a pressing of the player's is ever called off, and Undo can't go back past it.
+  claim if @steps_back is some(steps) {
+    @pressing is not none
+      and @jobs.first() is some(Order { job: :press(_), asker: :player, .. })
+      and @drawing.earlier.is_empty()
+      and steps < jobs.steps_to_go_back
+  }
+
+// A pressing of the player's has begun, and the heat hasn't come.
+pub spec fn Studio.can_call_off(self) -> Bool {
+  @pressing is not none
+    and @jobs.first() is some(Order { job: :press(_), asker: :player, .. })
+    and @progress() < jobs.fixed_at
+}
+
+// The most steps that a called-off stamp may still take to get back.
+pub spec fn Studio.steps_left(self) -> Int { jobs.steps_to_go_back - (@steps_back else 0) }
+
+// One step of a pressing that's been called off. It prints nothing and takes no more off the plate,
+// whose charge doesn't fade. It then either ends, or is a step nearer to that, with the roller
+// where it was.
+pub spec fn Studio.has_backed_out(self, before: Studio) -> Bool {
+  (now, was) = (@workshop, before.workshop)
+  is_nearer = if @is_called_off() {
+    @jobs.size == before.jobs.size
+      and @steps_left() == before.steps_left() - 1
+      and @progress() == before.progress()
+  } else {
+    @jobs.size == before.jobs.size - 1 and @pressing is none
+  }
+
+  is_nearer
+    and now.sheet == was.sheet
+    and now.is_paper_at_rest()
+    and now.plate_charges == was.plate_charges
+    and was.on_plate.is_prefix_of(now.on_plate)
+    and @drawing == before.drawing
+    and @rack == before.rack
+}
 
 // The paper only has loose powder or charge during a pressing, and until the heat has fixed it.
 // The stamp in the press is the one that its job is for.
@@ -69,6 +108,7 @@ pub spec fn Studio.is_press_in_order(self) -> Bool {
   pressing = @pressing else return @workshop.is_paper_at_rest()
   @job() is some(:press(stamp))
     and stamp == pressing.stamp
+    and @drawing.earlier.is_empty()
     and (@progress() < jobs.fixed_at or @workshop.is_paper_at_rest())
 }
 
@@ -222,7 +262,15 @@ pub fn Studio.order(edit self, more: [Job], asker: Asker = :player) {
   }
 
   var setup = @setup
-  for job in more {
+  for done, job in more {
+    invariant if more.all(one => one is not :set_up(_)) {
+      identical(setup, @setup)
+        and identical(
+          @jobs,
+          old @jobs + more[..done].map(one => Order { job: one, setup: @setup, asker }),
+        )
+    }
+
     if job is :set_up(planned) { setup = planned }
     @jobs.push(Order { job, setup, asker })
   }
@@ -246,6 +294,8 @@ pub fn Studio.stop(edit self) {
 
 // Calls off the player's pressing, unless the heat has fixed its print, which can never be moved.
 pub fn Studio.call_off(edit self) {
+  proved require @is_press_in_order()
+
   is_players = @pressing is not none and @jobs.first()?.asker == :player
   if is_players and @progress() < jobs.fixed_at and not @is_called_off() { @steps_back = 0 }
 }
@@ -270,6 +320,15 @@ pub fn Studio.step(edit self) {
 
   claim @keeps_prints_of(old self)
   claim @did_no_more_than(old @job() else :admire, old self)
+
+  claim if old @is_called_off() {
+    @has_backed_out(old self)
+  } else {
+    not @is_called_off() and @workshop.keeps_paper_of(old @workshop)
+  }
+
+  // While a pressing can be called off, it has printed nothing.
+  claim if @can_call_off() { @workshop.sheet == old @workshop.sheet }
 
   claim if (old @jobs).first() is some(order) {
     @kept_drawing_for(order, old @progress() == 0, old self)
@@ -311,6 +370,7 @@ pub fn Studio.step(edit self) {
 }
 
 fn Studio.advance_job(edit self) {
+  claim if @can_call_off() { @workshop.sheet == old @workshop.sheet }
   claim @keeps_prints_of(old self)
   claim @did_no_more_than(old @job() else :admire, old self)
   claim if (old self).is_press_in_order() {
@@ -358,8 +418,8 @@ pub fn Studio.skip_job(edit self) {
 }
 
 fn Studio.end_job(edit self) {
-  if @jobs.remove(0).job is :dust { @dusting = Dusting.of(@workshop) }
   @clear_up()
+  if @jobs.remove(0).job is :dust { @dusting = Dusting.of(@workshop) }
 }
 
 fn Studio.clear_up(edit self) {
@@ -368,6 +428,7 @@ fn Studio.clear_up(edit self) {
 
 // Takes a job from one stage of its progress to another.
 fn Studio.work_on(edit self, order: Order, from: F32, to: F32) {
+  proved require not @is_called_off()
   claim @keeps_prints_of(old self)
   claim @did_no_more_than(order.job, old self)
   claim @kept_drawing_for(order, from == 0, old self)

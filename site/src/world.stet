@@ -40,6 +40,12 @@ pub type World {
   claim if @studio.pressing is none or @studio.jobs.is_empty() {
     @studio.workshop.is_paper_at_rest()
   }
+  // A stamp that's called off has no new print, and is back in half a second, which is 30 steps.
+  claim if @studio.is_called_off() { @studio.can_call_off() and 0 < @studio.steps_left() <= 30 }
+  // A pressing prints nothing for as long as it can be called off.
+  claim every method {
+    if @studio.can_call_off() { @studio.workshop.sheet == old @studio.workshop.sheet }
+  }
   // Whatever the page calls, the counts are carried on, and fixed powder stays where it is until
   // its sheet is handed over.
   claim every method { @studio.workshop.follows(old @studio.workshop) }
@@ -165,6 +171,15 @@ pub fn World.accept(edit self, input: Input) {
     identical(@studio.jobs, kept)
   }
 
+  // Stop calls off any pressing of the player's that the heat hasn't fixed, and nothing else does.
+  // No input moves the roller, or delays a stamp that's going back.
+  claim @studio.is_called_off()
+    == (old @studio.is_called_off() or (input is :stop and (old @studio).can_call_off()))
+  claim if old @studio.pressing is not none {
+    @studio.progress() == old @studio.progress()
+      and @studio.steps_left() == (old @studio).steps_left()
+  }
+
   // Only the player's own choosing moves a jar, a dial or the mark.
   claim identical(@studio.setup, if input is :set_up(chosen) { chosen } else { old @studio.setup })
 
@@ -222,6 +237,13 @@ pub fn World.step(edit self) {
 
   spec job = old @studio.job() else (if old @is_hers { her_next } else { Job.admire })
   claim @studio.did_no_more_than(job, old @studio)
+
+  // A pressing that's called off leaves no print, and nothing else takes powder off the paper.
+  claim if old @studio.is_called_off() {
+    @studio.has_backed_out(old @studio)
+  } else {
+    not @studio.is_called_off() and @studio.workshop.keeps_paper_of(old @studio.workshop)
+  }
 
   // Nothing of hers gets into the player's drawing, and nor does any fading or ghost.
   claim old @studio.jobs.first() is some(Order { job: :charge_plate | :lay(_), asker: :player, .. })

@@ -71,6 +71,8 @@ pub fn Pressing.finish(self, edit workshop: Workshop, asker: Asker) {
 
 // Earths the paper with no heat, so its powder falls off. The plate is left as it is.
 pub fn abandon(edit workshop: Workshop) {
+  claim workshop.is_paper_at_rest()
+
   for cell in 0..plate.cell_count { workshop.set_paper_charge(cell, 0) }
   workshop.shed_loose()
 }

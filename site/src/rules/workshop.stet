@@ -81,6 +81,11 @@ pub spec fn Workshop.follows(self, before: Workshop) -> Bool {
   }
 }
 
+// No powder has left the paper, not even any that's loose.
+pub spec fn Workshop.keeps_paper_of(self, before: Workshop) -> Bool {
+  every ink: Ink { @count_on_paper(ink) >= before.count_on_paper(ink) }
+}
+
 pub spec fn Workshop.differs_only_in_plate_charge(self, before: Workshop) -> Bool {
   @on_plate == before.on_plate
     and @in_air == before.in_air
