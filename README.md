@@ -5,6 +5,8 @@ A photocopier, taken apart. A printmaker draws on a plate in electric charge, wa
     stet run     # serves it at http://127.0.0.1:8080, for a browser that has WebGPU
     stet test    # needs Chromium, to look at the page
 
+**An open question for the owner:** should Stop still work after the heat has flashed? It doesn't, since fixed powder never moves again (see Stopping). The heat would have to come later in the pressing, which would change how every pressing looks.
+
 Left alone, she prints sheet after sheet from eight designs. Touch the plate or a tool, and the desk is yours until you ask her back. She then wipes the plate without asking, and only prints on rows that are blank. A sheet is yours if it has a pressing that you asked for, even on top of one of hers, and she never prints on that: she first puts it in the album and takes a new one. A pressing of hers that ends after you take over doesn't make a sheet yours, and nor does one that you call off.
 
 1. **Charge.** Draw with the charge pen, or charge the whole plate and erase with the light pen. The shapes, the rack and the guide are beside the plate.
@@ -43,7 +45,7 @@ Choosing a shape, drawing and laying take over from her. Undo, the guide's switc
 ## Limits
 - Nothing outlasts the page, not even the rack. Once you've done any work, the browser asks before it's closed or reloaded, but a crash loses whatever hasn't been saved.
 - The album's 24 count the sheet on the desk, as it was when the album was opened.
-- The hint goes by totals, so it doesn't notice if a dusted mark is erased and another of the same size is drawn. It may say "Your turn" over a ghost.
+- The hint goes by totals, so it doesn't notice if a dusted mark is erased and another of the same size is drawn. It may say "Your turn" over a ghost, or say to press when a called-off pressing has taken part of the powder.
 - The guide leaves out fog, and a print that's nearly as thin.
 - On a phone, the ledger is below the fold.
 - Thin lines and hollow outlines may leave little or no halo.
@@ -56,13 +58,15 @@ All the charge and powder is kept in whole numbers, in one `Workshop` (site/src/
 - **A speck transfers only when the paper's pull beats the plate's hold,** and a transfer takes every speck for which it does. The pull is the speck's charge times the paper's at that cell. The hold is its charge times the plate's, plus its own grip. Powder has no other way onto paper, and paper that's nowhere charged more than the plate takes none.
 - **Fixed powder never moves again.** Fixing adds the loose powder to the sheet just as it lies. Nothing changes what's already there, and a finished sheet is handed over as it was.
 - **The figures that are worked out for the ledger** are the true counts for each place, and they balance.
-- **Nothing is forgotten from one call to the next.** Across all that the page calls (`World.accept`, `World.step` and `World.collect_sheets`), no color's count goes down for the jars, the paper or the tray. Fixed powder stays on the desk's sheet or a finished one until that's handed over, and handing over changes nothing in the workshop.
+- **Nothing is forgotten from one call to the next.** Across all that the page calls (`World.accept`, `World.step` and `World.collect_sheets`), no color's count goes down for the jars, the tray or the fixed powder. Loose powder only leaves the paper when a pressing has been called off, and then for the tray. Fixed powder stays on the desk's sheet or a finished one until that's handed over, and handing over changes nothing in the workshop.
 - **Each move changes only its own part.** Moving a speck keeps its color, charge and grip, and leaves every other speck and every cell alone. Charging a cell leaves every speck and every other cell alone. An input moves no powder, and only changes charge if it's a pen that's down, a shape that's let go, or Undo. In a step, powder only leaves a jar for the puffer or a dusting, and only leaves the plate for a pressing or a wipe. Only a pressing adds to the paper, and the plate's charge only changes for charging, laying, drawing, pressing or wiping.
 - **Undo gives each cell of the plate and of your drawing just what it had before the latest mark,** and moves no powder. Both are remembered as each shape, Charge all or laid stencil begins, and before a pen first changes anything, along with at least the 49 marks before. Only a pen that's been held down can add to a mark. A pressing, a wipe, or any charging or drawing of hers forgets them all. While there's a job, or the desk is hers, Undo does nothing.
 - **Only your own marks add to your drawing.** A pen's mark gives the plate and the drawing the same amount in each cell. In a step, only your Charge all or your stencil changes the drawing, or a wipe that clears it. No pen leaves a mark while the job that's under way is one that changes the plate's charge.
 - **A stencil never changes, and only leaves the rack when you remove it.** A wipe's first step puts the drawing at the front of the rack, unless it's empty or already there.
 - **Laying a stencil raises each cell to the stencil's charge, and lowers none.** Each step does that down to some row and leaves the rest alone, and the last step does every row. The job keeps the picture that it was asked for with.
 - **A stamp never leaves the press with loose powder or charged paper,** however it's interrupted.
+- **Stop calls off a pressing of yours just when it has begun and hasn't reached the heat.** Nothing else calls one off, and hers never is. Until the heat, a pressing has printed nothing.
+- **A pressing that's called off changes no stamp, nor your drawing or the rack.** It gets no further, its powder goes in the tray, every other speck on the plate stays, and no cell's charge changes. It ends within 30 steps, which is half a second, whatever you do meanwhile, and Undo can't go back past it.
 - **A print only goes on the stamp that its pressing names,** whatever has been marked since.
 - **A job keeps the jar and the dials that it was asked for with.** No later input or step changes them, and they're what its puffs, the air and its pressing are given. Your own puffer is given the jar that's chosen. While the desk is yours, no step moves a jar or a dial.
 - **Once you touch the plate or a tool, she doesn't take the desk back** until she's asked. That drops all her jobs, apart from a pressing that has begun. No input but that or Stop drops a job.
@@ -71,7 +75,7 @@ All the charge and powder is kept in whole numbers, in one `Workshop` (site/src/
 - **Her plan for a sheet presses only rows that are blank,** and takes a new sheet just when none is, or the sheet is yours. For a sheet of yours, that's all that it does.
 - **The album keeps the 24 pictures that were added last, and any older one that's labeled as yours,** with one for each sheet. A sheet gets that label just when it has a pressing of yours. Each finished sheet is passed to it, and waits there until it's exchanged for a picture. Each of a sheet's impressions is passed on to be drawn, however many there are.
 
-The proofs stop at the world's edge. They don't say that a step or a job gets anything done, that the page makes the right input or never puts back an older copy of the world, or what a view or a shader draws. Most are about calls that return. Many indexes and sums in the physics are **checked at run time**, and if one failed, the world would stop.
+The proofs stop at the world's edge. They mostly don't say that a step or a job gets anything done, that the page makes the right input or never puts back an older copy of the world, or what a view or a shader draws. Most are about calls that return. Many indexes and sums in the physics are **checked at run time**, and if one failed, the world would stop.
 
 These are **only tested**:
 
@@ -80,7 +84,8 @@ These are **only tested**:
 - The preview and what cancels it, the rack's pictures and its question, and where and when the guide shows. The world is never told of the guide, and a test prints the same sheet with it on and off.
 - That the plate, Undo, Dust all, Press and Wipe are in sight together at 390 by 800 and 844 by 390, and that Press's tip and the zoom buttons keep clear.
 - That a job's result is the same, speck for speck, whatever is chosen after it's asked for, and that the jars and dials follow her.
-- That a pressing which has begun does end, and that Press names the marked stamp. That she plans from the sheet as it stands and follows her plan, and that each of her pressings takes most of its powder.
+- That a pressing which isn't called off prints as it did before one could be, for one dusted bar, and that Stop changes nothing in it at any step after the heat. The stamp's slide back, the line that says so, and all that Escape does.
+- That a pressing which isn't called off does end, and that Press names the marked stamp. That she plans from the sheet as it stands and follows her plan, and that each of her pressings takes most of its powder.
 - Which hint is given, on both sides of each threshold below.
 - The controls, by mouse and by keyboard, shapes by touch too, the tip on Let her print, and the question before the page is left.
 - That each sheet gets its own picture, and that the album tries again every two seconds if the browser refuses to make one.
@@ -114,4 +119,4 @@ It's all in site/src.
 | app, session, desk, controls, shapes, stencils, ledger, captions, album, help | The page |
 | shelf | Which pictures the album keeps, and which sheets are waiting for theirs |
 
-The page uses Stet's look, icons, dialog, tooltips, shortcuts and extra/zoomable. The ledger isn't an extra/data_table, since it's five live readings in the top bar, with nothing to sort, filter or select. Undo isn't extra/undo, since the claims have to name the earlier versions, which that keeps private, and there's no redo. The rack isn't extra/sortable, since its order is fixed.
+The page uses Stet's look, icons, dialog, tooltips, shortcuts and extra/zoomable. The ledger isn't an extra/data_table, since it's five live readings in the top bar, with nothing to sort, filter or select. Undo isn't extra/undo, since the claims have to name the earlier versions, which that keeps private, and there's no redo. The rack isn't extra/sortable, since its order is fixed. Escape isn't one of the shortcuts, since a tooltip that's showing would keep it from them.
