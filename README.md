@@ -51,31 +51,46 @@ Choosing a shape, drawing and laying take over from her. Undo, the guide's switc
 - Thin lines and hollow outlines may leave little or no halo.
 
 ## The rules
-All the charge and powder is kept in whole numbers, in one `Workshop` (site/src/rules/workshop.stet). Other modules can't write its fields, and the page only ever makes one. These are **proved**:
+All the charge and powder is kept in whole numbers, in one `Workshop` (site/src/rules/workshop.stet). Other modules can't write its fields, and the page only ever makes one. The page passes on each thing that you do as an *input*, and moves the world along in *steps*, 60 to a second if the browser keeps up. Powder on paper is *loose* until the heat fixes it.
+
+These are **proved** of the powder and the charge:
 
 - **Powder is counted exactly.** For each color, the specks on the plate, in the air, on paper and in the tray add up to those that have left its jar. Paper includes the finished sheets.
 - **Charge is counted exactly.** The charge on the plate, in the air, on paper and in the tray adds up to just what has been taken from the earth. The earth's only changes when a speck leaves a jar, or when a cell of the plate or the paper is charged or drained.
-- **A speck transfers only when the paper's pull beats the plate's hold,** and a transfer takes every speck for which it does. The pull is the speck's charge times the paper's at that cell. The hold is its charge times the plate's, plus its own grip. Powder has no other way onto paper, and paper that's nowhere charged more than the plate takes none.
-- **Fixed powder never moves again.** Fixing adds the loose powder to the sheet just as it lies. Nothing changes what's already there, and a finished sheet is handed over as it was.
 - **The figures that are worked out for the ledger** are the true counts for each place, and they balance.
-- **Nothing is forgotten from one call to the next.** Across all that the page calls (`World.accept`, `World.step` and `World.collect_sheets`), no color's count goes down for the jars, the tray or the fixed powder. Loose powder only leaves the paper when a pressing has been called off, and then for the tray. Fixed powder stays on the desk's sheet or a finished one until that's handed over, and handing over changes nothing in the workshop.
-- **Each move changes only its own part.** Moving a speck keeps its color, charge and grip, and leaves every other speck and every cell alone. Charging a cell leaves every speck and every other cell alone. An input moves no powder, and only changes charge if it's a pen that's down, a shape that's let go, or Undo. In a step, powder only leaves a jar for the puffer or a dusting, and only leaves the plate for a pressing or a wipe. Only a pressing adds to the paper, and the plate's charge only changes for charging, laying, drawing, pressing or wiping.
-- **Undo gives each cell of the plate and of your drawing just what it had before the latest mark,** and moves no powder. Both are remembered as each shape, Charge all or laid stencil begins, and before a pen first changes anything, along with at least the 49 marks before. Only a pen that's been held down can add to a mark. A pressing, a wipe, or any charging or drawing of hers forgets them all. While there's a job, or the desk is hers, Undo does nothing.
-- **Only your own marks add to your drawing.** A pen's mark gives the plate and the drawing the same amount in each cell. In a step, only your Charge all or your stencil changes the drawing, or a wipe that clears it. No pen leaves a mark while the job that's under way is one that changes the plate's charge.
-- **A stencil never changes, and only leaves the rack when you remove it.** A wipe's first step puts the drawing at the front of the rack, unless it's empty or already there.
-- **Laying a stencil raises each cell to the stencil's charge, and lowers none.** Each step does that down to some row and leaves the rest alone, and the last step does every row. The job keeps the picture that it was asked for with.
-- **A stamp never leaves the press with loose powder or charged paper,** however it's interrupted.
-- **Stop calls off a pressing of yours just when it has begun and hasn't reached the heat.** Nothing else calls one off, and hers never is. Until the heat, a pressing has printed nothing.
-- **A pressing that's called off changes no stamp, nor your drawing or the rack.** It gets no further, its powder goes in the tray, every other speck on the plate stays, and no cell's charge changes. It ends within 30 steps, which is half a second, whatever you do meanwhile, and Undo can't go back past it.
-- **A print only goes on the stamp that its pressing names,** whatever has been marked since.
-- **A job keeps the jar and the dials that it was asked for with.** No later input or step changes them, and they're what its puffs, the air and its pressing are given. Your own puffer is given the jar that's chosen. While the desk is yours, no step moves a jar or a dial.
-- **Once you touch the plate or a tool, she doesn't take the desk back** until she's asked. That drops all her jobs, apart from a pressing that has begun. No input but that or Stop drops a job.
-- **Each frame gives the world all the inputs that are waiting,** with a GPU or without.
-- **She never prints on a sheet that has a pressing of yours.** Each print is marked with who asked for it, whoever has the desk when it ends.
-- **Her plan for a sheet presses only rows that are blank,** and takes a new sheet just when none is, or the sheet is yours. For a sheet of yours, that's all that it does.
-- **The album keeps the 24 pictures that were added last, and any older one that's labeled as yours,** with one for each sheet. A sheet gets that label just when it has a pressing of yours. Each finished sheet is passed to it, and waits there until it's exchanged for a picture. Each of a sheet's impressions is passed on to be drawn, however many there are.
+- **No count is ever forgotten.** Powder never goes back to a jar, or leaves the tray. Loose powder only leaves the paper when a pressing is called off, and then for the tray.
+- **A speck transfers only when the paper's pull beats the plate's hold,** and a transfer takes every speck for which it does. The pull is the speck's charge times the paper's at that cell. The hold is its charge times the plate's, plus its own grip. Powder has no other way onto paper, and paper that's nowhere charged more than the plate takes none.
+- **Fixed powder never moves again.** Fixing adds the loose powder to the sheet just as it lies. Nothing changes what's already there, and a finished sheet goes to the album as it was.
+- **A speck that moves keeps its color, charge and grip.** Moving it, or charging a cell, changes no other speck or cell.
+- **Each tool and job changes only its own part.** Powder only leaves a jar for the puffer or a dusting, and only leaves the plate for a pressing or a wipe. Only a pressing adds to the paper. The plate's charge only changes for a pen, Undo, Charge all, a stencil, a pressing or a wipe.
 
-The proofs stop at the world's edge. They mostly don't say that a step or a job gets anything done, that the page makes the right input or never puts back an older copy of the world, or what a view or a shader draws. Most are about calls that return. Many indexes and sums in the physics are **checked at run time**, and if one failed, the world would stop.
+These are **proved** of your drawing:
+
+- **Undo gives each cell of the plate and of your drawing just what it had before the latest mark,** and moves no powder. It remembers 50 marks. Each shape, Charge all or laid stencil is a new mark, and only a pen that's still held down can add to one. A pressing, a wipe, or any charging or drawing of hers forgets them all. While there's a job, or the desk is hers, Undo does nothing.
+- **Only your own marks add to your drawing.** Apart from those and Undo, only a wipe changes it, by clearing it. A pen gives the plate and the drawing the same amount in each cell, and leaves no mark while a job is changing the plate's charge.
+- **A stencil never changes, and only leaves the rack when you remove it.** As a wipe begins, it puts the drawing at the front of the rack, unless that's empty or already there.
+- **Laying a stencil raises each cell to the stencil's charge, and lowers none.** It works from the top down, and has done every row if it runs to its end. The job keeps the picture that it was asked for with.
+
+These are **proved** of jobs and pressings:
+
+- **A job keeps the jar and the dials that it was asked for with,** whatever you choose later. Your own puffer is given the jar that's chosen now. While the desk is yours, only you move a jar or a dial.
+- **A job is only dropped by Stop, or when you take over from her.**
+- **A print only goes on the stamp that its pressing names,** whatever has been marked since.
+- **A stamp never leaves the press with loose powder or charged paper,** however it's interrupted.
+- **Stop calls off a pressing of yours just when it has begun and hasn't reached the heat.** Nothing else calls one off, and hers never is. How soon the heat comes is only tested.
+- **A pressing that's called off changes no stamp, nor your drawing or the rack.** It gets no further, and its loose powder goes in the tray. It ends within 30 steps, whatever you do meanwhile, and Undo can't go back past it.
+- **Once it's called off, a pressing takes no more powder or charge from the plate.** It's only tested that it took no charge before that, and no powder but what went to the paper.
+- **Each frame gives the world all the inputs that are waiting,** with a GPU or without.
+
+These are **proved** of the printmaker and the album:
+
+- **Once you touch the plate or a tool, she doesn't take the desk back** until she's asked. Taking over drops all her jobs, apart from a pressing that has begun.
+- **She never prints on a sheet that has a pressing of yours.** Each print is marked with who asked for it, whoever has the desk when it ends.
+- **She only plans to press rows that are blank.** She plans a new sheet just when no row is blank, or the sheet is yours. With yours, she plans nothing else first.
+- **Each finished sheet goes to the album,** and waits there until it has a picture. All its prints are passed on to be drawn, however many there are.
+- **The album keeps the 24 pictures that were added last, and any older one of a sheet that has a pressing of yours.** A picture replaces any other with the same sheet number, and it's only tested that no two sheets share one. It isn't proved that the picture of the desk's sheet is up to date, and it isn't while the GPU is lost (see REVIEWS.md).
+
+The proofs leave out what's drawn on the screen, and how long anything takes by the clock. They don't say that a click or a key becomes the right input, or that the page never puts back an older copy of the world. They mostly don't say that a job gets its work done, or that the world keeps running: many indexes and sums in the physics are **checked at run time**, and if one failed, the world would stop.
 
 These are **only tested**:
 
@@ -84,7 +99,7 @@ These are **only tested**:
 - The preview and what cancels it, the rack's pictures and its question, and where and when the guide shows. The world is never told of the guide, and a test prints the same sheet with it on and off.
 - That the plate, Undo, Dust all, Press and Wipe are in sight together at 390 by 800 and 844 by 390, and that Press's tip and the zoom buttons keep clear.
 - That a job's result is the same, speck for speck, whatever is chosen after it's asked for, and that the jars and dials follow her.
-- That a pressing which isn't called off prints as it did before one could be, for one dusted bar, and that Stop changes nothing in it at any step after the heat. The stamp's slide back, the line that says so, and all that Escape does.
+- That a pressing which isn't called off prints as it did before one could be, for one dusted bar, and that Stop changes nothing in it at any step after the heat. That a called-off stamp slides back within half a second, the line that says so, and all that Escape does.
 - That a pressing which isn't called off does end, and that Press names the marked stamp. That she plans from the sheet as it stands and follows her plan, and that each of her pressings takes most of its powder.
 - Which hint is given, on both sides of each threshold below.
 - The controls, by mouse and by keyboard, shapes by touch too, the tip on Let her print, and the question before the page is left.
