@@ -1,6 +1,6 @@
 // What the page's tests use to open the desk, work on it and look at it.
 import shading { Vec2, vec2 }
-import test_tabs { BrowserTab, TestColor, css, open_blank_tab, wait }
+import test_tabs { BrowserTab, TestColor, becomes_true, css, open_blank_tab, wait }
 import ./scene/layout { Layout }
 import ./session { Seeds }
 
@@ -62,6 +62,16 @@ pub fn drag(tab: BrowserTab, from: Vec2, to: Vec2) {
 }
 
 pub fn put_tool_away(tab: BrowserTab) { tab.hover(css("h1")) }
+
+// Draws a stroke of the broadest pen, dusts it and presses it on the marked stamp.
+pub fn print_bar(tab: BrowserTab) {
+  tab.click("Charge pen")
+  tab.type("Pen size", "1")
+  drag(tab, vec2(40, 100), vec2(120, 100))
+  for button in ["Dust all", "Press"] { tab.click(button) }
+  wait(6s)
+  expect becomes_true(1s, () => tab.is_visible("Let her print"))
+}
 
 // What the ledger says of the plate's charge, once it has next counted.
 pub fn plate_charge(tab: BrowserTab) -> Text {
