@@ -38,3 +38,83 @@ test "a double click on Stop keeps the sheet and the plate, and later clicks act
     expect says(tab, label)
   }
 }
+
+// The ways in which the button can come to say Let her print.
+type Change =
+  | stopped
+  | escaped
+  | called_off
+  | ended
+  | stopped_twice
+  | taken_over
+  | tool_picked_up
+  | stopped_with_no_gpu
+
+// This starts with the focus on the button, which says Let her print, and leaves it there.
+fn bring_about(tab: BrowserTab, change: Change) {
+  if change == :stopped_with_no_gpu { tab.lose_gpu(missing_for: 1m) }
+  tab.press(match change {
+    :taken_over | :tool_picked_up => "enter"
+    :called_off => "p"
+    else => "w"
+  })
+
+  wait(300ms)
+  expect says(tab, "Stop") or says(tab, "Take over")
+  expect not looks_unavailable(tab)
+  match change {
+    :stopped | :called_off | :stopped_with_no_gpu | :taken_over => click_turn(tab)
+    :escaped => tab.press("escape")
+    :ended => {}
+    :tool_picked_up => tab.press("l")
+    :stopped_twice => {
+      click_turn(tab)
+      wait(200ms)
+      bring_about(tab, :stopped)
+    }
+  }
+
+  expect becomes_true(if change is :ended | :called_off { 1100ms } else { 70ms }, () => {
+    says(tab, "Let her print")
+  })
+}
+
+fn looks_unavailable(tab: BrowserTab) -> Bool {
+  tab.attribute(css(".turn"), "aria-disabled") == "true"
+}
+
+fn use_turn(tab: BrowserTab, way: Str) {
+  match way {
+    "click" => click_turn(tab)
+    "tap" => {
+      tab.finger_down(css(".turn"), 10.0, 10.0)
+      tab.finger_up()
+    }
+    else => tab.press(way)
+  }
+}
+
+test "however it came to say so, Let her print does nothing for a second, and keeps the focus" {
+  set_time_limit(5m)
+  tab = open_studio()
+  ways = ["click", "tap", "enter", "space"]
+  tab.focus(css(".turn"))
+  for index, change in Change.all {
+    wait(1s)
+    bring_about(tab, change)
+    for pause in [120ms, 700ms, 100ms] {
+      wait(pause)
+      for way in ways { use_turn(tab, way) }
+      expect says(tab, "Let her print") and looks_unavailable(tab) and tab.is_focused(css(".turn"))
+    }
+
+    // None of those is put off till later, or makes the wait longer.
+    wait(100ms)
+    expect says(tab, "Let her print") and not looks_unavailable(tab)
+    for label in ["Take over", "Let her print"] {
+      use_turn(tab, ways[index % ways.size])
+      wait(120ms)
+      expect says(tab, label)
+    }
+  }
+}
