@@ -23,6 +23,8 @@ The album has pictures to zoom in on and save: the latest 24 sheets, and every o
 ## Stopping
 **Stop** ends the job that's running, and drops those that are waiting. Escape does the same whenever the button says Stop, unless it cancels a shape or closes a dialog. It never takes over from her.
 
+**Let her print is off for a second** whenever the button changes to it, so that a press which was meant for Stop or Take over can't give her the desk. It's dimmed meanwhile, and keeps the focus. Stop and Take over act at once.
+
 **Stop calls off a pressing of yours.** The roller goes no further, and within half a second the stamp is back in its place, without the new print. The line under the title says so meanwhile. The powder that the pressing had drawn off the plate goes in the tray, and the rest stays where it lies. The plate's charge doesn't fade, so you can dust again and press the right stamp. Undo still can't go back past it. A job that you ask for afterward waits until the stamp is back, and stopping again only drops waiting jobs.
 
 **It's too late once the heat has flashed,** about a second and a half into the pressing's two and a half. The print is fixed then, and fixed powder never moves again. So Stop only drops the waiting jobs, and the stamp comes back as usual, with its print. A pressing of hers always runs to its end, even if you take over and then click Stop.
@@ -102,7 +104,7 @@ These are **only tested**:
 - That a pressing which isn't called off prints as it did before one could be, for one dusted bar, and that Stop changes nothing in it at any step after the heat. That a called-off stamp slides back within half a second, the line that says so, and all that Escape does.
 - That a pressing which isn't called off does end, and that Press names the marked stamp. That she plans from the sheet as it stands and follows her plan, and that each of her pressings takes most of its powder.
 - Which hint is given, on both sides of each threshold below.
-- The controls, by mouse and by keyboard, shapes by touch too, the tip on Let her print, and the question before the page is left.
+- The controls, by mouse and by keyboard, shapes by touch too, the tip on Let her print, the second for which that is off, and the question before the page is left.
 - That each sheet gets its own picture, and that the album tries again every two seconds if the browser refuses to make one.
 - That losing the GPU loses no print, count, input or sheet, even in a hidden tab or while a picture is being read back.
 - All that's shown. Page tests read the captions, and look in the picture for the charge, the powder in each place, the tools, the prints and a halo. For one seed, they run the same world as the page. They compare each figure and strip in the ledger with it, look on the desk for each of the opening row's impressions, and look in a saved picture for every one of its specks, and for bare paper where there are none. They also leaf through a full album.

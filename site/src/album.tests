@@ -1,6 +1,8 @@
 import shading { vec2 }
 import test_tabs { BrowserTab, TestColor, becomes_true, css, wait }
-import ./helpers { FixedSeed, color_at, drag, is_paper, is_pink, on_stamp, open_studio, redraw }
+import ./helpers {
+  FixedSeed, ask_her_back, color_at, drag, is_paper, is_pink, on_stamp, open_studio, redraw,
+}
 import ./inking { Inking, looks_like, spots_of }
 import ./png { Pixels }
 import ./rules/paper { Impression }
@@ -141,7 +143,7 @@ test "Let her print puts the player's sheet in the album as it is, and she takes
   expect barred_stamps(pressed) == [0]
   tab.click("Close")
 
-  tab.click("Let her print")
+  ask_her_back(tab)
   wait(900ms)
   redraw(tab, duration: 200ms)
   open_album(tab)
@@ -196,7 +198,7 @@ test "a sheet is still hers though the player took over during a pressing, and s
   expect becomes_true(3s, () => tab.is_visible("Let her print"))
 
   // Both rows have prints now, so she admires the sheet and takes another.
-  tab.click("Let her print")
+  ask_her_back(tab)
   wait(7200ms)
   tab.click("Take over")
   finish_sheets(tab, 22)

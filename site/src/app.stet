@@ -66,16 +66,30 @@ const let_her_print_tip = "She wipes the plate and prints on a blank row. "
   + "If you've pressed a stamp of this sheet, or no row is blank, "
   + "she first puts the sheet in the album and takes a new one"
 
-// This is one button whatever it says, so that it keeps the focus.
+// This is one button whatever it says, and is never `disabled`, so that it keeps the focus.
 view WhoseTurn() {
+  // A press that was meant for Stop or Take over may come just after the button has changed.
+  var has_been_idle = false
+  live is_off = session.turn == :idle and not @has_been_idle
+
+  task wait_a_second {
+    restart on session.turn
+
+    @has_been_idle = false
+    if session.turn != :idle { return }
+    await sleep(1s)
+    @has_been_idle = true
+  }
+
   <button
     class="turn"
+    aria-disabled={@is_off}
     data-tip={if session.turn == :idle { let_her_print_tip } else { none }}
-    on.click={session.send(match session.turn {
-      :hers => :take_over
-      :busy => :stop
-      :idle => :let_her_work
-    })}
+    on.click={match session.turn {
+      :hers => session.send(:take_over)
+      :busy => session.send(:stop)
+      :idle => if not @is_off { session.send(:let_her_work) }
+    }}
   >
     <Icon name={if session.turn == :idle { icons.play } else { icons.hand }}/>
     match session.turn {

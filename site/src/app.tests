@@ -1,8 +1,8 @@
 import shading { Vec2, vec2 }
 import test_tabs { BrowserTab, css, open_tab, wait }
 import ./helpers {
-  color_at, drag, glows, is_bare_plate, is_paper, is_pink, is_red, is_yellow, on_stamp, open_studio,
-  point_at, put_tool_away, redraw, restart_gpu, shows_below,
+  ask_her_back, color_at, drag, glows, is_bare_plate, is_paper, is_pink, is_red, is_yellow,
+  on_stamp, open_studio, point_at, put_tool_away, redraw, restart_gpu, shows_below,
 }
 
 with test_tabs
@@ -275,7 +275,7 @@ test "picking up a tool takes over from her, and she can be asked back" {
   expect tab.is_visible("Pick a color and dust the plate, or wipe it to draw afresh.")
   expect tab.attribute("Light pen", "aria-pressed") == "true"
 
-  tab.click("Let her print")
+  ask_her_back(tab)
   wait(100ms)
   expect tab.is_visible("Take over")
 }
@@ -285,7 +285,7 @@ test "Let her print has a tip about the plate and the sheet, which Take over doe
   tab = open_studio()
   tab.focus("Album")
   tab.press("tab")
-  wait(500ms)
+  wait(1s)
   for words in ["She wipes the plate", "puts the sheet in the album and takes a new one"] {
     expect tab.has_text(css("[role=tooltip]"), words)
   }

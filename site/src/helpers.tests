@@ -73,6 +73,12 @@ pub fn print_bar(tab: BrowserTab) {
   expect becomes_true(1s, () => tab.is_visible("Let her print"))
 }
 
+// The button is off for a second after it changes.
+pub fn ask_her_back(tab: BrowserTab) {
+  expect becomes_true(1100ms, () => tab.is_enabled("Let her print"))
+  tab.click("Let her print")
+}
+
 // What the ledger says of the plate's charge, once it has next counted.
 pub fn plate_charge(tab: BrowserTab) -> Text {
   wait(350ms)

@@ -1,7 +1,7 @@
 // What becomes of the player's work when the browser takes its GPU away, or the page is left.
 import shading { vec2 }
 import test_tabs { BrowserTab, css, wait }
-import ./helpers { FixedSeed, color_at, drag, glows, open_studio, point_at, redraw }
+import ./helpers { FixedSeed, ask_her_back, color_at, drag, glows, open_studio, point_at, redraw }
 
 with test_tabs, Seeds = FixedSeed { seed: 7 }
 
@@ -97,7 +97,7 @@ test "it asks once the player has done any work, even if she has the desk again,
   }
 
   wait(1200ms)
-  tab.click("Let her print")
+  ask_her_back(tab)
   wait(200ms)
   expect asks_before_reload(tab) == (visit is :draw | :drag_shape | :puff | :order_job)
 }

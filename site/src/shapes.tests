@@ -3,7 +3,7 @@ import shading { Vec2, vec2 }
 import test_tabs { BrowserTab, css, wait }
 import ./desk { press_times, tab_to }
 import ./helpers {
-  color_at, drag, glows, is_bare_plate, open_studio, pixel_of, plate_charge, point_at,
+  ask_her_back, color_at, drag, glows, is_bare_plate, open_studio, pixel_of, plate_charge, point_at,
   put_tool_away, redraw,
 }
 
@@ -88,7 +88,8 @@ test "choosing a shape takes up the last pen, and the light pen cuts one out" {
 test "beginning a shape takes over from her, before it's let go" {
   set_time_limit(5m)
   tab = open_studio()
-  for button in ["Box", "Let her print"] { tab.click(button) }
+  tab.click("Box")
+  ask_her_back(tab)
   point_at(tab, vec2(40, 45))
   wait(100ms)
   expect tab.is_visible("Take over")

@@ -118,3 +118,13 @@ test "however it came to say so, Let her print does nothing for a second, and ke
     }
   }
 }
+
+test "a double click on Take over, as the page opens, leaves the desk the player's" {
+  set_time_limit(5m)
+  tab = open_studio(address: "/")
+  click_turn(tab)
+  wait(each(0ms, 120ms))
+  click_turn(tab)
+  wait(1200ms)
+  expect says(tab, "Let her print")
+}

@@ -1,7 +1,7 @@
 import test_tabs { BrowserTab, TestColor, css, wait }
 import ../helpers {
-  FixedSeed, color_at, drag, glows, is_bare_plate, is_paper, on_stamp, open_studio, redraw,
-  restart_gpu,
+  FixedSeed, ask_her_back, color_at, drag, glows, is_bare_plate, is_paper, on_stamp, open_studio,
+  redraw, restart_gpu,
 }
 import ../session { Seeds }
 
@@ -58,7 +58,7 @@ test "the guide shows the marked stamp's print where it lies, unless it's off or
   expect shows_guide(tab)
 
   // She takes a second to put the sheet away, and the print is on the desk till then.
-  tab.click("Let her print")
+  ask_her_back(tab)
   expect not shows_guide(tab)
   tab.click("Take over")
   expect shows_guide(tab)
