@@ -1,7 +1,8 @@
 import shading { vec2 }
 import test_tabs { BrowserTab, TestColor, becomes_true, css, wait }
 import ./helpers {
-  FixedSeed, ask_her_back, color_at, drag, is_paper, is_pink, on_stamp, open_studio, redraw,
+  FixedSeed, ask_her_back, color_at, drag, is_paper, is_pink, on_stamp, open_studio, print_bar,
+  redraw,
 }
 import ./inking { Inking, looks_like, spots_of }
 import ./png { Pixels }
@@ -304,4 +305,51 @@ test "both sheets outlast two refusals, in order" with Readback = BusyBrowser { 
 test "the album doesn't give up on a picture" with Readback = BusyBrowser { refusals: 12 } {
   set_time_limit(10m)
   expect_both_sheets_after(12)
+}
+
+// Which stamps have the ticket's bar. Its edges print best.
+fn stamps_with_bar(picture: Pixels) -> List<Int> {
+  List.filled_by(6, stamp => stamp).filter(stamp => {
+    List.filled_by(40, k => color_on(picture, stamp, (60 + k) * 256, 83 * 256)).count(is_pink) > 20
+  })
+}
+
+fn expect_not_ready(tab: BrowserTab, title: Str) {
+  expect tab.texts(css("dialog h2")) == [title] and tab.count(css("dialog img")) == 0
+  expect tab.has_text(css("dialog"), "The picture of {title.cut(',').0} isn't ready")
+  expect tab.is_disabled("Save") and tab.is_enabled("Close")
+}
+
+fn shows_picture(tab: BrowserTab, title: Str) -> Bool {
+  becomes_true(5s, () => tab.count(css("dialog img[alt='{title}']")) == 1)
+}
+
+fn look_at_desk_sheet(tab: BrowserTab, title: Str) {
+  open_album(tab)
+  expect shows_picture(tab, title)
+  tab.click("Close")
+}
+
+// Frames are slow to draw, so the tab is hidden while the page draws its pictures.
+fn draw_pictures_for(tab: BrowserTab, time: Duration) {
+  tab.hide()
+  tab.set_gpu_drawing(true)
+  wait(time)
+  tab.set_gpu_drawing(false)
+  tab.show()
+}
+
+test "with no GPU, the album says that a picture isn't ready, and shows it once the GPU is back" {
+  set_time_limit(10m)
+  tab = open_studio()
+  if each(true, false) { look_at_desk_sheet(tab, "Sheet 1, on the desk") }
+  print_bar(tab)
+  tab.lose_gpu(missing_for: 30s)
+  tab.click("Album")
+  wait(200ms)
+  expect_not_ready(tab, "Sheet 1, on the desk")
+
+  draw_pictures_for(tab, 33s)
+  expect shows_picture(tab, "Sheet 1, on the desk")
+  expect stamps_with_bar(save(tab, "stamps-1.png")) == [0]
 }
