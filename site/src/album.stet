@@ -9,26 +9,38 @@ import ./session
 import ./shelf { Label, Sheet, Shelf }
 
 var kept = Shelf<File>()
-live pictures = @kept.pictures
+live pages = @kept.pages()
 var finished_count = 0
 var is_open = false
-pub var wants_desk_sheet = false
 
-pub fn open() { (@is_open, @wants_desk_sheet) = (true, true) }
+pub fn open() {
+  claim @kept.waiting.last() is some(added)
+    and added.impressions == session.sheet
+    and added.label.is_players == paper.is_players(session.sheet)
+    and @kept.due.has(added.label)
 
-pub fn add(impressions: [Impression], is_finished: Bool) {
+  @kept.open(labeled(session.sheet, false))
+  @is_open = true
+}
+
+pub fn add_finished(impressions: [Impression]) {
   claim @kept.waiting.last() is some(added) and added.impressions == impressions
   claim @kept.waiting.last() is some(added)
     and added.label.is_players == paper.is_players(impressions)
 
+  @kept.add_sheet(labeled(impressions, true))
+  @finished_count += 1
+}
+
+fn labeled(impressions: [Impression], is_finished: Bool) -> Sheet {
   label = Label {
     number: @finished_count + 1,
+    prints: impressions.size,
     is_finished,
     is_players: paper.is_players(impressions),
   }
 
-  @kept.add_sheet(Sheet { label, impressions })
-  if is_finished { @finished_count += 1 } else { @wants_desk_sheet = false }
+  Sheet { label, impressions }
 }
 
 // A read from a GPU that's lost never ends, so this stops then, and starts over on the next one.
@@ -56,7 +68,7 @@ fn picture_of(sheet: Sheet) -> File? {
 pub view Album() {
   if @is_open {
     <dialog.Dialog aria-label="Album" class="album" on.close={@is_open = false}>
-      if @pictures.is_empty() { <p>"There's no picture yet."</p> } else { <Pages/> }
+      if @pages.is_empty() { <p>"There's no picture yet."</p> } else { <Pages/> }
     </dialog.Dialog>
   }
 }
@@ -64,23 +76,24 @@ pub view Album() {
 view Pages() {
   // This is a sheet's number and not its place in the list, since more may be added meanwhile.
   var chosen: Int? = none
-  live index = @pictures.find_where(picture => picture.label.number == @chosen) else 0
+  live index = @pages.find_where(page => page.label.number == @chosen) else 0
 
-  fn turn(by: Int) { @chosen = @pictures.get(@index + by)?.label.number }
+  fn turn(by: Int) { @chosen = @pages.get(@index + by)?.label.number }
 
-  picture = @pictures.get(@index) else return
+  page = @pages.get(@index) else return
+  file = page.file else return
   title =
-    "Sheet {picture.label.number}" + (if picture.label.is_finished { "" } else { ", on the desk" })
+    "Sheet {page.label.number}" + (if page.label.is_finished { "" } else { ", on the desk" })
 
   <header class="row">
     <h2>{title}</h2>
-    <button class="end" disabled={@index + 1 == @pictures.size} on.click={turn(1)}>
+    <button class="end" disabled={@index + 1 == @pages.size} on.click={turn(1)}>
       <Icon name={icons.chevron_left}/>"Older"
     </button>
     <button disabled={@index == 0} on.click={turn(-1)}>
       "Newer"<Icon name={icons.chevron_right}/>
     </button>
-    <button class="primary" on.click={Files.download(picture.file)}>
+    <button class="primary" on.click={Files.download(file)}>
       <Icon name={icons.download}/>"Save"
     </button>
     <button class="ghost icon" aria-label="Close" on.click={@is_open = false}>
@@ -88,6 +101,6 @@ view Pages() {
     </button>
   </header>
   <Zoomable label="Sheet of stamps" fills={true} wheel_zooms={true} most={5.0}>
-    <img file={picture.file} alt={title}/>
+    <img file={file} alt={title}/>
   </Zoomable>
 }

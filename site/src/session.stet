@@ -13,7 +13,7 @@ import ./jobs { Setup }
 import ./physics/air { step_seconds }
 import ./rack { Slot }
 import ./rules/accounts { Accounts }
-import ./rules/paper { Stamp }
+import ./rules/paper { Impression, Stamp }
 import ./rules/stencil { Stencil }
 import ./scene/layout { Layout }
 import ./scene/scene { Scene }
@@ -36,6 +36,7 @@ pub var turn = Turn.hers
 pub var can_undo = false
 pub var drawing = Stencil.blank()
 pub var slots: List<Slot> = []
+pub var sheet: List<Impression> = []
 pub var caption = ""
 pub var figures: Accounts? = none
 
@@ -133,8 +134,10 @@ fn report(edit world: World) {
   // Each sheet that the world hands over goes to the album, just as it is.
   claim World.collect_sheets called
   claim after World.collect_sheets(_) returned sheets {
-    every sheet in sheets { album.add(sheet, true) called }
+    every finished in sheets { album.add_finished(finished) called }
   }
+
+  claim @sheet == world.studio.workshop.sheet
 
   @setup = world.studio.setup
   @turn = world.turn()
@@ -147,8 +150,8 @@ fn report(edit world: World) {
     if @turn != :hers or not world.studio.jobs.is_empty() { @caption = captions.of(world.studio) }
   }
 
-  for sheet in world.collect_sheets() { album.add(sheet, true) }
-  if album.wants_desk_sheet { album.add(world.studio.workshop.sheet, false) }
+  for finished in world.collect_sheets() { album.add_finished(finished) }
+  @sheet = world.studio.workshop.sheet
 }
 
 // A test chooses the seed, so that it can work out just what the page should show.

@@ -1,21 +1,29 @@
-// Which pictures the album keeps, and which sheets are still waiting for theirs.
+// Which pictures the album keeps and shows, and which sheets are still waiting for theirs.
 import ./rules/paper { Impression }
 
 // The printmaker never tires, so beyond this many pictures, only the player's are kept.
 const most_sheets = 24
 
-// `number` counts from 1. A sheet `is_players` if the player asked for any of its pressings.
-pub data Label { number: Int, is_finished: Bool, is_players: Bool }
+// `number` counts from 1. A sheet `is_players` if the player asked for any of its pressings. It
+// only ever gains `prints`, so their count tells one picture of it from another.
+pub data Label { number: Int, prints: Int, is_finished: Bool, is_players: Bool }
 
 pub data Sheet { label: Label, impressions: List<Impression> }
+  where label.prints == impressions.size
 
 pub data Picture<Contents> { label: Label, file: Contents }
 
-// `waiting` runs from the oldest, and `pictures` from the newest.
+// It has no file until its sheet's picture is ready.
+pub data Page<Contents> { label: Label, file: Contents? }
+
+// `waiting` runs from the oldest, and `pictures` from the newest. `due` has the sheets that were
+// waiting when the album was last opened, as they were then.
 pub type Shelf<Contents: Copy> {
   pub readonly waiting: List<Sheet> = [],
   pub readonly pictures: List<Picture<Contents>> = [],
+  pub readonly due: List<Label> = [],
 }
+  claim every method except [open] { @due == old @due }
   // A sheet is only let go in exchange for its picture.
   claim every method except [add_picture] { (old @waiting).is_prefix_of(@waiting) }
   claim every method except [add_picture] { identical(@pictures, old @pictures) }
@@ -34,6 +42,46 @@ pub fn Shelf.add_sheet(edit self, take sheet: Sheet) {
   claim @waiting == old @waiting + [old sheet]
 
   @waiting.push(sheet)
+}
+
+pub fn Shelf.open(edit self, take desk_sheet: Sheet) {
+  claim @waiting == old @waiting + [old desk_sheet]
+  claim @due == @waiting.map(sheet => sheet.label)
+
+  @add_sheet(desk_sheet)
+  @due = @waiting.map(sheet => sheet.label)
+}
+
+// The picture is of this sheet, and has all the prints that it had when the album was opened.
+spec fn Shelf.is_true_of(self, picture: Picture<Contents>, number: Int) -> Bool {
+  picture.label.number == number and every label in @due {
+    label.number != number or label.prints <= picture.label.prints
+  }
+}
+
+// What the album shows, from the newest sheet.
+pub fn Shelf.pages(self) -> List<Page<Contents>> {
+  // A page has a true picture of its sheet if there is one, and never any other.
+  claim every page in result {
+    if page.file is some(file) {
+      any picture in @pictures {
+        @is_true_of(picture, page.label.number) and identical(picture.file, file)
+      }
+    } else {
+      every picture in @pictures { not @is_true_of(picture, page.label.number) }
+    }
+  }
+
+  // No sheet is left out, unless it has been finished since the album was opened.
+  claim every picture in @pictures {
+    result.any(page => page.label.number == picture.label.number)
+  }
+
+  claim every sheet in @waiting {
+    if @due.has(sheet.label) { result.any(page => page.label.number == sheet.label.number) }
+  }
+
+  @pictures.map(picture => Page { label: picture.label, file: picture.file })
 }
 
 // `file` shows the first sheet that's waiting. It replaces any earlier picture of the same sheet.
