@@ -18,7 +18,9 @@ Jobs wait their turn, and a key that's held asks for just one. A job keeps the j
 
 With only a keyboard, Tab to the desk, move the tool with the arrows, and hold Space to use it. A shape is dragged out for as long as Space is held, and leaving the desk cancels it.
 
-The album has pictures to zoom in on and save: the latest 24 sheets, and every older one that's yours. Add `?blank` to the address to start with an empty desk.
+The album has pictures to zoom in on and save: the latest 24 sheets, and every older one that's yours. It never shows or saves a picture that lacks a print which its sheet had when you opened the album. Until the right one is ready, that sheet's page says so, with Save off. Pictures that are still true can be seen and saved even with no GPU.
+
+Add `?blank` to the address to start with an empty desk.
 
 ## Stopping
 **Stop** ends the job that's running, and drops those that are waiting. Escape does the same whenever the button says Stop, unless it cancels a shape or closes a dialog. It never takes over from her.
@@ -90,7 +92,8 @@ These are **proved** of the printmaker and the album:
 - **She never prints on a sheet that has a pressing of yours.** Each print is marked with who asked for it, whoever has the desk when it ends.
 - **She only plans to press rows that are blank.** She plans a new sheet just when no row is blank, or the sheet is yours. With yours, she plans nothing else first.
 - **Each finished sheet goes to the album,** and waits there until it has a picture. All its prints are passed on to be drawn, however many there are.
-- **The album keeps the 24 pictures that were added last, and any older one of a sheet that has a pressing of yours.** A picture replaces any other with the same sheet number, and it's only tested that no two sheets share one. It isn't proved that the picture of the desk's sheet is up to date, and it isn't while the GPU is lost (see REVIEWS.md).
+- **The album keeps the 24 pictures that were added last, and any older one of a sheet that has a pressing of yours.** A picture replaces any other with the same sheet number, and it's only tested that no two sheets share one.
+- **A page of the album never has a picture with fewer prints than its sheet had when the album was opened,** and it does have any picture that's kept and has enough. This is proved for the desk's sheet, and for each finished one that was still waiting. Any other has the picture that was made when it was finished. That the dialog shows and saves what's on the page is only tested.
 
 The proofs leave out what's drawn on the screen, and how long anything takes by the clock. They don't say that a click or a key becomes the right input, or that the page never puts back an older copy of the world. They mostly don't say that a job gets its work done, or that the world keeps running: many indexes and sums in the physics are **checked at run time**, and if one failed, the world would stop.
 
@@ -105,7 +108,7 @@ These are **only tested**:
 - That a pressing which isn't called off does end, and that Press names the marked stamp. That she plans from the sheet as it stands and follows her plan, and that each of her pressings takes most of its powder.
 - Which hint is given, on both sides of each threshold below.
 - The controls, by mouse and by keyboard, shapes by touch too, the tip on Let her print, the second for which that is off, and the question before the page is left.
-- That each sheet gets its own picture, and that the album tries again every two seconds if the browser refuses to make one.
+- That each sheet gets its own picture, that the pages are in order, and that the album tries again every two seconds if the browser refuses to make one.
 - That losing the GPU loses no print, count, input or sheet, even in a hidden tab or while a picture is being read back.
 - All that's shown. Page tests read the captions, and look in the picture for the charge, the powder in each place, the tools, the prints and a halo. For one seed, they run the same world as the page. They compare each figure and strip in the ledger with it, look on the desk for each of the opening row's impressions, and look in a saved picture for every one of its specks, and for bare paper where there are none. They also leaf through a full album.
 
@@ -134,6 +137,6 @@ It's all in site/src.
 | drawing, rack | Your drawing, Undo, and the stencils that are kept |
 | scene/ | The shaders. There are no images, and each speck is drawn as a dot of its own |
 | app, session, desk, controls, shapes, stencils, ledger, captions, album, help | The page |
-| shelf | Which pictures the album keeps, and which sheets are waiting for theirs |
+| shelf | Which pictures the album keeps and shows, and which sheets are waiting for theirs |
 
 The page uses Stet's look, icons, dialog, tooltips, shortcuts and extra/zoomable. The ledger isn't an extra/data_table, since it's five live readings in the top bar, with nothing to sort, filter or select. Undo isn't extra/undo, since the claims have to name the earlier versions, which that keeps private, and there's no redo. The rack isn't extra/sortable, since its order is fixed. Escape isn't one of the shortcuts, since a tooltip that's showing would keep it from them.

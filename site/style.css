@@ -98,6 +98,8 @@ dialog.album[open] {
   max-height: none;
 }
 
+.album > p { place-self: center; text-align: center; }
+
 /* The zoom buttons have a strip of their own, so that they never cover the sheet. */
 .album .zoomable { display: grid; grid-template: minmax(0, 1fr) auto / minmax(0, 1fr); gap: 0.5rem; }
 .album .zoomable-frame { position: relative; }

@@ -68,7 +68,7 @@ fn picture_of(sheet: Sheet) -> File? {
 pub view Album() {
   if @is_open {
     <dialog.Dialog aria-label="Album" class="album" on.close={@is_open = false}>
-      if @pages.is_empty() { <p>"There's no picture yet."</p> } else { <Pages/> }
+      <Pages/>
     </dialog.Dialog>
   }
 }
@@ -81,9 +81,7 @@ view Pages() {
   fn turn(by: Int) { @chosen = @pages.get(@index + by)?.label.number }
 
   page = @pages.get(@index) else return
-  file = page.file else return
-  title =
-    "Sheet {page.label.number}" + (if page.label.is_finished { "" } else { ", on the desk" })
+  title = "Sheet {page.label.number}" + (if page.label.is_finished { "" } else { ", on the desk" })
 
   <header class="row">
     <h2>{title}</h2>
@@ -93,14 +91,24 @@ view Pages() {
     <button disabled={@index == 0} on.click={turn(-1)}>
       "Newer"<Icon name={icons.chevron_right}/>
     </button>
-    <button class="primary" on.click={Files.download(file)}>
+    <button
+      class="primary"
+      disabled={page.file is none}
+      on.click={if page.file is some(file) { Files.download(file) }}
+    >
       <Icon name={icons.download}/>"Save"
     </button>
     <button class="ghost icon" aria-label="Close" on.click={@is_open = false}>
       <Icon name={icons.x}/>
     </button>
   </header>
-  <Zoomable label="Sheet of stamps" fills={true} wheel_zooms={true} most={5.0}>
-    <img file={file} alt={title}/>
-  </Zoomable>
+  if page.file is some(file) {
+    <Zoomable label="Sheet of stamps" fills={true} wheel_zooms={true} most={5.0}>
+      <img file={file} alt={title}/>
+    </Zoomable>
+  } else {
+    <p role="status">
+      "The picture of Sheet {page.label.number} isn't ready. It will appear here when it is."
+    </p>
+  }
 }

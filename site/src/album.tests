@@ -34,8 +34,12 @@ fn color_on(picture: Pixels, stamp: Int, x: Int, y: Int) -> TestColor {
   picture.at((left * 256 + x) * 3 / 256, (top * 256 + y) * 3 / 256)
 }
 
+// Waits for the page with this title, and for its picture.
 fn shows(tab: BrowserTab, title: Str) -> Bool {
-  becomes_true(5s, () => tab.texts(css("dialog h2")) == [title])
+  becomes_true(
+    5s,
+    () => tab.texts(css("dialog h2")) == [title] and tab.is_visible(css("dialog img")),
+  )
 }
 
 // The picture has every speck of the sheet, in its place and its color, and is paper elsewhere.
@@ -279,15 +283,11 @@ fn expect_both_sheets_after(refusals: Int) {
   wait(4700ms)
   tab.click("Album")
   wait(100ms)
-  expect tab.is_visible("Let her print") and tab.is_visible("There's no picture yet.")
-
-  // Frames are slow to draw, so the tab is hidden while the page draws its pictures.
+  expect tab.is_visible("Let her print")
+  expect_not_ready(tab, "Sheet 3, on the desk")
   tab.hide()
   wait(2s * (refusals - 2))
-  tab.set_gpu_drawing(true)
-  wait(1s)
-  tab.set_gpu_drawing(false)
-  tab.show()
+  draw_pictures_for(tab, 1s)
 
   expect shows(tab, "Sheet 3, on the desk")
   tab.click("Older")
@@ -320,13 +320,9 @@ fn expect_not_ready(tab: BrowserTab, title: Str) {
   expect tab.is_disabled("Save") and tab.is_enabled("Close")
 }
 
-fn shows_picture(tab: BrowserTab, title: Str) -> Bool {
-  becomes_true(5s, () => tab.count(css("dialog img[alt='{title}']")) == 1)
-}
-
 fn look_at_desk_sheet(tab: BrowserTab, title: Str) {
   open_album(tab)
-  expect shows_picture(tab, title)
+  expect shows(tab, title)
   tab.click("Close")
 }
 
@@ -350,6 +346,46 @@ test "with no GPU, the album says that a picture isn't ready, and shows it once 
   expect_not_ready(tab, "Sheet 1, on the desk")
 
   draw_pictures_for(tab, 33s)
-  expect shows_picture(tab, "Sheet 1, on the desk")
+  expect shows(tab, "Sheet 1, on the desk")
   expect stamps_with_bar(save(tab, "stamps-1.png")) == [0]
+}
+
+test "with no GPU, each picture that's still true can be seen and saved, and no other" {
+  set_time_limit(10m)
+  tab = open_studio()
+  print_bar(tab)
+  tab.click("New sheet")
+  wait(900ms)
+  redraw(tab, duration: 200ms)
+  print_bar(tab)
+  look_at_desk_sheet(tab, "Sheet 2, on the desk")
+  is_printed_again = each(false, true)
+  if is_printed_again { print_bar(tab) }
+
+  tab.lose_gpu(missing_for: 1m)
+  tab.click("Album")
+  if is_printed_again {
+    expect_not_ready(tab, "Sheet 2, on the desk")
+  } else {
+    expect shows(tab, "Sheet 2, on the desk") and stamps_with_bar(save(tab, "stamps-2.png")) == [0]
+  }
+
+  tab.click("Older")
+  expect shows(tab, "Sheet 1") and stamps_with_bar(save(tab, "stamps-1.png")) == [0]
+  tab.click("Close")
+  expect tab.count(css("dialog")) == 0
+}
+
+test "an old picture doesn't show for a moment, even before the next frame"
+    with Readback = SlowGpu {} {
+  set_time_limit(10m)
+  tab = open_studio()
+  look_at_desk_sheet(tab, "Sheet 1, on the desk")
+  tab.click("Press")
+  wait(2s)
+  tab.set_frame_rate(1)
+  wait(100ms)
+  tab.click("Album")
+  expect_not_ready(tab, "Sheet 1, on the desk")
+  expect shows(tab, "Sheet 1, on the desk") and tab.is_enabled("Save")
 }

@@ -81,7 +81,33 @@ pub fn Shelf.pages(self) -> List<Page<Contents>> {
     if @due.has(sheet.label) { result.any(page => page.label.number == sheet.label.number) }
   }
 
-  @pictures.map(picture => Page { label: picture.label, file: picture.file })
+  var labels = @pictures.map(picture => picture.label)
+  for done, sheet in @waiting {
+    invariant every picture in @pictures {
+      labels.any(label => label.number == picture.label.number)
+    }
+
+    invariant every earlier in @waiting[..done] {
+      if @due.has(earlier.label) { labels.any(label => label.number == earlier.label.number) }
+    }
+
+    if not @due.has(sheet.label) { continue }
+    labels.retain(label => label.number != sheet.label.number)
+    labels.insert(0, sheet.label)
+  }
+
+  labels.map(label => Page { label, file: @true_file(label.number) })
+}
+
+fn Shelf.true_file(self, number: Int) -> Contents? {
+  for picture in @pictures {
+    if picture.label.number != number { continue }
+    if not @due.any(due => due.number == number and due.prints > picture.label.prints) {
+      return picture.file
+    }
+  }
+
+  none
 }
 
 // `file` shows the first sheet that's waiting. It replaces any earlier picture of the same sheet.
