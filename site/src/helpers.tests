@@ -110,3 +110,14 @@ pub fn shows_below(tab: BrowserTab, top: Vec2, cells: Int, passes: fn(TestColor)
 
   false
 }
+
+// The stamps that have the marker's brackets at their top and their bottom, in the wide layout.
+pub fn marked_stamps(tab: BrowserTab) -> List<Int> {
+  redraw(tab)
+  List.filled_by(6, stamp => stamp).filter(stamp => {
+    [-8, 208].all(y => {
+      color = color_at(tab, on_stamp(F32(stamp % 3), F32(stamp / 3), vec2(6, F32(y))))
+      color.r > 150 and color.b < 120
+    })
+  })
+}
