@@ -48,10 +48,7 @@ pub fn run(command: Command) {
     :run_off => order(jobs.run_off())
     :next_stamp => choose_stamp((session.setup.stamp + 1) % stamp_count)
     :wipe => order([:wipe])
-    :new_sheet => {
-      choose_stamp(0)
-      order([:new_sheet])
-    }
+    :new_sheet => session.send(:new_sheet)
     :album => album.open()
   }
 }

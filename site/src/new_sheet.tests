@@ -2,6 +2,8 @@
 import shading { vec2 }
 import test_tabs { BrowserTab, wait }
 import ./helpers { drag, marked_stamps, on_stamp, open_studio, print_bar }
+import ./jobs { Setup }
+import ./world { World }
 
 fn click_stamp(tab: BrowserTab, stamp: Int) {
   middle = on_stamp(F32(stamp % 3), F32(stamp / 3), vec2(80, 100))
@@ -30,4 +32,84 @@ test "a New sheet that's stopped puts the mark back, unless it has been moved" w
   click_stamp(tab, 4)
   tab.click("Stop")
   expect marked_stamps(tab) == [4]
+}
+
+// With few stamps, the mark is often moved back to where it was.
+type NearStamp = Int where 0 <= it < 3
+type Steps = Int where 0 <= it <= 70
+
+// `job_marks` is what Run off six does before each stamp.
+type Move =
+  | new_sheet
+  | click(NearStamp)
+  | choose_jar
+  | job_marks(NearStamp)
+  | press
+  | wait(Steps)
+  | stop
+
+// The slow model has one of these for each job. Only a New sheet has a `mark_before`.
+data Asked { mark_before: Int? = none, moves_to: Int? = none, is_moved_since: Bool = false }
+
+data Model { mark: Int = 0, jobs: List<Asked> = [] }
+
+fn Model.move_mark(edit self, stamp: Int) {
+  if stamp == @mark { return }
+  @mark = stamp
+  for edit job in @jobs { job.is_moved_since = true }
+}
+
+fn Model.drop_jobs(edit self, kept: Int) {
+  for job in reverse @jobs[kept..] {
+    if job.mark_before is some(stamp) and not job.is_moved_since { @mark = stamp }
+  }
+
+  @jobs.truncate(kept)
+}
+
+fn make(move: Move, edit world: World, edit model: Model) {
+  match move {
+    :new_sheet => {
+      world.accept(:new_sheet)
+      model.jobs.push(Asked { mark_before: model.mark })
+      model.mark = 0
+    }
+    :click(stamp) => {
+      world.accept(:set_up(Setup { ..world.studio.setup, stamp }))
+      model.move_mark(stamp)
+    }
+    :choose_jar => world.accept(:set_up(Setup { ..world.studio.setup, ink: :blue }))
+    :job_marks(stamp) => {
+      world.accept(:order([:move_to(stamp)]))
+      model.jobs.push(Asked { moves_to: stamp })
+    }
+    :press => {
+      world.accept(:order([:press(world.studio.setup.stamp)]))
+      model.jobs.push(Asked {})
+    }
+    :wait(steps) => for _ in 0..steps {
+      world.step()
+      if model.jobs.first()?.moves_to is some(stamp) { model.move_mark(stamp) }
+      if world.studio.jobs.size < model.jobs.size { model.jobs.remove(0) }
+    }
+    :stop => {
+      world.accept(:stop)
+      model.drop_jobs(world.studio.jobs.size)
+    }
+  }
+}
+
+test "Stop puts the mark back for each New sheet that it drops, from the latest" (
+  moves: [Move; 16],
+) {
+  set_time_limit(3m)
+  var world = World(1), model = Model {}
+  for move in moves {
+    make(move, edit world, edit model)
+    expect world.studio.setup.stamp == model.mark
+
+    var stopped = copy world, expected = copy model
+    make(:stop, edit stopped, edit expected)
+    expect stopped.studio.setup.stamp == expected.mark
+  }
 }

@@ -51,12 +51,16 @@ pub fn show_on(canvas: HTMLCanvasElement) { @screen = canvas }
 
 pub fn send(input: Input) {
   @inputs.push(input)
-  if input is :point(Hand { is_down: true, .. }) | :draw(_) | :order(_) {
+  if input is :point(Hand { is_down: true, .. }) | :draw(_) | :order(_) | :new_sheet {
     @has_player_worked = true
   }
 
   // A second change may come before the next frame, and has to build on this one.
-  if input is :set_up(chosen) { @setup = chosen }
+  match input {
+    :set_up(chosen) => @setup = chosen
+    :new_sheet => @setup.stamp = 0
+    else => {}
+  }
 }
 
 pub fn stamp_under(event: PointerEvent) -> Stamp? { layout_of(event).stamp_at(place_of(event)) }

@@ -6,7 +6,8 @@ import ./rules/paper { Impression }
 import ./studio { Hand, Studio }
 
 // Something that the player does. The page's picture of the drawing may be a frame behind, so
-// `lay_drawing` has the world look for itself.
+// `lay_drawing` has the world look for itself. `new_sheet` asks for that job, and marks the first
+// stamp for the jobs behind it.
 pub type Input =
   | point(Hand)
   | withdraw
@@ -15,6 +16,7 @@ pub type Input =
   | set_up(Setup)
   | order(Request)
   | lay_drawing
+  | new_sheet
   | remove_stencil(number: Int)
   | take_over
   | stop
@@ -164,8 +166,8 @@ pub fn World.accept(edit self, input: Input) {
       @studio.jobs,
       kept + more.map(job => Order { job, setup: old @studio.setup, asker: :player }),
     )
-  } else if input is :lay_drawing {
-    job = Job.lay(old @studio.drawing.picture)
+  } else if input is :lay_drawing | :new_sheet {
+    job = if input is :new_sheet { Job.new_sheet } else { Job.lay(old @studio.drawing.picture) }
     identical(@studio.jobs, kept + [Order { job, setup: old @studio.setup, asker: :player }])
   } else {
     identical(@studio.jobs, kept)
@@ -181,7 +183,11 @@ pub fn World.accept(edit self, input: Input) {
   }
 
   // Only the player's own choosing moves a jar, a dial or the mark.
-  claim identical(@studio.setup, if input is :set_up(chosen) { chosen } else { old @studio.setup })
+  claim identical(@studio.setup, match input {
+    :set_up(chosen) => chosen
+    :new_sheet => Setup { ..old @studio.setup, stamp: 0 }
+    else => old @studio.setup
+  })
 
   if @is_hers and input.takes_over() {
     @is_hers = false
@@ -196,6 +202,10 @@ pub fn World.accept(edit self, input: Input) {
     :set_up(setup) => @studio.setup = setup
     :order(jobs) => @studio.order(jobs, asker: :player)
     :lay_drawing => @studio.order([:lay(@studio.drawing.picture)], asker: :player)
+    :new_sheet => {
+      @studio.order([:new_sheet], asker: :player)
+      @studio.setup.stamp = 0
+    }
     :remove_stencil(number) => @studio.remove_stencil(number)
     :take_over => {}
     :stop => {

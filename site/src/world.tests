@@ -170,7 +170,7 @@ fn input_for(move: Move) -> Input {
     :dust => :order([:dust])
     :press(stamp) => :order([:press(stamp)])
     :wipe => :order([:wipe])
-    :new_sheet => :order([:new_sheet])
+    :new_sheet => :new_sheet
     :stop => :stop
     :let_her_work => :let_her_work
   }
