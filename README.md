@@ -25,6 +25,8 @@ Add `?blank` to the address to start with an empty desk.
 ## Stopping
 **Stop** ends the job that's running, and drops those that are waiting. Escape does the same whenever the button says Stop, unless it cancels a shape or closes a dialog. It never takes over from her.
 
+**Stop undoes what New sheet did to the mark.** Asking for a New sheet marks the first stamp, for the jobs behind it. If Stop drops it, waiting or running, the mark goes back to where it was, unless it has been moved since, by you or by Run off six. A click on the stamp that's already marked doesn't move it. If several are dropped, that goes for each, from the latest back.
+
 **Let her print is off for a second** whenever the button changes to it, so that a press which was meant for Stop or Take over can't give her the desk. It's dimmed meanwhile, and keeps the focus. Stop and Take over act at once.
 
 **Stop calls off a pressing of yours.** The roller goes no further, and within half a second the stamp is back in its place, without the new print. The line under the title says so meanwhile. The powder that the pressing had drawn off the plate goes in the tray, and the rest stays where it lies. The plate's charge doesn't fade, so you can dust again and press the right stamp. Undo still can't go back past it. A job that you ask for afterward waits until the stamp is back, and stopping again only drops waiting jobs.
@@ -79,6 +81,7 @@ These are **proved** of jobs and pressings:
 
 - **A job keeps the jar and the dials that it was asked for with,** whatever you choose later. Your own puffer is given the jar that's chosen now. While the desk is yours, only you move a jar or a dial.
 - **A job is only dropped by Stop, or when you take over from her.**
+- **Asking for a New sheet doesn't change where Stop would leave the mark.** That only changes when the mark is moved in some other way, or a New sheet runs to its end, and it's then where the mark is. It's only tested, against a slow model, which of several New sheets has to end for that.
 - **A print only goes on the stamp that its pressing names,** whatever has been marked since.
 - **A stamp never leaves the press with loose powder or charged paper,** however it's interrupted.
 - **Stop calls off a pressing of yours just when it has begun and hasn't reached the heat.** Nothing else calls one off, and hers never is. How soon the heat comes is only tested.

@@ -1,6 +1,7 @@
 // Where the mark goes when New sheet is asked for, and when that's stopped.
 import shading { vec2 }
 import test_tabs { BrowserTab, wait }
+import ./drawing { draw_bar, run }
 import ./helpers { drag, marked_stamps, on_stamp, open_studio, print_bar }
 import ./jobs { Setup }
 import ./world { World }
@@ -32,6 +33,30 @@ test "a New sheet that's stopped puts the mark back, unless it has been moved" w
   click_stamp(tab, 4)
   tab.click("Stop")
   expect marked_stamps(tab) == [4]
+}
+
+fn press_marked(edit world: World) { run(edit world, [:dust, :press(world.studio.setup.stamp)]) }
+
+test "the next color goes where the mark was, or on the next sheet's first stamp if nothing's stopped" {
+  set_time_limit(3m)
+  var world = World(1)
+  draw_bar(edit world)
+  press_marked(edit world)
+  first = copy world.studio.workshop.sheet[0]
+  world.accept(:set_up(Setup { ink: :blue, stamp: 1 }))
+  world.accept(:order([:dust]))
+  world.accept(:new_sheet)
+  for _ in 0..60 { world.step() }
+  world.accept(:stop)
+  press_marked(edit world)
+  printed = copy world.studio.workshop.sheet
+  expect printed.size == 2 and printed[0] == first and printed[1].stamp == 1
+
+  world.accept(:new_sheet)
+  press_marked(edit world)
+  expect world.collect_sheets() == [printed]
+  expect world.studio.workshop.sheet.map(print => (print.stamp, print.specks.size > 1000))
+    == [(0, true)]
 }
 
 // With few stamps, the mark is often moved back to where it was.

@@ -9,7 +9,6 @@ import ./album
 import ./captions
 import ./controls
 import ./desk
-import ./jobs { Setup }
 import ./physics/air { step_seconds }
 import ./rack { Slot }
 import ./rules/accounts { Accounts }
@@ -18,7 +17,7 @@ import ./rules/stencil { Stencil }
 import ./scene/layout { Layout }
 import ./scene/scene { Scene }
 import ./studio { Hand }
-import ./world { Input, Turn, World }
+import ./world { Choices, Input, Turn, World }
 
 var screen: HTMLCanvasElement? = none
 pub var has_gpu: Bool? = none
@@ -31,7 +30,8 @@ var inputs: List<Input> = []
 var has_player_worked = false
 
 // These follow the world.
-pub var setup = Setup {}
+var choices = Choices {}
+pub live setup = @choices.setup
 pub var turn = Turn.hers
 pub var can_undo = false
 pub var drawing = Stencil.blank()
@@ -56,11 +56,7 @@ pub fn send(input: Input) {
   }
 
   // A second change may come before the next frame, and has to build on this one.
-  match input {
-    :set_up(chosen) => @setup = chosen
-    :new_sheet => @setup.stamp = 0
-    else => {}
-  }
+  @choices = @choices.after(input)
 }
 
 pub fn stamp_under(event: PointerEvent) -> Stamp? { layout_of(event).stamp_at(place_of(event)) }
@@ -143,7 +139,7 @@ fn report(edit world: World) {
 
   claim @sheet == world.studio.workshop.sheet
 
-  @setup = world.studio.setup
+  @choices = world.choices()
   @turn = world.turn()
   @can_undo = world.can_undo()
   (@drawing, @slots) = (world.studio.drawing.picture, world.studio.rack.slots)
