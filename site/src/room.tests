@@ -85,3 +85,32 @@ test "the album's zoom buttons are clear of the frame that the sheet is zoomed i
     }
   }
 }
+
+// The rows in which the rack's picture of the drawing has charge at this column.
+fn rows_drawn_at(tab: BrowserTab, column: Int) -> List<Int> {
+  path = tab.attribute(css(".in-progress .weak"), "d") else ""
+  path.split('M').list()[1..].filter_map(run => {
+    numbers = run.cut('v').0.replace("h", " ").split(' ').list().filter_map(word => word.to_int())
+    if 0 <= column - numbers[0] < numbers[2] { numbers[1] } else { none }
+  })
+}
+
+test "on an upright phone, a level stroke stays level though a dusting ends on the way" {
+  set_time_limit(5m)
+  tab = open_studio(has_touch: true)
+  tab.resize(390, 800)
+  tab.type("Pen size", "0")
+  tab.click("Dust all")
+  wait(2s)
+  (start, end) = (in_window(tab, vec2(20, 40)), in_window(tab, vec2(140, 40)))
+  tab.finger_down(css("html"), start.0, start.1)
+  expect tab.is_visible("Stop")
+  for k in 1..=10 {
+    wait(300ms)
+    tab.finger_move(css("html"), start.0 + (end.0 - start.0) * F64(k) / 10.0, start.1)
+  }
+
+  tab.finger_up()
+  expect tab.is_visible("Let her print")
+  expect rows_drawn_at(tab, 21) == [39, 40] and rows_drawn_at(tab, 138) == [39, 40]
+}
