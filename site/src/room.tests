@@ -1,7 +1,7 @@
 // That there's room on the page for what has to be seen together.
 import shading { Vec2, vec2 }
-import test_tabs { BoundingBox, BrowserTab, css, wait }
-import ./helpers { drag, open_studio, pixel_of, redraw }
+import test_tabs { BoundingBox, BrowserTab, becomes_true, css, wait }
+import ./helpers { ask_her_back, drag, open_studio, pixel_of, put_tool_away, redraw }
 
 with test_tabs
 
@@ -113,4 +113,46 @@ test "on an upright phone, a level stroke stays level though a dusting ends on t
   tab.finger_up()
   expect tab.is_visible("Let her print")
   expect rows_drawn_at(tab, 21) == [39, 40] and rows_drawn_at(tab, 138) == [39, 40]
+}
+
+// Phones, and both sides of each size at which the page changes its layout.
+fn desk_in_each_window(tab: BrowserTab) -> List<(Int, Int, BoundingBox)> {
+  upright =
+    [320, 344, 360, 375, 390, 412, 639, 640, 1215, 1216, 1391, 1392].map(width => (width, 800))
+  (upright[..] + [(568, 320), (640, 360), (844, 390)]).map(((width, height)) => {
+    tab.resize(width, height)
+    (width, height, tab.bounding_box(css("canvas")))
+  })
+}
+
+fn expect_desk_at(tab: BrowserTab, boxes: [(Int, Int, BoundingBox)], button: Str, line: Str) {
+  expect becomes_true(10s, () => tab.is_visible(button) and tab.has_text(css("hgroup p"), line))
+  for index, box in desk_in_each_window(tab) { expect box == boxes[index] }
+  expect tab.is_visible(button) and tab.has_text(css("hgroup p"), line)
+}
+
+test "the desk keeps its place and size, whatever the button and the line under the title say" {
+  set_time_limit(10m)
+  tab = open_studio(has_touch: each(false, true))
+  boxes = desk_in_each_window(tab)
+  for (click, button, line) in [
+    ("Charge all", "Stop", "A corona wire"),
+    ("Stop", "Let her print", "Pick a color"),
+    ("Lay my drawing", "Stop", "through the stencil"),
+    ("Dust all", "Stop", "Specks rush"),
+    ("Puffer", "Let her print", "Press it"),
+    ("Press", "Stop", "A speck jumps"),
+    ("Stop", "Stop", "called off"),
+    ("New sheet", "Stop", "in the album"),
+    ("Wipe", "Stop", "A wipe never"),
+  ] {
+    tab.click(click)
+    put_tool_away(tab)
+    expect_desk_at(tab, boxes, button, line)
+  }
+
+  expect_desk_at(tab, boxes, "Let her print", "Your turn")
+  ask_her_back(tab)
+  put_tool_away(tab)
+  expect_desk_at(tab, boxes, "Take over", "One pen lays")
 }
