@@ -13,14 +13,15 @@ main { display: flex; flex-direction: column; min-height: 100%; }
 .ink-blue { --ink: #4a97ee; }
 .ink-soot { --ink: #5d5870; }
 
-/* The top bar */
+/* The top bar. Nothing that changes by itself has a say in its height, or the desk would jump under
+   a stroke. A line that's too long for its room hangs over the desk. */
 
 .masthead { display: flex; align-items: center; gap: 1.25rem; margin: 0; padding: 0.55rem 1.25rem; }
 .masthead hgroup { flex: 1; min-width: 0; margin: 0; }
-.masthead h1 { margin: 0; font: italic 600 1.5rem/1.2 "Iowan Old Style", Palatino, Georgia, serif; letter-spacing: 0; }
-.masthead hgroup p { margin: 0; font-size: 0.85rem; line-height: 1.25; min-height: 1lh; }
+.masthead h1 { margin: 0; font: italic 600 1.5rem/1.2 "Iowan Old Style", Palatino, Georgia, serif; letter-spacing: 0; white-space: nowrap; }
+.masthead hgroup p { position: relative; z-index: 1; height: 1lh; margin: 0; font-size: 0.85rem; line-height: 1.25; pointer-events: none; }
 .masthead nav { display: flex; gap: 0.4rem; }
-.turn { min-width: 8.2rem; }
+.turn { width: 8.2rem; padding-inline: 0; white-space: nowrap; }
 
 .ledger { display: flex; gap: 0.8rem; margin: 0; font-size: 0.75rem; line-height: 1.4; white-space: nowrap; }
 .ledger > div { min-width: 6.6rem; }
@@ -110,11 +111,10 @@ dialog.album[open] {
   .album .zoomable-buttons { flex-direction: column; }
 }
 
-/* In a smaller window, the ledger goes below the toolbar. The caption keeps its height whatever it
-   says, so that the desk doesn't jump. */
+/* In a smaller window, the ledger goes below the toolbar. */
 
 @media (width < 87rem) {
-  .masthead hgroup p { min-height: 2lh; }
+  .masthead hgroup p { height: 2lh; }
   .toolbar { column-gap: 1rem; }
 }
 
@@ -126,19 +126,19 @@ dialog.album[open] {
   .bench, .toolbar, .ledger { grid-column: 1 / -1; }
   .toolbar svg { display: none; }
   button { padding-inline: 0.55rem; }
-  .ledger { order: 1; flex-wrap: wrap; justify-content: center; padding: 0.4rem 1rem 0.6rem; }
+  .ledger { order: 1; justify-content: center; padding: 0.4rem 1rem 0.6rem; }
 }
 
 /* On a phone, the desk takes what the toolbar leaves of the window, and the ledger hangs below. */
 
 @media (width < 40rem) {
   .masthead hgroup { display: contents; }
-  .masthead h1 { align-self: center; padding: 0.5rem 0 0.3rem 0.75rem; font-size: 1.1rem; }
+  .masthead h1 { align-self: center; padding: 0.5rem 0 0.3rem 0.75rem; font-size: 1.1rem; white-space: normal; }
   .masthead hgroup p { grid-area: 2 / 1 / 3 / -1; padding: 0.2rem 0.75rem; box-sizing: content-box; }
   .masthead nav { padding: 0.3rem 0.5rem 0; }
   main { grid-template-rows: auto auto 1fr auto 0; }
-  .ledger { align-self: start; }
-  .turn { min-width: 0; }
+  .ledger { align-self: start; flex-wrap: wrap; }
+  .turn { width: 6.6em; }
   .turn svg { display: none; }
   .toolbar { display: grid; grid-template-columns: minmax(0, 1fr) auto; gap: 0.3rem 0.75rem; padding: 0.3rem 0.6rem 0.5rem; }
   .toolbar section { grid-template-columns: auto minmax(0, 1fr); column-gap: 0.5rem; }
@@ -151,13 +151,13 @@ dialog.album[open] {
 @media (40rem <= width < 76rem) and (height < 32rem) {
   main { height: 100%; grid-template: auto minmax(0, 1fr) 0 / minmax(0, 1fr) 14rem; }
   .masthead hgroup { display: flex; align-items: center; gap: 0.75rem; padding: 0.2rem 0.5rem; }
-  .masthead h1 { font-size: 1.1rem; white-space: nowrap; }
-  .masthead hgroup p { display: flex; align-items: center; }
+  .masthead h1 { font-size: 1.1rem; }
+  .masthead hgroup p { display: flex; align-items: safe center; }
   .masthead nav { padding: 0 0.5rem; }
   .masthead nav > button { font-size: 0.875rem; }
   .masthead nav > button:not(.icon) svg, .dial small { display: none; }
   .masthead nav > button, .toolbar button:not(.jar) { min-height: 2rem; padding-block: 0; }
-  .turn { flex: 1; min-width: 0; padding-inline: 0; }
+  .turn { flex: 1; min-width: 0; }
   .bench { grid-column: 1; min-height: 0; }
   .toolbar { grid-column: 2; display: grid; justify-content: stretch; align-content: start; gap: 0.1rem; padding: 0 0.5rem 0.25rem; overflow-y: auto; }
   .toolbar section { row-gap: 0; }
