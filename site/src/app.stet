@@ -10,6 +10,7 @@ import ./desk { Desk }
 import ./help { Help }
 import ./ledger { Ledger }
 import ./rules/workshop { Workshop }
+import ./scene/layout { Layout }
 import ./scene/portrait { NoTrouble, Readback }
 import ./session { RandomSeeds, Seeds }
 import ./shapes { Shapes }
@@ -24,6 +25,9 @@ claim never uses session.open_world except [session.play]
 
 // Sheets are collected in one place, which gives them all to the album.
 claim never uses World.collect_sheets except [session.report]
+
+// The desk is laid out in one place, for both the picture and the pointer.
+claim never uses Layout.new except [session.layout_of]
 
 view Page() {
   var keys = shortcuts.Listener()

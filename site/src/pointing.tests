@@ -1,6 +1,6 @@
 // That the pointer meets what's shown under it, whatever the window's size.
 import test_tabs { BrowserTab, css }
-import ./helpers { glows, is_bare_plate, open_studio, put_tool_away, redraw }
+import ./helpers { glows, is_bare_plate, is_paper, open_studio, put_tool_away, redraw }
 
 with test_tabs
 
@@ -24,4 +24,66 @@ test "at 888 by 900, a drag across the plate draws a line under the pointer" {
   drag_across(tab, (x - 57.0, y), (x + 57.0, y))
   redraw(tab)
   expect glows(tab.color_at(css("canvas"), x, y))
+}
+
+// Where the picture has the plate's middle, and the second stamp's middle and top left bracket, as
+// shares of the canvas. These are worked out by hand, for a canvas of 526 by 426 cells, which is
+// the shape at which the sheet moves.
+data Places { plate: (F64, F64), stamp: (F64, F64), bracket: (F64, F64) }
+
+const sheet_beside = Places { plate: (0.2, 0.465), stamp: (0.69, 0.373), bracket: (0.618, 0.2465) }
+const sheet_below = Places { plate: (0.5, 0.27), stamp: (0.5, 0.714), bracket: (0.457, 0.629) }
+
+// Returns whether the picture has the sheet beside the plate.
+fn expect_pointer_meets_picture(tab: BrowserTab) -> Bool {
+  box = tab.bounding_box(css("canvas"))
+  redraw(tab)
+  is_beside = is_paper(tab.color_at(css("canvas"), box.width * 0.85, box.height * 0.373))
+  places = if is_beside { sheet_beside } else { sheet_below }
+  [plate, stamp, bracket] = [places.plate, places.stamp, places.bracket].map(((across, down)) => {
+    (across * box.width, down * box.height)
+  }) else panic("there are three places")
+
+  expect is_bare_plate(tab.color_at(css("canvas"), plate.0, plate.1)) and not has_marker(tab, bracket)
+  drag_across(tab, (plate.0 - 30.0, plate.1), (plate.0 + 30.0, plate.1))
+  drag_across(tab, stamp, stamp)
+  redraw(tab)
+  expect has_marker(tab, bracket)
+  for (right, down) in [(-30.0, 0.0), (30.0, 0.0), (0.0, -2.0), (0.0, 2.0)] {
+    expect glows(tab.color_at(css("canvas"), plate.0 + right, plate.1 + down))
+  }
+
+  for key in ["ctrl+z", "s", "s", "s", "s", "s"] { tab.press(key) }
+  is_beside
+}
+
+fn has_marker(tab: BrowserTab, near: (F64, F64)) -> Bool {
+  [-1.0, 0.0, 1.0].any(down => {
+    color = tab.color_at(css("canvas"), near.0, near.1 + down)
+    color.r > 150 and color.b < 120
+  })
+}
+
+// Tries the widths on both sides of where the sheet moves.
+fn try_height(tab: BrowserTab, height: Int, pixel_ratio: F64) {
+  tab.resize(970, height, pixel_ratio: pixel_ratio)
+  box = tab.bounding_box(css("canvas"))
+  narrower = (970.0 - box.width + box.height * 526.0 / 426.0).floor().to_int_clamped(0, 2000)
+  for width in [narrower, narrower + 1] {
+    tab.resize(width, height, pixel_ratio: pixel_ratio)
+    expect expect_pointer_meets_picture(tab) == (width > narrower)
+  }
+}
+
+test "the pen and a click land on what's shown, on both sides of where the sheet moves" {
+  set_time_limit(10m)
+  tab = open_studio()
+  (heights, pixel_ratio) = each(
+    ([900, 960, 961, 962, 963, 964, 965][..], 1.0),
+    ([966, 967, 968, 969, 970, 971][..], 1.0),
+    ([900, 963, 968][..], 1.5),
+    ([900, 963, 968][..], 2.0),
+  )
+
+  for height in heights { try_height(tab, height, pixel_ratio) }
 }
