@@ -16,7 +16,7 @@ Left alone, she prints sheet after sheet from eight designs. Touch the plate or 
 
 Jobs wait their turn, and a key that's held asks for just one. A job keeps the jar, Electrode and Pull that it was asked for with, so you can choose the next ones while it waits or runs. Run off six keeps them for all six stamps, and a pressing goes on the stamp that was marked when it was asked for. The puffer in your hand always has the jar that's chosen now. The plate has the running job's Electrode, or the dial's when there's no job. Your jobs never move the jars or the dials, but while she works they follow her.
 
-In any window from 320 wide, the desk keeps its place and size, whatever the button or the line under the title says.
+In any window from 320 wide, the desk keeps its place and size, whatever the button or the line under the title says. At every size, the tool is where you point, and a click on a stamp marks that stamp.
 
 With only a keyboard, Tab to the desk, move the tool with the arrows, and hold Space to use it. A shape is dragged out for as long as Space is held, and leaving the desk cancels it.
 
@@ -108,6 +108,7 @@ These are **only tested**:
 - Which cells a stroke, a shape or a letter covers, which words are refused, and where one stroke's mark ends and the next begins. That a stencil, from first mark to laying, comes out as a replay of your marks would: a slow model checks the plate, the drawing, Undo and the rack after each of a dozen drawn moves.
 - The preview and what cancels it, the rack's pictures and its question, and where and when the guide shows. The world is never told of the guide, and a test prints the same sheet with it on and off.
 - That the plate, Undo, Dust all, Press and Wipe are in sight together at 390 by 800 and 844 by 390, and that Press's tip and the zoom buttons keep clear. That the desk stays put for each label and line, in fifteen windows.
+- That the pen and a click land on what's shown, on both sides of where the sheet moves from below the plate to beside it, with 1, 1.5 or 2 dots to a pixel. The compiler checks that one function lays out the desk for both the picture and the pointer.
 - That a job's result is the same, speck for speck, whatever is chosen after it's asked for, and that the jars and dials follow her.
 - That a pressing which isn't called off prints as it did before one could be, for one dusted bar, and that Stop changes nothing in it at any step after the heat. That a called-off stamp slides back within half a second, the line that says so, and all that Escape does.
 - That a pressing which isn't called off does end, and that Press names the marked stamp. That she plans from the sheet as it stands and follows her plan, and that each of her pressings takes most of its powder.

@@ -27,7 +27,7 @@ claim never uses session.open_world except [session.play]
 claim never uses World.collect_sheets except [session.report]
 
 // The desk is laid out in one place, for both the picture and the pointer.
-claim never uses Layout.new except [session.layout_of]
+claim never uses Layout.new except [session.desk_layout]
 
 view Page() {
   var keys = shortcuts.Listener()

@@ -1,6 +1,6 @@
 // That the pointer meets what's shown under it, whatever the window's size.
 import test_tabs { BrowserTab, css }
-import ./helpers { glows, is_bare_plate, is_paper, open_studio, put_tool_away, redraw }
+import ./helpers { glows, is_bare_plate, open_studio, put_tool_away, redraw }
 
 with test_tabs
 
@@ -34,17 +34,12 @@ data Places { plate: (F64, F64), stamp: (F64, F64), bracket: (F64, F64) }
 const sheet_beside = Places { plate: (0.2, 0.465), stamp: (0.69, 0.373), bracket: (0.618, 0.2465) }
 const sheet_below = Places { plate: (0.5, 0.27), stamp: (0.5, 0.714), bracket: (0.457, 0.629) }
 
-// Returns whether the picture has the sheet beside the plate.
-fn expect_pointer_meets_picture(tab: BrowserTab) -> Bool {
+fn expect_pointer_meets_picture(tab: BrowserTab, places: Places) {
   box = tab.bounding_box(css("canvas"))
-  redraw(tab)
-  is_beside = is_paper(tab.color_at(css("canvas"), box.width * 0.85, box.height * 0.373))
-  places = if is_beside { sheet_beside } else { sheet_below }
   [plate, stamp, bracket] = [places.plate, places.stamp, places.bracket].map(((across, down)) => {
     (across * box.width, down * box.height)
   }) else panic("there are three places")
 
-  expect is_bare_plate(tab.color_at(css("canvas"), plate.0, plate.1)) and not has_marker(tab, bracket)
   drag_across(tab, (plate.0 - 30.0, plate.1), (plate.0 + 30.0, plate.1))
   drag_across(tab, stamp, stamp)
   redraw(tab)
@@ -53,8 +48,9 @@ fn expect_pointer_meets_picture(tab: BrowserTab) -> Bool {
     expect glows(tab.color_at(css("canvas"), plate.0 + right, plate.1 + down))
   }
 
-  for key in ["ctrl+z", "s", "s", "s", "s", "s"] { tab.press(key) }
-  is_beside
+  // This leaves the plate bare and the third stamp marked, for the next size.
+  for key in ["ctrl+z", "s"] { tab.press(key) }
+  expect tab.is_disabled("Lay my drawing")
 }
 
 fn has_marker(tab: BrowserTab, near: (F64, F64)) -> Bool {
@@ -68,10 +64,11 @@ fn has_marker(tab: BrowserTab, near: (F64, F64)) -> Bool {
 fn try_height(tab: BrowserTab, height: Int, pixel_ratio: F64) {
   tab.resize(970, height, pixel_ratio: pixel_ratio)
   box = tab.bounding_box(css("canvas"))
-  narrower = (970.0 - box.width + box.height * 526.0 / 426.0).floor().to_int_clamped(0, 2000)
-  for width in [narrower, narrower + 1] {
+  narrower =
+    (970.0 - box.width + box.height.round() * 526.0 / 426.0).floor().to_int_clamped(0, 2000)
+  for (width, places) in [(narrower, sheet_below), (narrower + 1, sheet_beside)] {
     tab.resize(width, height, pixel_ratio: pixel_ratio)
-    expect expect_pointer_meets_picture(tab) == (width > narrower)
+    expect_pointer_meets_picture(tab, places)
   }
 }
 

@@ -59,14 +59,18 @@ pub fn send(input: Input) {
   @choices = @choices.after(input)
 }
 
-pub fn stamp_under(event: PointerEvent) -> Stamp? { layout_of(event).stamp_at(place_of(event)) }
-
-fn layout_of(event: PointerEvent) -> Layout {
-  Layout.new(vec2(F32(event.width), F32(event.height)))
-}
+pub fn stamp_under(event: PointerEvent) -> Stamp? { desk_layout().stamp_at(place_of(event)) }
 
 pub fn place_of(event: PointerEvent) -> Vec2 {
-  layout_of(event).on_desk(vec2(F32(event.x), F32(event.y)))
+  desk_layout().on_desk(vec2(F32(event.x), F32(event.y)))
+}
+
+// This goes by the canvas's size on the page. Its size in dots depends on the screen, and isn't
+// kept up while there's no GPU.
+fn desk_layout() -> Layout {
+  canvas = @screen else panic("the desk is only drawn or pointed at once it's on the page")
+  box = canvas.get_bounding_client_rect()
+  Layout.new(vec2(F32(box.width), F32(box.height)))
 }
 
 // Nothing outlasts the page.
@@ -125,7 +129,8 @@ fn play_frame(edit world: World, edit unspent: F64, canvas: HTMLCanvasElement) {
   report(edit world)
   if edit @scene is some(shown) {
     graphics.resize_to_display(canvas)
-    shown.draw(canvas, world.studio, desk.dragged, controls.is_guide_on and not world.is_hers)
+    shows_guide = controls.is_guide_on and not world.is_hers
+    shown.draw(canvas, desk_layout(), world.studio, desk.dragged, shows_guide)
   }
 }
 

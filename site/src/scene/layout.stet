@@ -49,26 +49,30 @@ pub fn stamp_in(sheet: Rect, stamp: Stamp) -> Rect {
 // `pixel` is the size of one of the canvas's pixels.
 pub data Layout { camera: Camera2d, pixel: F32, sheet: Rect }
 
+// How much of the desk has to be shown, with the sheet beside the plate or below it.
+const wide = Rect { center: vec2(238, 115), size: vec2(526, 266) }
+const tall = Rect { center: vec2(80, 198), size: vec2(204, 426) }
+
 // Fits the desk to a canvas of this many pixels. The sheet goes beside the plate or below it,
-// whichever lets them be larger.
+// whichever lets them be larger, going by whole pixels.
 pub fn Layout.new(canvas: Vec2) -> Layout {
-  beside = fit(canvas, shown: Rect { center: vec2(238, 115), size: vec2(526, 266) }, sheet: Rect {
-    center: vec2(338, 115),
-    size: sheet_size / 2,
-  })
-
-  below = fit(canvas, shown: Rect { center: vec2(80, 198), size: vec2(204, 426) }, sheet: Rect {
-    center: vec2(80, 325),
-    size: sheet_size / 3,
-  })
-
-  if beside.pixel <= below.pixel { beside } else { below }
+  if canvas.x.round() / wide.size.x >= canvas.y.round() / tall.size.y {
+    fit(canvas, shown: wide, sheet: Rect { center: vec2(338, 115), size: sheet_size / 2 })
+  } else {
+    fit(canvas, shown: tall, sheet: Rect { center: vec2(80, 325), size: sheet_size / 3 })
+  }
 }
 
 fn fit(canvas: Vec2, shown: Rect, sheet: Rect) -> Layout {
-  pixel = max(shown.size.x / max(canvas.x, 1), shown.size.y / max(canvas.y, 1))
-  size = canvas * pixel
+  pixels = canvas.max(vec2(1, 1))
+  pixel = max(shown.size.x / pixels.x, shown.size.y / pixels.y)
+  size = pixels * pixel
   Layout { camera: Camera2d { top_left: shown.center - size / 2, size }, pixel, sheet }
+}
+
+// The same view, for a picture that's this many dots across.
+pub fn Layout.in_dots(self, across: Int) -> Layout {
+  Layout { ..self, pixel: @camera.size.x / F32(across) }
 }
 
 pub fn Layout.stamp_at(self, at: Vec2) -> Stamp? {

@@ -37,6 +37,7 @@ pub fn Scene.new() -> Scene {
 pub fn Scene.draw(
   edit self,
   canvas: HTMLCanvasElement,
+  on_page: Layout,
   studio: Studio,
   dragged: Figure?,
   shows_guide: Bool,
@@ -48,7 +49,7 @@ pub fn Scene.draw(
   @preview.follow(dragged)
 
   frame = Frame.new(canvas)
-  layout = Layout.new(vec2(F32(frame.width), F32(frame.height)))
+  layout = on_page.in_dots(frame.width)
   frame.render_to_screen(black, (edit pass) => {
     pass.camera = layout.camera
     pass.fill(pixel => desk.color_at(pixel.position_2d(), pixel.uv, layout))
