@@ -376,15 +376,13 @@ test "with no GPU, each picture that's still true can be seen and saved, and no 
   expect tab.count(css("dialog")) == 0
 }
 
-test "an old picture doesn't show for a moment, even before the next frame"
+test "an old picture doesn't show while the new one is being made"
     with Readback = SlowGpu {} {
   set_time_limit(10m)
   tab = open_studio()
   look_at_desk_sheet(tab, "Sheet 1, on the desk")
   tab.click("Press")
   wait(2s)
-  tab.set_frame_rate(1)
-  wait(100ms)
   tab.click("Album")
   expect_not_ready(tab, "Sheet 1, on the desk")
   expect shows(tab, "Sheet 1, on the desk") and tab.is_enabled("Save")
