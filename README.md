@@ -5,12 +5,10 @@ A photocopier, taken apart. A printmaker draws on a plate in electric charge, wa
     stet run     # serves it at http://127.0.0.1:8080, for a browser that has WebGPU
     stet test    # needs Chromium, to look at the page
 
-**An open question for the owner:** should Stop still work after the heat has flashed? It doesn't, since fixed powder never moves again (see Stopping). The heat would have to come later in the pressing, which would change how every pressing looks.
-
 Left alone, she prints sheet after sheet from eight designs. Touch the plate or a tool, and the desk is yours until you ask her back. She then wipes the plate without asking, and only prints on rows that are blank. A sheet is yours if it has a pressing that you asked for, even on top of one of hers, and she never prints on that: she first puts it in the album and takes a new one. A pressing of hers that ends after you take over doesn't make a sheet yours, and nor does one that you call off.
 
 1. **Charge.** Draw with the charge pen, or charge the whole plate and erase with the light pen. The shapes, the rack and the guide are beside the plate.
-2. **Dust.** Hold the puffer over the plate, or dust all of it. The electrode decides whether solid shapes fill in. From 0.7 up, Dust all leaves a solid even: inside a border of 20 cells, no square of 20 by 20 prints less than half the specks of the fullest.
+2. **Dust.** Hold the puffer over the plate, or dust all of it. The electrode decides whether solid shapes fill in. From 0.7 up, Dust all leaves a solid even, if Pull is where it starts or stronger: inside a border of 20 cells, no square of 20 by 20 prints less than half the specks of the fullest.
 3. **Print.** Click a stamp and press it, or run off all six as the charge fades. The pull decides how much powder comes across.
 4. **Start again.** Wipe the plate for the next color, or take a new sheet.
 
@@ -57,6 +55,10 @@ Choosing a shape, drawing and laying take over from her. Undo, the guide's switc
 - The guide leaves out fog, and a print that's nearly as thin.
 - On a phone, the ledger is below the fold.
 - Thin lines and hollow outlines may leave little or no halo.
+- The finest line can leave a faint halo.
+- A solid is only promised to print evenly from the starting Pull up.
+- Run off six may not fade at a high Electrode or a weak Pull.
+- The toolbar needs a window 360 wide.
 
 ## The rules
 All the charge and powder is kept in whole numbers, in one `Workshop` (site/src/rules/workshop.stet). Other modules can't write its fields, and the page only ever makes one. The page passes on each thing that you do as an *input*, and moves the world along in *steps*, 60 to a second if the browser keeps up. Powder on paper is *loose* until the heat fixes it.
@@ -121,7 +123,7 @@ These are **only tested**:
 The tests draw on Chromium's software GPU, and it hasn't been tried on a real one.
 
 ## Halos
-A solid mark holds the paper off the plate, so the roller's pull is weak beside it, and a later color stays on the plate there. With Pull where it starts, the two cells around the mark get at most a third of the specks that a blank stamp would, and from eight cells out it prints as on a blank one. A weaker pull widens the rim, and the strongest fills in over two thirds of the six cells around the mark. The rim follows the mark on the paper, however that has slipped, and begins on the mark's outermost cell. Further in, a later color prints on top and mixes. Fog leaves no halo, and nor does the pen's finest line, which is two cells wide. A line of four cells leaves a whole one, and the outline of a hollow mark leaves a faint one or none.
+A solid mark holds the paper off the plate, so the roller's pull is weak beside it, and a later color stays on the plate there. With Pull where it starts, the two cells around the mark get at most a third of the specks that a blank stamp would, and from eight cells out it prints as on a blank one. A weaker pull widens the rim, and the strongest fills in over two thirds of the six cells around the mark. The rim follows the mark on the paper, however that has slipped, and begins on the mark's outermost cell. Further in, a later color prints on top and mixes. Fog leaves no halo. The pen's finest line, which is two cells wide, leaves a faint one or none. A line of four cells leaves a whole one, and the outline of a hollow mark leaves a faint one or none.
 
 She pulls hard on a color that has to fit in among earlier marks, and keeps her usual pull, and so its halo, for the backgrounds of the moth, the carp and the spark.
 

@@ -139,17 +139,22 @@ test "with the Electrode far away, a dusting prints a solid's edges and leaves i
 
 type HighElectrode = Int where 70 <= it <= 100
 
+// Pull starts at 55.
+type FirmPull = Int where 55 <= it <= 100
+
 // The drafts wander, so a dusting depends on when it starts. They're the same for every seed.
 type Delay = Int where 0 <= it <= 600
 
-test "a solid is even with any high Electrode, however the specks and the drafts fall" (
+test "a solid is even with any high Electrode and firm Pull, however the specks and the drafts fall" (
   seed: u32,
   electrode: HighElectrode,
+  pull: FirmPull,
   delay: Delay,
 ) {
   set_time_limit(3m)
   var studio = Studio(seed)
   for _ in 0..delay { studio.step() }
+  studio.setup.pull = F64(pull) / 100.0
   expect_even(squares_of_solid(edit studio, F64(electrode) / 100.0))
 }
 
