@@ -376,8 +376,7 @@ test "with no GPU, each picture that's still true can be seen and saved, and no 
   expect tab.count(css("dialog")) == 0
 }
 
-test "an old picture doesn't show while the new one is being made"
-    with Readback = SlowGpu {} {
+test "an old picture doesn't show while the new one is being made" with Readback = SlowGpu {} {
   set_time_limit(10m)
   tab = open_studio()
   look_at_desk_sheet(tab, "Sheet 1, on the desk")
