@@ -138,7 +138,7 @@ dialog.album[open] {
   .masthead nav { padding: 0.3rem 0.5rem 0; }
   main { grid-template-rows: auto auto 1fr auto 0; }
   .ledger { align-self: start; flex-wrap: wrap; }
-  .turn { width: 6.6em; }
+  .turn { width: 6.2em; }
   .turn svg { display: none; }
   .toolbar { display: grid; grid-template-columns: minmax(0, 1fr) auto; gap: 0.3rem 0.75rem; padding: 0.3rem 0.6rem 0.5rem; }
   .toolbar section { grid-template-columns: auto minmax(0, 1fr); column-gap: 0.5rem; }
