@@ -1,5 +1,6 @@
 import shading { vec2 }
 import ./art/sketch { Sketch }
+import ./helpers/studios { Percent, run_jobs }
 import ./jobs { Job }
 import ./physics/pens { Nib, Pen }
 import ./rules/powder { Speck }
@@ -23,8 +24,7 @@ test "the suggestions lead through one print" {
 
 // As `after`, but with the powder flown.
 fn after_watching(edit studio: Studio, job: Job) -> Text {
-  studio.order([job])
-  while not studio.jobs.is_empty() { studio.step() }
+  run_jobs(edit studio, [job])
   of(studio)
 }
 
@@ -54,8 +54,6 @@ test "a good dusting by hand counts too, but one short puff doesn't" {
   expect puff_for(edit studio, 10).starts_with("Pick a color")
   expect puff_for(edit studio, 120).starts_with("Press it")
 }
-
-type Percent = Int where 0 <= it <= 100
 
 type Step =
   | charge_all

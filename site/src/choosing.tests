@@ -1,19 +1,13 @@
 // What choosing a jar or turning a dial does to the jobs that have already been asked for.
 import shading { vec2 }
+import ./helpers/studios { Percent }
+import ./helpers/worlds { draw_bar, finish, run_for }
 import ./jobs { Job, Setup }
 import ./physics/pens { Nib }
 import ./rules/accounts
 import ./rules/powder { Ink }
 import ./studio { Hand }
 import ./world { World }
-
-fn run_for(edit world: World, steps: Int) {
-  for _ in 0..steps { world.step() }
-}
-
-fn finish(edit world: World) {
-  while world.turn() == :busy { world.step() }
-}
 
 fn has_left_jar(world: World, ink: Ink) -> Int { world.studio.workshop.puffed.count(ink) }
 
@@ -39,12 +33,7 @@ test "the next color and Electrode can be chosen during a dusting, and don't cha
 test "a pressing that's waiting keeps its Pull, and the next one has the new Pull" {
   set_time_limit(3m)
   var world = World(1)
-  for x in [40, 120] {
-    nib = Nib { at: vec2(F32(x), 100), radius: 20 }
-    world.accept(:point(Hand { tool: :pen(:charge), nib, is_down: true }))
-  }
-
-  world.accept(:withdraw)
+  draw_bar(edit world)
   world.accept(:set_up(Setup { ink: :blue }))
   world.accept(:order([:dust, :press(0)]))
   run_for(edit world, 60)
@@ -100,7 +89,6 @@ test "the puffer in the player's hand pours the chosen jar, while a job pours it
   expect has_left_jar(world, :pink) == 10 * 150 and has_left_jar(world, :green) > green
 }
 
-type Percent = Int where 0 <= it <= 100
 data Choice { ink: Ink, electrode: Percent, pull: Percent }
 
 fn setup_of(choice: Choice) -> Setup {

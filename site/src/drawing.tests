@@ -1,53 +1,11 @@
 import shading { Vec2, vec2 }
 import ./art/figure { Figure, Form }
 import ./art/lettering
+import ./helpers/worlds {
+  bar, drag_out, draw_bar, drawn, finish, hold_pen, is_balanced, on_plate, run, run_for,
+}
 import ./jobs { Request }
-import ./physics/pens { Nib }
-import ./rules/accounts
-import ./studio { Hand }
 import ./world { World }
-
-pub fn hold_pen(edit world: World, pen: Pen, at: Vec2, is_down: Bool = true) {
-  world.accept(:point(Hand { tool: :pen(pen), nib: Nib { at, radius: 20 }, is_down }))
-}
-
-// One stroke of the broadest pen.
-pub fn draw_bar(edit world: World, y: F32 = 100, pen: Pen = :charge) {
-  hold_pen(edit world, pen, vec2(40, y))
-  hold_pen(edit world, pen, vec2(120, y))
-  hold_pen(edit world, pen, vec2(120, y), is_down: false)
-}
-
-pub fn drag_out(edit world: World, pen: Pen, form: Form, from: Vec2, to: Vec2, radius: F32 = 20) {
-  world.accept(:draw(Figure { pen, form, from, to, radius }))
-}
-
-// What her pen leaves on a clean plate, which owes nothing to the drawing or to a stencil.
-pub fn bar(y: F32 = 100) -> List<Int> {
-  var clean = Workshop()
-  (from, to) = (Nib { at: vec2(40, y), radius: 20 }, Nib { at: vec2(120, y), radius: 20 })
-  pens.draw_line(edit clean, :charge, from, to)
-  clean.plate_charges.map(charge => Int(charge))
-}
-
-pub fn run(edit world: World, jobs: Request) {
-  world.accept(:order(jobs))
-  finish(edit world)
-}
-
-pub fn finish(edit world: World) {
-  while world.turn() == :busy { world.step() }
-}
-
-pub fn on_plate(world: World) -> List<Int> {
-  world.studio.workshop.plate_charges.map(charge => Int(charge))
-}
-
-pub fn cells_of(stencil: Stencil) -> List<Int> {
-  List.filled_by(cell_count, cell => Int(stencil.at(cell)))
-}
-
-pub fn drawn(world: World) -> List<Int> { cells_of(world.studio.drawing.picture) }
 
 test "the drawing doesn't fade with the plate, and has no ghost of the last one" {
   var world = World(1)
@@ -73,7 +31,7 @@ test "the drawing has nothing of hers, even where the light pen cuts into her wo
 test "a Charge all that's stopped counts as far as it got" {
   var world = World(1)
   world.accept(:order([:charge_plate]))
-  for _ in 0..33 { world.step() }
+  run_for(edit world, 33)
   world.accept(:stop)
   expect drawn(world) == on_plate(world)
   expect drawn(world)[..99 * 160].all(charge => charge >= 18)
@@ -84,7 +42,7 @@ test "the pens do nothing while a job changes the plate's charge, but work durin
   var world = World(1)
   job = each(jobs.Job.charge_plate, :press(0), :wipe, :dust, :new_sheet)
   world.accept(:order([job]))
-  for _ in 0..each(0, 5) { world.step() }
+  run_for(edit world, each(0, 5))
   before = (on_plate(world), drawn(world))
   if each(false, true) {
     draw_bar(edit world)
@@ -94,13 +52,6 @@ test "the pens do nothing while a job changes the plate's charge, but work durin
 
   after = (on_plate(world), drawn(world))
   expect after == if job is :dust | :new_sheet { (bar(), bar()) } else { before }
-}
-
-fn is_balanced(world: World) -> Bool {
-  counted = accounts.of(world.studio.workshop)
-  places = [counted.plate, counted.air, counted.paper, counted.tray]
-  places.sum(place => place.charge) == -counted.earth
-    and places.sum(place => place.powder.total()) == counted.puffed.total()
 }
 
 test "Undo waits for a dusting, and then takes back a cut and Charge all, but moves no speck" {

@@ -1,5 +1,6 @@
 // What an earlier mark does to a later color. Places are on the paper, since that's what is seen.
 import shading { Vec2, saturate, vec2 }
+import ./helpers/studios { Percent, run_jobs, skip_jobs }
 import ./jobs { Job, Setup }
 import ./physics/pens { Nib }
 import ./art/sketch { Mark }
@@ -10,16 +11,18 @@ fn line(from: Vec2, to: Vec2, radius: F32) -> Mark {
   Mark { pen: :charge, from: Nib { at: from, radius }, to: Nib { at: to, radius } }
 }
 
-fn run(edit studio: Studio, jobs: [Job]) {
-  studio.order(jobs)
-  while not studio.jobs.is_empty() { studio.step() }
-}
-
 // Prints the marks in soot on the first stamp, and then has pink all over the plate.
 fn ready_to_flood(marks: List<Mark>) -> Studio {
   var studio = Studio(1)
-  run(edit studio, [:set_up(Setup { ink: :soot }), :draw(marks), :dust, :press(0), :wipe, :wipe])
-  run(edit studio, [:charge_plate, :set_up(Setup { ink: :pink, electrode: 0.7 }), :dust])
+  run_jobs(edit studio, [
+    :set_up(Setup { ink: :soot }),
+    :draw(marks),
+    :dust,
+    :press(0),
+    :wipe,
+    :wipe,
+  ])
+  run_jobs(edit studio, [:charge_plate, :set_up(Setup { ink: :pink, electrode: 0.7 }), :dust])
   studio
 }
 
@@ -27,7 +30,7 @@ fn ready_to_flood(marks: List<Mark>) -> Studio {
 fn pressed(take studio: Studio, jobs: [Job]) -> List<Vec2> {
   origin = studio.workshop.sheet[0].slip
   studio.order(jobs)
-  while not studio.jobs.is_empty() { studio.skip_job() }
+  skip_jobs(edit studio)
   print = studio.workshop.sheet.last() else panic("the jobs end with a pressing")
   (right, down) = (print.slip.right - origin.right, print.slip.down - origin.down)
   print.specks.map(speck => vec2(F32(speck.x + right), F32(speck.y + down)) / 256)
@@ -114,7 +117,6 @@ test "fog doesn't punch holes in a later color" {
 // A straight line or a dot, from the width that the pen starts at to its broadest.
 type Coordinate = Int where 30 <= it <= 130
 type Radius = Int where 4 <= it <= 20
-type Percent = Int where 0 <= it <= 100
 data Shape { from: (Coordinate, Coordinate), to: (Coordinate, Coordinate), radius: Radius }
 
 const sides = [vec2(1, 0), vec2(0, 1), vec2(-1, 0), vec2(0, -1)]
@@ -133,7 +135,7 @@ test "any mark has a halo all round it, and a later color prints on it and beyon
   studio.setup = Setup { ink: :soot, electrode: F64(electrode) / 100.0, stamp }
   studio.order([:draw([mark]), :dust, :press(stamp), :wipe, :wipe])
   studio.order([:charge_plate, :set_up(Setup { ink: :pink, electrode: 0.7 }), :dust])
-  while not studio.jobs.is_empty() { studio.skip_job() }
+  skip_jobs(edit studio)
 
   flood = compare(studio, Setup { stamp })
 

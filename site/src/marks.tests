@@ -1,6 +1,6 @@
 // The drawing, Undo and the rack, against a slow model that keeps every mark and replays them.
 import shading { vec2 }
-import ./drawing { bar, cells_of, drag_out, draw_bar, drawn, finish, on_plate, run }
+import ./helpers/worlds { bar, drag_out, draw_bar, drawn, finish, on_plate, racked, run, run_for }
 import ./jobs { Job }
 import ./physics/pens { Pen }
 import ./world { World }
@@ -74,7 +74,7 @@ type Step =
 // Returns the part of `amounts` that the job gets through. Its 66 steps cover the 200 rows.
 fn sweep(edit world: World, job: Job, amounts: [Int], is_stopped: Bool) -> List<Int> {
   world.accept(:order([job]))
-  for _ in 0..(if is_stopped { 30 } else { 70 }) { world.step() }
+  run_for(edit world, if is_stopped { 30 } else { 70 })
   world.accept(:stop)
   List.filled_by(cells, at => if is_stopped and at >= 90 * 160 { 0 } else { amounts[at] })
 }
@@ -110,7 +110,7 @@ fn take_step(edit world: World, edit model: Model, step: Step, flood: [Int]) {
     }
     :call_off(steps) => {
       world.accept(:order([:press(0)]))
-      for _ in 0..steps { world.step() }
+      run_for(edit world, steps)
       world.accept(:stop)
       finish(edit world)
       model.begin_pressing()
@@ -136,7 +136,7 @@ test "the plate, the drawing, Undo and the rack agree with a model" (steps: [Ste
   for step in steps {
     take_step(edit world, edit model, step, flood)
     expect on_plate(world) == model.plate and drawn(world) == model.drawing()
-    expect world.studio.rack.slots.map(slot => cells_of(slot.stencil)) == model.rack
+    expect racked(world) == model.rack
     expect world.can_undo() == (model.marks.last()?.plate_before is not none)
   }
 }

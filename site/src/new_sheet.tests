@@ -1,8 +1,8 @@
 // Where the mark goes when New sheet is asked for, and when that's stopped.
 import shading { vec2 }
 import test_tabs { BrowserTab, wait }
-import ./drawing { draw_bar, run }
 import ./helpers { drag, marked_stamps, on_stamp, open_studio, print_bar }
+import ./helpers/worlds { draw_bar, run, run_for }
 import ./jobs { Setup }
 import ./world { World }
 
@@ -46,7 +46,7 @@ test "the next color goes where the mark was, or on the next sheet's first stamp
   world.accept(:set_up(Setup { ink: :blue, stamp: 1 }))
   world.accept(:order([:dust]))
   world.accept(:new_sheet)
-  for _ in 0..60 { world.step() }
+  run_for(edit world, 60)
   world.accept(:stop)
   press_marked(edit world)
   printed = copy world.studio.workshop.sheet

@@ -1,3 +1,4 @@
+import ./helpers/studios { skip_jobs }
 import ./rules/paper { Slip }
 import ./studio { Studio }
 
@@ -27,7 +28,7 @@ test "every design leaves the stamp's margin clear, and its colors keep off the 
       var studio = Studio(1)
       if layer.is_flooded { studio.order([:charge_plate]) }
       studio.order([:draw(layer.sketch.marks)])
-      while not studio.jobs.is_empty() { studio.skip_job() }
+      skip_jobs(edit studio)
       charges = studio.workshop.plate_charges
       expect charges.count(charge => charge > 15) > 1000
       expect charges[..5 * 160].all(charge => charge == 0)

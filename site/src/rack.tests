@@ -1,9 +1,5 @@
-import ./drawing { bar, cells_of, draw_bar, drawn, finish, on_plate, run }
+import ./helpers/worlds { bar, draw_bar, drawn, finish, on_plate, racked, run, run_for }
 import ./world { World }
-
-fn racked(world: World) -> List<List<Int>> {
-  world.studio.rack.slots.map(slot => cells_of(slot.stencil))
-}
 
 fn stencil_at(world: World, index: Int) -> Stencil { world.studio.rack.slots[index].stencil }
 
@@ -49,7 +45,7 @@ test "a stencil that's removed while its job waits is still laid" {
   run(edit world, [:wipe, :wipe])
   world.accept(:order([:dust]))
   world.accept(:order([:lay(stencil_at(world, 0))]))
-  for _ in 0..60 { world.step() }
+  run_for(edit world, 60)
   world.accept(:remove_stencil(1))
   expect racked(world).is_empty() and on_plate(world).sum() == 0
 
@@ -73,7 +69,7 @@ test "a stencil that's stopped counts as far as it got, and one Undo takes that 
   draw_bar(edit world)
   run(edit world, [:wipe, :wipe])
   world.accept(:order([:lay(stencil_at(world, 0))]))
-  for _ in 0..33 { world.step() }
+  run_for(edit world, 33)
   world.accept(:stop)
   expect drawn(world) == on_plate(world) and drawn(world)[..99 * 160] == bar()[..99 * 160]
   expect drawn(world)[101 * 160..].sum() == 0

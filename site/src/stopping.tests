@@ -1,5 +1,5 @@
 // What Stop does to a pressing that's under way.
-import ./drawing { bar, draw_bar, drawn, finish, on_plate, run }
+import ./helpers/worlds { bar, draw_bar, drawn, finish, on_plate, run, run_for, stamps_printed }
 import ./jobs { Setup }
 import ./rules/accounts
 import ./rules/paper { Impression, Slip, Stamp }
@@ -10,10 +10,6 @@ import ./world { World }
 const half_a_second = 30
 const roller_halfway = 57
 const heat_comes = 93
-
-fn run_for(edit world: World, steps: Int) {
-  for _ in 0..steps { world.step() }
-}
 
 fn dust(edit world: World) {
   run(edit world, [:dust])
@@ -36,10 +32,6 @@ fn stop_and_wait(edit world: World) {
   world.accept(:stop)
   run_for(edit world, half_a_second)
   expect world.turn() == :idle and world.studio.pressing is none
-}
-
-fn stamps_printed(world: World) -> List<Int> {
-  world.studio.workshop.sheet.map(impression => Int(impression.stamp))
 }
 
 fn is_in_lower_half(speck: Speck) -> Bool { speck.y >= 100 * 256 }

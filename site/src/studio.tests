@@ -1,78 +1,66 @@
 import shading { vec2 }
 import ./art/sketch { Sketch }
+import ./helpers/studios { charge_at, finish_jobs, run_jobs, skip_jobs }
 import ./rules/powder { Speck }
 
-pub fn finish_jobs(edit studio: Studio) {
-  while not studio.jobs.is_empty() { studio.step() }
-}
-
-fn draw_bar(edit studio: Studio, y: F32) {
+fn draw_line_across(edit studio: Studio, y: F32) {
   for step in [(20, true), (140, true), (140, false)] {
     nib = Nib { at: vec2(F32(step.0), y), radius: 4 }
     studio.point(Hand { tool: :pen(:charge), nib, is_down: step.1 })
   }
 }
 
-fn charge_at(studio: Studio, column: Int, row: Int) -> Int {
-  studio.workshop.plate_charges[row * plate.columns + column]
-}
-
 test "the corona wire charges every cell" {
   var studio = Studio(1)
-  studio.order([:charge_plate])
-  finish_jobs(edit studio)
+  run_jobs(edit studio, [:charge_plate])
   expect studio.workshop.plate_charges.all(charge => charge >= 18)
 }
 
 test "lifting the pen doesn't join one line to the next" {
   var studio = Studio(1)
-  draw_bar(edit studio, 20)
-  draw_bar(edit studio, 180)
-  expect charge_at(studio, 80, 180) == 24 and charge_at(studio, 80, 100) == 0
+  draw_line_across(edit studio, 20)
+  draw_line_across(edit studio, 180)
+  expect charge_at(studio.workshop, 80, 180) == 24 and charge_at(studio.workshop, 80, 100) == 0
 }
 
 test "dusting reaches the top and the bottom of the plate" {
   var studio = Studio(1)
-  draw_bar(edit studio, 15)
-  draw_bar(edit studio, 185)
-  studio.order([:dust])
-  finish_jobs(edit studio)
+  draw_line_across(edit studio, 15)
+  draw_line_across(edit studio, 185)
+  run_jobs(edit studio, [:dust])
   expect studio.workshop.on_plate.count(speck => speck.y < 20 * 256) > 1500
   expect studio.workshop.on_plate.count(speck => speck.y > 180 * 256) > 1500
 }
 
 test "a wipe leaves only a ghost of the charge and the powder, and a second leaves no charge" {
   var studio = Studio(1)
-  draw_bar(edit studio, 100)
-  studio.order([:dust])
-  finish_jobs(edit studio)
+  draw_line_across(edit studio, 100)
+  run_jobs(edit studio, [:dust])
   dusted = studio.workshop.on_plate.size
 
-  studio.order([:wipe])
-  finish_jobs(edit studio)
-  expect charge_at(studio, 80, 100) == 4 and 0 < studio.workshop.on_plate.size < dusted / 10
+  run_jobs(edit studio, [:wipe])
+  expect charge_at(studio.workshop, 80, 100) == 4
+    and 0 < studio.workshop.on_plate.size < dusted / 10
 
-  studio.order([:wipe])
-  finish_jobs(edit studio)
+  run_jobs(edit studio, [:wipe])
   expect studio.workshop.plate_charges.all(charge => charge == 0)
 }
 
 test "a pressing prints on the stamp that it was asked for, and keeps pens off the plate" {
   var studio = Studio(1)
-  draw_bar(edit studio, 100)
+  draw_line_across(edit studio, 100)
   studio.setup.stamp = 4
-  studio.order([:dust])
-  finish_jobs(edit studio)
+  run_jobs(edit studio, [:dust])
   dusted = studio.workshop.on_plate.size
 
   studio.order([:press(4)])
   studio.step()
   studio.setup.stamp = 1
-  draw_bar(edit studio, 30)
+  draw_line_across(edit studio, 30)
   finish_jobs(edit studio)
   expect studio.workshop.sheet.map(pressed => Int(pressed.stamp)) == [4]
   expect dusted * 8 / 10 < studio.workshop.sheet[0].specks.size < dusted
-  expect studio.workshop.loose.is_empty() and charge_at(studio, 80, 30) == 0
+  expect studio.workshop.loose.is_empty() and charge_at(studio.workshop, 80, 30) == 0
 }
 
 test "a sketch is drawn a little at a time, with the pen at its tip" {
@@ -80,18 +68,18 @@ test "a sketch is drawn a little at a time, with the pen at its tip" {
   sketch.line(2, [(10, 50), (150, 50)])
   studio.order([:draw(sketch.marks)])
   for _ in 0..12 { studio.step() }
-  expect charge_at(studio, 60, 50) == 24 and charge_at(studio, 100, 50) == 0
+  expect charge_at(studio.workshop, 60, 50) == 24 and charge_at(studio.workshop, 100, 50) == 0
   expect studio.job_hand is some(hand) and 60 < hand.nib.at.x < 100
 
   finish_jobs(edit studio)
-  expect charge_at(studio, 149, 50) == 24 and studio.job_hand is none
+  expect charge_at(studio.workshop, 149, 50) == 24 and studio.job_hand is none
 }
 
 test "running off a sheet prints every stamp, and the last is fainter than the first" {
   var studio = Studio(1)
-  draw_bar(edit studio, 100)
+  draw_line_across(edit studio, 100)
   studio.order(jobs.run_off())
-  while not studio.jobs.is_empty() { studio.skip_job() }
+  skip_jobs(edit studio)
   sheet = studio.workshop.sheet
   expect sheet.map(pressed => Int(pressed.stamp)) == [0, 1, 2, 3, 4, 5]
   expect 500 < sheet[5].specks.size < sheet[0].specks.size * 8 / 10
@@ -104,8 +92,7 @@ fn specks_near(specks: [Speck], column: Int, row: Int) -> Int {
 
 test "a dusting doesn't starve any corner of a fully charged plate" {
   var studio = Studio(1)
-  studio.order([:charge_plate, :dust])
-  finish_jobs(edit studio)
+  run_jobs(edit studio, [:charge_plate, :dust])
   expect specks_near(studio.workshop.on_plate, each(0, 140), each(0, 180)) > 150
 }
 
@@ -114,8 +101,7 @@ test "a dusting doesn't starve any corner of a fully charged plate" {
 fn squares_of_solid(edit studio: Studio, electrode: F64) -> List<Int> {
   studio.order([:charge_plate])
   studio.setup.electrode = electrode
-  studio.order([:dust, :press(0)])
-  finish_jobs(edit studio)
+  run_jobs(edit studio, [:dust, :press(0)])
   printed = studio.workshop.sheet[0].specks
   List.filled_by(48, square => specks_near(printed, 20 + square % 6 * 20, 20 + square / 6 * 20))
 }
@@ -160,9 +146,8 @@ test "a solid is even with any high Electrode and firm Pull, however the specks 
 
 test "a wiped mark prints as a ghost in the next color" {
   var studio = Studio(1)
-  draw_bar(edit studio, 110)
-  studio.order([:wipe, :dust, :press(0)])
-  finish_jobs(edit studio)
+  draw_line_across(edit studio, 110)
+  run_jobs(edit studio, [:wipe, :dust, :press(0)])
   printed = studio.workshop.sheet[0].specks
   (ghost, fog) = (specks_near(printed, 70, 100), specks_near(printed, 70, 50))
   expect fog * 3 < ghost < 150

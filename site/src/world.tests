@@ -1,16 +1,13 @@
 import shading { vec2 }
+import ./helpers/studios { skip_jobs }
+import ./helpers/worlds { draw_bar, is_balanced, run, run_for, stamps_printed }
 import ./physics/pens { Nib }
-import ./rules/accounts
 import ./rules/paper { Stamp }
 import ./rules/powder { Ink }
 import ./studio { Tool }
 
 fn hand(is_down: Bool) -> Input {
   :point(Hand { tool: :pen(:charge), nib: Nib { at: vec2(80, 80), radius: 3 }, is_down })
-}
-
-fn stamps_printed(world: World) -> List<Int> {
-  world.studio.workshop.sheet.map(impression => Int(impression.stamp))
 }
 
 test "the world opens with three layers on each stamp of the top row, and a charged plate" {
@@ -50,16 +47,16 @@ test "a pressing that's interrupted is still finished" {
   var world = World.under_way(1)
   while world.studio.workshop.loose.is_empty() { world.step() }
   world.accept(:stop)
-  for _ in 0..150 { world.step() }
+  run_for(edit world, 150)
   expect stamps_printed(world).last() == 3 and world.studio.workshop.loose.is_empty()
   expect world.studio.jobs.is_empty() and world.studio.workshop.paper_charges.sum() == 0
 }
 
 test "when no row is blank, she hands over the sheet just as it was and starts another" {
   var world = World.under_way(1)
-  while not world.studio.jobs.is_empty() { world.studio.skip_job() }
+  skip_jobs(edit world.studio)
   full = copy world.studio.workshop.sheet
-  for _ in 0..8 * 60 { world.step() }
+  run_for(edit world, 8 * 60)
   expect world.collect_sheets() == [full] and world.collect_sheets().is_empty()
   expect world.studio.workshop.sheet.is_empty() and world.is_hers
 }
@@ -69,10 +66,10 @@ test "she keeps off the sheet of a stamp that the player is still pressing when 
   var world = World(1)
   stamp: Stamp = each(1, 5)
   world.accept(:order([:move_to(stamp), :press(stamp)]))
-  for _ in 0..each(0, 60) { world.step() }
+  run_for(edit world, each(0, 60))
   world.accept(:let_her_work)
   while world.studio.job() is not some(:wipe) { world.step() }
-  while not world.studio.jobs.is_empty() { world.studio.skip_job() }
+  skip_jobs(edit world.studio)
   expect stamps_printed(world) == [0, 1, 2, 0, 1, 2, 0, 1, 2]
   expect world.collect_sheets().map(sheet => sheet.map(pressed => pressed.stamp)) == [[stamp]]
 }
@@ -81,23 +78,13 @@ test "a pressing on top of hers makes the sheet the player's, though it still ha
   set_time_limit(3m)
   var world = World.under_way(1)
   expect not paper.is_players(world.studio.workshop.sheet)
-  world.accept(:order([:press(1)]))
-  while world.turn() == :busy { world.step() }
+  run(edit world, [:press(1)])
   pressed = copy world.studio.workshop.sheet
   expect pressed.size == 10 and paper.is_players(pressed)
 
   let_her_print(edit world)
   expect stamps_printed(world) == [0] and world.collect_sheets() == [pressed]
   expect not paper.is_players(world.studio.workshop.sheet)
-}
-
-fn draw_bar(edit world: World) {
-  for x in [40, 120] {
-    nib = Nib { at: vec2(F32(x), 100), radius: 4 }
-    world.accept(:point(Hand { tool: :pen(:charge), nib, is_down: true }))
-  }
-
-  world.accept(:withdraw)
 }
 
 // Asks her back, and waits for her first print, on whichever sheet that is.
@@ -111,9 +98,8 @@ fn let_her_print(edit world: World) {
 test "she puts a sheet that the player has pressed in the album, and begins on the next" {
   set_time_limit(3m)
   var world = World(1)
-  draw_bar(edit world)
-  world.accept(:order([:dust, :press(0)]))
-  while world.turn() == :busy { world.step() }
+  draw_bar(edit world, radius: 4)
+  run(edit world, [:dust, :press(0)])
   pressed = copy world.studio.workshop.sheet
   expect pressed.size == 1 and pressed[0].specks.size > 1000
 
@@ -125,7 +111,7 @@ test "she puts a sheet that the player has pressed in the album, and begins on t
 test "if the player has only drawn, she wipes the plate and prints on the same sheet" {
   set_time_limit(3m)
   var world = World(1)
-  draw_bar(edit world)
+  draw_bar(edit world, radius: 4)
   world.accept(:let_her_work)
   world.step()
   while world.studio.job() is some(:wipe) { world.step() }
@@ -138,9 +124,9 @@ test "if the player has only drawn, she wipes the plate and prints on the same s
 test "Run off six prints each stamp once, though another is marked meanwhile" {
   var world = World(1)
   world.accept(:order(jobs.run_off()))
-  for _ in 0..30 { world.step() }
+  run_for(edit world, 30)
   world.accept(:set_up(Setup { stamp: 4 }))
-  while not world.studio.jobs.is_empty() { world.studio.skip_job() }
+  skip_jobs(edit world.studio)
   expect stamps_printed(world) == [0, 1, 2, 3, 4, 5]
 }
 
@@ -185,15 +171,11 @@ test "however the player interrupts, the books balance and no powder is left unf
   var world = World(1)
   for turn in moves {
     world.accept(input_for(turn.0))
-    for _ in 0..turn.1 { world.step() }
+    run_for(edit world, turn.1)
   }
 
   world.accept(:stop)
   while world.turn() != :idle { world.step() }
   expect world.studio.workshop.loose.is_empty() and world.studio.workshop.paper_charges.sum() == 0
-
-  counted = accounts.of(world.studio.workshop)
-  places = [counted.plate, counted.air, counted.paper, counted.tray]
-  expect places.sum(place => place.powder.total()) == counted.puffed.total()
-  expect places.sum(place => place.charge) == -counted.earth
+  expect is_balanced(world)
 }

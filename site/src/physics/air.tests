@@ -1,14 +1,5 @@
 import shading { vec2 }
-
-// A square of full charge, from column 50 to 109 and from row 70 to 129.
-fn charged_square() -> Workshop {
-  var workshop = Workshop()
-  for row in 70..130 {
-    for column in 50..110 { workshop.set_plate_charge(row * plate.columns + column, 24) }
-  }
-
-  workshop
-}
+import ../helpers/studios { charged_square }
 
 fn dust(edit workshop: Workshop, edit air: Air, steps: Int, electrode: F64 = 0.0) {
   for _ in 0..steps {

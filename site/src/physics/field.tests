@@ -1,15 +1,7 @@
+import ../helpers/studios { charged_square }
+
 const middle = 100 * plate.columns + 80
 const edge = 100 * plate.columns + 50
-
-// A square of full charge, from column 50 to 109 and from row 70 to 129.
-fn charged_square() -> Workshop {
-  var workshop = Workshop()
-  for row in 70..130 {
-    for column in 50..110 { workshop.set_plate_charge(row * plate.columns + column, 24) }
-  }
-
-  workshop
-}
 
 fn field_of(workshop: Workshop, electrode: F64) -> Field {
   var field = Field()

@@ -1,8 +1,5 @@
 import shading { vec2 }
-
-fn charge_at(workshop: Workshop, column: Int, row: Int) -> Int {
-  workshop.plate_charges[row * plate.columns + column]
-}
+import ../helpers/studios { charge_at }
 
 fn nib(x: F32, y: F32, radius: F32) -> Nib { Nib { at: vec2(x, y), radius } }
 
