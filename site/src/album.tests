@@ -1,46 +1,16 @@
 import shading { vec2 }
 import test_tabs { BrowserTab, TestColor, becomes_true, css, wait }
-import ./helpers {
-  FixedSeed, ask_her_back, color_at, drag, is_paper, is_pink, on_stamp, open_studio, print_bar,
-  redraw,
-}
-import ./inking { Inking, looks_like, spots_of }
-import ./png { Pixels }
+import ./helpers/albums { color_on, draw_pictures_for, open_album, save, shows }
+import ./helpers/inking { Inking, looks_like, spots_of }
+import ./helpers/looks { color_at, is_paper, is_pink }
+import ./helpers/pages { FixedSeed, ask_her_back, drag, on_stamp, open_studio, print_bar, redraw }
+import ./helpers/png { Pixels }
 import ./rules/paper { Impression }
 import ./scene/portrait { Readback }
 import ./session { Seeds }
 import ./world { World }
 
 with test_tabs, Seeds = FixedSeed { seed: 7 }
-
-// The page draws a picture once, as the album opens, so the tab has to be drawing then.
-fn open_album(tab: BrowserTab) {
-  tab.set_gpu_drawing(true)
-  tab.click("Album")
-  redraw(tab)
-}
-
-fn save(tab: BrowserTab, name: Str) -> Pixels {
-  tab.click("Save")
-  file = tab.downloads().last() else panic("nothing was saved")
-  expect file.name == name
-  png.decode(file.body)
-}
-
-// The color at a place on a stamp, in ticks. This is worked out by hand: there are three pixels to
-// a cell, and the first stamp's cells start 46 in, past the backing, the selvage and its border.
-fn color_on(picture: Pixels, stamp: Int, x: Int, y: Int) -> TestColor {
-  (left, top) = (46 + stamp % 3 * 176, 46 + stamp / 3 * 216)
-  picture.at((left * 256 + x) * 3 / 256, (top * 256 + y) * 3 / 256)
-}
-
-// Waits for the page with this title, and for its picture.
-fn shows(tab: BrowserTab, title: Str) -> Bool {
-  becomes_true(
-    5s,
-    () => tab.texts(css("dialog h2")) == [title] and tab.is_visible(css("dialog img")),
-  )
-}
 
 // The picture has every speck of the sheet, in its place and its color, and is paper elsewhere.
 fn expect_picture_of(sheet: [Impression], picture: Pixels) {
@@ -219,22 +189,13 @@ SlowGpu is Readback {
   fn is_refused(self) -> Bool { false }
 }
 
-// Frames are slow to draw, so the tab is hidden while the page draws its pictures on the next GPU.
-fn replace_gpu(tab: BrowserTab) {
-  tab.hide()
-  tab.set_gpu_drawing(true)
-  tab.lose_gpu(missing_for: 1s)
-  wait(2100ms)
-  tab.set_gpu_drawing(false)
-  tab.show()
-}
-
 test "a sheet is kept though the GPU is lost as it's read back" with Readback = SlowGpu {} {
   set_time_limit(10m)
   tab = open_studio(address: "/")
   tab.click("New sheet")
   wait(1500ms)
-  replace_gpu(tab)
+  tab.lose_gpu(missing_for: 1s)
+  draw_pictures_for(tab, 2100ms)
 
   tab.click("Album")
   expect shows(tab, "Sheet 2, on the desk")
@@ -252,7 +213,11 @@ test "every sheet is kept once and in order, whenever the GPU goes" with Readbac
   tab.click("Album")
   tab.click("Close")
   wait(each(0ms, 700ms, 1500ms, 2500ms))
-  for _ in 0..each(1, 2) { replace_gpu(tab) }
+  for _ in 0..each(1, 2) {
+    tab.lose_gpu(missing_for: 1s)
+    draw_pictures_for(tab, 2100ms)
+  }
+
   expect becomes_true(5s, () => tab.is_visible("Let her print"))
 
   tab.click("Album")
@@ -324,15 +289,6 @@ fn look_at_desk_sheet(tab: BrowserTab, title: Str) {
   open_album(tab)
   expect shows(tab, title)
   tab.click("Close")
-}
-
-// Frames are slow to draw, so the tab is hidden while the page draws its pictures.
-fn draw_pictures_for(tab: BrowserTab, time: Duration) {
-  tab.hide()
-  tab.set_gpu_drawing(true)
-  wait(time)
-  tab.set_gpu_drawing(false)
-  tab.show()
 }
 
 test "with no GPU, the album says that a picture isn't ready, and shows it once the GPU is back" {

@@ -1,8 +1,12 @@
 import shading { Vec2, vec2 }
 import test_tabs { BrowserTab, css, open_tab, wait }
-import ./helpers {
-  ask_her_back, color_at, drag, glows, is_bare_plate, is_paper, is_pink, is_red, is_yellow,
-  on_stamp, open_studio, point_at, put_tool_away, redraw, restart_gpu, shows_below,
+import ./helpers/ledgers { Rows, read_ledger, strip_width }
+import ./helpers/looks {
+  color_at, glows, is_bare_plate, is_paper, is_pink, is_red, is_yellow, shows_below,
+}
+import ./helpers/pages {
+  ask_her_back, click_stamp, drag, on_stamp, open_studio, point_at, put_tool_away, redraw,
+  restart_gpu,
 }
 
 with test_tabs
@@ -55,8 +59,8 @@ test "the corona wire leaves charge behind it, and the wiper takes it off" {
   expect shows_below(tab, vec2(-9, 90), 35, steel => steel.r > 140 and steel.b > steel.r)
 }
 
-// Leaves powder on a bar of charge across the top left of the plate.
-fn dust_a_bar(tab: BrowserTab, ink: Str = "Pink") {
+// Leaves powder on a short line of charge across the top left of the plate.
+fn dust_a_dash(tab: BrowserTab, ink: Str = "Pink") {
   tab.click("Charge pen")
   drag(tab, vec2(30, 50), vec2(60, 50))
   tab.click(ink)
@@ -69,8 +73,8 @@ fn dust_a_bar(tab: BrowserTab, ink: Str = "Pink") {
 test "the chosen stamp is lifted onto the plate, rolled, and put back with its print" {
   set_time_limit(5m)
   tab = open_studio()
-  dust_a_bar(tab)
-  drag(tab, on_stamp(2, 1, vec2(80, 100)), on_stamp(2, 1, vec2(80, 100)))
+  dust_a_dash(tab)
+  click_stamp(tab, 5)
   tab.click("Press")
   wait(1s)
   redraw(tab)
@@ -102,13 +106,13 @@ test "pink printed over yellow makes red" {
   tab = open_studio()
   tab.type("Pull", "1")
   tab.type("Electrode", "1")
-  dust_a_bar(tab, ink: "Yellow")
+  dust_a_dash(tab, ink: "Yellow")
   tab.click("Press")
   wait(2600ms)
   restart_gpu(tab)
   expect is_yellow(color_at(tab, on_stamp(0, 0, vec2(45, 50))))
 
-  dust_a_bar(tab)
+  dust_a_dash(tab)
   tab.click("Press")
   wait(2600ms)
   restart_gpu(tab)
@@ -157,14 +161,14 @@ test "pink that's flooded over a soot bar leaves a pale rim on each side of it" 
 test "with the weakest pull, the paper takes nothing from a charged plate" {
   set_time_limit(5m)
   tab = open_studio()
-  dust_a_bar(tab)
+  dust_a_dash(tab)
   tab.type("Pull", "0")
   tab.click("Press")
   wait(2s)
-  [on_plate, _, on_paper, ..] = figures(tab, "specks") else panic("the ledger has five figures")
+  counted = read_ledger(tab)
 
   // Only fog, which has no charge under it, is held so lightly.
-  expect on_plate > 500 and on_paper < on_plate / 10
+  expect counted.plate.specks > 500 and counted.paper.specks < counted.plate.specks / 10
 }
 
 // How many specks land in the middle of a fully charged plate, from a short puff.
@@ -177,7 +181,7 @@ fn landed_with_electrode(level: Str) -> Int {
   point_at(tab, vec2(80, 80))
   tab.pointer_down()
   wait(600ms)
-  landed = figures(tab, "specks")[0]
+  landed = read_ledger(tab).plate.specks
   tab.close()
   landed
 }
@@ -225,8 +229,7 @@ test "a dusting's puffer keeps its color, while the player's and the toolbar sho
   wait(5s)
   expect tab.is_visible("Let her print")
   expect tab.attribute("Pink", "aria-pressed") == "true" and tab.value("Electrode") == "0"
-  expect tab.attribute(css(".ledger > div:nth-child(4) .ink-pink"), "style") == "flex-grow: 0;"
-  expect tab.attribute(css(".ledger > div:nth-child(4) .ink-yellow"), "style") != "flex-grow: 0;"
+  expect strip_width(tab, :tray, :pink) == 0 and strip_width(tab, :tray, :yellow) > 0
 }
 
 test "the tool is drawn at the pointer, and goes when the pointer leaves the desk" {
@@ -248,22 +251,15 @@ test "the tool is drawn at the pointer, and goes when the pointer leaves the des
   expect is_bare_plate(color_at(tab, bulb))
 }
 
-// The numbers in one row of the ledger: plate, air, paper, tray and source.
-fn figures(tab: BrowserTab, row: Str) -> List<Int> {
-  tab.texts(css(".ledger .{row}")).map(text => {
-    text.cut(' ').0.replace(",", "").replace("−", "-").to_int() else panic("{text} has no number")
-  })
-}
-
 test "the ledger's specks add up to what has left the jars, and its charges cancel" {
   set_time_limit(5m)
   tab = open_studio(address: "/")
   wait(1s)
-  specks = figures(tab, "specks")
-  expect specks.size == 5 and specks.all(count => count > 0) and specks[..4].sum() == specks[4]
-  expect specks[2] > specks[0] + specks[1] + specks[3]
-  charges = figures(tab, "charge")
-  expect charges.sum() == 0 and charges[0] > 0 and charges[1] < 0
+  Rows { plate, air, paper, tray, source } = read_ledger(tab)
+  places = [plate, air, paper, tray]
+  expect places.all(row => row.specks > 0) and places.sum(row => row.specks) == source.specks
+  expect paper.specks > plate.specks + air.specks + tray.specks
+  expect places.sum(row => row.charge) == -source.charge and plate.charge > 0 and air.charge < 0
 }
 
 test "picking up a tool takes over from her, and she can be asked back" {

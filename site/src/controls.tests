@@ -1,6 +1,7 @@
 import shading { vec2 }
 import test_tabs { BrowserTab, css, wait }
-import ./helpers { drag, open_studio, plate_charge, point_at }
+import ./helpers/ledgers { plate_charge, strip_width }
+import ./helpers/pages { drag, open_studio, point_at }
 
 with test_tabs
 
@@ -56,11 +57,8 @@ test "each jar fills the puffer with its own ink" {
     wait(300ms)
     expect tab.attribute(jar, "aria-pressed") == "true"
 
-    // The ledger's second strip is the air's, and has the inks in the order of the jars.
-    for index, ink in Ink.all {
-      share = tab.attribute(css(".ledger > div:nth-child(2) .ink-{ink.name}"), "style")
-      expect (share == "flex-grow: 0;") == (index > used)
-    }
+    // The inks are in the order of the jars.
+    for index, ink in Ink.all { expect (strip_width(tab, :air, ink) == 0) == (index > used) }
   }
 }
 
@@ -119,5 +117,5 @@ test "Undo and Ctrl+Z each take back one mark, and are off while a job runs" {
   expect plate_charge(tab) == one_bar and one_bar != two_bars
 
   tab.click("Undo")
-  expect plate_charge(tab) == "0 charge" and tab.is_disabled("Undo")
+  expect plate_charge(tab) == 0 and tab.is_disabled("Undo")
 }

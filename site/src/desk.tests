@@ -1,23 +1,11 @@
 // Working at the desk with only a keyboard.
 import shading { vec2 }
 import test_tabs { BrowserTab, css, wait }
-import ./helpers { color_at, drag, glows, is_bare_plate, open_studio, redraw }
+import ./helpers/ledgers { next_ledger }
+import ./helpers/looks { color_at, glows, is_bare_plate }
+import ./helpers/pages { drag, open_studio, press_times, redraw, tab_to }
 
 with test_tabs
-
-// Fails if Tab doesn't lead to the target.
-pub fn tab_to(tab: BrowserTab, target: Str) {
-  for _ in 0..40 {
-    if tab.is_focused(target) { break }
-    tab.press("tab")
-  }
-
-  expect tab.is_focused(target)
-}
-
-pub fn press_times(tab: BrowserTab, key: Str, times: Int) {
-  for _ in 0..times { tab.press(key) }
-}
 
 test "a line can be drawn with the arrows and Space" {
   set_time_limit(5m)
@@ -33,12 +21,6 @@ test "a line can be drawn with the arrows and Space" {
   expect is_bare_plate(color_at(tab, vec2(60, 100))) and is_bare_plate(color_at(tab, vec2(80, 140)))
 }
 
-// The plate's charge, and how many specks have left the jars.
-fn work_done(tab: BrowserTab) -> (Text, Text) {
-  wait(300ms)
-  (tab.texts(css(".ledger .charge"))[0], tab.texts(css(".ledger .specks"))[4])
-}
-
 fn ready_with(tool: Str) -> BrowserTab {
   tab = open_studio()
   if tool == "Light pen" { tab.click("Charge all") }
@@ -51,19 +33,19 @@ test "each pen makes the same mark by the keys as by the mouse, right out to a c
   set_time_limit(5m)
   pen = each("Charge pen", "Light pen")
   by_keys = ready_with(pen)
-  untouched = work_done(by_keys)
+  untouched = next_ledger(by_keys)
   tab_to(by_keys, css("canvas"))
   press_times(by_keys, "up", 30)
   press_times(by_keys, "shift+left", 3)
   by_keys.key_down("space")
   press_times(by_keys, "right", 30)
   by_keys.key_up("space")
-  marked = work_done(by_keys)
+  marked = next_ledger(by_keys)
   by_keys.close()
 
   by_mouse = ready_with(pen)
   drag(by_mouse, vec2(77, 0), vec2(160, 0))
-  expect marked != untouched and marked == work_done(by_mouse)
+  expect marked != untouched and marked == next_ledger(by_mouse)
 }
 
 test "the puffer puffs while Space is down, and stops when that or the focus goes" {
@@ -73,14 +55,14 @@ test "the puffer puffs while Space is down, and stops when that or the focus goe
 
   // The tool isn't on the plate until an arrow has put it there.
   tab.key_down("space")
-  expect work_done(tab).1 == "0 from jars"
+  expect next_ledger(tab).source.specks == 0
   tab.key_up("space")
 
   tab.press("up")
   tab.key_down("space")
-  expect work_done(tab).1 != "0 from jars"
+  expect next_ledger(tab).source.specks != 0
   if each(false, true) { tab.press("tab") } else { tab.key_up("space") }
-  expect work_done(tab).1 == work_done(tab).1
+  expect next_ledger(tab).source.specks == next_ledger(tab).source.specks
 }
 
 test "whatever has a tip for the mouse can take the focus, and so show it" {

@@ -1,15 +1,14 @@
 import test_tabs { BrowserTab, css, wait }
-import ./helpers { FixedSeed, open_studio }
+import ./helpers/ledgers { Place, ledger_text, strip_width }
+import ./helpers/pages { FixedSeed, open_studio }
 import ./session { Seeds }
 import ./world { World }
 
 with test_tabs, Seeds = FixedSeed { seed: 7 }
 
-fn rows(tab: BrowserTab) -> List<Text> { tab.texts(css(".ledger > div")) }
-
 test "an empty desk has nothing in any place" {
   set_time_limit(5m)
-  expect rows(open_studio()) == [
+  expect ledger_text(open_studio()) == [
     "Plate 0 specks 0 charge",
     "Air 0 specks 0 charge",
     "Paper 0 specks 0 charge",
@@ -34,18 +33,11 @@ fn row_for(name: Str, holding: Holding, sign: Str) -> Text {
   "{name} {specks.with_commas()} specks {sign}{charge.with_commas()} charge"
 }
 
-// How wide each ink's part of a row's strip is, in specks.
-fn strip(tab: BrowserTab, row: Int) -> List<Text> {
-  Ink.all.map(ink => {
-    tab.attribute(css(".ledger > div:nth-child({row + 1}) .ink-{ink.name}"), "style") else ""
-  })
-}
-
 test "each place has its own figures and its own strip of inks, at most a third of a second old" {
   set_time_limit(5m)
   tab = open_studio(address: "/")
   wait(850ms)
-  shown = rows(tab)
+  shown = ledger_text(tab)
 
   // The same world is run here, to the step at which the page last counted.
   var world = World.under_way(7)
@@ -60,6 +52,8 @@ test "each place has its own figures and its own strip of inks, at most a third 
   places = [counted.plate, counted.air, counted.paper, counted.tray]
   expect Set.of(places.map(place => place.powder.total())).size == 4
   for row, place in places {
-    expect strip(tab, row) == Ink.all.map(ink => "flex-grow: {place.powder.count(ink)};")
+    for ink in Ink.all {
+      expect strip_width(tab, Place.all[row], ink) == place.powder.count(ink)
+    }
   }
 }

@@ -1,15 +1,11 @@
 // Where the mark goes when New sheet is asked for, and when that's stopped.
 import shading { vec2 }
 import test_tabs { BrowserTab, wait }
-import ./helpers { drag, marked_stamps, on_stamp, open_studio, print_bar }
+import ./helpers/looks { marked_stamps }
+import ./helpers/pages { click_stamp, open_studio, print_bar }
 import ./helpers/worlds { draw_bar, run, run_for }
 import ./jobs { Setup }
 import ./world { World }
-
-fn click_stamp(tab: BrowserTab, stamp: Int) {
-  middle = on_stamp(F32(stamp % 3), F32(stamp / 3), vec2(80, 100))
-  drag(tab, middle, middle)
-}
 
 test "a New sheet that's stopped puts the mark back, unless it has been moved" with test_tabs {
   set_time_limit(5m)

@@ -1,6 +1,7 @@
 // That the pointer meets what's shown under it, whatever the window's size.
 import test_tabs { BrowserTab, css }
-import ./helpers { glows, is_bare_plate, open_studio, put_tool_away, redraw }
+import ./helpers/looks { glows, is_bare_plate }
+import ./helpers/pages { open_studio, put_tool_away, redraw }
 
 with test_tabs
 

@@ -1,7 +1,8 @@
 // That there's room on the page for what has to be seen together.
 import shading { Vec2, vec2 }
 import test_tabs { BoundingBox, BrowserTab, becomes_true, css, wait }
-import ./helpers { ask_her_back, drag, open_studio, pixel_of, put_tool_away, redraw }
+import ./helpers/albums { open_album }
+import ./helpers/pages { ask_her_back, drag, open_studio, pixel_of, put_tool_away }
 
 with test_tabs
 
@@ -71,9 +72,7 @@ test "Press's tip covers neither the Pull dial nor Press" {
 test "the album's zoom buttons are clear of the frame that the sheet is zoomed in" {
   set_time_limit(5m)
   tab = open_studio()
-  tab.set_gpu_drawing(true)
-  tab.click("Album")
-  redraw(tab)
+  open_album(tab)
   for (width, height) in window_sizes {
     tab.resize(width, height)
     wait(100ms)

@@ -1,11 +1,11 @@
 // What becomes of the player's work when the browser takes its GPU away, or the page is left.
 import shading { vec2 }
 import test_tabs { BrowserTab, css, wait }
-import ./helpers { FixedSeed, ask_her_back, color_at, drag, glows, open_studio, point_at, redraw }
+import ./helpers/ledgers { read_ledger }
+import ./helpers/looks { color_at, glows }
+import ./helpers/pages { FixedSeed, ask_her_back, drag, open_studio, point_at, redraw }
 
 with test_tabs, Seeds = FixedSeed { seed: 7 }
-
-fn puffed(tab: BrowserTab) -> Text { tab.texts(css(".ledger .source .specks"))[0] }
 
 fn set_hidden(tab: BrowserTab, is_hidden: Bool) {
   if is_hidden { tab.hide() } else { tab.show() }
@@ -18,7 +18,7 @@ test "the desk is as it was and goes on working, whichever frames the tab misses
   // Her dusting starts at the bottom, so no powder hides a line in the top margin.
   drag(tab, vec2(20, 3), vec2(140, 3))
   wait(300ms)
-  before = puffed(tab)
+  before = read_ledger(tab).source.specks
 
   set_hidden(tab, each(false, true))
   tab.lose_gpu(missing_for: 1s)
@@ -27,11 +27,11 @@ test "the desk is as it was and goes on working, whichever frames the tab misses
   wait(1100ms)
   tab.show()
   redraw(tab, duration: 150ms)
-  expect puffed(tab) == before and glows(color_at(tab, vec2(80, 3)))
+  expect read_ledger(tab).source.specks == before and glows(color_at(tab, vec2(80, 3)))
 
   tab.click("Dust all")
   wait(300ms)
-  expect puffed(tab) != before
+  expect read_ledger(tab).source.specks != before
 }
 
 test "a puffer that's let go while there's no GPU stops puffing" {
@@ -45,9 +45,9 @@ test "a puffer that's let go while there's no GPU stops puffing" {
   wait(300ms)
   tab.pointer_up()
   wait(2200ms)
-  before = puffed(tab)
+  before = read_ledger(tab).source.specks
   wait(400ms)
-  expect before != "0 from jars" and puffed(tab) == before
+  expect before != 0 and read_ledger(tab).source.specks == before
 }
 
 test "the page says whose turn it is while there's no GPU, but the world waits" {
@@ -56,7 +56,7 @@ test "the page says whose turn it is while there's no GPU, but the world waits" 
   tab.lose_gpu(missing_for: 1m)
   tab.click("Dust all")
   wait(5s)
-  expect tab.is_visible("Stop") and puffed(tab) == "0 from jars"
+  expect tab.is_visible("Stop") and read_ledger(tab).source.specks == 0
 }
 
 fn asks_before_reload(tab: BrowserTab) -> Bool {

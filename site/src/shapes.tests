@@ -1,10 +1,11 @@
 // Dragging out shapes and letters, by mouse, by touch and by the keys.
 import shading { Vec2, vec2 }
 import test_tabs { BrowserTab, css, wait }
-import ./desk { press_times, tab_to }
-import ./helpers {
-  ask_her_back, color_at, drag, glows, is_bare_plate, open_studio, pixel_of, plate_charge, point_at,
-  put_tool_away, redraw,
+import ./helpers/ledgers { plate_charge, read_ledger }
+import ./helpers/looks { color_at, glows, is_bare_plate }
+import ./helpers/pages {
+  ask_her_back, drag, drag_bar, open_studio, pixel_of, point_at, press_times, put_tool_away, redraw,
+  tab_to,
 }
 
 with test_tabs
@@ -12,10 +13,9 @@ with test_tabs
 test "a Line is only a preview until it's let go, and is then the bar, and Escape cancels a Box" {
   set_time_limit(5m)
   tab = open_studio()
-  tab.type("Pen size", "1")
-  drag(tab, vec2(40, 100), vec2(120, 100))
+  drag_bar(tab)
   bar = plate_charge(tab)
-  expect bar.starts_with("+10")
+  expect 100_000 <= bar < 110_000
   tab.click("Undo")
 
   tab.click("Line")
@@ -23,7 +23,7 @@ test "a Line is only a preview until it's let go, and is then the bar, and Escap
   tab.pointer_down()
   for at in [vec2(80, 20), vec2(120, 100)] {
     point_at(tab, at)
-    expect plate_charge(tab) == "0 charge"
+    expect plate_charge(tab) == 0
   }
 
   redraw(tab)
@@ -48,7 +48,7 @@ test "a Line is only a preview until it's let go, and is then the bar, and Escap
   expect plate_charge(tab) == bar
 
   tab.click("Undo")
-  expect plate_charge(tab) == "0 charge" and tab.texts(css(".ledger .charge"))[4] == "0 in earth"
+  expect plate_charge(tab) == 0 and read_ledger(tab).source.charge == 0
 }
 
 test "typing sets off no shortcut, and words that are refused say why and draw nothing" {
@@ -56,23 +56,23 @@ test "typing sets off no shortcut, and words that are refused say why and draw n
   tab = open_studio()
   tab.click("Letters")
   for key in ["a", "d", "f", "l", "p", "w", "shift+c", "space"] { tab.press(key) }
-  expect plate_charge(tab) == "0 charge" and tab.value("Words to letter") == "adflpwC "
+  expect plate_charge(tab) == 0 and tab.value("Words to letter") == "adflpwC "
   expect tab.is_visible("Let her print") and tab.count(css("dialog")) == 0
   expect tab.attribute("Charge pen", "aria-pressed") == "true"
 
   tab.type("Words to letter", "Café")
   expect tab.has_text(css("#refusal"), "“é”")
   drag(tab, vec2(10, 170), vec2(150, 192))
-  expect plate_charge(tab) == "0 charge" and tab.is_disabled("Undo")
+  expect plate_charge(tab) == 0 and tab.is_disabled("Undo")
 
   tab.type("Words to letter", "Cafe")
   expect not tab.has_text(css("#refusal"), "é")
   drag(tab, vec2(10, 170), vec2(150, 192))
-  expect plate_charge(tab) != "0 charge"
+  expect plate_charge(tab) != 0
 
   // The drag has taken the focus from the words, so this doesn't undo the typing.
   tab.press("ctrl+z")
-  expect plate_charge(tab) == "0 charge" and tab.value("Words to letter") == "Cafe"
+  expect plate_charge(tab) == 0 and tab.value("Words to letter") == "Cafe"
 }
 
 test "choosing a shape takes up the last pen, and the light pen cuts one out" {
@@ -121,16 +121,16 @@ test "the keys drag a box, whatever the mouse does, and Escape or Tab cancels it
     tab.key_repeat("space")
     tab.press("left")
     tab.key_up("space")
-    expect plate_charge(tab) == "0 charge"
+    expect plate_charge(tab) == 0
     tab.focus("Filled")
   }
 
   drag_by_keys(tab)
   point_at(tab, vec2(10, 10))
   put_tool_away(tab)
-  expect plate_charge(tab) == "0 charge"
+  expect plate_charge(tab) == 0
   tab.key_up("space")
-  expect plate_charge(tab) == "+19,200 charge"
+  expect plate_charge(tab) == 19_200
 }
 
 fn drag_by_finger(tab: BrowserTab, from: Vec2, to: Vec2) {
@@ -145,7 +145,7 @@ test "a finger drags a shape, unless the browser takes the touch away" {
   tab.tap("Oval")
   drag_by_finger(tab, vec2(40, 45), vec2(120, 125))
   tab.cancel_touch()
-  expect plate_charge(tab) == "0 charge"
+  expect plate_charge(tab) == 0
 
   drag_by_finger(tab, vec2(40, 45), vec2(120, 125))
   tab.finger_up()

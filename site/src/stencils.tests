@@ -1,7 +1,7 @@
 import shading { vec2 }
 import test_tabs { BrowserTab, css, wait }
-import ./desk { tab_to }
-import ./helpers { drag, open_studio, plate_charge }
+import ./helpers/ledgers { plate_charge }
+import ./helpers/pages { drag, open_studio, tab_to }
 
 with test_tabs
 
@@ -40,7 +40,7 @@ test "the rack shows the drawing and then the newest stencil, and each picture l
   drag(tab, vec2(40, 140), vec2(120, 140))
   wipe(tab)
   wipe(tab)
-  expect top_rows(tab) == ["", "136", "56"] and plate_charge(tab) == "0 charge"
+  expect top_rows(tab) == ["", "136", "56"] and plate_charge(tab) == 0
 
   tab.click("Lay stencil 1")
   wait(400ms)
@@ -68,7 +68,7 @@ test "removing a stencil asks first, and doesn't stop the job that's waiting to 
   expect top_rows(tab) == ["", "96"]
 
   for button in ["New sheet", "Lay stencil 1", "Remove stencil 1", "Remove"] { tab.click(button) }
-  expect top_rows(tab) == [""] and plate_charge(tab) == "0 charge"
+  expect top_rows(tab) == [""] and plate_charge(tab) == 0
   wait(2s)
   expect plate_charge(tab) == bar
 }

@@ -1,9 +1,10 @@
 // Stopping by the button and by Escape, and what the page shows of a pressing that's called off.
 import shading { vec2 }
 import test_tabs { BrowserTab, becomes_true, css, wait }
-import ./helpers {
-  FixedSeed, color_at, drag, is_paper, is_pink, on_stamp, open_studio, point_at, redraw,
-  restart_gpu, shows_below,
+import ./helpers/ledgers { empty_row, read_ledger }
+import ./helpers/looks { color_at, is_paper, is_pink, shows_below }
+import ./helpers/pages {
+  FixedSeed, drag, drag_bar, on_stamp, open_studio, point_at, redraw, restart_gpu,
 }
 import ./session { Seeds }
 
@@ -11,22 +12,19 @@ with test_tabs, Seeds = FixedSeed { seed: 7 }
 
 fn open_with_dusted_bar() -> BrowserTab {
   tab = open_studio()
-  tab.type("Pen size", "1")
-  drag(tab, vec2(40, 100), vec2(120, 100))
+  drag_bar(tab)
   tab.click("Dust all")
   wait(4s)
-  expect becomes_true(30s, () => ledger(tab)[1] == "Air 0 specks 0 charge")
+  expect becomes_true(30s, () => read_ledger(tab).air == empty_row)
   tab
 }
-
-fn ledger(tab: BrowserTab) -> List<Text> { tab.texts(css(".ledger > div")) }
 
 fn says_called_off(tab: BrowserTab) -> Bool { tab.has_text(css("hgroup"), "was called off") }
 
 test "Stop puts a lifting stamp back within half a second, and says so just until then" {
   set_time_limit(5m)
   tab = open_with_dusted_bar()
-  before = ledger(tab)
+  before = read_ledger(tab)
   tab.click("Press")
   wait(250ms)
   tab.click("Stop")
@@ -35,7 +33,7 @@ test "Stop puts a lifting stamp back within half a second, and says so just unti
     expect says_called_off(tab) == tab.is_visible("Stop")
   }
 
-  expect tab.is_visible("Let her print") and tab.is_disabled("Undo") and ledger(tab) == before
+  expect tab.is_visible("Let her print") and tab.is_disabled("Undo") and read_ledger(tab) == before
 }
 
 // The roller is paler than usual, since it's fading. This looks to the right of the bar.
@@ -64,7 +62,7 @@ test "the stamp slides back blank from under the roller, and the plate keeps the
   expect shows_roller(tab, 97) and not shows_roller(tab, 115)
 
   redraw(tab, duration: 290ms)
-  expect tab.is_visible("Let her print") and ledger(tab)[2] == "Paper 0 specks 0 charge"
+  expect tab.is_visible("Let her print") and read_ledger(tab).paper == empty_row
 
   // A roller always leaves the most stubborn specks behind.
   expect pink_along(tab, 88) < 10 and pink_along(tab, 112) > 30
@@ -102,7 +100,7 @@ test "Escape calls off a pressing, wherever the focus is, and though a tip is sh
 test "Escape does nothing while she works, and her pressing prints after Take over and Stop" {
   set_time_limit(5m)
   tab = open_studio(address: "/")
-  paper_before = ledger(tab)[2]
+  paper_before = read_ledger(tab).paper
   while not tab.has_text(css("hgroup"), "A speck jumps only if") {
     tab.press("escape")
     wait(100ms)
@@ -116,7 +114,7 @@ test "Escape does nothing while she works, and her pressing prints after Take ov
   expect tab.is_visible("Stop") and not says_called_off(tab)
   wait(1200ms)
   restart_gpu(tab)
-  expect tab.is_visible("Let her print") and ledger(tab)[2] != paper_before
+  expect tab.is_visible("Let her print") and read_ledger(tab).paper != paper_before
   expect shows_below(tab, on_stamp(0, 1, vec2(80, 0)), 8, frame => not is_paper(frame))
 }
 

@@ -1,6 +1,7 @@
 // That a press which was meant for Stop or Take over doesn't give her the desk.
 import test_tabs { BrowserTab, becomes_true, css, wait }
-import ./helpers { open_studio, plate_charge, print_bar }
+import ./helpers/ledgers { plate_charge }
+import ./helpers/pages { open_studio, print_bar }
 
 with test_tabs
 
@@ -26,7 +27,7 @@ test "a double click on Stop keeps the sheet and the plate, and later clicks act
   }
 
   wait(2s)
-  expect plate_charge(tab).starts_with("+") and tab.count(css(".rack li")) == 1
+  expect plate_charge(tab) > 0 and tab.count(css(".rack li")) == 1
   tab.click("Album")
   expect becomes_true(5s, () => tab.texts(css("dialog h2")) == ["Sheet 1, on the desk"])
   expect tab.is_disabled("Older")

@@ -1,7 +1,9 @@
 import test_tabs { BrowserTab, TestColor, css, wait }
-import ../helpers {
-  FixedSeed, ask_her_back, color_at, drag, glows, is_bare_plate, is_paper, on_stamp, open_studio,
-  redraw, restart_gpu,
+import ../helpers/albums { open_album }
+import ../helpers/ledgers { ledger_text, strip_width }
+import ../helpers/looks { color_at, glows, is_bare_plate, is_paper }
+import ../helpers/pages {
+  FixedSeed, ask_her_back, drag, drag_bar, on_stamp, open_studio, redraw, restart_gpu,
 }
 import ../session { Seeds }
 
@@ -24,11 +26,10 @@ fn shows_guide(tab: BrowserTab, at: Vec2 = vec2(78, 100)) -> Bool {
 }
 
 // Prints the bar in blue on the first stamp, and leaves the plate clean.
-fn print_blue_bar() -> BrowserTab {
+fn open_with_blue_print() -> BrowserTab {
   tab = open_studio()
-  tab.type("Pen size", "1")
   tab.type("Electrode", "1")
-  drag(tab, vec2(40, 100), vec2(120, 100))
+  drag_bar(tab)
   for button in ["Blue", "Dust all", "Press", "Wipe", "Wipe"] { tab.click(button) }
   wait(9s)
   restart_gpu(tab)
@@ -37,7 +38,7 @@ fn print_blue_bar() -> BrowserTab {
 
 test "the guide shows the marked stamp's print where it lies, unless it's off or she's at work" {
   set_time_limit(10m)
-  tab = print_blue_bar()
+  tab = open_with_blue_print()
   expect tab.is_checked("Guide")
   for at in [vec2(78, 100), vec2(78, 83), vec2(78, 117), vec2(23, 103), vec2(132, 100)] {
     expect is_ruled_in_blue(strip_at(tab, at))
@@ -66,7 +67,7 @@ test "the guide shows the marked stamp's print where it lies, unless it's off or
 
 test "a color that Escape calls off is neither on the stamp nor in the guide" {
   set_time_limit(10m)
-  tab = print_blue_bar()
+  tab = open_with_blue_print()
   for button in ["Charge all", "Yellow", "Dust all", "Press"] { tab.click(button) }
   wait(5650ms)
   tab.press("escape")
@@ -77,7 +78,7 @@ test "a color that Escape calls off is neither on the stamp nor in the guide" {
   for _ in 0..3 { tab.click("Wipe") }
   wait(8s)
   restart_gpu(tab)
-  expect tab.attribute(css(".ledger > div:nth-child(3) .ink-yellow"), "style") == "flex-grow: 0;"
+  expect strip_width(tab, :paper, :yellow) == 0
   expect shows_guide(tab) and shows_guide(tab, at: vec2(78, 83))
   expect strip_at(tab, vec2(78, 40)).all(is_bare_plate)
   expect is_paper(color_at(tab, on_stamp(0, 0, vec2(78, 40))))
@@ -87,15 +88,13 @@ test "a color that Escape calls off is neither on the stamp nor in the guide" {
 fn overprinted(is_guide_on: Bool) -> (List<Text>, List<u8>) {
   // Frames come every 66 or 67 ms of the test's clock, and each tab has to open in step with them.
   wait(Duration.from_ms(66 * 67 - Clock.now().ms() % (66 * 67)))
-  tab = print_blue_bar()
+  tab = open_with_blue_print()
   if not is_guide_on { tab.click("Guide") }
   drag(tab, vec2(80, 60), vec2(80, 60))
   for button in ["Lay stencil 1", "Yellow", "Dust all", "Press"] { tab.click(button) }
   wait(12s)
-  figures = tab.texts(css(".ledger > div"))
-  tab.set_gpu_drawing(true)
-  tab.click("Album")
-  redraw(tab)
+  figures = ledger_text(tab)
+  open_album(tab)
   tab.click("Save")
   picture = tab.downloads().last()?.body else panic("nothing was saved")
   tab.close()

@@ -1,6 +1,8 @@
 import test_tabs { BrowserTab, TestColor, css, wait }
-import ../helpers { FixedSeed, color_at, on_stamp, open_studio, redraw, restart_gpu }
-import ../inking { Inking, Spot, looks_like }
+import ../helpers/inking { Inking, Spot, looks_like }
+import ../helpers/ledgers { ledger_text }
+import ../helpers/looks { color_at }
+import ../helpers/pages { FixedSeed, on_stamp, open_studio, redraw, restart_gpu }
 import ../session { Seeds }
 import ../world { World }
 
@@ -47,13 +49,13 @@ test "losing the GPU loses no print and no count" {
   wait(6s)
   redraw(tab)
   spots = samples_of(World.under_way(7).studio.workshop.sheet)
-  (colors, figures) = (colors_at(tab, spots), tab.texts(css(".ledger > div")))
+  (colors, figures) = (colors_at(tab, spots), ledger_text(tab))
   expect figures[1] == "Air 0 specks 0 charge"
 
   restart_gpu(tab)
   wait(1s)
   redraw(tab)
-  expect colors_at(tab, spots) == colors and tab.texts(css(".ledger > div")) == figures
+  expect colors_at(tab, spots) == colors and ledger_text(tab) == figures
 }
 
 test "the prints are still on the desk when the GPU was lost and found in a hidden tab" {

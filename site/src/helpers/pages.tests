@@ -1,8 +1,8 @@
-// What the page's tests use to open the desk, work on it and look at it.
+// What the page's tests use to open the desk and work on it.
 import shading { Vec2, vec2 }
 import test_tabs { BrowserTab, TestColor, becomes_true, css, open_blank_tab, wait }
-import ./scene/layout { Layout }
-import ./session { Seeds }
+import ../scene/layout { Layout }
+import ../session { Seeds }
 
 // With this, a page has the same world as a test gets from the same seed.
 pub data FixedSeed { seed: u32 }
@@ -43,11 +43,6 @@ pub fn pixel_of(tab: BrowserTab, at: Vec2) -> (F64, F64) {
   (F64(pixel.x), F64(pixel.y))
 }
 
-pub fn color_at(tab: BrowserTab, at: Vec2) -> TestColor {
-  (x, y) = pixel_of(tab, at)
-  tab.color_at(css("canvas"), x, y)
-}
-
 pub fn point_at(tab: BrowserTab, at: Vec2) {
   (x, y) = pixel_of(tab, at)
   tab.point_at(css("canvas"), x, y)
@@ -63,11 +58,26 @@ pub fn drag(tab: BrowserTab, from: Vec2, to: Vec2) {
 
 pub fn put_tool_away(tab: BrowserTab) { tab.hover(css("h1")) }
 
-// Draws a stroke of the broadest pen, dusts it and presses it on the marked stamp.
-pub fn print_bar(tab: BrowserTab) {
+// The place on the desk for a cell of a stamp. This is worked out by hand, for the wide layout.
+pub fn on_stamp(across: F32, down: F32, cell: Vec2) -> Vec2 {
+  vec2(210 + across * 88, 11 + down * 108) + cell / 2
+}
+
+pub fn click_stamp(tab: BrowserTab, stamp: Int) {
+  middle = on_stamp(F32(stamp % 3), F32(stamp / 3), vec2(80, 100))
+  drag(tab, middle, middle)
+}
+
+// "The bar" is one stroke of the broadest charge pen, from (40, 100) to (120, 100).
+pub fn drag_bar(tab: BrowserTab) {
   tab.click("Charge pen")
   tab.type("Pen size", "1")
   drag(tab, vec2(40, 100), vec2(120, 100))
+}
+
+// Draws the bar, dusts it and presses it on the marked stamp.
+pub fn print_bar(tab: BrowserTab) {
+  drag_bar(tab)
   for button in ["Dust all", "Press"] { tab.click(button) }
   wait(6s)
   expect becomes_true(1s, () => tab.is_visible("Let her print"))
@@ -79,45 +89,16 @@ pub fn ask_her_back(tab: BrowserTab) {
   tab.click("Let her print")
 }
 
-// What the ledger says of the plate's charge, once it has next counted.
-pub fn plate_charge(tab: BrowserTab) -> Text {
-  wait(350ms)
-  tab.texts(css(".ledger .charge"))[0]
-}
-
-pub fn glows(color: TestColor) -> Bool { color.b > 130 and color.b > color.r + 50 }
-
-pub fn is_bare_plate(color: TestColor) -> Bool { max(color.r, max(color.g, color.b)) < 80 }
-
-pub fn is_pink(color: TestColor) -> Bool { color.r > color.g + 50 and color.r > color.b + 10 }
-
-// The place on the desk for a cell of a stamp. This is worked out by hand, for the wide layout.
-pub fn on_stamp(across: F32, down: F32, cell: Vec2) -> Vec2 {
-  vec2(210 + across * 88, 11 + down * 108) + cell / 2
-}
-
-pub fn is_paper(color: TestColor) -> Bool { color.r > 225 and color.g > 215 and color.b > 195 }
-
-pub fn is_yellow(color: TestColor) -> Bool { color.r > 200 and color.g > 170 and color.b < 110 }
-
-pub fn is_red(color: TestColor) -> Bool { color.r > 130 and color.g < 110 and color.b < 70 }
-
-// Whether any pixel on the way down from `top` passes the test.
-pub fn shows_below(tab: BrowserTab, top: Vec2, cells: Int, passes: fn(TestColor) -> Bool) -> Bool {
-  for k in 0..cells * 2 {
-    if passes(color_at(tab, top + vec2(0, F32(k) / 2))) { return true }
+// Fails if Tab doesn't lead to the target.
+pub fn tab_to(tab: BrowserTab, target: Str) {
+  for _ in 0..40 {
+    if tab.is_focused(target) { break }
+    tab.press("tab")
   }
 
-  false
+  expect tab.is_focused(target)
 }
 
-// The stamps that have the marker's brackets at their top and their bottom, in the wide layout.
-pub fn marked_stamps(tab: BrowserTab) -> List<Int> {
-  redraw(tab)
-  List.filled_by(6, stamp => stamp).filter(stamp => {
-    [-8, 208].all(y => {
-      color = color_at(tab, on_stamp(F32(stamp % 3), F32(stamp / 3), vec2(6, F32(y))))
-      color.r > 150 and color.b < 120
-    })
-  })
+pub fn press_times(tab: BrowserTab, key: Str, times: Int) {
+  for _ in 0..times { tab.press(key) }
 }

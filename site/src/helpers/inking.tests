@@ -1,7 +1,7 @@
 // Where a sheet's fixed powder is, and so what any picture of that sheet should show.
 import test_tabs { TestColor }
-import ./rules/paper { Impression }
-import ./rules/powder { Ink }
+import ../rules/paper { Impression }
+import ../rules/powder { Ink }
 
 // A speck where it lies on the paper, in ticks from where the stamp's first cell should be.
 pub data Spot { stamp: Int, x: Int, y: Int, ink: Ink }
