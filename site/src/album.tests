@@ -1,9 +1,11 @@
 import shading { vec2 }
-import test_tabs { BrowserTab, TestColor, becomes_true, css, wait }
+import test_tabs { BrowserTab, becomes_true, css, wait }
 import ./helpers/albums { color_on, draw_pictures_for, open_album, save, shows }
 import ./helpers/inking { Inking, looks_like, spots_of }
 import ./helpers/looks { color_at, is_paper, is_pink }
-import ./helpers/pages { FixedSeed, ask_her_back, drag, on_stamp, open_studio, print_bar, redraw }
+import ./helpers/pages {
+  FixedSeed, ask_her_back, drag_bar, on_stamp, open_studio, print_bar, redraw,
+}
 import ./helpers/png { Pixels }
 import ./rules/paper { Impression }
 import ./scene/portrait { Readback }
@@ -57,11 +59,11 @@ test "a new sheet is blank, and the old one is saved from the album with every s
   expect_picture_of(printed, save(tab, "stamps-1.png"))
 }
 
-// Which stamps have a pink bar across their top left.
-fn barred_stamps(picture: Pixels) -> List<Int> {
-  List
-    .filled_by(6, stamp => stamp)
-    .filter(stamp => is_pink(color_on(picture, stamp, 45 * 256, 50 * 256)))
+// Which stamps have the bar in pink. Its edges print best.
+fn stamps_with_bar(picture: Pixels) -> List<Int> {
+  List.filled_by(6, stamp => stamp).filter(stamp => {
+    List.filled_by(40, k => color_on(picture, stamp, (60 + k) * 256, 83 * 256)).count(is_pink) > 20
+  })
 }
 
 test "the desk's sheet is pictured afresh each time, and once more when it's finished" {
@@ -69,19 +71,19 @@ test "the desk's sheet is pictured afresh each time, and once more when it's fin
   tab = open_studio()
   open_album(tab)
   expect shows(tab, "Sheet 1, on the desk")
-  expect barred_stamps(save(tab, "stamps-1.png")).is_empty()
+  expect stamps_with_bar(save(tab, "stamps-1.png")).is_empty()
   tab.click("Close")
 
   // A sheet with nothing on it isn't finished.
   tab.click("New sheet")
   wait(1100ms)
-  drag(tab, vec2(30, 50), vec2(60, 50))
+  drag_bar(tab)
   for key in ["s", "s", "s", "s", "s", "d", "p"] { tab.press(key) }
   wait(6500ms)
   open_album(tab)
   wait(1s)
   expect shows(tab, "Sheet 1, on the desk") and tab.is_disabled("Older")
-  expect barred_stamps(save(tab, "stamps-1.png")) == [5]
+  expect stamps_with_bar(save(tab, "stamps-1.png")) == [5]
   tab.click("Close")
 
   // This sheet is finished while the album is open.
@@ -90,32 +92,30 @@ test "the desk's sheet is pictured afresh each time, and once more when it's fin
   wait(900ms)
   redraw(tab, duration: 200ms)
   expect shows(tab, "Sheet 1") and tab.is_disabled("Older") and tab.is_disabled("Newer")
-  expect barred_stamps(save(tab, "stamps-1.png")) == [5]
+  expect stamps_with_bar(save(tab, "stamps-1.png")) == [5]
 }
 
 test "each pressing prints on the stamp that was marked when it was asked for" {
   set_time_limit(10m)
   tab = open_studio()
-  drag(tab, vec2(30, 50), vec2(60, 50))
+  drag_bar(tab)
 
   // All this is typed before the new sheet is on the desk.
   for key in ["s", "s", "s", "n", "s", "d", "p", "s", "d", "p", "s"] { tab.press(key) }
   wait(13500ms)
   open_album(tab)
   expect shows(tab, "Sheet 1, on the desk")
-  expect barred_stamps(save(tab, "stamps-1.png")) == [1, 2]
+  expect stamps_with_bar(save(tab, "stamps-1.png")) == [1, 2]
 }
 
 test "Let her print puts the player's sheet in the album as it is, and she takes the next" {
   set_time_limit(10m)
   tab = open_studio()
-  drag(tab, vec2(30, 50), vec2(60, 50))
-  for button in ["Dust all", "Press"] { tab.click(button) }
-  wait(6200ms)
+  print_bar(tab)
   open_album(tab)
   expect shows(tab, "Sheet 1, on the desk")
   pressed = save(tab, "stamps-1.png")
-  expect barred_stamps(pressed) == [0]
+  expect stamps_with_bar(pressed) == [0]
   tab.click("Close")
 
   ask_her_back(tab)
@@ -270,13 +270,6 @@ test "both sheets outlast two refusals, in order" with Readback = BusyBrowser { 
 test "the album doesn't give up on a picture" with Readback = BusyBrowser { refusals: 12 } {
   set_time_limit(10m)
   expect_both_sheets_after(12)
-}
-
-// Which stamps have the ticket's bar. Its edges print best.
-fn stamps_with_bar(picture: Pixels) -> List<Int> {
-  List.filled_by(6, stamp => stamp).filter(stamp => {
-    List.filled_by(40, k => color_on(picture, stamp, (60 + k) * 256, 83 * 256)).count(is_pink) > 20
-  })
 }
 
 fn expect_not_ready(tab: BrowserTab, title: Str) {

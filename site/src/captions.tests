@@ -1,5 +1,7 @@
 import shading { vec2 }
+import test_tabs { css, wait }
 import ./art/sketch { Sketch }
+import ./helpers/pages { open_studio }
 import ./helpers/studios { Percent, run_jobs }
 import ./jobs { Job }
 import ./physics/pens { Nib, Pen }
@@ -126,7 +128,7 @@ test "a pressing that's too weak to take the powder leaves the plate ready to pr
   expect take_step(edit studio, :press(55)).starts_with("Pick a color")
 }
 
-// The rest try each of README.md's thresholds from both sides.
+// The next four try each of README.md's thresholds from both sides.
 
 fn charged(cells: Int, level: workshop.PlateCharge = 20) -> Workshop {
   var made = Workshop()
@@ -180,4 +182,20 @@ test "a dusting lasts until more than a tenth more charge has gone on" {
   expect hint(now, edit dusted) == "Press"
   now.set_plate_charge(0, 21)
   expect hint(now, edit dusted) == "Pick"
+}
+
+test "the hint follows a newcomer through Charge all, Dust all and Press" with test_tabs {
+  set_time_limit(5m)
+  tab = open_studio()
+  tab.click("Charge all")
+  wait(1500ms)
+  expect tab.has_text(css("hgroup"), "Pick a color")
+
+  tab.click("Dust all")
+  wait(4s)
+  expect tab.is_visible("Press it onto the marked stamp. Click another to move the mark.")
+
+  tab.click("Press")
+  wait(3s)
+  expect tab.has_text(css("hgroup"), "Pick a color")
 }

@@ -1,5 +1,9 @@
 // What choosing a jar or turning a dial does to the jobs that have already been asked for.
 import shading { vec2 }
+import test_tabs { wait }
+import ./helpers/ledgers { strip_width }
+import ./helpers/looks { color_at, is_pink, shows_below }
+import ./helpers/pages { open_studio, point_at, redraw }
 import ./helpers/studios { Percent }
 import ./helpers/worlds { draw_bar, finish, run_for }
 import ./jobs { Job, Setup }
@@ -135,4 +139,25 @@ test "whatever is chosen later, each job does just what it would have, and moves
   // The counts come first, since they're easier to read when they differ.
   expect accounts.of(world.studio.workshop) == accounts.of(undisturbed.studio.workshop)
   expect world.studio.workshop == undisturbed.studio.workshop
+}
+
+test "a dusting's puffer keeps its color, while the player's and the toolbar show the next"
+    with test_tabs {
+  set_time_limit(5m)
+  tab = open_studio()
+  tab.type("Electrode", "1")
+  for button in ["Yellow", "Dust all", "Press"] { tab.click(button) }
+  wait(1s)
+  tab.click("Pink")
+  tab.type("Electrode", "0")
+  point_at(tab, vec2(110, 120))
+  wait(280ms)
+  redraw(tab)
+  expect is_pink(color_at(tab, vec2(131, 95)))
+  expect shows_below(tab, vec2(39, 40), 30, bulb => bulb.r > 170 and bulb.g > bulb.b + 70)
+
+  wait(5s)
+  expect tab.is_visible("Let her print")
+  expect tab.attribute("Pink", "aria-pressed") == "true" and tab.value("Electrode") == "0"
+  expect strip_width(tab, :tray, :pink) == 0 and strip_width(tab, :tray, :yellow) > 0
 }

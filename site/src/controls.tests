@@ -1,11 +1,10 @@
 import shading { vec2 }
 import test_tabs { BrowserTab, css, wait }
-import ./helpers/ledgers { plate_charge, strip_width }
-import ./helpers/pages { drag, open_studio, point_at }
+import ./helpers/ledgers { plate_charge, read_ledger, strip_width }
+import ./helpers/looks { color_at, glows, is_bare_plate }
+import ./helpers/pages { caption, drag, dust_a_dash, open_studio, point_at, redraw }
 
 with test_tabs
-
-fn caption(tab: BrowserTab) -> Text { tab.texts(css("hgroup p"))[0] }
 
 test "each job's key starts it and explains it, and Stop ends it" {
   set_time_limit(5m)
@@ -118,4 +117,53 @@ test "Undo and Ctrl+Z each take back one mark, and are off while a job runs" {
 
   tab.click("Undo")
   expect plate_charge(tab) == 0 and tab.is_disabled("Undo")
+}
+
+test "the pen's dial sets the width of its mark" {
+  set_time_limit(5m)
+  tab = open_studio()
+  tab.type("Pen size", "1")
+  drag(tab, vec2(80, 100), vec2(80, 100))
+  redraw(tab)
+  expect glows(color_at(tab, vec2(97, 100))) and is_bare_plate(color_at(tab, vec2(112, 100)))
+}
+
+// How many specks land in the middle of a fully charged plate, from a short puff.
+fn landed_with_electrode(level: Str) -> Int {
+  tab = open_studio()
+  tab.click("Charge all")
+  wait(1200ms)
+  tab.type("Electrode", level)
+  tab.click("Puffer")
+  point_at(tab, vec2(80, 80))
+  tab.pointer_down()
+  wait(600ms)
+  landed = read_ledger(tab).plate.specks
+  tab.close()
+  landed
+}
+
+test "the electrode's dial fills in the middle of a solid" {
+  set_time_limit(5m)
+  expect landed_with_electrode("1") > landed_with_electrode("0") * 5 + 500
+}
+
+test "with the weakest pull, the paper takes nothing from a charged plate" {
+  set_time_limit(5m)
+  tab = open_studio()
+  dust_a_dash(tab)
+  tab.type("Pull", "0")
+  tab.click("Press")
+  wait(2s)
+  counted = read_ledger(tab)
+
+  // Only fog, which has no charge under it, is held so lightly.
+  expect counted.plate.specks > 500 and counted.paper.specks < counted.plate.specks / 10
+}
+
+test "whatever has a tip for the mouse can take the focus, and so show it" {
+  set_time_limit(5m)
+  tab = open_studio()
+  expect tab.count(css("[data-tip]")) > 10
+  expect tab.count(css(`[data-tip]:not(button, [tabindex="0"])`)) == 0
 }

@@ -64,10 +64,3 @@ test "the puffer puffs while Space is down, and stops when that or the focus goe
   if each(false, true) { tab.press("tab") } else { tab.key_up("space") }
   expect next_ledger(tab).source.specks == next_ledger(tab).source.specks
 }
-
-test "whatever has a tip for the mouse can take the focus, and so show it" {
-  set_time_limit(5m)
-  tab = open_studio()
-  expect tab.count(css("[data-tip]")) > 10
-  expect tab.count(css(`[data-tip]:not(button, [tabindex="0"])`)) == 0
-}

@@ -1,10 +1,10 @@
-import shading { Vec2, vec2 }
-import ./art/figure { Figure, Form }
+import shading { vec2 }
+import ./art/figure { Form }
 import ./art/lettering
 import ./helpers/worlds {
   bar, drag_out, draw_bar, drawn, finish, hold_pen, is_balanced, on_plate, run, run_for,
 }
-import ./jobs { Request }
+import ./jobs
 import ./world { World }
 
 test "the drawing doesn't fade with the plate, and has no ghost of the last one" {

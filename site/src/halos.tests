@@ -1,5 +1,8 @@
 // What an earlier mark does to a later color. Places are on the paper, since that's what is seen.
 import shading { Vec2, saturate, vec2 }
+import test_tabs { BrowserTab, wait }
+import ./helpers/looks { color_at }
+import ./helpers/pages { drag, on_stamp, open_studio, redraw }
 import ./helpers/studios { Percent, run_jobs, skip_jobs }
 import ./jobs { Job, Setup }
 import ./physics/pens { Nib }
@@ -95,7 +98,7 @@ fn rim_of_line(width: F32) -> F64 {
   compare(ready_to_flood([mark]), Setup {}).share(at => 0 <= cells_outside(mark, at) < 2)
 }
 
-test "the finest line leaves no halo, and one that's four cells wide leaves a whole one" {
+test "along a whole row, the finest line leaves no halo, and one of four cells a whole one" {
   set_time_limit(3m)
   expect rim_of_line(2) >= 0.9 and rim_of_line(4) <= 1.0 / 3.0
 }
@@ -160,4 +163,43 @@ test "any mark has a halo all round it, and a later color prints on it and beyon
   }) else panic("there are three pulls")
 
   expect weak < usual < strong
+}
+
+// Dusts the plate and presses it, and draws as the print is fixed.
+fn print_in(tab: BrowserTab, ink: Str) {
+  tab.click(ink)
+  tab.click("Dust all")
+  tab.click("Press")
+  wait(5000ms)
+  redraw(tab, duration: 300ms)
+  wait(1s)
+}
+
+// Whether the first stamp is nearly bare for eight pixels along one of three parallel lines. It
+// takes three, since the paper may have slipped.
+fn has_bare_strip(tab: BrowserTab, start: Vec2, along: Vec2) -> Bool {
+  [-1, 0, 1].any(slip => {
+    from = start + along.normalize_or_zero().perpendicular() * F32(slip)
+    colors = List.filled_by(8, k => color_at(tab, on_stamp(0, 0, from + along * F32(k))))
+    colors.all(color => color.g > 185)
+  })
+}
+
+test "pink that's flooded over a soot bar leaves a pale rim on each side of it" with test_tabs {
+  set_time_limit(5m)
+  tab = open_studio()
+  tab.type("Pen size", "0.5")
+  drag(tab, vec2(30, 100), vec2(130, 100))
+  print_in(tab, "Soot")
+  for button in ["Wipe", "Wipe", "Charge all"] { tab.click(button) }
+  wait(3800ms)
+  tab.type("Electrode", "0.7")
+  print_in(tab, "Pink")
+  redraw(tab)
+  expect has_bare_strip(tab, vec2(38, 87), vec2(12, 0))
+  expect has_bare_strip(tab, vec2(38, 113), vec2(12, 0))
+  expect has_bare_strip(tab, vec2(17, 96.5), vec2(0, 1))
+  expect has_bare_strip(tab, vec2(143, 96.5), vec2(0, 1))
+  expect not has_bare_strip(tab, vec2(38, 79), vec2(12, 0))
+  expect color_at(tab, on_stamp(0, 0, vec2(80, 93))).r < 100
 }

@@ -1,5 +1,5 @@
-import test_tabs { BrowserTab, css, wait }
-import ./helpers/ledgers { Place, ledger_text, strip_width }
+import test_tabs { wait }
+import ./helpers/ledgers { Place, Rows, ledger_text, read_ledger, strip_width }
 import ./helpers/pages { FixedSeed, open_studio }
 import ./session { Seeds }
 import ./world { World }
@@ -56,4 +56,15 @@ test "each place has its own figures and its own strip of inks, at most a third 
       expect strip_width(tab, Place.all[row], ink) == place.powder.count(ink)
     }
   }
+}
+
+test "the ledger's specks add up to what has left the jars, and its charges cancel" {
+  set_time_limit(5m)
+  tab = open_studio(address: "/")
+  wait(1s)
+  Rows { plate, air, paper, tray, source } = read_ledger(tab)
+  places = [plate, air, paper, tray]
+  expect places.all(row => row.specks > 0) and places.sum(row => row.specks) == source.specks
+  expect paper.specks > plate.specks + air.specks + tray.specks
+  expect places.sum(row => row.charge) == -source.charge and plate.charge > 0 and air.charge < 0
 }

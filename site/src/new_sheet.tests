@@ -1,6 +1,5 @@
 // Where the mark goes when New sheet is asked for, and when that's stopped.
-import shading { vec2 }
-import test_tabs { BrowserTab, wait }
+import test_tabs { wait }
 import ./helpers/looks { marked_stamps }
 import ./helpers/pages { click_stamp, open_studio, print_bar }
 import ./helpers/worlds { draw_bar, run, run_for }

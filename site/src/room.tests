@@ -2,7 +2,8 @@
 import shading { Vec2, vec2 }
 import test_tabs { BoundingBox, BrowserTab, becomes_true, css, wait }
 import ./helpers/albums { open_album }
-import ./helpers/pages { ask_her_back, drag, open_studio, pixel_of, put_tool_away }
+import ./helpers/looks { color_at, is_bare_plate, is_paper }
+import ./helpers/pages { ask_her_back, drag, open_studio, pixel_of, put_tool_away, redraw }
 
 with test_tabs
 
@@ -154,4 +155,16 @@ test "the desk keeps its place and size, whatever the button and the line under 
   ask_her_back(tab)
   put_tool_away(tab)
   expect_desk_at(tab, boxes, "Take over", "One pen lays")
+}
+
+test "on a phone, the sheet is below the plate, a tap marks a stamp, and nothing is cut off" {
+  set_time_limit(5m)
+  tab = open_studio()
+  tab.resize(390, 800)
+  wait(100ms)
+  drag(tab, vec2(80, 360), vec2(80, 360))
+  redraw(tab)
+  expect is_paper(color_at(tab, vec2(80, 360))) and is_bare_plate(color_at(tab, vec2(80, 100)))
+  expect color_at(tab, vec2(50.7, 333)).b < 120 and color_at(tab, vec2(50.7, 333)).r > 150
+  expect not tab.overflows_horizontally(css("html"))
 }

@@ -1,6 +1,6 @@
 // What becomes of the player's work when the browser takes its GPU away, or the page is left.
 import shading { vec2 }
-import test_tabs { BrowserTab, css, wait }
+import test_tabs { BrowserTab, open_tab, wait }
 import ./helpers/ledgers { read_ledger }
 import ./helpers/looks { color_at, glows }
 import ./helpers/pages { FixedSeed, ask_her_back, drag, open_studio, point_at, redraw }
@@ -100,4 +100,10 @@ test "it asks once the player has done any work, even if she has the desk again,
   ask_her_back(tab)
   wait(200ms)
   expect asks_before_reload(tab) == (visit is :draw | :drag_shape | :puff | :order_job)
+}
+
+test "a browser with no GPU is told so" {
+  tab = open_tab("/")
+  wait(50ms)
+  expect tab.is_visible("This page needs WebGPU.")
 }

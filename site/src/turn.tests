@@ -1,7 +1,7 @@
-// That a press which was meant for Stop or Take over doesn't give her the desk.
+// The button for whose turn it is, which says Take over, Stop or Let her print.
 import test_tabs { BrowserTab, becomes_true, css, wait }
 import ./helpers/ledgers { plate_charge }
-import ./helpers/pages { open_studio, print_bar }
+import ./helpers/pages { ask_her_back, open_studio, print_bar }
 
 with test_tabs
 
@@ -128,4 +128,33 @@ test "a double click on Take over, as the page opens, leaves the desk the player
   click_turn(tab)
   wait(1200ms)
   expect says(tab, "Let her print")
+}
+
+test "picking up a tool takes over from her, and she can be asked back" {
+  set_time_limit(5m)
+  tab = open_studio(address: "/")
+  expect tab.is_visible("Take over") and tab.has_text(css("hgroup"), "rush to the edges")
+  tab.press("l")
+  wait(300ms)
+  expect tab.is_visible("Pick a color and dust the plate, or wipe it to draw afresh.")
+  expect tab.attribute("Light pen", "aria-pressed") == "true"
+
+  ask_her_back(tab)
+  wait(100ms)
+  expect tab.is_visible("Take over")
+}
+
+test "Let her print has a tip about the plate and the sheet, which Take over doesn't show" {
+  set_time_limit(5m)
+  tab = open_studio()
+  tab.focus("Album")
+  tab.press("tab")
+  wait(1s)
+  for words in ["She wipes the plate", "puts the sheet in the album and takes a new one"] {
+    expect tab.has_text(css("[role=tooltip]"), words)
+  }
+
+  tab.press("enter")
+  wait(500ms)
+  expect tab.is_visible("Take over") and tab.texts(css("[role=tooltip]")).is_empty()
 }

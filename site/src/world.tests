@@ -43,15 +43,6 @@ test "while she works, the jars and dials follow her, and each of her jobs uses 
   expect setups[0].electrode != setups[1].electrode or setups[0].pull != setups[1].pull
 }
 
-test "a pressing that's interrupted is still finished" {
-  var world = World.under_way(1)
-  while world.studio.workshop.loose.is_empty() { world.step() }
-  world.accept(:stop)
-  run_for(edit world, 150)
-  expect stamps_printed(world).last() == 3 and world.studio.workshop.loose.is_empty()
-  expect world.studio.jobs.is_empty() and world.studio.workshop.paper_charges.sum() == 0
-}
-
 test "when no row is blank, she hands over the sheet just as it was and starts another" {
   var world = World.under_way(1)
   skip_jobs(edit world.studio)

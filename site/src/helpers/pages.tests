@@ -1,6 +1,6 @@
 // What the page's tests use to open the desk and work on it.
 import shading { Vec2, vec2 }
-import test_tabs { BrowserTab, TestColor, becomes_true, css, open_blank_tab, wait }
+import test_tabs { BrowserTab, becomes_true, css, open_blank_tab, wait }
 import ../scene/layout { Layout }
 import ../session { Seeds }
 
@@ -102,3 +102,19 @@ pub fn tab_to(tab: BrowserTab, target: Str) {
 pub fn press_times(tab: BrowserTab, key: Str, times: Int) {
   for _ in 0..times { tab.press(key) }
 }
+
+// Leaves powder on a short line of charge across the top left of the plate.
+pub fn dust_a_dash(tab: BrowserTab, ink: Str = "Pink") {
+  tab.click("Charge pen")
+  drag(tab, vec2(30, 50), vec2(60, 50))
+  tab.click(ink)
+  point_at(tab, vec2(45, 40))
+  tab.pointer_down()
+  wait(1s)
+  tab.pointer_up()
+}
+
+// The line under the title.
+pub fn caption(tab: BrowserTab) -> Text { tab.texts(css("hgroup p"))[0] }
+
+pub fn says_called_off(tab: BrowserTab) -> Bool { tab.has_text(css("hgroup"), "was called off") }

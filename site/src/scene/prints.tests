@@ -1,4 +1,4 @@
-import test_tabs { BrowserTab, TestColor, css, wait }
+import test_tabs { BrowserTab, TestColor, wait }
 import ../helpers/inking { Inking, Spot, looks_like }
 import ../helpers/ledgers { ledger_text }
 import ../helpers/looks { color_at }

@@ -1,10 +1,20 @@
-// What Stop does to a pressing that's under way.
+// What Stop does to a pressing that's under way, and what the page shows of that.
+import shading { vec2 }
+import test_tabs { BrowserTab, becomes_true, wait }
+import ./helpers/ledgers { empty_row, read_ledger }
+import ./helpers/looks { color_at, is_paper, is_pink, shows_below }
+import ./helpers/pages {
+  FixedSeed, drag_bar, on_stamp, open_studio, redraw, restart_gpu, says_called_off,
+}
 import ./helpers/worlds { bar, draw_bar, drawn, finish, on_plate, run, run_for, stamps_printed }
 import ./jobs { Setup }
 import ./rules/accounts
 import ./rules/paper { Impression, Slip, Stamp }
 import ./rules/powder { Speck }
+import ./session { Seeds }
 import ./world { World }
+
+with Seeds = FixedSeed { seed: 7 }
 
 // These are in steps, of which there are 60 to a second.
 const half_a_second = 30
@@ -197,12 +207,86 @@ test "Stop calls off a pressing until the heat has fixed it, and after that chan
   }
 }
 
-// These figures were taken before a pressing could be called off.
-test "a pressing that isn't called off prints as it always has" {
+test "a pressing that isn't called off prints just these specks of the bar" {
   var world = dusted_bar()
   run(edit world, [:press(0)])
   print = world.studio.workshop.sheet[0]
   expect print.slip == Slip { right: -70, down: 75 } and print.specks.size == 9168
   expect print.specks.sum(speck => Int(speck.x) + speck.y) == 423_820_373
   expect on_plate(world).sum() == 97_992
+}
+
+fn open_with_dusted_bar() -> BrowserTab {
+  tab = open_studio()
+  drag_bar(tab)
+  tab.click("Dust all")
+  wait(4s)
+  expect becomes_true(30s, () => read_ledger(tab).air == empty_row)
+  tab
+}
+
+test "Stop puts a lifting stamp back within half a second, and says so just until then"
+    with test_tabs {
+  set_time_limit(5m)
+  tab = open_with_dusted_bar()
+  before = read_ledger(tab)
+  tab.click("Press")
+  wait(250ms)
+  tab.click("Stop")
+  for _ in 0..7 {
+    wait(70ms)
+    expect says_called_off(tab) == tab.is_visible("Stop")
+  }
+
+  expect tab.is_visible("Let her print") and tab.is_disabled("Undo") and read_ledger(tab) == before
+}
+
+// The roller is paler than usual, since it's fading. This looks to the right of the bar.
+fn shows_roller(tab: BrowserTab, row: F32) -> Bool {
+  shows_below(tab, vec2(150, row), 4, rubber => rubber.r > rubber.g + 25)
+}
+
+// How many of 40 places along a row of the bar are pink.
+fn pink_along(tab: BrowserTab, row: F32) -> Int {
+  List.filled_by(40, k => color_at(tab, vec2(F32(40 + k * 2), row))).count(is_pink)
+}
+
+test "the stamp slides back blank from under the roller, and the plate keeps the bar's lower half"
+    with test_tabs {
+  set_time_limit(5m)
+  tab = open_with_dusted_bar()
+  tab.click("Press")
+  wait(950ms)
+  tab.click("Stop")
+  redraw(tab)
+  expect says_called_off(tab) and is_paper(color_at(tab, vec2(80, 60)))
+  expect shows_roller(tab, 97)
+
+  // It's between the plate and the sheet now.
+  redraw(tab, duration: 135ms)
+  expect not is_paper(color_at(tab, vec2(80, 60))) and is_paper(color_at(tab, vec2(180, 60)))
+  expect shows_roller(tab, 97) and not shows_roller(tab, 115)
+
+  redraw(tab, duration: 290ms)
+  expect tab.is_visible("Let her print") and read_ledger(tab).paper == empty_row
+
+  // A roller always leaves the most stubborn specks behind.
+  expect pink_along(tab, 88) < 10 and pink_along(tab, 112) > 30
+
+  for key in ["s", "d", "p"] { tab.press(key) }
+  wait(6500ms)
+  restart_gpu(tab)
+  expect not shows_below(tab, on_stamp(0, 0, vec2(80, 70)), 30, color => not is_paper(color))
+  for top in [76, 104] {
+    expect shows_below(tab, on_stamp(1, 0, vec2(80, F32(top))), 10, color => is_pink(color))
+  }
+}
+
+test "a pressing of hers is finished though it's stopped" {
+  var world = World.under_way(1)
+  while world.studio.workshop.loose.is_empty() { world.step() }
+  world.accept(:stop)
+  run_for(edit world, 150)
+  expect stamps_printed(world).last() == 3 and world.studio.workshop.loose.is_empty()
+  expect world.studio.jobs.is_empty() and world.studio.workshop.paper_charges.sum() == 0
 }
