@@ -5,7 +5,7 @@ import ./helpers/ledgers { strip_width }
 import ./helpers/looks { color_at, is_pink, shows_below }
 import ./helpers/pages { open_studio, point_at, redraw }
 import ./helpers/studios { Percent }
-import ./helpers/worlds { draw_bar, finish, run_for }
+import ./helpers/worlds { draw_bar, finish, run, run_for, stamps_printed }
 import ./jobs { Job, Setup }
 import ./physics/pens { Nib }
 import ./rules/accounts
@@ -160,4 +160,16 @@ test "a dusting's puffer keeps its color, while the player's and the toolbar sho
   expect tab.is_visible("Let her print")
   expect tab.attribute("Pink", "aria-pressed") == "true" and tab.value("Electrode") == "0"
   expect strip_width(tab, :tray, :pink) == 0 and strip_width(tab, :tray, :yellow) > 0
+}
+
+test "two colors that are asked for before any step each print just these specks" {
+  set_time_limit(3m)
+  var world = World(1)
+  draw_bar(edit world)
+  world.accept(:set_up(Setup { ink: :soot }))
+  world.accept(:order([:dust, :press(0), :wipe, :wipe, :charge_plate]))
+  world.accept(:set_up(Setup { ink: :pink, electrode: 0.7 }))
+  run(edit world, [:dust, :press(0)])
+  expect stamps_printed(world) == [0, 0] and world.studio.workshop.puffed.total() == 82_675
+  expect world.studio.workshop.sheet.map(print => print.specks.size) == [7250, 33_346]
 }

@@ -1,9 +1,12 @@
-// Working at the desk with only a keyboard.
+// Working at the desk with only a keyboard, or with several fingers.
 import shading { vec2 }
 import test_tabs { BrowserTab, css, wait }
-import ./helpers/ledgers { next_ledger }
-import ./helpers/looks { color_at, glows, is_bare_plate }
-import ./helpers/pages { drag, open_studio, press_times, redraw, tab_to }
+import ./helpers/ledgers { next_ledger, plate_charge }
+import ./helpers/looks { color_at, glows, is_bare_plate, marked_stamps }
+import ./helpers/pages {
+  drag, drag_by_finger, on_stamp, open_studio, press_times, put_finger, redraw, slide_finger,
+  tab_to,
+}
 
 with test_tabs
 
@@ -63,4 +66,26 @@ test "the puffer puffs while Space is down, and stops when that or the focus goe
   expect next_ledger(tab).source.specks != 0
   if each(false, true) { tab.press("tab") } else { tab.key_up("space") }
   expect next_ledger(tab).source.specks == next_ledger(tab).source.specks
+}
+
+test "while one finger draws, any other is ignored" {
+  set_time_limit(5m)
+  tab = open_studio(has_touch: true)
+  drag_by_finger(tab, vec2(40, 60), vec2(120, 60))
+  tab.finger_up()
+  alone = plate_charge(tab)
+  tab.click("Undo")
+  expect alone > 0 and plate_charge(tab) == 0
+
+  put_finger(tab, vec2(40, 60))
+  drag_by_finger(tab, vec2(40, 140), vec2(120, 140), finger: 2)
+  tab.finger_up(finger: 2)
+  put_finger(tab, on_stamp(1, 0, vec2(80, 100)), finger: 2)
+  tab.finger_up(finger: 2)
+  slide_finger(tab, vec2(120, 60))
+  tab.finger_up()
+  expect plate_charge(tab) == alone and marked_stamps(tab) == [0]
+
+  tab.click("Undo")
+  expect plate_charge(tab) == 0
 }

@@ -2,7 +2,7 @@
 import test_tabs { wait }
 import ./helpers/looks { marked_stamps }
 import ./helpers/pages { click_stamp, open_studio, print_bar }
-import ./helpers/worlds { draw_bar, run, run_for }
+import ./helpers/worlds { draw_bar, finish, run, run_for, stamps_printed }
 import ./jobs { Setup }
 import ./world { World }
 
@@ -28,6 +28,36 @@ test "a New sheet that's stopped puts the mark back, unless it has been moved" w
   click_stamp(tab, 4)
   tab.click("Stop")
   expect marked_stamps(tab) == [4]
+}
+
+test "a new jar doesn't keep the mark from going back, but moving it and back does" with test_tabs {
+  set_time_limit(5m)
+  tab = open_studio()
+  click_stamp(tab, 1)
+  for (clicks, after_stop) in [([0][..], 1), ([4, 0][..], 0)] {
+    for button in ["Dust all", "New sheet"] { tab.click(button) }
+    for stamp in clicks { click_stamp(tab, stamp) }
+    for button in ["Blue", "Stop"] { tab.click(button) }
+    expect marked_stamps(tab) == [after_stop] and tab.attribute("Blue", "aria-pressed") == "true"
+  }
+}
+
+test "Stop puts the mark back during Run off six, unless that has gone on to the next stamp" {
+  set_time_limit(3m)
+  (seconds, marked, printed) = each((1, 1, [0][..]), (6, 2, [0, 1][..]))
+  var world = World(1)
+  draw_bar(edit world)
+  world.accept(:order(jobs.run_off()))
+  while world.choices().setup.stamp != 1 { world.step() }
+  run_for(edit world, 60)
+  world.accept(:new_sheet)
+  expect world.choices().setup.stamp == 0
+
+  run_for(edit world, seconds * 60)
+  world.accept(:stop)
+  finish(edit world)
+  expect world.choices().setup.stamp == marked and stamps_printed(world) == printed
+  expect world.collect_sheets().is_empty()
 }
 
 fn press_marked(edit world: World) { run(edit world, [:dust, :press(world.studio.setup.stamp)]) }

@@ -103,3 +103,19 @@ test "laying takes over from her, and removing a stencil doesn't" {
   world.accept(:order([:lay(kept)]))
   expect world.turn() == :busy and world.studio.jobs.size == 1
 }
+
+test "a wipe that's stopped halfway has racked the whole drawing, and the next adds nothing" {
+  var world = World(1)
+  for y in [40, 160] { draw_bar(edit world, y: F32(y)) }
+  world.accept(:order([:wipe]))
+  run_for(edit world, 39)
+  world.accept(:stop)
+  (upper, lower) = (40 * 160 + 80, 160 * 160 + 80)
+  expect on_plate(world)[upper] == 4 and on_plate(world)[lower] == 24
+  expect drawn(world).sum() == 0 and not world.can_undo()
+  kept = racked(world)
+  expect kept.map(cells => (cells[upper], cells[lower])) == [(24, 24)]
+
+  run(edit world, [:wipe])
+  expect racked(world) == kept
+}

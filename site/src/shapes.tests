@@ -1,11 +1,11 @@
 // Dragging out shapes and letters, by mouse, by touch and by the keys.
-import shading { Vec2, vec2 }
+import shading { vec2 }
 import test_tabs { BrowserTab, css, wait }
 import ./helpers/ledgers { plate_charge, read_ledger }
 import ./helpers/looks { color_at, glows, is_bare_plate }
 import ./helpers/pages {
-  ask_her_back, drag, drag_bar, open_studio, pixel_of, point_at, press_times, put_tool_away, redraw,
-  tab_to,
+  ask_her_back, drag, drag_bar, drag_by_finger, open_studio, point_at, press_times, put_tool_away,
+  redraw, tab_to,
 }
 
 with test_tabs
@@ -131,12 +131,6 @@ test "the keys drag a box, whatever the mouse does, and Escape or Tab cancels it
   expect plate_charge(tab) == 0
   tab.key_up("space")
   expect plate_charge(tab) == 19_200
-}
-
-fn drag_by_finger(tab: BrowserTab, from: Vec2, to: Vec2) {
-  (start, end) = (pixel_of(tab, from), pixel_of(tab, to))
-  tab.finger_down(css("canvas"), start.0, start.1)
-  tab.finger_move(css("canvas"), end.0, end.1)
 }
 
 test "a finger drags a shape, unless the browser takes the touch away" {

@@ -72,3 +72,15 @@ test "removing a stencil asks first, and doesn't stop the job that's waiting to 
   wait(2s)
   expect plate_charge(tab) == bar
 }
+
+test "a stencil's number isn't used again, even for the same line" {
+  set_time_limit(5m)
+  tab = open_studio()
+  drag(tab, vec2(40, 100), vec2(120, 100))
+  wipe(tab)
+  for button in ["Remove stencil 1", "Remove"] { tab.click(button) }
+  drag(tab, vec2(40, 100), vec2(120, 100))
+  wipe(tab)
+  expect tab.texts(css(".rack li small")) == ["My drawing", "2"]
+  expect tab.is_visible("Lay stencil 2") and not tab.is_visible("Lay stencil 1")
+}

@@ -170,3 +170,20 @@ test "however the player interrupts, the books balance and no powder is left unf
   expect world.studio.workshop.loose.is_empty() and world.studio.workshop.paper_charges.sum() == 0
   expect is_balanced(world)
 }
+
+fn specks_on(sheet: [Impression]) -> Int { sheet.sum(print => print.specks.size) }
+
+test "left alone with seed 7, she finishes just this sheet, in just this step" {
+  set_time_limit(5m)
+  var world = World.under_way(7)
+  expect world.studio.workshop.sheet.size == 9 and specks_on(world.studio.workshop.sheet) == 149_864
+  run_for(edit world, 4100)
+  expect world.collect_sheets().is_empty()
+
+  world.step()
+  [sheet] = world.collect_sheets() else panic("she hands over one sheet")
+  expect sheet.size == 18 and specks_on(sheet) == 296_225
+  expect sheet.sum(print => print.specks.sum(speck => Int(speck.x) + speck.y)) == 12_955_694_370
+  expect world.studio.workshop.puffed.total() == 536_363
+  expect world.studio.workshop.tray.total() == 231_542
+}

@@ -56,6 +56,22 @@ pub fn drag(tab: BrowserTab, from: Vec2, to: Vec2) {
   put_tool_away(tab)
 }
 
+pub fn put_finger(tab: BrowserTab, at: Vec2, finger: Int = 1) {
+  (x, y) = pixel_of(tab, at)
+  tab.finger_down(css("canvas"), x, y, finger: finger)
+}
+
+pub fn slide_finger(tab: BrowserTab, to: Vec2, finger: Int = 1) {
+  (x, y) = pixel_of(tab, to)
+  tab.finger_move(css("canvas"), x, y, finger: finger)
+}
+
+// This leaves the finger down.
+pub fn drag_by_finger(tab: BrowserTab, from: Vec2, to: Vec2, finger: Int = 1) {
+  put_finger(tab, from, finger: finger)
+  slide_finger(tab, to, finger: finger)
+}
+
 pub fn put_tool_away(tab: BrowserTab) { tab.hover(css("h1")) }
 
 // The place on the desk for a cell of a stamp. This is worked out by hand, for the wide layout.
