@@ -17,26 +17,28 @@ pub fn open() {
   claim @kept.waiting.last() is some(added)
     and added.impressions == session.sheet
     and added.label.is_players == paper.is_players(session.sheet)
-    and @kept.due.has(added.label)
+    and @kept.must_show.has(added.label)
 
-  @kept.open(labeled(session.sheet, false))
+  @kept.open(labeled(session.sheet, :on_desk))
   @is_open = true
 }
 
 pub fn add_finished(impressions: [Impression]) {
-  claim @kept.waiting.last() is some(added) and added.impressions == impressions
   claim @kept.waiting.last() is some(added)
+    and added.impressions == impressions
     and added.label.is_players == paper.is_players(impressions)
 
-  @kept.add_sheet(labeled(impressions, true))
+  @kept.add_sheet(labeled(impressions, :finished))
   @finished_count += 1
 }
 
-fn labeled(impressions: [Impression], is_finished: Bool) -> Sheet {
+type State = on_desk | finished
+
+fn labeled(impressions: [Impression], state: State) -> Sheet {
   label = Label {
     number: @finished_count + 1,
     prints: impressions.size,
-    is_finished,
+    is_finished: state == :finished,
     is_players: paper.is_players(impressions),
   }
 

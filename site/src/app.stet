@@ -9,12 +9,12 @@ import ./controls { Button, GuideSwitch, Toolbar }
 import ./desk { Desk }
 import ./help { Help }
 import ./ledger { Ledger }
+import ./rack_view { RackView }
 import ./rules/workshop { Workshop }
 import ./scene/layout { Layout }
 import ./scene/portrait { NoTrouble, Readback }
 import ./session { RandomSeeds, Seeds }
 import ./shapes { Shapes }
-import ./stencils { Stencils }
 import ./world { World }
 
 with Seeds = RandomSeeds {}, Readback = NoTrouble {}
@@ -50,7 +50,7 @@ view Page() {
         <Help/>
       </nav>
     </header>
-    <div class="bench"><GuideSwitch/><Shapes/><Desk/><Stencils/></div>
+    <div class="bench"><GuideSwitch/><Shapes/><Desk/><RackView/></div>
     <Toolbar/>
     <Album/>
     <dialog.ConfirmDialog/>

@@ -18,7 +18,7 @@ test "the suggestions lead through one print" {
   var studio = Studio(1), sketch = Sketch()
   sketch.disc(vec2(80, 80), 8)
   expect of(studio).starts_with("Your turn")
-  expect after(edit studio, :draw(sketch.marks)).starts_with("Pick a color")
+  expect after(edit studio, :draw(sketch.segments)).starts_with("Pick a color")
   expect after(edit studio, :dust).starts_with("Press it")
   expect after(edit studio, :press(0)).starts_with("Pick a color")
   expect after(edit studio, :wipe).starts_with("Your turn")
@@ -72,7 +72,7 @@ fn take_step(edit studio: Studio, step: Step) -> Text {
     :draw(pen, x, y, size) => {
       sketch.pick_up(pen)
       sketch.disc(vec2(F32(x) * 1.6, F32(y) * 2), 1 + F32(size))
-      :draw(sketch.marks)
+      :draw(sketch.segments)
     }
     :dust(electrode) => {
       studio.setup.electrode = F64(electrode) / 100.0

@@ -1,4 +1,4 @@
-// What an earlier mark does to a later color. Places are on the paper, since that's what is seen.
+// What an earlier print does to a later color. Places are on the paper, since that's what is seen.
 import shading { Vec2, saturate, vec2 }
 import test_tabs { BrowserTab, wait }
 import ./helpers/looks { color_at }
@@ -6,20 +6,20 @@ import ./helpers/pages { drag, on_stamp, open_studio, redraw }
 import ./helpers/studios { Percent, run_jobs, skip_jobs }
 import ./jobs { Job, Setup }
 import ./physics/pens { Nib }
-import ./art/sketch { Mark }
+import ./art/sketch { Segment }
 import ./rules/paper { Stamp }
 import ./studio { Studio }
 
-fn line(from: Vec2, to: Vec2, radius: F32) -> Mark {
-  Mark { pen: :charge, from: Nib { at: from, radius }, to: Nib { at: to, radius } }
+fn line(from: Vec2, to: Vec2, radius: F32) -> Segment {
+  Segment { pen: :charge, from: Nib { at: from, radius }, to: Nib { at: to, radius } }
 }
 
-// Prints the marks in soot on the first stamp, and then has pink all over the plate.
-fn ready_to_flood(marks: List<Mark>) -> Studio {
+// Prints the segments in soot on the first stamp, and then has pink all over the plate.
+fn ready_to_flood(segments: List<Segment>) -> Studio {
   var studio = Studio(1)
   run_jobs(edit studio, [
     :set_up(Setup { ink: :soot }),
-    :draw(marks),
+    :draw(segments),
     :dust,
     :press(0),
     :wipe,
@@ -56,13 +56,15 @@ fn Comparison.share(self, is_within: fn(Vec2) -> Bool) -> F64 {
 }
 
 // From the nearest place on a line's spine.
-fn offset_from(mark: Mark, at: Vec2) -> Vec2 {
-  span = mark.to.at - mark.from.at
-  along = saturate((at - mark.from.at).dot(span) / max(span.length_squared(), 1e-6))
-  at - mark.from.at - span * along
+fn offset_from(segment: Segment, at: Vec2) -> Vec2 {
+  span = segment.to.at - segment.from.at
+  along = saturate((at - segment.from.at).dot(span) / max(span.length_squared(), 1e-6))
+  at - segment.from.at - span * along
 }
 
-fn cells_outside(mark: Mark, at: Vec2) -> F32 { offset_from(mark, at).length() - mark.to.radius }
+fn cells_outside(segment: Segment, at: Vec2) -> F32 {
+  offset_from(segment, at).length() - segment.to.radius
+}
 
 // This is as wide as the pen is with its dial in the middle.
 const bar = line(vec2(20, 100), vec2(140, 100), 10.5)
@@ -94,8 +96,8 @@ test "the strongest pull fills in most of a halo" {
 
 // The share that prints in the two cells around a line of this width.
 fn rim_of_line(width: F32) -> F64 {
-  mark = line(vec2(20, 100), vec2(140, 100), width / 2)
-  compare(ready_to_flood([mark]), Setup {}).share(at => 0 <= cells_outside(mark, at) < 2)
+  segment = line(vec2(20, 100), vec2(140, 100), width / 2)
+  compare(ready_to_flood([segment]), Setup {}).share(at => 0 <= cells_outside(segment, at) < 2)
 }
 
 test "along a whole row, the finest line leaves no halo, and one of four cells a whole one" {
@@ -125,7 +127,7 @@ data Shape { from: (Coordinate, Coordinate), to: (Coordinate, Coordinate), radiu
 const sides = [vec2(1, 0), vec2(0, 1), vec2(-1, 0), vec2(0, -1)]
 
 // The seed decides how the paper slips. Powder is settled and not flown, to save time.
-test "any mark has a halo all round it, and a later color prints on it and beyond it" (
+test "any stroke has a halo all round it, and a later color prints on it and beyond it" (
   shape: Shape,
   electrode: Percent,
   stamp: Stamp,
@@ -133,33 +135,33 @@ test "any mark has a halo all round it, and a later color prints on it and beyon
 ) {
   set_time_limit(3m)
   (from, to) = (shape.from, shape.to)
-  mark = line(vec2(F32(from.0), F32(from.1)), vec2(F32(to.0), F32(to.1)), F32(shape.radius))
+  segment = line(vec2(F32(from.0), F32(from.1)), vec2(F32(to.0), F32(to.1)), F32(shape.radius))
   var studio = Studio(seed)
   studio.setup = Setup { ink: :soot, electrode: F64(electrode) / 100.0, stamp }
-  studio.order([:draw([mark]), :dust, :press(stamp), :wipe, :wipe])
+  studio.order([:draw([segment]), :dust, :press(stamp), :wipe, :wipe])
   studio.order([:charge_plate, :set_up(Setup { ink: :pink, electrode: 0.7 }), :dust])
   skip_jobs(edit studio)
 
   flood = compare(studio, Setup { stamp })
 
-  // With the electrode any lower than where it starts, a wide mark is only a thin outline.
+  // With the electrode any lower than where it starts, a wide stroke is only a thin outline.
   is_solid = electrode >= 30
   for side in sides {
     rim = flood.share(
-      at => 0 <= cells_outside(mark, at) < 2 and offset_from(mark, at).dot(side) > 0
+      at => 0 <= cells_outside(segment, at) < 2 and offset_from(segment, at).dot(side) > 0
     )
     expect rim <= if is_solid { 1.0 / 3.0 } else { 0.9 }
   }
 
-  expect flood.share(at => 7 <= cells_outside(mark, at) < 10) >= 0.9
-  expect flood.share(at => 10 <= cells_outside(mark, at)) >= 0.99
+  expect flood.share(at => 7 <= cells_outside(segment, at) < 10) >= 0.9
+  expect flood.share(at => 10 <= cells_outside(segment, at)) >= 0.99
   if is_solid {
-    expect flood.share(at => cells_outside(mark, at) < -2) >= 0.6
+    expect flood.share(at => cells_outside(segment, at) < -2) >= 0.6
   }
 
   // From a weak pull to a strong one, more and more of the rim prints.
   [weak, usual, strong] = [0.35, 0.55, 1.0].map(pull => {
-    compare(studio, Setup { pull, stamp }).share(at => 0 <= cells_outside(mark, at) < 6)
+    compare(studio, Setup { pull, stamp }).share(at => 0 <= cells_outside(segment, at) < 6)
   }) else panic("there are three pulls")
 
   expect weak < usual < strong

@@ -1,4 +1,4 @@
-// A button that opens a short guide.
+// How it works: a button, and the dialog that explains the flaws, the tools and the keys.
 import icons { Icon }
 import widgets/dialog
 import widgets/shortcuts

@@ -1,6 +1,6 @@
 // The jobs that take a while, and run by themselves once they're asked for.
 import shading { Vec2, saturate, smoothstep, vec2 }
-import ./art/sketch { Mark }
+import ./art/sketch { Segment }
 import ./rules/paper { Asker, Stamp, stamp_count }
 import ./rules/powder { Ink }
 import ./rules/stencil { Stencil }
@@ -14,7 +14,7 @@ pub type Job =
   | move_to(Stamp)
   | charge_plate
   | lay(Stencil)
-  | draw(List<Mark>)
+  | draw(List<Segment>)
   | dust
   | press(Stamp)
   | wipe
@@ -40,7 +40,7 @@ pub fn Job.seconds(self) -> F32 {
   match self {
     :set_up(_) | :move_to(_) => 0.05
     :charge_plate | :lay(_) => 1.1
-    :draw(marks) => (F32(marks.size) / 120).clamp(0.4, 5)
+    :draw(segments) => (F32(segments.size) / 120).clamp(0.4, 5)
     :dust => 3.6
     :press(_) => 2.5
     :wipe => 1.3

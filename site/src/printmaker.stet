@@ -38,7 +38,7 @@ pub fn Printmaker.plan(edit self, sheet: [Impression]) -> List<Job> {
 
     jobs.push(:wipe)
     if layer.is_flooded { jobs.push(:charge_plate) }
-    jobs.push(:draw(layer.sketch.marks))
+    jobs.push(:draw(layer.sketch.segments))
     jobs.append(@print_row(layer, row, has_values: index == 0))
   }
 
@@ -85,7 +85,7 @@ fn Printmaker.print_row(edit self, layer: Layer, row: Int, has_values: Bool = fa
   first_value = @dice.between(0, values.size - stamps_across)
   for column, ink in layer.inks {
     if has_values {
-      jobs.push(:draw(design.value(values[first_value + column]).marks))
+      jobs.push(:draw(design.value(values[first_value + column]).segments))
     }
 
     electrode = (layer.electrode + @dice.spread(0.25)).clamp(0.0, 1.0)

@@ -27,7 +27,7 @@ test "every design leaves the stamp's margin clear, and its colors keep off the 
     for index, layer in printmaker.next_design().layers() {
       var studio = Studio(1)
       if layer.is_flooded { studio.order([:charge_plate]) }
-      studio.order([:draw(layer.sketch.marks)])
+      studio.order([:draw(layer.sketch.segments)])
       skip_jobs(edit studio)
       charges = studio.workshop.plate_charges
       expect charges.count(charge => charge > 15) > 1000

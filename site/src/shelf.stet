@@ -16,14 +16,15 @@ pub data Picture<Contents> { label: Label, file: Contents }
 // It has no file until its sheet's picture is ready.
 pub data Page<Contents> { label: Label, file: Contents? }
 
-// `waiting` runs from the oldest, and `pictures` from the newest. `due` has the sheets that were
-// waiting when the album was last opened, as they were then.
+// `waiting` runs from the oldest, and `pictures` from the newest. `must_show` has the sheets that
+// were waiting when the album was last opened, as they were then. Each gets a page at once, and
+// that takes no picture with fewer prints.
 pub type Shelf<Contents: Copy> {
   pub readonly waiting: List<Sheet> = [],
   pub readonly pictures: List<Picture<Contents>> = [],
-  pub readonly due: List<Label> = [],
+  pub readonly must_show: List<Label> = [],
 }
-  claim every method except [open] { @due == old @due }
+  claim every method except [open] { @must_show == old @must_show }
   // A sheet is only let go in exchange for its picture.
   claim every method except [add_picture] { (old @waiting).is_prefix_of(@waiting) }
   claim every method except [add_picture] { identical(@pictures, old @pictures) }
@@ -46,15 +47,15 @@ pub fn Shelf.add_sheet(edit self, take sheet: Sheet) {
 
 pub fn Shelf.open(edit self, take desk_sheet: Sheet) {
   claim @waiting == old @waiting + [old desk_sheet]
-  claim @due == @waiting.map(sheet => sheet.label)
+  claim @must_show == @waiting.map(sheet => sheet.label)
 
   @add_sheet(desk_sheet)
-  @due = @waiting.map(sheet => sheet.label)
+  @must_show = @waiting.map(sheet => sheet.label)
 }
 
 // The picture is of this sheet, and has all the prints that it had when the album was opened.
 spec fn Shelf.is_true_of(self, picture: Picture<Contents>, number: Int) -> Bool {
-  picture.label.number == number and every label in @due {
+  picture.label.number == number and every label in @must_show {
     label.number != number or label.prints <= picture.label.prints
   }
 }
@@ -78,7 +79,7 @@ pub fn Shelf.pages(self) -> List<Page<Contents>> {
   }
 
   claim every sheet in @waiting {
-    if @due.has(sheet.label) { result.any(page => page.label.number == sheet.label.number) }
+    if @must_show.has(sheet.label) { result.any(page => page.label.number == sheet.label.number) }
   }
 
   var labels = @pictures.map(picture => picture.label)
@@ -88,10 +89,10 @@ pub fn Shelf.pages(self) -> List<Page<Contents>> {
     }
 
     invariant every earlier in @waiting[..done] {
-      if @due.has(earlier.label) { labels.any(label => label.number == earlier.label.number) }
+      if @must_show.has(earlier.label) { labels.any(label => label.number == earlier.label.number) }
     }
 
-    if not @due.has(sheet.label) { continue }
+    if not @must_show.has(sheet.label) { continue }
     labels.retain(label => label.number != sheet.label.number)
     labels.insert(0, sheet.label)
   }
@@ -102,7 +103,7 @@ pub fn Shelf.pages(self) -> List<Page<Contents>> {
 fn Shelf.true_file(self, number: Int) -> Contents? {
   for picture in @pictures {
     if picture.label.number != number { continue }
-    if not @due.any(due => due.number == number and due.prints > picture.label.prints) {
+    if not @must_show.any(label => label.number == number and label.prints > picture.label.prints) {
       return picture.file
     }
   }

@@ -1,6 +1,6 @@
 // The studio: the workshop, the tools that are used on it, and the jobs that are waiting.
 import ./art/figure { Figure }
-import ./art/sketch { Mark }
+import ./art/sketch { Segment }
 import ./drawing { Drawing }
 import ./dusting { Dusting }
 import ./jobs { Job, Order, Setup }
@@ -450,7 +450,7 @@ fn Studio.work_on(edit self, order: Order, from: F32, to: F32) {
     :move_to(stamp) => @setup.stamp = stamp
     :charge_plate => @lay(sweeps.corona(), order.asker, to)
     :lay(stencil) => @lay(stencil, order.asker, to)
-    :draw(marks) => @draw(marks[part_of(marks.size, from)..part_of(marks.size, to)])
+    :draw(segments) => @draw(segments[part_of(segments.size, from)..part_of(segments.size, to)])
     :dust => @waft(order.setup.ink, from, to)
     :press(stamp) => @press(stamp, order.setup.pull, order.asker, from, to)
     :admire => {}
@@ -478,10 +478,10 @@ fn Studio.lay(edit self, stencil: Stencil, asker: Asker, to: F32) {
   }
 }
 
-fn Studio.draw(edit self, marks: [Mark]) {
-  for mark in marks {
-    pens.draw_line(edit @workshop, mark.pen, mark.from, mark.to)
-    @job_hand = Hand { tool: :pen(mark.pen), nib: mark.to, is_down: true }
+fn Studio.draw(edit self, segments: [Segment]) {
+  for segment in segments {
+    pens.draw_line(edit @workshop, segment.pen, segment.from, segment.to)
+    @job_hand = Hand { tool: :pen(segment.pen), nib: segment.to, is_down: true }
   }
 }
 

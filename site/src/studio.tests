@@ -66,7 +66,7 @@ test "a pressing prints on the stamp that it was asked for, and keeps pens off t
 test "a sketch is drawn a little at a time, with the pen at its tip" {
   var studio = Studio(1), sketch = Sketch()
   sketch.line(2, [(10, 50), (150, 50)])
-  studio.order([:draw(sketch.marks)])
+  studio.order([:draw(sketch.segments)])
   for _ in 0..12 { studio.step() }
   expect charge_at(studio.workshop, 60, 50) == 24 and charge_at(studio.workshop, 100, 50) == 0
   expect studio.job_hand is some(hand) and 60 < hand.nib.at.x < 100

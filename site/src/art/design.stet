@@ -17,7 +17,7 @@ pub data Layer {
   is_flooded: Bool = false,
 }
 
-// A color that has to fit in among earlier marks needs this pull, or their halos would swallow it.
+// A color that has to fit in among earlier ones needs this pull, or their halos would swallow it.
 pub const firm_pull = 1.0
 
 // The `key` layer has the dark lines, and is printed first.
@@ -33,7 +33,7 @@ pub fn Design.layers(self) -> List<Layer> {
 
   var layers = [@key] + @colors
   for edit layer in layers {
-    if layer.is_flooded or layer.sketch.marks.any(mark => spills(mark.to)) {
+    if layer.is_flooded or layer.sketch.segments.any(segment => spills(segment.to)) {
       trim(edit layer.sketch)
     }
   }

@@ -70,5 +70,5 @@ fn letter(wording: Wording, center: Vec2, room: Vec2) -> Stencil {
   var sketch = Sketch()
   top_left = center - proportions * (height / 2)
   lettering.write(edit sketch, wording, top_left, height, height * letter_weight)
-  pens.stencil_of(sketch.marks.map(mark => (mark.from, mark.to)))
+  pens.stencil_of(sketch.segments.map(segment => (segment.from, segment.to)))
 }

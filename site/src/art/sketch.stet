@@ -7,12 +7,16 @@ import ../physics/pens { Nib, Pen }
 import ../rules/plate
 
 // Longer lines are cut up, so that she can be seen to draw them.
-const longest_mark: F32 = 5
+const longest_segment: F32 = 5
 
-pub data Mark { pen: Pen, from: Nib, to: Nib }
+pub data Segment { pen: Pen, from: Nib, to: Nib }
 
-// The first `mirrored` marks already have their reflections.
-pub type Sketch { pub readonly marks: List<Mark> = [], pen: Pen = :charge, mirrored: Size = 0 }
+// The first `mirrored` segments already have their reflections.
+pub type Sketch {
+  pub readonly segments: List<Segment> = [],
+  pen: Pen = :charge,
+  mirrored: Size = 0,
+}
 
 pub fn Sketch.new() -> Sketch { Sketch {} }
 
@@ -23,10 +27,10 @@ pub fn Sketch.join(edit self, nibs: [Nib]) {
   for k in 1..nibs.size {
     (from, to) = (nibs[k - 1], nibs[k])
     length = (to.at - from.at).length() + (to.radius - from.radius).abs()
-    pieces = (length / longest_mark).ceil().to_int_clamped(1, 999)
+    pieces = (length / longest_segment).ceil().to_int_clamped(1, 999)
     for piece in 0..pieces {
       (start, end) = (F32(piece) / F32(pieces), F32(piece + 1) / F32(pieces))
-      @marks.push(Mark { pen: @pen, from: from.mix(to, start), to: from.mix(to, end) })
+      @segments.push(Segment { pen: @pen, from: from.mix(to, start), to: from.mix(to, end) })
     }
   }
 }
@@ -56,7 +60,7 @@ fn spline(a: Nib, b: Nib, c: Nib, d: Nib, share: F32) -> Nib {
 
 // Follows a curve of about this length, as `nib_at` goes from 0 to 1.
 pub fn Sketch.trace(edit self, length: F32, nib_at: fn(F32) -> Nib) {
-  pieces = (length / (longest_mark - 1)).to_int_clamped(3, 999)
+  pieces = (length / (longest_segment - 1)).to_int_clamped(3, 999)
   @join(List.filled_by(pieces + 1, piece => nib_at(F32(piece) / F32(pieces))))
 }
 
@@ -100,9 +104,14 @@ pub fn Sketch.scatter(edit self, edit dice: Dice, count: Int, largest: F32) {
 
 // Draws everything since the last call again, on the other half of the plate.
 pub fn Sketch.mirror(edit self) {
-  half = @marks[@mirrored..]
-  @marks.append(half.map(mark => Mark { ..mark, from: flipped(mark.from), to: flipped(mark.to) }))
-  @mirrored = @marks.size
+  half = @segments[@mirrored..]
+  @segments.append(half.map(segment => Segment {
+    ..segment,
+    from: flipped(segment.from),
+    to: flipped(segment.to),
+  }))
+
+  @mirrored = @segments.size
 }
 
 fn flipped(nib: Nib) -> Nib { Nib { ..nib, at: vec2(plate.columns - nib.at.x, nib.at.y) } }

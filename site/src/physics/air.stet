@@ -107,7 +107,7 @@ pub fn Air.step(edit self, edit workshop: Workshop, electrode: F64, is_covered: 
   }
 }
 
-// Even fog stays out of the places that repel, which leaves a clean halo around each mark.
+// The chance that a speck lands in one step. Even fog stays out of the places that repel.
 fn landing_chance(attraction: F64) -> F64 {
   if attraction < -0.25 { return 0.0 }
   fog_rate + max(attraction - least_attraction, 0.0).powi(2) * landing_rate

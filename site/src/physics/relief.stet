@@ -1,17 +1,17 @@
 // The powder that's already on a stamp keeps its paper from lying flat on the plate.
 //
-// A solid mark holds the paper up as a pole holds up a tent. The roller's pull is weak across the
+// A solid print holds the paper up as a pole holds up a tent. The roller's pull is weak across the
 // gap beside it, so a later color stays on the plate there, and leaves a halo. Fog and fine lines
 // just sink into the paper.
 import ../rules/paper { Impression, Slip, Stamp }
 import ../rules/plate
 import ./raster { Raster }
 
-// The paper comes down this many cells from a pole, which stands two cells inside a mark's edge.
+// The paper comes down this many cells from a pole, which stands two cells inside a print's edge.
 const tent_reach = 9.0
 const gap_per_cell = 0.14
 
-// A mark starts to lift the paper when this share of the cells around have powder, and is a whole
+// A print starts to lift the paper when this share of the cells around have powder, and is a whole
 // pole at the second share.
 const thin_share = 0.55
 const solid_share = 0.85
@@ -62,9 +62,9 @@ fn tent_over(specks: Raster) -> Raster {
   tent
 }
 
-// A mark itself touches the plate, so it can be printed over. That goes for the pinholes in it too,
-// but not for its outermost cell, where the powder slopes away. `thickness` has been blurred, so it
-// only runs out two cells beyond that one.
+// A print itself touches the plate, so it can be printed over. That goes for the pinholes in it
+// too, but not for its outermost cell, where the powder slopes away. `thickness` has been blurred,
+// so it only runs out two cells beyond that one.
 fn bare_paper(thickness: Raster) -> List<Bool> {
   var clear = copy thickness
   for edit value in clear.values {

@@ -7,7 +7,7 @@ import ./rules/stencil { Stencil }
 import ./rules/workshop { full_charge }
 import ./session
 
-pub view Stencils() {
+pub view RackView() {
   <section class="rack" aria-label="Rack">
     <h2>"Rack"</h2>
     <ul tabindex="-1">
