@@ -149,7 +149,7 @@ test "a pressing that's called off doesn't make her sheet the player's" {
   var world = World.under_way(1)
   hers = copy world.studio.workshop.sheet
   world.accept(:take_over)
-  press_for(edit world, 15, stamp: world.studio.setup.stamp)
+  press_for(edit world, 15, stamp: world.studio.choices.setup.stamp)
   stop_and_wait(edit world)
   world.accept(:let_her_work)
   while world.studio.workshop.sheet == hers { world.step() }

@@ -3,7 +3,7 @@ import test_tabs { css, wait }
 import ./art/sketch { Sketch }
 import ./helpers/pages { open_studio }
 import ./helpers/studios { Percent, run_jobs }
-import ./jobs { Job }
+import ./jobs { Job, Setup }
 import ./physics/pens { Nib, Pen }
 import ./rules/powder { Speck }
 import ./studio { Hand }
@@ -33,7 +33,7 @@ fn after_watching(edit studio: Studio, job: Job) -> Text {
 test "a plate that's charged all over is to be dusted, then pressed, and then dusted again" {
   set_time_limit(3m)
   var studio = Studio(1)
-  studio.setup.electrode = each(0.0, 0.3, 1.0)
+  studio.choose(Setup { ..studio.choices.setup, electrode: each(0.0, 0.3, 1.0) })
   expect after_watching(edit studio, :charge_plate).starts_with("Pick a color")
   expect after_watching(edit studio, :dust).starts_with("Press it")
   expect after_watching(edit studio, :press(0)).starts_with("Pick a color")
@@ -75,11 +75,11 @@ fn take_step(edit studio: Studio, step: Step) -> Text {
       :draw(sketch.segments)
     }
     :dust(electrode) => {
-      studio.setup.electrode = F64(electrode) / 100.0
+      studio.choose(Setup { ..studio.choices.setup, electrode: F64(electrode) / 100.0 })
       :dust
     }
     :press(pull) => {
-      studio.setup.pull = F64(pull) / 100.0
+      studio.choose(Setup { ..studio.choices.setup, pull: F64(pull) / 100.0 })
       :press(0)
     }
     :wipe => :wipe

@@ -5,7 +5,7 @@ import ./helpers/ledgers { strip_width }
 import ./helpers/looks { color_at, is_pink, shows_below }
 import ./helpers/pages { open_studio, point_at, redraw }
 import ./helpers/studios { Percent }
-import ./helpers/worlds { draw_bar, finish, run, run_for, stamps_printed }
+import ./helpers/worlds { ask_for, draw_bar, finish, run, run_for, stamps_printed }
 import ./jobs { Job, Setup }
 import ./physics/pens { Nib }
 import ./rules/accounts
@@ -31,7 +31,7 @@ test "the next color and Electrode can be chosen during a dusting, and don't cha
   expect has_left_jar(world, :blue) == 0
   expect world.studio.workshop.sheet == undisturbed.studio.workshop.sheet
   expect world.studio.workshop.sheet[0].specks.size > 20_000
-  expect world.studio.setup == Setup { ink: :blue, electrode: 0.0 }
+  expect world.studio.choices.setup == Setup { ink: :blue, electrode: 0.0 }
 }
 
 test "a pressing that's waiting keeps its Pull, and the next one has the new Pull" {
@@ -58,9 +58,9 @@ fn choose_pink_during_green_run() -> World {
   world.accept(:order([:charge_plate]))
   world.accept(:set_up(Setup { ink: :green }))
   world.accept(:order(jobs.run_off()))
-  while world.studio.setup.stamp == 0 { world.step() }
+  while world.studio.choices.setup.stamp == 0 { world.step() }
   run_for(edit world, 60)
-  world.accept(:set_up(Setup { ..world.studio.setup, ink: :pink }))
+  world.accept(:set_up(Setup { ..world.studio.choices.setup, ink: :pink }))
   world.accept(:order([:dust]))
   world
 }
@@ -76,7 +76,7 @@ test "Run off six keeps its jar for all six stamps, and the dusting that follows
   green = has_left_jar(world, :green)
   finish(edit world)
   expect has_left_jar(world, :green) == green and has_left_jar(world, :pink) > 20_000
-  expect world.studio.setup.ink == :pink
+  expect world.studio.choices.setup.ink == :pink
 }
 
 test "the puffer in the player's hand pours the chosen jar, while a job pours its own" {
@@ -123,7 +123,7 @@ test "whatever is chosen later, each job does just what it would have, and moves
   world.accept(:order([:charge_plate, :dust]))
   for (choice, chore) in asked {
     world.accept(:set_up(setup_of(choice)))
-    world.accept(:order([chore.job]))
+    ask_for(edit world, chore.job)
   }
 
   var undisturbed = copy world, steps = 0
@@ -132,7 +132,7 @@ test "whatever is chosen later, each job does just what it would have, and moves
     chosen = setup_of(later[steps % later.size])
     world.accept(:set_up(chosen))
     world.step()
-    expect world.studio.setup == chosen
+    expect world.studio.choices.setup == chosen
     steps += 1
   }
 

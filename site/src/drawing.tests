@@ -2,7 +2,7 @@ import shading { vec2 }
 import ./art/figure { Form }
 import ./art/lettering
 import ./helpers/worlds {
-  bar, drag_out, draw_bar, drawn, finish, hold_pen, is_balanced, on_plate, run, run_for,
+  ask_for, bar, drag_out, draw_bar, drawn, finish, hold_pen, is_balanced, on_plate, run, run_for,
 }
 import ./jobs
 import ./world { World }
@@ -41,7 +41,7 @@ test "a Charge all that's stopped counts as far as it got" {
 test "the pens do nothing while a job changes the plate's charge, but work during any other" {
   var world = World(1)
   job = each(jobs.Job.charge_plate, :press(0), :wipe, :dust, :new_sheet)
-  world.accept(:order([job]))
+  ask_for(edit world, job)
   run_for(edit world, each(0, 5))
   before = (on_plate(world), drawn(world))
   if each(false, true) {

@@ -137,7 +137,7 @@ test "any stroke has a halo all round it, and a later color prints on it and bey
   (from, to) = (shape.from, shape.to)
   segment = line(vec2(F32(from.0), F32(from.1)), vec2(F32(to.0), F32(to.1)), F32(shape.radius))
   var studio = Studio(seed)
-  studio.setup = Setup { ink: :soot, electrode: F64(electrode) / 100.0, stamp }
+  studio.choose(Setup { ink: :soot, electrode: F64(electrode) / 100.0, stamp })
   studio.order([:draw([segment]), :dust, :press(stamp), :wipe, :wipe])
   studio.order([:charge_plate, :set_up(Setup { ink: :pink, electrode: 0.7 }), :dust])
   skip_jobs(edit studio)

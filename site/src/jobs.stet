@@ -21,8 +21,9 @@ pub type Job =
   | admire
   | new_sheet
 
-// The jobs that the player can ask for. Only the printmaker has one that moves the jars and dials.
-pub type Request = List<Job> where it.all(job => job is not :set_up(_))
+// The jobs that the player can ask for in a list. Only the printmaker has one that moves the jars
+// and dials, and New sheet has an input of its own, since asking for it moves the marker.
+pub type Request = List<Job> where it.all(job => job is not :set_up(_) | :new_sheet)
 
 // A job, with the setup as it was when the job was asked for. It takes its jar and dials from that,
 // but a pressing names its own stamp.
@@ -33,6 +34,11 @@ pub fn Job.changes_charge(self) -> Bool {
 }
 
 pub fn Order.is_mark(self) -> Bool { @asker == :player and @job is :charge_plate | :lay(_) }
+
+// Whether asking for this moved the marker. An order's setup has the marker's place from before.
+pub fn Order.has_moved_marker(self) -> Bool {
+  @asker == :player and @job is :new_sheet and @setup.stamp != 0
+}
 
 pub fn Job.seconds(self) -> F32 {
   claim 0.05 <= result <= 6

@@ -1,4 +1,4 @@
-// Where the mark goes when New sheet is asked for, and when that's stopped.
+// Where the marker goes when New sheet is asked for, and when that's stopped.
 import test_tabs { wait }
 import ./helpers/looks { marked_stamps }
 import ./helpers/pages { click_stamp, open_studio, print_bar }
@@ -6,7 +6,7 @@ import ./helpers/worlds { draw_bar, finish, run, run_for, stamps_printed }
 import ./jobs { Setup }
 import ./world { World }
 
-test "a New sheet that's stopped puts the mark back, unless it has been moved" with test_tabs {
+test "a New sheet that's stopped puts the marker back, unless it has been moved" with test_tabs {
   set_time_limit(5m)
   tab = open_studio()
   print_bar(tab)
@@ -30,7 +30,7 @@ test "a New sheet that's stopped puts the mark back, unless it has been moved" w
   expect marked_stamps(tab) == [4]
 }
 
-test "a new jar doesn't keep the mark from going back, but moving it and back does" with test_tabs {
+test "the marker goes back after a new jar, but not after two clicks that move it" with test_tabs {
   set_time_limit(5m)
   tab = open_studio()
   click_stamp(tab, 1)
@@ -42,27 +42,29 @@ test "a new jar doesn't keep the mark from going back, but moving it and back do
   }
 }
 
-test "Stop puts the mark back during Run off six, unless that has gone on to the next stamp" {
+test "Stop puts the marker back during Run off six, unless that has gone on to the next stamp" {
   set_time_limit(3m)
   (seconds, marked, printed) = each((1, 1, [0][..]), (6, 2, [0, 1][..]))
   var world = World(1)
   draw_bar(edit world)
   world.accept(:order(jobs.run_off()))
-  while world.choices().setup.stamp != 1 { world.step() }
+  while world.studio.choices.setup.stamp != 1 { world.step() }
   run_for(edit world, 60)
   world.accept(:new_sheet)
-  expect world.choices().setup.stamp == 0
+  expect world.studio.choices.setup.stamp == 0
 
   run_for(edit world, seconds * 60)
   world.accept(:stop)
   finish(edit world)
-  expect world.choices().setup.stamp == marked and stamps_printed(world) == printed
+  expect world.studio.choices.setup.stamp == marked and stamps_printed(world) == printed
   expect world.collect_sheets().is_empty()
 }
 
-fn press_marked(edit world: World) { run(edit world, [:dust, :press(world.studio.setup.stamp)]) }
+fn press_marked(edit world: World) {
+  run(edit world, [:dust, :press(world.studio.choices.setup.stamp)])
+}
 
-test "the next color goes where the mark was, or on the next sheet's first stamp if nothing's stopped" {
+test "the next color goes where the marker was, or on the next sheet's first stamp if nothing's stopped" {
   set_time_limit(3m)
   var world = World(1)
   draw_bar(edit world)
@@ -84,34 +86,34 @@ test "the next color goes where the mark was, or on the next sheet's first stamp
     == [(0, true)]
 }
 
-// With few stamps, the mark is often moved back to where it was.
+// With few stamps, the marker is often moved back to where it was.
 type NearStamp = Int where 0 <= it < 3
 type Steps = Int where 0 <= it <= 70
 
-// `job_marks` is what Run off six does before each stamp.
+// `job_moves_marker` is what Run off six does before each stamp.
 type Move =
   | new_sheet
   | click(NearStamp)
   | choose_jar
-  | job_marks(NearStamp)
+  | job_moves_marker(NearStamp)
   | press
   | wait(Steps)
   | stop
 
-// The slow model has one of these for each job. Only a New sheet has a `mark_before`.
-data Asked { mark_before: Int? = none, moves_to: Int? = none, is_moved_since: Bool = false }
+// The slow model has one of these for each job. Only a New sheet has a `marker_before`.
+data Asked { marker_before: Int? = none, moves_to: Int? = none, is_moved_since: Bool = false }
 
-data Model { mark: Int = 0, jobs: List<Asked> = [] }
+data Model { marker: Int = 0, jobs: List<Asked> = [] }
 
-fn Model.move_mark(edit self, stamp: Int) {
-  if stamp == @mark { return }
-  @mark = stamp
+fn Model.move_marker(edit self, stamp: Int) {
+  if stamp == @marker { return }
+  @marker = stamp
   for edit job in @jobs { job.is_moved_since = true }
 }
 
 fn Model.drop_jobs(edit self, kept: Int) {
   for job in reverse @jobs[kept..] {
-    if job.mark_before is some(stamp) and not job.is_moved_since { @mark = stamp }
+    if job.marker_before is some(stamp) and not job.is_moved_since { @marker = stamp }
   }
 
   @jobs.truncate(kept)
@@ -121,25 +123,25 @@ fn make(move: Move, edit world: World, edit model: Model) {
   match move {
     :new_sheet => {
       world.accept(:new_sheet)
-      model.jobs.push(Asked { mark_before: model.mark })
-      model.mark = 0
+      model.jobs.push(Asked { marker_before: model.marker })
+      model.marker = 0
     }
     :click(stamp) => {
-      world.accept(:set_up(Setup { ..world.studio.setup, stamp }))
-      model.move_mark(stamp)
+      world.accept(:set_up(Setup { ..world.studio.choices.setup, stamp }))
+      model.move_marker(stamp)
     }
-    :choose_jar => world.accept(:set_up(Setup { ..world.studio.setup, ink: :blue }))
-    :job_marks(stamp) => {
+    :choose_jar => world.accept(:set_up(Setup { ..world.studio.choices.setup, ink: :blue }))
+    :job_moves_marker(stamp) => {
       world.accept(:order([:move_to(stamp)]))
       model.jobs.push(Asked { moves_to: stamp })
     }
     :press => {
-      world.accept(:order([:press(world.studio.setup.stamp)]))
+      world.accept(:order([:press(world.studio.choices.setup.stamp)]))
       model.jobs.push(Asked {})
     }
     :wait(steps) => for _ in 0..steps {
       world.step()
-      if model.jobs.first()?.moves_to is some(stamp) { model.move_mark(stamp) }
+      if model.jobs.first()?.moves_to is some(stamp) { model.move_marker(stamp) }
       if world.studio.jobs.size < model.jobs.size { model.jobs.remove(0) }
     }
     :stop => {
@@ -149,17 +151,17 @@ fn make(move: Move, edit world: World, edit model: Model) {
   }
 }
 
-test "Stop puts the mark back for each New sheet that it drops, from the latest" (
+test "Stop puts the marker back for each New sheet that it drops, from the latest" (
   moves: [Move; 16],
 ) {
   set_time_limit(3m)
   var world = World(1), model = Model {}
   for move in moves {
     make(move, edit world, edit model)
-    expect world.studio.setup.stamp == model.mark
+    expect world.studio.choices.setup.stamp == model.marker
 
     var stopped = copy world, expected = copy model
     make(:stop, edit stopped, edit expected)
-    expect stopped.studio.setup.stamp == expected.mark
+    expect stopped.studio.choices.setup.stamp == expected.marker
   }
 }

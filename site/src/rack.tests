@@ -56,7 +56,8 @@ test "a stencil that's removed while its job waits is still laid" {
 test "the drawing is laid as it was when it was asked for, whatever is drawn or wiped meanwhile" {
   var world = World(1)
   draw_bar(edit world)
-  world.accept(:order([:new_sheet, :wipe, :wipe]))
+  world.accept(:new_sheet)
+  world.accept(:order([:wipe, :wipe]))
   world.accept(:lay_drawing)
   draw_bar(edit world, y: 30)
   finish(edit world)

@@ -7,8 +7,10 @@ import router
 import shading { Vec2, vec2 }
 import ./album
 import ./captions
+import ./choices { Choices }
 import ./controls
 import ./desk
+import ./input { Input }
 import ./physics/air { step_seconds }
 import ./rack { Slot }
 import ./rules/accounts { Accounts }
@@ -17,7 +19,7 @@ import ./rules/stencil { Stencil }
 import ./scene/layout { Layout }
 import ./scene/scene { Scene }
 import ./studio { Hand }
-import ./world { Choices, Input, Turn, World }
+import ./world { Turn, World }
 
 var screen: HTMLCanvasElement? = none
 pub var has_gpu: Bool? = none
@@ -30,8 +32,8 @@ var inputs: List<Input> = []
 var has_player_worked = false
 
 // These follow the world.
-var choices = Choices {}
-pub live setup = @choices.setup
+var chosen = Choices {}
+pub live setup = @chosen.setup
 pub var turn = Turn.hers
 pub var can_undo = false
 pub var drawing = Stencil.blank()
@@ -56,7 +58,7 @@ pub fn send(input: Input) {
   }
 
   // A second change may come before the next frame, and has to build on this one.
-  @choices = @choices.after(input)
+  @chosen = @chosen.after(input)
 }
 
 pub fn stamp_under(event: PointerEvent) -> Stamp? { desk_layout().stamp_at(place_of(event)) }
@@ -144,7 +146,7 @@ fn report(edit world: World) {
 
   claim @sheet == world.studio.workshop.sheet
 
-  @choices = world.choices()
+  @chosen = world.studio.choices
   @turn = world.turn()
   @can_undo = world.can_undo()
   (@drawing, @slots) = (world.studio.drawing.picture, world.studio.rack.slots)

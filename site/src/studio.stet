@@ -1,6 +1,7 @@
 // The studio: the workshop, the tools that are used on it, and the jobs that are waiting.
 import ./art/figure { Figure }
 import ./art/sketch { Segment }
+import ./choices { Choices }
 import ./drawing { Drawing }
 import ./dusting { Dusting }
 import ./jobs { Job, Order, Setup }
@@ -36,9 +37,9 @@ const waft_radius = 24.0
 const specks_per_waft = 260
 
 // The first of `jobs` is under way, and has had `steps_done` steps. `job_hand` is the tool that
-// it's using, if it has one. `setup` is what's chosen now, for the puffer and the next order. While
-// `is_stroking`, the pen adds to the latest mark. Once a pressing is called off, its steps are
-// counted in `steps_back` instead.
+// it's using, if it has one. `choices` is what's chosen now, for the puffer and the next order.
+// While `is_stroking`, the pen adds to the latest mark. Once a pressing is called off, its steps
+// are counted in `steps_back` instead.
 pub type Studio {
   pub readonly workshop: Workshop,
   pub readonly air: Air,
@@ -52,7 +53,7 @@ pub type Studio {
   pub readonly pressing: Pressing? = none,
   pub readonly time: F64 = 0.0,
   pub readonly finished_sheets: List<List<Impression>> = [],
-  pub setup: Setup = Setup {},
+  pub readonly choices: Choices = Choices {},
   is_stroking: Bool = false,
   steps_done: Size = 0,
   steps_back: Size? = none,
@@ -248,6 +249,8 @@ pub fn Studio.undo(edit self) {
 
 pub fn Studio.remove_stencil(edit self, number: Int) { @rack.remove(number) }
 
+pub fn Studio.choose(edit self, setup: Setup) { @choices.choose(setup) }
+
 // A job that's listed after a `:set_up` keeps that setup, and any other keeps the one that's
 // chosen.
 pub fn Studio.order(edit self, more: [Job], asker: Asker = :player) {
@@ -258,16 +261,16 @@ pub fn Studio.order(edit self, more: [Job], asker: Asker = :player) {
   }
 
   claim if more.all(job => job is not :set_up(_)) {
-    identical(@jobs, old @jobs + more.map(job => Order { job, setup: @setup, asker }))
+    identical(@jobs, old @jobs + more.map(job => Order { job, setup: @choices.setup, asker }))
   }
 
-  var setup = @setup
+  var setup = @choices.setup
   for done, job in more {
     invariant if more.all(one => one is not :set_up(_)) {
-      identical(setup, @setup)
+      identical(setup, @choices.setup)
         and identical(
           @jobs,
-          old @jobs + more[..done].map(one => Order { job: one, setup: @setup, asker }),
+          old @jobs + more[..done].map(one => Order { job: one, setup: @choices.setup, asker }),
         )
     }
 
@@ -276,14 +279,20 @@ pub fn Studio.order(edit self, more: [Job], asker: Asker = :player) {
   }
 }
 
+pub fn Studio.order_new_sheet(edit self) {
+  @order([:new_sheet])
+  @choices.move_marker_for_new_sheet()
+}
+
 // The job that's under way.
 pub fn Studio.job(self) -> read Job? { @jobs.first()?.job }
 
 // The setup of the job that's under way, or else the one that's chosen.
-pub fn Studio.working_setup(self) -> Setup { @jobs.first()?.setup else @setup }
+pub fn Studio.working_setup(self) -> Setup { @jobs.first()?.setup else @choices.setup }
 
 // Drops every job, except that a stamp which is in the press has to come out again.
-pub fn Studio.stop(edit self) {
+pub fn Studio.drop_jobs(edit self) {
+  @choices.put_marker_back()
   if @pressing is none {
     @jobs.clear()
     @clear_up()
@@ -292,10 +301,11 @@ pub fn Studio.stop(edit self) {
   }
 }
 
-// Calls off the player's pressing, unless the heat has fixed its print, which can never be moved.
-pub fn Studio.call_off(edit self) {
+// Stop drops the jobs, and calls off the player's pressing, unless the heat has fixed its print.
+pub fn Studio.stop(edit self) {
   proved require @is_press_in_order()
 
+  @drop_jobs()
   is_players = @pressing is not none and @jobs.first()?.asker == :player
   if is_players and @progress() < jobs.fixed_at and not @is_called_off() { @steps_back = 0 }
 }
@@ -344,20 +354,20 @@ pub fn Studio.step(edit self) {
 
   // A job works with the jar and the dials that it was asked for with. Only the player's puffer,
   // which has the smaller puffs, pours from the jar that's chosen now.
-  spec asked = if old @jobs.is_empty() { old @setup } else { old @jobs[0].setup }
+  spec asked = if old @jobs.is_empty() { old @choices.setup } else { old @jobs[0].setup }
   claim before Air.step(electrode: level) { identical(level, asked.electrode) }
   claim before Pressing.new(pull: level) { identical(level, asked.pull) }
   claim before Air.puff(ink: ink, count: count) {
-    ink == if count == specks_per_waft { asked.ink } else { old @setup.ink }
+    ink == if count == specks_per_waft { asked.ink } else { old @choices.setup.ink }
   }
 
   claim identical(@jobs, old @jobs) or identical(@jobs[..], (old @jobs)[1..])
   claim old @job() is some(:set_up(_))
-    or identical(@setup, Setup { ..old @setup, stamp: @setup.stamp })
+    or identical(@choices.setup, Setup { ..old @choices.setup, stamp: @choices.setup.stamp })
 
   @time += step_seconds
   if @player_hand is some(hand) and hand.tool == :puffer and hand.is_down and hand.is_in_booth() {
-    @air.puff(edit @workshop, @setup.ink, hand.nib.at, puff_radius, specks_per_puff)
+    @air.puff(edit @workshop, @choices.setup.ink, hand.nib.at, puff_radius, specks_per_puff)
   }
 
   // This is read first, since the job may end in this step.
@@ -419,7 +429,11 @@ pub fn Studio.skip_job(edit self) {
 
 fn Studio.end_job(edit self) {
   @clear_up()
-  if @jobs.remove(0).job is :dust { @dusting = Dusting.of(@workshop) }
+  match @jobs.remove(0).job {
+    :dust => @dusting = Dusting.of(@workshop)
+    :new_sheet => if not @jobs.any(order => order.has_moved_marker()) { @choices.settle_marker() }
+    else => {}
+  }
 }
 
 fn Studio.clear_up(edit self) {
@@ -446,8 +460,8 @@ fn Studio.work_on(edit self, order: Order, from: F32, to: F32) {
   }
 
   match order.job {
-    :set_up(setup) => @setup = setup
-    :move_to(stamp) => @setup.stamp = stamp
+    :set_up(setup) => @choices.choose(setup)
+    :move_to(stamp) => @choices.choose(Setup { ..@choices.setup, stamp })
     :charge_plate => @lay(sweeps.corona(), order.asker, to)
     :lay(stencil) => @lay(stencil, order.asker, to)
     :draw(segments) => @draw(segments[part_of(segments.size, from)..part_of(segments.size, to)])

@@ -49,13 +49,13 @@ test "a wipe leaves only a ghost of the charge and the powder, and a second leav
 test "a pressing prints on the stamp that it was asked for, and keeps pens off the plate" {
   var studio = Studio(1)
   draw_line_across(edit studio, 100)
-  studio.setup.stamp = 4
+  studio.choose(Setup { ..studio.choices.setup, stamp: 4 })
   run_jobs(edit studio, [:dust])
   dusted = studio.workshop.on_plate.size
 
   studio.order([:press(4)])
   studio.step()
-  studio.setup.stamp = 1
+  studio.choose(Setup { ..studio.choices.setup, stamp: 1 })
   draw_line_across(edit studio, 30)
   finish_jobs(edit studio)
   expect studio.workshop.sheet.map(pressed => Int(pressed.stamp)) == [4]
@@ -100,7 +100,7 @@ test "a dusting doesn't starve any corner of a fully charged plate" {
 // cells inside a border of 20.
 fn squares_of_solid(edit studio: Studio, electrode: F64) -> List<Int> {
   studio.order([:charge_plate])
-  studio.setup.electrode = electrode
+  studio.choose(Setup { ..studio.choices.setup, electrode })
   run_jobs(edit studio, [:dust, :press(0)])
   printed = studio.workshop.sheet[0].specks
   List.filled_by(48, square => specks_near(printed, 20 + square % 6 * 20, 20 + square / 6 * 20))
@@ -140,7 +140,7 @@ test "a solid is even with any high Electrode and firm Pull, however the specks 
   set_time_limit(3m)
   var studio = Studio(seed)
   for _ in 0..delay { studio.step() }
-  studio.setup.pull = F64(pull) / 100.0
+  studio.choose(Setup { ..studio.choices.setup, pull: F64(pull) / 100.0 })
   expect_even(squares_of_solid(edit studio, F64(electrode) / 100.0))
 }
 

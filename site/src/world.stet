@@ -1,62 +1,25 @@
 // The whole world: the studio, and the printmaker who works in it until the player takes over.
 import ./art/figure { Figure }
-import ./jobs { Job, Order, Request, Setup }
+import ./input { Input }
+import ./jobs { Job, Order, Setup }
 import ./printmaker { Printmaker }
-import ./rules/paper { Impression, Stamp }
+import ./rules/paper { Impression }
 import ./studio { Hand, Studio }
-
-// Something that the player does. The page's picture of the drawing may be a frame behind, so
-// `lay_drawing` has the world look for itself. `new_sheet` asks for that job, and marks the first
-// stamp for the jobs behind it.
-pub type Input =
-  | point(Hand)
-  | withdraw
-  | draw(Figure)
-  | undo
-  | set_up(Setup)
-  | order(Request)
-  | lay_drawing
-  | new_sheet
-  | remove_stencil(number: Int)
-  | take_over
-  | stop
-  | let_her_work
-
-// She steps aside for anything but a hand that's just passing, a stencil that's removed, or Undo,
-// which is off while she works.
-fn Input.takes_over(self) -> Bool {
-  self is not :point(Hand { is_down: false, .. }) | :withdraw | :undo | :remove_stencil(_)
-}
-
-// What the page builds its inputs on. A second input may come before the world has had the first.
-pub data Choices { setup: Setup = Setup {}, mark_if_stopped: Stamp = 0 }
-
-pub fn Choices.after(self, input: Input) -> Choices {
-  match input {
-    :set_up(setup) if setup.stamp != @setup.stamp => Choices { setup, mark_if_stopped: setup.stamp }
-    :set_up(setup) => Choices { ..self, setup }
-    :new_sheet => Choices { ..self, setup: Setup { ..@setup, stamp: 0 } }
-    :stop => Choices { ..self, setup: Setup { ..@setup, stamp: @mark_if_stopped } }
-    else => self
-  }
-}
 
 // Either she's at work, or the player's jobs are running, or nothing is.
 pub type Turn = hers | busy | idle
 
-// If the mark was last moved by a New sheet that hasn't ended, `mark_mover` is that job's place in
-// the queue. Any later one found the mark on the first stamp, and so has nothing to put back.
 pub type World {
   pub readonly studio: Studio,
   pub readonly is_hers: Bool = false,
   printmaker: Printmaker,
-  mark_mover: Size? = none,
 }
-  claim if @mark_mover is some(at) {
-    @studio.setup.stamp == 0
-      and at < @studio.jobs.size
-      and @studio.jobs[at] is Order { job: :new_sheet, asker: :player, .. }
-  }
+  // Stop only moves the marker for a New sheet of the player's, which has put it on the first
+  // stamp.
+  claim @studio.choices.marker_if_stopped == @studio.choices.setup.stamp
+    or (@studio.choices.setup.stamp == 0 and any order in @studio.jobs {
+      order is Order { job: :new_sheet, asker: :player, .. } and order.setup.stamp != 0
+    })
   claim @studio.is_press_in_order()
   // However a pressing is interrupted, its powder is fixed or shed before the stamp leaves the
   // press.
@@ -182,8 +145,13 @@ pub fn World.accept(edit self, input: Input) {
   spec is_stopped = input is :stop or (old @is_hers and not is_passing)
   spec under_way = if old @studio.pressing is none { 0 } else { 1 }
   spec kept = if is_stopped { (old @studio.jobs)[..under_way] } else { old @studio.jobs[..] }
-  spec stamp = if is_stopped { (old self).mark_if_stopped() } else { old @studio.setup.stamp }
-  spec current = Setup { ..old @studio.setup, stamp }
+  spec stamp = if is_stopped {
+    old @studio.choices.marker_if_stopped
+  } else {
+    old @studio.choices.setup.stamp
+  }
+
+  spec current = Setup { ..old @studio.choices.setup, stamp }
   claim if input is :order(more) {
     identical(@studio.jobs, kept + more.map(job => Order { job, setup: current, asker: :player }))
   } else if input is :lay_drawing | :new_sheet {
@@ -202,27 +170,27 @@ pub fn World.accept(edit self, input: Input) {
       and @studio.steps_left() == (old @studio).steps_left()
   }
 
-  // Only the player's own choosing moves a jar, a dial or the mark, but for a New sheet that's
+  // Only the player's own choosing moves a jar, a dial or the marker, but for a New sheet that's
   // asked for or dropped.
-  claim identical(@studio.setup, match input {
+  claim identical(@studio.choices.setup, match input {
     :set_up(chosen) => chosen
     :new_sheet => Setup { ..current, stamp: 0 }
     else => current
   })
 
-  // Stop would leave the mark where the player last moved it, whatever they've asked for since.
-  claim @mark_if_stopped()
+  // Stop would leave the marker where the player last moved it, whatever they've asked for since.
+  claim @studio.choices.marker_if_stopped
     == if input is :set_up(chosen) and chosen.stamp != stamp {
       chosen.stamp
     } else {
-      (old self).mark_if_stopped()
+      old @studio.choices.marker_if_stopped
     }
 
   // While the desk is the player's, the page can tell just what an input will do to their choices.
-  claim old @is_hers or identical(@choices(), (old self).choices().after(input))
+  claim old @is_hers or identical(@studio.choices, (old @studio.choices).after(input))
 
   if @is_hers and input.takes_over() {
-    @drop_jobs()
+    @studio.drop_jobs()
     @is_hers = false
   }
 
@@ -231,42 +199,15 @@ pub fn World.accept(edit self, input: Input) {
     :withdraw => @studio.withdraw_hand()
     :draw(figure) => @studio.draw_figure(figure)
     :undo => if @can_undo() { @studio.undo() }
-    :set_up(setup) => {
-      if setup.stamp != @studio.setup.stamp { @mark_mover = none }
-      @studio.setup = setup
-    }
+    :set_up(setup) => @studio.choose(setup)
     :order(jobs) => @studio.order(jobs, asker: :player)
     :lay_drawing => @studio.order([:lay(@studio.drawing.picture)], asker: :player)
-    :new_sheet => {
-      if @studio.setup.stamp != 0 { @mark_mover = @studio.jobs.size }
-      @studio.order([:new_sheet], asker: :player)
-      @studio.setup.stamp = 0
-    }
+    :new_sheet => @studio.order_new_sheet()
     :remove_stencil(number) => @studio.remove_stencil(number)
     :take_over => {}
-    :stop => {
-      @drop_jobs()
-      @studio.call_off()
-    }
+    :stop => @studio.stop()
     :let_her_work => @is_hers = true
   }
-}
-
-fn World.drop_jobs(edit self) {
-  @studio.setup.stamp = @mark_if_stopped()
-  @mark_mover = none
-  @studio.stop()
-}
-
-// An order keeps the setup that it was asked for with, and so the mark from before it.
-fn World.mark_if_stopped(self) -> Stamp {
-  claim result == @studio.setup.stamp or any order in @studio.jobs { order.job is :new_sheet }
-
-  if @mark_mover is some(at) { @studio.jobs[at].setup.stamp } else { @studio.setup.stamp }
-}
-
-pub fn World.choices(self) -> Choices {
-  Choices { setup: @studio.setup, mark_if_stopped: @mark_if_stopped() }
 }
 
 pub fn World.turn(self) -> Turn {
@@ -279,8 +220,10 @@ pub fn World.step(edit self) {
   claim @is_hers == old @is_hers
 
   // While the desk is the player's, the jars and dials stay where they were put.
-  claim @is_hers
-    or identical(@studio.setup, Setup { ..old @studio.setup, stamp: @studio.setup.stamp })
+  claim @is_hers or identical(@studio.choices.setup, Setup {
+    ..old @studio.choices.setup,
+    stamp: @studio.choices.setup.stamp,
+  })
 
   // All that she plans is marked as hers. A job that's been asked for stays as it is until it ends.
   claim if old @studio.jobs.is_empty() {
@@ -315,23 +258,18 @@ pub fn World.step(edit self) {
       and @studio.drawing.picture.is_blank()
       and @studio.rack.has_kept(old @studio.drawing.picture, old @studio.rack))
 
-  // Stop could still put the mark back, unless a job has moved it or a New sheet has ended.
-  claim if @studio.setup.stamp != old @studio.setup.stamp {
-    @mark_if_stopped() == @studio.setup.stamp
+  // Stop could still put the marker back, unless a job has moved it or a New sheet has ended.
+  claim if @studio.choices.setup.stamp != old @studio.choices.setup.stamp {
+    @studio.choices.marker_if_stopped == @studio.choices.setup.stamp
   } else {
-    @mark_if_stopped() == (old self).mark_if_stopped()
+    @studio.choices.marker_if_stopped == old @studio.choices.marker_if_stopped
       or (job is :new_sheet
         and @studio.jobs.size < old @studio.jobs.size
-        and @mark_if_stopped() == @studio.setup.stamp)
+        and @studio.choices.marker_if_stopped == @studio.choices.setup.stamp)
   }
 
   if @is_hers and @studio.jobs.is_empty() { @plan() }
-  queued = @studio.jobs.size
   @studio.step()
-  if @mark_mover is some(at) {
-    ended = queued - @studio.jobs.size
-    @mark_mover = if @studio.setup.stamp == 0 and at >= ended { at - ended } else { none }
-  }
 }
 
 pub fn World.collect_sheets(edit self) -> List<List<Impression>> {

@@ -34,8 +34,8 @@ test "while she works, the jars and dials follow her, and each of her jobs uses 
   while setups.size < 3 {
     world.step()
     if world.studio.job() is some(:dust | :press(_)) {
-      expect world.studio.working_setup() == world.studio.setup
-      if not setups.has(world.studio.setup) { setups.push(world.studio.setup) }
+      expect world.studio.working_setup() == world.studio.choices.setup
+      if not setups.has(world.studio.choices.setup) { setups.push(world.studio.choices.setup) }
     }
   }
 

@@ -1,7 +1,7 @@
 // What tests use to work on a World with no page, and to read it back.
 import shading { Vec2, vec2 }
 import ../art/figure { Figure, Form }
-import ../jobs { Request }
+import ../jobs { Job, Request }
 import ../physics/pens { Nib, Pen }
 import ../rules/accounts
 import ../rules/plate { cell_count }
@@ -16,6 +16,11 @@ pub fn run_for(edit world: World, steps: Int) {
 
 pub fn finish(edit world: World) {
   while world.turn() == :busy { world.step() }
+}
+
+// Asks for a job by the input that the page would send.
+pub fn ask_for(edit world: World, job: Job) {
+  world.accept(if job is :new_sheet { :new_sheet } else { :order([job]) })
 }
 
 pub fn run(edit world: World, jobs: Request) {

@@ -55,7 +55,7 @@ pub fn Scene.draw(
     pass.fill(pixel => desk.color_at(pixel.position_2d(), pixel.uv, layout))
     easel.draw(edit pass, @field, F32(studio.time), layout.pixel)
     if shows_guide {
-      guide.draw(edit pass, @prints.picture(studio.setup.stamp), layout.pixel)
+      guide.draw(edit pass, @prints.picture(studio.choices.setup.stamp), layout.pixel)
     }
 
     tray.draw(edit pass, studio.heap, studio.workshop.tray, layout.pixel)
@@ -67,7 +67,7 @@ pub fn Scene.draw(
     if studio.pressing is some(pressing) { @draw_pressing(edit pass, studio, pressing, layout) }
     for (hand, setup) in [
       (studio.job_hand, studio.working_setup()),
-      (studio.player_hand, studio.setup),
+      (studio.player_hand, studio.choices.setup),
     ] {
       if hand is some(held) {
         tools.draw(edit pass, held, setup.ink, F32(studio.time), layout.pixel)
@@ -91,7 +91,7 @@ fn Scene.draw_sheet(self, edit pass: RenderPass, studio: Studio, layout: Layout)
     )
   } else {
     sheet.draw(edit pass, @prints, layout.sheet, studio.pressing?.stamp, layout.pixel)
-    sheet.draw_marker(edit pass, stamp_in(layout.sheet, studio.setup.stamp), layout.pixel)
+    sheet.draw_marker(edit pass, stamp_in(layout.sheet, studio.choices.setup.stamp), layout.pixel)
   }
 }
 
