@@ -6,7 +6,9 @@ import ./helpers/looks { color_at, is_paper, is_pink, shows_below }
 import ./helpers/pages {
   FixedSeed, drag_bar, on_stamp, open_studio, redraw, restart_gpu, says_called_off,
 }
-import ./helpers/worlds { bar, draw_bar, drawn, finish, on_plate, run, run_for, stamps_printed }
+import ./helpers/worlds {
+  bar, draw_bar, drawn, finish, jobs_left, on_plate, run, run_for, stamps_printed,
+}
 import ./jobs { Setup }
 import ./rules/accounts
 import ./rules/paper { Impression, Slip, Stamp }
@@ -41,7 +43,7 @@ fn press_for(edit world: World, steps: Int, stamp: Stamp = 0) {
 fn stop_and_wait(edit world: World) {
   world.accept(:stop)
   run_for(edit world, half_a_second)
-  expect world.turn() == :idle and world.studio.pressing is none
+  expect world.turn() == :idle and world.studio.queue.pressing() is none
 }
 
 fn is_in_lower_half(speck: Speck) -> Bool { speck.y >= 100 * 256 }
@@ -107,7 +109,7 @@ test "Run off six that's stopped on the third stamp leaves the first two printed
   var world = World(1)
   draw_bar(edit world)
   world.accept(:order(jobs.run_off()))
-  while world.studio.job() is not some(:press(2)) { world.step() }
+  while world.studio.queue.job() is not some(:press(2)) { world.step() }
   printed = copy world.studio.workshop.sheet
   run_for(edit world, roller_halfway)
   stop_and_wait(edit world)
@@ -121,7 +123,7 @@ test "a pressing that's asked for at once waits for the stamp to go back, and ge
   world.accept(:stop)
   world.accept(:set_up(Setup { stamp: 1 }))
   press_for(edit world, 20, stamp: 1)
-  expect world.studio.pressing?.stamp == 0 and world.studio.jobs.size == 2
+  expect world.studio.queue.pressing()?.stamp == 0 and jobs_left(world) == 2
 
   finish(edit world)
   (upper, lower) = halves_of(world.studio.workshop.sheet[0])
@@ -160,10 +162,10 @@ test "a pressing that's called off doesn't make her sheet the player's" {
 test "her pressing prints as it would have, though the player takes over and stops" {
   set_time_limit(3m)
   var world = World.under_way(1)
-  while world.studio.job() is not some(:press(_)) { world.step() }
+  while world.studio.queue.job() is not some(:press(_)) { world.step() }
   run_for(edit world, roller_halfway)
   var undisturbed = copy world
-  while undisturbed.studio.pressing is not none { undisturbed.step() }
+  while undisturbed.studio.queue.pressing() is not none { undisturbed.step() }
 
   world.accept(:take_over)
   world.accept(:order([:press(0)]))
@@ -288,5 +290,5 @@ test "a pressing of hers is finished though it's stopped" {
   world.accept(:stop)
   run_for(edit world, 150)
   expect stamps_printed(world).last() == 3 and world.studio.workshop.loose.is_empty()
-  expect world.studio.jobs.is_empty() and world.studio.workshop.paper_charges.sum() == 0
+  expect world.studio.queue.is_empty() and world.studio.workshop.paper_charges.sum() == 0
 }

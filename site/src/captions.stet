@@ -4,14 +4,14 @@ import ./rules/workshop { Workshop }
 import ./studio { Studio }
 
 pub fn of(studio: Studio) -> Text {
-  job = studio.job() else return suggestion(studio.workshop, studio.dusting)
+  job = studio.queue.job() else return suggestion(studio.workshop, studio.dusting)
   match job {
     :charge_plate => "A corona wire sprays the whole plate with positive charge."
     :lay(_) => "The wire sprays charge through the stencil, and takes none away."
     :draw(_) => "One pen lays charge down, and the other's light drains it away."
     :set_up(_) | :move_to(_) | :dust =>
       "Specks rush to the edges first, and cancel the charge that drew them."
-    :press(_) if studio.is_called_off() =>
+    :press(_) if studio.queue.is_called_off() =>
       "The pressing was called off, and the stamp goes back as it was."
     :press(_) => "A speck jumps only if the paper's pull beats the plate's hold."
     :wipe => "A wipe never gets it all, and what's left prints as a ghost."

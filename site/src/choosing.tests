@@ -5,7 +5,7 @@ import ./helpers/ledgers { strip_width }
 import ./helpers/looks { color_at, is_pink, shows_below }
 import ./helpers/pages { open_studio, point_at, redraw }
 import ./helpers/studios { Percent }
-import ./helpers/worlds { ask_for, draw_bar, finish, run, run_for, stamps_printed }
+import ./helpers/worlds { ask_for, draw_bar, finish, jobs_left, run, run_for, stamps_printed }
 import ./jobs { Job, Setup }
 import ./physics/pens { Nib }
 import ./rules/accounts
@@ -68,7 +68,7 @@ fn choose_pink_during_green_run() -> World {
 test "Run off six keeps its jar for all six stamps, and the dusting that follows has the next" {
   set_time_limit(5m)
   var world = choose_pink_during_green_run()
-  while world.studio.jobs.size > 1 { world.step() }
+  while jobs_left(world) > 1 { world.step() }
   sheet = copy world.studio.workshop.sheet
   expect sheet.map(pressed => pressed.specks.count(speck => speck.ink != :green)) == [0; 6]
   expect sheet.all(pressed => pressed.specks.size > 1000)

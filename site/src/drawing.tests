@@ -87,7 +87,7 @@ test "Undo brings back her drawing from under the player's, and leaves her alone
   var world = World.under_way(1)
   hers = on_plate(world)
   world.accept(:undo)
-  expect world.is_hers and not world.studio.jobs.is_empty()
+  expect world.is_hers and not world.studio.queue.is_empty()
 
   draw_bar(edit world)
   world.accept(:undo)

@@ -2,7 +2,7 @@
 import test_tabs { wait }
 import ./helpers/looks { marked_stamps }
 import ./helpers/pages { click_stamp, open_studio, print_bar }
-import ./helpers/worlds { draw_bar, finish, run, run_for, stamps_printed }
+import ./helpers/worlds { draw_bar, finish, jobs_left, run, run_for, stamps_printed }
 import ./jobs { Setup }
 import ./world { World }
 
@@ -142,11 +142,11 @@ fn make(move: Move, edit world: World, edit model: Model) {
     :wait(steps) => for _ in 0..steps {
       world.step()
       if model.jobs.first()?.moves_to is some(stamp) { model.move_marker(stamp) }
-      if world.studio.jobs.size < model.jobs.size { model.jobs.remove(0) }
+      if jobs_left(world) < model.jobs.size { model.jobs.remove(0) }
     }
     :stop => {
       world.accept(:stop)
-      model.drop_jobs(world.studio.jobs.size)
+      model.drop_jobs(jobs_left(world))
     }
   }
 }

@@ -43,8 +43,8 @@ test "halos don't swallow her colors: each pressing takes most of its powder" {
   for _ in Subject.all {
     var studio = Studio(1)
     studio.order(printmaker.plan([]))
-    while not studio.jobs.is_empty() {
-      (is_pressing, dusted) = (studio.job() is some(:press(_)), studio.workshop.on_plate.size)
+    while not studio.queue.is_empty() {
+      (is_pressing, dusted) = (studio.queue.job() is some(:press(_)), studio.workshop.on_plate.size)
       studio.skip_job()
       if is_pressing { expect studio.workshop.on_plate.size < dusted / 2 }
     }

@@ -1,4 +1,4 @@
-import ./helpers/worlds { bar, draw_bar, drawn, finish, on_plate, racked, run, run_for }
+import ./helpers/worlds { bar, draw_bar, drawn, finish, jobs_left, on_plate, racked, run, run_for }
 import ./world { World }
 
 fn stencil_at(world: World, index: Int) -> Stencil { world.studio.rack.slots[index].stencil }
@@ -102,7 +102,7 @@ test "laying takes over from her, and removing a stencil doesn't" {
   expect world.turn() == :hers and racked(world).is_empty()
 
   world.accept(:order([:lay(kept)]))
-  expect world.turn() == :busy and world.studio.jobs.size == 1
+  expect world.turn() == :busy and jobs_left(world) == 1
 }
 
 test "a wipe that's stopped halfway has racked the whole drawing, and the next adds nothing" {

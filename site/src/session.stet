@@ -150,11 +150,11 @@ fn report(edit world: World) {
   @turn = world.turn()
   @can_undo = world.can_undo()
   (@drawing, @slots) = (world.studio.drawing.picture, world.studio.rack.slots)
-  is_news = world.studio.is_called_off() != @was_called_off
-  @was_called_off = world.studio.is_called_off()
+  is_news = world.studio.queue.is_called_off() != @was_called_off
+  @was_called_off = world.studio.queue.is_called_off()
   if is_news or world.studio.time >= @counted_at + seconds_between_counts {
     (@figures, @counted_at) = (accounts.of(world.studio.workshop), world.studio.time)
-    if @turn != :hers or not world.studio.jobs.is_empty() { @caption = captions.of(world.studio) }
+    if @turn != :hers or not world.studio.queue.is_empty() { @caption = captions.of(world.studio) }
   }
 
   for finished in world.collect_sheets() { album.add_finished(finished) }

@@ -11,6 +11,7 @@ import ./physics/heap { Heap }
 import ./physics/pens { Nib, Pen }
 import ./physics/press { Pressing }
 import ./physics/sweeps
+import ./queue { Queue }
 import ./rack { Rack }
 import ./rules/paper { Asker, Impression, Stamp }
 import ./rules/plate { Cell }
@@ -36,10 +37,8 @@ const specks_per_puff = 150
 const waft_radius = 24.0
 const specks_per_waft = 260
 
-// The first of `jobs` is under way, and has had `steps_done` steps. `job_hand` is the tool that
-// it's using, if it has one. `choices` is what's chosen now, for the puffer and the next order.
-// While `is_stroking`, the pen adds to the latest mark. Once a pressing is called off, its steps
-// are counted in `steps_back` instead.
+// `choices` is what's chosen now, for the puffer and the next order. While `is_stroking`, the pen
+// adds to the latest mark.
 pub type Studio {
   pub readonly workshop: Workshop,
   pub readonly air: Air,
@@ -48,50 +47,31 @@ pub type Studio {
   pub readonly heap: Heap = Heap(),
   pub readonly dusting: Dusting = Dusting(),
   pub readonly player_hand: Hand? = none,
-  pub readonly job_hand: Hand? = none,
-  pub readonly jobs: List<Order> = [],
-  pub readonly pressing: Pressing? = none,
+  pub readonly queue: Queue = Queue(),
   pub readonly time: F64 = 0.0,
   pub readonly finished_sheets: List<List<Impression>> = [],
   pub readonly choices: Choices = Choices {},
   is_stroking: Bool = false,
-  steps_done: Size = 0,
-  steps_back: Size? = none,
   dice: Dice,
 }
   claim every method { @workshop.follows(old @workshop) }
   claim if @is_stroking {
     @player_hand is some(Hand { is_down: true, .. }) and not @drawing.earlier.is_empty()
   }
-  // Only a pressing of the player's is ever called off, and Undo can't go back past it.
-  claim if @steps_back is some(steps) {
-    @pressing is not none
-      and @jobs.first() is some(Order { job: :press(_), asker: :player, .. })
-      and @drawing.earlier.is_empty()
-      and steps < jobs.steps_to_go_back
-  }
-
-// A pressing of the player's has begun, and the heat hasn't come.
-pub spec fn Studio.can_call_off(self) -> Bool {
-  @pressing is not none
-    and @jobs.first() is some(Order { job: :press(_), asker: :player, .. })
-    and @progress() < jobs.fixed_at
-}
-
-// The most steps that a called-off stamp may still take to get back.
-pub spec fn Studio.steps_left(self) -> Int { jobs.steps_to_go_back - (@steps_back else 0) }
+  // Undo can't go back past a pressing that's called off.
+  claim if @queue.is_called_off() { @drawing.earlier.is_empty() }
 
 // One step of a pressing that's been called off. It prints nothing and takes no more off the plate,
 // whose charge doesn't fade. It then either ends, or is a step nearer to that, with the roller
 // where it was.
 pub spec fn Studio.has_backed_out(self, before: Studio) -> Bool {
   (now, was) = (@workshop, before.workshop)
-  is_nearer = if @is_called_off() {
-    @jobs.size == before.jobs.size
-      and @steps_left() == before.steps_left() - 1
-      and @progress() == before.progress()
+  is_nearer = if @queue.is_called_off() {
+    @queue.orders().size == before.queue.orders().size
+      and @queue.steps_left() == before.queue.steps_left() - 1
+      and @queue.progress() == before.queue.progress()
   } else {
-    @jobs.size == before.jobs.size - 1 and @pressing is none
+    @queue.orders().size == before.queue.orders().size - 1 and @queue.pressing() is none
   }
 
   is_nearer
@@ -106,17 +86,17 @@ pub spec fn Studio.has_backed_out(self, before: Studio) -> Bool {
 // The paper only has loose powder or charge during a pressing, and until the heat has fixed it.
 // The stamp in the press is the one that its job is for.
 pub spec fn Studio.is_press_in_order(self) -> Bool {
-  pressing = @pressing else return @workshop.is_paper_at_rest()
-  @job() is some(:press(stamp))
+  pressing = @queue.pressing() else return @workshop.is_paper_at_rest()
+  @queue.job() is some(:press(stamp))
     and stamp == pressing.stamp
     and @drawing.earlier.is_empty()
-    and (@progress() < jobs.fixed_at or @workshop.is_paper_at_rest())
+    and (@queue.progress() < jobs.fixed_at or @workshop.is_paper_at_rest())
 }
 
 // Any print that's new is on the stamp that the job was for, and says who asked for that job.
 pub spec fn Studio.printed_only_as_asked(self, before: Studio) -> Bool {
   every at in before.workshop.sheet.size..@workshop.sheet.size {
-    before.jobs.first() is some(Order { job: :press(stamp), asker, .. })
+    before.queue.order() is some(Order { job: :press(stamp), asker, .. })
       and @workshop.sheet[at].stamp == stamp
       and @workshop.sheet[at].asker == asker
   }
@@ -124,7 +104,8 @@ pub spec fn Studio.printed_only_as_asked(self, before: Studio) -> Bool {
 
 // The player has asked for none of the jobs, and none of the prints on the sheet.
 pub spec fn Studio.is_all_hers(self) -> Bool {
-  not paper.is_players(@workshop.sheet) and every order in @jobs { order.asker == :printmaker }
+  not paper.is_players(@workshop.sheet)
+    and every order in @queue.orders() { order.asker == :printmaker }
 }
 
 // All the powder that was fixed is just where it was: on the desk's sheet, which may have more on
@@ -238,7 +219,7 @@ pub fn Studio.draw_figure(edit self, figure: Figure) {
   @is_stroking = false
 }
 
-pub fn Studio.is_open_to_pens(self) -> Bool { not (@job()?.changes_charge() else false) }
+pub fn Studio.is_open_to_pens(self) -> Bool { not (@queue.job()?.changes_charge() else false) }
 
 pub fn Studio.withdraw_hand(edit self) { (@player_hand, @is_stroking) = (none, false) }
 
@@ -254,14 +235,19 @@ pub fn Studio.choose(edit self, setup: Setup) { @choices.choose(setup) }
 // A job that's listed after a `:set_up` keeps that setup, and any other keeps the one that's
 // chosen.
 pub fn Studio.order(edit self, more: [Job], asker: Asker = :player) {
-  spec waiting = old @jobs.size
-  claim @jobs.size == waiting + more.size and identical(@jobs[..waiting], old @jobs[..])
+  spec waiting = old @queue.orders().size
+  claim @queue.orders().size == waiting + more.size
+    and identical(@queue.orders()[..waiting], old @queue.orders()[..])
   claim every at, job in more {
-    identical(@jobs[waiting + at].job, job) and @jobs[waiting + at].asker == asker
+    identical(@queue.orders()[waiting + at].job, job)
+      and @queue.orders()[waiting + at].asker == asker
   }
 
   claim if more.all(job => job is not :set_up(_)) {
-    identical(@jobs, old @jobs + more.map(job => Order { job, setup: @choices.setup, asker }))
+    identical(
+      @queue.orders(),
+      old @queue.orders() + more.map(job => Order { job, setup: @choices.setup, asker }),
+    )
   }
 
   var setup = @choices.setup
@@ -269,13 +255,14 @@ pub fn Studio.order(edit self, more: [Job], asker: Asker = :player) {
     invariant if more.all(one => one is not :set_up(_)) {
       identical(setup, @choices.setup)
         and identical(
-          @jobs,
-          old @jobs + more[..done].map(one => Order { job: one, setup: @choices.setup, asker }),
+          @queue.orders(),
+          old @queue.orders()
+            + more[..done].map(one => Order { job: one, setup: @choices.setup, asker }),
         )
     }
 
     if job is :set_up(planned) { setup = planned }
-    @jobs.push(Order { job, setup, asker })
+    @queue.add(Order { job, setup, asker })
   }
 }
 
@@ -284,43 +271,20 @@ pub fn Studio.order_new_sheet(edit self) {
   @choices.move_marker_for_new_sheet()
 }
 
-// The job that's under way.
-pub fn Studio.job(self) -> read Job? { @jobs.first()?.job }
-
 // The setup of the job that's under way, or else the one that's chosen.
-pub fn Studio.working_setup(self) -> Setup { @jobs.first()?.setup else @choices.setup }
+pub fn Studio.working_setup(self) -> Setup { @queue.order()?.setup else @choices.setup }
 
-// Drops every job, except that a stamp which is in the press has to come out again.
 pub fn Studio.drop_jobs(edit self) {
   @choices.put_marker_back()
-  if @pressing is none {
-    @jobs.clear()
-    @clear_up()
-  } else {
-    @jobs.truncate(1)
-  }
+  @queue.drop_jobs()
 }
 
-// Stop drops the jobs, and calls off the player's pressing, unless the heat has fixed its print.
+// Taking over from her only drops jobs, but Stop also calls off a pressing.
 pub fn Studio.stop(edit self) {
   proved require @is_press_in_order()
 
   @drop_jobs()
-  is_players = @pressing is not none and @jobs.first()?.asker == :player
-  if is_players and @progress() < jobs.fixed_at and not @is_called_off() { @steps_back = 0 }
-}
-
-pub fn Studio.is_called_off(self) -> Bool { @steps_back is not none }
-
-// How far back the stamp of a pressing that's called off has got, from 0 to 1.
-pub fn Studio.way_back(self) -> F32 { F32(@steps_back else 0) / jobs.steps_to_go_back }
-
-// How far the job that's under way has got, from 0 to 1.
-pub fn Studio.progress(self) -> F32 {
-  claim 0 <= result <= 1
-
-  job = @job() else return 0
-  min(F32(@steps_done) * F32(step_seconds) / job.seconds(), 1)
+  @queue.call_off()
 }
 
 pub fn Studio.step(edit self) {
@@ -329,40 +293,46 @@ pub fn Studio.step(edit self) {
   }
 
   claim @keeps_prints_of(old self)
-  claim @did_no_more_than(old @job() else :admire, old self)
+  claim @did_no_more_than(old @queue.job() else :admire, old self)
 
-  claim if old @is_called_off() {
+  claim if old @queue.is_called_off() {
     @has_backed_out(old self)
   } else {
-    not @is_called_off() and @workshop.keeps_paper_of(old @workshop)
+    not @queue.is_called_off() and @workshop.keeps_paper_of(old @workshop)
   }
 
   // While a pressing can be called off, it has printed nothing.
-  claim if @can_call_off() { @workshop.sheet == old @workshop.sheet }
+  claim if @queue.can_call_off() { @workshop.sheet == old @workshop.sheet }
 
-  claim if (old @jobs).first() is some(order) {
-    @kept_drawing_for(order, old @progress() == 0, old self)
+  claim if old @queue.order() is some(order) {
+    @kept_drawing_for(order, old @queue.progress() == 0, old self)
   } else {
     @drawing == old @drawing and @rack == old @rack
   }
 
   // A stencil is laid from the top, and all of it has been when its job ends.
-  claim if (old @jobs).first() is some(Order { job: :lay(stencil), asker: :player, .. }) {
-    rows = if @jobs.size < old @jobs.size { plate.rows } else { part_of(plate.rows, @progress()) }
+  claim if old @queue.order() is some(Order { job: :lay(stencil), asker: :player, .. }) {
+    rows = if @queue.orders().size < old @queue.orders().size {
+      plate.rows
+    } else {
+      part_of(plate.rows, @queue.progress())
+    }
+
     @has_laid(stencil, rows, old self)
   }
 
   // A job works with the jar and the dials that it was asked for with. Only the player's puffer,
   // which has the smaller puffs, pours from the jar that's chosen now.
-  spec asked = if old @jobs.is_empty() { old @choices.setup } else { old @jobs[0].setup }
+  spec asked = (old @queue).orders().first()?.setup else old @choices.setup
   claim before Air.step(electrode: level) { identical(level, asked.electrode) }
   claim before Pressing.new(pull: level) { identical(level, asked.pull) }
   claim before Air.puff(ink: ink, count: count) {
     ink == if count == specks_per_waft { asked.ink } else { old @choices.setup.ink }
   }
 
-  claim identical(@jobs, old @jobs) or identical(@jobs[..], (old @jobs)[1..])
-  claim old @job() is some(:set_up(_))
+  claim identical(@queue.orders(), old @queue.orders())
+    or identical(@queue.orders()[..], (old @queue.orders())[1..])
+  claim old @queue.job() is some(:set_up(_))
     or identical(@choices.setup, Setup { ..old @choices.setup, stamp: @choices.setup.stamp })
 
   @time += step_seconds
@@ -373,37 +343,36 @@ pub fn Studio.step(edit self) {
   // This is read first, since the job may end in this step.
   electrode = @working_setup().electrode
   @advance_job()
-  is_covered = @job() is some(:press(_) | :wipe)
+  is_covered = @queue.job() is some(:press(_) | :wipe)
   @air.step(edit @workshop, electrode, is_covered: is_covered)
   @heap.follow(@workshop.tray)
   @dusting.follow(@workshop)
 }
 
 fn Studio.advance_job(edit self) {
-  claim if @can_call_off() { @workshop.sheet == old @workshop.sheet }
+  claim if @queue.can_call_off() { @workshop.sheet == old @workshop.sheet }
   claim @keeps_prints_of(old self)
-  claim @did_no_more_than(old @job() else :admire, old self)
+  claim @did_no_more_than(old @queue.job() else :admire, old self)
   claim if (old self).is_press_in_order() {
     @is_press_in_order() and @printed_only_as_asked(old self)
   }
 
-  claim if (old @jobs).first() is some(Order { job: :lay(stencil), asker: :player, .. }) {
-    rows = if @jobs.size < old @jobs.size { plate.rows } else { part_of(plate.rows, @progress()) }
+  claim if old @queue.order() is some(Order { job: :lay(stencil), asker: :player, .. }) {
+    rows = if @queue.orders().size < old @queue.orders().size {
+      plate.rows
+    } else {
+      part_of(plate.rows, @queue.progress())
+    }
+
     @has_laid(stencil, rows, old self)
   }
 
-  order = @jobs.first() else return
-  if @steps_back is some(steps) {
-    press.abandon(edit @workshop)
-    if steps + 1 < jobs.steps_to_go_back { @steps_back = steps + 1 } else { @end_job() }
-    return
-  }
-
-  from = @progress()
-  @steps_done += 1
-  @work_on(order, from, @progress())
-  prove if @progress() == 1 { part_of(plate.rows, @progress()) == plate.rows }
-  if @progress() == 1 { @end_job() }
+  order = copy @queue.order() else return
+  from = @queue.progress()
+  is_last_step = @queue.count_step()
+  @work_on(order, from, @queue.progress())
+  prove if @queue.progress() == 1 { part_of(plate.rows, @queue.progress()) == plate.rows }
+  if is_last_step { @end_job(order.job) }
 }
 
 // Does the next job in an instant, so that the world can open on work that's already been done.
@@ -412,37 +381,31 @@ pub fn Studio.skip_job(edit self) {
   claim if (old self).is_all_hers() { @is_all_hers() }
   claim @keeps_prints_of(old self)
 
-  order = @jobs.first() else return
-  if @is_called_off() {
-    press.abandon(edit @workshop)
-  } else if order.job is :dust {
+  order = copy @queue.order() else return
+  if order.job is :dust {
     @air.settle(edit @workshop, order.setup.ink, order.setup.electrode)
   } else {
-    @work_on(order, @progress(), 1)
+    @work_on(order, @queue.progress(), 1)
   }
 
   for index in reverse 0..@workshop.in_air.size { @workshop.drop_in_tray(index) }
   @heap.follow(@workshop.tray)
   @dusting.follow(@workshop)
-  @end_job()
+  @end_job(order.job)
 }
 
-fn Studio.end_job(edit self) {
-  @clear_up()
-  match @jobs.remove(0).job {
-    :dust => @dusting = Dusting.of(@workshop)
-    :new_sheet => if not @jobs.any(order => order.has_moved_marker()) { @choices.settle_marker() }
-    else => {}
+fn Studio.end_job(edit self, job: Job) {
+  // A later New sheet may have moved the marker again, and Stop could still drop that one.
+  if job is :new_sheet and not @queue.waiting.any(order => order.has_moved_marker()) {
+    @choices.settle_marker()
   }
-}
 
-fn Studio.clear_up(edit self) {
-  (@steps_done, @steps_back, @job_hand, @pressing) = (0, none, none, none)
+  if job is :dust { @dusting = Dusting.of(@workshop) }
+  @queue.end_job()
 }
 
 // Takes a job from one stage of its progress to another.
 fn Studio.work_on(edit self, order: Order, from: F32, to: F32) {
-  proved require not @is_called_off()
   claim @keeps_prints_of(old self)
   claim @did_no_more_than(order.job, old self)
   claim @kept_drawing_for(order, from == 0, old self)
@@ -466,6 +429,7 @@ fn Studio.work_on(edit self, order: Order, from: F32, to: F32) {
     :lay(stencil) => @lay(stencil, order.asker, to)
     :draw(segments) => @draw(segments[part_of(segments.size, from)..part_of(segments.size, to)])
     :dust => @waft(order.setup.ink, from, to)
+    :press(_) if @queue.is_called_off() => press.abandon(edit @workshop)
     :press(stamp) => @press(stamp, order.setup.pull, order.asker, from, to)
     :admire => {}
     :new_sheet => if to == 1 { @change_sheet() }
@@ -495,13 +459,13 @@ fn Studio.lay(edit self, stencil: Stencil, asker: Asker, to: F32) {
 fn Studio.draw(edit self, segments: [Segment]) {
   for segment in segments {
     pens.draw_line(edit @workshop, segment.pen, segment.from, segment.to)
-    @job_hand = Hand { tool: :pen(segment.pen), nib: segment.to, is_down: true }
+    @queue.hold(Hand { tool: :pen(segment.pen), nib: segment.to, is_down: true })
   }
 }
 
 fn Studio.waft(edit self, ink: Ink, from: F32, to: F32) {
   (at, is_down) = (jobs.puffer_place(to), to < 1 - jobs.settling_share)
-  @job_hand = Hand { tool: :puffer, nib: Nib { at, radius: 0 }, is_down }
+  @queue.hold(Hand { tool: :puffer, nib: Nib { at, radius: 0 }, is_down })
   if not is_down { return }
   @air.stir(at, (at - jobs.puffer_place(from)) * 0.2)
   @air.puff(edit @workshop, ink, at, waft_radius, specks_per_waft)
@@ -514,9 +478,11 @@ fn Studio.press(edit self, stamp: Stamp, pull: F64, asker: Asker, from: F32, to:
     @workshop.is_paper_at_rest()
   }
 
-  if from == 0 { @pressing = Pressing(@workshop, stamp, pull, edit @dice) }
+  if from == 0 {
+    @queue.put_in_press(Pressing(@workshop, stamp, pull, edit @dice))
+  }
 
-  pressing = @pressing else panic("a pressing lasts as long as its job")
+  pressing = @queue.pressing() else panic("a pressing lasts as long as its job")
   top = part_of(plate.rows, jobs.roller_travel(from))
   pressing.roll(edit @workshop, top, part_of(plate.rows, jobs.roller_travel(to)))
   if from < jobs.fixed_at <= to { pressing.finish(edit @workshop, asker) }

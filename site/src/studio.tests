@@ -69,10 +69,10 @@ test "a sketch is drawn a little at a time, with the pen at its tip" {
   studio.order([:draw(sketch.segments)])
   for _ in 0..12 { studio.step() }
   expect charge_at(studio.workshop, 60, 50) == 24 and charge_at(studio.workshop, 100, 50) == 0
-  expect studio.job_hand is some(hand) and 60 < hand.nib.at.x < 100
+  expect studio.queue.running?.hand is some(hand) and 60 < hand.nib.at.x < 100
 
   finish_jobs(edit studio)
-  expect charge_at(studio.workshop, 149, 50) == 24 and studio.job_hand is none
+  expect charge_at(studio.workshop, 149, 50) == 24 and studio.queue.running?.hand is none
 }
 
 test "running off a sheet prints every stamp, and the last is fainter than the first" {

@@ -17,20 +17,22 @@ pub type World {
   // Stop only moves the marker for a New sheet of the player's, which has put it on the first
   // stamp.
   claim @studio.choices.marker_if_stopped == @studio.choices.setup.stamp
-    or (@studio.choices.setup.stamp == 0 and any order in @studio.jobs {
+    or (@studio.choices.setup.stamp == 0 and any order in @studio.queue.orders() {
       order is Order { job: :new_sheet, asker: :player, .. } and order.setup.stamp != 0
     })
   claim @studio.is_press_in_order()
   // However a pressing is interrupted, its powder is fixed or shed before the stamp leaves the
   // press.
-  claim if @studio.pressing is none or @studio.jobs.is_empty() {
+  claim if @studio.queue.pressing() is none or @studio.queue.is_empty() {
     @studio.workshop.is_paper_at_rest()
   }
   // A stamp that's called off has no new print, and is back in half a second, which is 30 steps.
-  claim if @studio.is_called_off() { @studio.can_call_off() and 0 < @studio.steps_left() <= 30 }
+  claim if @studio.queue.is_called_off() {
+    @studio.queue.can_call_off() and 0 < @studio.queue.steps_left() <= 30
+  }
   // A pressing prints nothing for as long as it can be called off.
   claim every method {
-    if @studio.can_call_off() { @studio.workshop.sheet == old @studio.workshop.sheet }
+    if @studio.queue.can_call_off() { @studio.workshop.sheet == old @studio.workshop.sheet }
   }
   // Whatever the page calls, the counts are carried on, and fixed powder stays where it is until
   // its sheet is handed over.
@@ -46,10 +48,10 @@ pub type World {
     }
   }
   // A pressing of hers only waits while the sheet isn't the player's, and behind no job of theirs.
-  claim every at, order in @studio.jobs {
+  claim every at, order in @studio.queue.orders() {
     if order is Order { job: :press(_), asker: :printmaker, .. } {
       not paper.is_players(@studio.workshop.sheet)
-        and every earlier in 0..at { @studio.jobs[earlier].asker == :printmaker }
+        and every earlier in 0..at { @studio.queue.orders()[earlier].asker == :printmaker }
     }
   }
   // A stencil only leaves the rack for an input, and none is ever changed.
@@ -59,7 +61,7 @@ pub type World {
       or (not slots.is_empty() and slots[1..] == old @studio.rack.slots)
   }
   // Only she has jobs that move the jars and dials.
-  claim @is_hers or every order in @studio.jobs { order.job is not :set_up(_) }
+  claim @is_hers or every order in @studio.queue.orders() { order.job is not :set_up(_) }
 
 // A clean plate and a blank sheet.
 pub fn World.new(seed: u32) -> World {
@@ -71,10 +73,10 @@ pub fn World.under_way(seed: u32) -> World {
   var world = World(seed)
   world.is_hers = true
   world.plan()
-  while not world.studio.jobs.is_empty() { world.studio.skip_job() }
+  while not world.studio.queue.is_empty() { world.studio.skip_job() }
 
   world.plan()
-  while world.studio.job() is not some(:dust) {
+  while world.studio.queue.job() is not some(:dust) {
     invariant world.studio.is_all_hers()
 
     world.studio.skip_job()
@@ -93,7 +95,7 @@ pub fn World.accept(edit self, input: Input) {
   // drawing back as they were before that mark.
   spec was = old @studio.drawing
   claim if input is :undo {
-    if not old @is_hers and old @studio.jobs.is_empty() and was.earlier.last() is some(latest) {
+    if not old @is_hers and old @studio.queue.is_empty() and was.earlier.last() is some(latest) {
       latest.has_charges_of(@studio.workshop)
         and @studio.drawing.picture == latest.picture
         and was.earlier == @studio.drawing.earlier + [latest]
@@ -113,7 +115,7 @@ pub fn World.accept(edit self, input: Input) {
       and is_held
       and not was.earlier.is_empty()
       and @studio.drawing.earlier == was.earlier)
-  claim if @studio.job() is some(:charge_plate | :lay(_) | :draw(_) | :press(_) | :wipe) {
+  claim if @studio.queue.job() is some(:charge_plate | :lay(_) | :draw(_) | :press(_) | :wipe) {
     @studio.is_unmarked_since(old @studio)
   }
 
@@ -143,8 +145,13 @@ pub fn World.accept(edit self, input: Input) {
   spec is_passing =
     input is :withdraw | :undo | :remove_stencil(_) or (input is :point(hand) and not hand.is_down)
   spec is_stopped = input is :stop or (old @is_hers and not is_passing)
-  spec under_way = if old @studio.pressing is none { 0 } else { 1 }
-  spec kept = if is_stopped { (old @studio.jobs)[..under_way] } else { old @studio.jobs[..] }
+  spec under_way = if old @studio.queue.pressing() is none { 0 } else { 1 }
+  spec kept = if is_stopped {
+    (old @studio.queue.orders())[..under_way]
+  } else {
+    old @studio.queue.orders()[..]
+  }
+
   spec stamp = if is_stopped {
     old @studio.choices.marker_if_stopped
   } else {
@@ -153,21 +160,25 @@ pub fn World.accept(edit self, input: Input) {
 
   spec current = Setup { ..old @studio.choices.setup, stamp }
   claim if input is :order(more) {
-    identical(@studio.jobs, kept + more.map(job => Order { job, setup: current, asker: :player }))
+    identical(
+      @studio.queue.orders(),
+      kept + more.map(job => Order { job, setup: current, asker: :player }),
+    )
   } else if input is :lay_drawing | :new_sheet {
     job = if input is :new_sheet { Job.new_sheet } else { Job.lay(old @studio.drawing.picture) }
-    identical(@studio.jobs, kept + [Order { job, setup: current, asker: :player }])
+    identical(@studio.queue.orders(), kept + [Order { job, setup: current, asker: :player }])
   } else {
-    identical(@studio.jobs, kept)
+    identical(@studio.queue.orders(), kept)
   }
 
   // Stop calls off any pressing of the player's that the heat hasn't fixed, and nothing else does.
   // No input moves the roller, or delays a stamp that's going back.
-  claim @studio.is_called_off()
-    == (old @studio.is_called_off() or (input is :stop and (old @studio).can_call_off()))
-  claim if old @studio.pressing is not none {
-    @studio.progress() == old @studio.progress()
-      and @studio.steps_left() == (old @studio).steps_left()
+  claim @studio.queue.is_called_off()
+    == (old @studio.queue.is_called_off()
+      or (input is :stop and (old @studio.queue).can_call_off()))
+  claim if old @studio.queue.pressing() is not none {
+    @studio.queue.progress() == old @studio.queue.progress()
+      and @studio.queue.steps_left() == (old @studio.queue).steps_left()
   }
 
   // Only the player's own choosing moves a jar, a dial or the marker, but for a New sheet that's
@@ -211,7 +222,7 @@ pub fn World.accept(edit self, input: Input) {
 }
 
 pub fn World.turn(self) -> Turn {
-  if @is_hers { :hers } else if @studio.jobs.is_empty() { :idle } else { :busy }
+  if @is_hers { :hers } else if @studio.queue.is_empty() { :idle } else { :busy }
 }
 
 pub fn World.can_undo(self) -> Bool { @turn() == :idle and not @studio.drawing.earlier.is_empty() }
@@ -226,11 +237,11 @@ pub fn World.step(edit self) {
   })
 
   // All that she plans is marked as hers. A job that's been asked for stays as it is until it ends.
-  claim if old @studio.jobs.is_empty() {
-    every order in @studio.jobs { order.asker == :printmaker }
+  claim if old @studio.queue.is_empty() {
+    every order in @studio.queue.orders() { order.asker == :printmaker }
   } else {
-    identical(@studio.jobs, old @studio.jobs)
-      or identical(@studio.jobs[..], (old @studio.jobs)[1..])
+    identical(@studio.queue.orders(), old @studio.queue.orders())
+      or identical(@studio.queue.orders()[..], (old @studio.queue.orders())[1..])
   }
 
   // If she has run out of jobs, the most that her next one can be is a wipe, or a new sheet in
@@ -241,18 +252,19 @@ pub fn World.step(edit self) {
     Job.wipe
   }
 
-  spec job = old @studio.job() else (if old @is_hers { her_next } else { Job.admire })
+  spec job = old @studio.queue.job() else (if old @is_hers { her_next } else { Job.admire })
   claim @studio.did_no_more_than(job, old @studio)
 
   // A pressing that's called off leaves no print, and nothing else takes powder off the paper.
-  claim if old @studio.is_called_off() {
+  claim if old @studio.queue.is_called_off() {
     @studio.has_backed_out(old @studio)
   } else {
-    not @studio.is_called_off() and @studio.workshop.keeps_paper_of(old @studio.workshop)
+    not @studio.queue.is_called_off() and @studio.workshop.keeps_paper_of(old @studio.workshop)
   }
 
   // Nothing of hers gets into the player's drawing, and nor does any fading or ghost.
-  claim old @studio.jobs.first() is some(Order { job: :charge_plate | :lay(_), asker: :player, .. })
+  claim old @studio.queue.order()
+      is some(Order { job: :charge_plate | :lay(_), asker: :player, .. })
     or @studio.drawing.picture == old @studio.drawing.picture
     or (job is :wipe
       and @studio.drawing.picture.is_blank()
@@ -264,11 +276,11 @@ pub fn World.step(edit self) {
   } else {
     @studio.choices.marker_if_stopped == old @studio.choices.marker_if_stopped
       or (job is :new_sheet
-        and @studio.jobs.size < old @studio.jobs.size
+        and @studio.queue.orders().size < old @studio.queue.orders().size
         and @studio.choices.marker_if_stopped == @studio.choices.setup.stamp)
   }
 
-  if @is_hers and @studio.jobs.is_empty() { @plan() }
+  if @is_hers and @studio.queue.is_empty() { @plan() }
   @studio.step()
 }
 
@@ -280,7 +292,7 @@ pub fn World.collect_sheets(edit self) -> List<List<Impression>> {
 }
 
 fn World.plan(edit self) {
-  proved require @is_hers and @studio.jobs.is_empty()
+  proved require @is_hers and @studio.queue.is_empty()
 
   @studio.order(@printmaker.plan(@studio.workshop.sheet), asker: :printmaker)
 }

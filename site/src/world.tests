@@ -21,11 +21,11 @@ test "a passing hand doesn't stop her, but a touch does" {
   var world = World.under_way(1)
   world.accept(hand(false))
   world.step()
-  expect world.is_hers and not world.studio.jobs.is_empty()
+  expect world.is_hers and not world.studio.queue.is_empty()
 
   world.accept(hand(true))
   world.step()
-  expect not world.is_hers and world.studio.jobs.is_empty()
+  expect not world.is_hers and world.studio.queue.is_empty()
 }
 
 test "while she works, the jars and dials follow her, and each of her jobs uses them" {
@@ -33,7 +33,7 @@ test "while she works, the jars and dials follow her, and each of her jobs uses 
   var world = World.under_way(1), setups = List<Setup>()
   while setups.size < 3 {
     world.step()
-    if world.studio.job() is some(:dust | :press(_)) {
+    if world.studio.queue.job() is some(:dust | :press(_)) {
       expect world.studio.working_setup() == world.studio.choices.setup
       if not setups.has(world.studio.choices.setup) { setups.push(world.studio.choices.setup) }
     }
@@ -59,7 +59,7 @@ test "she keeps off the sheet of a stamp that the player is still pressing when 
   world.accept(:order([:move_to(stamp), :press(stamp)]))
   run_for(edit world, each(0, 60))
   world.accept(:let_her_work)
-  while world.studio.job() is not some(:wipe) { world.step() }
+  while world.studio.queue.job() is not some(:wipe) { world.step() }
   skip_jobs(edit world.studio)
   expect stamps_printed(world) == [0, 1, 2, 0, 1, 2, 0, 1, 2]
   expect world.collect_sheets().map(sheet => sheet.map(pressed => pressed.stamp)) == [[stamp]]
@@ -81,9 +81,9 @@ test "a pressing on top of hers makes the sheet the player's, though it still ha
 // Asks her back, and waits for her first print, on whichever sheet that is.
 fn let_her_print(edit world: World) {
   world.accept(:let_her_work)
-  while world.studio.job() is not some(:dust) { world.step() }
-  while world.studio.pressing is none { world.step() }
-  while world.studio.pressing is not none { world.step() }
+  while world.studio.queue.job() is not some(:dust) { world.step() }
+  while world.studio.queue.pressing() is none { world.step() }
+  while world.studio.queue.pressing() is not none { world.step() }
 }
 
 test "she puts a sheet that the player has pressed in the album, and begins on the next" {
@@ -105,7 +105,7 @@ test "if the player has only drawn, she wipes the plate and prints on the same s
   draw_bar(edit world, radius: 4)
   world.accept(:let_her_work)
   world.step()
-  while world.studio.job() is some(:wipe) { world.step() }
+  while world.studio.queue.job() is some(:wipe) { world.step() }
   expect world.studio.workshop.plate_charges.all(charge => charge <= 4)
 
   while world.studio.workshop.sheet.is_empty() { world.step() }

@@ -8,7 +8,7 @@ import ../studio { Studio }
 pub type Percent = Int where 0 <= it <= 100
 
 pub fn finish_jobs(edit studio: Studio) {
-  while not studio.jobs.is_empty() { studio.step() }
+  while not studio.queue.is_empty() { studio.step() }
 }
 
 pub fn run_jobs(edit studio: Studio, jobs: [Job]) {
@@ -18,7 +18,7 @@ pub fn run_jobs(edit studio: Studio, jobs: [Job]) {
 
 // This is much quicker, since powder is settled and not flown.
 pub fn skip_jobs(edit studio: Studio) {
-  while not studio.jobs.is_empty() { studio.skip_job() }
+  while not studio.queue.is_empty() { studio.skip_job() }
 }
 
 // A square of full charge, from column 50 to 109 and from row 70 to 129.

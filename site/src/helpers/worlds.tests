@@ -82,6 +82,10 @@ fn cells_of(stencil: Stencil) -> List<Int> {
   List.filled_by(cell_count, cell => Int(stencil.at(cell)))
 }
 
+pub fn jobs_left(world: World) -> Int {
+  if world.studio.queue.is_empty() { 0 } else { 1 + world.studio.queue.waiting.size }
+}
+
 pub fn stamps_printed(world: World) -> List<Int> {
   world.studio.workshop.sheet.map(impression => Int(impression.stamp))
 }

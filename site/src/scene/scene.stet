@@ -6,8 +6,8 @@ import shading { black, rgb, rgba, smoothstep, vec2 }
 import ../art/figure { Figure }
 import ../jobs
 import ../physics/field { Field }
-import ../physics/press { Pressing }
 import ../physics/raster { Raster }
+import ../queue { Running }
 import ../rules/plate
 import ../rules/workshop { full_charge }
 import ../studio { Studio }
@@ -63,10 +63,9 @@ pub fn Scene.draw(
     if studio.is_open_to_pens() { @preview.draw(edit pass) }
     specks.draw_airborne(edit pass, studio.workshop.in_air)
     @draw_sheet(edit pass, studio, layout)
-    draw_job(edit pass, studio, layout)
-    if studio.pressing is some(pressing) { @draw_pressing(edit pass, studio, pressing, layout) }
+    if studio.queue.running is some(running) { @draw_job(edit pass, studio, running, layout) }
     for (hand, setup) in [
-      (studio.job_hand, studio.working_setup()),
+      (studio.queue.running?.hand, studio.working_setup()),
       (studio.player_hand, studio.choices.setup),
     ] {
       if hand is some(held) {
@@ -77,10 +76,10 @@ pub fn Scene.draw(
 }
 
 fn Scene.draw_sheet(self, edit pass: RenderPass, studio: Studio, layout: Layout) {
-  if studio.job() is some(:new_sheet) {
+  if studio.queue.job() is some(:new_sheet) {
     // The finished sheet slides off to the right, and uncovers a blank one.
     past_edge = layout.camera.top_left.x + layout.camera.size.x - layout.sheet.top_left().x + 10
-    slide = vec2(past_edge * studio.progress().powi(3), 0)
+    slide = vec2(past_edge * studio.queue.progress().powi(3), 0)
     sheet.draw_blank(edit pass, layout.sheet, layout.pixel)
     sheet.draw(
       edit pass,
@@ -90,17 +89,17 @@ fn Scene.draw_sheet(self, edit pass: RenderPass, studio: Studio, layout: Layout)
       layout.pixel,
     )
   } else {
-    sheet.draw(edit pass, @prints, layout.sheet, studio.pressing?.stamp, layout.pixel)
+    sheet.draw(edit pass, @prints, layout.sheet, studio.queue.pressing()?.stamp, layout.pixel)
     sheet.draw_marker(edit pass, stamp_in(layout.sheet, studio.choices.setup.stamp), layout.pixel)
   }
 }
 
-fn draw_job(edit pass: RenderPass, studio: Studio, layout: Layout) {
-  job = studio.job() else return
-  match job {
+fn Scene.draw_job(self, edit pass: RenderPass, studio: Studio, running: Running, layout: Layout) {
+  match running.order.job {
     :charge_plate | :lay(_) =>
-      bars.draw_corona_wire(edit pass, studio.progress(), F32(studio.time), layout.pixel)
-    :wipe => bars.draw_wiper(edit pass, studio.progress(), layout.pixel)
+      bars.draw_corona_wire(edit pass, running.progress(), F32(studio.time), layout.pixel)
+    :wipe => bars.draw_wiper(edit pass, running.progress(), layout.pixel)
+    :press(_) => @draw_pressing(edit pass, studio, running, layout)
     else => {}
   }
 }
@@ -109,13 +108,14 @@ fn Scene.draw_pressing(
   self,
   edit pass: RenderPass,
   studio: Studio,
-  pressing: Pressing,
+  running: Running,
   layout: Layout,
 ) {
-  progress = studio.progress()
+  pressing = running.pressing else return
+  progress = running.progress()
 
   // If it's called off, the stamp slides back from where it is, and the roller and the heat fade.
-  staying = smoothstep(1, 0, studio.way_back())
+  staying = smoothstep(1, 0, running.way_back())
   in_press = Rect { center: plate_rect.center - slip_in_cells(pressing.slip), size: stamp_size }
   place = stamp_in(layout.sheet, pressing.stamp).mix(in_press, jobs.stamp_lift(progress) * staying)
   sheet.draw_lifted(edit pass, @prints, pressing.stamp, place, layout.pixel)
