@@ -1,12 +1,12 @@
 import shading { vec2 }
 import test_tabs { css, wait }
 import ./art/sketch { Sketch }
+import ./hand { Hand }
 import ./helpers/pages { open_studio }
 import ./helpers/studios { Percent, run_jobs }
 import ./jobs { Job, Setup }
 import ./physics/pens { Nib, Pen }
 import ./rules/powder { Speck }
-import ./studio { Hand }
 
 fn after(edit studio: Studio, job: Job) -> Text {
   studio.order([job])

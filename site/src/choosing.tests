@@ -1,6 +1,7 @@
 // What choosing a jar or turning a dial does to the jobs that have already been asked for.
 import shading { vec2 }
 import test_tabs { wait }
+import ./hand { Hand }
 import ./helpers/ledgers { strip_width }
 import ./helpers/looks { color_at, is_pink, shows_below }
 import ./helpers/pages { open_studio, point_at, redraw }
@@ -10,7 +11,6 @@ import ./jobs { Job, Setup }
 import ./physics/pens { Nib }
 import ./rules/accounts
 import ./rules/powder { Ink }
-import ./studio { Hand }
 import ./world { World }
 
 fn has_left_jar(world: World, ink: Ink) -> Int { world.studio.workshop.puffed.count(ink) }

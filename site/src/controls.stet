@@ -2,13 +2,13 @@
 import icons { Icon }
 import widgets/shortcuts
 import ./album
+import ./hand { Tool }
 import ./jobs { Request, Setup }
 import ./physics/pens { Pen }
 import ./rules/paper { stamp_count }
 import ./rules/powder { Ink }
 import ./scene/inks
 import ./session
-import ./studio { Tool }
 
 pub var tool: Tool = :pen(:charge)
 var last_pen = Pen.charge

@@ -3,11 +3,11 @@ import browser
 import shading { Vec2, vec2 }
 import ./art/figure { Figure }
 import ./controls
+import ./hand { Hand }
 import ./physics/pens { Nib }
 import ./scene/layout { plate_rect, plate_size }
 import ./session
 import ./shapes
-import ./studio { Hand }
 
 // How many cells an arrow moves the tool. With Shift, it's one.
 const stride: F32 = 4

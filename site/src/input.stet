@@ -1,7 +1,7 @@
 // The things that the player can do, as the page passes them on to the world.
 import ./art/figure { Figure }
+import ./hand { Hand }
 import ./jobs { Request, Setup }
-import ./studio { Hand }
 
 // `lay_drawing` and `new_sheet` ask for a job, as `order` does. The page's picture of the drawing
 // may be a frame behind, so the first has the world look for itself. The second also moves the

@@ -1,8 +1,8 @@
 // The jobs that have been asked for: the one that's running, and those that wait behind it.
+import ./hand { Hand }
 import ./jobs { Job, Order, steps_to_go_back }
 import ./physics/air { step_seconds }
 import ./physics/press { Pressing }
-import ./studio { Hand }
 
 // `hand` is the tool that the job is using, and `pressing` is the stamp that it has in the press. A
 // pressing that's called off stays at `steps_done`, and counts `steps_back` instead.

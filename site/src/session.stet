@@ -10,6 +10,7 @@ import ./captions
 import ./choices { Choices }
 import ./controls
 import ./desk
+import ./hand { Hand }
 import ./input { Input }
 import ./physics/air { step_seconds }
 import ./rack { Slot }
@@ -18,7 +19,6 @@ import ./rules/paper { Impression, Stamp }
 import ./rules/stencil { Stencil }
 import ./scene/layout { Layout }
 import ./scene/scene { Scene }
-import ./studio { Hand }
 import ./world { Turn, World }
 
 var screen: HTMLCanvasElement? = none

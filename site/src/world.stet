@@ -1,10 +1,11 @@
 // The whole world: the studio, and the printmaker who works in it until the player takes over.
 import ./art/figure { Figure }
+import ./hand { Hand }
 import ./input { Input }
 import ./jobs { Job, Order, Setup }
 import ./printmaker { Printmaker }
 import ./rules/paper { Impression }
-import ./studio { Hand, Studio }
+import ./studio { Studio }
 
 // Either she's at work, or the player's jobs are running, or nothing is.
 pub type Turn = hers | busy | idle

@@ -1,10 +1,10 @@
 import shading { vec2 }
+import ./hand { Tool }
 import ./helpers/studios { skip_jobs }
 import ./helpers/worlds { draw_bar, is_balanced, run, run_for, stamps_printed }
 import ./physics/pens { Nib }
 import ./rules/paper { Stamp }
 import ./rules/powder { Ink }
-import ./studio { Tool }
 
 fn hand(is_down: Bool) -> Input {
   :point(Hand { tool: :pen(:charge), nib: Nib { at: vec2(80, 80), radius: 3 }, is_down })

@@ -1,13 +1,13 @@
 // What tests use to work on a World with no page, and to read it back.
 import shading { Vec2, vec2 }
 import ../art/figure { Figure, Form }
+import ../hand { Hand }
 import ../jobs { Job, Request }
 import ../physics/pens { Nib, Pen }
 import ../rules/accounts
 import ../rules/plate { cell_count }
 import ../rules/stencil { Stencil }
 import ../rules/workshop { Workshop }
-import ../studio { Hand }
 import ../world { World }
 
 pub fn run_for(edit world: World, steps: Int) {

@@ -1,9 +1,9 @@
 // The tools that are held over the plate. Each is drawn along an axis that starts at its tip.
 import graphics { RenderPass }
 import shading { Rgb, Rgba, Vec2, abs, direction, exp, noise, sin, smoothstep, srgb, vec2 }
+import ../hand { Hand }
 import ../physics/pens { Nib, Pen }
 import ../rules/powder { Ink }
-import ../studio { Hand }
 import ./inks
 import ./layout { Rect }
 import ./paint { inside, light, over, paint }
