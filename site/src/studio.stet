@@ -59,7 +59,7 @@ pub fn Studio.choose(edit self, setup: Setup) { @choices.choose(setup) }
 pub fn Studio.order(edit self, more: [Job], asker: Asker = :player) {
   spec waiting = old @queue.orders().size
   claim @queue.orders().size == waiting + more.size
-    and identical(@queue.orders()[..waiting], old @queue.orders()[..])
+    and identical(@queue.orders()[..waiting], old @queue.orders())
   claim every at, job in more {
     identical(@queue.orders()[waiting + at].job, job)
       and @queue.orders()[waiting + at].asker == asker
@@ -132,20 +132,11 @@ pub fn Studio.step(edit self) {
     @drawing == old @drawing and @rack == old @rack
   }
 
-  // A stencil is laid from the top, and all of it has been when its job ends.
-  claim if old @queue.order() is some(Order { job: :lay(stencil), asker: :player, .. }) {
-    rows = if @queue.orders().size < old @queue.orders().size {
-      plate.rows
-    } else {
-      part_of(plate.rows, @queue.progress())
-    }
-
-    @has_laid(stencil, rows, old self)
-  }
+  claim @has_gone_on_laying(old self)
 
   // A job works with the jar and the dials that it was asked for with. Only the player's puffer,
   // which has the smaller puffs, pours from the jar that's chosen now.
-  spec asked = (old @queue).orders().first()?.setup else old @choices.setup
+  spec asked = old @queue.order()?.setup else old @choices.setup
   claim before Air.step(electrode: level) { identical(level, asked.electrode) }
   claim before Pressing.new(pull: level) { identical(level, asked.pull) }
   claim before Air.puff(ink: ink, count: count) {
@@ -153,7 +144,7 @@ pub fn Studio.step(edit self) {
   }
 
   claim identical(@queue.orders(), old @queue.orders())
-    or identical(@queue.orders()[..], (old @queue.orders())[1..])
+    or identical(@queue.orders(), (old @queue.orders())[1..])
   claim old @queue.job() is some(:set_up(_))
     or identical(@choices.setup, Setup { ..old @choices.setup, stamp: @choices.setup.stamp })
 
@@ -177,15 +168,7 @@ fn Studio.advance_job(edit self) {
     @is_press_in_order() and @printed_only_as_asked(old self)
   }
 
-  claim if old @queue.order() is some(Order { job: :lay(stencil), asker: :player, .. }) {
-    rows = if @queue.orders().size < old @queue.orders().size {
-      plate.rows
-    } else {
-      part_of(plate.rows, @queue.progress())
-    }
-
-    @has_laid(stencil, rows, old self)
-  }
+  claim @has_gone_on_laying(old self)
 
   order = copy @queue.order() else return
   from = @queue.progress()

@@ -129,3 +129,11 @@ pub spec fn Studio.has_laid(self, stencil: Stencil, rows: Int, before: Studio) -
       and @drawing.picture.at(cell) == max(before.drawing.picture.at(cell), charge)
   }
 }
+
+// A stencil of the player's is laid from the top, and all of it has been when its job ends.
+spec fn Studio.has_gone_on_laying(self, before: Studio) -> Bool {
+  some(Order { job: :lay(stencil), asker: :player, .. }) = before.queue.order() else return true
+  has_ended = @queue.orders().size < before.queue.orders().size
+  rows = if has_ended { plate.rows } else { part_of(plate.rows, @queue.progress()) }
+  @has_laid(stencil, rows, before)
+}
