@@ -5,6 +5,7 @@ import extra/zoomable { Zoomable }
 import widgets/dialog
 import ./rules/paper { Impression }
 import ./scene/portrait
+import ./screen
 import ./session
 import ./shelf { Label, Sheet, Shelf }
 
@@ -47,7 +48,7 @@ fn labeled(impressions: [Impression], state: State) -> Sheet {
 
 // A read from a GPU that's lost never ends, so this stops then, and starts over on the next one.
 task take_pictures {
-  run while session.has_gpu == true
+  run while screen.has_gpu == true
 
   loop {
     await until not @kept.waiting.is_empty()

@@ -7,9 +7,9 @@ import ./helpers/pages {
   FixedSeed, ask_her_back, drag_bar, on_stamp, open_studio, print_bar, redraw,
 }
 import ./helpers/png { Pixels }
+import ./opening { Seeds }
 import ./rules/paper { Impression }
 import ./scene/portrait { Readback }
-import ./session { Seeds }
 import ./world { World }
 
 with test_tabs, Seeds = FixedSeed { seed: 7 }

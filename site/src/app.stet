@@ -9,25 +9,28 @@ import ./controls { Button, GuideSwitch, Toolbar }
 import ./desk { Desk }
 import ./help { Help }
 import ./ledger { Ledger }
+import ./opening { RandomSeeds, Seeds }
 import ./rack_view { RackView }
+import ./readings
 import ./rules/workshop { Workshop }
 import ./scene/layout { Layout }
 import ./scene/portrait { NoTrouble, Readback }
-import ./session { RandomSeeds, Seeds }
+import ./screen
+import ./session
 import ./shapes { Shapes }
 import ./world { World }
 
 with Seeds = RandomSeeds {}, Readback = NoTrouble {}
 
 // The page has one workshop for as long as it's open, so nothing can start the counts afresh.
-claim never uses Workshop.new except [session.open_world]
-claim never uses session.open_world except [session.play]
+claim never uses Workshop.new except [opening.open_world]
+claim never uses opening.open_world except [session.play]
 
 // Sheets are collected in one place, which gives them all to the album.
-claim never uses World.collect_sheets except [session.report]
+claim never uses World.collect_sheets except [session.pass_on_sheets]
 
 // The desk is laid out in one place, for both the picture and the pointer.
-claim never uses Layout.new except [session.desk_layout]
+claim never uses Layout.new except [screen.desk_layout]
 
 view Page() {
   var keys = shortcuts.Listener()
@@ -42,8 +45,8 @@ view Page() {
     }
   >
     <header class="masthead">
-      <hgroup><h1>"Stamps from Static"</h1><p>{session.caption}</p></hgroup>
-      if session.figures is some(accounts) { <Ledger accounts={accounts}/> }
+      <hgroup><h1>"Stamps from Static"</h1><p>{readings.caption}</p></hgroup>
+      if readings.figures is some(accounts) { <Ledger accounts={accounts}/> }
       <nav>
         <Button command={:album}><Icon name={icons.book_image}/></Button>
         <WhoseTurn/>

@@ -10,10 +10,10 @@ import ./helpers/worlds {
   bar, draw_bar, drawn, finish, jobs_left, on_plate, run, run_for, stamps_printed,
 }
 import ./jobs { Setup }
+import ./opening { Seeds }
 import ./rules/accounts
 import ./rules/paper { Impression, Slip, Stamp }
 import ./rules/powder { Speck }
-import ./session { Seeds }
 import ./world { World }
 
 with Seeds = FixedSeed { seed: 7 }

@@ -6,6 +6,7 @@ import ./controls
 import ./hand { Hand }
 import ./physics/pens { Nib }
 import ./scene/layout { plate_rect, plate_size }
+import ./screen
 import ./session
 import ./shapes
 
@@ -49,14 +50,14 @@ pub view Desk() {
   fn follow(event: PointerEvent) {
     if @is_held_by_keys { return }
     if @pressing is none or @pressing == event.id {
-      hold_tool(session.place_of(event), @pressing is not none)
+      hold_tool(screen.place_of(event), @pressing is not none)
     }
   }
 
   fn press(event: PointerEvent) {
     if event.button != 0 or @pressing is not none { return }
     stop_steering()
-    if session.stamp_under(event) is some(stamp) {
+    if screen.stamp_under(event) is some(stamp) {
       controls.choose_stamp(stamp)
     } else {
       @pressing = event.id
@@ -117,7 +118,7 @@ pub view Desk() {
       tabindex="0"
       aria-label="A printmaker's desk, with a plate to draw on in electric charge, and a sheet of six stamps."
       aria-describedby="desk-keys"
-      on.mount={session.show_on(element)}
+      on.mount={screen.show_on(element)}
       on.pointerdown={press(event)}
       on.pointermove={follow(event)}
       on.pointerup={lift(event)}
@@ -130,7 +131,7 @@ pub view Desk() {
     <small id="desk-keys">
       "The arrows move the tool, and Shift slows them. Hold Space to use it. Escape cancels a shape."
     </small>
-    if session.has_gpu == false { <p role="alert">"This page needs WebGPU."</p> }
+    if screen.has_gpu == false { <p role="alert">"This page needs WebGPU."</p> }
   </div>
 }
 

@@ -6,7 +6,7 @@ import ./helpers/looks { is_paper, shows_below }
 import ./helpers/pages {
   FixedSeed, drag, on_stamp, open_studio, point_at, restart_gpu, says_called_off,
 }
-import ./session { Seeds }
+import ./opening { Seeds }
 
 with test_tabs, Seeds = FixedSeed { seed: 7 }
 

@@ -25,3 +25,13 @@ pub type Input =
 pub fn Input.takes_over(self) -> Bool {
   self is not :point(Hand { is_down: false, .. }) | :withdraw | :undo | :remove_stencil(_)
 }
+
+// Work is what the player would be sorry to lose: a tool that's used, or a job that's asked for.
+pub fn Input.is_work(self) -> Bool {
+  match self {
+    :point(hand) => hand.is_down
+    :draw(_) | :order(_) | :lay_drawing | :new_sheet => true
+    :withdraw | :undo | :set_up(_) | :remove_stencil(_) => false
+    :take_over | :stop | :let_her_work => false
+  }
+}

@@ -1,7 +1,7 @@
 import test_tabs { wait }
 import ./helpers/ledgers { Place, Rows, ledger_text, read_ledger, strip_width }
 import ./helpers/pages { FixedSeed, open_studio }
-import ./session { Seeds }
+import ./opening { Seeds }
 import ./world { World }
 
 with test_tabs, Seeds = FixedSeed { seed: 7 }

@@ -4,6 +4,7 @@ import test_tabs { BrowserTab, open_tab, wait }
 import ./helpers/ledgers { read_ledger }
 import ./helpers/looks { color_at, glows }
 import ./helpers/pages { FixedSeed, ask_her_back, drag, open_studio, point_at, redraw }
+import ./opening { Seeds }
 
 with test_tabs, Seeds = FixedSeed { seed: 7 }
 

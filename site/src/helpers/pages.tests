@@ -1,8 +1,8 @@
 // What the page's tests use to open the desk and work on it.
 import shading { Vec2, vec2 }
 import test_tabs { BrowserTab, becomes_true, css, open_blank_tab, wait }
+import ../opening { Seeds }
 import ../scene/layout { Layout }
-import ../session { Seeds }
 
 // With this, a page has the same world as a test gets from the same seed.
 pub data FixedSeed { seed: u32 }

@@ -5,7 +5,7 @@ import ../helpers/looks { color_at, glows, is_bare_plate, is_paper }
 import ../helpers/pages {
   FixedSeed, ask_her_back, drag, drag_bar, on_stamp, open_studio, redraw, restart_gpu,
 }
-import ../session { Seeds }
+import ../opening { Seeds }
 
 with test_tabs, Seeds = FixedSeed { seed: 7 }
 

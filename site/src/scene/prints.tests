@@ -3,7 +3,7 @@ import ../helpers/inking { Inking, Spot, looks_like }
 import ../helpers/ledgers { ledger_text }
 import ../helpers/looks { color_at }
 import ../helpers/pages { FixedSeed, on_stamp, open_studio, redraw, restart_gpu }
-import ../session { Seeds }
+import ../opening { Seeds }
 import ../world { World }
 
 with test_tabs, Seeds = FixedSeed { seed: 7 }
