@@ -1,7 +1,10 @@
-// The toolbar, in the order that a print is made, and the commands behind its buttons and keys.
+// The controls: the commands behind the buttons and keys, the toolbar, in the order that a print is
+// made, and the button for whose turn it is.
+import browser
 import icons { Icon }
 import widgets/shortcuts
 import ./album
+import ./desk
 import ./hand { Tool }
 import ./jobs { Request, Setup }
 import ./physics/pens { Pen }
@@ -51,6 +54,14 @@ pub fn run(command: Command) {
     :new_sheet => session.send(:new_sheet)
     :album => album.open()
   }
+}
+
+// A tooltip that's showing would keep Escape from the page, so this hears it on its way down.
+// That's before a dialog has closed for it.
+pub fn hear_escape(key: KeyboardEvent) {
+  if key.key != "Escape" or key.repeat or key.is_composing { return }
+  if not Window.find("dialog[open]", "open").is_empty() { return }
+  if desk.is_dragging { desk.cancel_drag() } else if session.turn == :busy { session.send(:stop) }
 }
 
 fn pick_up(chosen: Tool) {
@@ -137,6 +148,44 @@ pub view Toolbar() {
       </div>
     </Stage>
   </footer>
+}
+
+const let_her_print_tip = "She wipes the plate and prints on a blank row. "
+  + "If you've pressed a stamp of this sheet, or no row is blank, "
+  + "she first puts the sheet in the album and takes a new one"
+
+// This is one button whatever it says, and is never `disabled`, so that it keeps the focus.
+pub view WhoseTurn() {
+  // A press that was meant for Stop or Take over may come just after the button has changed.
+  var has_been_idle = false
+  live is_off = session.turn == :idle and not @has_been_idle
+
+  task wait_a_second {
+    restart on session.turn
+
+    @has_been_idle = false
+    if session.turn != :idle { return }
+    await sleep(1s)
+    @has_been_idle = true
+  }
+
+  <button
+    class="turn"
+    aria-disabled={@is_off}
+    data-tip={if session.turn == :idle { let_her_print_tip } else { none }}
+    on.click={match session.turn {
+      :hers => session.send(:take_over)
+      :busy => session.send(:stop)
+      :idle => if not @is_off { session.send(:let_her_work) }
+    }}
+  >
+    <Icon name={if session.turn == :idle { icons.play } else { icons.hand }}/>
+    match session.turn {
+      :hers => "Take over"
+      :busy => "Stop"
+      :idle => "Let her print"
+    }
+  </button>
 }
 
 pub view GuideSwitch() {
