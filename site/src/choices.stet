@@ -7,6 +7,9 @@ import ./rules/paper { Stamp }
 // ended, `marker_if_stopped` keeps the marker's old place. At any other time the two are the same.
 pub data Choices { setup: Setup = Setup {}, marker_if_stopped: Stamp = 0 }
 
+// Stop would leave the marker where it is.
+pub spec fn Choices.is_marker_settled(self) -> Bool { @marker_if_stopped == @setup.stamp }
+
 pub fn Choices.choose(edit self, setup: Setup) {
   if setup.stamp != @setup.stamp { @marker_if_stopped = setup.stamp }
   @setup = setup

@@ -110,29 +110,17 @@ pub fn Studio.stop(edit self) {
 }
 
 pub fn Studio.step(edit self) {
-  claim if (old self).is_press_in_order() {
-    @is_press_in_order() and @printed_only_as_asked(old self)
-  }
-
-  claim @keeps_prints_of(old self)
   claim @did_no_more_than(old @queue.job() else :admire, old self)
-
-  claim if old @queue.is_called_off() {
-    @has_backed_out(old self)
-  } else {
-    not @queue.is_called_off() and @workshop.keeps_paper_of(old @workshop)
-  }
-
-  // While a pressing can be called off, it has printed nothing.
+  claim @keeps_prints_of(old self)
+  claim @keeps_press_in_order(old self)
+  claim @keeps_paper_unless_called_off(old self)
   claim if @queue.can_call_off() { @workshop.sheet == old @workshop.sheet }
-
-  claim if old @queue.order() is some(order) {
-    @kept_drawing_for(order, old @queue.progress() == 0, old self)
-  } else {
-    @drawing == old @drawing and @rack == old @rack
-  }
-
+  claim @keeps_drawing_for_job(old self)
   claim @has_gone_on_laying(old self)
+  claim @has_ended_at_most_one_job(old self)
+  claim @keeps_jar_and_dials_unless_set_up(old self)
+  claim @keeps_marker_for(old @queue.job() else :admire, old self)
+  claim if (old self).is_marker_in_order() { @is_marker_in_order() }
 
   // A job works with the jar and the dials that it was asked for with. Only the player's puffer,
   // which has the smaller puffs, pours from the jar that's chosen now.
@@ -142,11 +130,6 @@ pub fn Studio.step(edit self) {
   claim before Air.puff(ink: ink, count: count) {
     ink == if count == specks_per_waft { asked.ink } else { old @choices.setup.ink }
   }
-
-  claim identical(@queue.orders(), old @queue.orders())
-    or identical(@queue.orders(), (old @queue.orders())[1..])
-  claim old @queue.job() is some(:set_up(_))
-    or identical(@choices.setup, Setup { ..old @choices.setup, stamp: @choices.setup.stamp })
 
   @time += step_seconds
   @puff_by_hand()
@@ -161,14 +144,18 @@ pub fn Studio.step(edit self) {
 }
 
 fn Studio.advance_job(edit self) {
-  claim if @queue.can_call_off() { @workshop.sheet == old @workshop.sheet }
-  claim @keeps_prints_of(old self)
+  // These are step's claims again, since its proof rests on them.
   claim @did_no_more_than(old @queue.job() else :admire, old self)
-  claim if (old self).is_press_in_order() {
-    @is_press_in_order() and @printed_only_as_asked(old self)
-  }
-
+  claim @keeps_prints_of(old self)
+  claim @keeps_press_in_order(old self)
+  claim @keeps_paper_unless_called_off(old self)
+  claim if @queue.can_call_off() { @workshop.sheet == old @workshop.sheet }
+  claim @keeps_drawing_for_job(old self)
   claim @has_gone_on_laying(old self)
+  claim @has_ended_at_most_one_job(old self)
+  claim @keeps_jar_and_dials_unless_set_up(old self)
+  claim @keeps_marker_for(old @queue.job() else :admire, old self)
+  claim if (old self).is_marker_in_order() { @is_marker_in_order() }
 
   order = copy @queue.order() else return
   from = @queue.progress()
@@ -182,6 +169,7 @@ fn Studio.advance_job(edit self) {
 pub fn Studio.skip_job(edit self) {
   claim if (old self).is_press_in_order() { @is_press_in_order() }
   claim if (old self).is_all_hers() { @is_all_hers() }
+  claim if (old @choices).is_marker_settled() { @choices.is_marker_settled() }
   claim @keeps_prints_of(old self)
 
   order = copy @queue.order() else return

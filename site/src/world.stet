@@ -17,12 +17,7 @@ pub type World {
   pub readonly is_hers: Bool = false,
   printmaker: Printmaker,
 }
-  // Stop only moves the marker for a New sheet of the player's, which has put it on the first
-  // stamp.
-  claim @studio.choices.marker_if_stopped == @studio.choices.setup.stamp
-    or (@studio.choices.setup.stamp == 0 and any order in @studio.queue.orders() {
-      order is Order { job: :new_sheet, asker: :player, .. } and order.setup.stamp != 0
-    })
+  claim @studio.is_marker_in_order()
   claim @studio.is_press_in_order()
   // However a pressing is interrupted, its powder is fixed or shed before the stamp leaves the
   // press.
@@ -76,11 +71,15 @@ pub fn World.under_way(seed: u32) -> World {
   var world = World(seed)
   world.is_hers = true
   world.plan()
-  while not world.studio.queue.is_empty() { world.studio.skip_job() }
+  while not world.studio.queue.is_empty() {
+    invariant world.studio.is_all_hers() and world.studio.choices.is_marker_settled()
+
+    world.studio.skip_job()
+  }
 
   world.plan()
   while world.studio.queue.job() is not some(:dust) {
-    invariant world.studio.is_all_hers()
+    invariant world.studio.is_all_hers() and world.studio.choices.is_marker_settled()
 
     world.studio.skip_job()
   }
@@ -150,15 +149,9 @@ pub fn World.step(edit self) {
   claim @studio.did_no_more_than((old self).next_job(), old @studio)
   claim @keeps_jobs(old self)
   claim @keeps_jar_and_dials(old self)
-  claim @keeps_marker_if_stopped(old self)
+  claim @studio.keeps_marker_for((old self).next_job(), old @studio)
   claim @keeps_drawing(old self)
-
-  // A pressing that's called off leaves no print, and nothing else takes powder off the paper.
-  claim if old @studio.queue.is_called_off() {
-    @studio.has_backed_out(old @studio)
-  } else {
-    not @studio.queue.is_called_off() and @studio.workshop.keeps_paper_of(old @studio.workshop)
-  }
+  claim @studio.keeps_paper_unless_called_off(old @studio)
 
   if @is_hers and @studio.queue.is_empty() { @plan() }
   @studio.step()

@@ -33,6 +33,14 @@ pub spec fn Studio.is_press_in_order(self) -> Bool {
     and (@queue.progress() < jobs.fixed_at or @workshop.is_paper_at_rest())
 }
 
+// Stop only moves the marker for a New sheet of the player's, which has put it on the first stamp.
+pub spec fn Studio.is_marker_in_order(self) -> Bool {
+  @choices.is_marker_settled()
+    or (@choices.setup.stamp == 0 and any order in @queue.orders() {
+      order is Order { job: :new_sheet, asker: :player, .. } and order.setup.stamp != 0
+    })
+}
+
 // Any print that's new is on the stamp that the job was for, and says who asked for that job.
 pub spec fn Studio.printed_only_as_asked(self, before: Studio) -> Bool {
   every at in before.workshop.sheet.size..@workshop.sheet.size {
@@ -130,10 +138,45 @@ pub spec fn Studio.has_laid(self, stencil: Stencil, rows: Int, before: Studio) -
   }
 }
 
+// In the rest, `before` is the studio one step earlier.
+
+spec fn Studio.keeps_press_in_order(self, before: Studio) -> Bool {
+  not before.is_press_in_order() or (@is_press_in_order() and @printed_only_as_asked(before))
+}
+
+// A pressing that's called off leaves no print, and nothing else takes powder off the paper.
+pub spec fn Studio.keeps_paper_unless_called_off(self, before: Studio) -> Bool {
+  if before.queue.is_called_off() { return @has_backed_out(before) }
+  not @queue.is_called_off() and @workshop.keeps_paper_of(before.workshop)
+}
+
+spec fn Studio.keeps_drawing_for_job(self, before: Studio) -> Bool {
+  order = before.queue.order() else return @drawing == before.drawing and @rack == before.rack
+  @kept_drawing_for(order, before.queue.progress() == 0, before)
+}
+
 // A stencil of the player's is laid from the top, and all of it has been when its job ends.
 spec fn Studio.has_gone_on_laying(self, before: Studio) -> Bool {
   some(Order { job: :lay(stencil), asker: :player, .. }) = before.queue.order() else return true
   has_ended = @queue.orders().size < before.queue.orders().size
   rows = if has_ended { plate.rows } else { part_of(plate.rows, @queue.progress()) }
   @has_laid(stencil, rows, before)
+}
+
+pub spec fn Studio.has_ended_at_most_one_job(self, before: Studio) -> Bool {
+  (now, was) = (@queue.orders(), before.queue.orders())
+  identical(now, was) or (not was.is_empty() and identical(now, was[1..]))
+}
+
+spec fn Studio.keeps_jar_and_dials_unless_set_up(self, before: Studio) -> Bool {
+  (now, was) = (@choices.setup, before.choices.setup)
+  before.queue.job() is some(:set_up(_)) or identical(now, Setup { ..was, stamp: now.stamp })
+}
+
+// Stop could still put the marker back, unless a job has moved it or a New sheet has ended.
+pub spec fn Studio.keeps_marker_for(self, job: Job, before: Studio) -> Bool {
+  if @choices.setup.stamp != before.choices.setup.stamp { return @choices.is_marker_settled() }
+  has_ended = @queue.orders().size < before.queue.orders().size
+  @choices.marker_if_stopped == before.choices.marker_if_stopped
+    or (job is :new_sheet and has_ended and @choices.is_marker_settled())
 }

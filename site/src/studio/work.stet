@@ -7,6 +7,7 @@ const specks_per_waft = 260
 
 // Takes a job from one stage of its progress to another.
 fn Studio.work_on(edit self, order: Order, from: F32, to: F32) {
+  proved require order.job is :press(_) or not @queue.is_called_off()
   claim @keeps_prints_of(old self)
   claim @did_no_more_than(order.job, old self)
   claim @kept_drawing_for(order, from == 0, old self)

@@ -128,11 +128,10 @@ spec fn World.keeps_jar_and_dials(self, before: World) -> Bool {
 
 // All that she plans is labeled as hers. A job that's been asked for stays as it is until it ends.
 spec fn World.keeps_jobs(self, before: World) -> Bool {
-  (now, was) = (@studio.queue.orders(), before.studio.queue.orders())
-  if was.is_empty() {
-    every order in now { order.asker == :printmaker }
+  if before.studio.queue.is_empty() {
+    every order in @studio.queue.orders() { order.asker == :printmaker }
   } else {
-    identical(now, was) or identical(now, was[1..])
+    @studio.has_ended_at_most_one_job(before.studio)
   }
 }
 
@@ -144,14 +143,4 @@ spec fn World.keeps_drawing(self, before: World) -> Bool {
     or (before.next_job() is :wipe
       and now.drawing.picture.is_blank()
       and now.rack.has_kept(was.drawing.picture, was.rack))
-}
-
-// Stop could still put the marker back, unless a job has moved it or a New sheet has ended.
-spec fn World.keeps_marker_if_stopped(self, before: World) -> Bool {
-  (now, was) = (@studio.choices, before.studio.choices)
-  is_settled = now.marker_if_stopped == now.setup.stamp
-  if now.setup.stamp != was.setup.stamp { return is_settled }
-  has_ended = @studio.queue.orders().size < before.studio.queue.orders().size
-  now.marker_if_stopped == was.marker_if_stopped
-    or (before.next_job() is :new_sheet and has_ended and is_settled)
 }
