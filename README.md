@@ -10,7 +10,7 @@ You need Stet, and a browser that has WebGPU. Start the page from this folder:
     stet run
 
 1. Open http://127.0.0.1:8080/?blank, which starts with an empty desk. Without `?blank`, it opens with her at work.
-2. Click **Charge all**. When the wire has crossed the plate, the ledger at the top says that the plate has +735,800 charge.
+2. Click **Charge all**. When the wire has crossed the plate, the ledger, which is the row of figures, says that the plate has +735,800 charge.
 3. Click **Dust all**, and then **Press**. Each is a *job*, which waits its turn, so you can click both at once. They take about six seconds, and leave the first stamp pink.
 4. When they have ended, click **Album**, and then **Save**. You get stamps-1.png, which has pink on the first stamp alone.
 
@@ -154,4 +154,4 @@ It's all in site/src. An input goes from the page's controls to `session`, then 
 
 A module's tests are beside it, and a subject that spans modules has a file of its own, such as calling_off.tests or halos.tests. To run just one, use `stet test site/src/rack.tests`.
 
-The page uses Stet's look, icons, dialog, tooltips, shortcuts and extra/zoomable. The ledger isn't an extra/data_table, since it's five live readings in the top bar, with nothing to sort, filter or select. Undo isn't extra/undo, since the claims have to name the earlier versions, which that keeps private, and there's no redo. The rack isn't extra/sortable, since its order is fixed. Escape isn't one of the shortcuts, since a tooltip that's showing would keep it from them.
+The page uses Stet's look, icons, dialog, tooltips, shortcuts and extra/zoomable. The ledger isn't an extra/data_table, since it's five live readings, with nothing to sort, filter or select. Undo isn't extra/undo, since the claims have to name the earlier versions, which that keeps private, and there's no redo. The rack isn't extra/sortable, since its order is fixed. Escape isn't one of the shortcuts, since a tooltip that's showing would keep it from them.
